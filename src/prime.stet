@@ -1,0 +1,103 @@
+// Arithmetic modulo a prime, on digits that vector instructions can multiply.
+//
+// Digits are balanced: they run from -(p - 1) / 2 to (p - 1) / 2. So a negative number needs no
+// special case, and a product of two digits takes only 54 bits.
+
+// Primes stay below 2^28, so that hundreds of products can be added up before one division.
+const prime_limit = 1 << 28
+
+// The most products of two digits that fit in an Int, with room for one more digit.
+const products_per_division = 512
+
+// How many digits vector code handles at once.
+pub const lanes = 16
+
+pub type Digit = i32 where -prime_limit / 2 < it < prime_limit / 2
+
+pub data Prime { value: Int where 3 <= it < prime_limit }
+
+// The number `carry * prime + digit`.
+pub data Split { carry: Int, digit: Digit }
+
+// Every search starts here, since a larger prime gives more of the answer with each digit.
+pub const largest_prime = prime_below(prime_limit) else panic("there are odd primes")
+
+// Returns the next odd prime down, or none after 3.
+pub fn Prime.previous(self) -> Prime? { prime_below(@value) }
+
+fn prime_below(limit: Int) -> Prime? {
+  require limit <= prime_limit
+
+  for candidate in reverse 3..limit {
+    if is_odd_prime(candidate) { return Prime { value: candidate } }
+  }
+
+  none
+}
+
+fn is_odd_prime(n: Size) -> Bool {
+  if n < 3 or n % 2 == 0 { return false }
+  for divisor in 3..=n.isqrt() by 2 {
+    if n % divisor == 0 { return false }
+  }
+
+  true
+}
+
+// Returns the largest digit.
+pub inline fn Prime.half(self) -> Int { @value / 2 }
+
+// Takes the lowest digit off `n`.
+pub inline fn Prime.split(self, n: Int) -> Split {
+  rest = n % @value
+  excess = Int(rest > @half()) - Int(rest < -@half())
+  Split { carry: n / @value + excess, digit: Digit(rest - excess * @value) }
+}
+
+// Returns the digit that equals `n` modulo the prime.
+pub inline fn Prime.reduce(self, n: Int) -> Digit { @split(n).digit }
+
+// Returns the digit whose product with this one is 1, modulo the prime.
+pub fn Prime.reciprocal(self, digit: Digit) -> Digit {
+  require digit != 0
+
+  // By Fermat's little theorem, that's the digit to the power p - 2.
+  exponent = @value - 2
+  var power: Digit = 1
+  for bit in reverse 0..u64(exponent).bit_width() {
+    power = @reduce(Int(power) * power)
+    if ((exponent >> bit) & 1) == 1 { power = @reduce(Int(power) * digit) }
+  }
+
+  power
+}
+
+// Returns `start` plus the dot product of `a` and `b`, exactly, with its lowest digit taken off.
+pub inline fn Prime.dot(self, start: Int, a: [Digit], b: [Digit]) -> Split {
+  require a.size == b.size
+
+  var sum = @split(start)
+  for from in 0..a.size by products_per_division {
+    to = min(from + products_per_division, a.size)
+    part = @split(short_dot(a[from..to], b[from..to]) + sum.digit)
+    sum = Split { carry: sum.carry + part.carry, digit: part.digit }
+  }
+
+  sum
+}
+
+// The sums never wrap, since there are so few products. `+%` keeps guards out of the vector code.
+simd fn short_dot(a: [Digit], b: [Digit]) -> Int {
+  require a.size == b.size, a.size <= products_per_division
+
+  var sums = [0; lanes], at: Size = 0
+  while at + lanes <= a.size {
+    for k in 0..lanes { sums[k] = sums[k] +% Int(a[at + k]) * Int(b[at + k]) }
+    at += lanes
+  }
+
+  var sum = 0
+  for k in 0..lanes { sum = sum +% sums[k] }
+  for k in at..a.size { sum = sum +% Int(a[k]) * Int(b[k]) }
+  sum
+}
