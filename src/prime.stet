@@ -101,3 +101,7 @@ simd fn short_dot(a: [Digit], b: [Digit]) -> Int {
   for k in at..a.size { sum = sum +% Int(a[k]) * Int(b[k]) }
   sum
 }
+
+// Returns how many rows to give a thread at once, if each takes this many products. Less work than
+// that isn't worth handing over.
+pub fn rows_per_task(products: Size) -> Size { (1 << 15).ceil_div(max(products, 1)) }

@@ -1,5 +1,6 @@
 // Numbers and matrices that several modules' tests share.
 import big { Integer }
+import random
 import ./prime { Prime }
 
 pub fn integers(numbers: [Int]) -> List<Integer> { numbers.map(n => Integer.from_int(n)) }
@@ -15,3 +16,12 @@ pub table TestPrime | value: Int {
 }
 
 pub fn TestPrime.prime(self) -> Prime { Prime { value: @value } }
+
+// Returns numbers from -limit to limit.
+pub fn random_numbers(edit rng: random.Rng, count: Size, limit: Int) -> List<Int> {
+  List.filled_by(count, _ => rng.between(-limit, limit))
+}
+
+pub fn random_rows(edit rng: random.Rng, size: Size, limit: Int) -> List<List<Int>> {
+  List.filled_by(size, _ => random_numbers(edit rng, size, limit))
+}
