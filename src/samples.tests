@@ -1,5 +1,5 @@
 // Numbers and matrices that several modules' tests share.
-import big { Integer }
+import big { Integer, Nat }
 import random
 import ./prime { Prime }
 
@@ -24,4 +24,10 @@ pub fn random_numbers(edit rng: random.Rng, count: Size, limit: Int) -> List<Int
 
 pub fn random_rows(edit rng: random.Rng, size: Size, limit: Int) -> List<List<Int>> {
   List.filled_by(size, _ => random_numbers(edit rng, size, limit))
+}
+
+// Returns a number of either sign, with at most this many bits.
+pub fn random_integer(edit rng: random.Rng, bits: Size) -> Integer {
+  magnitude = Nat.from_bytes(rng.bytes(bits.ceil_div(8))).low_bits(bits)
+  Integer.from_sign_and_magnitude(rng.chance(0.5), magnitude)
 }
