@@ -31,3 +31,8 @@ pub fn random_integer(edit rng: random.Rng, bits: Size) -> Integer {
   magnitude = Nat.from_bytes(rng.bytes(bits.ceil_div(8))).low_bits(bits)
   Integer.from_sign_and_magnitude(rng.chance(0.5), magnitude)
 }
+
+// Returns a matrix of 1 and -1 whose rows are at right angles, if its size is a power of two.
+pub fn hadamard_rows(size: Size) -> List<List<Int>> {
+  List.filled_by(size, i => List.filled_by(size, j => 1 - 2 * ((i & j).count_ones() % 2)))
+}
