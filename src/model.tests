@@ -1,0 +1,63 @@
+// A plain solver to compare with. It takes determinants, and shares no code with the package.
+import big { Integer }
+
+// Bareiss's elimination, in which every division is exact.
+pub fn determinant(take rows: List<List<Integer>>) -> Integer {
+  var sign = 1, previous = Integer.from_int(1)
+  for k in 0..rows.size {
+    below = rows[k..].find_where(row => not row[k].is_zero()) else return Integer.from_int(0)
+    if below > 0 { sign = -sign }
+    rows.swap(k, k + below)
+    for i in k + 1..rows.size {
+      for j in k + 1..rows.size {
+        rows[i][j] = divided(rows[i][j].mul(rows[k][k]).sub(rows[i][k].mul(rows[k][j])), previous)
+      }
+    }
+
+    previous = rows[k][k]
+  }
+
+  previous.mul_int(sign)
+}
+
+// Returns the numerators and the positive denominator in lowest terms, by Cramer's rule, or none if
+// the matrix is singular.
+pub fn cramer(rows: [List<Integer>], right: [Integer]) -> (List<Integer>, Integer)? {
+  denominator = determinant(rows)
+  if denominator.is_zero() { return none }
+  numerators = List.filled_by(rows.size, j => {
+    var replaced = copy rows
+    for i, edit row in replaced { row[j] = right[i] }
+    determinant(replaced)
+  })
+
+  common = common_factor(numerators + [denominator]).mul_int(denominator.sign())
+  (numerators.map(n => divided(n, common)), divided(denominator, common))
+}
+
+// Returns true if the vector isn't zero, is in lowest terms, and is sent to zero.
+pub fn is_null_vector(rows: [List<Integer>], vector: [Integer]) -> Bool {
+  vector.size == rows.size
+    and common_factor(vector) == Integer.from_int(1)
+    and times(rows, vector).all(n => n.is_zero())
+}
+
+pub fn times(rows: [List<Integer>], vector: [Integer]) -> List<Integer> {
+  rows.map(row => {
+    var sum = Integer.from_int(0)
+    for j, entry in row { sum = sum.add(entry.mul(vector[j])) }
+    sum
+  })
+}
+
+pub fn common_factor(numbers: [Integer]) -> Integer {
+  var common = big.Nat.zero()
+  for n in numbers { common = common.gcd(n.magnitude) }
+  common.to_integer()
+}
+
+fn divided(n: Integer, divisor: Integer) -> Integer {
+  division = n.div_rem_floor(divisor) else panic("the divisor is zero")
+  expect division.remainder.is_zero()
+  division.quotient
+}

@@ -1,0 +1,90 @@
+import random
+import ./model
+import ./prime { Prime }
+import ./samples { TestPrime, enlarged, integers, random_integer, random_numbers, random_rows }
+
+type TestSize = Size where it <= 5
+
+// Tries one prime, and returns the answer and how many digits it took.
+fn attempt(rows: [List<Int>], right: [Integer], prime: Prime) -> (Answer?, Size) {
+  var expansion = Expansion.new(:words(rows), right, prime)
+  limits = bounds.answer_limits(:words(rows), right)
+  answer = lift_to_answer(edit expansion, :words(rows), right, limits)
+  (answer, expansion.digit_count())
+}
+
+test "any prime gives the right answer, or else divides the determinant" (
+  base: TestPrime,
+  size: TestSize,
+  seed: Int,
+) {
+  var rng = random.new(seed)
+  rows = random_rows(edit rng, size, each(1, 4, 1000))
+  large = enlarged(rows)
+  right = integers(random_numbers(edit rng, size, 1000))
+
+  match attempt(rows, right, base.prime()).0 {
+    some(:unique(found)) =>
+      expect model.cramer(large, right) == (found.numerators, found.denominator)
+    some(:singular(vector)) => expect model.is_null_vector(large, vector)
+    none => expect (model.determinant(large).to_int() else panic("it's small")) % base.value == 0
+  }
+}
+
+test "unlucky primes are passed over" {
+  second = largest_prime.previous() else panic("there are more primes")
+  third = second.previous() else panic("there are more primes")
+  rows: List<List<Int>> = [[largest_prime.value * second.value, 0], [1, third.value]]
+  right = integers([1, 1])
+  for prime in [largest_prime, second, third] { expect attempt(rows, right, prime).0 is none }
+
+  :unique(found) = find_answer(:words(rows), right) else panic("it isn't singular")
+  expect model.cramer(enlarged(rows), right) == (found.numerators, found.denominator)
+}
+
+test "a prime that hides part of a singular matrix's rank is passed over too" {
+  p = largest_prime.value
+  rows: List<List<Int>> = [[p, 1, 0], [0, p, 1], [p, 1 + p, 1]]
+  diagonal: List<List<Int>> = [[p, 0, 0], [0, 1, 0], [0, 0, 0]]
+  right = integers([1, 2, 3])
+  expect attempt(diagonal, right, largest_prime).0 is none
+  expect find_answer(:words(diagonal), right) == :singular(integers([0, 0, 1]))
+  expect find_answer(:words(rows), right) == :singular(integers([1, -p, p * p]))
+}
+
+test "a small answer takes few digits, however large it might have been" {
+  var rng = random.new(1), rows = random_rows(edit rng, 30, 1 << 60)
+  unknowns = integers(random_numbers(edit rng, 30, 1000))
+  right = model.times(enlarged(rows), unknowns)
+  solution = Solution { numerators: unknowns, denominator: Integer.from_int(1) }
+  expect attempt(rows, right, largest_prime) == (Answer.unique(solution), 2)
+
+  for edit row in rows { row[29] = row[0] }
+  expect attempt(rows, right, largest_prime) is (some(:singular(_)), 1)
+}
+
+test "a large answer takes no more digits than its bound calls for" {
+  var rng = random.new(2)
+  rows = random_rows(edit rng, 30, 1 << 60)
+  right = integers(random_numbers(edit rng, 30, 1000))
+
+  // Each row is about 2^61.7 long, and so the numerators and the denominator take 1,850 bits.
+  expect attempt(rows, right, largest_prime) is (some(:unique(_)), 130..=135)
+}
+
+test "a wrong guess isn't returned, and the search goes on" {
+  // At first, 1 / (1 - 3^39) has the same digits in base 3 as 1 does.
+  solution = Solution { numerators: integers([-1]), denominator: Integer.from_int(3.pow(39) - 1) }
+  expect attempt([[1 - 3.pow(39)]], integers([1]), TestPrime.three.prime()).0 == :unique(solution)
+}
+
+test "a guess that's all zeros is no evidence" {
+  rows: List<List<Int>> = [[0]]
+  zeros = Solution { numerators: integers([0]), denominator: Integer.from_int(0) }
+  expect confirm(zeros, each(true, false), :words(rows), integers([1])) is none
+}
+
+test "an answer whose bound fits in one digit is found" {
+  solution = Solution { numerators: integers([0]), denominator: Integer.from_int(1) }
+  expect attempt([[1]], integers([0]), largest_prime) == (Answer.unique(solution), 1)
+}
