@@ -1,4 +1,3 @@
-import ./bounds
 import ./samples { TestPrime, integers }
 
 // Lifts this many digits of the fractions, which are given as (numerator, denominator).

@@ -11,8 +11,8 @@ import ./prime { largest_prime }
 pub type Answer = unique(Solution) | singular(List<Integer>)
 
 // Whether the answer is true of the system. It doesn't say that a solution is the only one.
-pub spec fn Answer.holds_for(self, matrix: Matrix, right: [Integer]) -> Bool {
-  match self {
+pub spec fn holds(answer: Answer, matrix: Matrix, right: [Integer]) -> Bool {
+  match answer {
     :unique(solution) => solution.denominator.value() > 0
       and matrix.sends(solution.numerators, solution.denominator.value(), right)
     :singular(vector) => matrix.sends(vector, 0, right)
@@ -23,7 +23,7 @@ pub spec fn Answer.holds_for(self, matrix: Matrix, right: [Integer]) -> Bool {
 // Solves a square system.
 pub fn find_answer(matrix: Matrix, right: [Integer]) -> Answer {
   require matrix.size() == right.size
-  claim result.holds_for(matrix, right)
+  claim holds(result, matrix, right)
 
   limits = bounds.answer_limits(matrix, right)
   var prime = largest_prime
@@ -46,7 +46,7 @@ fn lift_to_answer(
   right: [Integer],
   limits: Limits,
 ) -> Answer? {
-  claim if result is some(answer) { answer.holds_for(matrix, right) }
+  claim if result is some(answer) { holds(answer, matrix, right) }
 
   enough = candidate.digits_enough(limits, expansion.prime)
   certain = candidate.digits_certain(limits, expansion.prime)
@@ -81,7 +81,7 @@ fn confirm(
   matrix: Matrix,
   right: [Integer],
 ) -> Answer? {
-  claim if result is some(answer) { answer.holds_for(matrix, right) }
+  claim if result is some(answer) { holds(answer, matrix, right) }
 
   zero = Integer.from_int(0)
   if is_null_vector {

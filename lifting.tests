@@ -1,0 +1,122 @@
+import random
+import ./src/model
+import ./src/samples {
+  enlarged, hadamard_rows, integers, random_integer, random_numbers, random_rows,
+}
+
+type TestSize = Size where it <= 5
+
+fn unique(numerators: [Int], denominator: Int) -> Answer {
+  :unique(Solution { numerators: integers(numerators), denominator: Integer.from_int(denominator) })
+}
+
+fn expect_as_model(answer: Answer, rows: [List<Integer>], right: [Integer]) {
+  match answer {
+    :unique(found) => expect model.cramer(rows, right) == (found.numerators, found.denominator)
+    :singular(vector) => expect model.is_null_vector(rows, vector)
+  }
+}
+
+fn expect_solves(rows: [List<Int>], right: [Int]) {
+  answer = solve(rows, right)
+  expect_as_model(answer, enlarged(rows), integers(right))
+  expect solve_big(enlarged(rows), integers(right)) == answer
+}
+
+test "a solution comes over its smallest common denominator" {
+  expect solve([[2, 1], [1, -3]], [1, 2]) == unique([5, -3], 7)
+  expect solve([[-4, 0], [0, 6]], [2, 2]) == unique([-3, 2], 6)
+  expect solve([[0, 5], [5, 0]], [10, -5]) == unique([-1, 2], 1)
+  expect solve([[2, 1], [1, -3]], [0, 0]) == unique([0, 0], 1)
+  expect solve([], []) == unique([], 1)
+}
+
+test "a singular matrix is shown up, whether or not the system has solutions" {
+  right = each([3, 6], [3, 7], [0, 0])
+  expect solve([[1, 2], [2, 4]], right) == :singular(integers([-2, 1]))
+  expect solve([[0, 0], [0, 0]], right) == :singular(integers([1, 0]))
+}
+
+test "a system that isn't square is refused" {
+  expect solve([[1, 2], [3, 4]], [1]) fails :right_size(2, 1)
+  expect solve([], [1]) fails :right_size(0, 1)
+  expect solve([[1, 2], [3]], [1, 2]) fails :row_size(1, 2, 1)
+  expect solve_big(enlarged([[1, 2]]), integers([1])) fails :row_size(0, 1, 2)
+  expect "{ShapeError.row_size(1, 2, 3)}"
+    == "row 1's size is 3, but should be 2, the number of rows"
+  expect "{ShapeError.right_size(2, 1)}"
+    == "the right side's size is 1, but should be 2, the number of rows"
+}
+
+test "every small system of two equations agrees with Cramer's rule" {
+  for code in 0..5.pow(4) {
+    entries = List.filled_by(4, i => code / 5.pow(i) % 5 - 2)
+    expect_solves([copy entries[..2], copy entries[2..]], [1, -2])
+  }
+}
+
+test "any words agree with Cramer's rule" (size: TestSize, rows: [[Int; 5]; 5], right: [Int; 5]) {
+  expect_solves(rows[..size].map(row => copy row[..size]), right[..size])
+}
+
+test "the extreme words agree with Cramer's rule" {
+  extremes = [Int.min_value(), Int.max_value(), 0]
+  for code in 0..3.pow(6) {
+    entries = List.filled_by(6, i => extremes[code / 3.pow(i) % 3])
+    expect_solves([copy entries[..2], copy entries[2..4]], entries[4..])
+  }
+}
+
+test "big integers of mixed sizes agree with Cramer's rule" (
+  size: TestSize,
+  bits: u8,
+  right_bits: u8,
+  seed: Int,
+) {
+  var rng = random.new(seed)
+  rows = List.filled_by(
+    size,
+    _ => List.filled_by(size, _ => random_integer(edit rng, rng.between(0, bits))),
+  )
+  right = List.filled_by(size, _ => random_integer(edit rng, 4 * Int(right_bits)))
+  expect_as_model(solve_big(rows, right), rows, right)
+}
+
+test "a matrix of any lower rank is singular" (
+  rank: TestSize,
+  missing: TestSize,
+  bits: u8,
+  seed: Int,
+) {
+  var rng = random.new(seed)
+  size = rank + missing + 1
+  thin = List.filled_by(size, _ => List.filled_by(rank, _ => random_integer(edit rng, bits)))
+  rows = List.filled_by(size, _ => model.times(thin, integers(random_numbers(edit rng, rank, 3))))
+
+  // This system has solutions, so it would be easy to take one of them for the only one.
+  right = model.times(rows, integers(random_numbers(edit rng, size, 3)))
+  :singular(vector) = solve_big(rows, right) else panic("it's singular")
+  expect model.is_null_vector(rows, vector)
+}
+
+test "a dense system of 40 equations is solved in lowest terms" {
+  var rng = random.new(3)
+  rows = random_rows(edit rng, 40, each(1, 1000, 1 << 61))
+  right = integers(random_numbers(edit rng, 40, 1000))
+
+  :unique(found) = solve_big(enlarged(rows), right) else panic("it isn't singular")
+  expect model.times(enlarged(rows), found.numerators) == right.map(n => n.mul(found.denominator))
+  expect model.common_factor(found.numerators + [found.denominator]) == Integer.from_int(1)
+}
+
+test "a Hadamard matrix is solved by its transpose" {
+  rows = hadamard_rows(64)
+  expect solve(rows, List.filled_by(64, i => Int(i == 37))) == unique(rows[37], 64)
+}
+
+test "a diagonal system has a new denominator for each unknown" {
+  rows = List.filled_by(20, i => List.filled_by(20, j => Int(i == j) * (i + 1)))
+  least_multiple = 232_792_560
+  expected = List.filled_by(20, i => least_multiple / (i + 1))
+  expect solve(rows, List.filled(20, 1)) == unique(expected, least_multiple)
+}
