@@ -5,7 +5,7 @@ type TestSize = Size where it <= 6
 
 test "the digits of 1/2 in base 5 are all -2, and those of an integer end" {
   rows: List<List<Int>> = [[2, 0], [0, -1]]
-  var expansion = Expansion.new(:words(rows), integers([1, 7]), Prime { value: 5 })
+  var expansion = Expansion.new(:words(rows), integers([1, 7]), Prime(5))
   for _ in 0..4 { expect expansion.lift() }
 
   expect not expansion.is_null_vector
@@ -16,7 +16,7 @@ test "the digits of 1/2 in base 5 are all -2, and those of an integer end" {
 test "an unlucky prime is found out at the first place where it matters" {
   // The determinant is 5^3.
   rows: List<List<Int>> = [[1, 2], [3, 131]]
-  var expansion = Expansion.new(:words(rows), integers([1, 1]), Prime { value: 5 })
+  var expansion = Expansion.new(:words(rows), integers([1, 1]), Prime(5))
   expect expansion.is_null_vector
   expect List.filled_by(4, _ => expansion.lift()) == [true, true, true, false]
 }

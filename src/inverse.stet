@@ -139,7 +139,8 @@ simd fn Panel.subtract(self, edit row: [Digit], factors: [Digit]) {
   require row.size % lanes == 0, factors.size <= panel_size
 
   modulus = i32(@prime.value)
-  half = @prime.half()
+  half = i32(@prime.half())
+  word_inverse = @word_inverse
   for at in 0..row.size by lanes {
     // These never wrap, since each of the few products has 54 bits.
     var sums = [0; lanes]
@@ -148,14 +149,22 @@ simd fn Panel.subtract(self, edit row: [Digit], factors: [Digit]) {
       for k in 0..lanes { sums[k] = sums[k] +% Int(factor) * Int(source[k]) }
     }
 
-    edit target = row[at..][..lanes]
+    // Taking this multiple of the prime off a sum clears its low 32 bits. What's above them is
+    // smaller than the prime, so one correction brings the difference back to a digit.
     for k in 0..lanes {
-      // Taking this multiple of the prime off a sum clears its low 32 bits. What's above them is
-      // smaller than the prime, so one correction brings the difference back to a digit.
-      multiple = i32.wrap(sums[k]) *% @word_inverse
-      difference = target[k] - ((sums[k] -% Int(multiple) * modulus) >> 32)
-      lowered = if difference > half { difference - modulus } else { difference }
-      target[k] = Digit(if lowered < -half { lowered + modulus } else { lowered })
+      multiple = i32.wrap(sums[k]) *% word_inverse
+      sums[k] = (sums[k] -% Int(multiple) * modulus) >> 32
+    }
+
+    edit target = row[at..][..lanes]
+    var rest = [Digit(0); lanes]
+    for k in 0..lanes { rest[k] = target[k] -% Digit(sums[k]) }
+    for k in 0..lanes {
+      rest[k] = rest[k] -% if rest[k] > half { modulus } else { 0 }
+    }
+
+    for k in 0..lanes {
+      target[k] = rest[k] +% if rest[k] < -half { modulus } else { 0 }
     }
   }
 }

@@ -36,7 +36,7 @@ fn expect_inverts(numbers: [List<Int>], prime: Prime) -> Inverse {
 }
 
 test "a small inverse, whose first pivot isn't on the diagonal" {
-  expect invert([[0, 2], [3, 1]], Prime { value: 7 })
+  expect invert([[0, 2], [3, 1]], Prime(7))
     == Inverse { rows: [[1, -2], [-3, 0]], null_vector: none }
 }
 

@@ -12,15 +12,26 @@ const products_per_division = 512
 // How many digits vector code handles at once.
 pub const lanes = 16
 
-pub type Digit = i32 where -prime_limit / 2 < it < prime_limit / 2
+// A range on this type would put a guard, and so scalar code, in the elimination's inner loop.
+pub type Digit = i32
 
-pub data Prime { value: Int where 3 <= it < prime_limit }
+pub type Prime {
+  pub readonly value: Int where 3 <= it < prime_limit,
+
+  // 2^64 / value, rounded down, so that a multiplication can stand in for a division.
+  scaled_inverse: Int,
+}
 
 // The number `carry * prime + digit`.
 pub data Split { carry: Int, digit: Digit }
 
 // Every search starts here, since a larger prime gives more of the answer with each digit.
 pub const largest_prime = prime_below(prime_limit) else panic("there are odd primes")
+
+// `value` has to be an odd prime.
+pub fn Prime.new(value: Int) -> Prime {
+  Prime { value, scaled_inverse: Int((i128(1) << 64) / value) }
+}
 
 // Returns the next odd prime down, or none after 3.
 pub fn Prime.previous(self) -> Prime? { prime_below(@value) }
@@ -29,7 +40,7 @@ fn prime_below(limit: Int) -> Prime? {
   require limit <= prime_limit
 
   for candidate in reverse 3..limit {
-    if is_odd_prime(candidate) { return Prime { value: candidate } }
+    if is_odd_prime(candidate) { return Prime(candidate) }
   }
 
   none
@@ -49,9 +60,11 @@ pub inline fn Prime.half(self) -> Int { @value / 2 }
 
 // Takes the lowest digit off `n`.
 pub inline fn Prime.split(self, n: Int) -> Split {
-  rest = n % @value
-  excess = Int(rest > @half()) - Int(rest < -@half())
-  Split { carry: n / @value + excess, digit: Digit(rest - excess * @value) }
+  // This is the carry, or one less. The product after it may wrap, but the difference is small.
+  estimate = Int((i128(n) * @scaled_inverse) >> 64)
+  rest = n -% estimate *% @value
+  excess = Int(rest > @half())
+  Split { carry: estimate + excess, digit: Digit(rest - excess * @value) }
 }
 
 // Returns the digit that equals `n` modulo the prime.

@@ -1,5 +1,7 @@
 import ./samples { TestPrime }
 
+type InRange = Digit where -prime_limit / 2 < it < prime_limit / 2
+
 test "primes come in order from just below 2^28, and end at 3" {
   expect largest_prime.value == 268_435_399
   expect largest_prime.previous()?.value == 268_435_367
@@ -28,7 +30,7 @@ test "a digit times its reciprocal is 1" (base: TestPrime, n: Int) {
   expect (Int(digit) * base.prime().reciprocal(digit)).floor_mod(base.value) == 1
 }
 
-test "a dot product is exact" (base: TestPrime, start: Int, pairs: List<(Digit, Digit)>) {
+test "a dot product is exact" (base: TestPrime, start: Int, pairs: List<(InRange, InRange)>) {
   var expected = i128(start)
   for (a, b) in pairs { expected += i128(a) * b }
 

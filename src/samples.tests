@@ -15,7 +15,7 @@ pub table TestPrime | value: Int {
   largest           | 268_435_399
 }
 
-pub fn TestPrime.prime(self) -> Prime { Prime { value: @value } }
+pub fn TestPrime.prime(self) -> Prime { Prime(@value) }
 
 // Returns numbers from -limit to limit.
 pub fn random_numbers(edit rng: random.Rng, count: Size, limit: Int) -> List<Int> {
