@@ -1,5 +1,7 @@
 // The caller's matrix, and the exact check that every answer has to pass.
 import big { Integer }
+import parallel
+import ./total { Total }
 
 // A matrix borrows the caller's rows, so that word-sized entries never become big integers.
 pub type Matrix = words([List<Int>]) | large([List<Integer>])
@@ -51,8 +53,8 @@ pub fn Matrix.check(self, vector: [Integer], scale: Integer, right: [Integer]) -
 
   if @size() != right.size or not @has_width(vector.size) { return false }
   products = match self {
-    :words(rows) => rows.map(row => word_product(row, vector))
-    :large(rows) => rows.map(row => large_product(row, vector))
+    :words(rows) => parallel.map(rows, row => word_product(row, vector))
+    :large(rows) => parallel.map(rows, row => large_product(row, vector))
   }
 
   for i, product in products {
@@ -68,14 +70,15 @@ fn word_product(row: [Int], vector: [Integer]) -> Integer {
   require row.size == vector.size
   claim result.value() == word_terms(row, vector, row.size)
 
-  var sum = Integer.from_int(0)
+  var positive = Total.zero(), negative = Total.zero()
   for j, entry in row {
-    invariant sum.value() == word_terms(row, vector, j)
+    invariant positive.value() - negative.value() == word_terms(row, vector, j)
 
-    sum = sum.add(vector[j].mul_int(entry))
+    edit total = if (entry < 0) == vector[j].negative { positive } else { negative }
+    total.add(u64(i128(entry).abs()), vector[j].magnitude)
   }
 
-  sum
+  positive.to_nat().to_integer().sub(negative.to_nat().to_integer())
 }
 
 fn large_product(row: [Integer], vector: [Integer]) -> Integer {

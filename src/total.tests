@@ -1,0 +1,15 @@
+test "a total agrees with big arithmetic" (terms: List<(u64, Nat)>) {
+  var total = Total.zero(), expected = Nat.zero()
+  for (factor, n) in terms {
+    total.add(factor, n)
+    expected = expected.add(n.mul(Nat.from_u64(factor)))
+    expect total.to_nat() == expected
+  }
+}
+
+test "a carry runs past the end of a short term, and of the total" {
+  var total = Total.zero()
+  total.add(1, Nat.from_limbs(List.filled(4, u64.max_value())))
+  total.add(1, Nat.from_u64(1))
+  expect total.to_nat() == Nat.from_u64(1).shl(256)
+}
