@@ -2,6 +2,9 @@
 import big { Integer, Nat }
 import ./prime { Digit, Prime }
 
+// Up to this many digits are converted a word at a time.
+const digits_per_part = 64
+
 // Returns the digits of `n`. The last isn't 0, so the number zero has none.
 pub fn from_integer(n: Integer, prime: Prime) -> List<Digit> {
   var limbs = copy n.magnitude.limbs, digits = List<Digit>(), carry = 0
@@ -19,6 +22,27 @@ pub fn from_integer(n: Integer, prime: Prime) -> List<Digit> {
 
 // Returns the number that has these digits.
 pub fn to_integer(digits: [Digit], prime: Prime) -> Integer {
+  used = significant(digits)
+  if used.size <= digits_per_part { return short_to_integer(used, prime) }
+
+  // Neighbors are joined in rounds, since one long multiplication is faster than many short ones.
+  var parts = used.chunks(digits_per_part).map(part => short_to_integer(part, prime))
+  var weight = Integer.from_int(prime.value).pow(digits_per_part)
+  while parts.size > 2 {
+    parts = parts.chunks(2).map(pair => join(pair, weight))
+    weight = weight.mul(weight)
+  }
+
+  join(parts, weight)
+}
+
+// Returns the number whose digits are these one or two parts, in base `weight`.
+fn join(parts: [Integer], weight: Integer) -> Integer {
+  if parts is [low, high] { low.add(high.mul(weight)) } else { parts[0] }
+}
+
+// The same as `to_integer`, by Horner's rule.
+fn short_to_integer(digits: [Digit], prime: Prime) -> Integer {
   used = significant(digits)
   top = used.last() else return Integer.from_int(0)
 
