@@ -1,0 +1,117 @@
+// Solves systems of real size in the built code, where threads and vector instructions take part.
+// Each answer is compared with one that's known, or is checked by plain arithmetic.
+import big { Integer, Nat }
+import lifting { Solution }
+import random
+
+// This is more than the 512 products that are added up before a division, and isn't a multiple of
+// the vector width.
+const size = 530
+
+type Wrong { what: Text }
+
+fn verify(is_right: Bool, what: Str) {
+  if not is_right { fail Wrong { what } }
+  Console.print("ok: {what}")
+}
+
+fn integers(numbers: [Int]) -> List<Integer> { numbers.map(n => Integer.from_int(n)) }
+
+fn times(rows: [List<Int>], vector: [Integer]) -> List<Integer> {
+  rows.map(row => {
+    var sum = Integer.from_int(0)
+    for j, entry in row { sum = sum.add(vector[j].mul_int(entry)) }
+    sum
+  })
+}
+
+fn have_no_common_factor(numbers: [Integer]) -> Bool {
+  var common = Nat.zero()
+  for n in numbers { common = common.gcd(n.magnitude) }
+  common == Nat.from_u64(1)
+}
+
+fn dense_systems(limit: Int) {
+  var rng = random.new(limit)
+  var rows = List.filled_by(size, _ => List.filled_by(size, _ => rng.between(-limit, limit)))
+  right = List.filled_by(size, _ => rng.between(-limit, limit))
+  verify(
+    lifting.solve(rows, right) is :unique(found)
+      and times(rows, found.numerators) == right.map(n => found.denominator.mul_int(n))
+      and have_no_common_factor(found.numerators + [found.denominator]),
+    "a dense system with entries up to {limit}",
+  )
+
+  rows[100] = List.filled_by(size, j => rows[7][j] - rows[size - 1][j])
+  verify(
+    lifting.solve(rows, right) is :singular(vector)
+      and times(rows, vector).all(n => n.is_zero())
+      and have_no_common_factor(vector),
+    "the same system, with a row that depends on two others",
+  )
+}
+
+fn binomial(n: Int, k: Int) -> Integer {
+  var product = Integer.from_int(1)
+  for i in 1..=k {
+    product = product.mul_int(n - k + i).div_rem_floor(Integer.from_int(i))?.quotient
+      else panic("i isn't zero")
+  }
+
+  product
+}
+
+// The rows of the inverse of a Hilbert matrix have sums that are known in closed form.
+fn hilbert_system(n: Size) {
+  var scale = Integer.from_int(1)
+  for k in 1..2 * n { scale = scale.mul_int(k) }
+  rows = List.filled_by(n, i => List.filled_by(n, j => {
+    scale.div_rem_floor(Integer.from_int(i + j + 1))?.quotient else panic("it isn't zero")
+  }))
+
+  numerators = List.filled_by(n, i => {
+    sign = if (n + i) % 2 == 1 { 1 } else { -1 }
+    binomial(n + i, i).mul(binomial(n, i + 1)).mul_int(sign * (i + 1))
+  })
+
+  expected = Solution { numerators, denominator: Integer.from_int(1) }
+  verify(lifting.solve_big(rows, List.filled(n, scale)) == :unique(expected), "a Hilbert system")
+}
+
+// The determinant is the product of the first hundred primes that the package tries.
+fn unlucky_system() {
+  var primes = List<Int>(), candidate = 1 << 28
+  while primes.size < 100 {
+    candidate -= 1
+    if every divisor in 2..=1 << 14 { candidate % divisor != 0 } { primes.push(candidate) }
+  }
+
+  rows = List.filled_by(100, i => List.filled_by(100, j => Int(i <= j) * primes[j]))
+  var product = Integer.from_int(1)
+  for prime in primes { product = product.mul_int(prime) }
+  right = List.filled_by(100, i => 100 - i)
+  verify(
+    lifting.solve(rows, right) is :unique(found)
+      and found.denominator == product
+      and every j, prime in primes { found.numerators[j].mul_int(prime) == product },
+    "a system with a hundred unlucky primes",
+  )
+}
+
+fn huge_entries() {
+  one = Integer.from_int(1)
+  huge = Integer.from_int(7).pow(10_000)
+  expected = Solution { numerators: [huge, one.neg()], denominator: huge.mul(huge).sub(one) }
+  verify(
+    lifting.solve_big([[huge, one], [one, huge]], integers([1, 0])) == :unique(expected),
+    "entries of 28,000 bits",
+  )
+}
+
+fn main() {
+  dense_systems(1000)
+  dense_systems(1 << 61)
+  hilbert_system(150)
+  unlucky_system()
+  huge_entries()
+}
