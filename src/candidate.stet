@@ -49,7 +49,10 @@ pub fn guess(expansion: Expansion, largest: Limits) -> Solution? {
     if parts.size == expansion.size() { return over_common_denominator(parts) }
 
     left = Limits { ..limits, denominator_bits: limits.denominator_bits - bits(denominator) + 1 }
-    part = try fraction.reconstruct(scaled(expansion, parts.size, factor, count), modulus, left)
+    residue = scaled(expansion, parts.size, factor, count)
+
+    // allow(slow-guard): comparing two numbers costs nothing beside Euclid's algorithm on them.
+    part = try fraction.reconstruct(residue, modulus, left)
     denominator = denominator.mul(part.denominator)
     factor = digits.from_integer(denominator, prime)
     parts.push(part)

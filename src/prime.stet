@@ -34,10 +34,15 @@ pub fn Prime.new(value: Int) -> Prime {
 }
 
 // Returns the next odd prime down, or none after 3.
-pub fn Prime.previous(self) -> Prime? { prime_below(@value) }
+pub fn Prime.previous(self) -> Prime? {
+  claim if result is some(prime) { prime.value < @value }
+
+  prime_below(@value)
+}
 
 fn prime_below(limit: Int) -> Prime? {
   require limit <= prime_limit
+  claim if result is some(prime) { prime.value < limit }
 
   for candidate in reverse 3..limit {
     if is_odd_prime(candidate) { return Prime(candidate) }
