@@ -8,7 +8,7 @@ import random
 // the vector width.
 const size = 530
 
-type Wrong { what: Text }
+data Wrong { what: Text }
 
 fn verify(is_right: Bool, what: Str) {
   if not is_right { fail Wrong { what } }
