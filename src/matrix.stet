@@ -72,6 +72,7 @@ fn word_product(row: [Int], vector: [Integer]) -> Integer {
 
   var positive = Total.zero(), negative = Total.zero()
   for j, entry in row {
+    // A total has no sign, so the terms of each sign are added up apart.
     invariant positive.value() - negative.value() == word_terms(row, vector, j)
 
     edit total = if (entry < 0) == vector[j].negative { positive } else { negative }
@@ -86,11 +87,7 @@ fn large_product(row: [Integer], vector: [Integer]) -> Integer {
   claim result.value() == large_terms(row, vector, row.size)
 
   var sum = Integer.from_int(0)
-  for j, entry in row {
-    invariant sum.value() == large_terms(row, vector, j)
-
-    sum = sum.add(entry.mul(vector[j]))
-  }
+  for j, entry in row { sum = sum.add(entry.mul(vector[j])) }
 
   sum
 }

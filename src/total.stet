@@ -23,7 +23,6 @@ pub fn Total.add(edit self, factor: u64, n: Nat) {
   claim @value() == (old self).value() + factor * n.value()
 
   while @limbs.size < n.limbs.size {
-    invariant @value() == (old self).value()
     decreases n.limbs.size - @limbs.size
 
     proof big.value_after_push(@limbs, 0)
@@ -42,13 +41,14 @@ fn add_product(edit sum: [u64], factor: u64, limbs: [u64]) -> u64 {
 
   var carry: u64 = 0
   for i, limb in limbs {
+    // Counting the carry that waits at limb `i`, the sum has gained the product of the limbs so
+    // far.
     invariant limbs_value(sum) + place_value(2 * i) * carry
       == limbs_value(old sum) + factor * limbs_value(limbs[..i])
 
     (low, high) = multiply_add(factor, limb, sum[i], carry)
     proof big.prefix_value_step(limbs, i)
     proof big.value_after_store(sum, i, low)
-    proof big.limb_and_carry_value(i, low, high, factor * limb + sum[i] + carry)
     sum[i] = low
     carry = high
   }
@@ -63,14 +63,12 @@ fn add_carry(edit sum: List<u64>, start: Size, amount: u64) {
 
   var carry = amount
   for i in start..sum.size {
-    invariant sum.size == (old sum).size
     invariant limbs_value(sum) + place_value(2 * i) * carry
       == limbs_value(old sum) + place_value(2 * start) * amount
 
     if carry == 0 { return }
     (low, high) = multiply_add(0, 0, sum[i], carry)
     proof big.value_after_store(sum, i, low)
-    proof big.limb_and_carry_value(i, low, high, sum[i] + carry)
     sum[i] = low
     carry = high
   }
@@ -83,7 +81,6 @@ fn add_carry(edit sum: List<u64>, start: Size, amount: u64) {
 inline fn multiply_add(a: u64, b: u64, c: u64, d: u64) -> (u64, u64) {
   claim result.0 + 0x1_0000_0000 * big.times_2_32(result.1) == a * b + c + d
 
-  proof big.word_product_splits(a, b)
   first = (a *% b) +% c
   second = first +% d
   (second, a.mul_high(b) +% u64(Int(first < c)) +% u64(Int(second < d)))
