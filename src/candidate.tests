@@ -23,11 +23,11 @@ test "the common denominator grows as unknowns need it to" {
 
 test "too few digits give no guess" {
   fractions = [(1, 1), (123_456_789_012, 987_654_321_013)]
-  for count in 0..4 {
+  for count in 0..5 {
     expect guess(expanded(fractions, TestPrime.largest.prime(), count), roomy) is none
   }
 
-  expect guess(expanded(fractions, TestPrime.largest.prime(), 4), roomy)
+  expect guess(expanded(fractions, TestPrime.largest.prime(), 5), roomy)
     == solution([987_654_321_013, 123_456_789_012], 987_654_321_013)
 }
 

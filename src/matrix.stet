@@ -38,6 +38,14 @@ pub fn Matrix.size(self) -> Size {
   }
 }
 
+// Returns a copy of one row, as big integers.
+pub fn Matrix.row(self, i: Size) -> List<Integer> {
+  match self {
+    :words(rows) => rows[i].map(entry => Integer.from_int(entry))
+    :large(rows) => rows[i]
+  }
+}
+
 // Returns true if every row has this many entries.
 pub fn Matrix.has_width(self, width: Size) -> Bool {
   match self {

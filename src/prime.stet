@@ -1,10 +1,13 @@
 // Arithmetic modulo a prime, on digits that vector instructions can multiply.
 //
 // Digits are balanced: they run from -(p - 1) / 2 to (p - 1) / 2. So a negative number needs no
-// special case, and a product of two digits takes only 54 bits.
+// special case, and a product of two digits takes only 46 bits.
 
-// Primes stay below 2^28, so that hundreds of products can be added up before one division.
-const prime_limit = 1 << 28
+// Below this, a digit fits in an F32, or in two halves that each run from -2047 to 2048.
+const prime_limit = (1 << 24) - (1 << 13)
+
+// The search uses no smaller prime, so that other code can count on a digit's size.
+const prime_floor = 1 << 23
 
 // The most products of two digits that fit in an Int, with room for one more digit.
 const products_per_division = 512
@@ -33,18 +36,18 @@ pub fn Prime.new(value: Int) -> Prime {
   Prime { value, scaled_inverse: Int((i128(1) << 64) / value) }
 }
 
-// Returns the next odd prime down, or none after 3.
+// Returns the next prime down, or none after the last one above 2^23.
 pub fn Prime.previous(self) -> Prime? {
   claim if result is some(prime) { prime.value < @value }
 
   prime_below(@value)
 }
 
-fn prime_below(limit: Int) -> Prime? {
+pub fn prime_below(limit: Int) -> Prime? {
   require limit <= prime_limit
   claim if result is some(prime) { prime.value < limit }
 
-  for candidate in reverse 3..limit {
+  for candidate in reverse prime_floor..limit {
     if is_odd_prime(candidate) { return Prime(candidate) }
   }
 

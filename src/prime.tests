@@ -2,17 +2,17 @@ import ./samples { TestPrime }
 
 type InRange = Digit where -prime_limit / 2 < it < prime_limit / 2
 
-test "primes come in order from just below 2^28, and end at 3" {
-  expect largest_prime.value == 268_435_399
-  expect largest_prime.previous()?.value == 268_435_367
+test "primes come in order from just below 2^24, and end just above 2^23" {
+  expect largest_prime.value == 16_769_023
+  expect largest_prime.previous()?.value == 16_769_017
 
-  var found = List<Int>(), next = prime_below(54)
+  var found = List<Int>(), next = prime_below(prime_floor + 50)
   while next is some(prime) {
-    found.push(prime.value)
+    found.push(prime.value - prime_floor)
     next = prime.previous()
   }
 
-  expect found == [53, 47, 43, 41, 37, 31, 29, 23, 19, 17, 13, 11, 7, 5, 3]
+  expect found == [29, 15, 11, 9]
 }
 
 test "a split adds up to the number, and its digit is balanced" (base: TestPrime, any: Int) {

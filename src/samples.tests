@@ -12,7 +12,7 @@ pub table TestPrime | value: Int {
   three             | 3
   five              | 5
   medium            | 65_521
-  largest           | 268_435_399
+  largest           | 16_769_023
 }
 
 pub fn TestPrime.prime(self) -> Prime { Prime(@value) }

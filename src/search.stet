@@ -2,10 +2,11 @@
 import big { Integer }
 import ./bounds
 import ./candidate { Solution }
+import ./elimination
 import ./expansion { Expansion }
 import ./fraction { Limits }
 import ./matrix { Matrix }
-import ./prime { largest_prime }
+import ./prime { Prime, largest_prime }
 
 // A system's only solution, or else a vector that isn't zero and that its matrix sends to zero.
 pub type Answer = unique(Solution) | singular(List<Integer>)
@@ -25,18 +26,34 @@ pub fn find_answer(matrix: Matrix, right: [Integer]) -> Answer {
   require matrix.size() == right.size
   claim holds(result, matrix, right)
 
+  search_from(largest_prime, matrix, right)
+}
+
+fn search_from(first: Prime, matrix: Matrix, right: [Integer]) -> Answer {
+  require matrix.size() == right.size
+  claim holds(result, matrix, right)
+
   limits = bounds.answer_limits(matrix, right)
-  var prime = largest_prime
+  var prime = first
   loop {
     decreases prime.value
 
     var expansion = Expansion.new(matrix, right, prime)
     if lift_to_answer(edit expansion, matrix, right, limits) is some(answer) { return answer }
-
-    // Every unlucky prime divides one and the same minor, so to use them all up, that would need
-    // over 100 million decimal digits.
-    prime = prime.previous() else panic("every prime below 2^28 is unlucky")
+    prime = prime.previous() else return eliminate(matrix, right)
   }
+}
+
+fn eliminate(matrix: Matrix, right: [Integer]) -> Answer {
+  claim holds(result, matrix, right)
+
+  var weights = elimination.first_dependence(matrix, right)
+  is_null_vector = weights.size <= right.size
+  weights.grow_to(right.size + 1, Integer.from_int(0))
+  numerators =
+    weights[..right.size].map(weight => if is_null_vector { weight } else { weight.neg() })
+  guess = Solution { numerators, denominator: weights[right.size] }
+  confirm(guess, is_null_vector, matrix, right) else panic("elimination is exact")
 }
 
 // Returns none if the expansion's prime turns out to be unlucky.

@@ -42,6 +42,18 @@ test "unlucky primes are passed over" {
   expect model.cramer(enlarged(rows), right) == (found.numerators, found.denominator)
 }
 
+test "a system is answered even if every prime is unlucky" {
+  last = prime.prime_below(8_388_618) else panic("8,388,617 is prime")
+  expect last.previous() is none
+
+  rows: List<List<Int>> = [[last.value, 0], [1, 1]]
+  solution = Solution { numerators: integers([1, -1]), denominator: Integer.from_int(last.value) }
+  expect search_from(last, :words(rows), integers([1, 0])) == :unique(solution)
+
+  singular: List<List<Int>> = [[last.value, 0, 0], [0, 1, 2], [0, 2, 4]]
+  expect search_from(last, :words(singular), integers([1, 0, 0])) == :singular(integers([0, -2, 1]))
+}
+
 test "a prime that hides part of a singular matrix's rank is passed over too" {
   p = largest_prime.value
   rows: List<List<Int>> = [[p, 1, 0], [0, p, 1], [p, 1 + p, 1]]
@@ -60,7 +72,7 @@ test "a small answer takes few digits, however large it might have been" {
   expect attempt(rows, right, largest_prime) == (Answer.unique(solution), 2)
 
   for edit row in rows { row[29] = row[0] }
-  expect attempt(rows, right, largest_prime) is (some(:singular(_)), 1)
+  expect attempt(rows, right, largest_prime) is (some(:singular(_)), 2)
 }
 
 test "a large answer takes no more digits than its bound calls for" {
@@ -69,7 +81,7 @@ test "a large answer takes no more digits than its bound calls for" {
   right = integers(random_numbers(edit rng, 30, 1000))
 
   // Each row is about 2^61.7 long, and so the numerators and the denominator take 1,850 bits.
-  expect attempt(rows, right, largest_prime) is (some(:unique(_)), 130..=135)
+  expect attempt(rows, right, largest_prime) is (some(:unique(_)), 152..=158)
 }
 
 test "a wrong guess isn't returned, and the search goes on" {
@@ -86,5 +98,5 @@ test "a guess that's all zeros is no evidence" {
 
 test "an answer whose bound fits in one digit is found" {
   solution = Solution { numerators: integers([0]), denominator: Integer.from_int(1) }
-  expect attempt([[1]], integers([0]), largest_prime) == (Answer.unique(solution), 1)
+  expect attempt([[1]], integers([0]), largest_prime) == (Answer.unique(solution), 2)
 }

@@ -80,10 +80,10 @@ fn hilbert_system(n: Size) {
 
 // The determinant is the product of the first hundred primes that the package tries.
 fn unlucky_system() {
-  var primes = List<Int>(), candidate = 1 << 28
+  var primes = List<Int>(), candidate = (1 << 24) - (1 << 13)
   while primes.size < 100 {
     candidate -= 1
-    if every divisor in 2..=1 << 14 { candidate % divisor != 0 } { primes.push(candidate) }
+    if every divisor in 2..=1 << 12 { candidate % divisor != 0 } { primes.push(candidate) }
   }
 
   rows = List.filled_by(100, i => List.filled_by(100, j => Int(i <= j) * primes[j]))

@@ -1,0 +1,19 @@
+import random
+import ./model
+import ./samples { enlarged, integers, random_numbers, random_rows }
+
+type TestSize = Size where it <= 5
+
+test "elimination agrees with Cramer's rule" (size: TestSize, seed: Int) {
+  var rng = random.new(seed)
+  rows = random_rows(edit rng, size, each(1, 1000))
+  right = integers(random_numbers(edit rng, size, 1000))
+
+  var weights = first_dependence(:words(rows), right)
+  if model.cramer(enlarged(rows), right) is some((numerators, denominator)) {
+    expect weights == numerators.map(n => n.neg()) + [denominator]
+  } else {
+    weights.grow_to(size, Integer.from_int(0))
+    expect model.is_null_vector(enlarged(rows), weights)
+  }
+}
