@@ -36,3 +36,18 @@ pub fn random_integer(edit rng: random.Rng, bits: Size) -> Integer {
 pub fn hadamard_rows(size: Size) -> List<List<Int>> {
   List.filled_by(size, i => List.filled_by(size, j => 1 - 2 * ((i & j).count_ones() % 2)))
 }
+
+// Returns balanced digits in a base.
+pub fn random_digits(edit rng: random.Rng, count: Size, base: Int) -> List<F64> {
+  random_numbers(edit rng, count, base / 2).map(digit => F64(digit))
+}
+
+// Returns the number that has these digits, with the lowest first.
+pub fn value_of(digits: [F64], base: Int) -> Integer {
+  var value = Integer.from_int(0)
+  for _, digit in reverse digits {
+    value = value.mul_int(base).add_int(digit.to_int() else panic("it's a digit"))
+  }
+
+  value
+}

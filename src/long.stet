@@ -1,0 +1,62 @@
+// One long number, as a list of balanced digits in floats, with the lowest first.
+import ./radix { Radix, lanes, products_per_carry }
+
+// How many digits of a product are added up at once.
+const columns = 2 * lanes
+
+// Turns whole numbers into the digits of the same total, with no zeros at the top.
+pub simd fn normalize(edit digits: List<F64>, radix: Radix) {
+  var carry = 0.0, at: Size = 0
+  while at < digits.size or carry != 0.0 {
+    if at == digits.size { digits.push(0.0) }
+    parts = radix.split(digits[at] + carry)
+    (digits[at], carry) = (parts.digit, parts.carry)
+    at += 1
+  }
+
+  while digits.last() == 0.0 { digits.pop() }
+}
+
+// Returns `a` times `b`.
+pub fn product(a: [F64], b: [F64], radix: Radix) -> List<F64> {
+  low_product(a, b, a.size + b.size, radix)
+}
+
+// Returns the number nearest to zero that equals `a` times `b`, modulo the base to the power
+// `count`.
+pub simd fn low_product(a: [F64], b: [F64], count: Size, radix: Radix) -> List<F64> {
+  var padded = List.filled(b.size + 2 * columns, 0.0)
+  padded[columns..][..b.size].copy_from(b)
+
+  var digits = List.filled(count.round_up(columns) + 1, 0.0)
+  for column in 0..count by columns {
+    var sums = [[0.0; lanes]; 2], carries = [[0.0; lanes]; 2]
+    end = min(a.size, column + columns)
+    for start in max(0, column + 1 - b.size)..end by products_per_carry {
+      for i in start..min(start + products_per_carry, end) {
+        window = padded[columns + column - i..][..columns]
+        for half in 0..2 {
+          for k in 0..lanes {
+            sums[half][k] = a[i].mul_add(window[half * lanes + k], sums[half][k])
+          }
+        }
+      }
+
+      for half in 0..2 { radix.carry_out(edit sums[half], edit carries[half]) }
+    }
+
+    edit out = digits[column..][..columns + 1]
+    for half in 0..2 {
+      for k in 0..lanes { out[half * lanes + k] += sums[half][k] }
+    }
+
+    for half in 0..2 {
+      for k in 0..lanes { out[half * lanes + k + 1] += carries[half][k] }
+    }
+  }
+
+  normalize(edit digits, radix)
+  digits.truncate(count)
+  while digits.last() == 0.0 { digits.pop() }
+  digits
+}
