@@ -1,16 +1,40 @@
-import ./samples { enlarged, hadamard_rows, integers }
+import random
+import ./model
+import ./samples { enlarged, hadamard_rows, integers, random_integer }
 
-test "the limits hold for a matrix that meets Hadamard's bound, and are close" {
-  // The determinant of this 16 by 16 matrix is 16^8, which has 33 bits.
+type TestSize = Size where it <= 4
+
+test "the bounds are exact for a matrix that meets Hadamard's inequality" {
+  // The determinant of this 16 by 16 matrix is 16^8.
   rows = hadamard_rows(16)
-  right = integers(List.filled(16, -1))
-  expect answer_limits(:words(rows), right) == Limits { numerator_bits: 39, denominator_bits: 34 }
-
   large = enlarged(rows)
-  expect answer_limits(:large(large), right) == Limits { numerator_bits: 47, denominator_bits: 42 }
+  bounds = Bounds(each(Matrix.words(rows), Matrix.large(large)), integers(List.filled(16, -1)))
+  expect bounds.denominator == 32.0 and bounds.row_sum == 4.0 and bounds.right == 0.0
+  expect bounds.numerator.is_near(8.0 * 17.0.log2(), 1e-9)
 }
 
 test "a row of zeros doesn't hide the other rows' minors" {
   rows: List<List<Int>> = [[0, 0], [Int.min_value(), 1]]
-  expect answer_limits(:words(rows), integers([0, 0])).denominator_bits == 65
+  expect Bounds(:words(rows), integers([0, 0])).denominator == 63.0
+}
+
+test "a long right side counts only once" {
+  rows = hadamard_rows(16)
+  right = List.filled(16, Integer.from_int(1).shl(1000))
+  expect Bounds(:words(rows), right).numerator == 32.0 + 1000.0 + 4.0
+}
+
+fn is_within(n: Integer, bits: F64) -> Bool { F64(n.magnitude.bit_length() - 1) <= bits + 1e-9 }
+
+test "a system is within its bounds" (size: TestSize, bits: u8, right_bits: u8, seed: Int) {
+  var rng = random.new(seed)
+  rows = List.filled_by(size, _ => List.filled_by(size, _ => random_integer(edit rng, bits)))
+  right = List.filled_by(size, _ => random_integer(edit rng, right_bits))
+  bounds = Bounds(:large(rows), right)
+
+  sums = model.times(rows.map(row => row.map(n => n.abs())), integers(List.filled(size, 1)))
+  expect sums.all(n => is_within(n, bounds.row_sum)) and right.all(n => is_within(n, bounds.right))
+  (numerators, denominator) = model.cramer(rows, right) else return
+  expect numerators.all(n => is_within(n, bounds.numerator))
+  expect is_within(denominator, bounds.denominator)
 }

@@ -1,114 +1,159 @@
 // Guesses the answer from the digits that have been lifted so far.
 import big { Integer }
 import parallel
-import ./digits
-import ./expansion { Expansion }
-import ./fraction { Fraction, Limits, bits }
-import ./prime { Digit, Prime }
-
-// A guess has to leave this many bits of the digits unused, so that a wrong one is seldom made.
-const spare_bits = 24
+import ./bounds { Bounds, digits_for }
+import ./fraction
+import ./long
+import ./prime { Prime }
+import ./radix { Lanes, Radix, lanes }
+import ./tile { Converter, Factor, Place, add_product, widened }
 
 // Fractions over a common denominator. Unknown `i` is `numerators[i] / denominator`.
 pub data Solution { numerators: List<Integer>, denominator: Integer }
 
-// Returns how many digits leave room for an answer within these limits.
-pub fn digits_enough(limits: Limits, prime: Prime) -> Size {
-  digits_holding(limits.numerator_bits + limits.denominator_bits, prime)
+pub data Guess {
+  // If this is right, it's in lowest terms.
+  solution: Solution,
+
+  // The numerators were found modulo a power of p, so they satisfy the lifted equations modulo that
+  // power. If no equation's error could be that large, every error is zero.
+  is_certain: Bool,
 }
 
-// Returns how many digits make `guess` certain to be right, for an answer within these limits.
-pub fn digits_certain(limits: Limits, prime: Prime) -> Size {
-  digits_holding(limits.numerator_bits + 2 * limits.denominator_bits, prime)
+// The unknowns' digits, in tiles that all have `count` places.
+pub data Digits { tiles: [List<Place>], unknowns: Size, count: Size, prime: Prime }
+
+// The most digits that a guess's numerators and denominator may have.
+data Limits { numerator: Size, denominator: Size }
+
+// Returns how many digits are sure to give a certain guess.
+pub fn digits_enough(bounds: Bounds, prime: Prime) -> Size {
+  limits = largest(bounds, prime)
+  max(limits.numerator + limits.denominator + 1, digits_certain(limits, bounds, prime))
 }
 
-fn digits_holding(answer_bits: Size, prime: Prime) -> Size {
-  // The extra bit covers the floats' rounding.
-  count = F64(answer_bits + spare_bits + 1) / F64(prime.value).log2()
-  count.ceil().to_int() else panic("a matrix in memory has fewer bits than that")
+fn largest(bounds: Bounds, prime: Prime) -> Limits {
+  Limits {
+    numerator: digits_for(bounds.numerator, prime),
+    denominator: digits_for(bounds.denominator, prime),
+  }
 }
 
-// Returns small fractions that have the expansion's digits, or none if there seem to be none. The
-// true answer has to be within `largest`. A guess may be wrong, but if it's right, it's in lowest
-// terms.
-pub fn guess(expansion: Expansion, largest: Limits) -> Solution? {
-  prime = expansion.prime
-  count = expansion.digit_count()
-  modulus = Integer.from_int(prime.value).pow(count)
-  limits = try share_bits(bits(modulus) - 1 - spare_bits, largest)
+// Returns how many digits are more than an equation's error could be, for a guess within limits.
+fn digits_certain(limits: Limits, bounds: Bounds, prime: Prime) -> Size {
+  left = limits.numerator + digits_for(bounds.row_sum, prime)
+  max(left, limits.denominator + digits_for(bounds.right, prime))
+}
+
+// Returns small fractions that have these digits, or none if there seem to be none.
+pub fn guess(digits: Digits, bounds: Bounds) -> Guess? {
+  radix = Radix(digits.prime.value)
+  limits = try share_digits(digits.count - 1, largest(bounds, digits.prime))
+
+  // Usually the first unknown gives nearly all of the common denominator.
+  var denominator: List<F64> = [1.0], next = 0
+  while first_fraction(digits, next, Factor(denominator), limits, radix) is some(unknown) {
+    denominator = try enlarged(denominator, digits, unknown, limits, radix)
+    next = unknown + 1
+  }
 
   // Once the denominator is known, a numerator can be read from about half of the digits.
-  short_count = count - limits.denominator_bits / u64(prime.value).bit_width()
-
-  // Each part is an unknown times the denominators of all the parts before it. Usually the first
-  // part finds nearly all of the common denominator, and the rest are whole numbers.
-  var parts = List<Fraction>(), denominator = Integer.from_int(1)
-  var factor: List<Digit> = [1]
   loop {
-    push_whole_parts(edit parts, expansion, factor, short_count, limits.numerator_bits)
-    if parts.size == expansion.size() { return over_common_denominator(parts) }
-
-    left = Limits { ..limits, denominator_bits: limits.denominator_bits - bits(denominator) + 1 }
-    residue = scaled(expansion, parts.size, factor, count)
-
-    // allow(slow-guard): comparing two numbers costs nothing beside Euclid's algorithm on them.
-    part = try fraction.reconstruct(residue, modulus, left)
-    denominator = denominator.mul(part.denominator)
-    factor = digits.from_integer(denominator, prime)
-    parts.push(part)
-
-    // A fraction that has an expansion can't have the prime in its denominator.
-    if factor[0] == 0 { return none }
-  }
-}
-
-// Shares bits evenly, but gives neither side more than it could use.
-fn share_bits(available: Int, largest: Limits) -> Limits? {
-  if available < 2 { return none }
-  denominator_bits = min(available / 2, largest.denominator_bits)
-  numerator_bits = min(available - denominator_bits, largest.numerator_bits)
-  Limits { numerator_bits, denominator_bits }
-}
-
-// Adds the next unknowns, each times `factor`, for as long as they look like small whole numbers.
-fn push_whole_parts(
-  edit parts: List<Fraction>,
-  expansion: Expansion,
-  factor: [Digit],
-  count: Size,
-  max_bits: Int,
-) {
-  // Batches double, so that a long run uses every core and a short one wastes little.
-  var batch = 1
-  while parts.size < expansion.size() {
-    first = parts.size
-    numerators = parallel.filled_by(
-      min(batch, expansion.size() - first),
-      i => scaled(expansion, first + i, factor, count),
-    )
-    for numerator in take numerators {
-      if bits(numerator) > max_bits { return }
-      parts.push(Fraction { numerator, denominator: Integer.from_int(1) })
+    certain =
+      digits_certain(Limits { ..limits, denominator: denominator.size }, bounds, digits.prime)
+    count = min(digits.count, max(certain, limits.numerator + 1))
+    converter = Converter(radix, max(limits.numerator, denominator.size))
+    numerators = scaled(digits, Factor(denominator), count, limits, converter) catch NotWhole(e) {
+      denominator = try enlarged(denominator, digits, e.unknown, limits, radix)
+      continue
     }
 
-    batch *= 2
+    solution = Solution { numerators, denominator: converter.integer(denominator) }
+    return Guess { solution, is_certain: count >= certain }
   }
 }
 
-// Returns the number nearest to zero that equals `factor` times an unknown, modulo p^count.
-fn scaled(expansion: Expansion, unknown: Size, factor: [Digit], count: Size) -> Integer {
-  product = digits.low_product(factor, expansion.digits_of(unknown, count), expansion.prime)
-  digits.to_integer(product, expansion.prime)
+// Shares digits evenly, but gives neither side more than it could use.
+fn share_digits(available: Int, largest: Limits) -> Limits? {
+  if available < 2 { return none }
+  denominator = min(max(available / 2, available - largest.numerator), largest.denominator)
+  Limits { numerator: min(available - denominator, largest.numerator), denominator }
 }
 
-// Multiplies each part's numerator by the denominators of the parts after it.
-fn over_common_denominator(parts: [Fraction]) -> Solution {
-  var numerators = List<Integer>(), denominator = Integer.from_int(1)
-  for _, part in reverse parts {
-    numerators.push(part.numerator.mul(denominator))
-    denominator = denominator.mul(part.denominator)
+// Returns the first unknown from `start` on that plainly isn't a small whole number when it's
+// multiplied by `factor`. It looks at just two places above the limit, so it may miss one.
+fn first_fraction(
+  digits: Digits,
+  start: Size,
+  factor: Factor,
+  limits: Limits,
+  radix: Radix,
+) -> Size? {
+  tiles = digits.tiles[start / lanes..]
+  found =
+    try parallel.find_where(tiles, tile => fraction_in(tile, factor, limits, radix) is not none)
+  (start / lanes + found) * lanes + try fraction_in(tiles[found], factor, limits, radix)
+}
+
+fn fraction_in(tile: [Place], factor: Factor, limits: Limits, radix: Radix) -> Size? {
+  // The carries that are left out change the first place above the limit by one at most.
+  from = max(0, limits.numerator - 2)
+  var places = List.filled(limits.numerator + 2 - from, [0.0; lanes])
+  add_product(edit places, from, widened(tile[..limits.numerator + 2]), factor, radix)
+  for k in 0..lanes {
+    if places[places.size - 2][k].abs() > 1.0 or places[places.size - 1][k] != 0.0 { return k }
   }
 
-  numerators.reverse()
-  Solution { numerators, denominator }
+  none
+}
+
+// Returns the multiple of the denominator that suits one more unknown, if it's within the limits.
+fn enlarged(
+  denominator: [F64],
+  digits: Digits,
+  unknown: Size,
+  limits: Limits,
+  radix: Radix,
+) -> List<F64>? {
+  own = digits.tiles[unknown / lanes].map(place => F64(place[unknown % lanes]))
+  residue = long.low_product(denominator, own, digits.count, radix)
+  missing = fraction.denominator(residue, digits.count, limits.numerator, radix)
+
+  // A fraction that has an expansion can't have the prime in its denominator.
+  if missing.size > limits.denominator or missing[0] == 0.0 or missing == [1.0] { return none }
+  product = long.product(denominator, missing, radix)
+  if product.size > limits.denominator { none } else { product }
+}
+
+data NotWhole { unknown: Size }
+
+// Returns each unknown times `factor`, modulo p^count, or fails if that's beyond the limit.
+fn scaled(
+  digits: Digits,
+  factor: Factor,
+  count: Size,
+  limits: Limits,
+  converter: Converter,
+) -> List<Integer> {
+  parts = parallel.filled_by(digits.tiles.size, t => {
+    var places = List.filled(count, [0.0; lanes])
+    add_product(
+      edit places,
+      0,
+      widened(digits.tiles[t][..count]),
+      factor,
+      Radix(digits.prime.value),
+    )
+    for place in places[limits.numerator..] {
+      if place.find_where(digit => digit != 0.0) is some(k) {
+        fail NotWhole { unknown: t * lanes + k }
+      }
+    }
+
+    converter.integers(places, min(lanes, digits.unknowns - t * lanes))
+  })
+
+  var numerators = List<Integer>()
+  for part in take parts { numerators.append(part) }
+  numerators
 }

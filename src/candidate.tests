@@ -1,51 +1,82 @@
-import ./samples { TestPrime, integers }
+import ./prime { largest_prime }
+import ./samples { TestPrime, expand, integers }
 
-// Lifts this many digits of the fractions, which are given as (numerator, denominator).
-fn expanded(fractions: [(Int, Int)], prime: Prime, count: Size) -> Expansion {
-  size = fractions.size
-  rows = List.filled_by(size, i => List.filled_by(size, j => Int(i == j) * fractions[i].1))
-  var expansion = Expansion.new(:words(rows), integers(fractions.map(pair => pair.0)), prime)
-  for _ in 0..count { expect expansion.lift() }
-  expansion
+// Guesses from this many digits of the fractions, which are given as (numerator, denominator).
+fn guess_from(
+  fractions: [(Integer, Integer)],
+  prime: Prime,
+  count: Size,
+  bounds: Bounds,
+) -> Guess? {
+  var tiles = List.filled(fractions.size.ceil_div(lanes), List.filled(count, [F32(0); lanes]))
+  for j, (top, bottom) in fractions {
+    for i, digit in expand(top, bottom, count, prime.value) {
+      tiles[j / lanes][i][j % lanes] = F32(digit)
+    }
+  }
+
+  guess(Digits { tiles, unknowns: fractions.size, count, prime }, bounds)
 }
 
-const roomy = Limits { numerator_bits: 1000, denominator_bits: 1000 }
+fn small(fractions: [(Int, Int)]) -> List<(Integer, Integer)> {
+  fractions.map(((top, bottom)) => (Integer.from_int(top), Integer.from_int(bottom)))
+}
+
+const roomy = Bounds { numerator: 1000.0, denominator: 1000.0, row_sum: 40.0, right: 40.0 }
 
 fn solution(numerators: [Int], denominator: Int) -> Solution {
   Solution { numerators: integers(numerators), denominator: Integer.from_int(denominator) }
 }
 
 test "the common denominator grows as unknowns need it to" {
-  prime = each(TestPrime.all).prime()
-  expansion = expanded([(0, 1), (3, 1), (1, 2), (-4, 8), (2, -7), (5, 1), (3, 28)], prime, 60)
-  expect guess(expansion, roomy) == solution([0, 84, 14, -14, -8, 140, 3], 28)
+  fractions = small([(0, 1), (3, 1), (1, 2), (-4, 8), (2, -7), (5, 1), (3, 28)])
+  expect guess_from(fractions.repeat(3) + small([(1, 3)]), each(TestPrime.all).prime(), 60, roomy)
+    == Guess {
+      solution: solution([0, 252, 42, -42, -24, 420, 9].repeat(3) + [28], 84),
+      is_certain: true,
+    }
 }
 
 test "too few digits give no guess" {
-  fractions = [(1, 1), (123_456_789_012, 987_654_321_013)]
+  fractions = small([(1, 1), (123_456_789_012, 987_654_321_013)])
   for count in 0..5 {
-    expect guess(expanded(fractions, TestPrime.largest.prime(), count), roomy) is none
+    expect guess_from(fractions, largest_prime, count, roomy) is none
   }
 
-  expect guess(expanded(fractions, TestPrime.largest.prime(), 5), roomy)
+  expect guess_from(fractions, largest_prime, 5, roomy)?.solution
     == solution([987_654_321_013, 123_456_789_012], 987_654_321_013)
 }
 
-test "bits that the denominator can't use go to the numerator" {
-  prime = TestPrime.largest.prime()
-  limits = Limits { numerator_bits: 63, denominator_bits: 2 }
-  expansion = expanded([(Int.max_value(), 3)], prime, digits_enough(limits, prime))
-  expect expansion.digit_count() == 4
-  expect guess(expansion, roomy) is none
-  expect guess(expansion, limits) == solution([Int.max_value()], 3)
+test "digits that one side of the fraction can't use go to the other" {
+  (top, bottom) = each((Int.max_value(), 3), (3, Int.max_value()))
+  bounds = Bounds {
+    numerator: F64(top).log2(),
+    denominator: F64(bottom).log2(),
+    row_sum: F64(bottom).log2(),
+    right: F64(top).log2(),
+  }
+
+  expect digits_enough(bounds, largest_prime) == 5
+  expect guess_from(small([(top, bottom)]), largest_prime, 5, roomy) is none
+  expect guess_from(small([(top, bottom)]), largest_prime, 5, bounds)
+    == Guess { solution: solution([top], bottom), is_certain: true }
 }
 
-test "a fraction that starts like a whole number fools a guess, until there are enough digits" {
-  // 1 / (1 - 3^39) is 1 + 3^39 + 3^78 + ...
-  prime = TestPrime.three.prime()
-  fractions = [(1, 1 - 3.pow(39))]
-  limits = Limits { numerator_bits: 62, denominator_bits: 62 }
-  expect guess(expanded(fractions, prime, 30), limits) == solution([1], 1)
-  expect guess(expanded(fractions, prime, digits_certain(limits, prime)), limits)
-    == solution([-1], 3.pow(39) - 1)
+test "a fraction that starts like a whole number never fools a certain guess" {
+  // 1 / (1 - p^9) is 1 + p^9 + p^18 + ...
+  one = Integer.from_int(1)
+  bottom = Integer.from_int(largest_prime.value).pow(9).sub(one)
+  bounds = Bounds { numerator: 0.0, denominator: 216.0, row_sum: 216.0, right: 0.0 }
+  expect guess_from([(one.neg(), bottom)], largest_prime, 9, bounds)
+    == Guess { solution: solution([1], 1), is_certain: false }
+  expect guess_from(
+    [(one.neg(), bottom)],
+    largest_prime,
+    digits_enough(bounds, largest_prime),
+    bounds,
+  )
+    == Guess {
+      solution: Solution { numerators: [one.neg()], denominator: bottom },
+      is_certain: true,
+    }
 }

@@ -4,10 +4,13 @@
 // however large the entries are, and dividing the leftover error by p just moves one place along.
 import big { Integer }
 import parallel
+import ./candidate { Digits }
 import ./digits
 import ./inverse { invert }
 import ./matrix { Matrix }
 import ./prime { Digit, Prime, rows_per_task }
+import ./radix { lanes }
+import ./tile { Place }
 
 // The digits so far of the system's solution. If the matrix is singular modulo the prime, they're
 // instead those of a vector that it sends to zero, and that has a 1 in one position.
@@ -17,8 +20,8 @@ pub type Expansion {
   equations: List<Equation>,
   inverse: List<List<Digit>>,
 
-  // For each place, the digit of every unknown.
-  places: List<List<Digit>> = [],
+  tiles: List<List<Place>>,
+  pub readonly count: Size = 0,
 
   // The digits for the next place, which haven't been counted in the errors yet.
   next: List<Digit>,
@@ -42,8 +45,9 @@ pub fn Expansion.new(matrix: Matrix, right: [Integer], prime: Prime) -> Expansio
   }
 
   inverse = invert(equations.map(equation => equation.planes[0]), prime)
+  tiles = List.filled(right.size.ceil_div(lanes), List<Place>())
   if inverse.null_vector is some(next) {
-    return Expansion { prime, is_null_vector: true, equations, inverse: inverse.rows, next }
+    return Expansion { prime, is_null_vector: true, equations, inverse: inverse.rows, tiles, next }
   }
 
   for i, edit equation in equations {
@@ -51,27 +55,22 @@ pub fn Expansion.new(matrix: Matrix, right: [Integer], prime: Prime) -> Expansio
   }
 
   next = correction(inverse.rows, equations.map(equation => equation.error_at(0, prime)), prime)
-  Expansion { prime, is_null_vector: false, equations, inverse: inverse.rows, next }
+  Expansion { prime, is_null_vector: false, equations, inverse: inverse.rows, tiles, next }
 }
 
-// Returns the number of unknowns.
-pub fn Expansion.size(self) -> Size { @equations.size }
-
-// Returns how many digits each unknown has so far.
-pub fn Expansion.digit_count(self) -> Size { @places.size }
-
-// Returns the lowest `count` digits of an unknown.
-pub fn Expansion.digits_of(self, unknown: Size, count: Size) -> List<Digit> {
-  @places[..count].map(place => place[unknown])
+pub fn Expansion.digits(self) -> Digits {
+  Digits { tiles: @tiles, unknowns: @equations.size, count: @count, prime: @prime }
 }
 
 // Adds a digit to every unknown. Returns false if some equation can't be met in that place, and
 // the expansion is then of no more use. That shows that the prime was unlucky: it made an equation
 // look like a combination of the others, which it isn't.
 pub fn Expansion.lift(edit self) -> Bool {
-  place = @places.size
-  errors = add_to_errors(edit @equations, place, @next, @prime) else return false
-  @places.push(replace(edit @next, correction(@inverse, errors, @prime)))
+  errors = add_to_errors(edit @equations, @count, @next, @prime) else return false
+  for edit tile in @tiles { tile.push([F32(0); lanes]) }
+  for j, digit in @next { @tiles[j / lanes][@count][j % lanes] = F32(digit) }
+  @next = correction(@inverse, errors, @prime)
+  @count += 1
   true
 }
 

@@ -1,7 +1,11 @@
 import random
-import ./samples { TestPrime, enlarged, integers, random_integer, random_rows }
+import ./samples { TestPrime, enlarged, integers, random_integer, random_rows, value_of }
 
 type TestSize = Size where it <= 6
+
+fn Expansion.digits_of(self, unknown: Size) -> List<F64> {
+  @tiles[unknown / lanes].map(place => F64(place[unknown % lanes]))
+}
 
 test "the digits of 1/2 in base 5 are all -2, and those of an integer end" {
   rows: List<List<Int>> = [[2, 0], [0, -1]]
@@ -9,8 +13,8 @@ test "the digits of 1/2 in base 5 are all -2, and those of an integer end" {
   for _ in 0..4 { expect expansion.lift() }
 
   expect not expansion.is_null_vector
-  expect expansion.digits_of(0, 4) == [-2, -2, -2, -2]
-  expect expansion.digits_of(1, 4) == [-2, -1, 0, 0]
+  expect expansion.digits_of(0) == [-2.0, -2.0, -2.0, -2.0]
+  expect expansion.digits_of(1) == [-2.0, -1.0, 0.0, 0.0]
 }
 
 test "an unlucky prime is found out at the first place where it matters" {
@@ -33,14 +37,14 @@ test "k digits satisfy the equations modulo p^k" (
   right = List.filled_by(size, _ => random_integer(edit rng, 2 * Int(bits)))
 
   var expansion = Expansion.new(:large(rows), right, prime)
-  while expansion.digit_count() < 25 and expansion.lift() {}
-  count = expansion.digit_count()
+  while expansion.count < 25 and expansion.lift() {}
+  count = expansion.count
   expect count == 25 or expansion.is_null_vector
 
   for i, row in rows {
     var error = if expansion.is_null_vector { Integer.from_int(0) } else { right[i] }
     for j, entry in row {
-      error = error.sub(entry.mul(digits.to_integer(expansion.digits_of(j, count), prime)))
+      error = error.sub(entry.mul(value_of(expansion.digits_of(j), prime.value)))
     }
 
     expect digits.from_integer(error, prime).first_items(count).all(digit => digit == 0)

@@ -1,83 +1,163 @@
 // Finds the small fraction that a residue stands for, by stopping Euclid's algorithm partway.
-import big { Integer }
+//
+// It works in base p, on the digits as they were lifted. Floats choose the steps, from the leading
+// digits alone. A badly chosen step would only cost time, since every step is applied exactly.
+import ./long
+import ./radix { Radix }
 
-// How many leading bits Lehmer's shortcut looks at. The sum of two such numbers fits in an Int.
-const leading_bits = 62
+// How many digits are combined at once.
+const width = 8
 
-pub data Fraction { numerator: Integer, denominator: Integer }
+// Returns the denominator of a fraction whose numerator equals it times `residue`, modulo p^count,
+// and is less than p^numerator_size. If there's such a fraction in lowest terms, whose two parts
+// fit in `numerator_size` digits and in all but one of the rest, that's the one that's found.
+pub simd fn denominator(
+  residue: [F64],
+  count: Size,
+  numerator_size: Size,
+  radix: Radix,
+) -> List<F64> {
+  require residue.size <= count
 
-// The most bits that a fraction's numerator and denominator may have, not counting a sign.
-pub data Limits { numerator_bits: Int, denominator_bits: Int }
-
-// Returns a fraction within the limits whose denominator is positive, and whose numerator equals
-// its denominator times `residue`, modulo `modulus`. If there's such a fraction in lowest terms,
-// and the modulus has at least two more bits than the limits add up to, that's the one that's
-// found.
-pub fn reconstruct(residue: Integer, modulus: Integer, limits: Limits) -> Fraction? {
-  require residue.magnitude.compare(modulus.magnitude) < 0, limits.numerator_bits >= 0
-
-  // Each remainder equals its cofactor times the residue, modulo the modulus.
-  var remainders = Pair { earlier: modulus, later: residue.abs() }
-  var cofactors = Pair { earlier: Integer.from_int(0), later: Integer.from_int(1) }
-  if residue.negative { cofactors.later = cofactors.later.neg() }
-
-  while bits(remainders.later) > limits.numerator_bits {
-    // A shortcut takes off up to a word, so near the limit it could pass the fraction by.
-    is_far = bits(remainders.later) > limits.numerator_bits + 64
-    if is_far and shortcut(remainders) is some(steps) {
-      remainders.apply(steps)
-      cofactors.apply(steps)
+  // Each remainder equals its cofactor times the residue, modulo p^count.
+  var remainders = Pair(List.filled(count, 0.0) + [1.0], residue, radix)
+  var cofactors = Pair([], [1.0], radix)
+  while remainders.later.has_more_than(numerator_size, radix) {
+    quotient = remainders.quotient(radix)
+    if quotient.shift == 0 and quotient.leading.abs() < 0.75 {
+      remainders.swap()
+      cofactors.swap()
     } else {
-      division = remainders.earlier.div_rem_floor(remainders.later) else panic("it isn't zero")
-      remainders.advance(division.remainder)
-      cofactors.advance(cofactors.earlier.sub(division.quotient.mul(cofactors.later)))
+      steps = choose_steps(quotient, radix)
+      remainders.apply(steps, quotient.shift, radix)
+      cofactors.apply(steps, quotient.shift, radix)
     }
   }
 
-  if bits(cofactors.later) > limits.denominator_bits { return none }
-  Fraction {
-    numerator: remainders.later.mul_int(cofactors.later.sign()),
-    denominator: cofactors.later.abs(),
+  var found = take cofactors.later.digits
+  long.normalize(edit found, radix)
+  if (found.last() else 0.0) < 0.0 {
+    for edit digit in found { digit = -digit }
+  }
+
+  found
+}
+
+// A number whose digits may be as large as 5p, since a carry moves only one place in each step.
+// Those from `size` on are zero.
+type Loose { digits: List<F64>, size: Size }
+
+// Moves the top digit down for as long as there's room, so that the leading digits can't cancel.
+inline fn Loose.settle(edit self, radix: Radix) {
+  while @size > 1 {
+    joined = @digits[@size - 1] * radix.base + @digits[@size - 2]
+    if joined.abs() > 4.0 * radix.base { return }
+    @digits[@size - 2] = joined
+    @digits[@size - 1] = 0.0
+    @size -= 1
   }
 }
 
-// Returns how many bits `n` takes, not counting its sign.
-pub fn bits(n: Integer) -> Int { n.magnitude.bit_length() }
+// Returns the number divided by p^(size - 4), nearly.
+inline fn Loose.leading(self, radix: Radix) -> F64 {
+  var value = 0.0
+  for below in 1..=4 {
+    value = value.mul_add(radix.base, @digits.get(@size - below) else 0.0)
+  }
+
+  value
+}
+
+// Returns true if the number is at least p^count, or very nearly.
+inline fn Loose.has_more_than(self, count: Size, radix: Radix) -> Bool {
+  if @size < count or @size > count + 2 { return @size > count }
+  @leading(radix).abs() >= radix.base.powi(count + 4 - @size)
+}
 
 // The last two terms of a sequence.
-type Pair { earlier: Integer, later: Integer }
+type Pair { earlier: Loose, later: Loose }
+
+// About `leading` times p^shift. That leaves less than a digit in `leading`.
+data Quotient { leading: F64, shift: Size }
 
 // Several of Euclid's steps at once, as the weights of a pair's terms in the pair that they lead
-// to.
-type Steps { earlier: (Int, Int), later: (Int, Int) }
+// to. Each term's two weights add up to at most 0.9p, which keeps loose digits within 5p.
+data Steps { earlier: (F64, F64), later: (F64, F64) }
 
-fn Pair.advance(edit self, take next: Integer) { @earlier = replace(edit @later, next) }
-
-fn Pair.apply(edit self, steps: Steps) {
-  self = Pair { earlier: @weighted(steps.earlier), later: @weighted(steps.later) }
-}
-
-fn Pair.weighted(self, weights: (Int, Int)) -> Integer {
-  @earlier.mul_int(weights.0).add(@later.mul_int(weights.1))
-}
-
-// Lehmer's shortcut: returns the steps that the leading bits alone decide, or none if they decide
-// none. See Knuth, The Art of Computer Programming, section 4.5.2, algorithm L.
-fn shortcut(remainders: Pair) -> Steps? {
-  shift = bits(remainders.earlier) - leading_bits
-  var u = leading(remainders.earlier, shift), v = leading(remainders.later, shift)
-  var a = 1, b = 0, c = 0, d = 1
-
-  // The true quotient lies between these two.
-  while v + c != 0 and v + d != 0 {
-    quotient = (u + a) / (v + c)
-    if quotient != (u + b) / (v + d) { break }
-    (a, c) = (c, a - quotient * c)
-    (b, d) = (d, b - quotient * d)
-    (u, v) = (v, u - quotient * v)
+inline fn Pair.new(earlier: [F64], later: [F64], radix: Radix) -> Pair {
+  var pair = Pair {
+    earlier: Loose { digits: earlier, size: earlier.size },
+    later: Loose { digits: later, size: later.size },
   }
 
-  if b == 0 { none } else { Steps { earlier: (a, b), later: (c, d) } }
+  pair.earlier.settle(radix)
+  pair.later.settle(radix)
+  pair
 }
 
-fn leading(n: Integer, shift: Size) -> Int { n.shr(shift).to_int() else panic("it has 62 bits") }
+fn Pair.swap(edit self) { swap(edit @earlier, edit @later) }
+
+// Divides the earlier term by the later, which isn't zero.
+inline fn Pair.quotient(self, radix: Radix) -> Quotient {
+  var leading = @earlier.leading(radix) / @later.leading(radix), shift = @earlier.size - @later.size
+  while shift < 0 or leading.abs() > 0.75 * radix.base {
+    (leading, shift) = (leading / radix.base, shift + 1)
+  }
+
+  while shift > 0 and leading.abs() < 0.75 { (leading, shift) = (leading * radix.base, shift - 1) }
+  Quotient { leading, shift }
+}
+
+// Lehmer's shortcut: returns as many steps as the quotient of the two terms decides. A quotient of
+// several digits takes a step for each, and those leave the terms in the same order.
+inline fn choose_steps(quotient: Quotient, radix: Radix) -> Steps {
+  if quotient.shift > 0 {
+    return Steps { earlier: (1.0, -quotient.leading.round_half_even()), later: (0.0, 1.0) }
+  }
+
+  var steps = Steps { earlier: (1.0, 0.0), later: (0.0, 1.0) }, u = quotient.leading, v = 1.0
+  while v != 0.0 {
+    factor = -(u / v).round_half_even()
+    next = (
+      factor.mul_add(steps.later.0, steps.earlier.0),
+      factor.mul_add(steps.later.1, steps.earlier.1),
+    )
+    if next.0.abs() + next.1.abs() > 0.9 * radix.base { break }
+    steps = Steps { earlier: steps.later, later: next }
+    (u, v) = (v, factor.mul_add(v, u))
+  }
+
+  steps
+}
+
+// Applies the steps, with the later term moved up by `shift` places.
+inline fn Pair.apply(edit self, steps: Steps, shift: Size, radix: Radix) {
+  size = max(@earlier.size - shift, @later.size) + 1
+  count = size.round_up(width)
+  @earlier.digits.grow_to(shift + count, 0.0)
+  @later.digits.grow_to(count, 0.0)
+  combine(edit @earlier.digits[shift..][..count], edit @later.digits[..count], steps, radix)
+
+  (@earlier.size, @later.size) = (shift + size, size)
+  @earlier.settle(radix)
+  @later.settle(radix)
+}
+
+simd fn combine(edit earlier: [F64], edit later: [F64], steps: Steps, radix: Radix) {
+  require earlier.size == later.size
+
+  var earlier_carries = [0.0; width], later_carries = [0.0; width], at: Size = 0
+  while at + width <= earlier.size {
+    var first = [0.0; width], second = [0.0; width]
+    for k in 0..width {
+      first[k] = earlier[at + k].mul_add(steps.earlier.0, later[at + k] * steps.earlier.1)
+      second[k] = earlier[at + k].mul_add(steps.later.0, later[at + k] * steps.later.1)
+    }
+
+    radix.carry_along(edit first, edit earlier_carries)
+    radix.carry_along(edit second, edit later_carries)
+    for k in 0..width { earlier[at + k] = first[k] }
+    for k in 0..width { later[at + k] = second[k] }
+    at += width
+  }
+}

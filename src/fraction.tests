@@ -1,58 +1,56 @@
+import big { Integer }
 import random
-import ./samples { random_integer }
+import ./samples { TestPrime, digits_of, expand, random_integer, value_of }
 
-// Euclid's algorithm, one division at a time.
-fn plain_reconstruct(residue: Integer, modulus: Integer, limits: Limits) -> Fraction? {
-  var r0 = modulus, r1 = residue.abs()
-  var t0 = Integer.from_int(0), t1 = Integer.from_int(if residue.negative { -1 } else { 1 })
-  while r1.magnitude.bit_length() > limits.numerator_bits {
-    quotient = r0.div_rem_floor(r1)?.quotient else panic("it isn't zero")
-    (r0, r1) = (r1, r0.sub(quotient.mul(r1)))
-    (t0, t1) = (t1, t0.sub(quotient.mul(t1)))
-  }
+type TestSize = Size where 1 <= it <= 12
 
-  if t1.magnitude.bit_length() > limits.denominator_bits { return none }
-  Fraction { numerator: if t1.negative { r1.neg() } else { r1 }, denominator: t1.abs() }
+fn expect_found(top: Integer, bottom: Integer, numerator_size: Size, count: Size, base: Int) {
+  if bottom.is_zero() or digits_of(bottom, base)[0] == 0.0 { return }
+  common = top.magnitude.gcd(bottom.magnitude).to_integer()
+  found = denominator(expand(top, bottom, count, base), count, numerator_size, Radix(base))
+  expect value_of(found, base).mul(common) == bottom.abs()
 }
 
-test "every small fraction is found from its residue, and no other residue gives one" {
-  // This prime has 9 bits, which is two more than the limits.
-  modulus = 257
-  limits = Limits { numerator_bits: 4, denominator_bits: 3 }
-  for residue in -256..=256 {
-    var expected: Fraction? = none
-    for denominator in reverse 1..8 {
-      numerator = (residue * denominator + 128).floor_mod(modulus) - 128
-      if numerator.abs() < 16 {
-        expected = Fraction {
-          numerator: Integer.from_int(numerator),
-          denominator: Integer.from_int(denominator),
-        }
-      }
+test "every small fraction is found from three digits" {
+  for top in -15..=15 {
+    for bottom in 1..8 {
+      expect_found(Integer.from_int(top), Integer.from_int(bottom), 1, 3, TestPrime.largest.value)
     }
-
-    expect reconstruct(Integer.from_int(residue), Integer.from_int(modulus), limits) == expected
   }
 }
 
-test "the shortcut stops where plain steps would" (seed: Int, shorter: u8, numerator_bits: u8) {
+test "a fraction is found with one digit to spare, or with many" (
+  base: TestPrime,
+  sizes: [TestSize; 2],
+  shorter: [u8; 2],
+  seed: Int,
+) {
   var rng = random.new(seed)
-  modulus = Integer.from_int(3).pow(400)
-  residue = random_integer(edit rng, 633 - shorter)
-  limits = Limits { numerator_bits: 2 * Int(numerator_bits), denominator_bits: 640 }
-  expect reconstruct(residue, modulus, limits) == plain_reconstruct(residue, modulus, limits)
+  top = random_integer(edit rng, max(0, 23 * sizes[0] - 1 - shorter[0]))
+  bottom = random_integer(edit rng, max(2, 23 * sizes[1] - 1 - shorter[1]))
+  expect_found(top, bottom, sizes[0], sizes[0] + sizes[1] + each(1, 20), base.value)
 }
 
-test "the shortcut copes with the smallest quotients, and with huge ones among them" {
-  huge = Integer.from_int(1).shl(each(0, 30, 61, 62, 63, 64, 200))
-  var residue = Integer.from_int(1), modulus = Integer.from_int(1)
+test "the largest fractions that fit are found" (base: TestPrime, sizes: [TestSize; 2], less: u8) {
+  top = Integer.from_int(base.value).pow(sizes[0]).shr(1).sub_int(less)
+  bottom = Integer.from_int(base.value).pow(sizes[1]).shr(1)
+  expect_found(top.mul_int(each(1, -1)), bottom, sizes[0], sizes[0] + sizes[1] + 1, base.value)
+}
+
+test "the steps cope with the smallest quotients, and with huge ones among them" {
+  // The quotients of this fraction's residue start with the same ones, in some order.
+  base = TestPrime.largest.value
+  huge = Integer.from_int(1).shl(each(0, 1, 22, 23, 24, 25, 47, 48, 64, 200))
+  var top = Integer.from_int(1), bottom = Integer.from_int(1)
   for step in 0..500 {
     quotient = if step % 150 == 149 { huge } else { Integer.from_int(1) }
-    (residue, modulus) = (modulus, modulus.mul(quotient).add(residue))
+    (top, bottom) = (bottom, bottom.mul(quotient).add(top))
   }
 
-  for numerator_bits in 0..300 by 13 {
-    limits = Limits { numerator_bits, denominator_bits: 2000 }
-    expect reconstruct(residue, modulus, limits) == plain_reconstruct(residue, modulus, limits)
-  }
+  // Near top / bottom of the modulus, `bottom` times the residue is nearly a multiple of it.
+  size = digits_of(bottom, base).size
+  scaled = Integer.from_int(base).pow(2 * size + 1).mul(top.sub(bottom))
+  residue = digits_of(scaled.div_rem_floor(bottom)?.quotient else panic("it isn't zero"), base)
+  found = denominator(residue.first_items(2 * size + 1), 2 * size + 1, size, Radix(base))
+  expect value_of(found, base) == bottom
 }

@@ -40,5 +40,22 @@ pub inline fn Radix.carry_out(self, edit numbers: Lanes, edit carries: Lanes) {
   }
 }
 
+// The lanes of `places` are neighboring places of one number. This moves each one's carry up a
+// place. `carries` holds those of the places before, and then these.
+pub inline fn Radix.carry_along(self, edit places: [F64; 8], edit carries: [F64; 8]) {
+  var own = [0.0; 8], moved = [0.0; 8]
+  for k in 0..8 {
+    parts = @split(places[k])
+    (places[k], own[k]) = (parts.digit, parts.carry)
+  }
+
+  for k in 0..8 {
+    moved[k] = if k == 0 { carries[7] } else { own[k - 1] }
+  }
+
+  for k in 0..8 { places[k] += moved[k] }
+  carries = own
+}
+
 // Converts a whole number below 2^51, by reading it from the low bits of a float.
 pub inline fn whole(n: F64) -> Int { Int.wrap((n + rounder).bits() -% rounder.bits()) }

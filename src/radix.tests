@@ -3,7 +3,6 @@ import ./samples { TestPrime }
 type Exact = Int where -(1 << 52) < it < 1 << 52
 
 test "a float's split adds up to it, and its digit is balanced" (base: TestPrime, any: Exact) {
-  if base.value < 1 << 23 { return }
   half = base.value / 2
   near = any - any % base.value
   for n in [any, near + half, near + half + 1, near - half, near - half - 1] {

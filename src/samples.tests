@@ -7,11 +7,10 @@ pub fn integers(numbers: [Int]) -> List<Integer> { numbers.map(n => Integer.from
 
 pub fn enlarged(rows: [List<Int>]) -> List<List<Integer>> { rows.map(row => integers(row)) }
 
-// The largest prime is the one that's nearly always used. The small ones are often unlucky.
+// The largest prime is the one that's nearly always used.
 pub table TestPrime | value: Int {
-  three             | 3
-  five              | 5
-  medium            | 65_521
+  smallest          | 8_388_617
+  medium            | 12_582_917
   largest           | 16_769_023
 }
 
@@ -24,6 +23,12 @@ pub fn random_numbers(edit rng: random.Rng, count: Size, limit: Int) -> List<Int
 
 pub fn random_rows(edit rng: random.Rng, size: Size, limit: Int) -> List<List<Int>> {
   List.filled_by(size, _ => random_numbers(edit rng, size, limit))
+}
+
+// Returns a matrix that looks small modulo the prime, so that the prime is often unlucky for it.
+pub fn unlucky_rows(edit rng: random.Rng, size: Size, prime: Int) -> List<List<Int>> {
+  random_rows(edit rng, size, 1)
+    .map(row => row.map(n => { n + rng.between(-1, 1) * prime.pow(rng.between(1, 2)) }))
 }
 
 // Returns a number of either sign, with at most this many bits.
@@ -50,4 +55,30 @@ pub fn value_of(digits: [F64], base: Int) -> Integer {
   }
 
   value
+}
+
+// Returns a number's balanced digits in an odd base.
+pub fn digits_of(take n: Integer, base: Int) -> List<F64> {
+  var digits = List<F64>()
+  while not n.is_zero() {
+    parts = n.add_int(base / 2).div_rem_floor(Integer.from_int(base)) else panic("it isn't zero")
+    digits.push(F64((parts.remainder.to_int() else panic("it's a digit")) - base / 2))
+    n = parts.quotient
+  }
+
+  digits
+}
+
+// Returns the lowest digits of a fraction, in a base that's prime.
+pub fn expand(take top: Integer, bottom: Integer, count: Size, base: Int) -> List<F64> {
+  prime = Integer.from_int(base)
+  low = bottom.div_rem_floor(prime)?.remainder else panic("it isn't zero")
+  inverse = big.pow_mod(low.magnitude, prime.sub_int(2).magnitude, prime.magnitude)
+    else panic("it isn't zero")
+  List.filled_by(count, _ => {
+    residue = top.mul(inverse.to_integer()).add_int(base / 2).div_rem_floor(prime)?.remainder
+    digit = (residue?.to_int() else panic("it's a digit")) - base / 2
+    top = top.sub(bottom.mul_int(digit)).div_rem_floor(prime)?.quotient else panic("it isn't zero")
+    F64(digit)
+  })
 }

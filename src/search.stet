@@ -1,10 +1,9 @@
-// Lifts digits until a guess passes the exact check, and changes the prime if it's unlucky.
+// Lifts digits until a guess is shown to be right, and changes the prime if it's unlucky.
 import big { Integer }
-import ./bounds
+import ./bounds { Bounds }
 import ./candidate { Solution }
 import ./elimination
 import ./expansion { Expansion }
-import ./fraction { Limits }
 import ./matrix { Matrix }
 import ./prime { Prime, largest_prime }
 
@@ -23,23 +22,23 @@ pub spec fn holds(answer: Answer, matrix: Matrix, right: [Integer]) -> Bool {
 
 // Solves a square system.
 pub fn find_answer(matrix: Matrix, right: [Integer]) -> Answer {
-  require matrix.size() == right.size
-  claim holds(result, matrix, right)
+  require matrix.size() == right.size, matrix.has_width(right.size)
+  tested claim holds(result, matrix, right)
 
   search_from(largest_prime, matrix, right)
 }
 
 fn search_from(first: Prime, matrix: Matrix, right: [Integer]) -> Answer {
-  require matrix.size() == right.size
-  claim holds(result, matrix, right)
+  require matrix.size() == right.size, matrix.has_width(right.size)
+  tested claim holds(result, matrix, right)
 
-  limits = bounds.answer_limits(matrix, right)
+  bounds = Bounds(matrix, right)
   var prime = first
   loop {
     decreases prime.value
 
     var expansion = Expansion.new(matrix, right, prime)
-    if lift_to_answer(edit expansion, matrix, right, limits) is some(answer) { return answer }
+    if lift_to_answer(edit expansion, matrix, right, bounds) is some(answer) { return answer }
     prime = prime.previous() else return eliminate(matrix, right)
   }
 }
@@ -61,34 +60,40 @@ fn lift_to_answer(
   edit expansion: Expansion,
   matrix: Matrix,
   right: [Integer],
-  limits: Limits,
+  bounds: Bounds,
 ) -> Answer? {
-  claim if result is some(answer) { holds(answer, matrix, right) }
-
-  enough = candidate.digits_enough(limits, expansion.prime)
-  certain = candidate.digits_certain(limits, expansion.prime)
-  var count = 0
-  while count < certain {
-    next = next_guess_at(count, enough)
-    for _ in count..next {
+  enough = candidate.digits_enough(bounds, expansion.prime)
+  while expansion.count < enough {
+    for _ in expansion.count..next_guess_at(expansion.count, enough) {
       if not expansion.lift() { return none }
     }
 
-    count = next
-    guess = candidate.guess(expansion, limits) else continue
-    if confirm(guess, expansion.is_null_vector, matrix, right) is some(answer) { return answer }
+    guess = candidate.guess(expansion.digits(), bounds) else continue
+    if guess.is_certain {
+      return if expansion.is_null_vector {
+        :singular(guess.solution.numerators)
+      } else {
+        :unique(guess.solution)
+      }
+    }
+
+    if confirm(guess.solution, expansion.is_null_vector, matrix, right) is some(answer) {
+      return answer
+    }
   }
 
   panic("no guess was right, though there were digits enough for the largest possible answer")
 }
 
-// Returns how many digits to have for the next guess. The count grows by a quarter each time, so
-// few digits are wasted on a small answer, and few guesses on a large one.
+// Returns how many digits to have for the next guess. The count about doubles each time, and ends
+// at `enough`, so all the early guesses together cost less than the last.
 fn next_guess_at(count: Size, enough: Size) -> Size {
+  require count < enough
   claim result > count
 
-  next = count + count / 4 + 1
-  if count < enough { min(next, enough) } else { next }
+  var next = enough
+  while next / 2 > max(count, 2) { next /= 2 }
+  next
 }
 
 // Returns the guess as an answer, if it passes the exact check.

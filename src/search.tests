@@ -1,16 +1,19 @@
 import random
 import ./model
 import ./prime { Prime }
-import ./samples { TestPrime, enlarged, integers, random_integer, random_numbers, random_rows }
+import ./samples {
+  TestPrime, digits_of, enlarged, integers, random_integer, random_numbers, random_rows,
+  unlucky_rows,
+}
 
 type TestSize = Size where it <= 5
 
 // Tries one prime, and returns the answer and how many digits it took.
 fn attempt(rows: [List<Int>], right: [Integer], prime: Prime) -> (Answer?, Size) {
   var expansion = Expansion.new(:words(rows), right, prime)
-  limits = bounds.answer_limits(:words(rows), right)
-  answer = lift_to_answer(edit expansion, :words(rows), right, limits)
-  (answer, expansion.digit_count())
+  bounds = Bounds(:words(rows), right)
+  answer = lift_to_answer(edit expansion, :words(rows), right, bounds)
+  (answer, expansion.count)
 }
 
 test "any prime gives the right answer, or else divides the determinant" (
@@ -19,7 +22,12 @@ test "any prime gives the right answer, or else divides the determinant" (
   seed: Int,
 ) {
   var rng = random.new(seed)
-  rows = random_rows(edit rng, size, each(1, 4, 1000))
+  rows = if each(true, false) {
+    unlucky_rows(edit rng, size, base.value)
+  } else {
+    random_rows(edit rng, size, each(1, 4, 1000))
+  }
+
   large = enlarged(rows)
   right = integers(random_numbers(edit rng, size, 1000))
 
@@ -27,7 +35,7 @@ test "any prime gives the right answer, or else divides the determinant" (
     some(:unique(found)) =>
       expect model.cramer(large, right) == (found.numerators, found.denominator)
     some(:singular(vector)) => expect model.is_null_vector(large, vector)
-    none => expect (model.determinant(large).to_int() else panic("it's small")) % base.value == 0
+    none => expect (digits_of(model.determinant(large), base.value).first() else 0.0) == 0.0
   }
 }
 
@@ -69,10 +77,10 @@ test "a small answer takes few digits, however large it might have been" {
   unknowns = integers(random_numbers(edit rng, 30, 1000))
   right = model.times(enlarged(rows), unknowns)
   solution = Solution { numerators: unknowns, denominator: Integer.from_int(1) }
-  expect attempt(rows, right, largest_prime) == (Answer.unique(solution), 2)
+  expect attempt(rows, right, largest_prime) == (Answer.unique(solution), 5)
 
   for edit row in rows { row[29] = row[0] }
-  expect attempt(rows, right, largest_prime) is (some(:singular(_)), 2)
+  expect attempt(rows, right, largest_prime) is (some(:singular(_)), 5)
 }
 
 test "a large answer takes no more digits than its bound calls for" {
@@ -85,9 +93,12 @@ test "a large answer takes no more digits than its bound calls for" {
 }
 
 test "a wrong guess isn't returned, and the search goes on" {
-  // At first, 1 / (1 - 3^39) has the same digits in base 3 as 1 does.
-  solution = Solution { numerators: integers([-1]), denominator: Integer.from_int(3.pow(39) - 1) }
-  expect attempt([[1 - 3.pow(39)]], integers([1]), TestPrime.three.prime()).0 == :unique(solution)
+  // At first, the second unknown has the same digits as 0 does.
+  p = largest_prime.value
+  rows: List<List<Int>> = [[1, 0], [0, Int.max_value()]]
+  right = [Integer.from_int(1), Integer.from_int(p).pow(8)]
+  some(:unique(found)) = attempt(rows, right, largest_prime).0 else panic("it isn't singular")
+  expect model.cramer(enlarged(rows), right) == (found.numerators, found.denominator)
 }
 
 test "a guess that's all zeros is no evidence" {
@@ -98,5 +109,5 @@ test "a guess that's all zeros is no evidence" {
 
 test "an answer whose bound fits in one digit is found" {
   solution = Solution { numerators: integers([0]), denominator: Integer.from_int(1) }
-  expect attempt([[1]], integers([0]), largest_prime) == (Answer.unique(solution), 2)
+  expect attempt([[1]], integers([0]), largest_prime) == (Answer.unique(solution), 3)
 }

@@ -120,6 +120,11 @@ pub fn Converter.integers(self, take tile: List<Lanes>, count: Size) -> List<Int
   pack(tile, count)
 }
 
+// Returns the one number that has these digits.
+pub fn Converter.integer(self, digits: [F64]) -> Integer {
+  @integers(digits.map(digit => [digit; lanes]), 1)[0]
+}
+
 simd fn short_to_binary(edit tile: [Lanes], base: F64) {
   for low in reverse 0..tile.size - 1 {
     // The places above `low` are in binary already. They're multiplied, and move down by one.
