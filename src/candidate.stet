@@ -47,7 +47,7 @@ fn digits_certain(limits: Limits, bounds: Bounds, prime: Prime) -> Size {
 
 // Returns small fractions that have these digits, or none if there seem to be none.
 pub fn guess(digits: Digits, bounds: Bounds) -> Guess? {
-  radix = Radix(digits.prime.value)
+  radix = digits.prime.radix
   limits = try share_digits(digits.count - 1, largest(bounds, digits.prime))
 
   // Usually the first unknown gives nearly all of the common denominator.
@@ -137,13 +137,7 @@ fn scaled(
 ) -> List<Integer> {
   parts = parallel.filled_by(digits.tiles.size, t => {
     var places = List.filled(count, [0.0; lanes])
-    add_product(
-      edit places,
-      0,
-      widened(digits.tiles[t][..count]),
-      factor,
-      Radix(digits.prime.value),
-    )
+    add_product(edit places, 0, widened(digits.tiles[t][..count]), factor, digits.prime.radix)
     for place in places[limits.numerator..] {
       if place.find_where(digit => digit != 0.0) is some(k) {
         fail NotWhole { unknown: t * lanes + k }

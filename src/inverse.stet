@@ -3,6 +3,7 @@
 // Rows are taken in order, and each chooses a column as its pivot. Once a column has been cleared,
 // it's reused for a column of the inverse.
 import ./prime { Digit, Prime, lanes, rows_per_task }
+import ./radix
 
 // How many pivots are applied to the other rows at once. Their products are added up in registers,
 // and reduced only once. `Panel.subtract` is exact for up to 32.
@@ -53,7 +54,7 @@ fn find_pivots(
     pivot_rows[column] = start + i
     pivots.push((i, column))
 
-    reciprocal = prime.reciprocal(replace(edit rows[i][column], 1))
+    reciprocal = radix.whole(prime.reciprocal(F64(replace(edit rows[i][column], 1))))
     for edit digit in rows[i] { digit = prime.reduce(Int(digit) * reciprocal) }
 
     var single = Panel.new(prime)

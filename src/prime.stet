@@ -2,6 +2,7 @@
 //
 // Digits are balanced: they run from -(p - 1) / 2 to (p - 1) / 2. So a negative number needs no
 // special case, and a product of two digits takes only 46 bits.
+import ./radix { Radix }
 
 // Below this, a digit fits in an F32, or in two halves that each run from -2047 to 2048.
 const prime_limit = (1 << 24) - (1 << 13)
@@ -23,6 +24,7 @@ pub type Prime {
 
   // 2^64 / value, rounded down, so that a multiplication can stand in for a division.
   scaled_inverse: Int,
+  pub readonly radix: Radix,
 }
 
 // The number `carry * prime + digit`.
@@ -33,7 +35,7 @@ pub const largest_prime = prime_below(prime_limit) else panic("there are odd pri
 
 // `value` has to be an odd prime.
 pub fn Prime.new(value: Int) -> Prime {
-  Prime { value, scaled_inverse: Int((i128(1) << 64) / value) }
+  Prime { value, scaled_inverse: Int((i128(1) << 64) / value), radix: Radix(value) }
 }
 
 // Returns the next prime down, or none after the last one above 2^23.
@@ -79,18 +81,19 @@ pub inline fn Prime.split(self, n: Int) -> Split {
 pub inline fn Prime.reduce(self, n: Int) -> Digit { @split(n).digit }
 
 // Returns the digit whose product with this one is 1, modulo the prime.
-pub fn Prime.reciprocal(self, digit: Digit) -> Digit {
-  require digit != 0
+pub inline fn Prime.reciprocal(self, digit: F64) -> F64 {
+  require digit != 0.0
 
-  // By Fermat's little theorem, that's the digit to the power p - 2.
-  exponent = @value - 2
-  var power: Digit = 1
-  for bit in reverse 0..u64(exponent).bit_width() {
-    power = @reduce(Int(power) * power)
-    if ((exponent >> bit) & 1) == 1 { power = @reduce(Int(power) * digit) }
+  // This is Euclid's algorithm. Each remainder is its cofactor times the digit, modulo the prime.
+  var earlier = @radix.base, later = digit, earlier_cofactor = 0.0, later_cofactor = 1.0
+  while later.abs() > 1.0 {
+    factor = -(earlier / later).round_half_even()
+    (earlier, later) = (later, factor.mul_add(later, earlier))
+    (earlier_cofactor, later_cofactor) =
+      (later_cofactor, factor.mul_add(later_cofactor, earlier_cofactor))
   }
 
-  power
+  @radix.reduce(later * later_cofactor)
 }
 
 // Returns `start` plus the dot product of `a` and `b`, exactly, with its lowest digit taken off.

@@ -27,7 +27,7 @@ test "a split adds up to the number, and its digit is balanced" (base: TestPrime
 test "a digit times its reciprocal is 1" (base: TestPrime, n: Int) {
   digit = base.prime().reduce(n)
   if digit == 0 { return }
-  expect (Int(digit) * base.prime().reciprocal(digit)).floor_mod(base.value) == 1
+  expect (Int(digit) * radix.whole(base.prime().reciprocal(F64(digit)))).floor_mod(base.value) == 1
 }
 
 test "a dot product is exact" (base: TestPrime, start: Int, pairs: List<(InRange, InRange)>) {

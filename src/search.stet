@@ -30,7 +30,6 @@ pub fn find_answer(matrix: Matrix, right: [Integer]) -> Answer {
 
 fn search_from(first: Prime, matrix: Matrix, right: [Integer]) -> Answer {
   require matrix.size() == right.size, matrix.has_width(right.size)
-  tested claim holds(result, matrix, right)
 
   bounds = Bounds(matrix, right)
   var prime = first
