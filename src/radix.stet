@@ -57,5 +57,12 @@ pub inline fn Radix.carry_along(self, edit places: [F64; 8], edit carries: [F64;
   carries = own
 }
 
+// The same, for a number's lowest places. What's carried out of them is dropped. A place may be
+// larger than 2^53, if a float holds it exactly.
+pub inline fn Radix.carry_within(self, edit places: [F64; 8]) {
+  var carries = [0.0; 8]
+  @carry_along(edit places, edit carries)
+}
+
 // Converts a whole number below 2^51, by reading it from the low bits of a float.
 pub inline fn whole(n: F64) -> Int { Int.wrap((n + rounder).bits() -% rounder.bits()) }

@@ -1,0 +1,192 @@
+// Products of the caller's big integers, as they lie in memory, with several digits at once.
+//
+// Each half of a limb multiplies a vector of digits. So one pass over a matrix serves seven places.
+import big { Integer, Nat }
+import ./prime { Prime }
+import ./radix { Radix, whole }
+
+// How many places a pass serves. The vector's last lane has another job.
+pub const run_size = 7
+
+// A number's lowest digits, which may be a little further from zero than balanced ones.
+pub type Run = [F64; 8]
+
+// Digits with an offset that keeps them from being negative.
+type Unsigned = [u64; 8]
+
+const half_mask: u64 = 0xffff_ffff
+const half_base = 4_294_967_296.0
+
+inline fn add_limb(
+  edit low_sums: Unsigned,
+  edit high_sums: Unsigned,
+  limb: u64,
+  low: Unsigned,
+  high: Unsigned,
+) {
+  for k in 0..8 {
+    low_sums[k] = low_sums[k] +% (limb & half_mask) * (low[k] & half_mask)
+  }
+
+  for k in 0..8 {
+    high_sums[k] = high_sums[k] +% (limb >> 32) * (high[k] & half_mask)
+  }
+}
+
+// Finds the lowest digits of big integers.
+pub type Reducer {
+  radix: Radix,
+
+  // For each limb, the digits of the weights of its two halves.
+  weights: List<[Unsigned; 2]>,
+}
+
+// How many limbs' products with their weights can be added up in 63 bits.
+const limbs_per_carry = 32
+
+// Returns a reducer for numbers of up to `size` limbs.
+pub simd fn Reducer.new(prime: Prime, size: Size) -> Reducer {
+  var weights = List.filled(size, [[u64(0); 8]; 2]), power = [0.0; 8]
+  power[0] = 1.0
+  for edit pair in weights {
+    for edit weight in pair {
+      // These offsets add up to p^8.
+      for k in 0..8 { weight[k] = u64(whole(power[k]) + prime.value - Int(k > 0)) }
+      for k in 0..8 { power[k] *= half_base }
+      for _ in 0..2 { prime.radix.carry_within(edit power) }
+    }
+  }
+
+  Reducer { radix: prime.radix, weights }
+}
+
+pub inline fn Reducer.digits(self, n: Integer) -> Run {
+  limbs = n.magnitude.limbs
+  var digits = [0.0; 8]
+  for start in 0..limbs.size by limbs_per_carry {
+    var low = [u64(0); 8], high = [u64(0); 8], upper = [0.0; 8]
+    part = limbs[start..min(start + limbs_per_carry, limbs.size)]
+    weights = @weights[start..][..part.size]
+    for i, limb in part {
+      add_limb(edit low, edit high, limb, weights[i][0], weights[i][1])
+    }
+
+    // A float can't hold a whole sum, but it can hold either half, and split it exactly.
+    for k in 0..8 { low[k] = low[k] +% high[k] }
+    for k in 0..8 { upper[k] = F64(Int(low[k] >> 32)) * half_base }
+    @radix.carry_within(edit upper)
+    for k in 0..8 { digits[k] += upper[k] + F64(Int(low[k] & half_mask)) }
+    @radix.carry_within(edit digits)
+  }
+
+  sign = if n.negative { -1.0 } else { 1.0 }
+  for k in 0..8 { digits[k] *= sign }
+  digits
+}
+
+// Seven digits of each unknown, to multiply rows by.
+pub type Multiplier {
+  prime: Prime,
+
+  // For each unknown, its digits and then their negatives. The last lane is 1, so that a product
+  // also adds up the entries, and the offset can be taken off again.
+  weights: List<[Unsigned; 2]>,
+}
+
+const offset = 1 << 23
+
+// How many entries' products with digits can be added up in 64 bits.
+const entries_per_carry = 256
+
+// How many limbs of each entry are multiplied at once.
+const limbs_at_once = 8
+
+// `places` has a balanced digit of every unknown for each place.
+pub fn Multiplier.new(places: [List<F64>], prime: Prime) -> Multiplier {
+  require places.size == run_size
+
+  var weights = List.filled(places[0].size, [[u64(1); 8]; 2])
+  for k, place in places {
+    for j, digit in place {
+      weights[j][0][k] = u64(offset + whole(digit))
+      weights[j][1][k] = u64(offset - whole(digit))
+    }
+  }
+
+  Multiplier { prime, weights }
+}
+
+// Returns the sum of each entry times its unknown's digits.
+pub simd fn Multiplier.times(self, row: [Integer]) -> Integer {
+  require row.size == @weights.size
+
+  // For each half of a limb, the sum for each place.
+  var totals = List.filled(2 * longest(row).round_up(limbs_at_once) + 1, [0; 8])
+  for start in 0..row.size by entries_per_carry {
+    entries = row[start..min(start + entries_per_carry, row.size)]
+    weights = @weights[start..][..entries.size]
+    for first in 0..longest(entries) by limbs_at_once {
+      var sums = [[u64(0); 8]; 2 * limbs_at_once]
+      for j, entry in entries {
+        if entries.get(j + 8) is some(later) {
+          later.magnitude.limbs.prefetch(first + limbs_at_once - 1)
+        }
+
+        limbs = entry.magnitude.limbs
+        digits = weights[j][Int(entry.negative)]
+        for i in 0..limbs_at_once {
+          if first + i < limbs.size {
+            add_limb(edit sums[2 * i], edit sums[2 * i + 1], limbs[first + i], digits, digits)
+          }
+        }
+      }
+
+      edit out = totals[2 * first..][..2 * limbs_at_once + 1]
+      for i in 0..2 * limbs_at_once {
+        var signed = [0; 8]
+        for k in 0..8 {
+          signed[k] = Int.wrap(sums[i][k] -% sums[i][run_size] *% offset)
+        }
+
+        for k in 0..8 { out[i][k] += signed[k] & 0xffff_ffff }
+        for k in 0..8 { out[i + 1][k] += signed[k] >> 32 }
+      }
+    }
+  }
+
+  joined(totals, @prime)
+}
+
+// Returns the most limbs that any of the numbers has.
+pub inline fn longest(numbers: [Integer]) -> Size {
+  var size: Size = 0
+  for n in numbers { size = max(size, n.magnitude.limbs.size) }
+  size
+}
+
+// Returns the sum of each `totals[i][k]` times 2^(32i) and p^k.
+fn joined(totals: [[Int; 8]], prime: Prime) -> Integer {
+  // Horner's rule runs for all the places at once, in two's complement, a half limb at a time.
+  var limbs = List.filled(totals.size / 2 + 5, u64(0)), carries = [0; run_size]
+  for i in 0..2 * limbs.size {
+    var half = 0
+    for k in reverse 0..run_size {
+      sum = half * prime.value + carries[k] + if i < totals.size { totals[i][k] } else { 0 }
+      (half, carries[k]) = (sum & 0xffff_ffff, sum >> 32)
+    }
+
+    limbs[i / 2] |= u64(half) << (i % 2 * 32)
+  }
+
+  is_negative = limbs[limbs.size - 1] != 0
+  if is_negative {
+    var carry = true
+    for edit limb in limbs {
+      limb = ~limb +% u64(Int(carry))
+      carry = carry and limb == 0
+    }
+  }
+
+  while limbs.last() == 0 { limbs.pop() }
+  Integer.from_sign_and_magnitude(is_negative, Nat { limbs })
+}
