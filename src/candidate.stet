@@ -73,6 +73,26 @@ pub fn guess(digits: Digits, bounds: Bounds) -> Guess? {
   }
 }
 
+// Returns the whole numbers that have just these digits.
+pub fn whole_numbers(digits: Digits) -> Solution {
+  converter = Converter(digits.prime.radix, digits.count)
+  numerators = each_tile(
+    digits,
+    tile => converter.integers(widened(digits.tiles[tile]), digits.lanes_in(tile)),
+  )
+  Solution { numerators, denominator: Integer.from_int(1) }
+}
+
+fn Digits.lanes_in(self, tile: Size) -> Size { min(lanes, @unknowns - tile * lanes) }
+
+// Joins the numbers that each tile gives.
+fn each_tile<E>(digits: Digits, numbers: pure fn(Size) -> List<Integer> fails E) -> List<Integer>
+    fails E {
+  var all = List<Integer>()
+  for part in take parallel.filled_by(digits.tiles.size, tile => numbers(tile)) { all.append(part) }
+  all
+}
+
 // Shares digits evenly, but gives neither side more than it could use.
 fn share_digits(available: Int, largest: Limits) -> Limits? {
   if available < 2 { return none }
@@ -135,7 +155,7 @@ fn scaled(
   limits: Limits,
   converter: Converter,
 ) -> List<Integer> {
-  parts = parallel.filled_by(digits.tiles.size, t => {
+  each_tile(digits, t => {
     var places = List.filled(count, [0.0; lanes])
     add_product(edit places, 0, widened(digits.tiles[t][..count]), factor, digits.prime.radix)
     for place in places[limits.numerator..] {
@@ -144,10 +164,6 @@ fn scaled(
       }
     }
 
-    converter.integers(places, min(lanes, digits.unknowns - t * lanes))
+    converter.integers(places, digits.lanes_in(t))
   })
-
-  var numerators = List<Integer>()
-  for part in take parts { numerators.append(part) }
-  numerators
 }

@@ -1,5 +1,7 @@
 import random
-import ./samples { TestPrime, enlarged, integers, random_integer, random_rows, value_of }
+import ./model
+import ./prime { largest_prime }
+import ./samples { TestPrime, digits_of, enlarged, integers, random_integer, value_of }
 
 type TestSize = Size where it <= 6
 
@@ -7,51 +9,88 @@ fn Expansion.digits_of(self, unknown: Size) -> List<F64> {
   @tiles[unknown / lanes].map(place => F64(place[unknown % lanes]))
 }
 
-test "the digits of 1/2 in base 5 are all -2, and those of an integer end" {
+test "the digits of 1/2 are all the lowest there is, and those of an integer end" {
+  p = largest_prime.value
   rows: List<List<Int>> = [[2, 0], [0, -1]]
-  var expansion = Expansion.new(:words(rows), integers([1, 7]), Prime(5))
-  for _ in 0..4 { expect expansion.lift() }
+  var expansion = Expansion.new(:words(rows), integers([1, p + 2]), largest_prime)
+  expect expansion.lift(:words(rows), 4)
 
-  expect not expansion.is_null_vector
-  expect expansion.digits_of(0) == [-2.0, -2.0, -2.0, -2.0]
+  expect not expansion.is_singular() and not expansion.is_exact()
+  expect expansion.digits_of(0) == List.filled(4, F64(-p / 2))
   expect expansion.digits_of(1) == [-2.0, -1.0, 0.0, 0.0]
 }
 
+test "lifting stops when no error is left" {
+  rows: List<List<Int>> = [[2, 1], [0, -1]]
+  var expansion = Expansion.new(:words(rows), integers([0, 1 << 40]), largest_prime)
+  expect expansion.lift(:words(rows), 10) and expansion.is_exact() and expansion.count == 2
+}
+
 test "an unlucky prime is found out at the first place where it matters" {
-  // The determinant is 5^3.
-  rows: List<List<Int>> = [[1, 2], [3, 131]]
-  var expansion = Expansion.new(:words(rows), integers([1, 1]), Prime(5))
-  expect expansion.is_null_vector
-  expect List.filled_by(4, _ => expansion.lift()) == [true, true, true, false]
+  // The determinant is p^2.
+  rows: List<List<Int>> = [[1, 2], [3, 6 + largest_prime.value.pow(2)]]
+  var expansion = Expansion.new(:words(rows), integers([1, 1]), largest_prime)
+  expect expansion.is_singular()
+  expect List.filled_by(3, i => expansion.lift(:words(rows), i + 1)) == [true, true, false]
+}
+
+// Lifts some digits directly and the rest folded, and checks them against the pivots' equations.
+fn expect_lifts(matrix: Matrix, right: [Integer], prime: Prime, direct_count: Size) {
+  var expansion = Expansion.new(matrix, right, prime)
+  if not expansion.lift(matrix, direct_count) {
+    expect expansion.is_singular()
+    return
+  }
+
+  expansion.fold(matrix, each(0, 100))
+  expect expansion.lift(matrix, 25) and expansion.count >= 25
+
+  unknowns = List.filled_by(expansion.rank, j => value_of(expansion.digits_of(j), prime.value))
+  for i in expansion.order[..expansion.rank] {
+    error = model.times([copy matrix.row(i)[..expansion.rank]], unknowns)[0].sub(expansion.right[i])
+    expect digits_of(error, prime.value).first_items(expansion.count).all(digit => digit == 0.0)
+  }
 }
 
 test "k digits satisfy the equations modulo p^k" (
   base: TestPrime,
   size: TestSize,
   bits: u8,
+  direct_count: u8,
   seed: Int,
 ) {
   var rng = random.new(seed)
-  prime = base.prime()
-  rows = List.filled_by(size, _ => List.filled_by(size, _ => random_integer(edit rng, bits)))
+  large = List.filled_by(size, _ => List.filled_by(size, _ => random_integer(edit rng, bits)))
+  words = large.map(row => row.map(_ => Int.wrap(rng.next()) >> (bits % 64)))
   right = List.filled_by(size, _ => random_integer(edit rng, 2 * Int(bits)))
+  expect_lifts(
+    each(Matrix.large(large), Matrix.words(words)),
+    right,
+    base.prime(),
+    direct_count % 32,
+  )
+}
 
-  var expansion = Expansion.new(:large(rows), right, prime)
-  while expansion.count < 25 and expansion.lift() {}
-  count = expansion.count
-  expect count == 25 or expansion.is_null_vector
-
-  for i, row in rows {
-    var error = if expansion.is_null_vector { Integer.from_int(0) } else { right[i] }
-    for j, entry in row {
-      error = error.sub(entry.mul(value_of(expansion.digits_of(j), prime.value)))
-    }
-
-    expect digits.from_integer(error, prime).first_items(count).all(digit => digit == 0)
+test "words and big integers give the same digits" (base: TestPrime, others: [Int; 3]) {
+  rows: List<List<Int>> = [
+    [each(1, Int.min_value(), Int.max_value()), others[0]],
+    [others[1], others[2]],
+  ]
+  large = enlarged(rows)
+  var by_words = Expansion.new(:words(rows), integers([1, -2]), base.prime())
+  var by_large = Expansion.new(:large(large), integers([1, -2]), base.prime())
+  expect by_words.lift(:words(rows), 7) == by_large.lift(:large(large), 7)
+  for j in 0..by_words.rank {
+    expect by_large.count == 0 or by_large.digits_of(j).starts_with(by_words.digits_of(j))
   }
 }
 
-test "words and big integers give the same planes" (base: TestPrime, others: List<Int>) {
-  row = others + each([], [Int.min_value()], [Int.max_value()])
-  expect word_planes(row, base.prime()) == large_planes(integers(row), base.prime())
+test "a matrix with one long entry isn't folded" {
+  var rows = List.filled_by(20, i => integers(List.filled_by(20, j => Int(i == j) + 1)))
+  right = integers(List.filled(20, 1))
+  bounds = Bounds { numerator: 0.0, denominator: 0.0, row_sum: 0.0, right: 0.0 }
+  expect Expansion.new(:large(rows), right, largest_prime).fold_at(bounds, 1000) == 4
+
+  rows[3][4] = Integer.from_int(1).shl(5000)
+  expect Expansion.new(:large(rows), right, largest_prime).fold_at(bounds, 1000) == 1000
 }

@@ -46,6 +46,22 @@ pub fn Matrix.row(self, i: Size) -> List<Integer> {
   }
 }
 
+// Returns a copy of one column, as big integers.
+pub fn Matrix.column(self, j: Size) -> List<Integer> {
+  match self {
+    :words(rows) => rows.map(row => Integer.from_int(row[j]))
+    :large(rows) => rows.map(row => row[j])
+  }
+}
+
+// Returns the matrix that has just this one row.
+pub fn Matrix.only_row(self, i: Size) -> Matrix {
+  match self {
+    :words(rows) => :words(rows[i..i + 1])
+    :large(rows) => :large(rows[i..i + 1])
+  }
+}
+
 // Returns true if every row has this many entries.
 pub fn Matrix.has_width(self, width: Size) -> Bool {
   match self {

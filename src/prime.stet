@@ -1,4 +1,4 @@
-// Arithmetic modulo a prime, on digits that vector instructions can multiply.
+// The primes that digits are lifted in.
 //
 // Digits are balanced: they run from -(p - 1) / 2 to (p - 1) / 2. So a negative number needs no
 // special case, and a product of two digits takes only 46 bits.
@@ -10,33 +10,16 @@ const prime_limit = (1 << 24) - (1 << 13)
 // The search uses no smaller prime, so that other code can count on a digit's size.
 const prime_floor = 1 << 23
 
-// The most products of two digits that fit in an Int, with room for one more digit.
-const products_per_division = 512
-
-// How many digits vector code handles at once.
-pub const lanes = 16
-
-// A range on this type would put a guard, and so scalar code, in the elimination's inner loop.
-pub type Digit = i32
-
 pub type Prime {
-  pub readonly value: Int where 3 <= it < prime_limit,
-
-  // 2^64 / value, rounded down, so that a multiplication can stand in for a division.
-  scaled_inverse: Int,
+  pub readonly value: Int where prime_floor < it < prime_limit,
   pub readonly radix: Radix,
 }
-
-// The number `carry * prime + digit`.
-pub data Split { carry: Int, digit: Digit }
 
 // Every search starts here, since a larger prime gives more of the answer with each digit.
 pub const largest_prime = prime_below(prime_limit) else panic("there are odd primes")
 
-// `value` has to be an odd prime.
-pub fn Prime.new(value: Int) -> Prime {
-  Prime { value, scaled_inverse: Int((i128(1) << 64) / value), radix: Radix(value) }
-}
+// `value` has to be a prime.
+pub fn Prime.new(value: Int) -> Prime { Prime { value, radix: Radix(value) } }
 
 // Returns the next prime down, or none after the last one above 2^23.
 pub fn Prime.previous(self) -> Prime? {
@@ -65,21 +48,6 @@ fn is_odd_prime(n: Size) -> Bool {
   true
 }
 
-// Returns the largest digit.
-pub inline fn Prime.half(self) -> Int { @value / 2 }
-
-// Takes the lowest digit off `n`.
-pub inline fn Prime.split(self, n: Int) -> Split {
-  // This is the carry, or one less. The product after it may wrap, but the difference is small.
-  estimate = Int((i128(n) * @scaled_inverse) >> 64)
-  rest = n -% estimate *% @value
-  excess = Int(rest > @half())
-  Split { carry: estimate + excess, digit: Digit(rest - excess * @value) }
-}
-
-// Returns the digit that equals `n` modulo the prime.
-pub inline fn Prime.reduce(self, n: Int) -> Digit { @split(n).digit }
-
 // Returns the digit whose product with this one is 1, modulo the prime.
 pub inline fn Prime.reciprocal(self, digit: F64) -> F64 {
   require digit != 0.0
@@ -94,36 +62,6 @@ pub inline fn Prime.reciprocal(self, digit: F64) -> F64 {
   }
 
   @radix.reduce(later * later_cofactor)
-}
-
-// Returns `start` plus the dot product of `a` and `b`, exactly, with its lowest digit taken off.
-pub inline fn Prime.dot(self, start: Int, a: [Digit], b: [Digit]) -> Split {
-  require a.size == b.size
-
-  var sum = @split(start)
-  for from in 0..a.size by products_per_division {
-    to = min(from + products_per_division, a.size)
-    part = @split(short_dot(a[from..to], b[from..to]) + sum.digit)
-    sum = Split { carry: sum.carry + part.carry, digit: part.digit }
-  }
-
-  sum
-}
-
-// The sums never wrap, since there are so few products. `+%` keeps guards out of the vector code.
-simd fn short_dot(a: [Digit], b: [Digit]) -> Int {
-  require a.size == b.size, a.size <= products_per_division
-
-  var sums = [0; lanes], at: Size = 0
-  while at + lanes <= a.size {
-    for k in 0..lanes { sums[k] = sums[k] +% Int(a[at + k]) * Int(b[at + k]) }
-    at += lanes
-  }
-
-  var sum = 0
-  for k in 0..lanes { sum = sum +% sums[k] }
-  for k in at..a.size { sum = sum +% Int(a[k]) * Int(b[k]) }
-  sum
 }
 
 // Returns how many rows to give a thread at once, if each takes this many products. Less work than

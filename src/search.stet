@@ -1,5 +1,6 @@
 // Lifts digits until a guess is shown to be right, and changes the prime if it's unlucky.
 import big { Integer }
+import parallel
 import ./bounds { Bounds }
 import ./candidate { Solution }
 import ./elimination
@@ -31,13 +32,12 @@ pub fn find_answer(matrix: Matrix, right: [Integer]) -> Answer {
 fn search_from(first: Prime, matrix: Matrix, right: [Integer]) -> Answer {
   require matrix.size() == right.size, matrix.has_width(right.size)
 
-  bounds = Bounds(matrix, right)
   var prime = first
   loop {
     decreases prime.value
 
     var expansion = Expansion.new(matrix, right, prime)
-    if lift_to_answer(edit expansion, matrix, right, bounds) is some(answer) { return answer }
+    if lift_to_answer(edit expansion, matrix, right) is some(answer) { return answer }
     prime = prime.previous() else return eliminate(matrix, right)
   }
 }
@@ -55,33 +55,75 @@ fn eliminate(matrix: Matrix, right: [Integer]) -> Answer {
 }
 
 // Returns none if the expansion's prime turns out to be unlucky.
-fn lift_to_answer(
-  edit expansion: Expansion,
+fn lift_to_answer(edit expansion: Expansion, matrix: Matrix, right: [Integer]) -> Answer? {
+  if not expansion.lift(matrix, 1) { return none }
+  if whole_answer(expansion) is some(answer) { return answer }
+
+  bounds = Bounds(matrix, expansion.right)
+  enough = candidate.digits_enough(bounds, expansion.prime)
+  fold_at = expansion.fold_at(bounds, enough)
+  loop {
+    if candidate.guess(expansion.digits(), bounds) is some(guess) {
+      if settle(guess.solution, guess.is_certain, expansion, matrix, right) is some(answer) {
+        return answer
+      }
+
+      // The pivots' equations have no other solution, so one of the others isn't their combination.
+      if guess.is_certain { return none }
+    }
+
+    if expansion.count >= enough {
+      panic("no guess was right, though there were digits enough for the largest possible answer")
+    }
+
+    var next = next_guess_at(expansion.count, enough)
+    if expansion.count < fold_at {
+      next = min(next, fold_at)
+    } else {
+      expansion.fold(matrix, enough)
+    }
+
+    if not expansion.lift(matrix, next) { return none }
+    if whole_answer(expansion) is some(answer) { return answer }
+  }
+}
+
+// Returns the digits so far as the answer, if they leave no error at all.
+fn whole_answer(expansion: Expansion) -> Answer? {
+  if not expansion.is_exact() { return none }
+  solution = candidate.whole_numbers(expansion.digits())
+  if expansion.is_singular() {
+    :singular(null_vector(solution, expansion.order.size))
+  } else {
+    :unique(solution)
+  }
+}
+
+// The pivots' columns, times the numerators, are the next column times minus the denominator.
+fn null_vector(take solution: Solution, size: Size) -> List<Integer> {
+  var vector = take solution.numerators
+  vector.push(solution.denominator)
+  vector.grow_to(size, Integer.from_int(0))
+  vector
+}
+
+// Returns a guess as the answer, if the equations that aren't certain pass the exact check.
+fn settle(
+  take guess: Solution,
+  is_certain: Bool,
+  expansion: Expansion,
   matrix: Matrix,
   right: [Integer],
-  bounds: Bounds,
 ) -> Answer? {
-  enough = candidate.digits_enough(bounds, expansion.prime)
-  while expansion.count < enough {
-    for _ in expansion.count..next_guess_at(expansion.count, enough) {
-      if not expansion.lift() { return none }
-    }
-
-    guess = candidate.guess(expansion.digits(), bounds) else continue
-    if guess.is_certain {
-      return if expansion.is_null_vector {
-        :singular(guess.solution.numerators)
-      } else {
-        :unique(guess.solution)
-      }
-    }
-
-    if confirm(guess.solution, expansion.is_null_vector, matrix, right) is some(answer) {
-      return answer
-    }
+  if not expansion.is_singular() {
+    return if is_certain { :unique(guess) } else { confirm(guess, false, matrix, right) }
   }
 
-  panic("no guess was right, though there were digits enough for the largest possible answer")
+  vector = null_vector(guess, right.size)
+  zero = Integer.from_int(0)
+  unsure = expansion.order[if is_certain { expansion.rank } else { 0 }..]
+  wrong = parallel.find_where(unsure, i => not matrix.only_row(i).check(vector, zero, [zero]))
+  if wrong is none { :singular(vector) } else { none }
 }
 
 // Returns how many digits to have for the next guess. The count about doubles each time, and ends

@@ -11,8 +11,7 @@ type TestSize = Size where it <= 5
 // Tries one prime, and returns the answer and how many digits it took.
 fn attempt(rows: [List<Int>], right: [Integer], prime: Prime) -> (Answer?, Size) {
   var expansion = Expansion.new(:words(rows), right, prime)
-  bounds = Bounds(:words(rows), right)
-  answer = lift_to_answer(edit expansion, :words(rows), right, bounds)
+  answer = lift_to_answer(edit expansion, :words(rows), right)
   (answer, expansion.count)
 }
 
@@ -77,10 +76,10 @@ test "a small answer takes few digits, however large it might have been" {
   unknowns = integers(random_numbers(edit rng, 30, 1000))
   right = model.times(enlarged(rows), unknowns)
   solution = Solution { numerators: unknowns, denominator: Integer.from_int(1) }
-  expect attempt(rows, right, largest_prime) == (Answer.unique(solution), 5)
+  expect attempt(rows, right, largest_prime) == (Answer.unique(solution), 1)
 
   for edit row in rows { row[29] = row[0] }
-  expect attempt(rows, right, largest_prime) is (some(:singular(_)), 5)
+  expect attempt(rows, right, largest_prime) is (some(:singular(_)), 1)
 }
 
 test "a large answer takes no more digits than its bound calls for" {
@@ -109,5 +108,5 @@ test "a guess that's all zeros is no evidence" {
 
 test "an answer whose bound fits in one digit is found" {
   solution = Solution { numerators: integers([0]), denominator: Integer.from_int(1) }
-  expect attempt([[1]], integers([0]), largest_prime) == (Answer.unique(solution), 3)
+  expect attempt([[1]], integers([0]), largest_prime) == (Answer.unique(solution), 1)
 }

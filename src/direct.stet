@@ -1,0 +1,230 @@
+// Lifting straight from the caller's matrix and the factors of its inverse.
+//
+// A step is slower than a folded one, but there's nothing to prepare. So it suits a small answer.
+import big { Integer }
+import parallel
+import ./block { width, zero_row }
+import ./factors { Factors, Strip }
+import ./limbs { Multiplier, Reducer, Run, longest, run_size }
+import ./matrix { Matrix }
+import ./prime { Prime, rows_per_task }
+import ./radix { Radix, products_per_carry, whole }
+
+// An entry's lowest digits, as they're stored.
+type StoredRun = [F32; 8]
+
+// How many limbs a matrix's entries have.
+pub data Lengths { longest: Size, mean: Size }
+
+pub type Direct {
+  pub readonly factors: Factors,
+  pub readonly lengths: Lengths,
+
+  // For each equation, the right side minus the left, divided by p once for each place so far.
+  pub readonly errors: List<Integer>,
+  reducer: Reducer,
+
+  // The lowest digits of a matrix of big integers. A run of places is lifted from these alone, and
+  // only then are the whole entries read.
+  runs: List<List<StoredRun>>,
+}
+
+// Inverts a square matrix modulo the prime. If it's singular there, the right side is replaced by
+// the first dependent column, negated.
+pub fn Direct.new(matrix: Matrix, right: [Integer], prime: Prime) -> Direct {
+  size = right.size
+  lengths = Lengths(matrix)
+  reducer = Reducer(prime, max(lengths.longest, longest(right)) + 1)
+  runs = match matrix {
+    :words(_) => List<List<StoredRun>>()
+    :large(rows) => parallel.map(rows, row => reduce_row(row, reducer))
+  }
+
+  var strips = List.filled(size.ceil_div(width), Strip())
+  strips.parallel_each((s, edit strip) => {
+    strip = List.filled(size.round_up(width), zero_row)
+    match matrix {
+      :words(rows) => reduce_words(edit strip, rows, s * width, prime.radix)
+      :large(_) => {
+        for i, row in runs {
+          for k, run in row[s * width..min(s * width + width, size)] { strip[i][k] = run[0] }
+        }
+      }
+    }
+  })
+
+  factors = Factors(strips, size, prime)
+  errors = if factors.rank == size {
+    copy right
+  } else {
+    matrix.column(factors.rank).map(entry => entry.neg())
+  }
+
+  Direct { factors, lengths, errors, reducer, runs }
+}
+
+fn Lengths.new(matrix: Matrix) -> Lengths {
+  :large(rows) = matrix else return Lengths { longest: 1, mean: 1 }
+  parts = parallel.map(rows, row => (longest(row), row.sum(entry => entry.magnitude.limbs.size)))
+  Lengths {
+    longest: parts.map(part => part.0).max() else 0,
+    mean: parts.sum(part => part.1).ceil_div(max(rows.size * rows.size, 1)),
+  }
+}
+
+simd fn reduce_words(edit strip: Strip, rows: [List<Int>], start: Size, radix: Radix) {
+  high_weight = radix.reduce(F64(1 << 40))
+  for i, row in rows {
+    if rows.get(i + 6) is some(later) {
+      for line in 0..=width / 8 { later.prefetch(start + 8 * line) }
+    }
+
+    var entries = [0; width]
+    if start + width <= row.size {
+      for k in 0..width { entries[k] = row[start + k] }
+    } else {
+      for k in 0..width {
+        entries[k] = if start + k < row.size { row[start + k] } else { 0 }
+      }
+    }
+
+    edit out = strip[i]
+    for k in 0..width {
+      low = F64(entries[k] & ((1 << 40) - 1))
+      out[k] = F32(radix.reduce(F64(entries[k] >> 40).mul_add(high_weight, low)))
+    }
+  }
+}
+
+simd fn reduce_row(row: [Integer], reducer: Reducer) -> List<StoredRun> {
+  var runs = List.filled(row.size, [F32(0); 8])
+  for j, entry in row {
+    if row.get(j + 8) is some(later) { later.magnitude.limbs.prefetch(0) }
+    digits = reducer.digits(entry)
+    for k in 0..8 { runs[j][k] = F32(digits[k]) }
+  }
+
+  runs
+}
+
+// Returns one or more new places, each with a digit of every unknown. Returns none if some equation
+// can't be met there. That shows that the prime was unlucky: it made an equation look like a
+// combination of the others, which it isn't.
+pub fn Direct.lift(edit self, matrix: Matrix) -> List<List<F64>>? {
+  prime = @factors.prime
+  rank = @factors.rank
+  errors = lowest_digits(@errors, @reducer)
+  match matrix {
+    :words(rows) => {
+      place = @factors.solve(errors.map(digits => digits[0]))
+      digits = place.map(digit => i32(whole(digit)))
+      divisor = Integer.from_int(prime.value)
+      is_met = subtract(edit @errors, divisor, rank, i => word_product(rows[i][..rank], digits))
+      if is_met { [place] } else { none }
+    }
+    :large(rows) => {
+      places = @lift_run(errors)
+      multiplier = Multiplier(places, prime)
+      divisor = Integer.from_int(prime.value).pow(run_size)
+      is_met = subtract(edit @errors, divisor, 32 * rank, i => multiplier.times(rows[i][..rank]))
+      if is_met { places } else { none }
+    }
+  }
+}
+
+simd fn lowest_digits(numbers: [Integer], reducer: Reducer) -> List<Run> {
+  var runs = List.filled(numbers.size, [0.0; 8])
+  for i, n in numbers { runs[i] = reducer.digits(n) }
+  runs
+}
+
+// Takes each row's product off its error, and divides that. Returns false if there's a remainder.
+fn subtract(
+  edit errors: [Integer],
+  divisor: Integer,
+  work: Size,
+  product: pure fn(Size) -> Integer,
+) -> Bool {
+  errors.parallel_chunks(rows_per_task(work + 500), (first, edit chunk) => {
+    for i, edit error in chunk {
+      division =
+        error.sub(product(first + i)).div_rem_truncated(divisor) else panic("it isn't zero")
+      if not division.remainder.is_zero() { fail Unmet {} }
+      error = division.quotient
+    }
+  }) catch Unmet(_) {
+    return false
+  }
+
+  true
+}
+
+data Unmet {}
+
+simd fn word_product(row: [Int], digits: [i32]) -> Integer {
+  require row.size == digits.size
+
+  // A sum of this many products of 55 bits can't wrap. `+%` keeps guards out of the vector code.
+  var total: i128 = 0
+  for start in 0..row.size by 256 {
+    var low = 0, high = 0
+    for j in start..min(start + 256, row.size) {
+      low = low +% (row[j] & 0xffff_ffff) * digits[j]
+      high = high +% (row[j] >> 32) * digits[j]
+    }
+
+    total += i128(high) * (1 << 32) + low
+  }
+
+  Integer.from_i128(total)
+}
+
+// Lifts a run of places, from the lowest digits of the errors and of the matrix.
+fn Direct.lift_run(self, take errors: List<Run>) -> List<List<F64>> {
+  var places = List<List<F64>>()
+  loop {
+    place = @factors.solve(errors.map(digits => digits[0]))
+    places.push(place)
+    if places.size == run_size { return places }
+    errors.parallel_chunks(rows_per_task(4 * place.size), (first, edit chunk) => {
+      for i, edit error in chunk {
+        advance(edit error, @runs[first + i][..place.size], place, @factors.prime.radix)
+      }
+    })
+  }
+}
+
+// Takes a row times the digits off an error, and drops the error's lowest place.
+simd fn advance(edit error: Run, row: [StoredRun], digits: [F64], radix: Radix) {
+  require row.size == digits.size
+
+  var rest = copy error
+  for start in 0..row.size by 4 * (products_per_carry - 3) {
+    var sums = [[0.0; 8]; 4], at = start
+    end = min(start + 4 * (products_per_carry - 3), row.size)
+    while at + 4 <= end {
+      (entries, weights) = (row[at..][..4], digits[at..][..4])
+      for s in 0..4 {
+        for k in 0..8 {
+          sums[s][k] = F64(entries[s][k]).mul_add(weights[s], sums[s][k])
+        }
+      }
+
+      at += 4
+    }
+
+    for j in at..end {
+      for k in 0..8 { sums[0][k] = F64(row[j][k]).mul_add(digits[j], sums[0][k]) }
+    }
+
+    for s in 0..4 {
+      radix.carry_within(edit sums[s])
+      for k in 0..8 { rest[k] -= sums[s][k] }
+    }
+  }
+
+  radix.carry_within(edit rest)
+  for k in 0..8 {
+    error[k] = if k < 7 { rest[k + 1] } else { 0.0 }
+  }
+}
