@@ -5,7 +5,7 @@ import big { Integer }
 import parallel
 import ./block { width, zero_row }
 import ./factors { Factors, Strip }
-import ./limbs { Multiplier, Reducer, Run, longest, run_size }
+import ./limbs { Multiplier, Reducer, Run, longest, prefetch, run_size }
 import ./matrix { Matrix }
 import ./prime { Prime, rows_per_task }
 import ./radix { Radix, products_per_carry, whole }
@@ -99,7 +99,7 @@ simd fn reduce_words(edit strip: Strip, rows: [List<Int>], start: Size, radix: R
 simd fn reduce_row(row: [Integer], reducer: Reducer) -> List<StoredRun> {
   var runs = List.filled(row.size, [F32(0); 8])
   for j, entry in row {
-    if row.get(j + 8) is some(later) { later.magnitude.limbs.prefetch(0) }
+    prefetch(row, j + 12)
     digits = reducer.digits(entry)
     for k in 0..8 { runs[j][k] = F32(digits[k]) }
   }

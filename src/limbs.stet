@@ -17,6 +17,7 @@ type Unsigned = [u64; 8]
 const half_mask: u64 = 0xffff_ffff
 const half_base = 4_294_967_296.0
 
+// Written like this, each half of the limb takes one multiplication of 32 bits.
 inline fn add_limb(
   edit low_sums: Unsigned,
   edit high_sums: Unsigned,
@@ -24,12 +25,13 @@ inline fn add_limb(
   low: Unsigned,
   high: Unsigned,
 ) {
+  var copies = [limb; 8]
   for k in 0..8 {
-    low_sums[k] = low_sums[k] +% (limb & half_mask) * (low[k] & half_mask)
+    low_sums[k] = low_sums[k] +% u64(u32.wrap(copies[k])) * u64(u32.wrap(low[k]))
   }
 
   for k in 0..8 {
-    high_sums[k] = high_sums[k] +% (limb >> 32) * (high[k] & half_mask)
+    high_sums[k] = high_sums[k] +% (copies[k] >> 32) * u64(u32.wrap(high[k]))
   }
 }
 
@@ -98,9 +100,6 @@ const offset = 1 << 23
 // How many entries' products with digits can be added up in 64 bits.
 const entries_per_carry = 256
 
-// How many limbs of each entry are multiplied at once.
-const limbs_at_once = 8
-
 // `places` has a balanced digit of every unknown for each place.
 pub fn Multiplier.new(places: [List<F64>], prime: Prime) -> Multiplier {
   require places.size == run_size
@@ -121,40 +120,84 @@ pub simd fn Multiplier.times(self, row: [Integer]) -> Integer {
   require row.size == @weights.size
 
   // For each half of a limb, the sum for each place.
-  var totals = List.filled(2 * longest(row).round_up(limbs_at_once) + 1, [0; 8])
+  var sums = List.filled(longest(row), [[u64(0); 8]; 2])
+  var totals = List.filled(2 * sums.size + 1, [0; 8])
   for start in 0..row.size by entries_per_carry {
-    entries = row[start..min(start + entries_per_carry, row.size)]
-    weights = @weights[start..][..entries.size]
-    for first in 0..longest(entries) by limbs_at_once {
-      var sums = [[u64(0); 8]; 2 * limbs_at_once]
-      for j, entry in entries {
-        if entries.get(j + 8) is some(later) {
-          later.magnitude.limbs.prefetch(first + limbs_at_once - 1)
-        }
-
-        limbs = entry.magnitude.limbs
-        digits = weights[j][Int(entry.negative)]
-        for i in 0..limbs_at_once {
-          if first + i < limbs.size {
-            add_limb(edit sums[2 * i], edit sums[2 * i + 1], limbs[first + i], digits, digits)
-          }
-        }
-      }
-
-      edit out = totals[2 * first..][..2 * limbs_at_once + 1]
-      for i in 0..2 * limbs_at_once {
+    end = min(start + entries_per_carry, row.size)
+    @add_entries(edit sums, row, start, end)
+    for i, edit pair in sums {
+      for half, edit sum in pair {
         var signed = [0; 8]
-        for k in 0..8 {
-          signed[k] = Int.wrap(sums[i][k] -% sums[i][run_size] *% offset)
-        }
-
-        for k in 0..8 { out[i][k] += signed[k] & 0xffff_ffff }
-        for k in 0..8 { out[i + 1][k] += signed[k] >> 32 }
+        edit out = totals[2 * i + half..][..2]
+        for k in 0..8 { signed[k] = Int.wrap(sum[k] -% sum[run_size] *% offset) }
+        for k in 0..8 { out[0][k] += signed[k] & 0xffff_ffff }
+        for k in 0..8 { out[1][k] += signed[k] >> 32 }
+        sum = [0; 8]
       }
     }
   }
 
   joined(totals, @prime)
+}
+
+simd fn Multiplier.add_entries(
+  self,
+  edit sums: [[Unsigned; 2]],
+  row: [Integer],
+  start: Size,
+  end: Size,
+) {
+  // Four entries go together for as long as they all have limbs, so each sum is stored less often.
+  var at = start
+  while at + 4 <= end {
+    for e in 12..16 { prefetch(row, at + e) }
+    (entries, weights) = (row[at..][..4], @weights[at..][..4])
+    (a, b) = (entries[0].magnitude.limbs[..], entries[1].magnitude.limbs[..])
+    (c, d) = (entries[2].magnitude.limbs[..], entries[3].magnitude.limbs[..])
+    var digits = [[u64(0); 8]; 4]
+    for e in 0..4 { digits[e] = weights[e][Int(entries[e].negative)] }
+
+    shared = min(min(a.size, b.size), min(c.size, d.size))
+    for i, edit pair in sums[..shared] {
+      var low = copy pair[0], high = copy pair[1]
+      add_limb(edit low, edit high, a[i], digits[0], digits[0])
+      add_limb(edit low, edit high, b[i], digits[1], digits[1])
+      add_limb(edit low, edit high, c[i], digits[2], digits[2])
+      add_limb(edit low, edit high, d[i], digits[3], digits[3])
+      pair = [low, high]
+    }
+
+    if a.size + b.size + c.size + d.size > 4 * shared {
+      for j in at..at + 4 { @add_entry(edit sums, row, j, shared) }
+    }
+
+    at += 4
+  }
+
+  for j in at..end { @add_entry(edit sums, row, j, 0) }
+}
+
+inline fn Multiplier.add_entry(
+  self,
+  edit sums: [[Unsigned; 2]],
+  row: [Integer],
+  j: Size,
+  from: Size,
+) {
+  limbs = row[j].magnitude.limbs
+  digits = @weights[j][Int(row[j].negative)]
+  for i in from..limbs.size {
+    var low = copy sums[i][0], high = copy sums[i][1]
+    add_limb(edit low, edit high, limbs[i], digits, digits)
+    sums[i] = [low, high]
+  }
+}
+
+// Starts to load an entry's first limbs, if there's such an entry.
+pub inline fn prefetch(row: [Integer], j: Size) {
+  if row.get(j) is some(entry) {
+    for line in 0..3 { entry.magnitude.limbs.prefetch(8 * line) }
+  }
 }
 
 // Returns the most limbs that any of the numbers has.

@@ -1,6 +1,7 @@
 // Sixteen long numbers side by side, one in each lane, as a list of their places with the lowest
 // first. Every unknown is multiplied by the same factors, so this keeps all the lanes busy.
 import big { Integer, Nat }
+import hint
 import ./long
 import ./radix { Lanes, Radix, lanes, products_per_carry, whole }
 
@@ -54,14 +55,7 @@ pub simd fn add_product(
     for start in max(0, column + 1 - factor_size)..end by products_per_carry {
       run = tile[start..min(start + products_per_carry, end)]
       weights = factor.padded[columns + column + 1 - start - run.size..][..run.size + columns - 1]
-      for i, place in run {
-        window = weights[run.size - 1 - i..][..columns]
-        for c in 0..columns {
-          for k in 0..lanes { sums[c][k] = place[k].mul_add(window[c], sums[c][k]) }
-        }
-      }
-
-      for c in 0..columns { radix.carry_out(edit sums[c], edit carries[c]) }
+      add_run(edit sums, edit carries, run, weights, radix)
     }
 
     for c in 0..columns {
@@ -71,6 +65,35 @@ pub simd fn add_product(
         radix.carry_out(edit sums[c], edit carry)
         total[at + c] = sums[c]
       }
+    }
+  }
+}
+
+// Adds a run of places to each column, with the weights in reverse and one further on for each.
+// This is a function of its own so that its sums stay in registers.
+simd fn add_run(
+  edit digits: [Lanes; columns],
+  edit carries: [Lanes; columns],
+  run: [Lanes],
+  weights: [F64],
+  radix: Radix,
+) {
+  require weights.size == run.size + columns - 1
+
+  hint.no_inline()
+
+  var sums = [[0.0; lanes]; columns]
+  for i, place in run {
+    window = weights[run.size - 1 - i..][..columns]
+    for c in 0..columns {
+      for k in 0..lanes { sums[c][k] = place[k].mul_add(window[c], sums[c][k]) }
+    }
+  }
+
+  for c in 0..columns {
+    for k in 0..lanes {
+      parts = radix.split(sums[c][k] + digits[c][k])
+      (digits[c][k], carries[c][k]) = (parts.digit, carries[c][k] + parts.carry)
     }
   }
 }
