@@ -1,4 +1,5 @@
 import random
+import ./block { zero_row }
 import ./model
 import ./prime { Prime }
 import ./samples { TestPrime, digits_of, enlarged, integers, random_integer, random_rows, value_of }

@@ -4,15 +4,17 @@
 // 12 bits. Both are stored in pairs, since one instruction multiplies sixteen pairs by another pair
 // and adds the products up. That's twice what floats do, from half of the memory.
 import big { Integer }
+import hint
+import ./block { WideRow, width }
 import ./matrix { Matrix }
-import ./radix { Lanes, lanes, whole }
+import ./radix { whole }
 
 // A plane's entries run from -2^14 to 2^14 - 1.
 pub const plane_bits = 15
 pub const plane_base = 32_768.0
 
 // A digit's halves run from -2047 to 2048, and the high one has this weight.
-pub const half_base = 4096.0
+const half_base = 4096.0
 
 // Each product is at least -2^25 and less than 2^25, so this many pairs of them fit in an i32.
 const pairs_per_carry = 32
@@ -24,7 +26,7 @@ pub const group = 8
 pub type Pair = i32
 
 // A pair for each lane, and the pairs that multiply all the lanes.
-pub type Pairs = [Pair; lanes]
+pub type Pairs = [Pair; width]
 pub type Weights = [Pair; group]
 
 // Eight columns of a matrix. For each plane, it has their entries in each pair of rows.
@@ -37,10 +39,10 @@ pub inline fn first_of(pair: Pair) -> i32 { i16.wrap(pair) }
 pub inline fn second_of(pair: Pair) -> i32 { pair >> 16 }
 
 // Returns the low and high halves of each digit.
-pub inline fn halves(digits: Lanes) -> [[i32; lanes]; 2] {
-  var whole_digits = [i32(0); lanes], parts = [[i32(0); lanes]; 2]
-  for k in 0..lanes { whole_digits[k] = i32.wrap(whole(digits[k])) }
-  for k in 0..lanes {
+pub inline fn halves(digits: WideRow) -> [[i32; width]; 2] {
+  var whole_digits = [i32(0); width], parts = [[i32(0); width]; 2]
+  for k in 0..width { whole_digits[k] = i32.wrap(whole(digits[k])) }
+  for k in 0..width {
     parts[1][k] = (whole_digits[k] +% 2047) >> 12
     parts[0][k] = whole_digits[k] -% (parts[1][k] <<% 12)
   }
@@ -48,47 +50,90 @@ pub inline fn halves(digits: Lanes) -> [[i32; lanes]; 2] {
   parts
 }
 
-// Each sum is `low + high * plane_base`. With up to 2^20 terms, both parts are below 2^30.
-pub data Sums<count> { low: [Lanes; count], high: [Lanes; count] }
+// A weighted sum in each lane. The total wraps around, but the high parts of its terms are added
+// up too, and those tell how often it did. With up to 2^20 terms, both parts are below 2^30.
+pub type Sum { total: [i32; width], high: [i32; width] }
+
+// Adds the sums for the two halves of digits, times `sign`, to two places in base 2^15.
+pub simd fn add_sums(
+  edit place: WideRow,
+  edit above: WideRow,
+  low_half: Sum,
+  high_half: Sum,
+  sign: F64,
+) {
+  hint.no_inline()
+
+  var parts = [[i32(0); width]; 4], floats = [[0.0; width]; 4]
+  for k in 0..width {
+    (parts[0][k], parts[1][k]) = (low_half.high[k], high_half.high[k])
+  }
+
+  for k in 0..width {
+    parts[2][k] = low_half.total[k] -% (parts[0][k] <<% plane_bits)
+  }
+
+  for k in 0..width {
+    parts[3][k] = high_half.total[k] -% (parts[1][k] <<% plane_bits)
+  }
+
+  // The conversion is vectorized only in a loop of its own.
+  for i in 0..4 {
+    for k in 0..width { floats[i][k] = F64(parts[i][k]) }
+  }
+
+  for k in 0..width {
+    above[k] = floats[1][k].mul_add(half_base, floats[0][k]).mul_add(sign, above[k])
+  }
+
+  for k in 0..width {
+    place[k] = floats[3][k].mul_add(half_base, floats[2][k]).mul_add(sign, place[k])
+  }
+}
 
 // Returns `count` weighted sums of the vectors. Each vector has that many weights, one after
 // another, so a row of `weights` serves several vectors if `count` is less than a group.
-pub inline fn products<count>(vectors: [Pairs], weights: [Weights]) -> Sums<count> {
+pub inline fn products<count>(vectors: [Pairs], weights: [Weights]) -> [Sum; count] {
   require vectors.size == weights.size * (group / count)
 
-  // A total wraps around, but its high parts are added up too, and those tell how often it did.
-  var totals = [[i32(0); lanes]; count], highs = [[i32(0); lanes]; count]
+  var sums = [Sum { total: [0; width], high: [0; width] }; count]
   for start in 0..weights.size by pairs_per_carry {
-    var sums = [[i32(0); lanes]; group]
     run = weights[start..min(start + pairs_per_carry, weights.size)]
-    sources = vectors[start * (group / count)..][..run.size * (group / count)]
-    for i, row in run {
-      for s in 0..group {
-        vector = sources[i * (group / count) + s / count]
-        for k in 0..lanes {
-          sums[s][k] = sums[s][k]
-            +% (first_of(vector[k]) * first_of(row[s]) +% second_of(vector[k]) * second_of(row[s]))
-        }
-      }
-    }
+    add_run<count>(edit sums, vectors[start * (group / count)..][..run.size * (group / count)], run)
+  }
 
+  sums
+}
+
+// This is a function of its own so that its sums stay in registers. There are sixteen vectors of
+// them, since it takes that many to keep the multipliers busy.
+simd fn add_run<count>(edit out: [Sum; count], vectors: [Pairs], weights: [Weights]) {
+  require vectors.size == weights.size * (group / count), weights.size <= pairs_per_carry
+
+  hint.no_inline()
+
+  var sums = [[i32(0); width]; group]
+  for i, row in weights {
     for s in 0..group {
-      for k in 0..lanes {
-        totals[s % count][k] = totals[s % count][k] +% sums[s][k]
-        highs[s % count][k] = highs[s % count][k] +% (sums[s][k] >> plane_bits)
+      vector = vectors[i * (group / count) + s / count]
+      for k in 0..width {
+        sums[s][k] = sums[s][k]
+          +% (first_of(vector[k]) * first_of(row[s]) +% second_of(vector[k]) * second_of(row[s]))
       }
     }
   }
 
-  var low = [[0.0; lanes]; count], high = [[0.0; lanes]; count]
-  for s in 0..count {
-    for k in 0..lanes { totals[s][k] = totals[s][k] -% (highs[s][k] <<% plane_bits) }
-    for k in 0..lanes {
-      (low[s][k], high[s][k]) = (F64(totals[s][k]), F64(highs[s][k]))
+  for c in 0..count {
+    var total = copy out[c].total, high = copy out[c].high
+    for set in 0..group / count {
+      for k in 0..width { total[k] = total[k] +% sums[set * count + c][k] }
+      for k in 0..width {
+        high[k] = high[k] +% (sums[set * count + c][k] >> plane_bits)
+      }
     }
-  }
 
-  Sums { low, high }
+    out[c] = Sum { total, high }
+  }
 }
 
 // Returns how many pairs hold this many rows or columns, padded to whole groups.

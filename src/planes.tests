@@ -46,14 +46,16 @@ test "entries at the edges of a plane and of a word are cut exactly" {
 test "a digit's halves add up to it, and are in range" (any: i32) {
   top = TestPrime.largest.value / 2
   digit = each(any % top, top, -top, 2048, -2048, 2049, -2047)
-  [low, high] = halves([F64(digit); lanes])
+  [low, high] = halves([F64(digit); width])
   expect low[0] + 4096 * high[0] == digit and -2047 <= low[0] <= 2048 and -2047 <= high[0] <= 2048
 }
 
 fn expect_products<count>(vectors: [Pairs], weights: [Weights]) {
   sums = products<count>(vectors, weights)
   for s in 0..count {
-    for k in 0..lanes {
+    var place = [0.0; width], above = [0.0; width]
+    add_sums(edit place, edit above, sums[s], sums[s], -1.0)
+    for k in 0..width {
       var expected = 0
       for i, vector in vectors {
         weight = weights[(i * count + s) / group][(i * count + s) % group]
@@ -61,14 +63,14 @@ fn expect_products<count>(vectors: [Pairs], weights: [Weights]) {
         expected += Int(second_of(vector[k])) * second_of(weight)
       }
 
-      expect whole(sums.low[s][k] + sums.high[s][k] * plane_base) == expected
+      expect whole(place[k] + above[k] * plane_base) == -4097 * expected
     }
   }
 }
 
 test "long sums of the largest products are exact" {
   (entry, half) = (each(-16_384, 16_383), each(-2047, 2048))
-  vectors = List.filled(300, [pair_of(i32(entry), i32(entry)); lanes])
+  vectors = List.filled(300, [pair_of(i32(entry), i32(entry)); width])
   weights = List.filled(300, [pair_of(i32(half), i32(half)); group])
   expect_products<2>(vectors, weights[..75])
   expect_products<4>(vectors, weights[..150])
@@ -76,7 +78,7 @@ test "long sums of the largest products are exact" {
 }
 
 test "each sum has its own weights" (size: TestSize, seed: Int) {
-  var rng = random.new(seed), vectors = List.filled(4 * size, [Pair(0); lanes])
+  var rng = random.new(seed), vectors = List.filled(4 * size, [Pair(0); width])
   var weights = List.filled(4 * size, [Pair(0); group])
   for edit vector in vectors {
     for edit pair in vector {

@@ -1,0 +1,283 @@
+// 32 equations with the inverse folded into them, one in each lane. folded.stet has the algebra.
+import ./block { Row, WideRow, width, zero_row }
+import ./factors { Factors }
+import ./planes {
+  Columns, Pair, Pairs, Weights, add_sums, group, halves, pair_count, pair_of, plane_base,
+  plane_bits, products, second_of,
+}
+import ./radix { Radix, lanes, whole }
+import ./tile { Place }
+
+const plane_radix = Radix(1 << plane_bits)
+const zeros: WideRow = [0.0; width]
+
+pub type Band {
+  // For each plane of R, the entries in each pair of columns.
+  pub readonly planes: List<List<Pairs>>,
+
+  // The error, in base 2^15 but with places that may be far larger. It's the sum of two numbers,
+  // and the second is times p.
+  error: List<[WideRow; 2]> = [],
+}
+
+// The band's rows of one digit of C, as their low and high halves in each pair of columns.
+type Inverse = [List<Pairs>; 2]
+
+// One place in base 2^15 of a group of columns.
+type GroupPlace = [WideRow; group]
+
+// Works out a band's rows of R, and of C times the right side. That's Dixon's method too, for rows
+// of the inverse: R starts as I, and each round takes off a digit of C times A, and divides by p.
+pub fn Band.new(
+  first_row: Size,
+  groups: [Columns],
+  right: Columns,
+  factors: Factors,
+  rounds: Size,
+) -> Band {
+  var vectors = List.filled(factors.rank.round_up(width), zero_row)
+  var band = Band { planes: [List.filled(pair_count(factors.rank), [Pair(0); width])] }
+  for row in first_row..min(first_row + width, factors.rank) {
+    vectors[row][row - first_row] = 1.0
+    band.planes[0][row / 2][row - first_row] = 1 << (row % 2 * 16)
+  }
+
+  radix = factors.prime.radix
+  var sums = List<GroupPlace>()
+  for round in 0..rounds {
+    factors.multiply_rows(edit vectors)
+    inverse = in_halves(vectors[..factors.rank.round_up(group)])
+    band.add_right(inverse, right, round)
+    for g, columns in groups {
+      band.load(g, edit sums, columns.size + 1)
+      add_product(edit sums, inverse, columns, -1.0)
+      divide(edit sums, radix)
+      if round + 1 < rounds {
+        store_residues(edit vectors[g * group..][..group], sums, radix)
+      }
+
+      band.store(g, sums)
+    }
+  }
+
+  while band.planes.last() is some(top) and top.all(pairs => pairs == [0; width]) {
+    band.planes.pop()
+  }
+
+  band.error.grow_to(band.planes.size + 1, [zeros; 2])
+  band
+}
+
+simd fn in_halves(vectors: [Row]) -> Inverse {
+  var inverse: Inverse = [
+    List.filled(vectors.size / 2, [Pair(0); width]),
+    List.filled(vectors.size / 2, [Pair(0); width]),
+  ]
+  for i in 0..vectors.size / 2 {
+    var even = [0.0; width], odd = [0.0; width]
+    for k in 0..width { even[k] = F64(vectors[2 * i][k]) }
+    for k in 0..width { odd[k] = F64(vectors[2 * i + 1][k]) }
+    (first, second) = (halves(even), halves(odd))
+    for half in 0..2 {
+      edit pairs = inverse[half][i]
+      for k in 0..width { pairs[k] = pair_of(first[half][k], second[half][k]) }
+    }
+  }
+
+  inverse
+}
+
+// Adds a digit of C times the right side to the error.
+fn Band.add_right(edit self, inverse: Inverse, right: Columns, digit: Size) {
+  var places = List.filled(right.size + 1, [zeros; group])
+  add_product(edit places, inverse, right, 1.0)
+  @error.grow_to(places.size, [zeros; 2])
+  for at, place in places { @error[at][digit] = place[0] }
+}
+
+// Adds `sign` times a digit of C times a group of columns to `sums`.
+simd fn add_product(edit sums: [GroupPlace], inverse: Inverse, columns: Columns, sign: F64) {
+  require sums.size > columns.size
+
+  for at, weights in columns {
+    low = products<group>(inverse[0], weights)
+    high = products<group>(inverse[1], weights)
+    for c in 0..group {
+      add_sums(edit sums[at][c], edit sums[at + 1][c], low[c], high[c], sign)
+    }
+  }
+}
+
+// Sets `sums` to a group of R's columns, with at least `size` places.
+simd fn Band.load(self, g: Size, edit sums: List<GroupPlace>, size: Size) {
+  sums.truncate(@planes.size)
+  sums.grow_to(max(@planes.size, size), [zeros; group])
+  for at, plane in @planes {
+    source = plane[g * group / 2..][..group / 2]
+    edit out = sums[at]
+    for c in 0..group / 2 {
+      var entries = [[i32(0); width]; 2]
+      for k in 0..width { entries[0][k] = source[c][k] <<% 16 }
+      for k in 0..width {
+        (entries[0][k], entries[1][k]) = (second_of(entries[0][k]), second_of(source[c][k]))
+      }
+
+      for half in 0..2 {
+        for k in 0..width { out[2 * c + half][k] = F64(entries[half][k]) }
+      }
+    }
+  }
+}
+
+// One step of long division in base 2^15. It leaves the quotient's place in `place`.
+inline fn divide_place(edit place: WideRow, edit remainder: WideRow, radix: Radix) {
+  for k in 0..width {
+    parts = radix.split(remainder[k].mul_add(plane_base, place[k]))
+    (place[k], remainder[k]) = (parts.carry, parts.digit)
+  }
+}
+
+// Divides the sums by p. A remainder would mean that C isn't the inverse.
+simd fn divide(edit sums: [GroupPlace], radix: Radix) {
+  for c in 0..group {
+    var remainder = [0.0; width]
+    for at in reverse 0..sums.size { divide_place(edit sums[at][c], edit remainder, radix) }
+    if not is_zero(remainder) { panic("the inverse is wrong") }
+  }
+}
+
+inline fn is_zero(numbers: WideRow) -> Bool {
+  var others: u32 = 0
+  for k in 0..width {
+    others |= if numbers[k] != 0.0 { u32(1) << k } else { 0 }
+  }
+
+  others == 0
+}
+
+// Stores the sums modulo p.
+simd fn store_residues(edit vectors: [Row], sums: [GroupPlace], radix: Radix) {
+  require vectors.size == group
+
+  for c in 0..group {
+    var residue = [0.0; width]
+    for at in reverse 0..sums.size {
+      for k in 0..width {
+        residue[k] = radix.reduce(residue[k].mul_add(plane_base, sums[at][c][k]))
+      }
+    }
+
+    for k in 0..width { vectors[c][k] = F32(residue[k]) }
+  }
+}
+
+// Makes the sums a group of R's columns. A plane is added only if one of them needs it.
+simd fn Band.store(edit self, g: Size, sums: [GroupPlace]) {
+  for pair in 0..group / 2 {
+    var carries = [[0.0; width]; 2], at: Size = 0
+    while at < sums.size or not is_zero(carries[0]) or not is_zero(carries[1]) {
+      var entries = [[i32(0); width]; 2], used: i32 = 0
+      for c in 0..2 {
+        var total = copy carries[c]
+        if at < sums.size {
+          for k in 0..width { total[k] += sums[at][2 * pair + c][k] }
+        }
+
+        // The half makes a tie go to -2^14.
+        for k in 0..width { carries[c][k] = plane_radix.split(total[k] + 0.5).carry }
+        for k in 0..width {
+          entries[c][k] = i32.wrap(whole(carries[c][k].mul_add(-plane_base, total[k])))
+        }
+      }
+
+      for k in 0..width { used |= entries[0][k] | entries[1][k] }
+      while used != 0 and @planes.size <= at {
+        @planes.push(List.filled(@planes[0].size, [Pair(0); width]))
+      }
+
+      if at < @planes.size {
+        edit out = @planes[at][g * group / 2 + pair]
+        for k in 0..width { out[k] = pair_of(entries[0][k], entries[1][k]) }
+      }
+
+      at += 1
+    }
+  }
+}
+
+// Counts the last step's digits in the error, and takes the next ones off it. `weights` has the
+// halves of every unknown's digits, and the band's new ones are written to `next` in the same way.
+// They also go in the band's tiles, from `place` on.
+pub simd fn Band.step(
+  edit self,
+  weights: [Weights],
+  edit next: [Weights],
+  edit tiles: [List<Place>],
+  place: Size,
+  radix: Radix,
+) {
+  if next.size == 4 {
+    @take_digits<2>(weights, edit next, edit tiles, place, radix)
+  } else {
+    @take_digits<4>(weights, edit next, edit tiles, place, radix)
+  }
+
+  if @error.size > @planes.size + 1 and is_zero(@error[@error.size - 1][0]) { @error.pop() }
+}
+
+// There are `count` halves of each unknown, which is two for each digit.
+inline fn Band.take_digits<count>(
+  edit self,
+  weights: [Weights],
+  edit next: [Weights],
+  edit tiles: [List<Place>],
+  place: Size,
+  radix: Radix,
+) {
+  require next.size == 2 * count
+
+  for at, plane in @planes {
+    sums = products<count>(plane, weights[..plane.size / (group / count)])
+    for d in 0..count / 2 {
+      add_sums(edit @error[at][d], edit @error[at + 1][d], sums[2 * d], sums[2 * d + 1], 1.0)
+    }
+  }
+
+  // The error's second part joins the first, once that's been divided by p.
+  var digits = [[0.0; width]; 2]
+  for at in reverse 0..@error.size {
+    edit parts = @error[at]
+    var total = copy parts[0]
+    divide_place(edit total, edit digits[0], radix)
+    if count == 4 {
+      for k in 0..width { total[k] += parts[1][k] }
+      divide_place(edit total, edit digits[1], radix)
+      parts[1] = [0.0; width]
+    }
+
+    parts[0] = total
+  }
+
+  var pairs = [[Pair(0); lanes]; count]
+  for d in 0..count / 2 {
+    for t in 0..width / lanes {
+      if edit tiles.get(t) is some(tile) {
+        edit out = tile[place + d]
+        for k in 0..lanes { out[k] = F32(digits[d][t * lanes + k]) }
+      }
+    }
+
+    parts = halves(digits[d])
+    for half in 0..2 {
+      for k in 0..lanes {
+        pairs[2 * d + half][k] = pair_of(parts[half][2 * k], parts[half][2 * k + 1])
+      }
+    }
+  }
+
+  for row in 0..2 * count {
+    for s in 0..group {
+      next[row][s] = pairs[s % count][row * (group / count) + s / count]
+    }
+  }
+}
