@@ -11,6 +11,7 @@ import big { Integer }
 import ./src/candidate
 import ./src/matrix { Matrix, large_terms, word_terms }
 import ./src/search
+import ./src/small
 
 // One of:
 // - `:unique(solution)`, the only solution.
@@ -56,6 +57,7 @@ pub fn solve(rows: [List<Int>], right: [Int]) -> Answer fails ShapeError {
   }
 
   check_square(rows, right.size)
+  if small.solve(rows, right) is some(solution) { return :unique(solution) }
   search.find_answer(Matrix.words(rows), right.map(entry => Integer.from_int(entry)))
 }
 

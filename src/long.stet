@@ -17,7 +17,7 @@ pub simd fn normalize(edit digits: List<F64>, radix: Radix) {
   while digits.last() == 0.0 { digits.pop() }
 }
 
-// Returns `a` times `b`.
+// Returns `a` times `b`. Both have to be in balanced digits.
 pub fn product(a: [F64], b: [F64], radix: Radix) -> List<F64> {
   low_product(a, b, a.size + b.size, radix)
 }
@@ -25,6 +25,7 @@ pub fn product(a: [F64], b: [F64], radix: Radix) -> List<F64> {
 // Returns the number nearest to zero that equals `a` times `b`, modulo the base to the power
 // `count`.
 pub simd fn low_product(a: [F64], b: [F64], count: Size, radix: Radix) -> List<F64> {
+  if a == [1.0] { return trimmed(b.first_items(count)) }
   var padded = List.filled(b.size + 2 * columns, 0.0)
   padded[columns..][..b.size].copy_from(b)
 
@@ -57,6 +58,10 @@ pub simd fn low_product(a: [F64], b: [F64], count: Size, radix: Radix) -> List<F
 
   normalize(edit digits, radix)
   digits.truncate(count)
+  trimmed(digits)
+}
+
+fn trimmed(take digits: List<F64>) -> List<F64> {
   while digits.last() == 0.0 { digits.pop() }
   digits
 }
