@@ -2,11 +2,18 @@
 //
 // It works in base p, on the digits as they were lifted. Floats choose the steps, from the leading
 // digits alone. A badly chosen step would only cost time, since every step is applied exactly.
+import hint
 import ./long
 import ./radix { Radix }
 
 // How many digits are combined at once.
 const width = 8
+
+// The steps for longer numbers are found from this many leading digits, and then applied together.
+const window_size = 80
+
+// How many digits of that product are added up at once.
+const columns = 4 * width
 
 // Returns the denominator of a fraction whose numerator equals it times `residue`, modulo p^count,
 // and is less than p^numerator_size. If there's such a fraction in lowest terms, whose two parts
@@ -21,20 +28,17 @@ pub simd fn denominator(
 
   // Each remainder equals its cofactor times the residue, modulo p^count.
   var remainders = Pair(List.filled(count, 0.0) + [1.0], residue, radix)
-  var cofactors = Pair([], [1.0], radix)
+  var cofactors = [Pair([], [1.0], radix)]
   while remainders.later.has_more_than(numerator_size, radix) {
-    quotient = remainders.quotient(radix)
-    if quotient.shift == 0 and quotient.leading.abs() < 0.75 {
-      remainders.swap()
-      cofactors.swap()
+    if window_steps(remainders, numerator_size, radix) is some(steps) {
+      remainders.apply_long(steps, radix)
+      cofactors[0].apply_long(steps, radix)
     } else {
-      steps = choose_steps(quotient, radix)
-      remainders.apply(steps, quotient.shift, radix)
-      cofactors.apply(steps, quotient.shift, radix)
+      step(edit remainders, edit cofactors, radix)
     }
   }
 
-  var found = take cofactors.later.digits
+  var found = cofactors[0].later.digits.take()
   long.normalize(edit found, radix)
   if (found.last() else 0.0) < 0.0 {
     for edit digit in found { digit = -digit }
@@ -43,9 +47,50 @@ pub simd fn denominator(
   found
 }
 
+// Takes some steps, and has the cofactors follow.
+simd fn step(edit remainders: Pair, edit cofactors: [Pair], radix: Radix) {
+  quotient = remainders.quotient(radix)
+  if quotient.shift == 0 and quotient.leading.abs() < 0.75 {
+    remainders.swap()
+    for edit pair in cofactors { pair.swap() }
+  } else {
+    steps = choose_steps(quotient, radix)
+    remainders.apply(steps, quotient.shift, radix)
+    for edit pair in cofactors { pair.apply(steps, quotient.shift, radix) }
+  }
+}
+
+// Many steps at once: the weights of the earlier term in the next pair, and those of the later.
+type LongSteps = [Pair; 2]
+
+// Returns the steps that a window on the leading digits decides, if there are any and it's worth
+// it.
+simd fn window_steps(remainders: Pair, numerator_size: Size, radix: Radix) -> LongSteps? {
+  from = max(remainders.earlier.size, remainders.later.size) - window_size
+  if from < window_size { return none }
+
+  // Below half of the window, what was left out would start to matter.
+  floor = max(window_size / 2 + 2, numerator_size - from)
+  if remainders.later.size < from + floor + 3 { return none }
+  var window = Pair(remainders.earlier.above(from), remainders.later.above(from), radix)
+  var steps = [Pair([1.0], [], radix), Pair([], [1.0], radix)]
+  while window.later.has_more_than(floor, radix) { step(edit window, edit steps, radix) }
+  for edit pair in steps { pair.tighten(radix) }
+  steps
+}
+
 // A number whose digits may be as large as 5p, since a carry moves only one place in each step.
 // Those from `size` on are zero.
 type Loose { digits: List<F64>, size: Size }
+
+fn Loose.above(self, from: Size) -> [F64] { @digits[min(from, @size)..@size] }
+
+// Returns the digits with `margin` zeros before them, and with more after them up to `size`.
+fn Loose.padded(self, margin: Size, size: Size) -> List<F64> {
+  var digits = List.filled(margin + size, 0.0)
+  digits[margin..][..@size].copy_from(@digits[..@size])
+  digits
+}
 
 // Moves the top digit down for as long as there's room, so that the leading digits can't cancel.
 inline fn Loose.settle(edit self, radix: Radix) {
@@ -141,6 +186,84 @@ inline fn Pair.apply(edit self, steps: Steps, shift: Size, radix: Radix) {
   (@earlier.size, @later.size) = (shift + size, size)
   @earlier.settle(radix)
   @later.settle(radix)
+}
+
+// Brings every digit but the top one to within a few of p / 2.
+inline fn Pair.tighten(edit self, radix: Radix) {
+  @apply(Steps { earlier: (1.0, 0.0), later: (0.0, 1.0) }, 0, radix)
+}
+
+simd fn Pair.apply_long(edit self, steps: LongSteps, radix: Radix) {
+  @tighten(radix)
+  depth = max(steps[0].size(), steps[1].size())
+  size = (@size() + depth + 2).round_up(columns)
+  terms = [@earlier.padded(depth, size), @later.padded(depth, size)]
+  var weights = List.filled(depth, [0.0; 4])
+  for term, pair in steps {
+    for i, digit in pair.earlier.above(0) { weights[i][2 * term] = digit }
+    for i, digit in pair.later.above(0) { weights[i][2 * term + 1] = digit }
+  }
+
+  @earlier.digits.grow_to(size, 0.0)
+  @later.digits.grow_to(size, 0.0)
+  convolve(
+    edit @earlier.digits[..size],
+    edit @later.digits[..size],
+    terms[0],
+    terms[1],
+    weights,
+    radix,
+  )
+  (@earlier.size, @later.size) = (size, size)
+  @earlier.settle(radix)
+  @later.settle(radix)
+}
+
+fn Pair.size(self) -> Size { max(@earlier.size, @later.size) }
+
+// Sets `earlier` and `later` to sums of `first` and `second`, which start with `weights.size`
+// zeros. Each place has two weights for `first`, and then two for `second`.
+simd fn convolve(
+  edit earlier: [F64],
+  edit later: [F64],
+  first: [F64],
+  second: [F64],
+  weights: [[F64; 4]],
+  radix: Radix,
+) {
+  // A top digit may be eight times as large as the others. Even so, with this few places, the terms
+  // from one number add up to no more than 64 ordinary products, and the sums are exact.
+  require weights.size <= window_size / 2 + 4
+
+  hint.no_inline()
+
+  var carries = [[0.0; width]; 4]
+  for column in 0..earlier.size by columns {
+    var sums = [[0.0; width]; 8]
+    for i, weight in weights {
+      (a, b) = (
+        first[column + weights.size - i..][..columns],
+        second[column + weights.size - i..][..columns],
+      )
+      for s in 0..8 {
+        for k in 0..width {
+          sums[s][k] = a[s / 2 * width + k].mul_add(weight[s % 2], sums[s][k])
+        }
+
+        for k in 0..width {
+          sums[s][k] = b[s / 2 * width + k].mul_add(weight[2 + s % 2], sums[s][k])
+        }
+      }
+    }
+
+    for s in 0..8 {
+      var digits = copy sums[s]
+      radix.carry_along(edit digits, edit carries[s % 2])
+      radix.carry_along(edit digits, edit carries[2 + s % 2])
+      edit out = if s % 2 == 0 { earlier[column..][..columns] } else { later[column..][..columns] }
+      for k in 0..width { out[s / 2 * width + k] = digits[k] }
+    }
+  }
 }
 
 simd fn combine(edit earlier: [F64], edit later: [F64], steps: Steps, radix: Radix) {

@@ -40,10 +40,10 @@ test "the largest fractions that fit are found" (base: TestPrime, sizes: [TestSi
 test "the steps cope with the smallest quotients, and with huge ones among them" {
   // The quotients of this fraction's residue start with the same ones, in some order.
   base = TestPrime.largest.value
-  huge = Integer.from_int(1).shl(each(0, 1, 22, 23, 24, 25, 47, 48, 64, 200))
+  huge = Integer.from_int(1).shl(each(0, 1, 22, 23, 24, 25, 47, 48, 64, 200, 900, 1000, 2500))
   var top = Integer.from_int(1), bottom = Integer.from_int(1)
-  for step in 0..500 {
-    quotient = if step % 150 == 149 { huge } else { Integer.from_int(1) }
+  for step in 0..3000 {
+    quotient = if step % 700 == 149 { huge } else { Integer.from_int(1) }
     (top, bottom) = (bottom, bottom.mul(quotient).add(top))
   }
 
@@ -53,4 +53,12 @@ test "the steps cope with the smallest quotients, and with huge ones among them"
   residue = digits_of(scaled.div_rem_floor(bottom)?.quotient else panic("it isn't zero"), base)
   found = denominator(residue.first_items(2 * size + 1), 2 * size + 1, size, Radix(base))
   expect value_of(found, base) == bottom
+}
+
+test "a long fraction is found, a window at a time" (base: TestPrime, sizes: [u8; 2], seed: Int) {
+  var rng = random.new(seed)
+  (numerator_size, denominator_size) = (1 + Int(sizes[0]), 100 + Int(sizes[1]))
+  top = random_integer(edit rng, 23 * numerator_size - 1)
+  bottom = random_integer(edit rng, rng.between(2, 23 * denominator_size - 1))
+  expect_found(top, bottom, numerator_size, numerator_size + denominator_size + 1, base.value)
 }
