@@ -116,15 +116,13 @@ simd fn Band.load(self, g: Size, edit sums: List<GroupPlace>, size: Size) {
     source = plane[g * group / 2..][..group / 2]
     edit out = sums[at]
     for c in 0..group / 2 {
-      var entries = [[i32(0); width]; 2]
-      for k in 0..width { entries[0][k] = source[c][k] <<% 16 }
-      for k in 0..width {
-        (entries[0][k], entries[1][k]) = (second_of(entries[0][k]), second_of(source[c][k]))
-      }
-
-      for half in 0..2 {
-        for k in 0..width { out[2 * c + half][k] = F64(entries[half][k]) }
-      }
+      var pairs = copy source[c], firsts = [i32(0); width], seconds = [i32(0); width]
+      for k in 0..width { seconds[k] = second_of(pairs[k]) }
+      for k in 0..width { firsts[k] = second_of(pairs[k] <<% 16) }
+      var floats = [[0.0; width]; 2]
+      for k in 0..width { floats[0][k] = F64(firsts[k]) }
+      for k in 0..width { floats[1][k] = F64(seconds[k]) }
+      (out[2 * c], out[2 * c + 1]) = (floats[0], floats[1])
     }
   }
 }

@@ -1,4 +1,5 @@
 // Blocks of 32 by 32 digits, and the products of them that elimination is made of.
+import hint
 import ./prime { Prime }
 import ./radix { Radix }
 
@@ -34,6 +35,8 @@ pub simd fn subtract_product(
 ) {
   require out.size == left.size, out.size % rows_at_once == 0, depth <= width
 
+  hint.no_inline()
+
   var factors = [[0.0; width]; rows_at_once]
   for at in 0..out.size by rows_at_once {
     widen(edit factors, left[at..][..rows_at_once])
@@ -50,6 +53,8 @@ pub simd fn subtract_transposed(
   radix: Radix,
 ) {
   require out.size <= width, out.size % rows_at_once == 0, depth <= width
+
+  hint.no_inline()
 
   for group in 0..out.size / rows_at_once {
     at = group * rows_at_once

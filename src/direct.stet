@@ -165,17 +165,27 @@ simd fn word_product(row: [Int], digits: [i32]) -> Integer {
   require row.size == digits.size
 
   // A sum of this many products of 55 bits can't wrap. `+%` keeps guards out of the vector code.
-  var total: i128 = 0
-  for start in 0..row.size by 256 {
-    var low = 0, high = 0
-    for j in start..min(start + 256, row.size) {
-      low = low +% (row[j] & 0xffff_ffff) * digits[j]
-      high = high +% (row[j] >> 32) * digits[j]
+  var total: i128 = 0, at: Size = 0
+  while at + 8 <= row.size {
+    var low = [0; 8], high = [0; 8], low_sum = 0, high_sum = 0
+    end = min(at + 256, row.size)
+    while at + 8 <= end {
+      for k in 0..8 {
+        low[k] = low[k] +% (row[at + k] & 0xffff_ffff) * digits[at + k]
+      }
+
+      for k in 0..8 { high[k] = high[k] +% (row[at + k] >> 32) * digits[at + k] }
+      at += 8
     }
 
-    total += i128(high) * (1 << 32) + low
+    for k in 0..8 {
+      (low_sum, high_sum) = (low_sum +% low[k], high_sum +% high[k])
+    }
+
+    total += i128(high_sum) * (1 << 32) + low_sum
   }
 
+  for j in at..row.size { total += i128(row[j]) * digits[j] }
   Integer.from_i128(total)
 }
 

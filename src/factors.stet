@@ -139,6 +139,7 @@ inline fn dot(strips: [Strip], row: Size, digits: [F64], radix: Radix) -> F64 {
   var sums = [0.0; width]
   for start in 0..strips.size by products_per_carry {
     for s in start..min(start + products_per_carry, strips.size) {
+      strips[s].prefetch(row + 4)
       entries = strips[s][row]
       part = digits[s * width..][..width]
       for k in 0..width { sums[k] = F64(entries[k]).mul_add(part[k], sums[k]) }
