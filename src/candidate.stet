@@ -3,6 +3,7 @@ import big { Integer }
 import parallel
 import ./bounds { Bounds, digits_for }
 import ./fraction
+import ./joint
 import ./long
 import ./prime { Prime }
 import ./radix { Lanes, Radix, lanes }
@@ -45,13 +46,43 @@ fn digits_certain(limits: Limits, bounds: Bounds, prime: Prime) -> Size {
   max(left, limits.denominator + digits_for(bounds.right, prime))
 }
 
+// Returns how many digits `guess_jointly` needs, or none if the lifting that it saves isn't worth
+// its extra work.
+pub fn digits_jointly(bounds: Bounds, unknowns: Size, prime: Prime) -> Size? {
+  limits = largest(bounds, prime)
+  step_cost = unknowns * unknowns * digits_for(bounds.row_sum, prime)
+  if unknowns < 96 or step_cost < 100_000 or limits.denominator < joint.window_size { return none }
+  max(limits.numerator + limits.denominator.ceil_div(2) + 2, digits_certain(limits, bounds, prime))
+}
+
 // Returns small fractions that have these digits, or none if there seem to be none.
 pub fn guess(digits: Digits, bounds: Bounds) -> Guess? {
-  radix = digits.prime.radix
   limits = try share_digits(digits.count - 1, largest(bounds, digits.prime))
+  complete([1.0], digits, limits, bounds)
+}
 
+// The same, from fewer digits, but it may miss an answer.
+pub fn guess_jointly(digits: Digits, bounds: Bounds) -> Guess? {
+  limits = largest(bounds, digits.prime)
+  spent = limits.numerator + 2
+  if digits.count < spent { return none }
+  found = try joint.denominator(digits.of(0), digits.of(1), limits.numerator, digits.prime.radix)
+  if found.is_empty() or found[0] == 0.0 { return none }
+
+  // A further factor has to be short enough to leave the digits only one fraction to stand for.
+  denominator = min(limits.denominator, found.size + digits.count - spent)
+  complete(found, digits, Limits { ..limits, denominator }, bounds)
+}
+
+fn Digits.of(self, unknown: Size) -> List<F64> {
+  @tiles[unknown / lanes].map(place => F64(place[unknown % lanes]))
+}
+
+// Finds what's missing from a denominator, and then the numerators.
+fn complete(take denominator: List<F64>, digits: Digits, limits: Limits, bounds: Bounds) -> Guess? {
   // Usually the first unknown gives nearly all of the common denominator.
-  var denominator: List<F64> = [1.0], next = 0
+  radix = digits.prime.radix
+  var next = 0
   while first_fraction(digits, next, Factor(denominator), limits, radix) is some(unknown) {
     denominator = try enlarged(denominator, digits, unknown, limits, radix)
     next = unknown + 1
@@ -135,8 +166,7 @@ fn enlarged(
   limits: Limits,
   radix: Radix,
 ) -> List<F64>? {
-  own = digits.tiles[unknown / lanes].map(place => F64(place[unknown % lanes]))
-  residue = long.low_product(denominator, own, digits.count, radix)
+  residue = long.low_product(denominator, digits.of(unknown), digits.count, radix)
   missing = fraction.denominator(residue, digits.count, limits.numerator, radix)
 
   // A fraction that has an expansion can't have the prime in its denominator.

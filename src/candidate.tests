@@ -1,13 +1,8 @@
 import ./prime { largest_prime }
 import ./samples { TestPrime, expand, integers }
 
-// Guesses from this many digits of the fractions, which are given as (numerator, denominator).
-fn guess_from(
-  fractions: [(Integer, Integer)],
-  prime: Prime,
-  count: Size,
-  bounds: Bounds,
-) -> Guess? {
+// Returns this many digits of the fractions, which are given as (numerator, denominator).
+fn tiles_of(fractions: [(Integer, Integer)], prime: Prime, count: Size) -> List<List<Place>> {
   var tiles = List.filled(fractions.size.ceil_div(lanes), List.filled(count, [F32(0); lanes]))
   for j, (top, bottom) in fractions {
     for i, digit in expand(top, bottom, count, prime.value) {
@@ -15,6 +10,16 @@ fn guess_from(
     }
   }
 
+  tiles
+}
+
+fn guess_from(
+  fractions: [(Integer, Integer)],
+  prime: Prime,
+  count: Size,
+  bounds: Bounds,
+) -> Guess? {
+  tiles = tiles_of(fractions, prime, count)
   guess(Digits { tiles, unknowns: fractions.size, count, prime }, bounds)
 }
 
@@ -79,4 +84,26 @@ test "a fraction that starts like a whole number never fools a certain guess" {
       solution: Solution { numerators: [one.neg()], denominator: bottom },
       is_certain: true,
     }
+}
+
+test "a joint guess takes fewer digits, and finds a factor that its two unknowns lack" {
+  bottom = Integer.from_int(7).pow(500)
+  tops = [
+    Integer.from_int(2).pow(1400).add_int(1),
+    Integer.from_int(-3).pow(881),
+    Integer.from_int(5).pow(600),
+  ]
+  fractions = [(tops[0], bottom), (tops[1], bottom), (tops[2], bottom.mul_int(11))]
+  bounds = Bounds { numerator: 1410.0, denominator: 1410.0, row_sum: 40.0, right: 40.0 }
+  count = digits_jointly(bounds, 500, largest_prime) else panic("it's worth it")
+  expect count == 91 and digits_enough(bounds, largest_prime) == 119
+
+  tiles = tiles_of(fractions, largest_prime, count)
+  digits = Digits { tiles, unknowns: 3, count, prime: largest_prime }
+  numerators = [tops[0].mul_int(11), tops[1].mul_int(11), tops[2]]
+  expect guess(digits, bounds) is none
+  expect guess_jointly(digits, bounds) == Guess {
+    solution: Solution { numerators, denominator: bottom.mul_int(11) },
+    is_certain: true,
+  }
 }

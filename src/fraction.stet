@@ -38,13 +38,7 @@ pub simd fn denominator(
     }
   }
 
-  var found = cofactors[0].later.digits.take()
-  long.normalize(edit found, radix)
-  if (found.last() else 0.0) < 0.0 {
-    for edit digit in found { digit = -digit }
-  }
-
-  found
+  long.magnitude(cofactors[0].later.digits, radix)
 }
 
 // Takes some steps, and has the cofactors follow.

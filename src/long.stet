@@ -17,6 +17,16 @@ pub simd fn normalize(edit digits: List<F64>, radix: Radix) {
   while digits.last() == 0.0 { digits.pop() }
 }
 
+// Returns the balanced digits of a number without its sign.
+pub fn magnitude(take digits: List<F64>, radix: Radix) -> List<F64> {
+  normalize(edit digits, radix)
+  if (digits.last() else 0.0) < 0.0 {
+    for edit digit in digits { digit = -digit }
+  }
+
+  digits
+}
+
 // Returns `a` times `b`. Both have to be in balanced digits.
 pub fn product(a: [F64], b: [F64], radix: Radix) -> List<F64> {
   low_product(a, b, a.size + b.size, radix)

@@ -62,8 +62,18 @@ fn lift_to_answer(edit expansion: Expansion, matrix: Matrix, right: [Integer]) -
   bounds = Bounds(matrix, expansion.right)
   enough = candidate.digits_enough(bounds, expansion.prime)
   fold_at = expansion.fold_at(bounds, enough)
+  var jointly = candidate.digits_jointly(bounds, expansion.rank, expansion.prime)
   loop {
-    if candidate.guess(expansion.digits(), bounds) is some(guess) {
+    is_joint = jointly is some(count) and count <= expansion.count < enough
+    if is_joint { jointly = none }
+    digits = expansion.digits()
+    found = if is_joint {
+      candidate.guess_jointly(digits, bounds)
+    } else {
+      candidate.guess(digits, bounds)
+    }
+
+    if found is some(guess) {
       if settle(guess.solution, guess.is_certain, expansion, matrix, right) is some(answer) {
         return answer
       }
@@ -76,7 +86,7 @@ fn lift_to_answer(edit expansion: Expansion, matrix: Matrix, right: [Integer]) -
       panic("no guess was right, though there were digits enough for the largest possible answer")
     }
 
-    var next = next_guess_at(expansion.count, enough)
+    var next = min(next_guess_at(expansion.count, enough), jointly else enough)
     if expansion.count < fold_at {
       next = min(next, fold_at)
     } else {

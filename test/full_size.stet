@@ -31,16 +31,22 @@ fn have_no_common_factor(numbers: [Integer]) -> Bool {
   common == Nat.from_u64(1)
 }
 
+fn solves(rows: [List<Int>], right: [Int]) -> Bool {
+  lifting.solve(rows, right) is :unique(found)
+    and times(rows, found.numerators) == right.map(n => found.denominator.mul_int(n))
+    and have_no_common_factor(found.numerators + [found.denominator])
+}
+
 fn dense_systems(limit: Int) {
   var rng = random.new(limit)
   var rows = List.filled_by(size, _ => List.filled_by(size, _ => rng.between(-limit, limit)))
-  right = List.filled_by(size, _ => rng.between(-limit, limit))
-  verify(
-    lifting.solve(rows, right) is :unique(found)
-      and times(rows, found.numerators) == right.map(n => found.denominator.mul_int(n))
-      and have_no_common_factor(found.numerators + [found.denominator]),
-    "a dense system with entries up to {limit}",
-  )
+  var right = List.filled_by(size, _ => rng.between(-limit, limit))
+  verify(solves(rows, right), "a dense system with entries up to {limit}")
+
+  // The first two unknowns are equal, so their denominator can't be found jointly.
+  rows[9] = List.filled_by(size, j => Int(j == 0) - Int(j == 1))
+  right[9] = 0
+  verify(solves(rows, right), "the same system, with two equal unknowns")
 
   rows[100] = List.filled_by(size, j => rows[7][j] - rows[size - 1][j])
   verify(
