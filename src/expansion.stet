@@ -65,10 +65,14 @@ pub fn Expansion.fold_at(self, bounds: Bounds, enough: Size) -> Size {
   // An answer that's about as long as the entries counts as small.
   small = digits_for(bounds.row_sum, @prime) + 3
 
-  // Folding costs as much as a step for every few equations. It also makes every entry as long as
-  // the longest, which is a loss if most are far shorter.
-  is_uneven = stage.lengths.longest > 4 * stage.lengths.mean + 12
-  if is_uneven or enough <= small + @rank / 16 { enough } else { small }
+  // Folding costs as much as a few steps, and one more for every few equations.
+  is_nearly_done = enough <= small + 3 + @rank / 16
+
+  // It also makes every entry as long as the longest, and fills a band with equations. Either is a
+  // loss if most of that would be padding.
+  is_uneven = stage.lengths.longest > 3 * stage.lengths.mean + 6
+  is_narrow = @rank < lanes and stage.lengths.longest > @rank
+  if is_nearly_done or is_uneven or is_narrow { enough } else { small }
 }
 
 // Changes to folded steps, if that hasn't been done yet.
