@@ -38,6 +38,51 @@ test "any prime gives the right answer, or else divides the determinant" (
   }
 }
 
+// Sizes up to this have more than one tile, band and strip.
+type LongSize = Size where 1 <= it <= 36
+
+type Shape = dense | sparse | dependent_row | dependent_column | small_answer | scaled_rows
+
+fn shaped_system(
+  edit rng: random.Rng,
+  shape: Shape,
+  size: Size,
+  limit: Int,
+) -> (List<List<Int>>, List<Int>) {
+  var rows = random_rows(edit rng, size, limit), right = random_numbers(edit rng, size, limit)
+  (a, b, c) = (rng.below(size), rng.below(size), rng.below(size))
+  match shape {
+    :dense => {}
+    :sparse => rows = List.filled_by(
+      size,
+      i => List.filled_by(size, j => Int(i == j or rng.chance(0.05)) * rows[i][j]),
+    )
+    :dependent_row => rows[a] = List.filled_by(size, j => rows[b][j] + rows[c][j])
+    :dependent_column => {
+      for edit row in rows { row[a] = 3 * row[b] - row[c] }
+    }
+    :small_answer => right = rows.map(row => row[a] - 5 * row[b])
+    :scaled_rows => rows = List.filled_by(size, i => rows[i].map(entry => entry * (i % 7 + 1)))
+  }
+
+  (rows, right)
+}
+
+test "lifting gives the same answer as plain elimination" (
+  shape: Shape,
+  size: LongSize,
+  bits: u8,
+  seed: Int,
+) {
+  set_time_limit(120s)
+  var rng = random.new(seed)
+  (rows, right) = shaped_system(edit rng, shape, size, 1 << (bits % 60))
+  large = enlarged(rows)
+  expected = eliminate(:words(rows), integers(right))
+  expect search_from(largest_prime, :words(rows), integers(right)) == expected
+  expect search_from(largest_prime, :large(large), integers(right)) == expected
+}
+
 test "unlucky primes are passed over" {
   second = largest_prime.previous() else panic("there are more primes")
   third = second.previous() else panic("there are more primes")
@@ -59,6 +104,15 @@ test "a system is answered even if every prime is unlucky" {
 
   singular: List<List<Int>> = [[last.value, 0, 0], [0, 1, 2], [0, 2, 4]]
   expect search_from(last, :words(singular), integers([1, 0, 0])) == :singular(integers([0, -2, 1]))
+}
+
+test "a prime that only shows as unlucky after folding is passed over" {
+  // The determinant is p^12, so the first twelve places are those of a singular matrix.
+  p = largest_prime.value
+  rows = List.filled_by(12, i => List.filled_by(12, j => Int(j == i) * p - Int(j == i - 1)))
+  right = integers(List.filled(12, 1))
+  expect attempt(rows, right, largest_prime) is (none, 12..=30)
+  expect find_answer(:words(rows), right) == eliminate(:words(rows), right)
 }
 
 test "a prime that hides part of a singular matrix's rank is passed over too" {

@@ -1,11 +1,12 @@
 // Solves systems of real size in the built code, where threads and vector instructions take part.
 // Each answer is compared with one that's known, or is checked by plain arithmetic.
+// test/full_size.sh builds and runs this.
 import big { Integer, Nat }
 import lifting { Solution }
 import random
 
-// This is more than the 512 products that are added up before a division, and isn't a multiple of
-// the vector width.
+// This is more than any run of products that's added up before a carry, and isn't a multiple of the
+// vector width.
 const size = 530
 
 data Wrong { what: Text }
@@ -104,6 +105,31 @@ fn unlucky_system() {
   )
 }
 
+// These have enough equations for the denominator to be found jointly.
+fn long_entries() {
+  var rng = random.new(1)
+  var rows = List.filled_by(111, _ => List.filled_by(110, _ => {
+    Integer.from_sign_and_magnitude(rng.chance(0.5), Nat.from_bytes(rng.bytes(32)))
+  }))
+
+  right = rows.pop() else panic("there's one more row")
+  verify(solves_big(rows, right), "a dense system with 256-bit entries")
+
+  rows[3][4] = Integer.from_int(7).pow(1000)
+  verify(solves_big(rows, right), "the same system, with one far longer entry")
+}
+
+fn solves_big(rows: [List<Integer>], right: [Integer]) -> Bool {
+  :unique(found) = lifting.solve_big(rows, right) else return false
+  for i, row in rows {
+    var error = right[i].mul(found.denominator)
+    for j, entry in row { error = error.sub(entry.mul(found.numerators[j])) }
+    if not error.is_zero() { return false }
+  }
+
+  have_no_common_factor(found.numerators + [found.denominator])
+}
+
 fn huge_entries() {
   one = Integer.from_int(1)
   huge = Integer.from_int(7).pow(10_000)
@@ -119,5 +145,6 @@ fn main() {
   dense_systems(1 << 61)
   hilbert_system(150)
   unlucky_system()
+  long_entries()
   huge_entries()
 }
