@@ -1,5 +1,4 @@
 // Blocks of 32 by 32 digits, and the products of them that elimination is made of.
-import hint
 import ./prime { Prime }
 import ./radix { Radix }
 
@@ -35,8 +34,6 @@ pub simd fn subtract_product(
 ) {
   require out.size == left.size, out.size % rows_at_once == 0, depth <= width
 
-  hint.no_inline()
-
   var factors = [[0.0; width]; rows_at_once]
   for at in 0..out.size by rows_at_once {
     widen(edit factors, left[at..][..rows_at_once])
@@ -53,8 +50,6 @@ pub simd fn subtract_transposed(
   radix: Radix,
 ) {
   require out.size <= width, out.size % rows_at_once == 0, depth <= width
-
-  hint.no_inline()
 
   for group in 0..out.size / rows_at_once {
     at = group * rows_at_once
@@ -96,6 +91,7 @@ pub data Pivots {
 // Finds pivots for the first `count` columns, or for those before the first that depends on them.
 pub simd fn find_pivots(rows: [Row], count: Size, prime: Prime) -> Pivots {
   require count <= width
+  decreases count
 
   // This is Gauss-Jordan elimination in place, with each pivot's row stored at its column. Once a
   // column has been cleared, it's reused for a column of the inverse.
@@ -131,7 +127,7 @@ pub simd fn find_pivots(rows: [Row], count: Size, prime: Prime) -> Pivots {
   }
 
   found = (~taken).trailing_zeros()
-  if found == count { pivots } else { find_pivots(rows, found, prime) }
+  if found >= count { pivots } else { find_pivots(rows, found, prime) }
 }
 
 // Makes `row` the pivot's row for a column, and clears that column in the rows that are `taken`.

@@ -2,7 +2,6 @@
 //
 // It works in base p, on the digits as they were lifted. Floats choose the steps, from the leading
 // digits alone. A badly chosen step would only cost time, since every step is applied exactly.
-import hint
 import ./long
 import ./radix { Radix }
 
@@ -228,8 +227,6 @@ simd fn convolve(
   // A top digit may be eight times as large as the others. Even so, with this few places, the terms
   // from one number add up to no more than 64 ordinary products, and the sums are exact.
   require weights.size <= window_size / 2 + 4
-
-  hint.no_inline()
 
   var carries = [[0.0; width]; 4]
   for column in 0..earlier.size by columns {

@@ -5,8 +5,6 @@
 // the numerators are an unusually short vector of it. A basis is reduced as in Euclid's algorithm:
 // the remainders tx and ty shrink, and the cofactors t grow. As there, floats choose the steps and
 // those are applied exactly.
-import arrays
-import hint
 import ./long
 import ./radix { Radix }
 
@@ -127,8 +125,6 @@ inline fn leading(numbers: [[F64; window_size]; 3], radix: Radix) -> [F64; 3] {
 
 // Applies steps modulo p^size. A carry moves only one place, so digits may be as large as 5p.
 simd fn combine<size>(edit numbers: [[F64; size]; 3], steps: Steps, radix: Radix) {
-  hint.no_inline()
-
   var carries = [[0.0; width]; 3]
   for row in 0..size / width {
     var sums = [[0.0; width]; 3]
@@ -174,8 +170,6 @@ simd fn convolve(
 ) {
   require weights.size == depth
 
-  hint.no_inline()
-
   var carries = [[0.0; width]; 6]
   for column in depth..first.size by columns {
     var sums = [[0.0; width]; 12]
@@ -220,6 +214,8 @@ inline fn largest_sum(steps: Steps) -> F64 {
 // A vector of the lattice in floats, and the weights that it has in the old vectors.
 data Vector { x: F64, y: F64, t: F64, a: F64, b: F64, c: F64 }
 
+inline fn Vector.weights(self) -> [F64; 3] { [@a, @b, @c] }
+
 inline fn Vector.dot(self, other: Vector) -> F64 {
   @x.mul_add(other.x, @y.mul_add(other.y, @t * other.t))
 }
@@ -248,7 +244,8 @@ const no_choice = Choice {
 simd fn choose_steps(x: [F64; 3], y: [F64; 3], radix: Radix) -> Choice {
   var largest = 0.0
   for v in 0..3 { largest = max(largest, max(x[v].abs(), y[v].abs())) }
-  (u, w) = (arrays.map(x, n => n / largest), arrays.map(y, n => n / largest))
+  u = [x[0] / largest, x[1] / largest, x[2] / largest]
+  w = [y[0] / largest, y[1] / largest, y[2] / largest]
 
   // The cofactors aren't needed here. What counts is the one direction in which the remainders
   // cancel, and that's their cross product.
@@ -260,14 +257,14 @@ simd fn choose_steps(x: [F64; 3], y: [F64; 3], radix: Radix) -> Choice {
 
   // Scaling the remainders up by 2^32 usually gives weights of 21 bits or so.
   for scale in [4_294_967_296.0, 134_217_728.0, 2_097_152.0, 16_384.0] {
-    basis = reduced(
+    [a, b, c] = reduced(
       Vector { x: u[0] * scale, y: w[0] * scale, t: cross[0] / length, a: 1.0, b: 0.0, c: 0.0 },
       Vector { x: u[1] * scale, y: w[1] * scale, t: cross[1] / length, a: 0.0, b: 1.0, c: 0.0 },
       Vector { x: u[2] * scale, y: w[2] * scale, t: cross[2] / length, a: 0.0, b: 0.0, c: 1.0 },
     )
-    steps = arrays.map(basis, vector => [vector.a, vector.b, vector.c])
+    steps = [a.weights(), b.weights(), c.weights()]
     if largest_sum(steps) <= 0.9 * radix.base {
-      after = spread(arrays.map(basis, vector => vector.x), arrays.map(basis, vector => vector.y))
+      after = spread([a.x, b.x, c.x], [a.y, b.y, c.y])
       return Choice { steps, makes_progress: after < 0.75 * scale * scale * spread(u, w) }
     }
   }

@@ -4,7 +4,6 @@
 // 12 bits. Both are stored in pairs, since one instruction multiplies sixteen pairs by another pair
 // and adds the products up. That's twice what floats do, from half of the memory.
 import big { Integer }
-import hint
 import ./block { WideRow, width }
 import ./matrix { Matrix }
 import ./radix { whole }
@@ -62,8 +61,6 @@ pub simd fn add_sums(
   high_half: Sum,
   sign: F64,
 ) {
-  hint.no_inline()
-
   var parts = [[i32(0); width]; 4], floats = [[0.0; width]; 4]
   for k in 0..width {
     (parts[0][k], parts[1][k]) = (low_half.high[k], high_half.high[k])
@@ -105,12 +102,9 @@ pub inline fn products<count>(vectors: [Pairs], weights: [Weights]) -> [Sum; cou
   sums
 }
 
-// This is a function of its own so that its sums stay in registers. There are sixteen vectors of
-// them, since it takes that many to keep the multipliers busy.
+// There are sixteen vectors of sums, since it takes that many to keep the multipliers busy.
 simd fn add_run<count>(edit out: [Sum; count], vectors: [Pairs], weights: [Weights]) {
   require vectors.size == weights.size * (group / count), weights.size <= pairs_per_carry
-
-  hint.no_inline()
 
   var sums = [[i32(0); width]; group]
   for i, row in weights {

@@ -1,7 +1,6 @@
 // Sixteen long numbers side by side, one in each lane, as a list of their places with the lowest
 // first. Every unknown is multiplied by the same factors, so this keeps all the lanes busy.
 import big { Integer, Nat }
-import hint
 import ./long
 import ./radix { Lanes, Radix, lanes, products_per_carry, whole }
 
@@ -39,13 +38,7 @@ pub simd fn widened(places: [Place]) -> List<Lanes> {
 
 // Adds `tile` times `factor` to `total`, whose places are the product's from `from` on. Nothing is
 // carried in from below those, and what's carried out of the top is dropped.
-pub simd fn add_product(
-  edit total: [Lanes],
-  from: Size,
-  tile: [Lanes],
-  factor: Factor,
-  radix: Radix,
-) {
+pub fn add_product(edit total: [Lanes], from: Size, tile: [Lanes], factor: Factor, radix: Radix) {
   factor_size = factor.padded.size - 2 * columns
   var carry = [0.0; lanes]
   for at in 0..total.size by columns {
@@ -58,19 +51,33 @@ pub simd fn add_product(
       add_run(edit sums, edit carries, run, weights, radix)
     }
 
-    for c in 0..columns {
-      if at + c < total.size {
-        for k in 0..lanes { sums[c][k] = sums[c][k] + total[at + c][k] + carry[k] }
-        carry = copy carries[c]
-        radix.carry_out(edit sums[c], edit carry)
-        total[at + c] = sums[c]
-      }
-    }
+    add_columns(edit total[at..].first_items(columns), edit carry, sums, carries, radix)
   }
 }
 
+// Adds up to `columns` sums to the total, and moves each one's carry into the next.
+simd fn add_columns(
+  edit total: [Lanes],
+  edit carry: Lanes,
+  sums: [Lanes; columns],
+  carries: [Lanes; columns],
+  radix: Radix,
+) {
+  require total.size <= columns
+
+  var moving = copy carry
+  for c, edit place in total {
+    for k in 0..lanes {
+      parts = radix.split(sums[c][k] + place[k] + moving[k])
+      (place[k], moving[k]) = (parts.digit, carries[c][k] + parts.carry)
+    }
+  }
+
+  carry = moving
+}
+
 // Adds a run of places to each column, with the weights in reverse and one further on for each.
-// This is a function of its own so that its sums stay in registers.
+// Its caller isn't `simd`, so this isn't inlined, and its sums stay in registers.
 simd fn add_run(
   edit digits: [Lanes; columns],
   edit carries: [Lanes; columns],
@@ -79,8 +86,6 @@ simd fn add_run(
   radix: Radix,
 ) {
   require weights.size == run.size + columns - 1
-
-  hint.no_inline()
 
   var sums = [[0.0; lanes]; columns]
   for i, place in run {
