@@ -1,4 +1,4 @@
-// The caller's matrix, and the exact check that every answer has to pass.
+// The caller's matrix, and the exact check for a guess that isn't certain by its size.
 import big { Integer }
 import parallel
 import ./total { Total }
