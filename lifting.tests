@@ -82,6 +82,14 @@ test "big integers of mixed sizes agree with Cramer's rule" (
   expect_as_model(solve_big(rows, right), rows, right)
 }
 
+test "one equation with a very long right side agrees with Cramer's rule" {
+  (entry, limb, count, negative) = each((1, 4, 115, false), (12, 5, 101, true))
+  magnitude = big.Nat { limbs: List.filled(count, u64(limb)) }
+  right = [Integer.from_sign_and_magnitude(negative, magnitude)]
+  rows = enlarged([[entry]])
+  expect_as_model(solve_big(rows, right), rows, right)
+}
+
 test "a matrix of any lower rank is singular" (
   rank: TestSize,
   missing: TestSize,
