@@ -42,7 +42,7 @@ pub ShapeError is Shown {
 // Solves the system in which each row times the unknowns equals that entry of `right`.
 pub fn solve(rows: [List<Int>], right: [Int]) -> Answer fails ShapeError {
   claim succeeds == (right.size == rows.size and every row in rows { row.size == rows.size })
-  tested claim if succeeds and result is :unique(solution) {
+  claim if succeeds and result is :unique(solution) {
     solution.denominator.value() > 0 and every i, row in rows {
       solution.numerators.size == row.size
         and word_terms(row, solution.numerators, row.size)
@@ -50,7 +50,7 @@ pub fn solve(rows: [List<Int>], right: [Int]) -> Answer fails ShapeError {
     }
   }
 
-  tested claim if succeeds and result is :singular(vector) {
+  claim if succeeds and result is :singular(vector) {
     (any entry in vector { entry.value() != 0 }) and every row in rows {
       vector.size == row.size and word_terms(row, vector, row.size) == 0
     }
@@ -64,7 +64,7 @@ pub fn solve(rows: [List<Int>], right: [Int]) -> Answer fails ShapeError {
 // The same as `solve`, for numbers of any size. If they all fit in an Int, `solve` is faster.
 pub fn solve_big(rows: [List<Integer>], right: [Integer]) -> Answer fails ShapeError {
   claim succeeds == (right.size == rows.size and every row in rows { row.size == rows.size })
-  tested claim if succeeds and result is :unique(solution) {
+  claim if succeeds and result is :unique(solution) {
     solution.denominator.value() > 0 and every i, row in rows {
       solution.numerators.size == row.size
         and large_terms(row, solution.numerators, row.size)
@@ -72,7 +72,7 @@ pub fn solve_big(rows: [List<Integer>], right: [Integer]) -> Answer fails ShapeE
     }
   }
 
-  tested claim if succeeds and result is :singular(vector) {
+  claim if succeeds and result is :singular(vector) {
     (any entry in vector { entry.value() != 0 }) and every row in rows {
       vector.size == row.size and large_terms(row, vector, row.size) == 0
     }

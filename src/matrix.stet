@@ -1,4 +1,4 @@
-// The caller's matrix, and the exact check for a guess that isn't certain by its size.
+// The caller's matrix, and the exact check that every answer has to pass.
 import big { Integer }
 import parallel
 import ./total { Total }
@@ -51,14 +51,6 @@ pub fn Matrix.column(self, j: Size) -> List<Integer> {
   match self {
     :words(rows) => rows.map(row => Integer.from_int(row[j]))
     :large(rows) => rows.map(row => row[j])
-  }
-}
-
-// Returns the matrix that has just this one row.
-pub fn Matrix.only_row(self, i: Size) -> Matrix {
-  match self {
-    :words(rows) => :words(rows[i..i + 1])
-    :large(rows) => :large(rows[i..i + 1])
   }
 }
 

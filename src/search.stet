@@ -1,6 +1,5 @@
 // Lifts digits until a guess is shown to be right, and changes the prime if it's unlucky.
 import big { Integer }
-import parallel
 import ./bounds { Bounds }
 import ./candidate { Solution }
 import ./elimination
@@ -24,13 +23,14 @@ pub spec fn holds(answer: Answer, matrix: Matrix, right: [Integer]) -> Bool {
 // Solves a square system.
 pub fn find_answer(matrix: Matrix, right: [Integer]) -> Answer {
   require matrix.size() == right.size, matrix.has_width(right.size)
-  tested claim holds(result, matrix, right)
+  claim holds(result, matrix, right)
 
   search_from(largest_prime, matrix, right)
 }
 
 fn search_from(first: Prime, matrix: Matrix, right: [Integer]) -> Answer {
   require matrix.size() == right.size, matrix.has_width(right.size)
+  claim holds(result, matrix, right)
 
   var prime = first
   loop {
@@ -48,16 +48,22 @@ fn eliminate(matrix: Matrix, right: [Integer]) -> Answer {
   var weights = elimination.first_dependence(matrix, right)
   is_null_vector = weights.size <= right.size
   weights.grow_to(right.size + 1, Integer.from_int(0))
-  numerators =
-    weights[..right.size].map(weight => if is_null_vector { weight } else { weight.neg() })
-  guess = Solution { numerators, denominator: weights[right.size] }
-  confirm(guess, is_null_vector, matrix, right) else panic("elimination is exact")
+  answer: Answer = if is_null_vector {
+    :singular(weights[..right.size])
+  } else {
+    numerators = weights[..right.size].map(weight => weight.neg())
+    :unique(Solution { numerators, denominator: weights[right.size] })
+  }
+
+  confirm(answer, matrix, right) else panic("elimination is exact")
 }
 
 // Returns none if the expansion's prime turns out to be unlucky.
 fn lift_to_answer(edit expansion: Expansion, matrix: Matrix, right: [Integer]) -> Answer? {
+  claim if result is some(answer) { holds(answer, matrix, right) }
+
   if not expansion.lift(matrix, 1) { return none }
-  if whole_answer(expansion) is some(answer) { return answer }
+  if whole_answer(expansion, matrix, right) is some(answer) { return answer }
 
   bounds = Bounds(matrix, expansion.right)
   enough = candidate.digits_enough(bounds, expansion.prime)
@@ -74,12 +80,10 @@ fn lift_to_answer(edit expansion: Expansion, matrix: Matrix, right: [Integer]) -
     }
 
     if found is some(guess) {
-      if settle(guess.solution, guess.is_certain, expansion, matrix, right) is some(answer) {
-        return answer
-      }
+      if settle(guess.solution, expansion, matrix, right) is some(answer) { return answer }
 
       // The pivots' equations have no other solution, so one of the others isn't their combination.
-      if guess.is_certain { return none }
+      if guess.is_certain and expansion.is_singular() { return none }
     }
 
     if expansion.count >= enough {
@@ -94,19 +98,16 @@ fn lift_to_answer(edit expansion: Expansion, matrix: Matrix, right: [Integer]) -
     }
 
     if not expansion.lift(matrix, next) { return none }
-    if whole_answer(expansion) is some(answer) { return answer }
+    if whole_answer(expansion, matrix, right) is some(answer) { return answer }
   }
 }
 
 // Returns the digits so far as the answer, if they leave no error at all.
-fn whole_answer(expansion: Expansion) -> Answer? {
+fn whole_answer(expansion: Expansion, matrix: Matrix, right: [Integer]) -> Answer? {
+  claim if result is some(answer) { holds(answer, matrix, right) }
+
   if not expansion.is_exact() { return none }
-  solution = candidate.whole_numbers(expansion.digits())
-  if expansion.is_singular() {
-    :singular(null_vector(solution, expansion.order.size))
-  } else {
-    :unique(solution)
-  }
+  settle(candidate.whole_numbers(expansion.digits()), expansion, matrix, right)
 }
 
 // The pivots' columns, times the numerators, are the next column times minus the denominator.
@@ -117,23 +118,15 @@ fn null_vector(take solution: Solution, size: Size) -> List<Integer> {
   vector
 }
 
-// Returns a guess as the answer, if the equations that aren't certain pass the exact check.
-fn settle(
-  take guess: Solution,
-  is_certain: Bool,
-  expansion: Expansion,
-  matrix: Matrix,
-  right: [Integer],
-) -> Answer? {
-  if not expansion.is_singular() {
-    return if is_certain { :unique(guess) } else { confirm(guess, false, matrix, right) }
-  }
+// Returns the answer that a guess at an expansion's unknowns stands for, if it's right.
+fn settle(take guess: Solution, expansion: Expansion, matrix: Matrix, right: [Integer]) -> Answer? {
+  claim if result is some(answer) { holds(answer, matrix, right) }
 
-  vector = null_vector(guess, right.size)
-  zero = Integer.from_int(0)
-  unsure = expansion.order[if is_certain { expansion.rank } else { 0 }..]
-  wrong = parallel.find_where(unsure, i => not matrix.only_row(i).check(vector, zero, [zero]))
-  if wrong is none { :singular(vector) } else { none }
+  if expansion.is_singular() {
+    confirm(:singular(null_vector(guess, right.size)), matrix, right)
+  } else {
+    confirm(:unique(guess), matrix, right)
+  }
 }
 
 // Returns how many digits to have for the next guess. The count about doubles each time, and ends
@@ -147,21 +140,16 @@ fn next_guess_at(count: Size, enough: Size) -> Size {
   next
 }
 
-// Returns the guess as an answer, if it passes the exact check.
-fn confirm(
-  take guess: Solution,
-  is_null_vector: Bool,
-  matrix: Matrix,
-  right: [Integer],
-) -> Answer? {
-  claim if result is some(answer) { holds(answer, matrix, right) }
+// Returns the answer if it passes the exact check. Every answer of the search leaves through here.
+fn confirm(take answer: Answer, matrix: Matrix, right: [Integer]) -> Answer? {
+  claim result == if holds(answer, matrix, right) { some(answer) } else { none }
 
-  zero = Integer.from_int(0)
-  if is_null_vector {
-    if guess.numerators.all(entry => entry.is_zero()) { return none }
-    if matrix.check(guess.numerators, zero, right) { :singular(guess.numerators) } else { none }
-  } else {
-    if guess.denominator.compare(zero) <= 0 { return none }
-    if matrix.check(guess.numerators, guess.denominator, right) { :unique(guess) } else { none }
+  is_right = match answer {
+    :unique(solution) => solution.denominator.sign() > 0
+      and matrix.check(solution.numerators, solution.denominator, right)
+    :singular(vector) =>
+      vector.any(entry => not entry.is_zero()) and matrix.check(vector, Integer.from_int(0), right)
   }
+
+  if is_right { answer } else { none }
 }

@@ -157,10 +157,24 @@ test "a wrong guess isn't returned, and the search goes on" {
 test "a guess that's all zeros is no evidence" {
   rows: List<List<Int>> = [[0]]
   zeros = Solution { numerators: integers([0]), denominator: Integer.from_int(0) }
-  expect confirm(zeros, each(true, false), :words(rows), integers([1])) is none
+  expect confirm(
+    each(Answer.unique(zeros), :singular(zeros.numerators)),
+    :words(rows),
+    integers([1]),
+  ) is none
 }
 
 test "an answer whose bound fits in one digit is found" {
   solution = Solution { numerators: integers([0]), denominator: Integer.from_int(1) }
   expect attempt([[1]], integers([0]), largest_prime) == (Answer.unique(solution), 1)
+}
+
+test "an answer that's slightly wrong isn't confirmed" {
+  rows: List<List<Int>> = [[1, 2], [2, 4]]
+  wrong = each(
+    Answer.unique(Solution { numerators: integers([1, 2]), denominator: Integer.from_int(1) }),
+    :unique(Solution { numerators: integers([-1, -1]), denominator: Integer.from_int(-1) }),
+    :singular(integers([-2, 2])),
+  )
+  expect confirm(wrong, :words(rows), integers([3, 6])) is none
 }

@@ -1,7 +1,9 @@
 // Dixon's method for a few equations with short entries. Each column fits in one vector, and
 // the general code would spend far longer on getting ready than on lifting.
+import big { Integer }
 import ./bounds { Bounds }
 import ./candidate { Digits, Solution }
+import ./matrix { Matrix, word_terms }
 import ./prime { Prime, largest_prime }
 import ./radix { Radix, lanes }
 import ./tile { Place }
@@ -18,7 +20,25 @@ type Square = [Vector; max_size]
 
 // Returns the solution of a square system, or none if that's left to the general search: the system
 // is too large, or it's singular modulo the first prime.
-pub simd fn solve(rows: [List<Int>], right: [Int]) -> Solution? {
+pub fn solve(rows: [List<Int>], right: [Int]) -> Solution? {
+  require rows.size == right.size
+  claim if result is some(solution) {
+    solution.denominator.value() > 0 and every i, row in rows {
+      solution.numerators.size == row.size
+        and word_terms(row, solution.numerators, row.size)
+          == solution.denominator.value() * right[i]
+    }
+  }
+
+  guess = try lift(rows, right)
+  is_right = guess.denominator.sign() > 0
+    and Matrix.words(rows)
+      .check(guess.numerators, guess.denominator, right.map(entry => Integer.from_int(entry)))
+  if is_right { guess } else { none }
+}
+
+// Returns what should be the solution.
+simd fn lift(rows: [List<Int>], right: [Int]) -> Solution? {
   require rows.size == right.size
 
   size = rows.size
@@ -50,8 +70,7 @@ pub simd fn solve(rows: [List<Int>], right: [Int]) -> Solution? {
 
   digits = Digits { tiles, unknowns: size, count: tiles[0].size, prime: largest_prime }
   if is_exact { return candidate.whole_numbers(digits) }
-  guess = candidate.guess(digits, bounds) else panic("there are digits enough for any answer")
-  if guess.is_certain { guess.solution } else { panic("there are digits enough to be certain") }
+  candidate.guess(digits, bounds)?.solution
 }
 
 // Returns Hadamard's bounds, or none if some entry is too long.
