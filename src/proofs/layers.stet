@@ -1,0 +1,44 @@
+// Lemmas about what layers and limbs are worth.
+part of layers
+
+pub proof fn next_weight(place: Int) {
+  require place >= 0
+  claim weight(place + 1) == 8192 * weight(place)
+
+  big.exponents_add(2, digit_bits * place, digit_bits)
+  big.power_of_two_is_shift(digit_bits)
+}
+
+// Lists that have the same digits below a place are worth the same there.
+proof fn same_digits(a: [Layer], b: [Layer], end: Int, k: Int) {
+  require every place in 0..end { digit(a, place, k) == digit(b, place, k) }
+  claim value_below(a, end, k) == value_below(b, end, k)
+
+  if end > 0 { same_digits(a, b, end - 1, k) }
+}
+
+proof fn value_after_push(layers: [Layer], layer: Layer) {
+  claim every k in 0..count {
+    value(layers + [layer], k) == value(layers, k) + weight(layers.size) * layer[k]
+  } by {
+    same_digits(layers + [layer], layers, layers.size, k)
+  }
+}
+
+// What a number's limbs below `end` are worth, with its sign.
+spec fn limbs_below(number: Integer, end: Int) -> Int {
+  limbs = number.magnitude.limbs
+  magnitude = limbs_value(limbs[..max(0, min(end, limbs.size))])
+  if number.negative { -magnitude } else { magnitude }
+}
+
+proof fn one_more_limb(number: Integer, i: Int, low: Int, high: Int) {
+  require i >= 0
+  require low + 0x1_0000_0000 * high
+    == (if number.negative { -1 } else { 1 }) * Int(number.magnitude.limbs.get(i) else 0)
+  claim limbs_below(number, i + 1)
+    == limbs_below(number, i) + power(2, 64 * i) * (low + 0x1_0000_0000 * high)
+
+  big.limb_place_value(i)
+  if i < number.magnitude.limbs.size { big.prefix_value_step(number.magnitude.limbs, i) }
+}
