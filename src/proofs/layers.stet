@@ -42,3 +42,20 @@ proof fn one_more_limb(number: Integer, i: Int, low: Int, high: Int) {
   big.limb_place_value(i)
   if i < number.magnitude.limbs.size { big.prefix_value_step(number.magnitude.limbs, i) }
 }
+
+pub proof fn no_more_digits(layers: [Layer], end: Int, k: Int) {
+  require end >= layers.size
+  claim value_below(layers, end, k) == value(layers, k)
+
+  if end > layers.size { no_more_digits(layers, end - 1, k) }
+}
+
+// One more digit of each of two numbers adds the digits' product, beside what each adds alone.
+pub proof fn product_step(a: [Layer], i: Int, k: Int, b: [Layer], j: Int, l: Int) {
+  require i >= 0, j >= 0
+  claim (value_below(a, i + 1, k) - value_below(a, i, k))
+      * (value_below(b, j + 1, l) - value_below(b, j, l))
+    == weight(i + j) * (digit(a, i, k) * digit(b, j, l))
+
+  big.exponents_add(2, digit_bits * i, digit_bits * j)
+}
