@@ -43,7 +43,8 @@ pub fn Errors.new() -> Errors {
 // Adds each equation's terms for up to `count` unknowns. Returns false if a place might overflow,
 // which takes many minutes of products. The errors are then of no more use.
 pub fn Errors.add(edit self, pairs: [List<Layer>], unknowns: [Layer]) -> Bool {
-  require pairs.size <= lanes, unknowns.size % group == 0
+  require pairs.size <= lanes
+  proved require unknowns.size % group == 0
   claim if result {
     every r in 0..lanes {
       @value(r) == (old self).value(r) + terms(pairs, unknowns, r, pairs.size)
@@ -76,7 +77,7 @@ pub fn Errors.add(edit self, pairs: [List<Layer>], unknowns: [Layer]) -> Bool {
             - terms_below(pairs, place, unknowns, at, r, pairs.size)
       }
 
-      if @additions == max_additions { return false }
+      if @additions >= max_additions { return false }
       @add_group(pairs, place, unknowns, at)
     }
   }

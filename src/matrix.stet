@@ -1,7 +1,5 @@
-// The caller's matrix, and the exact check that every answer has to pass.
+// The caller's matrix, and what it means for a vector to satisfy its equations.
 import big { Integer }
-import parallel
-import ./total { Total }
 
 // A matrix borrows the caller's rows, so that word-sized entries never become big integers.
 pub type Matrix = words([List<Int>]) | large([List<Integer>])
@@ -60,50 +58,4 @@ pub fn Matrix.has_width(self, width: Size) -> Bool {
     :words(rows) => rows.all(row => row.size == width)
     :large(rows) => rows.all(row => row.size == width)
   }
-}
-
-// Returns true if the matrix times `vector` is exactly `scale` times `right`. It shares no code
-// with the search for an answer, so a slip there can't get past it.
-pub fn Matrix.check(self, vector: [Integer], scale: Integer, right: [Integer]) -> Bool {
-  claim result == @sends(vector, scale.value(), right)
-
-  if @size() != right.size or not @has_width(vector.size) { return false }
-  products = match self {
-    :words(rows) => parallel.map(rows, row => word_product(row, vector))
-    :large(rows) => parallel.map(rows, row => large_product(row, vector))
-  }
-
-  for i, product in products {
-    invariant every k in 0..i { products[k].value() == scale.value() * right[k].value() }
-
-    if product.compare(scale.mul(right[i])) != 0 { return false }
-  }
-
-  true
-}
-
-fn word_product(row: [Int], vector: [Integer]) -> Integer {
-  require row.size == vector.size
-  claim result.value() == word_terms(row, vector, row.size)
-
-  var positive = Total.zero(), negative = Total.zero()
-  for j, entry in row {
-    // A total has no sign, so the terms of each sign are added up apart.
-    invariant positive.value() - negative.value() == word_terms(row, vector, j)
-
-    edit total = if (entry < 0) == vector[j].negative { positive } else { negative }
-    total.add(u64(i128(entry).abs()), vector[j].magnitude)
-  }
-
-  positive.to_nat().to_integer().sub(negative.to_nat().to_integer())
-}
-
-fn large_product(row: [Integer], vector: [Integer]) -> Integer {
-  require row.size == vector.size
-  claim result.value() == large_terms(row, vector, row.size)
-
-  var sum = Integer.from_int(0)
-  for j, entry in row { sum = sum.add(entry.mul(vector[j])) }
-
-  sum
 }

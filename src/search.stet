@@ -3,6 +3,7 @@ import big { Integer }
 import ./bounds { Bounds }
 import ./candidate { Solution }
 import ./elimination
+import ./exact
 import ./expansion { Expansion }
 import ./matrix { Matrix }
 import ./prime { Prime, largest_prime }
@@ -146,9 +147,9 @@ fn confirm(take answer: Answer, matrix: Matrix, right: [Integer]) -> Answer? {
 
   is_right = match answer {
     :unique(solution) => solution.denominator.sign() > 0
-      and matrix.check(solution.numerators, solution.denominator, right)
-    :singular(vector) =>
-      vector.any(entry => not entry.is_zero()) and matrix.check(vector, Integer.from_int(0), right)
+      and exact.check(matrix, solution.numerators, solution.denominator, right)
+    :singular(vector) => vector.any(entry => not entry.is_zero())
+      and exact.check(matrix, vector, Integer.from_int(0), right)
   }
 
   if is_right { answer } else { none }

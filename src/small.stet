@@ -3,7 +3,8 @@
 import big { Integer }
 import ./bounds { Bounds }
 import ./candidate { Digits, Solution }
-import ./matrix { Matrix, word_terms }
+import ./exact
+import ./matrix { word_terms }
 import ./prime { Prime, largest_prime }
 import ./radix { Radix, lanes }
 import ./tile { Place }
@@ -32,8 +33,12 @@ pub fn solve(rows: [List<Int>], right: [Int]) -> Solution? {
 
   guess = try lift(rows, right)
   is_right = guess.denominator.sign() > 0
-    and Matrix.words(rows)
-      .check(guess.numerators, guess.denominator, right.map(entry => Integer.from_int(entry)))
+    and exact.check(
+      :words(rows),
+      guess.numerators,
+      guess.denominator,
+      right.map(entry => Integer.from_int(entry)),
+    )
   if is_right { guess } else { none }
 }
 

@@ -17,7 +17,7 @@ proof fn same_digits(a: [Layer], b: [Layer], end: Int, k: Int) {
   if end > 0 { same_digits(a, b, end - 1, k) }
 }
 
-proof fn value_after_push(layers: [Layer], layer: Layer) {
+pub proof fn value_after_push(layers: [Layer], layer: Layer) {
   claim every k in 0..count {
     value(layers + [layer], k) == value(layers, k) + weight(layers.size) * layer[k]
   } by {

@@ -1,0 +1,65 @@
+// The exact check that an answer has to pass. It shares no code with the search for an answer, so a
+// slip there can't get past it.
+import big { Integer }
+import ./layered
+import ./matrix { Matrix, large_terms, word_terms }
+import ./total { Total }
+
+// With fewer unknowns than this, most of the layered check's lanes would be padding.
+const layered_size = 12
+
+// Returns true if the matrix times `vector` is exactly `scale` times `right`.
+pub fn check(matrix: Matrix, vector: [Integer], scale: Integer, right: [Integer]) -> Bool {
+  claim result == matrix.sends(vector, scale.value(), right)
+
+  if matrix.size() != right.size or not matrix.has_width(vector.size) { return false }
+  if vector.size >= layered_size and layered.check(matrix, vector, scale, right) is some(is_right) {
+    return is_right
+  }
+
+  for i, entry in right {
+    invariant match matrix {
+      :words(rows) => every k in 0..i {
+        word_terms(rows[k], vector, vector.size) == scale.value() * right[k].value()
+      }
+      :large(rows) => every k in 0..i {
+        large_terms(rows[k], vector, vector.size) == scale.value() * right[k].value()
+      }
+    }
+
+    product = match matrix {
+      :words(rows) => word_product(rows[i], vector)
+      :large(rows) => large_product(rows[i], vector)
+    }
+
+    if product.compare(scale.mul(entry)) != 0 { return false }
+  }
+
+  true
+}
+
+fn word_product(row: [Int], vector: [Integer]) -> Integer {
+  require row.size == vector.size
+  claim result.value() == word_terms(row, vector, row.size)
+
+  var positive = Total.zero(), negative = Total.zero()
+  for j, entry in row {
+    // A total has no sign, so the terms of each sign are added up apart.
+    invariant positive.value() - negative.value() == word_terms(row, vector, j)
+
+    edit total = if (entry < 0) == vector[j].negative { positive } else { negative }
+    total.add(u64(i128(entry).abs()), vector[j].magnitude)
+  }
+
+  positive.to_nat().to_integer().sub(negative.to_nat().to_integer())
+}
+
+fn large_product(row: [Integer], vector: [Integer]) -> Integer {
+  require row.size == vector.size
+  claim result.value() == large_terms(row, vector, row.size)
+
+  var sum = Integer.from_int(0)
+  for j, entry in row { sum = sum.add(entry.mul(vector[j])) }
+
+  sum
+}
