@@ -1,12 +1,11 @@
 // Dixon's method for a few equations with short entries. Each column fits in one vector, and
 // the general code would spend far longer on getting ready than on lifting.
-import big { Integer }
 import ./bounds { Bounds }
 import ./candidate { Digits, Solution }
-import ./exact
 import ./matrix { word_terms }
 import ./prime { Prime, largest_prime }
 import ./radix { Radix, lanes }
+import ./short
 import ./tile { Place }
 
 const max_size = 8
@@ -32,14 +31,12 @@ pub fn solve(rows: [List<Int>], right: [Int]) -> Solution? {
   }
 
   guess = try lift(rows, right)
-  is_right = guess.denominator.sign() > 0
-    and exact.check(
-      :words(rows),
-      guess.numerators,
-      guess.denominator,
-      right.map(entry => Integer.from_int(entry)),
-    )
-  if is_right { guess } else { none }
+  if guess.denominator.sign() <= 0 { return none }
+  for i, row in rows {
+    if not short.check(row, guess.numerators, guess.denominator, right[i]) { return none }
+  }
+
+  guess
 }
 
 // Returns what should be the solution.

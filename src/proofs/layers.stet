@@ -26,13 +26,13 @@ pub proof fn value_after_push(layers: [Layer], layer: Layer) {
 }
 
 // What a number's limbs below `end` are worth, with its sign.
-spec fn limbs_below(number: Integer, end: Int) -> Int {
+pub spec fn limbs_below(number: Integer, end: Int) -> Int {
   limbs = number.magnitude.limbs
   magnitude = limbs_value(limbs[..max(0, min(end, limbs.size))])
   if number.negative { -magnitude } else { magnitude }
 }
 
-proof fn one_more_limb(number: Integer, i: Int, low: Int, high: Int) {
+pub proof fn one_more_limb(number: Integer, i: Int, low: Int, high: Int) {
   require i >= 0
   require low + 0x1_0000_0000 * high
     == (if number.negative { -1 } else { 1 }) * Int(number.magnitude.limbs.get(i) else 0)
