@@ -6,6 +6,9 @@ import ./src/samples {
 
 type TestSize = Size where it <= 5
 
+// Sizes up to this have three strips.
+type LongSize = Size where 2 <= it <= 70
+
 fn unique(numerators: [Int], denominator: Int) -> Answer {
   :unique(Solution { numerators: integers(numerators), denominator: Integer.from_int(denominator) })
 }
@@ -127,4 +130,24 @@ test "a diagonal system has a new denominator for each unknown" {
   least_multiple = 232_792_560
   expected = List.filled_by(20, i => least_multiple / (i + 1))
   expect solve(rows, List.filled(20, 1)) == unique(expected, least_multiple)
+}
+
+test "a singular matrix is never missed, even if the system has an easy solution" (
+  size: LongSize,
+  bits: u8,
+  seed: Int,
+) {
+  var rng = random.new(seed), rows = random_rows(edit rng, size, 1 << (bits % 60))
+  var order = List.filled_by(size, i => i)
+  rng.shuffle(edit order)
+  (a, b, c) = (order[0], order[1], order[size - 1])
+  if each(true, false) {
+    rows[a] = List.filled_by(size, j => 2 * rows[b][j] - rows[c][j])
+  } else {
+    for edit row in rows { row[a] = 2 * row[b] - row[c] }
+  }
+
+  right = if rng.chance(0.5) { List.filled(size, 0) } else { rows.map(row => row[b]) }
+  :singular(vector) = solve(rows, right) else panic("it's singular")
+  expect model.is_null_vector(enlarged(rows), vector)
 }

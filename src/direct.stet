@@ -3,6 +3,7 @@
 // A step is slower than a folded one, but there's nothing to prepare. So it suits a small answer.
 import big { Integer }
 import parallel
+import random
 import ./block { width, zero_row }
 import ./factors { Factors, Strip }
 import ./limbs { Multiplier, Reducer, Run, longest, prefetch, run_size }
@@ -32,6 +33,9 @@ pub type Direct {
 // Inverts a square matrix modulo the prime. If it's singular there, the right side is replaced by
 // the first dependent column, negated.
 pub fn Direct.new(matrix: Matrix, right: [Integer], prime: Prime) -> Direct {
+  // A solution is the only one if the rank is full, so that's never taken on trust.
+  claim if result.factors.rank == right.size { solves_any_right_side returned true }
+
   size = right.size
   lengths = Lengths(matrix)
   reducer = Reducer(prime, max(lengths.longest, longest(right)) + 1)
@@ -55,12 +59,38 @@ pub fn Direct.new(matrix: Matrix, right: [Integer], prime: Prime) -> Direct {
 
   factors = Factors(strips, size, prime)
   errors = if factors.rank == size {
+    if not solves_any_right_side(factors, matrix) { panic("the inverse is wrong") }
     copy right
   } else {
     matrix.column(factors.rank).map(entry => entry.neg())
   }
 
   Direct { factors, lengths, errors, reducer, runs }
+}
+
+// Tries the factors on a right side that has nothing to do with the system, and checks their answer
+// against the caller's matrix. The caller's own right side would show nothing, since a singular
+// system can have solutions too. But a singular matrix reaches at most one right side in p.
+fn solves_any_right_side(factors: Factors, matrix: Matrix) -> Bool {
+  prime = factors.prime
+  var rng = random.new(prime.value)
+  right = List.filled_by(matrix.size(), _ => rng.between(-prime.value / 2, prime.value / 2))
+  place = factors.solve(right.map(entry => F64(entry)))
+
+  var errors = right.map(entry => Integer.from_int(entry))
+  divisor = Integer.from_int(prime.value)
+  match matrix {
+    :words(rows) => {
+      digits = place.map(digit => i32(whole(digit)))
+      subtract(edit errors, divisor, rows.size, i => word_product(rows[i], digits))
+    }
+    :large(rows) => {
+      var places: List<List<F64>> = [place]
+      places.grow_to(run_size, List.filled(rows.size, 0.0))
+      multiplier = Multiplier(places, prime)
+      subtract(edit errors, divisor, 32 * rows.size, i => multiplier.times(rows[i]))
+    }
+  }
 }
 
 fn Lengths.new(matrix: Matrix) -> Lengths {

@@ -43,6 +43,9 @@ pub fn solve(rows: [List<Int>], right: [Int]) -> Solution? {
 simd fn lift(rows: [List<Int>], right: [Int]) -> Solution? {
   require rows.size == right.size
 
+  // The solution is the only one if the matrix has an inverse, so that's never taken on trust.
+  claim if result is not none { is_inverse returned true }
+
   size = rows.size
   if not (0 < size <= max_size) { return none }
   var columns = [[0.0; max_size]; max_size], error = [0.0; max_size]
@@ -55,6 +58,7 @@ simd fn lift(rows: [List<Int>], right: [Int]) -> Solution? {
   bounds = try bounds_of(columns, error)
   inverse = try invert(columns, largest_prime)
   radix = largest_prime.radix
+  if not is_inverse(inverse, columns, radix) { return none }
   enough = candidate.digits_enough(bounds, largest_prime)
 
   var tiles = [List<Place>()], is_exact = false
@@ -120,6 +124,19 @@ inline fn times(columns: Square, vector: Vector) -> Vector {
 
   for k in 0..max_size { even[k] += odd[k] }
   even
+}
+
+// Returns true if the matrix times `inverse` is the identity, modulo the radix.
+inline fn is_inverse(inverse: Square, columns: Square, radix: Radix) -> Bool {
+  var errors = [0.0; max_size]
+  for j in 0..max_size {
+    product = reduced(times(columns, inverse[j]), radix)
+    for k in 0..max_size {
+      errors[k] += (product[k] - if k == j { 1.0 } else { 0.0 }).abs()
+    }
+  }
+
+  errors == [0.0; max_size]
 }
 
 // Returns the inverse modulo the prime, by Gauss-Jordan elimination in place.

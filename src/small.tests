@@ -40,3 +40,15 @@ test "other systems are left to the general search" {
   expect solve([[largest_prime.value]], [1]) is none
   expect solve(hadamard_rows(16), List.filled(16, 1)) is none
 }
+
+test "an inverse that's wrong in any entry is found out" (seed: Int, j: u8, k: u8) {
+  var rng = random.new(seed), columns = [[0.0; max_size]; max_size]
+  for edit column in columns {
+    for edit entry in column { entry = F64(rng.between(1 - entry_limit, entry_limit - 1)) }
+  }
+
+  var inverse = invert(columns, largest_prime) else return
+  expect is_inverse(inverse, columns, largest_prime.radix)
+  inverse[j % 8][k % 8] += 1.0
+  expect not is_inverse(inverse, columns, largest_prime.radix)
+}
