@@ -136,6 +136,54 @@ test "a small answer takes few digits, however large it might have been" {
   expect attempt(rows, right, largest_prime) is (some(:singular(_)), 1)
 }
 
+// Returns a system with long entries, whose answer is `numerators` over `denominator`.
+fn system_with_answer(
+  edit rng: random.Rng,
+  numerators: [Integer],
+  denominator: Integer,
+) -> (List<List<Integer>>, List<Integer>) {
+  rows = enlarged(random_rows(edit rng, numerators.size, 1 << 60))
+  (rows.map(row => row.map(entry => entry.mul(denominator))), model.times(rows, numerators))
+}
+
+// With this many equations of 60 bits, the largest possible answer takes over 100 digits.
+type MediumSize = Size where 20 <= it <= 36
+
+test "a small fraction takes digits in proportion to its own length" (
+  size: MediumSize,
+  bits: u8,
+  seed: Int,
+) {
+  var rng = random.new(seed)
+  denominator = random_integer(edit rng, bits).abs().add_int(2)
+  numerators = [Integer.from_int(1)] + List.filled_by(size - 1, _ => random_integer(edit rng, bits))
+  (rows, right) = system_with_answer(edit rng, numerators, denominator)
+
+  var expansion = Expansion.new(:large(rows), right, largest_prime)
+  answer = lift_to_answer(edit expansion, :large(rows), right)
+  expect answer == Answer.unique(Solution { numerators, denominator })
+
+  // The next guess comes within twice the digits that it needs, and they're lifted seven at a time.
+  needed = 2 * (Int(bits) + 2).ceil_div(23) + 1
+  expect expansion.count <= 2 * needed + 7
+}
+
+test "a small fraction takes few digits in a system of words, with or without a joint guess" {
+  var rng = random.new(1)
+  size = each(30, 200)
+  plain = random_rows(edit rng, size, 1 << 50)
+  numerators = [1] + random_numbers(edit rng, size - 1, 9)
+  right = model.times(enlarged(plain), integers(numerators))
+  var rows = plain.map(row => row.map(entry => 7 * entry))
+  solution = Solution { numerators: integers(numerators), denominator: Integer.from_int(7) }
+  (answer, count) = attempt(rows, right, largest_prime)
+  expect answer == Answer.unique(solution) and count <= 5
+
+  // The last column is 3/7 of the first.
+  for i, edit row in rows { row[size - 1] = 3 * plain[i][0] }
+  expect attempt(rows, right, largest_prime) is (some(:singular(_)), 0..=5)
+}
+
 test "a large answer takes no more digits than its bound calls for" {
   var rng = random.new(2)
   rows = random_rows(edit rng, 30, 1 << 60)
