@@ -46,12 +46,21 @@ fn digits_certain(limits: Limits, bounds: Bounds, prime: Prime) -> Size {
   max(left, limits.denominator + digits_for(bounds.right, prime))
 }
 
-// Returns how many digits `guess_jointly` needs, or none if the lifting that it saves isn't worth
-// its extra work.
-pub fn digits_jointly(bounds: Bounds, unknowns: Size, prime: Prime) -> Size? {
+// A joint guess saves enough lifting to be worth its extra work once a system has this many
+// unknowns, and a step takes this many products. Tests lower them.
+pub data JointFrom { unknowns: Size = 96, products: Size = 100_000 }
+
+// Returns how many digits `guess_jointly` needs, or none if it isn't worth trying.
+pub fn digits_jointly(
+  bounds: Bounds,
+  unknowns: Size,
+  prime: Prime,
+  least: JointFrom = JointFrom {},
+) -> Size? {
   limits = largest(bounds, prime)
-  step_cost = unknowns * unknowns * digits_for(bounds.row_sum, prime)
-  if unknowns < 96 or step_cost < 100_000 or limits.denominator < joint.window_size { return none }
+  products = unknowns * unknowns * digits_for(bounds.row_sum, prime)
+  if unknowns < least.unknowns or products < least.products { return none }
+  if limits.denominator < joint.window_size { return none }
   max(limits.numerator + limits.denominator.ceil_div(2) + 2, digits_certain(limits, bounds, prime))
 }
 

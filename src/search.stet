@@ -1,7 +1,7 @@
 // Lifts digits until a guess is shown to be right, and changes the prime if it's unlucky.
 import big { Integer }
 import ./bounds { Bounds }
-import ./candidate { Solution }
+import ./candidate { JointFrom, Solution }
 import ./elimination
 import ./exact
 import ./expansion { Expansion }
@@ -60,7 +60,12 @@ fn eliminate(matrix: Matrix, right: [Integer]) -> Answer {
 }
 
 // Returns none if the expansion's prime turns out to be unlucky.
-fn lift_to_answer(edit expansion: Expansion, matrix: Matrix, right: [Integer]) -> Answer? {
+fn lift_to_answer(
+  edit expansion: Expansion,
+  matrix: Matrix,
+  right: [Integer],
+  joint_from: JointFrom = JointFrom {},
+) -> Answer? {
   claim if result is some(answer) { holds(answer, matrix, right) }
 
   if not expansion.lift(matrix, 1) { return none }
@@ -69,7 +74,7 @@ fn lift_to_answer(edit expansion: Expansion, matrix: Matrix, right: [Integer]) -
   bounds = Bounds(matrix, expansion.right)
   enough = candidate.digits_enough(bounds, expansion.prime)
   fold_at = expansion.fold_at(bounds, enough)
-  var jointly = candidate.digits_jointly(bounds, expansion.rank, expansion.prime)
+  var jointly = candidate.digits_jointly(bounds, expansion.rank, expansion.prime, joint_from)
   loop {
     is_joint = jointly is some(count) and count <= expansion.count < enough
     if is_joint { jointly = none }

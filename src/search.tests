@@ -83,6 +83,62 @@ test "lifting gives the same answer as plain elimination" (
   expect search_from(largest_prime, :large(large), integers(right)) == expected
 }
 
+// Tries the largest prime, with a joint guess however few the unknowns are.
+fn attempt_jointly(rows: [List<Int>], right: [Integer]) -> (Answer?, Size) {
+  var expansion = Expansion.new(:words(rows), right, largest_prime)
+  always = JointFrom { unknowns: 2, products: 0 }
+  answer = lift_to_answer(edit expansion, :words(rows), right, always)
+  (answer, expansion.count)
+}
+
+// With entries of 55 bits, these have a denominator that's long enough to be found jointly.
+type JointSize = Size where 22 <= it <= 30
+
+// The joint guess takes its denominator from the first two unknowns, so these are what could make
+// that too small, too large or not found at all.
+type Twist = plain | common_factor | own_block | equal_unknowns | zero_unknown | dependent_row
+
+fn twisted_system(edit rng: random.Rng, twist: Twist, size: Size) -> (List<List<Int>>, List<Int>) {
+  var rows = random_rows(edit rng, size, 1 << 55), right = random_numbers(edit rng, size, 1 << 55)
+  match twist {
+    :plain => {}
+    :common_factor => {
+      // The determinant has factors that the answer's denominator lacks.
+      rows = rows.map(row => row.map(entry => 6 * entry))
+      right = right.map(entry => 4 * entry)
+    }
+    :own_block => {
+      // Only the last unknown has the last row's factor in its denominator.
+      for edit row in rows[..size - 1] { row[size - 1] = 0 }
+      rows[size - 1][size - 1] = rng.between(2, 1 << rng.between(1, 55))
+    }
+    :equal_unknowns =>
+      (rows[0], right[0]) = (List.filled_by(size, j => Int(j == 0) - Int(j == 1)), 0)
+    :zero_unknown => (rows[0], right[0]) = (List.filled_by(size, j => Int(j == size % 2)), 0)
+    :dependent_row => rows[0] = List.filled_by(size, j => rows[1][j] + rows[2][j])
+  }
+
+  (rows, right)
+}
+
+test "a joint guess gives the same answer as plain elimination, in lowest terms" (
+  twist: Twist,
+  size: JointSize,
+  seed: Int,
+) {
+  set_time_limit(120s)
+  var rng = random.new(seed)
+  (rows, right) = twisted_system(edit rng, twist, size)
+  expected = eliminate(:words(rows), integers(right))
+  (answer, count) = attempt_jointly(rows, integers(right))
+  expect answer == expected
+
+  // Only a joint guess could have found it from fewer digits.
+  if twist is :plain or twist is :dependent_row {
+    expect count < attempt(rows, integers(right), largest_prime).1
+  }
+}
+
 test "unlucky primes are passed over" {
   second = largest_prime.previous() else panic("there are more primes")
   third = second.previous() else panic("there are more primes")
