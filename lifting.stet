@@ -7,6 +7,8 @@
 
 pub module
 
+must terminate
+
 import big { Integer }
 import ./src/candidate
 import ./src/matrix { Matrix, large_terms, word_terms }

@@ -172,8 +172,10 @@ simd fn store_residues(edit vectors: [Row], sums: [GroupPlace], radix: Radix) {
 // Makes the sums a group of R's columns. A plane is added only if one of them needs it.
 simd fn Band.store(edit self, g: Size, sums: [GroupPlace]) {
   for pair in 0..group / 2 {
-    var carries = [[0.0; width]; 2], at: Size = 0
-    while at < sums.size or not is_zero(carries[0]) or not is_zero(carries[1]) {
+    // A sum has at most 53 bits, so its carries run out within four more places.
+    var carries = [[0.0; width]; 2]
+    for at in 0..sums.size + 4 {
+      if at >= sums.size and is_zero(carries[0]) and is_zero(carries[1]) { break }
       var entries = [[i32(0); width]; 2], used: i32 = 0
       for c in 0..2 {
         var total = copy carries[c]
@@ -197,8 +199,6 @@ simd fn Band.store(edit self, g: Size, sums: [GroupPlace]) {
         edit out = @planes[at][g * group / 2 + pair]
         for k in 0..width { out[k] = pair_of(entries[0][k], entries[1][k]) }
       }
-
-      at += 1
     }
   }
 }

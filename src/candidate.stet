@@ -92,13 +92,15 @@ fn complete(take denominator: List<F64>, digits: Digits, limits: Limits, bounds:
   // Usually the first unknown gives nearly all of the common denominator.
   radix = digits.prime.radix
   var next = 0
-  while first_fraction(digits, next, Factor(denominator), limits, radix) is some(unknown) {
+  for _ in 0..digits.unknowns {
+    unknown = first_fraction(digits, next, Factor(denominator), limits, radix) else break
     denominator = try enlarged(denominator, digits, unknown, limits, radix)
     next = unknown + 1
   }
 
-  // Once the denominator is known, a numerator can be read from about half of the digits.
-  loop {
+  // Once the denominator is known, a numerator can be read from about half of the digits. If the
+  // guess is right, no unknown enlarges the denominator twice.
+  for _ in 0..=digits.unknowns {
     certain =
       digits_certain(Limits { ..limits, denominator: denominator.size }, bounds, digits.prime)
     count = min(digits.count, max(certain, limits.numerator + 1))
@@ -111,6 +113,8 @@ fn complete(take denominator: List<F64>, digits: Digits, limits: Limits, bounds:
     solution = Solution { numerators, denominator: converter.integer(denominator) }
     return Guess { solution, is_certain: count >= certain }
   }
+
+  none
 }
 
 // Returns the whole numbers that have just these digits.

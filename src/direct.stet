@@ -141,6 +141,8 @@ simd fn reduce_row(row: [Integer], reducer: Reducer) -> List<StoredRun> {
 // can't be met there. That shows that the prime was unlucky: it made an equation look like a
 // combination of the others, which it isn't.
 pub fn Direct.lift(edit self, matrix: Matrix) -> List<List<F64>>? {
+  claim if result is some(places) { 0 < places.size <= run_size }
+
   prime = @factors.prime
   rank = @factors.rank
   errors = lowest_digits(@errors, @reducer)
@@ -221,8 +223,13 @@ simd fn word_product(row: [Int], digits: [i32]) -> Integer {
 
 // Lifts a run of places, from the lowest digits of the errors and of the matrix.
 fn Direct.lift_run(self, take errors: List<Run>) -> List<List<F64>> {
+  claim result.size == run_size
+
   var places = List<List<F64>>()
   loop {
+    invariant places.size < run_size
+    decreases run_size - places.size
+
     place = @factors.solve(errors.map(digits => digits[0]))
     places.push(place)
     if places.size == run_size { return places }

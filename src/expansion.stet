@@ -87,7 +87,12 @@ pub fn Expansion.fold(edit self, matrix: Matrix, enough: Size) {
 // Lifts until there are at least `count` digits, or they're exact. Returns false if the prime turns
 // out to be unlucky, and the expansion is then of no more use.
 pub fn Expansion.lift(edit self, matrix: Matrix, count: Size) -> Bool {
+  claim if result and old @count < count { @count > old @count }
+
   while @count < count {
+    invariant @count >= old @count
+    decreases count - @count
+
     match edit @stage {
       :folded(stage) => @count = stage.lift(edit @tiles, @count, count)
       :direct(stage) => {

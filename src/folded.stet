@@ -49,6 +49,7 @@ fn rows_per_band(stride: Stride) -> Size { width * stride / group }
 // Adds places to each tile of unknowns, until there are `count` or one more. Returns how many.
 pub fn Folded.lift(edit self, edit tiles: [List<Place>], start: Size, count: Size) -> Size {
   require start <= count
+  claim count <= result <= count + 1
 
   end = start + (count - start).round_up(@stride)
   is_shared = @bands.sum(band => band.planes.sum(plane => plane.size)) >= shared_size

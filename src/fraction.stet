@@ -11,6 +11,10 @@ const width = 8
 // The steps for longer numbers are found from this many leading digits, and then applied together.
 const window_size = 80
 
+// Of any two steps, one shrinks a remainder by a third or more. So two remainders lose a digit each
+// in fewer steps than this.
+const steps_per_digit = 200
+
 // How many digits of that product are added up at once.
 const columns = 4 * width
 
@@ -28,7 +32,8 @@ pub simd fn denominator(
   // Each remainder equals its cofactor times the residue, modulo p^count.
   var remainders = Pair(List.filled(count, 0.0) + [1.0], residue, radix)
   var cofactors = [Pair([], [1.0], radix)]
-  while remainders.later.has_more_than(numerator_size, radix) {
+  for _ in 0..steps_per_digit * (count + 1) {
+    if not remainders.later.has_more_than(numerator_size, radix) { break }
     if window_steps(remainders, numerator_size, radix) is some(steps) {
       remainders.apply_long(steps, radix)
       cofactors[0].apply_long(steps, radix)
@@ -67,7 +72,11 @@ simd fn window_steps(remainders: Pair, numerator_size: Size, radix: Radix) -> Lo
   if remainders.later.size < from + floor + 3 { return none }
   var window = Pair(remainders.earlier.above(from), remainders.later.above(from), radix)
   var steps = [Pair([1.0], [], radix), Pair([], [1.0], radix)]
-  while window.later.has_more_than(floor, radix) { step(edit window, edit steps, radix) }
+  for _ in 0..steps_per_digit * window_size {
+    if not window.later.has_more_than(floor, radix) { break }
+    step(edit window, edit steps, radix)
+  }
+
   for edit pair in steps { pair.tighten(radix) }
   steps
 }
@@ -138,7 +147,11 @@ fn Pair.swap(edit self) { swap(edit @earlier, edit @later) }
 // Divides the earlier term by the later, which isn't zero.
 inline fn Pair.quotient(self, radix: Radix) -> Quotient {
   var leading = @earlier.leading(radix) / @later.leading(radix), shift = @earlier.size - @later.size
-  while shift < 0 or leading.abs() > 0.75 * radix.base {
+  while shift < 0 { (leading, shift) = (leading / radix.base, shift + 1) }
+
+  // Each term's leading part has four digits.
+  for _ in 0..4 {
+    if leading.abs() <= 0.75 * radix.base { break }
     (leading, shift) = (leading / radix.base, shift + 1)
   }
 
@@ -154,7 +167,10 @@ inline fn choose_steps(quotient: Quotient, radix: Radix) -> Steps {
   }
 
   var steps = Steps { earlier: (1.0, 0.0), later: (0.0, 1.0) }, u = quotient.leading, v = 1.0
-  while v != 0.0 {
+
+  // After the first step, the weights at least double each time, and they stay within 24 bits.
+  for _ in 0..26 {
+    if v == 0.0 { break }
     factor = -(u / v).round_half_even()
     next = (
       factor.mul_add(steps.later.0, steps.earlier.0),

@@ -15,6 +15,9 @@ pub const window_size = 48
 // those are free from what was left out of the window.
 const depth = 28
 
+// A choice of steps usually adds nearly a digit to the weights. Any that makes progress adds a bit.
+const max_choices = 24 * depth
+
 // How many digits are combined at once, and how many in a long product.
 const width = 8
 const columns = 4 * width
@@ -38,7 +41,9 @@ pub fn denominator(x: [F64], y: [F64], numerator_size: Size, radix: Radix) -> Li
     coordinate([y, [], modulus]),
     coordinate([[1.0], [], []]),
   ]
-  loop {
+
+  // A window takes many digits off the remainders, so there are far fewer windows than digits.
+  for _ in 0..x.size {
     // The window has a zero at the top, for the steps to carry into.
     size = max(top(basis[0]), top(basis[1])) + 1
     if size <= numerator_size + 1 { return none }
@@ -90,7 +95,8 @@ simd fn window_steps(remainders: [Coordinate], size: Size, radix: Radix) -> (Lis
   // No weight is larger than `growth`.
   var growth = 1.0, is_last = false
   limit = radix.base.powi(depth - 2)
-  while growth < limit and not is_last {
+  for _ in 0..max_choices {
+    if growth >= limit or is_last { break }
     choice = choose_steps(leading(window[0], radix), leading(window[1], radix), radix)
     for edit numbers in window { combine<window_size>(edit numbers, choice.steps, radix) }
     for edit numbers in weights { combine<columns>(edit numbers, choice.steps, radix) }
@@ -282,7 +288,10 @@ inline fn spread(x: [F64; 3], y: [F64; 3]) -> F64 {
 inline fn reduced(first: Vector, second: Vector, third: Vector) -> [Vector; 3] {
   var a = first, b = second, c = third
   var aa = a.dot(a), bb = b.dot(b), cc = c.dot(c)
-  loop {
+
+  // Each round but the last takes a tenth off a squared length. Those start below 2^66, and no
+  // vector's can be much less than 1, so this is enough for all three.
+  for _ in 0..1500 {
     if bb < aa { (a, b, aa, bb) = (b, a, bb, aa) }
     b = b.minus((a.dot(b) / aa).round_half_even(), a)
     bb = b.dot(b)
@@ -292,7 +301,9 @@ inline fn reduced(first: Vector, second: Vector, third: Vector) -> [Vector; 3] {
     of_b = ((b.dot(c) * aa - ab * ac) / (bb * aa - ab * ab)).round_half_even()
     c = c.minus(of_b, b).minus(((ac - of_b * ab) / aa).round_half_even(), a)
     cc = c.dot(c)
-    if not (cc < 0.9 * bb) { return [a, b, c] }
+    if not (cc < 0.9 * bb) { break }
     (b, c, bb, cc) = (c, b, cc, bb)
   }
+
+  [a, b, c]
 }

@@ -6,12 +6,16 @@ const columns = 2 * lanes
 
 // Turns whole numbers into the digits of the same total, with no zeros at the top.
 pub simd fn normalize(edit digits: List<F64>, radix: Radix) {
-  var carry = 0.0, at: Size = 0
-  while at < digits.size or carry != 0.0 {
-    if at == digits.size { digits.push(0.0) }
-    parts = radix.split(digits[at] + carry)
-    (digits[at], carry) = (parts.digit, parts.carry)
-    at += 1
+  var carry = 0.0
+  for edit digit in digits {
+    parts = radix.split(digit + carry)
+    (digit, carry) = (parts.digit, parts.carry)
+  }
+
+  // A number has at most 53 bits, so what's carried out of it fits in two digits.
+  if carry != 0.0 {
+    parts = radix.split(carry)
+    digits.extend([parts.digit, parts.carry])
   }
 
   while digits.last() == 0.0 { digits.pop() }

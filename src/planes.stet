@@ -160,6 +160,9 @@ pub fn cut_column(column: [Integer], rows: [Size]) -> Columns {
   columns
 }
 
+// Returns how many planes are sure to hold a number of this many bits, with its last carry.
+inline fn planes_for(bits: Int) -> Int { bits.ceil_div(plane_bits) + 1 }
+
 fn add_plane(edit columns: Columns, size: Size) {
   columns.push(List.filled(pair_count(size), [Pair(0); group]))
 }
@@ -181,7 +184,7 @@ simd fn cut_words(
 
     for g, edit columns in groups {
       source = entries[row][start + g * group..end]
-      var rest = [0; group], plane: Size = 0
+      var rest = [0; group]
       if source.size >= group {
         for k in 0..group { rest[k] = source[k] }
       } else {
@@ -190,7 +193,7 @@ simd fn cut_words(
         }
       }
 
-      loop {
+      for plane in 0..planes_for(64) {
         if plane == columns.size { add_plane(edit columns, rows.size) }
         edit pairs = columns[plane][i / 2]
         var left = 0
@@ -204,7 +207,6 @@ simd fn cut_words(
 
         for k in 0..group { left |= rest[k] }
         if left == 0 { break }
-        plane += 1
       }
     }
   }
@@ -213,14 +215,14 @@ simd fn cut_words(
 fn cut_entry(edit columns: Columns, size: Size, row: Size, column: Size, entry: Integer) {
   limbs = entry.magnitude.limbs
   bits = entry.magnitude.bit_length()
-  var carry = 0, plane: Size = 0
-  while plane * plane_bits < bits or carry != 0 {
+  var carry = 0
+  for plane in 0..planes_for(bits) {
+    if plane * plane_bits >= bits and carry == 0 { break }
     (at, shift) = (plane * plane_bits / 64, plane * plane_bits % 64)
     word = ((limbs.get(at) else 0) >> shift) | (((limbs.get(at + 1) else 0) <<% 1) <<% (63 - shift))
     total = entry.sign() * Int(word & ((1 << plane_bits) - 1)) + carry
     if plane == columns.size { add_plane(edit columns, size) }
     columns[plane][row / 2][column] |= (i32(low_entry(total)) & 0xffff) <<% (row % 2 * 16)
     carry = (total - low_entry(total)) >> plane_bits
-    plane += 1
   }
 }

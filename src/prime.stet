@@ -19,7 +19,12 @@ pub type Prime {
 pub const largest_prime = prime_below(prime_limit) else panic("there are odd primes")
 
 // `value` has to be a prime.
-pub fn Prime.new(value: Int) -> Prime { Prime { value, radix: Radix(value) } }
+pub fn Prime.new(value: Int) -> Prime {
+  require prime_floor < value < prime_limit
+  claim result.value == value
+
+  Prime { value, radix: Radix(value) }
+}
 
 // Returns the next prime down, or none after the last one above 2^23.
 pub fn Prime.previous(self) -> Prime? {
@@ -32,7 +37,7 @@ pub fn prime_below(limit: Int) -> Prime? {
   require limit <= prime_limit
   claim if result is some(prime) { prime.value < limit }
 
-  for candidate in reverse prime_floor..limit {
+  for candidate in reverse prime_floor + 1..limit {
     if is_odd_prime(candidate) { return Prime(candidate) }
   }
 
@@ -54,7 +59,10 @@ pub inline fn Prime.reciprocal(self, digit: F64) -> F64 {
 
   // This is Euclid's algorithm. Each remainder is its cofactor times the digit, modulo the prime.
   var earlier = @radix.base, later = digit, earlier_cofactor = 0.0, later_cofactor = 1.0
-  while later.abs() > 1.0 {
+
+  // A remainder is at most half of the one before, and a digit has fewer bits than this.
+  for _ in 0..24 {
+    if later.abs() <= 1.0 { break }
     factor = -(earlier / later).round_half_even()
     (earlier, later) = (later, factor.mul_add(later, earlier))
     (earlier_cofactor, later_cofactor) =

@@ -76,6 +76,8 @@ fn lift_to_answer(
   fold_at = expansion.fold_at(bounds, enough)
   var jointly = candidate.digits_jointly(bounds, expansion.rank, expansion.prime, joint_from)
   loop {
+    decreases enough - expansion.count
+
     is_joint = jointly is some(count) and count <= expansion.count < enough
     if is_joint { jointly = none }
     digits = expansion.digits()
