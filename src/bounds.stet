@@ -1,4 +1,7 @@
 // How large an answer can be, by Cramer's rule and Hadamard's inequality.
+
+must only panic explicitly
+
 import big { Integer }
 import ./matrix { Matrix }
 import ./prime { Prime, rows_per_task }
@@ -14,8 +17,12 @@ pub data Bounds {
   right: F64,
 }
 
+pub type DigitCount = Int where 1 <= it <= 1 << 50
+
 // If the matrix is singular, the bounds hold for any square part of the system that isn't.
 pub fn Bounds.new(matrix: Matrix, right: [Integer]) -> Bounds {
+  require matrix.size() == right.size
+
   var lengths = List.filled(right.size, 0.0)
   lengths.parallel_chunks(rows_per_task(right.size), (first, edit chunk) => {
     for i, edit length in chunk {
@@ -47,10 +54,10 @@ pub fn Bounds.new(matrix: Matrix, right: [Integer]) -> Bounds {
 }
 
 // Returns how many digits hold a number of either sign that's within a bound.
-pub fn digits_for(bits: F64, prime: Prime) -> Size {
+pub fn digits_for(bits: F64, prime: Prime) -> DigitCount {
   // One extra bit is for the sign, and the other covers the floats' rounding.
   count = (bits + 2.0) / F64(prime.value).log2()
-  count.ceil().to_int() else panic("a matrix in memory has fewer bits than that")
+  count.ceil().to_int(1, 1 << 50) else panic("a matrix in memory has fewer bits than that")
 }
 
 // Returns the logarithm of the row's length, or 0 for a row of zeros.

@@ -1,7 +1,10 @@
 // Guesses the answer from the digits that have been lifted so far.
+
+must only panic explicitly
+
 import big { Integer }
 import parallel
-import ./bounds { Bounds, digits_for }
+import ./bounds { Bounds, DigitCount, digits_for }
 import ./fraction
 import ./joint
 import ./long
@@ -23,9 +26,10 @@ pub data Guess {
 
 // The unknowns' digits, in tiles that all have `count` places.
 pub data Digits { tiles: [List<Place>], unknowns: Size, count: Size, prime: Prime }
+  where tiles.size == unknowns.ceil_div(lanes) and tiles.all(tile => tile.size == count)
 
 // The most digits that a guess's numerators and denominator may have.
-data Limits { numerator: Size, denominator: Size }
+data Limits { numerator: DigitCount, denominator: DigitCount }
 
 // Returns how many digits are sure to give a certain guess.
 pub fn digits_enough(bounds: Bounds, prime: Prime) -> Size {
@@ -58,7 +62,7 @@ pub fn digits_jointly(
   least: JointFrom = JointFrom {},
 ) -> Size? {
   limits = largest(bounds, prime)
-  products = unknowns * unknowns * digits_for(bounds.row_sum, prime)
+  products = unknowns.saturating_mul(unknowns).saturating_mul(digits_for(bounds.row_sum, prime))
   if unknowns < least.unknowns or products < least.products { return none }
   if limits.denominator < joint.window_size { return none }
   max(limits.numerator + limits.denominator.ceil_div(2) + 2, digits_certain(limits, bounds, prime))
@@ -74,7 +78,10 @@ pub fn guess(digits: Digits, bounds: Bounds) -> Guess? {
 pub fn guess_jointly(digits: Digits, bounds: Bounds) -> Guess? {
   limits = largest(bounds, digits.prime)
   spent = limits.numerator + 2
-  if digits.count < spent { return none }
+  if digits.unknowns < 2 or limits.numerator < joint.window_size or digits.count < spent {
+    return none
+  }
+
   found = try joint.denominator(digits.of(0), digits.of(1), limits.numerator, digits.prime.radix)
   if found.is_empty() or found[0] == 0.0 { return none }
 
@@ -84,15 +91,22 @@ pub fn guess_jointly(digits: Digits, bounds: Bounds) -> Guess? {
 }
 
 fn Digits.of(self, unknown: Size) -> List<F64> {
+  require unknown < lanes * @tiles.size
+  claim result.size == @count
+
   @tiles[unknown / lanes].map(place => F64(place[unknown % lanes]))
 }
 
 // Finds what's missing from a denominator, and then the numerators.
 fn complete(take denominator: List<F64>, digits: Digits, limits: Limits, bounds: Bounds) -> Guess? {
+  require limits.numerator + 2 <= digits.count
+
   // Usually the first unknown gives nearly all of the common denominator.
   radix = digits.prime.radix
   var next = 0
   for _ in 0..digits.unknowns {
+    invariant 0 <= next <= lanes * digits.tiles.size
+
     unknown = first_fraction(digits, next, Factor(denominator), limits, radix) else break
     denominator = try enlarged(denominator, digits, unknown, limits, radix)
     next = unknown + 1
@@ -101,8 +115,11 @@ fn complete(take denominator: List<F64>, digits: Digits, limits: Limits, bounds:
   // Once the denominator is known, a numerator can be read from about half of the digits. If the
   // guess is right, no unknown enlarges the denominator twice.
   for _ in 0..=digits.unknowns {
-    certain =
-      digits_certain(Limits { ..limits, denominator: denominator.size }, bounds, digits.prime)
+    certain = digits_certain(
+      Limits { ..limits, denominator: max(denominator.size, 1) },
+      bounds,
+      digits.prime,
+    )
     count = min(digits.count, max(certain, limits.numerator + 1))
     converter = Converter(radix, max(limits.numerator, denominator.size))
     numerators = scaled(digits, Factor(denominator), count, limits, converter) catch NotWhole(e) {
@@ -127,11 +144,17 @@ pub fn whole_numbers(digits: Digits) -> Solution {
   Solution { numerators, denominator: Integer.from_int(1) }
 }
 
-fn Digits.lanes_in(self, tile: Size) -> Size { min(lanes, @unknowns - tile * lanes) }
+fn Digits.lanes_in(self, tile: Size) -> Size {
+  require tile < @tiles.size
+
+  min(lanes, @unknowns - tile * lanes)
+}
 
 // Joins the numbers that each tile gives.
-fn each_tile<E>(digits: Digits, numbers: pure fn(Size) -> List<Integer> fails E) -> List<Integer>
-    fails E {
+inline fn each_tile<E>(
+  digits: Digits,
+  numbers: pure fn(Size) -> List<Integer> fails E,
+) -> List<Integer> fails E {
   var all = List<Integer>()
   for part in take parallel.filled_by(digits.tiles.size, tile => numbers(tile)) { all.append(part) }
   all
@@ -139,6 +162,8 @@ fn each_tile<E>(digits: Digits, numbers: pure fn(Size) -> List<Integer> fails E)
 
 // Shares digits evenly, but gives neither side more than it could use.
 fn share_digits(available: Int, largest: Limits) -> Limits? {
+  claim if result is some(limits) { limits.numerator < available }
+
   if available < 2 { return none }
   denominator = min(max(available / 2, available - largest.numerator), largest.denominator)
   Limits { numerator: min(available - denominator, largest.numerator), denominator }
@@ -153,6 +178,9 @@ fn first_fraction(
   limits: Limits,
   radix: Radix,
 ) -> Size? {
+  require start <= lanes * digits.tiles.size, limits.numerator + 2 <= digits.count
+  claim if result is some(unknown) { unknown < lanes * digits.tiles.size }
+
   tiles = digits.tiles[start / lanes..]
   found =
     try parallel.find_where(tiles, tile => fraction_in(tile, factor, limits, radix) is not none)
@@ -160,6 +188,9 @@ fn first_fraction(
 }
 
 fn fraction_in(tile: [Place], factor: Factor, limits: Limits, radix: Radix) -> Size? {
+  require limits.numerator + 2 <= tile.size
+  claim if result is some(lane) { lane < lanes }
+
   // The carries that are left out change the first place above the limit by one at most.
   from = max(0, limits.numerator - 2)
   var places = List.filled(limits.numerator + 2 - from, [0.0; lanes])
@@ -179,11 +210,14 @@ fn enlarged(
   limits: Limits,
   radix: Radix,
 ) -> List<F64>? {
+  require unknown < lanes * digits.tiles.size
+
   residue = long.low_product(denominator, digits.of(unknown), digits.count, radix)
   missing = fraction.denominator(residue, digits.count, limits.numerator, radix)
 
   // A fraction that has an expansion can't have the prime in its denominator.
-  if missing.size > limits.denominator or missing[0] == 0.0 or missing == [1.0] { return none }
+  if missing.is_empty() or missing[0] == 0.0 or missing == [1.0] { return none }
+  if missing.size > limits.denominator { return none }
   product = long.product(denominator, missing, radix)
   if product.size > limits.denominator { none } else { product }
 }
@@ -198,6 +232,9 @@ fn scaled(
   limits: Limits,
   converter: Converter,
 ) -> List<Integer> {
+  require limits.numerator <= count <= digits.count
+  claim if fails NotWhole(e) { e.unknown < lanes * digits.tiles.size }
+
   each_tile(digits, t => {
     var places = List.filled(count, [0.0; lanes])
     add_product(edit places, 0, widened(digits.tiles[t][..count]), factor, digits.prime.radix)

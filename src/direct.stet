@@ -33,6 +33,8 @@ pub type Direct {
 // Inverts a square matrix modulo the prime. If it's singular there, the right side is replaced by
 // the first dependent column, negated.
 pub fn Direct.new(matrix: Matrix, right: [Integer], prime: Prime) -> Direct {
+  proved require matrix.size() == right.size, matrix.is_square()
+
   // A solution is the only one if the rank is full, so that's never taken on trust.
   claim if result.factors.rank == right.size { solves_any_right_side returned true }
 

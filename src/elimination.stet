@@ -1,5 +1,8 @@
 // The last resort, for a matrix for which every prime is unlucky. That takes a minor of millions of
 // digits that was made for the purpose, so this code is plain and not fast.
+
+must only panic explicitly
+
 import big { Integer, Nat }
 import ./matrix { Matrix }
 
@@ -7,12 +10,16 @@ import ./matrix { Matrix }
 // That's a weight for each column up to the first that depends on earlier ones. The weights have no
 // common factor, the last is positive, and the weighted columns add up to zero.
 pub fn first_dependence(matrix: Matrix, right: [Integer]) -> List<Integer> {
+  proved require matrix.size() == right.size, matrix.is_square()
+
   size = right.size
   var rows = List.filled_by(size, i => matrix.row(i) + [right[i]])
 
   // This is Bareiss's elimination, above the diagonal too. Every division is exact.
   var pivot = Integer.from_int(1), k = 0
   while rows[k..].find_where(row => not row[k].is_zero()) is some(below) {
+    invariant k <= size and rows.size == size and every row in rows { row.size == size + 1 }
+
     rows.swap(k, k + below)
     for i in 0..size {
       if i == k { continue }

@@ -34,7 +34,7 @@ type Stage = direct(Direct) | folded(Folded)
 
 // Inverts a square matrix modulo the prime, and starts an expansion that has no digits yet.
 pub fn Expansion.new(matrix: Matrix, right: [Integer], prime: Prime) -> Expansion {
-  require matrix.size() == right.size
+  proved require matrix.size() == right.size, matrix.is_square()
 
   start = Direct(matrix, right, prime)
   Expansion {

@@ -2,6 +2,9 @@
 //
 // It works in base p, on the digits as they were lifted. Floats choose the steps, from the leading
 // digits alone. A badly chosen step would only cost time, since every step is applied exactly.
+
+must only panic explicitly
+
 import ./long
 import ./radix { Radix }
 
@@ -10,6 +13,9 @@ const width = 8
 
 // The steps for longer numbers are found from this many leading digits, and then applied together.
 const window_size = 80
+
+// The steps that a window decides have weights of about half as many digits, and at most this many.
+const weight_size = window_size / 2 + 4
 
 // Of any two steps, one shrinks a remainder by a third or more. So two remainders lose a digit each
 // in fewer steps than this.
@@ -64,6 +70,8 @@ type LongSteps = [Pair; 2]
 // Returns the steps that a window on the leading digits decides, if there are any and it's worth
 // it.
 simd fn window_steps(remainders: Pair, numerator_size: Size, radix: Radix) -> LongSteps? {
+  claim if result is some(steps) { steps.all(pair => pair.size() <= weight_size) }
+
   from = max(remainders.earlier.size, remainders.later.size) - window_size
   if from < window_size { return none }
 
@@ -78,17 +86,20 @@ simd fn window_steps(remainders: Pair, numerator_size: Size, radix: Radix) -> Lo
   }
 
   for edit pair in steps { pair.tighten(radix) }
-  steps
+  if steps.all(pair => pair.size() <= weight_size) { steps } else { none }
 }
 
 // A number whose digits may be as large as 5p, since a carry moves only one place in each step.
 // Those from `size` on are zero.
-type Loose { digits: List<F64>, size: Size }
+type Loose { digits: List<F64>, size: Size } where size <= digits.size
 
 fn Loose.above(self, from: Size) -> [F64] { @digits[min(from, @size)..@size] }
 
 // Returns the digits with `margin` zeros before them, and with more after them up to `size`.
 fn Loose.padded(self, margin: Size, size: Size) -> List<F64> {
+  require @size <= size
+  claim result.size == margin + size
+
   var digits = List.filled(margin + size, 0.0)
   digits[margin..][..@size].copy_from(@digits[..@size])
   digits
@@ -203,6 +214,8 @@ inline fn Pair.tighten(edit self, radix: Radix) {
 }
 
 simd fn Pair.apply_long(edit self, steps: LongSteps, radix: Radix) {
+  proved require steps.all(pair => pair.size() <= weight_size)
+
   @tighten(radix)
   depth = max(steps[0].size(), steps[1].size())
   size = (@size() + depth + 2).round_up(columns)
@@ -242,7 +255,9 @@ simd fn convolve(
 ) {
   // A top digit may be eight times as large as the others. Even so, with this few places, the terms
   // from one number add up to no more than 64 ordinary products, and the sums are exact.
-  require weights.size <= window_size / 2 + 4
+  require weights.size <= weight_size
+  require earlier.size % columns == 0, later.size == earlier.size
+  require first.size == weights.size + earlier.size, second.size == first.size
 
   var carries = [[0.0; width]; 4]
   for column in 0..earlier.size by columns {

@@ -5,6 +5,9 @@
 // the numerators are an unusually short vector of it. A basis is reduced as in Euclid's algorithm:
 // the remainders tx and ty shrink, and the cofactors t grow. As there, floats choose the steps and
 // those are applied exactly.
+
+must only panic explicitly
+
 import ./long
 import ./radix { Radix }
 
@@ -25,6 +28,10 @@ const columns = 4 * width
 // One coordinate of the three vectors. Each is a list of digits, after `depth` zeros.
 type Coordinate = [List<F64>; 3]
 
+spec fn is_padded(numbers: Coordinate) -> Bool {
+  every number in numbers { number.size >= depth }
+}
+
 // For each new vector, the weights of the three old ones.
 type Steps = [[F64; 3]; 3]
 
@@ -44,6 +51,8 @@ pub fn denominator(x: [F64], y: [F64], numerator_size: Size, radix: Radix) -> Li
 
   // A window takes many digits off the remainders, so there are far fewer windows than digits.
   for _ in 0..x.size {
+    invariant every numbers in basis { is_padded(numbers) }
+
     // The window has a zero at the top, for the steps to carry into.
     size = max(top(basis[0]), top(basis[1])) + 1
     if size <= numerator_size + 1 { return none }
@@ -72,16 +81,24 @@ fn coordinate(numbers: [[F64]; 3]) -> Coordinate {
 
 // Returns how many digits a number has.
 fn size_of(number: [F64]) -> Size {
-  number.find_last_where(digit => digit != 0.0).map(at => at + 1 - depth) else 0
+  require number.size >= depth
+  claim result <= number.size
+
+  number[depth..].find_last_where(digit => digit != 0.0).map(at => at + 1) else 0
 }
 
 fn top(numbers: Coordinate) -> Size {
+  proved require is_padded(numbers)
+
   max(size_of(numbers[0]), max(size_of(numbers[1]), size_of(numbers[2])))
 }
 
 // Returns the steps that the remainders' digits just below `size` decide, for each place of the
 // weights. Also returns true if they're the last, since one vector is far shorter than the rest.
 simd fn window_steps(remainders: [Coordinate], size: Size, radix: Radix) -> (List<Steps>, Bool) {
+  require remainders.size == 2, size >= window_size
+  claim result.0.size == depth
+
   var window = [[[0.0; window_size]; 3]; 2], weights = [[[0.0; columns]; 3]; 3]
   for v in 0..3 {
     weights[v][v][0] = 1.0
@@ -151,6 +168,9 @@ simd fn combine<size>(edit numbers: [[F64; size]; 3], steps: Steps, radix: Radix
 
 // Applies a window's steps to a whole coordinate, whose new numbers have fewer than `size` digits.
 fn apply(edit numbers: Coordinate, weights: [Steps], size: Size, radix: Radix) {
+  require weights.size == depth
+  claim is_padded(numbers)
+
   length = depth + size.round_up(columns)
   for edit number in numbers {
     number.truncate(length)
@@ -174,7 +194,9 @@ simd fn convolve(
   weights: [Steps],
   radix: Radix,
 ) {
-  require weights.size == depth
+  require weights.size == depth, first.size % columns == depth
+  require second.size == first.size, third.size == first.size
+  require numbers.all(number => number.size == first.size)
 
   var carries = [[0.0; width]; 6]
   for column in depth..first.size by columns {

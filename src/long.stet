@@ -1,4 +1,7 @@
 // One long number, as a list of balanced digits in floats, with the lowest first.
+
+must only panic explicitly
+
 import ./radix { Radix, lanes, products_per_carry }
 
 // How many digits of a product are added up at once.
@@ -39,6 +42,8 @@ pub fn product(a: [F64], b: [F64], radix: Radix) -> List<F64> {
 // Returns the number nearest to zero that equals `a` times `b`, modulo the base to the power
 // `count`.
 pub simd fn low_product(a: [F64], b: [F64], count: Size, radix: Radix) -> List<F64> {
+  claim result.size <= count
+
   if a == [1.0] { return trimmed(b.first_items(count)) }
   var padded = List.filled(b.size + 2 * columns, 0.0)
   padded[columns..][..b.size].copy_from(b)

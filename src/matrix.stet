@@ -1,4 +1,7 @@
 // The caller's matrix, and what it means for a vector to satisfy its equations.
+
+must only panic explicitly
+
 import big { Integer }
 
 // A matrix borrows the caller's rows, so that word-sized entries never become big integers.
@@ -38,6 +41,11 @@ pub fn Matrix.size(self) -> Size {
 
 // Returns a copy of one row, as big integers.
 pub fn Matrix.row(self, i: Size) -> List<Integer> {
+  require i < @size()
+  claim every width: Size {
+    if @has_width(width) { result.size == width }
+  }
+
   match self {
     :words(rows) => rows[i].map(entry => Integer.from_int(entry))
     :large(rows) => rows[i]
@@ -46,11 +54,17 @@ pub fn Matrix.row(self, i: Size) -> List<Integer> {
 
 // Returns a copy of one column, as big integers.
 pub fn Matrix.column(self, j: Size) -> List<Integer> {
+  require j < @size()
+  proved require @is_square()
+  claim result.size == @size()
+
   match self {
     :words(rows) => rows.map(row => Integer.from_int(row[j]))
     :large(rows) => rows.map(row => row[j])
   }
 }
+
+pub spec fn Matrix.is_square(self) -> Bool { @has_width(@size()) }
 
 // Returns true if every row has this many entries.
 pub fn Matrix.has_width(self, width: Size) -> Bool {

@@ -2,6 +2,9 @@
 //
 // Digits are balanced: they run from -(p - 1) / 2 to (p - 1) / 2. So a negative number needs no
 // special case, and a product of two digits takes only 46 bits.
+
+must only panic explicitly
+
 import ./radix { Radix }
 
 // Below this, a digit fits in an F32, or in two halves that each run from -2047 to 2048.
@@ -53,10 +56,8 @@ fn is_odd_prime(n: Size) -> Bool {
   true
 }
 
-// Returns the digit whose product with this one is 1, modulo the prime.
+// Returns the digit whose product with this one is 1, modulo the prime, or 0 for 0.
 pub inline fn Prime.reciprocal(self, digit: F64) -> F64 {
-  require digit != 0.0
-
   // This is Euclid's algorithm. Each remainder is its cofactor times the digit, modulo the prime.
   var earlier = @radix.base, later = digit, earlier_cofactor = 0.0, later_cofactor = 1.0
 

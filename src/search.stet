@@ -23,14 +23,14 @@ pub spec fn holds(answer: Answer, matrix: Matrix, right: [Integer]) -> Bool {
 
 // Solves a square system.
 pub fn find_answer(matrix: Matrix, right: [Integer]) -> Answer {
-  require matrix.size() == right.size, matrix.has_width(right.size)
+  proved require matrix.size() == right.size, matrix.is_square()
   claim holds(result, matrix, right)
 
   search_from(largest_prime, matrix, right)
 }
 
 fn search_from(first: Prime, matrix: Matrix, right: [Integer]) -> Answer {
-  require matrix.size() == right.size, matrix.has_width(right.size)
+  proved require matrix.size() == right.size, matrix.is_square()
   claim holds(result, matrix, right)
 
   var prime = first
@@ -44,6 +44,7 @@ fn search_from(first: Prime, matrix: Matrix, right: [Integer]) -> Answer {
 }
 
 fn eliminate(matrix: Matrix, right: [Integer]) -> Answer {
+  proved require matrix.size() == right.size, matrix.is_square()
   claim holds(result, matrix, right)
 
   var weights = elimination.first_dependence(matrix, right)

@@ -1,5 +1,8 @@
 // Dixon's method for a few equations with short entries. Each column fits in one vector, and
 // the general code would spend far longer on getting ready than on lifting.
+
+must only panic explicitly
+
 import ./bounds { Bounds }
 import ./candidate { Digits, Solution }
 import ./matrix { word_terms }
@@ -22,6 +25,7 @@ type Square = [Vector; max_size]
 // is too large, or it's singular modulo the first prime.
 pub fn solve(rows: [List<Int>], right: [Int]) -> Solution? {
   require rows.size == right.size
+  proved require every row in rows { row.size == rows.size }
   claim if result is some(solution) {
     solution.denominator.value() > 0 and every i, row in rows {
       solution.numerators.size == row.size
@@ -42,6 +46,7 @@ pub fn solve(rows: [List<Int>], right: [Int]) -> Solution? {
 // Returns what should be the solution.
 simd fn lift(rows: [List<Int>], right: [Int]) -> Solution? {
   require rows.size == right.size
+  proved require every row in rows { row.size == rows.size }
 
   // The solution is the only one if the matrix has an inverse, so that's never taken on trust.
   claim if result is not none { is_inverse returned true }
@@ -51,7 +56,7 @@ simd fn lift(rows: [List<Int>], right: [Int]) -> Solution? {
   var columns = [[0.0; max_size]; max_size], error = [0.0; max_size]
   for i in size..max_size { columns[i][i] = 1.0 }
   for i, row in rows {
-    for j, entry in row[..size] { columns[j][i] = F64(entry) }
+    for j, entry in row { columns[j][i] = F64(entry) }
     error[i] = F64(right[i])
   }
 

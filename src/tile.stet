@@ -1,5 +1,8 @@
 // Sixteen long numbers side by side, one in each lane, as a list of their places with the lowest
 // first. Every unknown is multiplied by the same factors, so this keeps all the lanes busy.
+
+must only panic explicitly
+
 import big { Integer, Nat }
 import ./long
 import ./radix { Lanes, Radix, lanes, products_per_carry, whole }
@@ -126,6 +129,9 @@ pub fn Converter.new(radix: Radix, size: Size) -> Converter {
 
 // Returns the numbers in the first `count` lanes.
 pub fn Converter.integers(self, take tile: List<Lanes>, count: Size) -> List<Integer> {
+  require count <= lanes
+  claim result.size == count
+
   while tile.last() is some(top) and top.all(digit => digit == 0.0) { tile.pop() }
   for start in 0..tile.size by short_size {
     short_to_binary(edit tile[start..min(start + short_size, tile.size)], @base)
@@ -134,6 +140,7 @@ pub fn Converter.integers(self, take tile: List<Lanes>, count: Size) -> List<Int
   // Neighbors are joined in rounds. A number has no more places in binary, so that's done in place.
   var high = List<Lanes>(), size = short_size
   for power in @powers {
+    if size >= tile.size { break }
     for start in 0..tile.size - size by 2 * size {
       edit pair = tile[start..min(start + 2 * size, tile.size)]
       high.clear()
@@ -171,6 +178,9 @@ simd fn short_to_binary(edit tile: [Lanes], base: F64) {
 
 // Returns the numbers in the first `count` lanes of a tile that's in binary.
 simd fn pack(tile: [Lanes], count: Size) -> List<Integer> {
+  require count <= lanes
+  claim result.size == count
+
   // A number's sign is that of its top digit, which outweighs all the others.
   var signs = [1.0; lanes]
   for place in tile {
