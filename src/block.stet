@@ -1,4 +1,7 @@
 // Blocks of 32 by 32 digits, and the products of them that elimination is made of.
+
+must only panic explicitly
+
 import ./prime { Prime }
 import ./radix { Radix }
 
@@ -90,8 +93,9 @@ pub data Pivots {
 
 // Finds pivots for the first `count` columns, or for those before the first that depends on them.
 pub simd fn find_pivots(rows: [Row], count: Size, prime: Prime) -> Pivots {
-  require count <= width
+  require count <= width, count <= rows.size
   decreases count
+  claim result.rows.size <= count and every row in result.rows { row < rows.size }
 
   // This is Gauss-Jordan elimination in place, with each pivot's row stored at its column. Once a
   // column has been cleared, it's reused for a column of the inverse.
@@ -100,6 +104,8 @@ pub simd fn find_pivots(rows: [Row], count: Size, prime: Prime) -> Pivots {
   var is_free = [0.0; width], taken: u32 = 0
   is_free[..count].fill(1.0)
   for source, row in rows {
+    invariant pivots.rows.size == count and every pivot in pivots.rows { pivot < rows.size }
+
     if taken.count_ones() == count { return pivots }
 
     var next = [0.0; width], rest = taken
@@ -118,8 +124,8 @@ pub simd fn find_pivots(rows: [Row], count: Size, prime: Prime) -> Pivots {
     }
 
     // A row that has no pivot is a combination of earlier ones.
-    if (candidates & ~taken) == 0 { continue }
     column = (candidates & ~taken).trailing_zeros()
+    if column >= count { continue }
     clear_column(edit pivots.inverse, taken, next, column, prime)
     pivots.rows[column] = source
     is_free[column] = 0.0

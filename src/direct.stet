@@ -1,21 +1,24 @@
 // Lifting straight from the caller's matrix and the factors of its inverse.
 //
 // A step is slower than a folded one, but there's nothing to prepare. So it suits a small answer.
+
+must only panic explicitly
+
 import big { Integer }
 import parallel
 import random
 import ./block { width, zero_row }
-import ./factors { Factors, Strip }
-import ./limbs { Multiplier, Reducer, Run, longest, prefetch, run_size }
+import ./factors { Factors, Strip, have_rows }
+import ./limbs { Multiplier, Reducer, Run, are_within, longest, prefetch, run_size }
 import ./matrix { Matrix }
 import ./prime { Prime, rows_per_task }
-import ./radix { Radix, products_per_carry, whole }
+import ./radix { Radix, products_per_carry, whole_digit }
 
 // An entry's lowest digits, as they're stored.
 type StoredRun = [F32; 8]
 
 // How many limbs a matrix's entries have.
-pub data Lengths { longest: Size, mean: Size }
+pub data Lengths { longest: Size, mean: F64 }
 
 pub type Direct {
   pub readonly factors: Factors,
@@ -29,18 +32,28 @@ pub type Direct {
   // only then are the whole entries read.
   runs: List<List<StoredRun>>,
 }
+  claim @errors.size == @factors.order.size
+  claim every row in @runs { row.size == @errors.size }
+
+// Whether this could be the matrix that's being lifted from.
+pub spec fn Direct.suits(self, matrix: Matrix) -> Bool {
+  matrix.size() == @errors.size
+    and matrix.is_square()
+    and (matrix is :words(_) or @runs.size == @errors.size)
+}
 
 // Inverts a square matrix modulo the prime. If it's singular there, the right side is replaced by
 // the first dependent column, negated.
 pub fn Direct.new(matrix: Matrix, right: [Integer], prime: Prime) -> Direct {
   proved require matrix.size() == right.size, matrix.is_square()
+  claim result.suits(matrix)
 
   // A solution is the only one if the rank is full, so that's never taken on trust.
   claim if result.factors.rank == right.size { solves_any_right_side returned true }
 
   size = right.size
   lengths = Lengths(matrix)
-  reducer = Reducer(prime, max(lengths.longest, longest(right)) + 1)
+  reducer = Reducer(prime, lengths.longest)
   runs = match matrix {
     :words(_) => List<List<StoredRun>>()
     :large(rows) => parallel.map(rows, row => reduce_row(row, reducer))
@@ -74,6 +87,10 @@ pub fn Direct.new(matrix: Matrix, right: [Integer], prime: Prime) -> Direct {
 // against the caller's matrix. The caller's own right side would show nothing, since a singular
 // system can have solutions too. But a singular matrix reaches at most one right side in p.
 fn solves_any_right_side(factors: Factors, matrix: Matrix) -> Bool {
+  proved require matrix.is_square(),
+    matrix.size() == factors.rank,
+    factors.rank == factors.order.size
+
   prime = factors.prime
   var rng = random.new(prime.value)
   right = List.filled_by(matrix.size(), _ => rng.between(-prime.value / 2, prime.value / 2))
@@ -83,7 +100,7 @@ fn solves_any_right_side(factors: Factors, matrix: Matrix) -> Bool {
   divisor = Integer.from_int(prime.value)
   match matrix {
     :words(rows) => {
-      digits = place.map(digit => i32(whole(digit)))
+      digits = place.map(digit => whole_digit(digit))
       subtract(edit errors, divisor, rows.size, i => word_product(rows[i], digits))
     }
     :large(rows) => {
@@ -96,15 +113,32 @@ fn solves_any_right_side(factors: Factors, matrix: Matrix) -> Bool {
 }
 
 fn Lengths.new(matrix: Matrix) -> Lengths {
-  :large(rows) = matrix else return Lengths { longest: 1, mean: 1 }
-  parts = parallel.map(rows, row => (longest(row), row.sum(entry => entry.magnitude.limbs.size)))
-  Lengths {
-    longest: parts.map(part => part.0).max() else 0,
-    mean: parts.sum(part => part.1).ceil_div(max(rows.size * rows.size, 1)),
+  claim if matrix is :large(rows) {
+    every row in rows { are_within(row, result.longest) }
   }
+
+  :large(rows) = matrix else return Lengths { longest: 1, mean: 1.0 }
+  parts = parallel.map(rows, row => (longest(row), limb_count(row)))
+  var size: Size = 0, total = 0.0
+  for i, part in parts {
+    invariant every k in 0..i { are_within(rows[k], size) }
+
+    (size, total) = (max(size, part.0), total + part.1)
+  }
+
+  Lengths { longest: size, mean: (total / F64(max(rows.size, 1)).powi(2)).ceil() }
+}
+
+fn limb_count(row: [Integer]) -> F64 {
+  var total = 0.0
+  for entry in row { total += F64(entry.magnitude.limbs.size) }
+  total
 }
 
 simd fn reduce_words(edit strip: Strip, rows: [List<Int>], start: Size, radix: Radix) {
+  require rows.size <= strip.size
+  claim strip.size == old strip.size
+
   high_weight = radix.reduce(F64(1 << 40))
   for i, row in rows {
     if rows.get(i + 6) is some(later) {
@@ -129,6 +163,9 @@ simd fn reduce_words(edit strip: Strip, rows: [List<Int>], start: Size, radix: R
 }
 
 simd fn reduce_row(row: [Integer], reducer: Reducer) -> List<StoredRun> {
+  proved require are_within(row, reducer.size())
+  claim result.size == row.size
+
   var runs = List.filled(row.size, [F32(0); 8])
   for j, entry in row {
     prefetch(row, j + 12)
@@ -143,15 +180,24 @@ simd fn reduce_row(row: [Integer], reducer: Reducer) -> List<StoredRun> {
 // can't be met there. That shows that the prime was unlucky: it made an equation look like a
 // combination of the others, which it isn't.
 pub fn Direct.lift(edit self, matrix: Matrix) -> List<List<F64>>? {
+  proved require @suits(matrix)
+  claim @suits(matrix) and identical(@factors, old @factors)
   claim if result is some(places) { 0 < places.size <= run_size }
+  claim if result is some(places) {
+    every place in places { place.size == @factors.rank }
+  }
 
   prime = @factors.prime
   rank = @factors.rank
+
+  // An error may be longer than the entries, and may grow by a limb.
+  limbs = longest(@errors)
+  if limbs > @reducer.size() { @reducer = Reducer(prime, limbs) }
   errors = lowest_digits(@errors, @reducer)
   match matrix {
     :words(rows) => {
       place = @factors.solve(errors.map(digits => digits[0]))
-      digits = place.map(digit => i32(whole(digit)))
+      digits = place.map(digit => whole_digit(digit))
       divisor = Integer.from_int(prime.value)
       is_met = subtract(edit @errors, divisor, rank, i => word_product(rows[i][..rank], digits))
       if is_met { [place] } else { none }
@@ -167,22 +213,26 @@ pub fn Direct.lift(edit self, matrix: Matrix) -> List<List<F64>>? {
 }
 
 simd fn lowest_digits(numbers: [Integer], reducer: Reducer) -> List<Run> {
+  proved require are_within(numbers, reducer.size())
+  claim result.size == numbers.size
+
   var runs = List.filled(numbers.size, [0.0; 8])
   for i, n in numbers { runs[i] = reducer.digits(n) }
   runs
 }
 
 // Takes each row's product off its error, and divides that. Returns false if there's a remainder.
-fn subtract(
+inline fn subtract(
   edit errors: [Integer],
   divisor: Integer,
   work: Size,
   product: pure fn(Size) -> Integer,
 ) -> Bool {
+  proved require divisor.value() != 0
+
   errors.parallel_chunks(rows_per_task(work + 500), (first, edit chunk) => {
     for i, edit error in chunk {
-      division =
-        error.sub(product(first + i)).div_rem_truncated(divisor) else panic("it isn't zero")
+      division = error.sub(product(first + i)).div_rem_truncated(divisor) else never
       if not division.remainder.is_zero() { fail Unmet {} }
       error = division.quotient
     }
@@ -216,20 +266,22 @@ simd fn word_product(row: [Int], digits: [i32]) -> Integer {
       (low_sum, high_sum) = (low_sum +% low[k], high_sum +% high[k])
     }
 
-    total += i128(high_sum) * (1 << 32) + low_sum
+    total = total +% (i128(high_sum) * (1 << 32) + low_sum)
   }
 
-  for j in at..row.size { total += i128(row[j]) * digits[j] }
+  for j in at..row.size { total = total +% i128(row[j]) * digits[j] }
   Integer.from_i128(total)
 }
 
 // Lifts a run of places, from the lowest digits of the errors and of the matrix.
 fn Direct.lift_run(self, take errors: List<Run>) -> List<List<F64>> {
-  claim result.size == run_size
+  proved require errors.size == @errors.size, @runs.size == @errors.size
+  claim result.size == run_size and every place in result { place.size == @factors.rank }
 
   var places = List<List<F64>>()
   loop {
-    invariant places.size < run_size
+    invariant places.size < run_size and errors.size == @errors.size
+    invariant every earlier in places { earlier.size == @factors.rank }
     decreases run_size - places.size
 
     place = @factors.solve(errors.map(digits => digits[0]))

@@ -30,11 +30,19 @@ pub type Expansion {
   stage: Stage,
 }
 
+// Whether this could be the matrix that's being lifted from.
+pub spec fn Expansion.suits(self, matrix: Matrix) -> Bool {
+  matrix.size() == @order.size
+    and matrix.is_square()
+    and if @stage is :direct(stage) { stage.suits(matrix) }
+}
+
 type Stage = direct(Direct) | folded(Folded)
 
 // Inverts a square matrix modulo the prime, and starts an expansion that has no digits yet.
 pub fn Expansion.new(matrix: Matrix, right: [Integer], prime: Prime) -> Expansion {
   proved require matrix.size() == right.size, matrix.is_square()
+  claim result.suits(matrix)
 
   start = Direct(matrix, right, prime)
   Expansion {
@@ -70,13 +78,16 @@ pub fn Expansion.fold_at(self, bounds: Bounds, enough: Size) -> Size {
 
   // It also makes every entry as long as the longest, and fills a band with equations. Either is a
   // loss if most of that would be padding.
-  is_uneven = stage.lengths.longest > 3 * stage.lengths.mean + 6
+  is_uneven = F64(stage.lengths.longest) > 3.0 * stage.lengths.mean + 6.0
   is_narrow = @rank < lanes and stage.lengths.longest > @rank
   if is_nearly_done or is_uneven or is_narrow { enough } else { small }
 }
 
 // Changes to folded steps, if that hasn't been done yet.
 pub fn Expansion.fold(edit self, matrix: Matrix, enough: Size) {
+  proved require @suits(matrix)
+  claim @suits(matrix) and @count == old @count
+
   :direct(stage) = @stage else return
 
   // Two digits in each step take longer to prepare for, so that needs many steps to pay.
@@ -87,10 +98,12 @@ pub fn Expansion.fold(edit self, matrix: Matrix, enough: Size) {
 // Lifts until there are at least `count` digits, or they're exact. Returns false if the prime turns
 // out to be unlucky, and the expansion is then of no more use.
 pub fn Expansion.lift(edit self, matrix: Matrix, count: Size) -> Bool {
+  proved require @suits(matrix)
+  claim @suits(matrix)
   claim if result and old @count < count { @count > old @count }
 
   while @count < count {
-    invariant @count >= old @count
+    invariant @count >= old @count and @suits(matrix)
     decreases count - @count
 
     match edit @stage {

@@ -3,6 +3,9 @@
 // That's a third of the work of writing it out, and it's all that a small answer needs. With its
 // rows reordered, the matrix is L times U, where those are triangles of blocks and U has identity
 // blocks on its diagonal.
+
+must only panic explicitly
+
 import parallel
 import ./block {
   Block, Row, find_pivots, rows_at_once, subtract_product, subtract_transposed, widen, width,
@@ -26,10 +29,24 @@ pub type Factors {
 
   // L is below the diagonal, and U above. On it are the inverses of L's blocks, negated.
   strips: List<Strip>,
+} where rank <= order.size and strips.size == rank.ceil_div(width)
+  claim every row in @order { row < @order.size }
+  claim have_rows(@strips, @order.size)
+
+// Whether each strip has this many rows, and their padding.
+pub spec fn have_rows(strips: [Strip], size: Int) -> Bool {
+  every strip in strips { strip.size == (size + width - 1) / width * width }
+}
+
+// Whether these could be a block's swaps, with `start` as its first row.
+spec fn are_swaps(swaps: [Size], start: Int, size: Int) -> Bool {
+  swaps.size <= min(width, size - start) and every source in swaps { source < size }
 }
 
 pub fn Factors.new(take strips: List<Strip>, size: Size, prime: Prime) -> Factors {
   require strips.size == size.ceil_div(width)
+  proved require have_rows(strips, size)
+  claim result.order.size == size
 
   var order: List<Size> = List.filled_by(size, i => i), rank = 0
 
@@ -37,6 +54,12 @@ pub fn Factors.new(take strips: List<Strip>, size: Size, prime: Prime) -> Factor
   var swaps = List<List<Size>>.filled(strips.size, [])
   if size > 0 { swaps[0] = invert_corner(edit strips[0], 0, size, prime) }
   for s in 0..strips.size {
+    invariant rank == min(s * width, size)
+      and swaps.size == strips.size
+      and strips.size == size.ceil_div(width)
+    invariant have_rows(strips, size) and order.size == size and every row in order { row < size }
+    invariant if s < swaps.size { are_swaps(swaps[s], rank, size) }
+
     for i, source in swaps[s] {
       order.swap(rank + i, source)
       if source == rank + i { continue }
@@ -70,6 +93,9 @@ pub fn Factors.new(take strips: List<Strip>, size: Size, prime: Prime) -> Factor
 // Brings pivots to the strip's block on the diagonal, which starts at the row `start`, and puts
 // that block's negated inverse there. Returns the rows that were swapped with the block's, in turn.
 fn invert_corner(edit strip: Strip, start: Size, size: Size, prime: Prime) -> List<Size> {
+  require start <= size <= strip.size, start + width <= strip.size
+  claim strip.size == old strip.size and are_swaps(result, start, size)
+
   pivots = find_pivots(strip[start..size], min(width, size - start), prime)
   var swaps: List<Size> = pivots.rows.map(row => start + row)
   for i in 0..swaps.size {
@@ -94,6 +120,8 @@ simd fn store_negated(edit rows: [Row], block: Block) {
 
 // Makes a strip's first block a block of U, and takes the panel's multiples of it off the rest.
 simd fn eliminate(edit strip: [Row], panel: [Row], radix: Radix) {
+  require width <= strip.size <= panel.size, strip.size % rows_at_once == 0
+
   var top = zero_block
   widen(edit top, strip[..width])
   strip[..width].fill(zero_row)
@@ -106,6 +134,9 @@ simd fn eliminate(edit strip: [Row], panel: [Row], radix: Radix) {
 // Returns `rank` unknowns that satisfy the pivots' equations, modulo the prime. `right` has a digit
 // for each row of the matrix.
 pub simd fn Factors.solve(self, right: [F64]) -> List<F64> {
+  require right.size == @order.size
+  claim result.size == @rank
+
   radix = @prime.radix
   var unknowns = List.filled(@strips.size * width, 0.0)
   for s in 0..@strips.size {
@@ -135,6 +166,7 @@ pub simd fn Factors.solve(self, right: [F64]) -> List<F64> {
 // Returns one row of these strips times the digits, modulo the radix.
 inline fn dot(strips: [Strip], row: Size, digits: [F64], radix: Radix) -> F64 {
   require digits.size == strips.size * width
+  proved require every strip in strips { row < strip.size }
 
   var sums = [0.0; width]
   for start in 0..strips.size by products_per_carry {

@@ -1,9 +1,12 @@
 // Products of the caller's big integers, as they lie in memory, with several digits at once.
 //
 // Each half of a limb multiplies a vector of digits. So one pass over a matrix serves seven places.
+
+must only panic explicitly
+
 import big { Integer, Nat }
 import ./prime { Prime }
-import ./radix { Radix, whole }
+import ./radix { Radix, whole_digit }
 
 // How many places a pass serves. The vector's last lane has another job.
 pub const run_size = 7
@@ -48,12 +51,17 @@ const limbs_per_carry = 32
 
 // Returns a reducer for numbers of up to `size` limbs.
 pub simd fn Reducer.new(prime: Prime, size: Size) -> Reducer {
+  claim result.size() == size
+
   var weights = List.filled(size, [[u64(0); 8]; 2]), power = [0.0; 8]
   power[0] = 1.0
   for edit pair in weights {
     for edit weight in pair {
       // These offsets add up to p^8.
-      for k in 0..8 { weight[k] = u64(whole(power[k]) + prime.value - Int(k > 0)) }
+      for k in 0..8 {
+        weight[k] = u64.wrap(whole_digit(power[k]) + prime.value - Int(k > 0))
+      }
+
       for k in 0..8 { power[k] *= half_base }
       for _ in 0..2 { prime.radix.carry_within(edit power) }
     }
@@ -62,7 +70,12 @@ pub simd fn Reducer.new(prime: Prime, size: Size) -> Reducer {
   Reducer { radix: prime.radix, weights }
 }
 
+// Returns the most limbs that a number may have.
+pub fn Reducer.size(self) -> Size { @weights.size }
+
 pub inline fn Reducer.digits(self, n: Integer) -> Run {
+  proved require n.magnitude.limbs.size <= @size()
+
   limbs = n.magnitude.limbs
   var digits = [0.0; 8]
   for start in 0..limbs.size by limbs_per_carry {
@@ -103,21 +116,26 @@ const entries_per_carry = 256
 // `places` has a balanced digit of every unknown for each place.
 pub fn Multiplier.new(places: [List<F64>], prime: Prime) -> Multiplier {
   require places.size == run_size
+  proved require every place in places { place.size == places[0].size }
+  claim result.size() == places[0].size
 
   var weights = List.filled(places[0].size, [[u64(1); 8]; 2])
   for k, place in places {
     for j, digit in place {
-      weights[j][0][k] = u64(offset + whole(digit))
-      weights[j][1][k] = u64(offset - whole(digit))
+      weights[j][0][k] = u64.wrap(offset + Int(whole_digit(digit)))
+      weights[j][1][k] = u64.wrap(offset - Int(whole_digit(digit)))
     }
   }
 
   Multiplier { prime, weights }
 }
 
+// Returns the number of unknowns.
+pub fn Multiplier.size(self) -> Size { @weights.size }
+
 // Returns the sum of each entry times its unknown's digits.
 pub simd fn Multiplier.times(self, row: [Integer]) -> Integer {
-  require row.size == @weights.size
+  require row.size == @size()
 
   // For each half of a limb, the sum for each place.
   var sums = List.filled(longest(row), [[u64(0); 8]; 2])
@@ -130,8 +148,10 @@ pub simd fn Multiplier.times(self, row: [Integer]) -> Integer {
         var signed = [0; 8]
         edit out = totals[2 * i + half..][..2]
         for k in 0..8 { signed[k] = Int.wrap(sum[k] -% sum[run_size] *% offset) }
-        for k in 0..8 { out[0][k] += signed[k] & 0xffff_ffff }
-        for k in 0..8 { out[1][k] += signed[k] >> 32 }
+
+        // It would take a row of 2^38 entries for these to wrap.
+        for k in 0..8 { out[0][k] = out[0][k] +% (signed[k] & 0xffff_ffff) }
+        for k in 0..8 { out[1][k] = out[1][k] +% (signed[k] >> 32) }
         sum = [0; 8]
       }
     }
@@ -147,6 +167,9 @@ simd fn Multiplier.add_entries(
   start: Size,
   end: Size,
 ) {
+  require start <= end <= row.size, row.size == @size()
+  proved require are_within(row, sums.size)
+
   // Four entries go together for as long as they all have limbs, so each sum is stored less often.
   var at = start
   while at + 4 <= end {
@@ -184,6 +207,8 @@ inline fn Multiplier.add_entry(
   j: Size,
   from: Size,
 ) {
+  proved require j < row.size, row.size == @size(), are_within(row, sums.size)
+
   limbs = row[j].magnitude.limbs
   digits = @weights[j][Int(row[j].negative)]
   for i in from..limbs.size {
@@ -194,14 +219,21 @@ inline fn Multiplier.add_entry(
 }
 
 // Starts to load an entry's first limbs, if there's such an entry.
-pub inline fn prefetch(row: [Integer], j: Size) {
+pub inline fn prefetch(row: [Integer], j: Int) {
   if row.get(j) is some(entry) {
     for line in 0..3 { entry.magnitude.limbs.prefetch(8 * line) }
   }
 }
 
+// Whether no number has more than `size` limbs.
+pub spec fn are_within(numbers: [Integer], size: Int) -> Bool {
+  every n in numbers { n.magnitude.limbs.size <= size }
+}
+
 // Returns the most limbs that any of the numbers has.
 pub inline fn longest(numbers: [Integer]) -> Size {
+  claim are_within(numbers, result)
+
   var size: Size = 0
   for n in numbers { size = max(size, n.magnitude.limbs.size) }
   size
@@ -214,7 +246,7 @@ fn joined(totals: [[Int; 8]], prime: Prime) -> Integer {
   for i in 0..2 * limbs.size {
     var half = 0
     for k in reverse 0..run_size {
-      sum = half * prime.value + carries[k] + if i < totals.size { totals[i][k] } else { 0 }
+      sum = (half * prime.value + carries[k]) +% if i < totals.size { totals[i][k] } else { 0 }
       (half, carries[k]) = (sum & 0xffff_ffff, sum >> 32)
     }
 

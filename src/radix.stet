@@ -68,3 +68,6 @@ pub inline fn Radix.carry_within(self, edit places: [F64; 8]) {
 
 // Converts a whole number below 2^51, by reading it from the low bits of a float.
 pub inline fn whole(n: F64) -> Int { Int.wrap((n + rounder).bits() -% rounder.bits()) }
+
+// The same for a digit, or any whole number that fits in an i32.
+pub inline fn whole_digit(n: F64) -> i32 { i32.wrap(whole(n)) }

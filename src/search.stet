@@ -67,6 +67,7 @@ fn lift_to_answer(
   right: [Integer],
   joint_from: JointFrom = JointFrom {},
 ) -> Answer? {
+  proved require expansion.suits(matrix), matrix.size() == right.size
   claim if result is some(answer) { holds(answer, matrix, right) }
 
   if not expansion.lift(matrix, 1) { return none }
