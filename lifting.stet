@@ -7,7 +7,9 @@
 
 pub module
 
+// These cover all of src/ too. Every loop is proved to end, and no index, sum or contract can fail.
 must terminate
+must only panic explicitly
 
 import big { Integer }
 import ./src/candidate

@@ -2,10 +2,10 @@
 import ./block { Row, WideRow, width, zero_row }
 import ./factors { Factors }
 import ./planes {
-  Columns, Pair, Pairs, Weights, add_sums, group, halves, pair_count, pair_of, plane_base,
+  Columns, Pair, Pairs, Weights, add_sums, group, halves, has_rows, pair_count, pair_of, plane_base,
   plane_bits, products, second_of,
 }
-import ./radix { Radix, lanes, whole }
+import ./radix { Radix, lanes, whole_digit }
 import ./tile { Place }
 
 const plane_radix = Radix(1 << plane_bits)
@@ -20,8 +20,24 @@ pub type Band {
   error: List<[WideRow; 2]> = [],
 }
 
+// Whether each plane has this many pairs of columns.
+spec fn Band.has_pairs(self, pairs: Int) -> Bool {
+  every plane in @planes { plane.size == pairs }
+}
+
+// Whether the band is ready to lift this many unknowns.
+pub spec fn Band.suits(self, unknowns: Int) -> Bool {
+  @has_pairs((unknowns + group - 1) / group * (group / 2)) and @error.size > @planes.size
+}
+
 // The band's rows of one digit of C, as their low and high halves in each pair of columns.
 type Inverse = [List<Pairs>; 2]
+
+spec fn can_multiply(inverse: Inverse, columns: Columns) -> Bool {
+  every plane in columns {
+    plane.size == inverse[0].size and plane.size == inverse[1].size
+  }
+}
 
 // One place in base 2^15 of a group of columns.
 type GroupPlace = [WideRow; group]
@@ -35,6 +51,11 @@ pub fn Band.new(
   factors: Factors,
   rounds: Size,
 ) -> Band {
+  require rounds <= 2, groups.size == factors.rank.ceil_div(group)
+  proved require has_rows(right, factors.rank),
+    every columns in groups { has_rows(columns, factors.rank) }
+  claim result.suits(factors.rank)
+
   var vectors = List.filled(factors.rank.round_up(width), zero_row)
   var band = Band { planes: [List.filled(pair_count(factors.rank), [Pair(0); width])] }
   for row in first_row..min(first_row + width, factors.rank) {
@@ -69,6 +90,8 @@ pub fn Band.new(
 }
 
 simd fn in_halves(vectors: [Row]) -> Inverse {
+  claim result[0].size == vectors.size / 2 and result[1].size == vectors.size / 2
+
   var inverse: Inverse = [
     List.filled(vectors.size / 2, [Pair(0); width]),
     List.filled(vectors.size / 2, [Pair(0); width]),
@@ -89,6 +112,9 @@ simd fn in_halves(vectors: [Row]) -> Inverse {
 
 // Adds a digit of C times the right side to the error.
 fn Band.add_right(edit self, inverse: Inverse, right: Columns, digit: Size) {
+  require digit < 2
+  proved require can_multiply(inverse, right)
+
   var places = List.filled(right.size + 1, [zeros; group])
   add_product(edit places, inverse, right, 1.0)
   @error.grow_to(places.size, [zeros; 2])
@@ -98,6 +124,7 @@ fn Band.add_right(edit self, inverse: Inverse, right: Columns, digit: Size) {
 // Adds `sign` times a digit of C times a group of columns to `sums`.
 simd fn add_product(edit sums: [GroupPlace], inverse: Inverse, columns: Columns, sign: F64) {
   require sums.size > columns.size
+  proved require can_multiply(inverse, columns)
 
   for at, weights in columns {
     low = products<group>(inverse[0], weights)
@@ -110,6 +137,9 @@ simd fn add_product(edit sums: [GroupPlace], inverse: Inverse, columns: Columns,
 
 // Sets `sums` to a group of R's columns, with at least `size` places.
 simd fn Band.load(self, g: Size, edit sums: List<GroupPlace>, size: Size) {
+  proved require every plane in @planes { (g + 1) * (group / 2) <= plane.size }
+  claim sums.size >= size
+
   sums.truncate(@planes.size)
   sums.grow_to(max(@planes.size, size), [zeros; group])
   for at, plane in @planes {
@@ -171,6 +201,10 @@ simd fn store_residues(edit vectors: [Row], sums: [GroupPlace], radix: Radix) {
 
 // Makes the sums a group of R's columns. A plane is added only if one of them needs it.
 simd fn Band.store(edit self, g: Size, sums: [GroupPlace]) {
+  spec pairs = old @planes[0].size
+  proved require @planes.size > 0, @has_pairs(pairs), (g + 1) * (group / 2) <= pairs
+  claim @planes.size > 0 and @has_pairs(pairs)
+
   for pair in 0..group / 2 {
     // A sum has at most 53 bits, so its carries run out within four more places.
     var carries = [[0.0; width]; 2]
@@ -186,7 +220,7 @@ simd fn Band.store(edit self, g: Size, sums: [GroupPlace]) {
         // The half makes a tie go to -2^14.
         for k in 0..width { carries[c][k] = plane_radix.split(total[k] + 0.5).carry }
         for k in 0..width {
-          entries[c][k] = i32.wrap(whole(carries[c][k].mul_add(-plane_base, total[k])))
+          entries[c][k] = whole_digit(carries[c][k].mul_add(-plane_base, total[k]))
         }
       }
 
@@ -214,6 +248,15 @@ pub simd fn Band.step(
   place: Size,
   radix: Radix,
 ) {
+  require next.size == 4 or next.size == 8
+  proved require @can_step(weights, next.size / 4),
+    every tile in tiles { place + next.size / 4 <= tile.size }
+  claim every unknowns: Size {
+    if (old self).suits(unknowns) { @suits(unknowns) }
+  }
+
+  claim every t, tile in tiles { tile.size == (old tiles)[t].size }
+
   if next.size == 4 {
     @take_digits<2>(weights, edit next, edit tiles, place, radix)
   } else {
@@ -221,6 +264,13 @@ pub simd fn Band.step(
   }
 
   if @error.size > @planes.size + 1 and is_zero(@error[@error.size - 1][0]) { @error.pop() }
+}
+
+// Whether there are weights for all of the band's columns, with this many digits of each unknown.
+pub spec fn Band.can_step(self, weights: [Weights], stride: Int) -> Bool {
+  @error.size > @planes.size and every plane in @planes {
+    plane.size % 4 == 0 and plane.size * stride <= 4 * weights.size
+  }
 }
 
 // There are `count` halves of each unknown, which is two for each digit.

@@ -1,7 +1,4 @@
 // Blocks of 32 by 32 digits, and the products of them that elimination is made of.
-
-must only panic explicitly
-
 import ./prime { Prime }
 import ./radix { Radix }
 

@@ -1,7 +1,4 @@
 // How large an answer can be, by Cramer's rule and Hadamard's inequality.
-
-must only panic explicitly
-
 import big { Integer }
 import ./matrix { Matrix }
 import ./prime { Prime, rows_per_task }

@@ -1,7 +1,4 @@
 // Guesses the answer from the digits that have been lifted so far.
-
-must only panic explicitly
-
 import big { Integer }
 import parallel
 import ./bounds { Bounds, DigitCount, digits_for }

@@ -1,9 +1,6 @@
 // Lifting straight from the caller's matrix and the factors of its inverse.
 //
 // A step is slower than a folded one, but there's nothing to prepare. So it suits a small answer.
-
-must only panic explicitly
-
 import big { Integer }
 import parallel
 import random

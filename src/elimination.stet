@@ -1,8 +1,5 @@
 // The last resort, for a matrix for which every prime is unlucky. That takes a minor of millions of
 // digits that was made for the purpose, so this code is plain and not fast.
-
-must only panic explicitly
-
 import big { Integer, Nat }
 import ./matrix { Matrix }
 

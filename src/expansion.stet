@@ -29,6 +29,12 @@ pub type Expansion {
   tiles: List<List<Place>>,
   stage: Stage,
 }
+  claim @right.size == @order.size
+  claim @tiles.size == @rank.ceil_div(lanes) and every tile in @tiles { tile.size == @count }
+  claim match @stage {
+    :direct(stage) => stage.factors.rank == @rank
+    :folded(stage) => stage.unknowns == @rank
+  }
 
 // Whether this could be the matrix that's being lifted from.
 pub spec fn Expansion.suits(self, matrix: Matrix) -> Bool {
@@ -98,6 +104,7 @@ pub fn Expansion.fold(edit self, matrix: Matrix, enough: Size) {
 // Lifts until there are at least `count` digits, or they're exact. Returns false if the prime turns
 // out to be unlucky, and the expansion is then of no more use.
 pub fn Expansion.lift(edit self, matrix: Matrix, count: Size) -> Bool {
+  require count <= 1 << 55
   proved require @suits(matrix)
   claim @suits(matrix)
   claim if result and old @count < count { @count > old @count }
@@ -122,6 +129,9 @@ pub fn Expansion.lift(edit self, matrix: Matrix, count: Size) -> Bool {
 }
 
 fn push_place(edit tiles: [List<Place>], digits: [F64]) {
+  require tiles.size == digits.size.ceil_div(lanes)
+  claim every t, tile in tiles { tile.size == (old tiles)[t].size + 1 }
+
   for t, edit tile in tiles {
     var place = [F32(0); lanes]
     for k, digit in digits.chunk_up_to(t, lanes) { place[k] = F32(digit) }

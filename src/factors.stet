@@ -3,9 +3,6 @@
 // That's a third of the work of writing it out, and it's all that a small answer needs. With its
 // rows reordered, the matrix is L times U, where those are triangles of blocks and U has identity
 // blocks on its diagonal.
-
-must only panic explicitly
-
 import parallel
 import ./block {
   Block, Row, find_pivots, rows_at_once, subtract_product, subtract_transposed, widen, width,

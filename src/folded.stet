@@ -21,6 +21,7 @@ const shared_size = 2500
 pub type Stride = Int where 1 <= it <= 2
 
 pub type Folded {
+  pub readonly unknowns: Size,
   radix: Radix,
   stride: Stride,
   bands: List<Band>,
@@ -28,9 +29,15 @@ pub type Folded {
   // The halves of the last step's digits, which haven't been counted in the errors yet.
   weights: List<Weights>,
 }
+  claim @bands.size == @unknowns.ceil_div(width)
+    and @weights.size == @bands.size * rows_per_band(@stride)
+  claim every band in @bands { band.suits(@unknowns) }
 
 // Starts to solve the pivots' equations, with `right` as the right side.
 pub fn Folded.new(matrix: Matrix, right: [Integer], factors: Factors, stride: Stride) -> Folded {
+  proved require matrix.is_square(), matrix.size() == right.size, factors.order.size == right.size
+  claim result.unknowns == factors.rank
+
   rows = factors.order[..factors.rank]
   groups = cut_matrix(matrix, rows)
   right_column = cut_column(right, rows)
@@ -40,58 +47,109 @@ pub fn Folded.new(matrix: Matrix, right: [Integer], factors: Factors, stride: St
     b => Band(b * width, groups, right_column, factors, stride),
   )
   weights = List.filled(bands.size * rows_per_band(stride), [Pair(0); group])
-  Folded { radix: factors.prime.radix, stride, bands, weights }
+  Folded { unknowns: rows.size, radix: factors.prime.radix, stride, bands, weights }
 }
 
 // Returns how many rows of weights hold the halves of a band's digits.
 fn rows_per_band(stride: Stride) -> Size { width * stride / group }
 
+fn Folded.is_worth_sharing(self) -> Bool {
+  var vectors = 0
+  for band in @bands {
+    for plane in band.planes {
+      vectors += plane.size
+      if vectors >= shared_size { return true }
+    }
+  }
+
+  false
+}
+
 // Adds places to each tile of unknowns, until there are `count` or one more. Returns how many.
 pub fn Folded.lift(edit self, edit tiles: [List<Place>], start: Size, count: Size) -> Size {
-  require start <= count
+  require start <= count < 1 << 56
+  proved require tiles.size == @unknowns.ceil_div(lanes)
+  proved require every tile in tiles { tile.size == start }
+  claim @unknowns == old @unknowns and every tile in tiles { tile.size == result }
   claim count <= result <= count + 1
 
   end = start + (count - start).round_up(@stride)
-  is_shared = @bands.sum(band => band.planes.sum(plane => plane.size)) >= shared_size
+  is_shared = @is_worth_sharing()
+  grow(edit tiles, end, is_shared)
+
+  var next = copy @weights, place = start
+  while place < end {
+    invariant next.size == @weights.size
+      and @unknowns == old @unknowns
+      and @stride == old @stride
+      and (@stride == 1 or (end - place) % 2 == 0)
+    invariant every tile in tiles { tile.size == end }
+
+    @step(edit next, edit tiles, place, is_shared)
+    swap(edit @weights, edit next)
+    place += @stride
+  }
+
+  end
+}
+
+// Fills each tile with zeros up to `size` places, on the core that will write them.
+fn grow(edit tiles: [List<Place>], size: Size, is_shared: Bool) {
+  proved require every tile in tiles { tile.size <= size }
+  claim every tile in tiles { tile.size == size }
+
   tiles.parallel_chunks(
     if is_shared { width / lanes } else { max(tiles.size, 1) },
     (_, edit chunk) => {
       for edit tile in chunk {
-        tile.reserve_exact(end - tile.size)
-        tile.grow_to(end, [F32(0); lanes])
+        tile.reserve_exact(size - tile.size)
+        tile.grow_to(size, [F32(0); lanes])
       }
     },
   )
+}
 
-  var next = copy @weights
+// Has every band take one step, and write its new weights to `next`.
+fn Folded.step(
+  edit self,
+  edit next: [Weights],
+  edit tiles: [List<Place>],
+  place: Size,
+  is_shared: Bool,
+) {
+  proved require next.size == @weights.size, tiles.size == @unknowns.ceil_div(lanes)
+  proved require every tile in tiles { place + @stride <= tile.size }
+  claim @unknowns == old @unknowns and @stride == old @stride and @weights.size == old @weights.size
+  claim every t, tile in tiles { tile.size == (old tiles)[t].size }
+
   edit bands = @bands[..]
-  (radix, rows) = (@radix, rows_per_band(@stride))
-  for place in start..end by @stride {
-    weights = @weights[..]
-    if is_shared {
-      parallel.each_index(bands.size, b => {
-        bands[b].step(
-          weights,
-          edit next.chunk(b, rows),
-          edit tiles.chunk_up_to(b, width / lanes),
-          place,
-          radix,
-        )
-      })
-    } else {
-      for b, edit band in bands {
-        band.step(
-          weights,
-          edit next.chunk(b, rows),
-          edit tiles.chunk_up_to(b, width / lanes),
-          place,
-          radix,
-        )
-      }
+  (weights, radix, rows) = (@weights[..], @radix, rows_per_band(@stride))
+  spec unknowns = @unknowns
+  if is_shared {
+    parallel.each_index(bands.size, b => {
+      invariant every band in bands { band.suits(unknowns) }
+      invariant every t, tile in tiles { tile.size == (old tiles)[t].size }
+
+      bands[b].step(
+        weights,
+        edit next.chunk(b, rows),
+        edit tiles.chunk_up_to(b, width / lanes),
+        place,
+        radix,
+      )
+    })
+  } else {
+    for b in 0..bands.size {
+      invariant every band in bands { band.suits(unknowns) }
+      invariant every t, tile in tiles { tile.size == (old tiles)[t].size }
+
+      bands[b].step(
+        weights,
+        edit next.chunk(b, rows),
+        edit tiles.chunk_up_to(b, width / lanes),
+        place,
+        radix,
+      )
     }
-
-    swap(edit @weights, edit next)
   }
-
-  end
 }

@@ -2,9 +2,6 @@
 //
 // It works in base p, on the digits as they were lifted. Floats choose the steps, from the leading
 // digits alone. A badly chosen step would only cost time, since every step is applied exactly.
-
-must only panic explicitly
-
 import ./long
 import ./radix { Radix }
 

@@ -5,9 +5,6 @@
 // the numerators are an unusually short vector of it. A basis is reduced as in Euclid's algorithm:
 // the remainders tx and ty shrink, and the cofactors t grow. As there, floats choose the steps and
 // those are applied exactly.
-
-must only panic explicitly
-
 import ./long
 import ./radix { Radix }
 

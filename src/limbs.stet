@@ -1,9 +1,6 @@
 // Products of the caller's big integers, as they lie in memory, with several digits at once.
 //
 // Each half of a limb multiplies a vector of digits. So one pass over a matrix serves seven places.
-
-must only panic explicitly
-
 import big { Integer, Nat }
 import ./prime { Prime }
 import ./radix { Radix, whole_digit }

@@ -1,7 +1,4 @@
 // One long number, as a list of balanced digits in floats, with the lowest first.
-
-must only panic explicitly
-
 import ./radix { Radix, lanes, products_per_carry }
 
 // How many digits of a product are added up at once.

@@ -1,7 +1,4 @@
 // The caller's matrix, and what it means for a vector to satisfy its equations.
-
-must only panic explicitly
-
 import big { Integer }
 
 // A matrix borrows the caller's rows, so that word-sized entries never become big integers.

@@ -4,9 +4,10 @@
 // 12 bits. Both are stored in pairs, since one instruction multiplies sixteen pairs by another pair
 // and adds the products up. That's twice what floats do, from half of the memory.
 import big { Integer }
+import parallel
 import ./block { WideRow, width }
 import ./matrix { Matrix }
-import ./radix { whole }
+import ./radix { whole_digit }
 
 // A plane's entries run from -2^14 to 2^14 - 1.
 pub const plane_bits = 15
@@ -31,6 +32,11 @@ pub type Weights = [Pair; group]
 // Eight columns of a matrix. For each plane, it has their entries in each pair of rows.
 pub type Columns = List<List<Weights>>
 
+// Whether each plane of these columns has room for this many rows.
+pub spec fn has_rows(columns: Columns, size: Int) -> Bool {
+  every plane in columns { plane.size == (size + group - 1) / group * (group / 2) }
+}
+
 pub inline fn pair_of(first: i32, second: i32) -> Pair { (first & 0xffff) | (second <<% 16) }
 
 pub inline fn first_of(pair: Pair) -> i32 { i16.wrap(pair) }
@@ -40,7 +46,7 @@ pub inline fn second_of(pair: Pair) -> i32 { pair >> 16 }
 // Returns the low and high halves of each digit.
 pub inline fn halves(digits: WideRow) -> [[i32; width]; 2] {
   var whole_digits = [i32(0); width], parts = [[i32(0); width]; 2]
-  for k in 0..width { whole_digits[k] = i32.wrap(whole(digits[k])) }
+  for k in 0..width { whole_digits[k] = whole_digit(digits[k]) }
   for k in 0..width {
     parts[1][k] = (whole_digits[k] +% 2047) >> 12
     parts[0][k] = whole_digits[k] -% (parts[1][k] <<% 12)
@@ -135,26 +141,54 @@ pub fn pair_count(size: Size) -> Size { size.round_up(group) / 2 }
 
 // Cuts the square that these rows make with the first columns into planes.
 pub fn cut_matrix(matrix: Matrix, rows: [Size]) -> List<Columns> {
-  var groups = List.filled(rows.size.ceil_div(group), Columns())
-  groups.parallel_chunks(4, (first, edit chunk) => {
-    (start, end) = (first * group, min((first + chunk.size) * group, rows.size))
-    match matrix {
-      :words(entries) => cut_words(edit chunk, entries, rows, start, end)
-      :large(entries) => {
-        for i, row in rows {
-          for j, entry in entries[row][start..end] {
-            cut_entry(edit chunk[j / group], rows.size, i, j % group, entry)
-          }
+  proved require matrix.is_square(),
+    rows.size <= matrix.size(),
+    every row in rows { row < matrix.size() }
+  claim result.size == rows.size.ceil_div(group)
+  claim every columns in result { has_rows(columns, rows.size) }
+
+  strips = parallel.filled_by(rows.size.ceil_div(width), s => cut_strip(matrix, rows, s * width))
+  var groups = List<Columns>()
+  for s, strip in take strips {
+    invariant groups.size == min(s * (width / group), rows.size.ceil_div(group))
+    invariant every columns in groups { has_rows(columns, rows.size) }
+
+    groups.append(strip)
+  }
+
+  groups
+}
+
+// The same, for the 32 columns from `start` on.
+fn cut_strip(matrix: Matrix, rows: [Size], start: Size) -> List<Columns> {
+  require start < rows.size
+  proved require matrix.is_square(),
+    rows.size <= matrix.size(),
+    every row in rows { row < matrix.size() }
+  claim result.size == min(width, rows.size - start).ceil_div(group)
+  claim every columns in result { has_rows(columns, rows.size) }
+
+  end = min(start + width, rows.size)
+  var groups = List.filled((end - start).ceil_div(group), Columns())
+  match matrix {
+    :words(entries) => cut_words(edit groups, entries, rows, start, end)
+    :large(entries) => {
+      for i, row in rows {
+        for j, entry in entries[row][start..end] {
+          cut_entry(edit groups[j / group], rows.size, i, j % group, entry)
         }
       }
     }
-  })
+  }
 
   groups
 }
 
 // Cuts these rows of one column into planes, as the first of its group.
 pub fn cut_column(column: [Integer], rows: [Size]) -> Columns {
+  proved require every row in rows { row < column.size }
+  claim has_rows(result, rows.size)
+
   var columns = Columns()
   for i, row in rows { cut_entry(edit columns, rows.size, i, 0, column[row]) }
   columns
@@ -177,6 +211,11 @@ simd fn cut_words(
   start: Size,
   end: Size,
 ) {
+  require start + (groups.size - 1) * group <= end
+  proved require every row in rows { row < entries.size and end <= entries[row].size }
+  proved require every columns in groups { has_rows(columns, rows.size) }
+  claim every columns in groups { has_rows(columns, rows.size) }
+
   for i, row in rows {
     if rows.get(i + 8) is some(later) {
       for j in start..end by group { entries[later].prefetch(j) }
@@ -213,6 +252,10 @@ simd fn cut_words(
 }
 
 fn cut_entry(edit columns: Columns, size: Size, row: Size, column: Size, entry: Integer) {
+  require row < size, column < group
+  proved require has_rows(columns, size)
+  claim has_rows(columns, size)
+
   limbs = entry.magnitude.limbs
   bits = entry.magnitude.bit_length()
   var carry = 0

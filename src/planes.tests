@@ -1,4 +1,5 @@
 import random
+import ./radix { whole }
 import ./samples { TestPrime, enlarged, random_integer }
 
 type TestSize = Size where it <= 18

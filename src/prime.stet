@@ -2,9 +2,6 @@
 //
 // Digits are balanced: they run from -(p - 1) / 2 to (p - 1) / 2. So a negative number needs no
 // special case, and a product of two digits takes only 46 bits.
-
-must only panic explicitly
-
 import ./radix { Radix }
 
 // Below this, a digit fits in an F32, or in two halves that each run from -2047 to 2048.

@@ -3,8 +3,6 @@
 // One instruction multiplies and adds eight floats, and it's exact as long as the result is below
 // 2^53. Digits are balanced around zero, so a product of two takes only 46 bits.
 
-must only panic explicitly
-
 // How many numbers vector code works on side by side.
 pub const lanes = 16
 

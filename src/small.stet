@@ -1,8 +1,5 @@
 // Dixon's method for a few equations with short entries. Each column fits in one vector, and
 // the general code would spend far longer on getting ready than on lifting.
-
-must only panic explicitly
-
 import ./bounds { Bounds }
 import ./candidate { Digits, Solution }
 import ./matrix { word_terms }

@@ -1,8 +1,5 @@
 // Sixteen long numbers side by side, one in each lane, as a list of their places with the lowest
 // first. Every unknown is multiplied by the same factors, so this keeps all the lanes busy.
-
-must only panic explicitly
-
 import big { Integer, Nat }
 import ./long
 import ./radix { Lanes, Radix, lanes, products_per_carry, whole }
