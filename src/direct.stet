@@ -6,6 +6,7 @@ import parallel
 import random
 import ./block { width, zero_row }
 import ./factors { Factors, Strip, have_rows }
+import ./lengths { Lengths }
 import ./limbs { Multiplier, Reducer, Run, are_within, longest, prefetch, run_size }
 import ./matrix { Matrix }
 import ./prime { Prime, rows_per_task }
@@ -13,9 +14,6 @@ import ./radix { Radix, products_per_carry, whole_digit }
 
 // An entry's lowest digits, as they're stored.
 type StoredRun = [F32; 8]
-
-// How many limbs a matrix's entries have.
-pub data Lengths { longest: Size, mean: F64 }
 
 pub type Direct {
   pub readonly factors: Factors,
@@ -107,29 +105,6 @@ fn solves_any_right_side(factors: Factors, matrix: Matrix) -> Bool {
       subtract(edit errors, divisor, 32 * rows.size, i => multiplier.times(rows[i]))
     }
   }
-}
-
-fn Lengths.new(matrix: Matrix) -> Lengths {
-  claim if matrix is :large(rows) {
-    every row in rows { are_within(row, result.longest) }
-  }
-
-  :large(rows) = matrix else return Lengths { longest: 1, mean: 1.0 }
-  parts = parallel.map(rows, row => (longest(row), limb_count(row)))
-  var size: Size = 0, total = 0.0
-  for i, part in parts {
-    invariant every k in 0..i { are_within(rows[k], size) }
-
-    (size, total) = (max(size, part.0), total + part.1)
-  }
-
-  Lengths { longest: size, mean: (total / F64(max(rows.size, 1)).powi(2)).ceil() }
-}
-
-fn limb_count(row: [Integer]) -> F64 {
-  var total = 0.0
-  for entry in row { total += F64(entry.magnitude.limbs.size) }
-  total
 }
 
 simd fn reduce_words(edit strip: Strip, rows: [List<Int>], start: Size, radix: Radix) {

@@ -1,38 +1,36 @@
-// The exact check that an answer has to pass. It shares no code with the search for an answer, so a
-// slip there can't get past it.
+// The exact check that an answer has to pass. It shares no arithmetic with the search for an
+// answer, and is proved, so a slip there can't get past it.
 import big { Integer }
+import parallel
 import ./layered
+import ./lengths { Lengths }
 import ./matrix { Matrix, large_terms, word_terms }
 import ./total { Total }
 
 // With fewer unknowns than this, most of the layered check's lanes would be padding.
-const layered_size = 12
+const layered_size = 20
 
 // Returns true if the matrix times `vector` is exactly `scale` times `right`.
 pub fn check(matrix: Matrix, vector: [Integer], scale: Integer, right: [Integer]) -> Bool {
   claim result == matrix.sends(vector, scale.value(), right)
 
   if matrix.size() != right.size or not matrix.has_width(vector.size) { return false }
-  if vector.size >= layered_size and layered.check(matrix, vector, scale, right) is some(is_right) {
+
+  // Either check gives the same verdict, so this choice only affects the time.
+  is_layered = vector.size >= layered_size and not Lengths(matrix).are_uneven()
+  if is_layered and layered.check(matrix, vector, scale, right) is some(is_right) {
     return is_right
   }
 
-  for i, entry in right {
-    invariant match matrix {
-      :words(rows) => every k in 0..i {
-        word_terms(rows[k], vector, vector.size) == scale.value() * right[k].value()
-      }
-      :large(rows) => every k in 0..i {
-        large_terms(rows[k], vector, vector.size) == scale.value() * right[k].value()
-      }
-    }
+  products = match matrix {
+    :words(rows) => parallel.map(rows, row => word_product(row, vector))
+    :large(rows) => parallel.map(rows, row => large_product(row, vector))
+  }
 
-    product = match matrix {
-      :words(rows) => word_product(rows[i], vector)
-      :large(rows) => large_product(rows[i], vector)
-    }
+  for i, product in products {
+    invariant every k in 0..i { products[k].value() == scale.value() * right[k].value() }
 
-    if product.compare(scale.mul(entry)) != 0 { return false }
+    if product.compare(scale.mul(right[i])) != 0 { return false }
   }
 
   true

@@ -84,9 +84,8 @@ pub fn Expansion.fold_at(self, bounds: Bounds, enough: Size) -> Size {
 
   // It also makes every entry as long as the longest, and fills a band with equations. Either is a
   // loss if most of that would be padding.
-  is_uneven = F64(stage.lengths.longest) > 3.0 * stage.lengths.mean + 6.0
   is_narrow = @rank < lanes and stage.lengths.longest > @rank
-  if is_nearly_done or is_uneven or is_narrow { enough } else { small }
+  if is_nearly_done or stage.lengths.are_uneven() or is_narrow { enough } else { small }
 }
 
 // Changes to folded steps, if that hasn't been done yet.
