@@ -65,11 +65,16 @@ pub fn Band.new(
 
   radix = factors.prime.radix
   var sums = List<GroupPlace>()
+  spec pairs = pair_count(factors.rank)
   for round in 0..rounds {
+    invariant band.planes.size > 0 and band.has_pairs(pairs)
+
     factors.multiply_rows(edit vectors)
     inverse = in_halves(vectors[..factors.rank.round_up(group)])
     band.add_right(inverse, right, round)
     for g, columns in groups {
+      invariant band.planes.size > 0 and band.has_pairs(pairs)
+
       band.load(g, edit sums, columns.size + 1)
       add_product(edit sums, inverse, columns, -1.0)
       divide(edit sums, radix)
@@ -81,7 +86,7 @@ pub fn Band.new(
     }
   }
 
-  while band.planes.last() is some(top) and top.all(pairs => pairs == [0; width]) {
+  while band.planes.last() is some(top) and top.all(vector => vector == [0; width]) {
     band.planes.pop()
   }
 
@@ -283,8 +288,14 @@ inline fn Band.take_digits<count>(
   radix: Radix,
 ) {
   require next.size == 2 * count
+  proved require @can_step(weights, count / 2),
+    every tile in tiles { place + count / 2 <= tile.size }
+  claim @error.size == old @error.size and identical(@planes, old @planes)
+  claim every t, tile in tiles { tile.size == (old tiles)[t].size }
 
   for at, plane in @planes {
+    invariant @error.size == old @error.size
+
     sums = products<count>(plane, weights[..plane.size / (group / count)])
     for d in 0..count / 2 {
       add_sums(edit @error[at][d], edit @error[at + 1][d], sums[2 * d], sums[2 * d + 1], 1.0)

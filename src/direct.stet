@@ -200,14 +200,8 @@ inline fn subtract(
   work: Size,
   product: pure fn(Size) -> Integer,
 ) -> Bool {
-  proved require divisor.value() != 0
-
   errors.parallel_chunks(rows_per_task(work + 500), (first, edit chunk) => {
-    for i, edit error in chunk {
-      division = error.sub(product(first + i)).div_rem_truncated(divisor) else never
-      if not division.remainder.is_zero() { fail Unmet {} }
-      error = division.quotient
-    }
+    for i, edit error in chunk { error = divided(error.sub(product(first + i)), divisor) }
   }) catch Unmet(_) {
     return false
   }
@@ -216,6 +210,15 @@ inline fn subtract(
 }
 
 data Unmet {}
+
+// Fails unless `n` is the divisor times a whole number.
+fn divided(n: Integer, divisor: Integer) -> Integer {
+  if n.div_rem_truncated(divisor) is some(division) and division.remainder.is_zero() {
+    return division.quotient
+  }
+
+  fail Unmet {}
+}
 
 simd fn word_product(row: [Int], digits: [i32]) -> Integer {
   require row.size == digits.size

@@ -19,6 +19,8 @@ pub fn first_dependence(matrix: Matrix, right: [Integer]) -> List<Integer> {
 
     rows.swap(k, k + below)
     for i in 0..size {
+      invariant rows.size == size and every row in rows { row.size == size + 1 }
+
       if i == k { continue }
       for j in k + 1..=size {
         rows[i][j] = divided(rows[i][j].mul(rows[k][k]).sub(rows[i][k].mul(rows[k][j])), pivot)

@@ -69,6 +69,7 @@ pub fn Expansion.is_exact(self) -> Bool {
 }
 
 pub fn Expansion.digits(self) -> Digits {
+  // allow(slow-guard): it looks at one size for every sixteen unknowns.
   Digits { tiles: @tiles, unknowns: @rank, count: @count, prime: @prime }
 }
 

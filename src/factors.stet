@@ -58,9 +58,13 @@ pub fn Factors.new(take strips: List<Strip>, size: Size, prime: Prime) -> Factor
     invariant if s < swaps.size { are_swaps(swaps[s], rank, size) }
 
     for i, source in swaps[s] {
+      invariant have_rows(strips, size) and order.size == size and every row in order { row < size }
+
       order.swap(rank + i, source)
       if source == rank + i { continue }
       for t, edit strip in strips {
+        invariant have_rows(strips, size)
+
         if t != s { strip.swap(rank + i, source) }
       }
     }
@@ -68,23 +72,42 @@ pub fn Factors.new(take strips: List<Strip>, size: Size, prime: Prime) -> Factor
     rank += swaps[s].size
     if swaps[s].size < width { break }
 
-    // The next strip's pivots are found while other cores still work on this one's.
     strips.edit_item(s, (_, edit panel, edit rest) => {
-      edit found = swaps[s + 1..]
-      parallel.each_index(rest.size, t => {
-        edit strip = rest[t]
-        eliminate(
-          edit strip[rank - width..size.round_up(rows_at_once)],
-          panel[rank - width..],
-          prime.radix,
-        )
-        if t == 0 { found[t] = invert_corner(edit strip, rank, size, prime) }
-      })
+      eliminate_all(panel, edit rest, edit swaps[s + 1..], rank, size, prime)
     })
   }
 
   strips.truncate(rank.ceil_div(width))
   Factors { prime, rank, order, strips }
+}
+
+// Takes the panel's multiples off the strips after it, once there are `rank` pivots. The next
+// strip's pivots are found while other cores still work on the rest, and its swaps go in
+// `swaps[0]`.
+fn eliminate_all(
+  panel: Strip,
+  edit rest: [Strip],
+  edit swaps: [List<Size>],
+  rank: Size,
+  size: Size,
+  prime: Prime,
+) {
+  require width <= rank <= size, rank % width == 0, size.round_up(width) == panel.size
+  require rank + width * rest.size == panel.size, swaps.size == rest.size
+  proved require have_rows(rest, size)
+  claim have_rows(rest, size) and if swaps.size > 0 { are_swaps(swaps[0], rank, size) }
+
+  parallel.each_index(rest.size, t => {
+    invariant have_rows(rest, size) and if t > 0 { are_swaps(swaps[0], rank, size) }
+
+    edit strip = rest[t]
+    eliminate(
+      edit strip[rank - width..size.round_up(rows_at_once)],
+      panel[rank - width..],
+      prime.radix,
+    )
+    if t == 0 { swaps[t] = invert_corner(edit strip, rank, size, prime) }
+  })
 }
 
 // Brings pivots to the strip's block on the diagonal, which starts at the row `start`, and puts
