@@ -92,7 +92,7 @@ fn eliminate_all(
   size: Size,
   prime: Prime,
 ) {
-  require width <= rank <= size, rank % width == 0, size.round_up(width) == panel.size
+  require width <= rank <= size, rank % width == 0, size.ceil_div(width) * width == panel.size
   require rank + width * rest.size == panel.size, swaps.size == rest.size
   proved require have_rows(rest, size)
   claim have_rows(rest, size) and if swaps.size > 0 { are_swaps(swaps[0], rank, size) }
@@ -214,7 +214,7 @@ inline fn dot(strips: [Strip], row: Size, digits: [F64], radix: Radix) -> F64 {
 // Multiplies 32 row vectors by the inverse, with one in each lane. They come with an entry for each
 // column, and leave with one for each pivot's row. Entries from `rank` on are ignored and cleared.
 pub simd fn Factors.multiply_rows(self, edit vectors: [Row]) {
-  require vectors.size == @rank.round_up(width)
+  require vectors.size == @rank.ceil_div(width) * width
 
   radix = @prime.radix
   end = @rank.round_up(rows_at_once)
