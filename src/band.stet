@@ -73,8 +73,6 @@ pub fn Band.new(
     inverse = in_halves(vectors[..factors.rank.round_up(group)])
     band.add_right(inverse, right, round)
     for g, columns in groups {
-      invariant band.planes.size > 0 and band.has_pairs(pairs)
-
       band.load(g, edit sums, columns.size + 1)
       add_product(edit sums, inverse, columns, -1.0)
       divide(edit sums, radix)
@@ -294,8 +292,6 @@ inline fn Band.take_digits<count>(
   claim every t, tile in tiles { tile.size == (old tiles)[t].size }
 
   for at, plane in @planes {
-    invariant @error.size == old @error.size
-
     sums = products<count>(plane, weights[..plane.size / (group / count)])
     for d in 0..count / 2 {
       add_sums(edit @error[at][d], edit @error[at + 1][d], sums[2 * d], sums[2 * d + 1], 1.0)

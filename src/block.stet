@@ -101,8 +101,6 @@ pub simd fn find_pivots(rows: [Row], count: Size, prime: Prime) -> Pivots {
   var is_free = [0.0; width], taken: u32 = 0
   is_free[..count].fill(1.0)
   for source, row in rows {
-    invariant pivots.rows.size == count and every pivot in pivots.rows { pivot < rows.size }
-
     if taken.count_ones() == count { return pivots }
 
     var next = [0.0; width], rest = taken

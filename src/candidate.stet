@@ -102,8 +102,6 @@ fn complete(take denominator: List<F64>, digits: Digits, limits: Limits, bounds:
   radix = digits.prime.radix
   var next = 0
   for _ in 0..digits.unknowns {
-    invariant 0 <= next <= lanes * digits.tiles.size
-
     unknown = first_fraction(digits, next, Factor(denominator), limits, radix) else break
     denominator = try enlarged(denominator, digits, unknown, limits, radix)
     next = unknown + 1

@@ -255,8 +255,6 @@ fn Direct.lift_run(self, take errors: List<Run>) -> List<List<F64>> {
 
   var places = List<List<F64>>()
   loop {
-    invariant places.size < run_size and errors.size == @errors.size
-    invariant every earlier in places { earlier.size == @factors.rank }
     decreases run_size - places.size
 
     place = @factors.solve(errors.map(digits => digits[0]))

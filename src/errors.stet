@@ -52,15 +52,11 @@ pub fn Errors.add(edit self, pairs: [List<Layer>], unknowns: [Layer]) -> Bool {
   }
 
   var depth: Size = 0
-  for p, pair in pairs {
-    invariant every q in 0..p { pairs[q].size <= depth }
-
-    depth = max(depth, pair.size)
-  }
+  for pair in pairs { depth = max(depth, pair.size) }
 
   @grow_to(depth + unknowns.size)
   for g in 0..unknowns.size / group {
-    invariant @places.size >= depth + unknowns.size
+    // The errors have gained the entries times the unknowns' digits so far.
     invariant every r in 0..lanes {
       @value(r)
         == (old self).value(r) + terms_below(pairs, depth, unknowns, group * g, r, pairs.size)
@@ -68,7 +64,7 @@ pub fn Errors.add(edit self, pairs: [List<Layer>], unknowns: [Layer]) -> Bool {
 
     at = group * g
     for place in 0..depth {
-      invariant @places.size >= depth + unknowns.size
+      // And this group's digits times the entries' digits so far.
       invariant every r in 0..lanes {
         @value(r)
           == (old self).value(r)
@@ -185,10 +181,6 @@ inline fn add_pair(edit sums: [i32; lanes], entries: Layer, unknowns: Layer, p: 
   }
 
   for r in 0..lanes {
-    invariant every k in 0..lanes {
-      sums[k] == (old sums)[k] + if k < r { pair_term(entries, k, unknowns, p) } else { 0 }
-    }
-
     sums[r] = sums[r] +% (
       i32(entries[2 * r]) * i32(unknowns[2 * p])
         + i32(entries[2 * r + 1]) * i32(unknowns[2 * p + 1])
@@ -204,20 +196,8 @@ inline fn add_sums(edit places: [Place], sums: Sums, limit: ProofOnly<Int>) {
   }
 
   for s in 0..group {
-    invariant every t in 0..group {
-      every r in 0..lanes {
-        places[t][r] == (old places)[t][r] + if t < s { sums[t][r] } else { 0 }
-      }
-    }
-
     var place = copy places[s]
-    for r in 0..lanes {
-      invariant every k in 0..lanes {
-        place[k] == places[s][k] + if k < r { sums[s][k] } else { 0 }
-      }
-
-      place[r] = place[r] +% Int(sums[s][r])
-    }
+    for r in 0..lanes { place[r] = place[r] +% Int(sums[s][r]) }
 
     places[s] = place
   }
@@ -240,8 +220,6 @@ pub simd fn Errors.are_zero(self) -> Bool {
       invariant every k in 0..r {
         0 <= digits[k] < 8192 and digits[k] + 8192 * carries[k] == before[k] + place[k]
       }
-
-      invariant every k in r..lanes { carries[k] == before[k] }
 
       total = carries[r] +% place[r]
       (digits[r], carries[r]) = (total & 8191, total >> digit_bits)

@@ -117,7 +117,13 @@ pub fn Expansion.lift(edit self, matrix: Matrix, count: Size) -> Bool {
       :folded(stage) => @count = stage.lift(edit @tiles, @count, count)
       :direct(stage) => {
         places = stage.lift(matrix) else return false
-        for place in places { push_place(edit @tiles, place) }
+        for i, place in places {
+          // Every tile gets each place.
+          invariant every tile in @tiles { tile.size == @count + i }
+
+          push_place(edit @tiles, place)
+        }
+
         @count += places.size
       }
     }

@@ -83,7 +83,6 @@ pub fn Folded.lift(edit self, edit tiles: [List<Place>], start: Size, count: Siz
       and @unknowns == old @unknowns
       and @stride == old @stride
       and (@stride == 1 or (end - place) % 2 == 0)
-    invariant every tile in tiles { tile.size == end }
 
     @step(edit next, edit tiles, place, is_shared)
     swap(edit @weights, edit next)
@@ -128,7 +127,6 @@ fn Folded.step(
   if is_shared {
     parallel.each_index(bands.size, b => {
       invariant every band in bands { band.suits(unknowns) }
-      invariant every t, tile in tiles { tile.size == (old tiles)[t].size }
 
       bands[b].step(
         weights,
@@ -141,7 +139,6 @@ fn Folded.step(
   } else {
     for b in 0..bands.size {
       invariant every band in bands { band.suits(unknowns) }
-      invariant every t, tile in tiles { tile.size == (old tiles)[t].size }
 
       bands[b].step(
         weights,

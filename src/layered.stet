@@ -53,6 +53,7 @@ fn cut_run(vector: [Integer], start: Int) -> List<Layer> {
   var cut = cut_large(numbers)
   size = cut.size.round_up(group)
   while cut.size < size {
+    // Zeros at the top change no unknown.
     invariant cut.size <= size and is_run(cut, vector, start)
 
     proof layers.value_after_push(cut, zero_layer)
@@ -89,6 +90,7 @@ fn check_band(matrix: Matrix, first: Int, unknowns: Unknowns, right: [Integer]) 
     }
   }
 
+  // The right side takes the first column of a pair.
   column = List<read Integer>.filled_by(count, k => if k % 2 == 0 {
     right.get(first + k / 2) else zero
   } else {

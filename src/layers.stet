@@ -143,7 +143,6 @@ inline fn Cutter.add_limb(edit self, low: Wide, high: Wide) {
   }
 
   proof big.exponents_add(2, taken, 32)
-  proof big.power_of_two_is_shift(32)
   @add_half(low)
   @add_half(high)
 }
@@ -156,6 +155,7 @@ inline fn Cutter.add_half(edit self, half: Wide) {
 
   var rest = copy @rest, bits = @bits + 32
   for k in 0..count {
+    // The lanes before `k` have been joined.
     invariant every j in 0..count {
       rest[j] == if j < k { joined(@rest[j], half[j], @bits) } else { @rest[j] }
     }
@@ -166,8 +166,11 @@ inline fn Cutter.add_half(edit self, half: Wide) {
   proof big.exponents_add(2, digit_bits * @layers.size, @bits)
   proof big.power_of_two_is_shift(@bits)
   while bits >= digit_bits {
+    // `rest` stays within the bits that it stands for.
     invariant 0 <= bits < 45 and digit_bits * @layers.size + bits == taken + 32
     invariant every k in 0..count { -(1 << bits) <= rest[k] <= 1 << bits }
+
+    // Moving a digit from `rest` to the layers doesn't change what a lane is worth.
     invariant every k in 0..count {
       worth(@layers, rest, k) == (old self).value(k) + power(2, taken) * half[k]
     }
@@ -183,8 +186,8 @@ inline fn Cutter.add_half(edit self, half: Wide) {
 inline fn joined(rest: Int, half: Int, bits: Int) -> Int {
   require 0 <= bits < digit_bits
   proved require -(1 << bits) <= rest <= 1 << bits, -0x1_0000_0000 < half < 0x1_0000_0000
-  claim result == rest + half * (1 << bits) by { cases bits }
-  claim -(1 << (bits + 32)) <= result <= 1 << (bits + 32) by { cases bits }
+  claim result == rest + half * (1 << bits)
+  claim -(1 << (bits + 32)) <= result <= 1 << (bits + 32)
 
   rest +% (half <<% bits)
 }
@@ -203,7 +206,6 @@ inline fn take_layer(edit layers: List<Layer>, edit rest: Wide, bits: Int) {
   var layer = zero_layer
   for k in 0..count { layer[k] = i16(((rest[k] +% 4096) & 8191) - 4096) }
   for k in 0..count { rest[k] = (rest[k] +% 4096) >> digit_bits }
-  prove every k in 0..count { layer[k] + 8192 * rest[k] == (old rest)[k] }
   proof value_after_push(layers, layer)
   proof next_weight(layers.size)
   layers.push(layer)
@@ -220,8 +222,6 @@ inline fn Cutter.finish(take self) -> List<Layer> {
   proof value_after_push(layers, top)
   layers.push(top)
   while layers.last() is some(last) and last == zero_layer {
-    invariant every k in 0..count { value(layers, k) == (old self).value(k) }
-
     proof value_after_push(layers[..layers.size - 1], last)
     layers.pop()
   }

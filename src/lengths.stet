@@ -15,11 +15,7 @@ pub fn Lengths.new(matrix: Matrix) -> Lengths {
   :large(rows) = matrix else return Lengths { longest: 1, mean: 1.0 }
   parts = parallel.map(rows, row => (longest(row), limb_count(row)))
   var size: Size = 0, total = 0.0
-  for i, part in parts {
-    invariant every k in 0..i { are_within(rows[k], size) }
-
-    (size, total) = (max(size, part.0), total + part.1)
-  }
+  for part in parts { (size, total) = (max(size, part.0), total + part.1) }
 
   Lengths { longest: size, mean: (total / F64(max(rows.size, 1)).powi(2)).ceil() }
 }

@@ -151,7 +151,6 @@ pub fn cut_matrix(matrix: Matrix, rows: [Size]) -> List<Columns> {
   var groups = List<Columns>()
   for s, strip in take strips {
     invariant groups.size == min(s * (width / group), rows.size.ceil_div(group))
-    invariant every columns in groups { has_rows(columns, rows.size) }
 
     groups.append(strip)
   }

@@ -94,7 +94,6 @@ proof fn next_carry(i: Int, sum: Int, carry: Int) {
   claim power(2, 64 * i) * sum == power(2, 64 * (i + 1)) * carry
 
   big.exponents_add(2, 64 * i, 64)
-  big.power_of_two_is_shift(64)
 }
 
 proof fn all_limbs(row: [Int], vector: [Integer], end: Int, count: Int) {

@@ -85,6 +85,8 @@ proof fn all_digits(pairs: [List<Layer>], depth: Int, unknowns: [Layer], r: Int,
 
   if end > 0 {
     all_digits(pairs, depth, unknowns, r, end - 1)
+
+    // Neither of the pair's entries has digits from `depth` on.
     layers.no_more_digits(pairs[end - 1], depth, 2 * r)
     layers.no_more_digits(pairs[end - 1], depth, 2 * r + 1)
   }
@@ -141,6 +143,8 @@ proof fn group_added(
   if start < after.size {
     group_added(before, after, pairs, place, unknowns, at, r, start + 1)
     layers.next_weight(start)
+
+    // The gain from here on is this place's and the later ones'.
     prove gain(before, after, start, r)
       == gain(before, after, start + 1, r) + weight(start) * (after[start][r] - before[start][r])
     if first <= start < first + group {

@@ -54,7 +54,6 @@ proof fn run_terms(
 
   if end > 0 {
     run_terms(matrix, first, vector, start, pairs, unknowns, r, end - 1)
-    unfold terms(matrix, first + r, vector, start + 2 * end) 2
   }
 }
 
@@ -88,13 +87,4 @@ proof fn all_met(matrix: Matrix, vector: [Integer], scale: Int, right: [Integer]
 
   claim matrix.sends(vector, scale, right)
     == every i in 0..right.size { is_met(matrix, i, vector, scale, right) }
-
-  prove every i in 0..right.size {
-    terms(matrix, i, vector, end) == match matrix {
-      :words(rows) => word_terms(rows[i], vector, vector.size)
-      :large(rows) => large_terms(rows[i], vector, vector.size)
-    }
-  } by {
-    padding_is_zero(matrix, i, vector, end)
-  }
 }

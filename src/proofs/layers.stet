@@ -4,24 +4,11 @@ part of layers
 pub proof fn next_weight(place: Int) {
   require place >= 0
   claim weight(place + 1) == 8192 * weight(place)
-
-  big.exponents_add(2, digit_bits * place, digit_bits)
-  big.power_of_two_is_shift(digit_bits)
-}
-
-// Lists that have the same digits below a place are worth the same there.
-proof fn same_digits(a: [Layer], b: [Layer], end: Int, k: Int) {
-  require every place in 0..end { digit(a, place, k) == digit(b, place, k) }
-  claim value_below(a, end, k) == value_below(b, end, k)
-
-  if end > 0 { same_digits(a, b, end - 1, k) }
 }
 
 pub proof fn value_after_push(layers: [Layer], layer: Layer) {
   claim every k in 0..count {
     value(layers + [layer], k) == value(layers, k) + weight(layers.size) * layer[k]
-  } by {
-    same_digits(layers + [layer], layers, layers.size, k)
   }
 }
 
