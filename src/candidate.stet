@@ -17,7 +17,8 @@ pub data Guess {
   solution: Solution,
 
   // The numerators were found modulo a power of p, so they satisfy the lifted equations modulo that
-  // power. If no equation's error could be that large, every error is zero.
+  // power. If no equation's error could be that large, every error is zero. The search
+  // still checks them, and only uses this to tell that a prime is unlucky.
   is_certain: Bool,
 }
 
