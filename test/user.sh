@@ -12,3 +12,7 @@ stet add "$package" exact/lifting
 awk '/^```$/ { exit } is_example; /^```stet$/ { is_example = 1 }' "$package/README.md" > src/main.stet
 stet release
 test "$(out/main)" = "[5, -3] / 7"
+
+sed 's|^import lifting|import exact/lifting|' "$package/checks/user.stet" > src/main.stet
+stet release
+test "$(out/main)" = "[2] / 3, singular [1]"
