@@ -51,7 +51,9 @@ pub fn Direct.new(matrix: Matrix, right: [Integer], prime: Prime) -> Direct {
   reducer = Reducer(prime, lengths.longest)
   runs = match matrix {
     :words(_) => List<List<StoredRun>>()
-    :large(rows) => parallel.map(rows, row => reduce_row(row, reducer))
+
+    // With `parallel.map`, a user's release would have to prove that the reducer suits any row.
+    :large(rows) => parallel.filled_by(size, i => reduce_row(rows[i], reducer))
   }
 
   var strips = List.filled(size.ceil_div(width), Strip())
