@@ -94,3 +94,13 @@ test "a matrix with one long entry isn't folded" {
   rows[3][4] = Integer.from_int(1).shl(5000)
   expect Expansion.new(:large(rows), right, largest_prime).fold_at(bounds, 1000) == 1000
 }
+
+test "one long entry of the right side is worked off before folding" {
+  size = each(1, 20)
+  rows = List.filled_by(size, i => integers(List.filled_by(size, j => Int(i == j) + 2)))
+  right = [Integer.from_int(1).shl(24_000)] + integers(List.filled(size - 1, 1))
+
+  // It has about a thousand digits.
+  expansion = Expansion.new(:large(rows), right, largest_prime)
+  expect expansion.fold_at(Bounds(:large(rows), right), 2000) > 900
+}
