@@ -1,4 +1,5 @@
 import random
+import ./limbs
 import ./model
 import ./prime { largest_prime }
 import ./samples { TestPrime, digits_of, enlarged, integers, random_integer, value_of }
@@ -103,4 +104,32 @@ test "one long entry of the right side is worked off before folding" {
   // It has about a thousand digits.
   expansion = Expansion.new(:large(rows), right, largest_prime)
   expect expansion.fold_at(Bounds(:large(rows), right), 2000) > 900
+}
+
+// Sizes up to this are on both sides of a tile's.
+type FoldSize = Size where 1 <= it <= 20
+
+test "the errors that are folded are short, however long the right side is" (
+  size: FoldSize,
+  bits: u8,
+  right_limbs: u8,
+  is_all_long: Bool,
+  seed: Int,
+) {
+  var rng = random.new(seed)
+  rows = List.filled_by(size, _ => List.filled_by(size, _ => random_integer(edit rng, bits)))
+  right = List.filled_by(
+    size,
+    i => random_integer(edit rng, if is_all_long or i == 0 { 64 * Int(right_limbs) } else { 10 }),
+  )
+
+  var expansion = Expansion.new(:large(rows), right, largest_prime)
+  bounds = Bounds(:large(rows), expansion.right)
+  enough = candidate.digits_enough(bounds, largest_prime)
+  fold_at = expansion.fold_at(bounds, enough)
+  if fold_at == enough or not expansion.lift(:large(rows), fold_at) { return }
+
+  // A folded step goes through each error, so one should be no longer than a row of the matrix.
+  :direct(stage) = expansion.stage else panic("it hasn't been folded yet")
+  expect limbs.longest(stage.errors) <= size * stage.lengths.longest + 4
 }
