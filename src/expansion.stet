@@ -80,13 +80,17 @@ pub fn Expansion.fold_at(self, bounds: Bounds, enough: Size) -> Size {
   // An answer that's about as long as the entries counts as small.
   small = digits_for(bounds.row_sum, @prime) + 3
 
+  // A folded step goes through every place of the errors, and pads each to the longest. So direct
+  // steps first work off a long right side, until that would cost about as much as the product.
+  start = max(small, digits_for(bounds.right, @prime) - small - 2 * @rank)
+
   // Folding costs as much as a few steps, and one more for every few equations.
-  is_nearly_done = enough <= small + 3 + @rank / 16
+  is_nearly_done = enough <= start + 3 + @rank / 16
 
   // It also makes every entry as long as the longest, and fills a band with equations. Either is a
   // loss if most of that would be padding.
   is_narrow = @rank < lanes and stage.lengths.longest > @rank
-  if is_nearly_done or stage.lengths.are_uneven() or is_narrow { enough } else { small }
+  if is_nearly_done or stage.lengths.are_uneven() or is_narrow { enough } else { start }
 }
 
 // Changes to folded steps, if that hasn't been done yet.

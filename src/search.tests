@@ -83,6 +83,19 @@ test "lifting gives the same answer as plain elimination" (
   expect search_from(largest_prime, :large(large), integers(right)) == expected
 }
 
+test "a long right side gives the same answer as plain elimination" (
+  shape: Shape,
+  size: LongSize,
+  right_limbs: u8,
+  seed: Int,
+) {
+  set_time_limit(120s)
+  var rng = random.new(seed)
+  rows = enlarged(shaped_system(edit rng, shape, size, 1000).0)
+  right = List.filled_by(size, _ => random_integer(edit rng, rng.between(0, 64 * Int(right_limbs))))
+  expect find_answer(:large(rows), right) == eliminate(:large(rows), right)
+}
+
 // Tries the largest prime, with a joint guess however few the unknowns are.
 fn attempt_jointly(rows: [List<Int>], right: [Integer]) -> (Answer?, Size) {
   var expansion = Expansion.new(:words(rows), right, largest_prime)
