@@ -3,6 +3,7 @@
 ## Open questions
 - SPEC.md speaks of inverting the matrix, so only square systems are taken. Any other shape is refused, even if it has exactly one solution. Should those be solved too?
 - For a singular matrix, the answer doesn't say whether the system has no solutions or infinitely many. SPEC.md only asks for evidence that there isn't exactly one.
+- Will systems come from people who might be hostile? The primes are tried in a fixed order, so a single entry of 190 KB can be made to take 100 s. Choosing them by a hash of the matrix would make such an entry hard to build, and change no answer, but every call would pay for the hash.
 
 ## Rules that must always hold
 1. A solution that I'm given satisfies every one of my equations exactly, and its denominator is positive.

@@ -60,7 +60,7 @@ The first two hold because every answer is checked exactly before it's returned,
 - **Answers are in lowest terms.**
 - **A small answer takes few digits,** whether it's whole, a fraction or a singular matrix's vector. Up to eight short equations only stop early for a whole one, since all their digits take microseconds.
 
-The tests compare answers with Cramer's rule, plain elimination and known answers, and include matrices that were made to be unlucky. They lower the size at which a denominator is found jointly, so that those answers are compared too. Two scripts check answers and their lowest terms by plain arithmetic, in optimized builds. test/generated.sh solves systems of 13 shapes and up to 230 equations, and test/full_size.sh solves fixed ones of up to 530, with and without AVX-512.
+The tests compare answers with Cramer's rule, plain elimination and known answers, and include matrices that were made to be unlucky. They lower the size at which a denominator is found jointly, so that those answers are compared too. Two scripts check answers and their lowest terms by plain arithmetic, in optimized builds. test/generated.sh solves systems of 13 shapes and up to 230 equations, and test/full_size.sh solves fixed ones of up to 530, with and without AVX-512. A third, test/user.sh, adds the package to a project of its own, and releases the example above and a program that relies on the claims.
 
 ## Speed
 These are for random dense systems, on four cores of a Xeon with AVX-512. One core takes two to four times as long, and without AVX-512 it takes about twice as long. To repeat them, run `stet build bench/main.stet -o tmp/bench`, and then `tmp/bench 500`.
@@ -74,4 +74,6 @@ These are for random dense systems, on four cores of a Xeon with AVX-512. One co
 
 Eight equations with 10-bit entries take 4 to 6 µs. bench/batch.stet is a mixed batch of the kind that a tester of numerical solvers would give. It takes 1.2 s and peaks at 69 MB, most of which is its own Hilbert matrix. About a sixth of that time goes on the checks.
 
-The time grows with the cube of the number of equations, and for very long entries, with the square of their length. Two equations with entries of 100,000 bits take 0.7 s. Nothing limits the size of a system, so limit one that comes from outside. The primes are tried in a fixed order, so someone could build a matrix for which many are unlucky, and each of those costs another attempt.
+The time grows with the cube of the number of equations, and for very long entries on either side, with the square of their length. Two equations with entries of 100,000 bits take 0.7 s. With 100 short equations, one right entry of a million bits takes 2 s, and a whole right side of them takes 22 s.
+
+Nothing limits the size of a system, so limit one that comes from outside. The primes are tried in a fixed order, so someone could build a matrix for which many are unlucky, and each of those costs another attempt. One equation whose entry is the product of the first 64,000 takes 100 s.
