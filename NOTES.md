@@ -1,9 +1,7 @@
 # Notes
 
 ## Open questions
-- SPEC.md speaks of inverting the matrix, so only square systems are taken. Any other shape is refused, even if it has exactly one solution. Should those be solved too?
-- For a singular matrix, the answer doesn't say whether the system has no solutions or infinitely many. SPEC.md only asks for evidence that there isn't exactly one.
-- Will systems come from people who might be hostile? The primes are tried in a fixed order, so a single entry of 190 KB can be made to take 100 s. Choosing them by a hash of the matrix would make such an entry hard to build, and change no answer, but every call would pay for the hash.
+None.
 
 ## Rules that must always hold
 1. A solution that I'm given satisfies every one of my equations exactly, and its denominator is positive.
@@ -13,7 +11,14 @@
 5. My answer is in lowest terms.
 6. If the answer is small, I don't wait for all the digits that a large one would need.
 
+These are for `solve_all` and `solve_all_big`, which take a system of any shape:
+
+7. Every solution, null vector and contradiction that I'm given is exactly true of my equations.
+8. Nothing is missing: the rank is the true one, and every solution of my system is the one given plus a combination of the null vectors.
+9. Every well-shaped system gets the one answer that README.md describes, however large its numbers. An unlucky prime only costs me time, and a right side's result never depends on the others.
+
 ## Other rules
-- A system with no equations has one solution, with no numerators and a denominator of 1.
+- For `solve` and `solve_big`, a system with no equations has one solution, with no numerators and a denominator of 1.
 - The same system always gets the same answer, on any number of cores. Nothing is random.
-- If a matrix sends several independent vectors to zero, just one is shown. Which one, and its sign, aren't promised.
+- If a matrix sends several independent vectors to zero, `solve` and `solve_big` show just one. Which one, and its sign, aren't promised.
+- The primes are tried in a fixed order. The owner's systems aren't hostile, so no call pays to hide that order.
