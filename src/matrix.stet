@@ -1,5 +1,7 @@
 // The caller's matrix, and what it means for a vector to satisfy its equations.
 import big { Integer }
+import parallel
+import ./prime { Prime }
 
 // A matrix borrows the caller's rows, so that word-sized entries never become big integers.
 pub type Matrix = words([List<Int>]) | large([List<Integer>])
@@ -69,4 +71,20 @@ pub fn Matrix.has_width(self, width: Size) -> Bool {
     :words(rows) => rows.all(row => row.size == width)
     :large(rows) => rows.all(row => row.size == width)
   }
+}
+
+// A number modulo a prime, of either sign.
+pub type Residue = i32 where -(1 << 24) < it < 1 << 24
+
+// Returns the entries modulo the prime.
+pub fn Matrix.residues(self, prime: Prime) -> List<List<Residue>> {
+  divisor = Integer.from_int(prime.value)
+  parallel.filled_by(@size(), i => match self {
+    :words(rows) => rows[i].map(entry => Residue(entry % prime.value))
+    :large(rows) => rows[i].map(entry => large_residue(entry, divisor))
+  })
+}
+
+fn large_residue(n: Integer, divisor: Integer) -> Residue {
+  Residue(n.div_rem_floor(divisor)?.remainder.to_int() else panic("it's less than the prime"))
 }

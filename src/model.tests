@@ -35,6 +35,38 @@ pub fn cramer(rows: [List<Integer>], right: [Integer]) -> (List<Integer>, Intege
   (numerators.map(n => divided(n, common)), divided(denominator, common))
 }
 
+// Returns the positions of the vectors that aren't rational combinations of earlier ones.
+pub fn independent(vectors: [List<Integer>]) -> List<Size> {
+  var positions = List<Size>(), kept = List<List<Integer>>()
+  for at, vector in vectors {
+    var rest = copy vector
+    for earlier in kept {
+      lead = earlier.find_where(n => not n.is_zero()) else panic("it wouldn't have been kept")
+      rest =
+        List.filled_by(rest.size, j => rest[j].mul(earlier[lead]).sub(earlier[j].mul(rest[lead])))
+    }
+
+    common = common_factor(rest)
+    if common.is_zero() { continue }
+    positions.push(at)
+    kept.push(rest.map(n => divided(n, common)))
+  }
+
+  positions
+}
+
+pub fn transposed(rows: [List<Integer>], width: Size) -> List<List<Integer>> {
+  List.filled_by(width, j => rows.map(row => row[j]))
+}
+
+// Returns the first equation that can't hold together with those before it. Its left side is a
+// combination of theirs, but the whole equation isn't.
+pub fn first_conflict(rows: [List<Integer>], right: [Integer]) -> Size? {
+  lefts = independent(rows)
+  independent(List.filled_by(rows.size, i => rows[i] + [right[i]]))
+    .first_where(i => not lefts.has(i))
+}
+
 // Returns true if the vector isn't zero, is in lowest terms, and is sent to zero.
 pub fn is_null_vector(rows: [List<Integer>], vector: [Integer]) -> Bool {
   vector.size == rows.size

@@ -1,0 +1,75 @@
+// Finds where a system of any shape has its pivots and its contradictions, modulo a prime.
+//
+// That's only a proposal. An unlucky prime makes a row or a column look like a combination of
+// earlier ones, or hides a contradiction.
+import ./matrix { Matrix }
+import ./prime { Prime }
+import ./radix { Radix, products_per_carry }
+import ./split { Split }
+
+pub data Profile {
+  // A row or a column has a pivot if it isn't a combination of earlier ones. Where the pivots' rows
+  // and columns cross, they make a square that has an inverse.
+  rows: Split,
+  columns: Split,
+
+  // For each right side, the first equation that can't hold together with those before it.
+  conflicts: List<Size?>,
+}
+
+// A row whose first digit that isn't zero is a 1 in this column. `digits` starts there.
+data Pivot { column: Size, digits: List<F32> }
+
+// Each row of `rights` is a right side.
+pub fn Profile.new(matrix: Matrix, unknowns: Size, rights: Matrix, prime: Prime) -> Profile {
+  proved require matrix.has_width(unknowns), rights.has_width(matrix.size())
+
+  var is_pivot_row = List.filled(matrix.size(), false)
+  var is_pivot_column = List.filled(unknowns, false)
+  var conflicts = List<Size?>.filled(rights.size(), none), pivots = List<Pivot>()
+  right_residues = rights.residues(prime)
+  for i, residues in matrix.residues(prime) {
+    // The right sides are more columns, which never have a pivot.
+    var row = residues.map(residue => F64(residue)) + right_residues.map(right => F64(right[i]))
+    eliminate(edit row, pivots, prime.radix)
+    if row[..unknowns].find_where(digit => digit != 0.0) is some(column) {
+      pivots.push(Pivot { column, digits: leading_with_one(row[column..], prime) })
+      (is_pivot_row[i], is_pivot_column[column]) = (true, true)
+      continue
+    }
+
+    for k, edit conflict in conflicts {
+      if conflict is none and row[unknowns + k] != 0.0 { conflict = i }
+    }
+  }
+
+  Profile { rows: Split(is_pivot_row), columns: Split(is_pivot_column), conflicts }
+}
+
+// Takes multiples of the pivots' rows off a row, until it's zero in their columns.
+simd fn eliminate(edit row: [F64], pivots: [Pivot], radix: Radix) {
+  proved require every pivot in pivots {
+    pivot.column < row.size and pivot.column + pivot.digits.size == row.size
+  }
+
+  for edit digit in row { digit = radix.reduce(digit) }
+  for start in 0..pivots.size by products_per_carry {
+    for pivot in pivots[start..min(start + products_per_carry, pivots.size)] {
+      scale = -radix.reduce(row[pivot.column])
+      if scale == 0.0 { continue }
+      edit rest = row[pivot.column..]
+      for j, digit in pivot.digits { rest[j] = F64(digit).mul_add(scale, rest[j]) }
+    }
+
+    for edit digit in row { digit = radix.reduce(digit) }
+  }
+}
+
+simd fn leading_with_one(digits: [F64], prime: Prime) -> List<F32> {
+  require digits.size > 0
+
+  reciprocal = prime.reciprocal(digits[0])
+  var scaled = List.filled(digits.size, F32(0))
+  for j, digit in digits { scaled[j] = F32(prime.radix.reduce(digit * reciprocal)) }
+  scaled
+}
