@@ -80,6 +80,13 @@ pub fn Direct.new(matrix: Matrix, right: [Integer], prime: Prime) -> Direct {
   Direct { factors, lengths, errors, reducer, runs }
 }
 
+// Returns a copy that solves for another right side, with no need to invert the matrix again.
+pub fn Direct.with_right(self, take right: List<Integer>) -> Direct {
+  proved require right.size == @errors.size
+
+  Direct { ..self, errors: right }
+}
+
 // Tries the factors on a right side that has nothing to do with the system, and checks their answer
 // against the caller's matrix. The caller's own right side would show nothing, since a singular
 // system can have solutions too. But a singular matrix reaches at most one right side in p.

@@ -50,9 +50,17 @@ pub fn Expansion.new(matrix: Matrix, right: [Integer], prime: Prime) -> Expansio
   proved require matrix.size() == right.size, matrix.is_square()
   claim result.suits(matrix)
 
-  start = Direct(matrix, right, prime)
+  Expansion.starting_at(Direct(matrix, right, prime))
+}
+
+// The same, for a matrix that's been inverted already.
+pub fn Expansion.starting_at(take start: Direct) -> Expansion {
+  claim every matrix: Matrix {
+    if start.suits(matrix) { result.suits(matrix) }
+  }
+
   Expansion {
-    prime,
+    prime: start.factors.prime,
     rank: start.factors.rank,
     order: start.factors.order,
     right: start.errors,

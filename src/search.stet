@@ -2,6 +2,7 @@
 import big { Integer }
 import ./bounds { Bounds }
 import ./candidate { JointFrom, Solution }
+import ./direct { Direct }
 import ./elimination
 import ./exact
 import ./expansion { Expansion }
@@ -41,6 +42,15 @@ fn search_from(first: Prime, matrix: Matrix, right: [Integer]) -> Answer {
     if lift_to_answer(edit expansion, matrix, right) is some(answer) { return answer }
     prime = prime.previous() else return eliminate(matrix, right)
   }
+}
+
+// Solves a square system whose matrix has been inverted already, modulo some prime.
+pub fn solve_with(inverse: Direct, matrix: Matrix, right: [Integer]) -> Answer? {
+  proved require inverse.suits(matrix), matrix.size() == right.size
+  claim if result is some(answer) { holds(answer, matrix, right) }
+
+  var expansion = Expansion.starting_at(inverse.with_right(right))
+  lift_to_answer(edit expansion, matrix, right)
 }
 
 fn eliminate(matrix: Matrix, right: [Integer]) -> Answer {

@@ -96,6 +96,19 @@ test "a long right side gives the same answer as plain elimination" (
   expect find_answer(:large(rows), right) == eliminate(:large(rows), right)
 }
 
+test "one inverse serves any number of right sides" (size: LongSize, bits: u8, seed: Int) {
+  var rng = random.new(seed)
+  rows = random_rows(edit rng, size, 1000 << (bits % 50))
+  large = enlarged(rows)
+  matrix = each(Matrix.words(rows), Matrix.large(large))
+  inverse = Direct(matrix, integers(List.filled(size, 0)), largest_prime)
+  if inverse.factors.rank < size { return }
+  for right_bits in [300, 0, 10] {
+    right = List.filled_by(size, _ => random_integer(edit rng, right_bits))
+    expect solve_with(inverse, matrix, right) == find_answer(matrix, right)
+  }
+}
+
 // Tries the largest prime, with a joint guess however few the unknowns are.
 fn attempt_jointly(rows: [List<Int>], right: [Integer]) -> (Answer?, Size) {
   var expansion = Expansion.new(:words(rows), right, largest_prime)
