@@ -17,7 +17,8 @@ pub fn Lengths.new(matrix: Matrix) -> Lengths {
   var size: Size = 0, total = 0.0
   for part in parts { (size, total) = (max(size, part.0), total + part.1) }
 
-  Lengths { longest: size, mean: (total / F64(max(rows.size, 1)).powi(2)).ceil() }
+  entries = F64(rows.size) * F64(rows.first()?.size else 0)
+  Lengths { longest: size, mean: (total / max(entries, 1.0)).ceil() }
 }
 
 fn limb_count(row: [Integer]) -> F64 {

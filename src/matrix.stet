@@ -53,13 +53,19 @@ pub fn Matrix.row(self, i: Size) -> List<Integer> {
 
 // Returns a copy of one column, as big integers.
 pub fn Matrix.column(self, j: Size) -> List<Integer> {
-  require j < @size()
-  proved require @is_square()
+  proved require @has_column(j)
   claim result.size == @size()
 
   match self {
     :words(rows) => rows.map(row => Integer.from_int(row[j]))
     :large(rows) => rows.map(row => row[j])
+  }
+}
+
+pub spec fn Matrix.has_column(self, j: Int) -> Bool {
+  match self {
+    :words(rows) => every row in rows { j < row.size }
+    :large(rows) => every row in rows { j < row.size }
   }
 }
 
@@ -70,6 +76,45 @@ pub fn Matrix.has_width(self, width: Size) -> Bool {
   match self {
     :words(rows) => rows.all(row => row.size == width)
     :large(rows) => rows.all(row => row.size == width)
+  }
+}
+
+pub fn Matrix.first_rows(self, count: Size) -> Matrix {
+  require count <= @size()
+
+  match self {
+    :words(rows) => :words(rows[..count])
+    :large(rows) => :large(rows[..count])
+  }
+}
+
+// A matrix that owns its rows.
+pub type Grid = words(List<List<Int>>) | large(List<List<Integer>>)
+
+pub fn Grid.matrix(self) -> Matrix {
+  match self {
+    :words(rows) => :words(rows)
+    :large(rows) => :large(rows)
+  }
+}
+
+// Returns a copy of these rows.
+pub fn Matrix.pick_rows(self, positions: [Size]) -> Grid {
+  proved require every i in positions { i < @size() }
+
+  match self {
+    :words(rows) => :words(positions.map(i => rows[i]))
+    :large(rows) => :large(positions.map(i => rows[i]))
+  }
+}
+
+// Returns a copy of these columns.
+pub fn Matrix.pick_columns(self, positions: [Size]) -> Grid {
+  proved require every j in positions { @has_column(j) }
+
+  match self {
+    :words(rows) => :words(rows.map(row => positions.map(j => row[j])))
+    :large(rows) => :large(rows.map(row => positions.map(j => row[j])))
   }
 }
 

@@ -31,6 +31,37 @@ pub fn unlucky_rows(edit rng: random.Rng, size: Size, prime: Int) -> List<List<I
     .map(row => row.map(n => { n + rng.between(-1, 1) * prime.pow(rng.between(1, 2)) }))
 }
 
+// A system of any shape.
+pub data System { rows: List<List<Int>>, unknowns: Size, rights: List<List<Int>> }
+
+// Returns a system in which any row or column may be a combination of earlier ones. One right side
+// has a solution, the next differs from it in one equation, and the last is random.
+pub fn random_system(edit rng: random.Rng, height: Size, unknowns: Size, limit: Int) -> System {
+  var rows = List.filled_by(height, _ => random_numbers(edit rng, unknowns, limit))
+  (column_chance, row_chance) = (F64(rng.below(3)) / 4.0, F64(rng.below(3)) / 4.0)
+  for j in 0..unknowns {
+    if not rng.chance(column_chance) { continue }
+    weights = random_numbers(edit rng, min(j, 3), 2)
+    for edit row in rows { row[j] = dot(weights, row) }
+  }
+
+  for i in 0..height {
+    if not rng.chance(row_chance) { continue }
+    weights = random_numbers(edit rng, min(i, 3), 2)
+    rows[i] = List.filled_by(unknowns, j => dot(weights, rows.map(row => row[j])))
+  }
+
+  solution = random_numbers(edit rng, unknowns, 3)
+  met = rows.map(row => dot(solution, row))
+  slip = rng.below(max(height, 1))
+  nearly = List.filled_by(height, i => met[i] + Int(i == slip))
+  System { rows, unknowns, rights: [met, nearly, random_numbers(edit rng, height, limit)] }
+}
+
+fn dot(weights: [Int], entries: [Int]) -> Int {
+  List.filled_by(weights.size, k => weights[k] * entries[k]).sum()
+}
+
 // Returns a number of either sign, with at most this many bits.
 pub fn random_integer(edit rng: random.Rng, bits: Size) -> Integer {
   magnitude = Nat.from_bytes(rng.bytes(bits.ceil_div(8))).low_bits(bits)

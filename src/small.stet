@@ -8,7 +8,7 @@ import ./radix { Radix, lanes }
 import ./short
 import ./tile { Place }
 
-const max_size = 8
+pub const max_size = 8
 
 // With entries below this, a row times digits is exact in floats.
 const entry_limit = 1 << 25
