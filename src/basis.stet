@@ -4,6 +4,7 @@ import big { Integer }
 import ./candidate { Solution }
 import ./direct { Direct }
 import ./exact
+import ./independence
 import ./matrix { Grid, Matrix }
 import ./prime { Prime }
 import ./search
@@ -32,7 +33,7 @@ pub fn Basis.new(matrix: Matrix, rows: Split, columns: Split, prime: Prime) -> B
   tall = matrix.pick_columns(columns.pivots)
   square = tall.matrix().pick_rows(rows.pivots)
   inverse = Direct(square.matrix(), List.filled(rank, zero), prime)
-  if inverse.factors.rank != rank { panic("the pivots' square has an inverse") }
+  if not independence.check(square.matrix(), inverse.factors) { panic("the inverse is wrong") }
   Basis { matrix, rows, columns, tall, square, inverse }
 }
 
