@@ -1,6 +1,7 @@
 // Solves a system of any shape by the square in which its pivots' rows and columns cross. That's
 // inverted once, and each solution is then checked against the other equations.
 import big { Integer }
+import parallel
 import ./candidate { Solution }
 import ./direct { Direct }
 import ./exact
@@ -12,6 +13,9 @@ import ./small
 import ./split { Split }
 
 const zero = Integer.from_int(0)
+
+// The profile wasn't the true one, so the search has to start again with another prime.
+pub data Unlucky {}
 
 pub type Basis {
   pub readonly matrix: Matrix,
@@ -77,4 +81,11 @@ pub fn Basis.null_vector(self, free: Size) -> List<Integer>? {
   var vector = numerators
   vector[free] = denominator
   vector
+}
+
+// The same for several free unknowns, on all cores.
+pub fn Basis.null_vectors(self, free: [Size]) -> List<List<Integer>> fails Unlucky {
+  proved require every j in free { j < @columns.size() and not @columns.is_pivot[j] }
+
+  parallel.filled_by(free.size, k => @null_vector(free[k]) else fail Unlucky {})
 }

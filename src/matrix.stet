@@ -118,6 +118,16 @@ pub fn Matrix.pick_columns(self, positions: [Size]) -> Grid {
   }
 }
 
+// Returns a copy with the columns as its rows.
+pub fn Matrix.transposed(self, width: Size) -> Grid {
+  proved require @has_width(width)
+
+  match self {
+    :words(rows) => :words(List.filled_by(width, j => rows.map(row => row[j])))
+    :large(rows) => :large(List.filled_by(width, j => rows.map(row => row[j])))
+  }
+}
+
 // A number modulo a prime, of either sign.
 pub type Residue = i32 where -(1 << 24) < it < 1 << 24
 

@@ -67,6 +67,29 @@ pub fn first_conflict(rows: [List<Integer>], right: [Integer]) -> Size? {
     .first_where(i => not lefts.has(i))
 }
 
+// Returns the weights with which a vector cancels the earlier ones that are independent. Its own is
+// positive, the others' are zero, and they have no common factor.
+pub fn dependence(vectors: [List<Integer>], at: Size) -> List<Integer> {
+  (numerators, denominator) = combination(vectors[..at], vectors[at])
+  numerators.map(n => n.neg())
+    + [denominator]
+    + List.filled(vectors.size - at - 1, Integer.from_int(0))
+}
+
+// Returns the fractions of the independent vectors that add up to `target`, which there have to be.
+pub fn combination(vectors: [List<Integer>], target: [Integer]) -> (List<Integer>, Integer) {
+  used = independent(vectors)
+  rows = transposed(used.map(at => vectors[at]), target.size)
+  needed = independent(rows)
+  (numerators, denominator) =
+    cramer(needed.map(i => rows[i]), needed.map(i => target[i])) else panic("those are independent")
+  expect times(rows, numerators) == target.map(n => n.mul(denominator))
+
+  var all = List.filled(vectors.size, Integer.from_int(0))
+  for k, at in used { all[at] = numerators[k] }
+  (all, denominator)
+}
+
 // Returns true if the vector isn't zero, is in lowest terms, and is sent to zero.
 pub fn is_null_vector(rows: [List<Integer>], vector: [Integer]) -> Bool {
   vector.size == rows.size
