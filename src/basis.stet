@@ -25,20 +25,47 @@ pub type Basis {
   // The pivots' columns, and then just the pivots' rows of those.
   tall: Grid,
   square: Grid,
-  inverse: Direct,
+
+  // Without this, each solution takes a plain elimination.
+  inverse: Direct?,
 }
 
-// The rows and columns have to come from the matrix's profile modulo this prime.
-pub fn Basis.new(matrix: Matrix, rows: Split, columns: Split, prime: Prime) -> Basis {
+// The rows and columns have to come from the matrix's profile modulo this prime, or from its true
+// profile if there's none.
+pub fn Basis.new(matrix: Matrix, rows: Split, columns: Split, prime: Prime?) -> Basis {
   proved require matrix.size() == rows.size(), matrix.has_width(columns.size())
 
   rank = columns.pivots.size
   if rows.pivots.size != rank { panic("each pivot has a row and a column") }
   tall = matrix.pick_columns(columns.pivots)
   square = tall.matrix().pick_rows(rows.pivots)
-  inverse = Direct(square.matrix(), List.filled(rank, zero), prime)
-  if not independence.check(square.matrix(), inverse.factors) { panic("the inverse is wrong") }
+  inverse = invert(square.matrix(), prime)
   Basis { matrix, rows, columns, tall, square, inverse }
+}
+
+// Shows that the square's columns are independent, and returns its inverse if there's a prime.
+fn invert(square: Matrix, prime: Prime?) -> Direct? {
+  proved require square.is_square()
+
+  size = square.size()
+  if prime is some(modulus) {
+    inverse = Direct(square, List.filled(size, zero), modulus)
+    if not independence.check(square, inverse.factors) { panic("the inverse is wrong") }
+    return inverse
+  }
+
+  // These solutions are the rows of the exact inverse.
+  transposed = square.transposed(size)
+  for k in 0..size {
+    answer = search.eliminate(transposed.matrix(), unit_vector(size, k))
+    if answer is :singular(_) { panic("the pivots' square has an inverse") }
+  }
+
+  none
+}
+
+pub fn unit_vector(size: Size, at: Size) -> List<Integer> {
+  List.filled_by(size, i => Integer.from_int(Int(i == at)))
 }
 
 // Returns the solution of the pivots' equations whose free unknowns are zero, if it satisfies the
@@ -64,8 +91,12 @@ fn Basis.solve_square(self, right: [Integer]) -> Solution {
     if words.size == right.size and small.solve(rows, words) is some(solution) { return solution }
   }
 
-  some(:unique(solution)) = search.solve_with(@inverse, @square.matrix(), right)
-    else panic("the pivots' square has an inverse")
+  answer = match @inverse {
+    some(inverse) => search.solve_with(inverse, @square.matrix(), right)
+    none => some(search.eliminate(@square.matrix(), right))
+  }
+
+  some(:unique(solution)) = answer else panic("the pivots' square has an inverse")
   solution
 }
 

@@ -18,7 +18,7 @@ test "a basis gives a null vector for each free unknown, and a solution if there
   rows = enlarged(system.rows)
   matrix = each(Matrix.words(system.rows), Matrix.large(rows))
   profile = Profile(matrix, unknowns, :words(system.rights), largest_prime)
-  basis = Basis(matrix, profile.rows, profile.columns, largest_prime)
+  basis = Basis(matrix, profile.rows, profile.columns, each(some(largest_prime), none))
 
   for free in profile.columns.others {
     vector = basis.null_vector(free) else panic("the prime is lucky")

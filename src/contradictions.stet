@@ -2,7 +2,7 @@
 // null vector of the transposed matrix, so right sides that fail at one equation share them.
 import big { Integer }
 import parallel
-import ./basis { Basis, Unlucky }
+import ./basis { Basis, Unlucky, unit_vector }
 import ./exact
 import ./prime { Prime }
 
@@ -17,7 +17,7 @@ pub type Contradictions {
 }
 
 // `conflicts` has the equation at which each right side fails, if it does.
-pub fn Contradictions.new(basis: Basis, conflicts: [Size?], prime: Prime) -> Contradictions
+pub fn Contradictions.new(basis: Basis, conflicts: [Size?], prime: Prime?) -> Contradictions
     fails Unlucky {
   equations = basis.rows.others.filter(i => conflicts.has(i))
   if equations.is_empty() { return Contradictions { basis, equations, weights: [] } }
@@ -44,8 +44,7 @@ fn confirm_pivots(basis: Basis, by_rows: Basis, doubtful: [Size]) fails Unlucky 
 
   // A row is no combination of earlier ones if some vector is sent to zero by those and not by it.
   parallel.each_index(doubtful.size, k => {
-    var unit = List.filled(basis.rows.size(), zero)
-    unit[doubtful[k]] = Integer.from_int(1)
+    unit = unit_vector(basis.rows.size(), doubtful[k])
     if basis.solve(unit, doubtful[k] + 1) is none { fail Unlucky {} }
   })
 }

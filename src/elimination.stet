@@ -2,6 +2,8 @@
 // digits that was made for the purpose, so this code is plain and not fast.
 import big { Integer, Nat }
 import ./matrix { Matrix }
+import ./profile { Profile }
+import ./split { Split }
 
 // Returns the first dependence among the columns of the matrix with `right` as one more column.
 // That's a weight for each column up to the first that depends on earlier ones. The weights have no
@@ -36,6 +38,38 @@ pub fn first_dependence(matrix: Matrix, right: [Integer]) -> List<Integer> {
   for weight in weights { common = common.gcd(weight.magnitude) }
   divisor = Integer.from_sign_and_magnitude(pivot.negative, common)
   weights.map(weight => divided(weight, divisor))
+}
+
+// Returns the true profile of a system of any shape. Each row of `rights` is a right side.
+pub fn true_profile(matrix: Matrix, unknowns: Size, rights: Matrix) -> Profile {
+  proved require matrix.has_width(unknowns), rights.has_width(matrix.size())
+
+  var is_pivot_row = List.filled(matrix.size(), false)
+  var is_pivot_column = List.filled(unknowns, false)
+  var conflicts = List<Size?>.filled(rights.size(), none), pivots = List<(Size, List<Integer>)>()
+  for i in 0..matrix.size() {
+    // This is Bareiss's elimination too, a row at a time.
+    var row = matrix.row(i) + rights.column(i), previous = Integer.from_int(1)
+    for (column, pivot) in pivots {
+      row = List.filled_by(row.size, j => {
+        divided(row[j].mul(pivot[column]).sub(row[column].mul(pivot[j])), previous)
+      })
+
+      previous = pivot[column]
+    }
+
+    if row[..unknowns].find_where(entry => not entry.is_zero()) is some(column) {
+      pivots.push((column, row))
+      (is_pivot_row[i], is_pivot_column[column]) = (true, true)
+      continue
+    }
+
+    for k, edit conflict in conflicts {
+      if conflict is none and not row[unknowns + k].is_zero() { conflict = i }
+    }
+  }
+
+  Profile { rows: Split(is_pivot_row), columns: Split(is_pivot_column), conflicts }
 }
 
 fn divided(n: Integer, divisor: Integer) -> Integer {

@@ -53,7 +53,8 @@ pub fn solve_with(inverse: Direct, matrix: Matrix, right: [Integer]) -> Answer? 
   lift_to_answer(edit expansion, matrix, right)
 }
 
-fn eliminate(matrix: Matrix, right: [Integer]) -> Answer {
+// The last resort, which needs no prime.
+pub fn eliminate(matrix: Matrix, right: [Integer]) -> Answer {
   proved require matrix.size() == right.size, matrix.is_square()
   claim holds(result, matrix, right)
 
