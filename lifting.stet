@@ -1,6 +1,7 @@
-// Solves square systems of integer linear equations exactly, by Dixon's method.
+// Solves systems of integer linear equations exactly, by Dixon's method.
 //
 //     answer = lifting.solve([[2, 1], [1, -3]], [1, 2])   // 5/7 and -3/7
+//     found = lifting.solve_all([[1, 2]], 2, [[3]])       // [3, 0], plus any multiple of [-2, 1]
 //
 // The matrix is inverted once modulo a prime. The unknowns are then lifted one digit at a time,
 // until fractions that have those digits satisfy the equations.
@@ -13,6 +14,7 @@ must only panic explicitly
 
 import big { Integer }
 import ./src/candidate
+import ./src/general
 import ./src/matrix { Matrix, large_terms, word_terms }
 import ./src/search
 import ./src/small
@@ -90,5 +92,63 @@ fn check_square<T>(rows: [List<T>], right_size: Size) fails ShapeError {
   if right_size != rows.size { fail :right_size(rows.size, right_size) }
   if rows.find_where(row => row.size != rows.size) is some(row) {
     fail :row_size(row, rows.size, rows[row].size)
+  }
+}
+
+// All that there is to know about a system of any shape. Positions count from 0.
+// - `pivots` has the unknowns whose columns aren't rational combinations of earlier columns, in
+//   rising order, and `rank` is their number. The other unknowns are free.
+// - `null_vectors` has one for each free unknown, in rising order. The matrix sends it to zero.
+//   It's positive at its own free unknown and zero at the other free ones, and has no common
+//   factor.
+// - `outcomes` has one for each right side, in order.
+pub type Solutions = general.Solutions
+
+// One of:
+// - `:solution(solution)`, the one whose free unknowns are all zero. Every other solution is this
+//   plus a combination of the null vectors.
+// - `:contradiction(weights)`, with a weight for each equation. The weighted left sides add up to
+//   zero, and the weighted right entries don't. The last weight that isn't zero is positive, and
+//   belongs to the first equation that can't hold together with those before it. An earlier
+//   equation has no weight if its left side is a combination of those before it. There's no common
+//   factor.
+pub type Outcome = general.Outcome
+
+// A right side doesn't have an entry for each equation, or a row doesn't have one for each unknown.
+pub type SizeError =
+  | right_size(right: Size, found: Size, wanted: Size)
+  | row_size(row: Size, found: Size, wanted: Size)
+
+pub SizeError is Shown {
+  fn text(self) -> Text {
+    match self {
+      :right_size(right, found, wanted) =>
+        "right side {right} has size {found}, and should have {wanted}"
+      :row_size(row, found, wanted) => "row {row} has size {found}, and should have {wanted}"
+    }
+  }
+}
+
+// Solves a system of any shape in full, for each of the right sides. Any count may be zero.
+pub fn solve_all(rows: [List<Int>], unknowns: Size, rights: [List<Int>]) -> Solutions
+    fails SizeError {
+  check_sizes(rows, unknowns, rights)
+  general.find_solutions(Matrix.words(rows), unknowns, Matrix.words(rights))
+}
+
+// The same as `solve_all`, for numbers of any size. If they all fit in an Int, that's faster.
+pub fn solve_all_big(rows: [List<Integer>], unknowns: Size, rights: [List<Integer>]) -> Solutions
+    fails SizeError {
+  check_sizes(rows, unknowns, rights)
+  general.find_solutions(Matrix.large(rows), unknowns, Matrix.large(rights))
+}
+
+fn check_sizes<T>(rows: [List<T>], unknowns: Size, rights: [List<T>]) fails SizeError {
+  if rights.find_where(right => right.size != rows.size) is some(right) {
+    fail :right_size(right, rights[right].size, rows.size)
+  }
+
+  if rows.find_where(row => row.size != unknowns) is some(row) {
+    fail :row_size(row, rows[row].size, unknowns)
   }
 }

@@ -151,3 +151,109 @@ test "a singular matrix is never missed, even if the system has an easy solution
   :singular(vector) = solve(rows, right) else panic("it's singular")
   expect model.is_null_vector(enlarged(rows), vector)
 }
+
+fn solved(numerators: [Int], denominator: Int) -> Outcome {
+  :solution(Solution {
+    numerators: integers(numerators),
+    denominator: Integer.from_int(denominator),
+  })
+}
+
+fn contradiction(weights: [Int]) -> Outcome { :contradiction(integers(weights)) }
+
+fn solutions(pivots: [Size], null_vectors: [List<Int>], outcomes: [Outcome]) -> Solutions {
+  Solutions { rank: pivots.size, pivots, null_vectors: enlarged(null_vectors), outcomes }
+}
+
+// Makes both calls, which have to agree.
+fn solve_both(rows: [List<Int>], unknowns: Size, rights: [List<Int>]) -> Solutions {
+  found = solve_all(rows, unknowns, rights)
+  expect solve_all_big(enlarged(rows), unknowns, enlarged(rights)) == found
+  found
+}
+
+test "a singular system's right sides get a solution or a contradiction" {
+  expect solve_both([[1, 2], [2, 4]], 2, [[1, 2], [1, 3]])
+    == solutions([0], [[-2, 1]], [solved([1, 0], 1), contradiction([-2, 1])])
+}
+
+test "burning propane is balanced by the null vector" {
+  expect solve_both([[3, 0, -1, 0], [8, 0, 0, -2], [0, 2, -2, -1]], 4, [])
+    == solutions([0, 1, 2], [[1, 5, 3, 4]], [])
+}
+
+test "a tall system shows the first equation that fails, for each right side" {
+  rights: List<List<Int>> = [[1, 2, 2, 3], [1, 2, 2, 4], [1, 5, 2, 4], [0, 0, 0, 0], [3, 6, -2, 1]]
+  outcomes = [
+    solved([5, -3], 7),
+    contradiction([-1, 0, -1, 1]),
+    contradiction([-2, 1, 0, 0]),
+    solved([0, 0], 1),
+    solved([1, 1], 1),
+  ]
+  expect solve_both([[2, 1], [4, 2], [1, -3], [3, -2]], 2, rights)
+    == solutions([0, 1], [], outcomes)
+}
+
+test "a wide system has a null vector for each free unknown" {
+  null_vectors: List<List<Int>> = [[1, 0, 0, 0, 0], [0, -2, 1, 0, 0], [0, -5, 0, 4, 2]]
+  expect solve_both([[0, 2, 4, 1, 3], [0, 4, 8, 5, 0]], 5, [[1, 1]])
+    == solutions([1, 3], null_vectors, [solved([0, 2, 0, -1, 0], 3)])
+}
+
+test "the first prime's bad luck changes no answer" {
+  p = 16_769_023
+  expect solve_both([[p, 1]], 2, [[1]]) == solutions([0], [[-1, p]], [solved([1, 0], p)])
+  expect solve_both([[1, 1], [1, 1 + p]], 2, [[0, 1]])
+    == solutions([0, 1], [], [solved([-1, 1], p)])
+  expect solve_both([[p], [1], [1]], 1, [[p, 1, 2]])
+    == solutions([0], [], [contradiction([-1, 0, p])])
+  expect solve_both([[1], [1]], 1, [[0, p]]) == solutions([0], [], [contradiction([-1, 1])])
+}
+
+test "there may be no equations, no unknowns or no right sides" {
+  expect solve_both([], 2, [[]]) == solutions([], [[1, 0], [0, 1]], [solved([0, 0], 1)])
+  expect solve_both([[], []], 0, [[0, 0], [0, -5]])
+    == solutions([], [], [solved([], 1), contradiction([0, 1])])
+  expect solve_both([], 0, []) == solutions([], [], [])
+}
+
+test "the first wrong right side is named, or else the first wrong row" {
+  rows: List<List<Int>> = [[1, 2], [3]]
+  expect solve_all(rows, 2, [[1, 2], [1]]) fails :right_size(1, 1, 2)
+  expect solve_all(rows, 2, [[1, 2]]) fails :row_size(1, 1, 2)
+  expect solve_all_big(enlarged(rows), 2, enlarged([[1, 2, 3], [1]])) fails :right_size(0, 3, 2)
+  expect solve_all_big(enlarged(rows), 3, []) fails :row_size(0, 2, 3)
+  expect "{SizeError.right_size(1, 3, 2)}" == "right side 1 has size 3, and should have 2"
+  expect "{SizeError.row_size(1, 3, 2)}" == "row 1 has size 3, and should have 2"
+}
+
+test "a ring of 500 resistors carries a current only if it leaves again" {
+  set_time_limit(120s)
+  rows = List.filled_by(500, i => {
+    List.filled_by(500, j => 2 * Int(j == i) - Int(j == (i + 1) % 500) - Int(i == (j + 1) % 500))
+  })
+
+  through = List.filled_by(500, i => Int(i == 0) - Int(i == 499))
+  into = List.filled_by(500, i => Int(i == 0))
+
+  ones = List.filled(500, 1)
+  outcomes = [solved(List.filled_by(500, i => 499 - i), 500), contradiction(ones)]
+  expect solve_both(rows, 500, [through, into])
+    == solutions(List.filled_by(499, j => j), [ones], outcomes)
+}
+
+test "a square system gets the same solution from either kind of call" (
+  size: LongSize,
+  bits: u8,
+  seed: Int,
+) {
+  var rng = random.new(seed)
+  rows = random_rows(edit rng, size, 1 << (bits % 60))
+  right = random_numbers(edit rng, size, 1000)
+  found = solve_all(rows, size, [right])
+  match solve(rows, right) {
+    :unique(solution) => expect found.rank == size and found.outcomes == [:solution(solution)]
+    :singular(_) => expect found.rank < size
+  }
+}

@@ -1,5 +1,4 @@
 import random
-import ./matrix { Matrix }
 import ./model
 import ./prime { largest_prime }
 import ./profile { Profile }
