@@ -1,6 +1,7 @@
 // The exact check that a square's columns are independent, so that no null vector can be missing.
 // It multiplies the inverse modulo the prime back into the square, all in integers.
 import parallel
+import cpu/simd512
 import ./block { width, zero_row }
 import ./factors { Factors }
 import ./matrix { Matrix, Residue }
@@ -69,6 +70,7 @@ fn product(row: [Residue], column: [Residue]) -> i128 {
 simd fn short_product(row: [Residue], column: [Residue]) -> Int {
   require row.size == column.size, row.size <= products_per_sum
 
+  simd512.enable()
   var sum = 0
   for j in 0..row.size {
     invariant -j * (1 << 48) <= sum <= j * (1 << 48)

@@ -2,10 +2,14 @@
 //
 // That's only a proposal. An unlucky prime makes a row or a column look like a combination of
 // earlier ones, or hides a contradiction.
+import parallel
+import cpu/simd512
 import ./matrix { Matrix }
 import ./prime { Prime }
 import ./radix { Radix, products_per_carry }
 import ./split { Split }
+
+const batch_size = 32
 
 pub data Profile {
   // A row or a column has a pivot if it isn't a combination of earlier ones. Where the pivots' rows
@@ -27,19 +31,30 @@ pub fn Profile.new(matrix: Matrix, unknowns: Size, rights: Matrix, prime: Prime)
   var is_pivot_row = List.filled(matrix.size(), false)
   var is_pivot_column = List.filled(unknowns, false)
   var conflicts = List<Size?>.filled(rights.size(), none), pivots = List<Pivot>()
-  right_residues = rights.residues(prime)
-  for i, residues in matrix.residues(prime) {
-    // The right sides are more columns, which never have a pivot.
-    var row = residues.map(residue => F64(residue)) + right_residues.map(right => F64(right[i]))
-    eliminate(edit row, pivots, prime.radix)
-    if row[..unknowns].find_where(digit => digit != 0.0) is some(column) {
-      pivots.push(Pivot { column, digits: leading_with_one(row[column..], prime) })
-      (is_pivot_row[i], is_pivot_column[column]) = (true, true)
-      continue
-    }
+  (residues, right_residues) = (matrix.residues(prime), rights.residues(prime))
+  for first in 0..matrix.size() by batch_size {
+    // The pivots so far are taken off a batch of rows on all cores, and its own then one by one.
+    known = pivots.size
+    batch = parallel.filled_by(min(batch_size, matrix.size() - first), at => {
+      // The right sides are more columns, which never have a pivot.
+      var row = residues[first + at].map(residue => F64(residue))
+        + right_residues.map(right => F64(right[first + at]))
+      eliminate(edit row, pivots, prime.radix)
+      row
+    })
 
-    for k, edit conflict in conflicts {
-      if conflict is none and row[unknowns + k] != 0.0 { conflict = i }
+    for at, cleared in take batch {
+      var row = cleared
+      eliminate(edit row, pivots[known..], prime.radix)
+      if row[..unknowns].find_where(digit => digit != 0.0) is some(column) {
+        pivots.push(Pivot { column, digits: leading_with_one(row[column..], prime) })
+        (is_pivot_row[first + at], is_pivot_column[column]) = (true, true)
+        continue
+      }
+
+      for k, edit conflict in conflicts {
+        if conflict is none and row[unknowns + k] != 0.0 { conflict = first + at }
+      }
     }
   }
 
@@ -52,6 +67,7 @@ simd fn eliminate(edit row: [F64], pivots: [Pivot], radix: Radix) {
     pivot.column < row.size and pivot.column + pivot.digits.size == row.size
   }
 
+  simd512.enable()
   for edit digit in row { digit = radix.reduce(digit) }
   for start in 0..pivots.size by products_per_carry {
     for pivot in pivots[start..min(start + products_per_carry, pivots.size)] {
