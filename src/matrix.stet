@@ -1,6 +1,7 @@
 // The caller's matrix, and what it means for a vector to satisfy its equations.
 import big { Integer }
 import parallel
+import ./linear
 import ./prime { Prime }
 
 // A matrix borrows the caller's rows, so that word-sized entries never become big integers.
@@ -27,6 +28,15 @@ pub spec fn Matrix.sends(self, vector: [Integer], scale: Int, right: [Integer]) 
     :large(rows) => rows.size == right.size and every i, row in rows {
       row.size == vector.size and large_terms(row, vector, row.size) == scale * right[i].value()
     }
+  }
+}
+
+pub spec fn Matrix.values(self) -> [List<Int>] {
+  claim result.size == @size()
+
+  match self {
+    :words(rows) => rows
+    :large(rows) => rows.map(row => linear.values(row))
   }
 }
 
@@ -133,6 +143,11 @@ pub type Residue = i32 where -(1 << 24) < it < 1 << 24
 
 // Returns the entries modulo the prime.
 pub fn Matrix.residues(self, prime: Prime) -> List<List<Residue>> {
+  claim result.size == @size() and every i, row in @values() {
+    result[i].size == row.size
+      and every j, entry in row { (entry - result[i][j]) % prime.value == 0 }
+  }
+
   divisor = Integer.from_int(prime.value)
   parallel.filled_by(@size(), i => match self {
     :words(rows) => rows[i].map(entry => Residue(entry % prime.value))
@@ -141,5 +156,8 @@ pub fn Matrix.residues(self, prime: Prime) -> List<List<Residue>> {
 }
 
 fn large_residue(n: Integer, divisor: Integer) -> Residue {
+  proved require 0 < divisor.value() < 1 << 24
+  claim (n.value() - result) % divisor.value() == 0
+
   Residue(n.div_rem_floor(divisor)?.remainder.to_int() else panic("it's less than the prime"))
 }
