@@ -16,6 +16,7 @@ import big { Integer }
 import ./src/candidate
 import ./src/general
 import ./src/matrix { Matrix, large_terms, word_terms }
+import ./src/rules { all_values, is_complete, is_standard, is_true }
 import ./src/search
 import ./src/small
 
@@ -132,6 +133,17 @@ pub SizeError is Shown {
 // Solves a system of any shape in full, for each of the right sides. Any count may be zero.
 pub fn solve_all(rows: [List<Int>], unknowns: Size, rights: [List<Int>]) -> Solutions
     fails SizeError {
+  claim succeeds
+    == ((every right in rights { right.size == rows.size })
+      and every row in rows { row.size == unknowns })
+  claim if fails SizeError(error) {
+    is_first_fault(error, rows.map(row => row.size), unknowns, rights.map(right => right.size))
+  }
+
+  claim if succeeds { is_true(result, rows, unknowns, rights) }
+  claim if succeeds { is_complete(result, rows, unknowns, rights) }
+  claim if succeeds { is_standard(result, rows, unknowns, rights) }
+
   check_sizes(rows, unknowns, rights)
   general.find_solutions(Matrix.words(rows), unknowns, Matrix.words(rights))
 }
@@ -139,8 +151,46 @@ pub fn solve_all(rows: [List<Int>], unknowns: Size, rights: [List<Int>]) -> Solu
 // The same as `solve_all`, for numbers of any size. If they all fit in an Int, that's faster.
 pub fn solve_all_big(rows: [List<Integer>], unknowns: Size, rights: [List<Integer>]) -> Solutions
     fails SizeError {
+  claim succeeds
+    == ((every right in rights { right.size == rows.size })
+      and every row in rows { row.size == unknowns })
+  claim if fails SizeError(error) {
+    is_first_fault(error, rows.map(row => row.size), unknowns, rights.map(right => right.size))
+  }
+
+  claim if succeeds {
+    is_true(result, all_values(rows), unknowns, all_values(rights))
+  }
+
+  claim if succeeds {
+    is_complete(result, all_values(rows), unknowns, all_values(rights))
+  }
+
+  claim if succeeds {
+    is_standard(result, all_values(rows), unknowns, all_values(rights))
+  }
+
   check_sizes(rows, unknowns, rights)
   general.find_solutions(Matrix.large(rows), unknowns, Matrix.large(rights))
+}
+
+// Whether the error names the first wrong right side, or else the first wrong row, given their
+// sizes.
+pub spec fn is_first_fault(error: SizeError, rows: [Int], unknowns: Int, rights: [Int]) -> Bool {
+  match error {
+    :right_size(right, found, wanted) =>
+      wanted == rows.size and is_first_wrong(rights, right, found, wanted)
+    :row_size(row, found, wanted) => wanted == unknowns
+      and is_first_wrong(rows, row, found, wanted)
+      and every size in rights { size == rows.size }
+  }
+}
+
+spec fn is_first_wrong(sizes: [Int], at: Int, found: Int, wanted: Int) -> Bool {
+  0 <= at < sizes.size
+    and sizes[at] == found
+    and found != wanted
+    and every k in 0..at { sizes[k] == wanted }
 }
 
 fn check_sizes<T>(rows: [List<T>], unknowns: Size, rights: [List<T>]) fails SizeError {

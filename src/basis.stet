@@ -6,7 +6,8 @@ import ./candidate { Solution }
 import ./direct { Direct }
 import ./exact
 import ./independence
-import ./matrix { Grid, Matrix }
+import ./linear { are_columns, are_independent, is_only_at, is_zero_from, solves, values }
+import ./matrix { Grid, Matrix, sends_by_dots, values_have_width }
 import ./prime { Prime }
 import ./search
 import ./small
@@ -16,6 +17,24 @@ const zero = Integer.from_int(0)
 
 // The profile wasn't the true one, so the search has to start again with another prime.
 pub data Unlucky {}
+
+// Returns the parts of an answer, unless one of them is missing.
+pub fn all_found<T: Owned>(take parts: List<T?>) -> List<T> fails Unlucky {
+  claim if succeeds {
+    result.size == (old parts).size
+      and every k, part in old parts { part is some(found) and identical(result[k], found) }
+  }
+
+  var all = List<T>()
+  for at, part in take parts {
+    invariant all.size == at
+      and every k in 0..at { (old parts)[k] is some(found) and identical(all[k], found) }
+
+    all.push(part else fail Unlucky {})
+  }
+
+  all
+}
 
 pub type Basis {
   pub readonly matrix: Matrix,
@@ -29,23 +48,55 @@ pub type Basis {
   // Without this, each solution takes a plain elimination.
   inverse: Direct?,
 }
+  claim @matrix.size() == @rows.size and @matrix.has_width(@columns.size)
+  claim are_independent(@matrix.values(), @columns.size, @columns.pivots)
+  claim are_columns(@tall.matrix().values(), @matrix.values(), @columns.pivots)
+  claim @square.matrix().is_square()
+    and @square.matrix().size() == @rows.pivots.size
+    and @rows.pivots.size == @columns.pivots.size
+  claim every k, i in @rows.pivots { @square.matrix().values()[k] == @tall.matrix().values()[i] }
+  claim if @inverse is some(direct) { direct.suits(@square.matrix()) }
+
+// Whether the matrix sends the vector to zero, and it's made of the free column and earlier
+// pivots'.
+pub spec fn is_dependence(rows: [List<Int>], columns: Split, free: Int, vector: [Int]) -> Bool {
+  0 <= free < columns.size
+    and linear.is_null(rows, columns.size, vector)
+    and vector[free] > 0
+    and is_zero_from(vector, free + 1)
+    and every j, entry in vector { j == free or entry == 0 or columns.pivots.has(j) }
+}
 
 // The rows and columns have to come from the matrix's profile modulo this prime, or from its true
 // profile if there's none.
 pub fn Basis.new(matrix: Matrix, rows: Split, columns: Split, prime: Prime?) -> Basis {
-  proved require matrix.size() == rows.size(), matrix.has_width(columns.size())
+  proved require matrix.size() == rows.size, matrix.has_width(columns.size)
+  claim identical(result.matrix, matrix)
+    and identical(result.rows, rows)
+    and identical(result.columns, columns)
 
   rank = columns.pivots.size
   if rows.pivots.size != rank { panic("each pivot has a row and a column") }
   tall = matrix.pick_columns(columns.pivots)
   square = tall.matrix().pick_rows(rows.pivots)
   inverse = invert(square.matrix(), prime)
+  proof values_have_width(matrix, columns.size)
+  proof linear.square_suffices(
+    matrix.values(),
+    columns.size,
+    columns.pivots,
+    tall.matrix().values(),
+    rows.pivots,
+    square.matrix().values(),
+  )
   Basis { matrix, rows, columns, tall, square, inverse }
 }
 
 // Shows that the square's columns are independent, and returns its inverse if there's a prime.
 fn invert(square: Matrix, prime: Prime?) -> Direct? {
   proved require square.is_square()
+  claim linear.has_full_rank(square.values(), square.size())
+  claim if result is some(inverse) { inverse.suits(square) }
 
   size = square.size()
   if prime is some(modulus) {
@@ -57,34 +108,107 @@ fn invert(square: Matrix, prime: Prime?) -> Direct? {
   // These solutions are the rows of the exact inverse.
   transposed = square.transposed(size)
   for k in 0..size {
-    answer = search.eliminate(transposed.matrix(), unit_vector(size, k))
-    if answer is :singular(_) { panic("the pivots' square has an inverse") }
+    invariant every earlier in 0..k { linear.isolates(square.values(), earlier) }
+
+    unit = unit_vector(size, k)
+    :unique(row) =
+      search.eliminate(transposed.matrix(), unit) else panic("the pivots' square has an inverse")
+    proof sends_by_dots(transposed.matrix(), row.numerators, row.denominator.value(), unit)
+    proof linear.isolates_by(square.values(), k, linear.Fractions {
+      numerators: values(row.numerators),
+      denominator: row.denominator.value(),
+    })
   }
 
+  proof values_have_width(square, size)
+  proof linear.inverse_suffices(square.values())
   none
 }
 
 pub fn unit_vector(size: Size, at: Size) -> List<Integer> {
+  claim result.size == size and every i, entry in result { entry.value() == Int(i == at) }
+
   List.filled_by(size, i => Integer.from_int(Int(i == at)))
 }
 
 // Returns the solution of the pivots' equations whose free unknowns are zero, if it satisfies the
 // first `count` equations of the system.
 pub fn Basis.solve(self, right: [Integer], count: Size) -> Solution? {
-  proved require count <= right.size, right.size == @rows.size()
+  proved require count <= right.size, right.size == @rows.size
+  claim if result is some(found) {
+    solves(
+      @matrix.values(),
+      @columns.size,
+      values(found.numerators),
+      found.denominator.value(),
+      values(right),
+      count,
+    ) and is_only_at(values(found.numerators), @columns.pivots)
+  }
 
-  Solution { numerators, denominator } = @solve_square(@rows.pivots.map(i => right[i]))
+  picked = @rows.pivots.map(i => right[i])
+  Solution { numerators, denominator } = @solve_square(picked)
   is_met = @rows.others.is_empty()
     or exact.check(@tall.matrix().first_rows(count), numerators, denominator, right[..count])
   if not is_met { return none }
 
-  var spread = List.filled(@columns.size(), zero)
-  for k, numerator in take numerators { spread[@columns.pivots[k]] = numerator }
-  Solution { numerators: spread, denominator }
+  spec short = values(numerators)
+  proof sends_by_dots(@square.matrix(), numerators, denominator.value(), picked)
+  proof sends_by_dots(
+    @tall.matrix().first_rows(count),
+    numerators,
+    denominator.value(),
+    right[..count],
+  )
+  prove every i in @rows.pivots {
+    linear.dot(@tall.matrix().values()[i], short, short.size)
+      == denominator.value() * right[i].value()
+  }
+
+  prove every i in 0..count {
+    linear.dot(@tall.matrix().values()[i], short, short.size)
+      == denominator.value() * right[i].value()
+  }
+
+  all = spread(numerators, @columns)
+  proof values_have_width(@matrix, @columns.size)
+  proof linear.columns_suffice(
+    @matrix.values(),
+    @columns.size,
+    @columns.pivots,
+    @tall.matrix().values(),
+    values(all),
+    short,
+  )
+  Solution { numerators: all, denominator }
+}
+
+// Puts each number at its pivot's place, among zeros.
+fn spread(take numbers: List<Integer>, columns: Split) -> List<Integer> {
+  proved require numbers.size == columns.pivots.size
+  claim result.size == columns.size and is_only_at(values(result), columns.pivots)
+  claim every k, j in columns.pivots { result[j] == (old numbers)[k] }
+
+  var all = List.filled(columns.size, zero)
+  for k, number in take numbers {
+    invariant all.size == columns.size
+      and every j, entry in all { entry.value() == 0 or columns.pivots.has(j) }
+    invariant every earlier in 0..k { all[columns.pivots[earlier]] == (old numbers)[earlier] }
+
+    all[columns.pivots[k]] = number
+  }
+
+  all
 }
 
 fn Basis.solve_square(self, right: [Integer]) -> Solution {
   proved require right.size == @rows.pivots.size
+  claim result.denominator.value() > 0 and result.numerators.size == right.size
+  claim @square.matrix().sends(result.numerators, result.denominator.value(), right)
+
+  if right.is_empty() {
+    return Solution { numerators: [], denominator: Integer.from_int(1) }
+  }
 
   if @square is :words(rows) and rows.size <= small.max_size {
     words = right.filter_map(entry => entry.to_int())
@@ -103,20 +227,34 @@ fn Basis.solve_square(self, right: [Integer]) -> Solution {
 // Returns the null vector that's positive at this free unknown, and zero at the other free ones and
 // after it. If there's none, the column isn't a combination of earlier ones: the prime was unlucky.
 pub fn Basis.null_vector(self, free: Size) -> List<Integer>? {
-  proved require free < @columns.size(), not @columns.is_pivot[free]
+  proved require @columns.others.has(free)
+  claim if result is some(vector) {
+    is_dependence(@matrix.values(), @columns, free, values(vector))
+  }
 
   right = @matrix.column(free).map(entry => entry.neg())
   Solution { numerators, denominator } = try @solve(right, right.size)
   if numerators[free..].any(entry => not entry.is_zero()) { return none }
 
+  spec before = values(numerators)
   var vector = numerators
   vector[free] = denominator
+  proof values_have_width(@matrix, @columns.size)
+  prove every row in @matrix.values() { linear.dot(row, values(vector), @columns.size) == 0 } by {
+    linear.one_more_entry(row, before, values(vector), free, @columns.size)
+  }
+
   vector
 }
 
 // The same for several free unknowns, on all cores.
 pub fn Basis.null_vectors(self, free: [Size]) -> List<List<Integer>> fails Unlucky {
-  proved require every j in free { j < @columns.size() and not @columns.is_pivot[j] }
+  proved require every j in free { @columns.others.has(j) }
+  claim if succeeds {
+    result.size == free.size and every k, j in free {
+      is_dependence(@matrix.values(), @columns, j, values(result[k]))
+    }
+  }
 
-  parallel.filled_by(free.size, k => @null_vector(free[k]) else fail Unlucky {})
+  all_found(parallel.filled_by(free.size, k => @null_vector(free[k])))
 }

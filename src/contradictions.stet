@@ -2,62 +2,146 @@
 // null vector of the transposed matrix, so right sides that fail at one equation share them.
 import big { Integer }
 import parallel
-import ./basis { Basis, Unlucky, unit_vector }
+import ./basis { Basis, Unlucky, is_dependence, unit_vector }
 import ./exact
+import ./linear { Vector, values }
+import ./matrix { Matrix, sends_by_dots, values_have_width }
 import ./prime { Prime }
+import ./rules
+
+part proofs/contradictions
 
 const zero = Integer.from_int(0)
 
 pub type Contradictions {
-  basis: read Basis,
+  pub readonly basis: read Basis,
 
   // The equations at which some right side fails, and the weights for each.
   equations: List<Size>,
   weights: List<List<Integer>>,
 }
+  claim @weights.size == @equations.size and every k, equation in @equations {
+    @basis.rows.others.has(equation)
+      and is_dependence(flipped(@basis), @basis.rows, equation, values(@weights[k]))
+      and every i in 0..equation { @weights[k][i].value() == 0 or stands_alone(@basis, i) }
+  }
+
+  claim @equations.is_empty()
+    or linear.are_independent(flipped(@basis), @basis.rows.size, @basis.rows.pivots)
 
 // `conflicts` has the equation at which each right side fails, if it does.
 pub fn Contradictions.new(basis: Basis, conflicts: [Size?], prime: Prime?) -> Contradictions
     fails Unlucky {
+  claim if succeeds { identical(result.basis, basis) }
+
   equations = basis.rows.others.filter(i => conflicts.has(i))
   if equations.is_empty() { return Contradictions { basis, equations, weights: [] } }
 
-  transposed = basis.matrix.transposed(basis.columns.size())
+  transposed = basis.matrix.transposed(basis.columns.size)
   by_rows = Basis(transposed.matrix(), basis.columns, basis.rows, prime)
   weights = by_rows.null_vectors(equations)
-  confirm_pivots(basis, by_rows, basis.rows.pivots.filter(i => {
-    i > basis.rows.others[0] and weights.any(vector => not vector[i].is_zero())
-  }))
+  prove every k in 0..equations.size { values(weights[k]).size == basis.rows.size }
+
+  // A pivot's row is beyond doubt if no row before it was passed over.
+  first = basis.rows.others[0]
+  doubtful =
+    basis.rows.pivots.filter(i => i > first and weights.any(vector => not vector[i].is_zero()))
+  confirm_pivots(basis, by_rows, doubtful)
+  prove every i in 0..first { basis.rows.pivots.has(i) }
+  prove every i in 0..first { stands_alone(basis, i) } by {
+    linear.pivot_stands_alone(flipped(basis), basis.rows.size, basis.rows.pivots, i)
+  }
+
+  prove every k, equation in equations {
+    every i in 0..equation { weights[k][i].value() == 0 or i < first or doubtful.has(i) }
+  } by {
+    prove values(weights[k])[i] == 0 or basis.rows.pivots.has(i)
+  }
 
   Contradictions { basis, equations, weights }
 }
 
-// Shows that none of these pivots' rows is a combination of the rows before it. It's none of the
-// other pivots' rows, but an unlucky prime may have passed over a row that it is one of.
+// Shows that none of these pivots' rows is a combination of the rows before it. The pivots' rows
+// are independent, but an unlucky prime may have passed over a row that should have had a pivot.
 fn confirm_pivots(basis: Basis, by_rows: Basis, doubtful: [Size]) fails Unlucky {
+  proved require is_flipped(by_rows, basis), every i in doubtful { basis.rows.pivots.has(i) }
+  claim if succeeds {
+    every i in doubtful { stands_alone(basis, i) }
+  }
+
   // Either way takes one solution for each row in its list, so this takes the shorter list.
   passed = basis.rows.others.filter(i => doubtful.any(pivot => i < pivot))
-  if passed.size <= doubtful.size {
-    _ = by_rows.null_vectors(passed)
+  if passed.size > doubtful.size {
+    if parallel.filled_by(doubtful.size, k => is_set_apart(basis, doubtful[k])).has(false) {
+      fail Unlucky {}
+    }
+
     return
   }
 
-  // A row is no combination of earlier ones if some vector is sent to zero by those and not by it.
-  parallel.each_index(doubtful.size, k => {
-    unit = unit_vector(basis.rows.size(), doubtful[k])
-    if basis.solve(unit, doubtful[k] + 1) is none { fail Unlucky {} }
-  })
+  weights = by_rows.null_vectors(passed)
+  prove every k, i in passed { not stands_alone(basis, i) } by {
+    linear.depends_by(flipped(basis), basis.rows.size, i, Vector { entries: values(weights[k]) })
+  }
+
+  prove every pivot in doubtful { stands_alone(basis, pivot) } by {
+    prove every i in 0..pivot { basis.rows.pivots.has(i) or passed.has(i) }
+    linear.pivot_stands_alone(flipped(basis), basis.rows.size, basis.rows.pivots, pivot)
+  }
+}
+
+// Returns true if it finds a vector that the earlier rows send to zero, and this one doesn't.
+fn is_set_apart(basis: Basis, i: Size) -> Bool {
+  proved require i < basis.rows.size
+  claim if result { stands_alone(basis, i) }
+
+  unit = unit_vector(basis.rows.size, i)
+  found = basis.solve(unit, i + 1) else return false
+  proof values_have_width(basis.matrix, basis.columns.size)
+  proof linear.row_stands_alone(
+    basis.matrix.values(),
+    basis.columns.size,
+    values(found.numerators),
+    found.denominator.value(),
+    values(unit),
+    i,
+  )
+  true
 }
 
 // Returns the weights for a right side, if this really is the first equation at which it fails.
-pub fn Contradictions.of(self, right: [Integer], equation: Size) -> List<Integer> fails Unlucky {
-  proved require right.size == @basis.rows.size()
+pub fn Contradictions.of(self, right: [Integer], equation: Size) -> List<Integer>? {
+  spec rows = @basis.matrix.values()
+  spec width = @basis.columns.size
+  proved require right.size == @basis.rows.size
+  claim if result is some(given) {
+    rules.is_contradiction(rows, width, values(right), values(given))
+      and equation < rows.size
+      and rules.blames(rows, width, values(right), values(given), equation)
+  }
 
   at = @equations.find(equation) else panic("an equation that fails has no pivot")
-  if exact.check(:large([right]), @weights[at], zero, [zero]) { fail Unlucky {} }
+  weights = @weights[at]
+  as_row: List<List<Integer>> = [right]
+  if exact.check(:large(as_row), weights, zero, [zero]) { return none }
+  proof sends_by_dots(Matrix.large(as_row), weights, 0, [zero])
+  prove Matrix.large(as_row).values()[0] == values(right)
 
   // If the earlier equations all have pivots, they're sure to have a solution.
-  is_first = equation == @basis.rows.others[0] or @basis.solve(right, equation) is not none
-  if not is_first { fail Unlucky {} }
-  @weights[at]
+  if equation == @basis.rows.others[0] {
+    proof independent_rows_agree(rows, width, values(right), @basis.rows.pivots, equation)
+  } else {
+    found = try @basis.solve(right, equation)
+    proof values_have_width(@basis.matrix, width)
+    proof solution_shows_agreement(
+      rows,
+      width,
+      values(right),
+      values(found.numerators),
+      found.denominator.value(),
+      equation,
+    )
+  }
+
+  weights
 }

@@ -83,6 +83,9 @@ pub fn Direct.new(matrix: Matrix, right: [Integer], prime: Prime) -> Direct {
 // Returns a copy that solves for another right side, with no need to invert the matrix again.
 pub fn Direct.with_right(self, take right: List<Integer>) -> Direct {
   proved require right.size == @errors.size
+  claim every matrix: Matrix {
+    if @suits(matrix) { result.suits(matrix) }
+  }
 
   Direct { ..self, errors: right }
 }

@@ -43,14 +43,24 @@ pub fn first_dependence(matrix: Matrix, right: [Integer]) -> List<Integer> {
 // Returns the true profile of a system of any shape. Each row of `rights` is a right side.
 pub fn true_profile(matrix: Matrix, unknowns: Size, rights: Matrix) -> Profile {
   proved require matrix.has_width(unknowns), rights.has_width(matrix.size())
+  claim result.rows.size == matrix.size() and result.columns.size == unknowns
+  claim result.conflicts.size == rights.size()
 
   var is_pivot_row = List.filled(matrix.size(), false)
   var is_pivot_column = List.filled(unknowns, false)
   var conflicts = List<Size?>.filled(rights.size(), none), pivots = List<(Size, List<Integer>)>()
   for i in 0..matrix.size() {
+    invariant every (column, pivot) in pivots {
+      column < unknowns and pivot.size == unknowns + rights.size()
+    }
+
+    invariant conflicts.size == rights.size()
+
     // This is Bareiss's elimination too, a row at a time.
     var row = matrix.row(i) + rights.column(i), previous = Integer.from_int(1)
     for (column, pivot) in pivots {
+      invariant row.size == unknowns + rights.size()
+
       row = List.filled_by(row.size, j => {
         divided(row[j].mul(pivot[column]).sub(row[column].mul(pivot[j])), previous)
       })

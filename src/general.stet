@@ -2,13 +2,18 @@
 // the pivots and the contradictions are, and each part of the answer then confirms some of that.
 import big { Integer }
 import parallel
-import ./basis { Basis, Unlucky }
+import ./basis { Basis, Unlucky, all_found, is_dependence }
 import ./candidate { Solution }
 import ./contradictions { Contradictions }
 import ./elimination
-import ./matrix { Matrix }
+import ./linear { Fractions, values }
+import ./matrix { Matrix, values_have_width }
 import ./prime { Prime, largest_prime }
 import ./profile { Profile }
+import ./rules
+import ./split { Split }
+
+part proofs/general
 
 pub data Solutions {
   rank: Size,
@@ -19,15 +24,23 @@ pub data Solutions {
 
 pub type Outcome = solution(Solution) | contradiction(List<Integer>)
 
+pub spec fn is_right(found: Solutions, matrix: Matrix, unknowns: Int, rights: Matrix) -> Bool {
+  rules.is_true(found, matrix.values(), unknowns, rights.values())
+    and rules.is_complete(found, matrix.values(), unknowns, rights.values())
+    and rules.is_standard(found, matrix.values(), unknowns, rights.values())
+}
+
 // Each row of `rights` is a right side.
 pub fn find_solutions(matrix: Matrix, unknowns: Size, rights: Matrix) -> Solutions {
   proved require matrix.has_width(unknowns), rights.has_width(matrix.size())
+  claim is_right(result, matrix, unknowns, rights)
 
   search_from(largest_prime, matrix, unknowns, rights)
 }
 
 fn search_from(first: Prime, matrix: Matrix, unknowns: Size, rights: Matrix) -> Solutions {
   proved require matrix.has_width(unknowns), rights.has_width(matrix.size())
+  claim is_right(result, matrix, unknowns, rights)
 
   var prime = first
   loop {
@@ -46,6 +59,7 @@ fn search_from(first: Prime, matrix: Matrix, unknowns: Size, rights: Matrix) -> 
 fn attempt(prime: Prime?, matrix: Matrix, unknowns: Size, rights: Matrix) -> Solutions
     fails Unlucky {
   proved require matrix.has_width(unknowns), rights.has_width(matrix.size())
+  claim if succeeds { is_right(result, matrix, unknowns, rights) }
 
   profile = match prime {
     some(modulus) => Profile(matrix, unknowns, rights, modulus)
@@ -55,14 +69,27 @@ fn attempt(prime: Prime?, matrix: Matrix, unknowns: Size, rights: Matrix) -> Sol
   basis = Basis(matrix, profile.rows, profile.columns, prime)
   null_vectors = basis.null_vectors(profile.columns.others)
   contradictions = Contradictions(basis, profile.conflicts, prime)
-  outcomes = parallel.filled_by(rights.size(), k => {
-    right = rights.row(k)
-    match profile.conflicts[k] {
-      some(equation) => Outcome.contradiction(contradictions.of(right, equation))
-      none => Outcome.solution(basis.solve(right, right.size) else fail Unlucky {})
-    }
-  })
+  outcomes = all_found(parallel.filled_by(rights.size(), k => {
+    find_outcome(contradictions, rights.row(k), profile.conflicts[k])
+  }))
 
   pivots = profile.columns.pivots
-  Solutions { rank: pivots.size, pivots, null_vectors, outcomes }
+  found = Solutions { rank: pivots.size, pivots, null_vectors, outcomes }
+  proof values_have_width(matrix, unknowns)
+  proof checks_suffice(found, matrix.values(), profile.columns, rights.values())
+  found
+}
+
+// Returns none if the prime is unlucky.
+fn find_outcome(contradictions: Contradictions, right: [Integer], conflict: Size?) -> Outcome? {
+  spec basis = contradictions.basis
+  proved require right.size == basis.rows.size
+  claim if result is some(outcome) {
+    is_checked(outcome, basis.matrix.values(), basis.columns, values(right))
+  }
+
+  match conflict {
+    some(equation) => Outcome.contradiction(try contradictions.of(right, equation))
+    none => Outcome.solution(try contradictions.basis.solve(right, right.size))
+  }
 }

@@ -28,6 +28,14 @@ pub spec fn transposed(rows: [List<Int>], width: Int) -> [List<Int>] {
   range_list(0, width).map(j => column(rows, j))
 }
 
+// Whether `part` is made of the matrix's columns at these positions.
+pub spec fn are_columns(part: [List<Int>], rows: [List<Int>], positions: [Int]) -> Bool {
+  part.size == rows.size and every i, row in rows {
+    part[i].size == positions.size
+      and every k, j in positions { 0 <= j < row.size and part[i][k] == row[j] }
+  }
+}
+
 // Whether the matrix sends the vector to zero.
 pub spec fn is_null(rows: [List<Int>], width: Int, vector: [Int]) -> Bool {
   vector.size == width and every row in rows { dot(row, vector, width) == 0 }

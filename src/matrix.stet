@@ -4,6 +4,8 @@ import parallel
 import ./linear
 import ./prime { Prime }
 
+part proofs/matrix
+
 // A matrix borrows the caller's rows, so that word-sized entries never become big integers.
 pub type Matrix = words([List<Int>]) | large([List<Integer>])
 
@@ -55,6 +57,8 @@ pub fn Matrix.row(self, i: Size) -> List<Integer> {
     if @has_width(width) { result.size == width }
   }
 
+  claim linear.values(result) == @values()[i]
+
   match self {
     :words(rows) => rows[i].map(entry => Integer.from_int(entry))
     :large(rows) => rows[i]
@@ -64,7 +68,7 @@ pub fn Matrix.row(self, i: Size) -> List<Integer> {
 // Returns a copy of one column, as big integers.
 pub fn Matrix.column(self, j: Size) -> List<Integer> {
   proved require @has_column(j)
-  claim result.size == @size()
+  claim result.size == @size() and every i, entry in result { entry.value() == @values()[i][j] }
 
   match self {
     :words(rows) => rows.map(row => Integer.from_int(row[j]))
@@ -91,6 +95,7 @@ pub fn Matrix.has_width(self, width: Size) -> Bool {
 
 pub fn Matrix.first_rows(self, count: Size) -> Matrix {
   require count <= @size()
+  claim result.size() == count and every i in 0..count { result.values()[i] == @values()[i] }
 
   match self {
     :words(rows) => :words(rows[..count])
@@ -111,6 +116,11 @@ pub fn Grid.matrix(self) -> Matrix {
 // Returns a copy of these rows.
 pub fn Matrix.pick_rows(self, positions: [Size]) -> Grid {
   proved require every i in positions { i < @size() }
+  claim result.matrix().size() == positions.size
+  claim every k, i in positions { result.matrix().values()[k] == @values()[i] }
+  claim every width: Size {
+    if @has_width(width) { result.matrix().has_width(width) }
+  }
 
   match self {
     :words(rows) => :words(positions.map(i => rows[i]))
@@ -121,6 +131,8 @@ pub fn Matrix.pick_rows(self, positions: [Size]) -> Grid {
 // Returns a copy of these columns.
 pub fn Matrix.pick_columns(self, positions: [Size]) -> Grid {
   proved require every j in positions { @has_column(j) }
+  claim result.matrix().size() == @size() and result.matrix().has_width(positions.size)
+  claim linear.are_columns(result.matrix().values(), @values(), positions)
 
   match self {
     :words(rows) => :words(rows.map(row => positions.map(j => row[j])))
@@ -131,6 +143,8 @@ pub fn Matrix.pick_columns(self, positions: [Size]) -> Grid {
 // Returns a copy with the columns as its rows.
 pub fn Matrix.transposed(self, width: Size) -> Grid {
   proved require @has_width(width)
+  claim result.matrix().size() == width and result.matrix().has_width(@size())
+  claim result.matrix().values() == linear.transposed(@values(), width)
 
   match self {
     :words(rows) => :words(List.filled_by(width, j => rows.map(row => row[j])))
@@ -148,11 +162,27 @@ pub fn Matrix.residues(self, prime: Prime) -> List<List<Residue>> {
       and every j, entry in row { (entry - result[i][j]) % prime.value == 0 }
   }
 
-  divisor = Integer.from_int(prime.value)
-  parallel.filled_by(@size(), i => match self {
-    :words(rows) => rows[i].map(entry => Residue(entry % prime.value))
-    :large(rows) => rows[i].map(entry => large_residue(entry, divisor))
-  })
+  parallel.filled_by(@size(), i => @row_residues(i, prime))
+}
+
+fn Matrix.row_residues(self, i: Size, prime: Prime) -> List<Residue> {
+  require i < @size()
+  claim result.size == @values()[i].size
+  claim every j, entry in @values()[i] { (entry - result[j]) % prime.value == 0 }
+
+  match self {
+    :words(rows) => rows[i].map(entry => word_residue(entry, prime))
+    :large(rows) => {
+      divisor = Integer.from_int(prime.value)
+      rows[i].map(entry => large_residue(entry, divisor))
+    }
+  }
+}
+
+fn word_residue(n: Int, prime: Prime) -> Residue {
+  claim (n - result) % prime.value == 0
+
+  Residue(n % prime.value)
 }
 
 fn large_residue(n: Integer, divisor: Integer) -> Residue {

@@ -4,7 +4,7 @@
 // earlier ones, or hides a contradiction.
 import parallel
 import cpu/simd512
-import ./matrix { Matrix }
+import ./matrix { Matrix, values_have_width }
 import ./prime { Prime }
 import ./radix { Radix, products_per_carry }
 import ./split { Split }
@@ -24,15 +24,31 @@ pub data Profile {
 // A row whose first digit that isn't zero is a 1 in this column. `digits` starts there.
 data Pivot { column: Size, digits: List<F32> }
 
+// Whether the pivots' rows all end at this column.
+spec fn end_at(pivots: [Pivot], end: Int) -> Bool {
+  every pivot in pivots {
+    pivot.column < end and pivot.column + pivot.digits.size == end
+  }
+}
+
 // Each row of `rights` is a right side.
 pub fn Profile.new(matrix: Matrix, unknowns: Size, rights: Matrix, prime: Prime) -> Profile {
   proved require matrix.has_width(unknowns), rights.has_width(matrix.size())
+  claim result.rows.size == matrix.size() and result.columns.size == unknowns
+  claim result.conflicts.size == rights.size()
 
   var is_pivot_row = List.filled(matrix.size(), false)
   var is_pivot_column = List.filled(unknowns, false)
   var conflicts = List<Size?>.filled(rights.size(), none), pivots = List<Pivot>()
   (residues, right_residues) = (matrix.residues(prime), rights.residues(prime))
+  spec width = unknowns + rights.size()
+  proof values_have_width(matrix, unknowns)
+  proof values_have_width(rights, matrix.size())
+  prove every row in residues { row.size == unknowns }
+  prove every right in right_residues { right.size == matrix.size() }
   for first in 0..matrix.size() by batch_size {
+    invariant end_at(pivots, width) and conflicts.size == rights.size()
+
     // The pivots so far are taken off a batch of rows on all cores, and its own then one by one.
     known = pivots.size
     batch = parallel.filled_by(min(batch_size, matrix.size() - first), at => {
@@ -43,7 +59,10 @@ pub fn Profile.new(matrix: Matrix, unknowns: Size, rights: Matrix, prime: Prime)
       row
     })
 
+    prove every row in batch { row.size == width }
     for at, cleared in take batch {
+      invariant end_at(pivots, width) and known <= pivots.size and conflicts.size == rights.size()
+
       var row = cleared
       eliminate(edit row, pivots[known..], prime.radix)
       if row[..unknowns].find_where(digit => digit != 0.0) is some(column) {
@@ -63,9 +82,7 @@ pub fn Profile.new(matrix: Matrix, unknowns: Size, rights: Matrix, prime: Prime)
 
 // Takes multiples of the pivots' rows off a row, until it's zero in their columns.
 simd fn eliminate(edit row: [F64], pivots: [Pivot], radix: Radix) {
-  proved require every pivot in pivots {
-    pivot.column < row.size and pivot.column + pivot.digits.size == row.size
-  }
+  proved require end_at(pivots, row.size)
 
   simd512.enable()
   for edit digit in row { digit = radix.reduce(digit) }
@@ -83,6 +100,7 @@ simd fn eliminate(edit row: [F64], pivots: [Pivot], radix: Radix) {
 
 simd fn leading_with_one(digits: [F64], prime: Prime) -> List<F32> {
   require digits.size > 0
+  claim result.size == digits.size
 
   reciprocal = prime.reciprocal(digits[0])
   var scaled = List.filled(digits.size, F32(0))

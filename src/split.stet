@@ -1,19 +1,24 @@
 // A matrix's rows or its columns, split into those that have pivots and the others.
+import ./linear { are_rising }
 
-// Both lists of positions are in rising order.
 pub type Split {
-  pub readonly is_pivot: List<Bool>,
+  pub readonly size: Size,
   pub readonly pivots: List<Size>,
   pub readonly others: List<Size>,
 }
+  claim are_rising(@pivots, @size) and are_rising(@others, @size)
+  claim every at in 0..@size { @pivots.has(at) != @others.has(at) }
 
-pub fn Split.new(take is_pivot: List<Bool>) -> Split {
+pub fn Split.new(is_pivot: [Bool]) -> Split {
+  claim result.size == is_pivot.size
+
   var pivots = List<Size>(), others = List<Size>()
   for at in 0..is_pivot.size {
+    invariant are_rising(pivots, at) and are_rising(others, at)
+    invariant every earlier in 0..at { pivots.has(earlier) != others.has(earlier) }
+
     if is_pivot[at] { pivots.push(at) } else { others.push(at) }
   }
 
-  Split { is_pivot, pivots, others }
+  Split { size: is_pivot.size, pivots, others }
 }
-
-pub fn Split.size(self) -> Size { @is_pivot.size }

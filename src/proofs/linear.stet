@@ -306,3 +306,118 @@ pub proof fn null_vectors_span(
 
   weights_are_right(rows, width, pivots, free, vectors, target, free.size)
 }
+
+// A vector that's zero but at some positions gives the same sums as its entries there do with those
+// columns.
+pub proof fn columns_suffice(
+  rows: [List<Int>],
+  width: Int,
+  positions: [Int],
+  part: [List<Int>],
+  vector: [Int],
+  short: [Int],
+) {
+  require has_width(rows, width), are_rising(positions, width), are_columns(part, rows, positions)
+  require vector.size == width, is_only_at(vector, positions), short.size == positions.size
+  require every k, j in positions { short[k] == vector[j] }
+  claim every i, row in rows {
+    dot(row, vector, width) == dot(part[i], short, positions.size)
+  } by {
+    picked_terms(row, vector, positions, part[i], short, width, positions.size)
+  }
+}
+
+// Columns are independent if they are in some of the rows.
+pub proof fn square_suffices(
+  rows: [List<Int>],
+  width: Int,
+  columns: [Int],
+  tall: [List<Int>],
+  positions: [Int],
+  square: [List<Int>],
+) {
+  require has_width(rows, width), are_rising(columns, width), are_columns(tall, rows, columns)
+  require are_rising(positions, rows.size), square.size == positions.size
+  require every k, i in positions { square[k] == tall[i] }
+  require has_full_rank(square, columns.size)
+  claim are_independent(rows, width, columns)
+
+  prove every x: Vector {
+    if is_null(rows, width, x.entries) and is_only_at(x.entries, columns) {
+      is_zero_from(x.entries, 0)
+    }
+  } by {
+    short = Vector { entries: columns.map(j => x.entries[j]) }
+    columns_suffice(rows, width, columns, tall, x.entries, short.entries)
+    prove every k, i in positions { dot(square[k], short.entries, columns.size) == 0 }
+    prove is_null(square, columns.size, short.entries)
+    prove is_zero_from(short.entries, 0)
+    prove every k, j in columns { short.entries[k] == 0 and x.entries[j] == 0 }
+  }
+}
+
+// Whether some weights of the rows leave just unknown `k`.
+pub spec fn isolates(rows: [List<Int>], k: Int) -> Bool {
+  any weights: Fractions {
+    solves(
+      transposed(rows, rows.size),
+      rows.size,
+      weights.numerators,
+      weights.denominator,
+      unit(rows.size, k),
+      rows.size,
+    )
+  }
+}
+
+pub spec fn unit(size: Int, at: Int) -> [Int] { range_list(0, size).map(j => Int(j == at)) }
+
+pub proof fn isolates_by(rows: [List<Int>], k: Int, weights: Fractions) {
+  require solves(
+    transposed(rows, rows.size),
+    rows.size,
+    weights.numerators,
+    weights.denominator,
+    unit(rows.size, k),
+    rows.size,
+  )
+  claim isolates(rows, k)
+}
+
+// A square that has an exact inverse has full rank.
+pub proof fn inverse_suffices(rows: [List<Int>]) {
+  spec size = rows.size
+
+  require has_width(rows, size), every k in 0..size { isolates(rows, k) }
+
+  claim has_full_rank(rows, size)
+
+  prove every x: Vector {
+    if is_null(rows, size, x.entries) { is_zero_from(x.entries, 0) }
+  } by {
+    prove every k in 0..size { x.entries[k] == 0 } by {
+      prove isolates(rows, k)
+      prove every weights: Fractions {
+        if solves(
+          transposed(rows, size),
+          size,
+          weights.numerators,
+          weights.denominator,
+          unit(size, k),
+          size,
+        ) {
+          x.entries[k] == 0
+        }
+      } by {
+        sums = weighted(rows, size, weights.numerators, size)
+        sums_swap(rows, size, weights.numerators, x.entries, size)
+        one_term(times(rows, size, x.entries), weights.numerators, -1, size)
+        prove every j in 0..size {
+          sums[j] == dot(transposed(rows, size)[j], weights.numerators, size)
+        }
+
+        one_term(x.entries, sums, k, size)
+      }
+    }
+  }
+}
