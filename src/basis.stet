@@ -80,7 +80,6 @@ pub fn Basis.new(matrix: Matrix, rows: Split, columns: Split, prime: Prime?) -> 
   tall = matrix.pick_columns(columns.pivots)
   square = tall.matrix().pick_rows(rows.pivots)
   inverse = invert(square.matrix(), prime)
-  proof values_have_width(matrix, columns.size)
   proof linear.square_suffices(
     matrix.values(),
     columns.size,
@@ -108,8 +107,6 @@ fn invert(square: Matrix, prime: Prime?) -> Direct? {
   // These solutions are the rows of the exact inverse.
   transposed = square.transposed(size)
   for k in 0..size {
-    invariant every earlier in 0..k { linear.isolates(square.values(), earlier) }
-
     unit = unit_vector(size, k)
     :unique(row) =
       search.eliminate(transposed.matrix(), unit) else panic("the pivots' square has an inverse")
@@ -120,7 +117,6 @@ fn invert(square: Matrix, prime: Prime?) -> Direct? {
     })
   }
 
-  proof values_have_width(square, size)
   proof linear.inverse_suffices(square.values())
   none
 }
@@ -154,12 +150,6 @@ pub fn Basis.solve(self, right: [Integer], count: Size) -> Solution? {
 
   spec short = values(numerators)
   proof sends_by_dots(@square.matrix(), numerators, denominator.value(), picked)
-  proof sends_by_dots(
-    @tall.matrix().first_rows(count),
-    numerators,
-    denominator.value(),
-    right[..count],
-  )
   prove every i in @rows.pivots {
     linear.dot(@tall.matrix().values()[i], short, short.size)
       == denominator.value() * right[i].value()
@@ -190,13 +180,7 @@ fn spread(take numbers: List<Integer>, columns: Split) -> List<Integer> {
   claim every k, j in columns.pivots { result[j] == (old numbers)[k] }
 
   var all = List.filled(columns.size, zero)
-  for k, number in take numbers {
-    invariant all.size == columns.size
-      and every j, entry in all { entry.value() == 0 or columns.pivots.has(j) }
-    invariant every earlier in 0..k { all[columns.pivots[earlier]] == (old numbers)[earlier] }
-
-    all[columns.pivots[k]] = number
-  }
+  for k, number in take numbers { all[columns.pivots[k]] = number }
 
   all
 }
@@ -239,7 +223,6 @@ pub fn Basis.null_vector(self, free: Size) -> List<Integer>? {
   spec before = values(numerators)
   var vector = numerators
   vector[free] = denominator
-  proof values_have_width(@matrix, @columns.size)
   prove every row in @matrix.values() { linear.dot(row, values(vector), @columns.size) == 0 } by {
     linear.one_more_entry(row, before, values(vector), free, @columns.size)
   }

@@ -40,7 +40,6 @@ pub fn Contradictions.new(basis: Basis, conflicts: [Size?], prime: Prime?) -> Co
   transposed = basis.matrix.transposed(basis.columns.size)
   by_rows = Basis(transposed.matrix(), basis.columns, basis.rows, prime)
   weights = by_rows.null_vectors(equations)
-  prove every k in 0..equations.size { values(weights[k]).size == basis.rows.size }
 
   // A pivot's row is beyond doubt if no row before it was passed over.
   first = basis.rows.others[0]
@@ -97,7 +96,6 @@ fn is_set_apart(basis: Basis, i: Size) -> Bool {
 
   unit = unit_vector(basis.rows.size, i)
   found = basis.solve(unit, i + 1) else return false
-  proof values_have_width(basis.matrix, basis.columns.size)
   proof linear.row_stands_alone(
     basis.matrix.values(),
     basis.columns.size,
@@ -125,7 +123,6 @@ pub fn Contradictions.of(self, right: [Integer], equation: Size) -> List<Integer
   as_row: List<List<Integer>> = [right]
   if exact.check(:large(as_row), weights, zero, [zero]) { return none }
   proof sends_by_dots(Matrix.large(as_row), weights, 0, [zero])
-  prove Matrix.large(as_row).values()[0] == values(right)
 
   // If the earlier equations all have pivots, they're sure to have a solution.
   if equation == @basis.rows.others[0] {

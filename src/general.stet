@@ -75,7 +75,6 @@ fn attempt(prime: Prime?, matrix: Matrix, unknowns: Size, rights: Matrix) -> Sol
 
   pivots = profile.columns.pivots
   found = Solutions { rank: pivots.size, pivots, null_vectors, outcomes }
-  proof values_have_width(matrix, unknowns)
   proof checks_suffice(found, matrix.values(), profile.columns, rights.values())
   found
 }

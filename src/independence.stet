@@ -92,9 +92,7 @@ fn check_band(columns: [List<Residue>], first: Size, factors: Factors) -> Bool {
     }
   }
 
-  prove every k in first..min(first + width, columns.size) { passes(columns, k, modulus) } by {
-    passes_by(columns, Vector { entries: widened(rows[k - first]) }, k, modulus)
-  }
+  prove every k in first..min(first + width, columns.size) { passes(columns, k, modulus) }
 
   true
 }
@@ -126,6 +124,8 @@ simd fn short_product(a: [Residue], b: [Residue]) -> Int {
   var sum = 0
   for j in 0..a.size {
     invariant sum == dot(widened(a), widened(b), j)
+
+    // The sum can't overflow, so the vector code needs no guard.
     invariant -j * (1 << 48) <= sum <= j * (1 << 48)
 
     sum += Int(a[j]) * Int(b[j])

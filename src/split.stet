@@ -14,9 +14,6 @@ pub fn Split.new(is_pivot: [Bool]) -> Split {
 
   var pivots = List<Size>(), others = List<Size>()
   for at in 0..is_pivot.size {
-    invariant are_rising(pivots, at) and are_rising(others, at)
-    invariant every earlier in 0..at { pivots.has(earlier) != others.has(earlier) }
-
     if is_pivot[at] { pivots.push(at) } else { others.push(at) }
   }
 

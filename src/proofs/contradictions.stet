@@ -16,6 +16,7 @@ spec fn is_flipped(by_rows: Basis, basis: Basis) -> Bool {
   by_rows.matrix.values() == flipped(basis) and identical(by_rows.columns, basis.rows)
 }
 
+// Equations that have a solution have no contradiction.
 proof fn solution_shows_agreement(
   rows: [List<Int>],
   width: Int,
@@ -38,6 +39,7 @@ proof fn solution_shows_agreement(
   }
 }
 
+// Only zero weights cancel the left sides of independent rows.
 proof fn independent_rows_agree(
   rows: [List<Int>],
   width: Int,
@@ -49,14 +51,4 @@ proof fn independent_rows_agree(
     right.size == rows.size
   require every i in 0..count { pivots.has(i) }
   claim rules.agree_before(rows, width, right, count)
-
-  prove every weights: Vector {
-    if linear.is_zero_from(weights.entries, count)
-        and linear.is_null(linear.transposed(rows, width), rows.size, weights.entries) {
-      linear.dot(right, weights.entries, rows.size) == 0
-    }
-  } by {
-    linear.independent_at(linear.transposed(rows, width), rows.size, pivots, weights)
-    linear.one_term(right, weights.entries, -1, rows.size)
-  }
 }

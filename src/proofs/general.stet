@@ -13,6 +13,7 @@ spec fn is_checked(outcome: Outcome, rows: [List<Int>], columns: Split, right: [
   }
 }
 
+// The free unknowns below `end` are the first `count` of the others.
 proof fn others_are_free(columns: Split, end: Int, count: Int) {
   require 0 <= end <= columns.size, 0 <= count <= columns.others.size
   require every k, j in columns.others { (k < count) == (j < end) }
@@ -23,7 +24,6 @@ proof fn others_are_free(columns: Split, end: Int, count: Int) {
     is_free = count > 0 and columns.others[count - 1] == end - 1
     others_are_free(columns, end - 1, count - Int(is_free))
     prove is_free == columns.others.has(end - 1)
-    prove range_list(0, end) == range_list(0, end - 1) + [end - 1]
   }
 }
 
@@ -37,6 +37,7 @@ proof fn pivots_are_true(rows: [List<Int>], columns: Split, vectors: [List<Int>]
 
   claim linear.are_null_vectors(rows, columns.size, columns.others, vectors)
 
+  // A free column's null vector shows how it's made of earlier ones.
   prove every k, j in columns.others { linear.depends(rows, columns.size, j) } by {
     linear.depends_by(rows, columns.size, j, linear.Vector { entries: vectors[k] })
   }
@@ -116,7 +117,6 @@ proof fn checks_suffice(found: Solutions, rows: [List<Int>], columns: Split, rig
 
   pivots_are_true(rows, columns, vectors)
   others_are_free(columns, width, columns.others.size)
-  prove rules.free_unknowns(found.pivots, width) == columns.others
   prove every k, right in rights {
     if found.outcomes[k] is :solution(given) {
       rules.reaches_all(rows, width, right, rules.fractions(given), vectors)

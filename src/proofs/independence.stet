@@ -18,22 +18,11 @@ spec fn has_inverse_row(rows: [List<Int>], k: Int, modulus: Int) -> Bool {
   any weights: Vector { is_inverse_row(rows, weights.entries, k, modulus) }
 }
 
-proof fn multiples_add_up(a: Int, b: Int, scale: Int, modulus: Int) {
-  require modulus > 1, a % modulus == 0, b % modulus == 0
-  claim (a + b * scale) % modulus == 0
-
-  prove a + b * scale == modulus * (a / modulus + b / modulus * scale)
-}
-
 proof fn congruent_dots(a: [Int], b: [Int], other: [Int], modulus: Int, count: Int) {
   require are_congruent(a, b, modulus), 0 <= count <= a.size, count <= other.size
   claim (dot(a, other, count) - dot(b, other, count)) % modulus == 0
 
-  if count > 0 {
-    congruent_dots(a, b, other, modulus, count - 1)
-    earlier = dot(a, other, count - 1) - dot(b, other, count - 1)
-    multiples_add_up(earlier, a[count - 1] - b[count - 1], other[count - 1], modulus)
-  }
+  if count > 0 { congruent_dots(a, b, other, modulus, count - 1) }
 }
 
 // Whether these weights times column `j` of the residues is the identity's entry in row `k`.
@@ -48,11 +37,6 @@ spec fn passes(columns: [List<Residue>], k: Int, modulus: Int) -> Bool {
   any weights: Vector {
     every j in 0..columns.size { is_entry(columns, weights.entries, k, j, modulus) }
   }
-}
-
-proof fn passes_by(columns: [List<Residue>], weights: Vector, k: Int, modulus: Int) {
-  require every j in 0..columns.size { is_entry(columns, weights.entries, k, j, modulus) }
-  claim passes(columns, k, modulus)
 }
 
 proof fn parts_add_up(a: [Residue], b: [Residue], start: Int, end: Int, count: Int) {
@@ -80,17 +64,10 @@ proof fn inverse_row_found(rows: [List<Int>], columns: [List<Residue>], k: Int, 
       is_inverse_row(rows, weights.entries, k, modulus)
     }
   } by {
-    prove is_entry(columns, weights.entries, k, 0, modulus)
     prove every j in 0..size {
       (dot(column(rows, j), weights.entries, size) - Int(j == k)) % modulus == 0
     } by {
-      prove is_entry(columns, weights.entries, k, j, modulus)
       congruent_dots(column(rows, j), widened(columns[j]), weights.entries, modulus, size)
-      (actual, checked) = (
-        dot(column(rows, j), weights.entries, size),
-        dot(widened(columns[j]), weights.entries, size),
-      )
-      multiples_add_up(actual - checked, checked - Int(j == k), 1, modulus)
     }
   }
 }
@@ -113,7 +90,6 @@ proof fn entry_is_multiple(rows: [List<Int>], vector: [Int], k: Int, modulus: In
     linear.dot_commutes(vector, sums, size)
     linear.one_term(unit, vector, k, size)
     congruent_dots(sums, unit, vector, modulus, size)
-    multiples_add_up(0, -vector[k], -1, modulus)
   }
 }
 

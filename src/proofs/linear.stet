@@ -120,7 +120,6 @@ pub proof fn weights_cancel(
   claim dot(right, weights, rows.size) == 0
 
   sums_swap(rows, width, weights, vector, rows.size)
-  prove every j in 0..width { dot(transposed(rows, width)[j], weights, rows.size) == 0 }
   one_term(vector, weighted(rows, width, weights, rows.size), -1, width)
   same_terms(times(rows, width, vector), weights, denominator, right, weights, rows.size)
 }
@@ -180,11 +179,11 @@ proof fn cleared_from(
   decreases end
 
   if end == 0 {
+    // Only the pivots' entries are left, and their columns are independent.
     independent_at(rows, width, pivots, Vector { entries: vector })
   } else if pivots.has(end - 1) {
     cleared_from(rows, width, pivots, pivot, vector, end - 1)
   } else {
-    prove depends(rows, width, end - 1)
     prove every x: Vector {
       if is_null(rows, width, x.entries)
           and x.entries[end - 1] != 0
@@ -266,6 +265,7 @@ proof fn weights_are_right(
   decreases count
 
   if count == 0 {
+    // With no free entry left, the target is zero.
     independent_at(rows, width, pivots, Vector { entries: target })
   } else {
     (at, vector) = (free[count - 1], vectors[count - 1])
@@ -285,7 +285,6 @@ proof fn weights_are_right(
         before.numerators,
         count - 1,
       )
-      prove dot(column(vectors, j), before.numerators, count - 1) == before.denominator * rest[j]
     }
   }
 }
@@ -349,10 +348,6 @@ pub proof fn square_suffices(
   } by {
     short = Vector { entries: columns.map(j => x.entries[j]) }
     columns_suffice(rows, width, columns, tall, x.entries, short.entries)
-    prove every k, i in positions { dot(square[k], short.entries, columns.size) == 0 }
-    prove is_null(square, columns.size, short.entries)
-    prove is_zero_from(short.entries, 0)
-    prove every k, j in columns { short.entries[k] == 0 and x.entries[j] == 0 }
   }
 }
 
@@ -396,7 +391,6 @@ pub proof fn inverse_suffices(rows: [List<Int>]) {
     if is_null(rows, size, x.entries) { is_zero_from(x.entries, 0) }
   } by {
     prove every k in 0..size { x.entries[k] == 0 } by {
-      prove isolates(rows, k)
       prove every weights: Fractions {
         if solves(
           transposed(rows, size),
