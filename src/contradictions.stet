@@ -8,6 +8,7 @@ import ./linear { Vector, values }
 import ./matrix { Matrix, sends_by_dots, values_have_width }
 import ./prime { Prime }
 import ./rules
+import ./split { Split }
 
 part proofs/contradictions
 
@@ -69,24 +70,25 @@ fn confirm_pivots(basis: Basis, by_rows: Basis, doubtful: [Size]) fails Unlucky 
   }
 
   // Either way takes one solution for each row in its list, so this takes the shorter list.
-  passed = basis.rows.others.filter(i => doubtful.any(pivot => i < pivot))
+  last = doubtful.max() else return
+  passed = basis.rows.others.filter(i => i < last)
   if passed.size > doubtful.size {
-    if parallel.filled_by(doubtful.size, k => is_set_apart(basis, doubtful[k])).has(false) {
-      fail Unlucky {}
+    if not are_set_apart(basis, doubtful) { fail Unlucky {} }
+  } else {
+    weights = by_rows.null_vectors(passed)
+    prove every pivot in doubtful { stands_alone(basis, pivot) } by {
+      passed_rows_depend(flipped(basis), basis.rows, passed, weights, pivot)
     }
+  }
+}
 
-    return
+fn are_set_apart(basis: Basis, rows: [Size]) -> Bool {
+  proved require every i in rows { i < basis.rows.size }
+  claim if result {
+    every i in rows { stands_alone(basis, i) }
   }
 
-  weights = by_rows.null_vectors(passed)
-  prove every k, i in passed { not stands_alone(basis, i) } by {
-    linear.depends_by(flipped(basis), basis.rows.size, i, Vector { entries: values(weights[k]) })
-  }
-
-  prove every pivot in doubtful { stands_alone(basis, pivot) } by {
-    prove every i in 0..pivot { basis.rows.pivots.has(i) or passed.has(i) }
-    linear.pivot_stands_alone(flipped(basis), basis.rows.size, basis.rows.pivots, pivot)
-  }
+  not parallel.filled_by(rows.size, k => is_set_apart(basis, rows[k])).has(false)
 }
 
 // Returns true if it finds a vector that the earlier rows send to zero, and this one doesn't.

@@ -56,18 +56,7 @@ pub fn true_profile(matrix: Matrix, unknowns: Size, rights: Matrix) -> Profile {
 
     invariant conflicts.size == rights.size()
 
-    // This is Bareiss's elimination too, a row at a time.
-    var row = matrix.row(i) + rights.column(i), previous = Integer.from_int(1)
-    for (column, pivot) in pivots {
-      invariant row.size == unknowns + rights.size()
-
-      row = List.filled_by(row.size, j => {
-        divided(row[j].mul(pivot[column]).sub(row[column].mul(pivot[j])), previous)
-      })
-
-      previous = pivot[column]
-    }
-
+    row = cleared(matrix.row(i) + rights.column(i), pivots)
     if row[..unknowns].find_where(entry => not entry.is_zero()) is some(column) {
       pivots.push((column, row))
       (is_pivot_row[i], is_pivot_column[column]) = (true, true)
@@ -80,6 +69,24 @@ pub fn true_profile(matrix: Matrix, unknowns: Size, rights: Matrix) -> Profile {
   }
 
   Profile { rows: Split(is_pivot_row), columns: Split(is_pivot_column), conflicts }
+}
+
+// Takes the pivots' rows off a row, each at its column. This is Bareiss's elimination too.
+fn cleared(take row: List<Integer>, pivots: [(Size, List<Integer>)]) -> List<Integer> {
+  proved require every (column, pivot) in pivots { column < row.size and pivot.size == row.size }
+  claim result.size == old row.size
+
+  var previous = Integer.from_int(1)
+  for (column, pivot) in pivots {
+    scale = row[column]
+    for j, edit entry in row {
+      entry = divided(entry.mul(pivot[column]).sub(scale.mul(pivot[j])), previous)
+    }
+
+    previous = pivot[column]
+  }
+
+  row
 }
 
 fn divided(n: Integer, divisor: Integer) -> Integer {

@@ -8,6 +8,7 @@ spec fn flipped(basis: Basis) -> [List<Int>] {
 
 // Whether this row is no combination of the rows before it.
 spec fn stands_alone(basis: Basis, i: Int) -> Bool {
+  opaque
   not linear.depends(flipped(basis), basis.rows.size, i)
 }
 
@@ -51,4 +52,25 @@ proof fn independent_rows_agree(
     right.size == rows.size
   require every i in 0..count { pivots.has(i) }
   claim rules.agree_before(rows, width, right, count)
+}
+
+// A pivot's row stands alone if each row that was passed over before it is made of earlier ones.
+proof fn passed_rows_depend(
+  columns: [List<Int>],
+  rows: Split,
+  passed: [Int],
+  weights: [List<Integer>],
+  pivot: Int,
+) {
+  require linear.are_independent(columns, rows.size, rows.pivots), rows.pivots.has(pivot)
+  require weights.size == passed.size,
+    every k, i in passed { is_dependence(columns, rows, i, values(weights[k])) }
+  require every i in rows.others { i > pivot or passed.has(i) }
+  claim not linear.depends(columns, rows.size, pivot)
+
+  prove every k, i in passed { linear.depends(columns, rows.size, i) } by {
+    linear.depends_by(columns, rows.size, i, Vector { entries: values(weights[k]) })
+  }
+
+  linear.pivot_stands_alone(columns, rows.size, rows.pivots, pivot)
 }
