@@ -102,3 +102,22 @@ test "every tiny system of 0, 1 and the prime gets the model's answer" {
       == modeled(enlarged(rows), unknowns, enlarged(rights))
   }
 }
+
+// A large answer would have millions of bits here, and would take far longer than a test may.
+test "a small null vector, solution and contradiction come early, however large they might have been" {
+  var rng = random.new(1)
+  var rows = List.filled_by(40, _ => List.filled_by(40, _ => random_integer(edit rng, 40_000)))
+  for edit row in rows { row.push(row[3].sub(row[5])) }
+  rows.push(rows[7])
+  rights = [rows.map(row => row[2]), List.filled_by(41, i => Integer.from_int(i))]
+
+  null_vector = integers(List.filled_by(41, j => Int(j == 40) + Int(j == 5) - Int(j == 3)))
+  numerators = integers(List.filled_by(41, j => Int(j == 2)))
+  weights = integers(List.filled_by(41, i => Int(i == 40) - Int(i == 7)))
+  found = find_solutions(:large(rows), 41, :large(rights))
+  expect found.null_vectors == [null_vector]
+  expect found.outcomes == [
+    :solution(Solution { numerators, denominator: Integer.from_int(1) }),
+    :contradiction(weights),
+  ]
+}
