@@ -100,6 +100,7 @@ fn check_band(columns: [List<Residue>], first: Size, factors: Factors) -> Bool {
 fn product(a: [Residue], b: [Residue]) -> i128 {
   require a.size == b.size
   claim result == dot(widened(a), widened(b), a.size)
+  claim -(1 << 104) <= result <= 1 << 104
 
   var total: i128 = 0, start: Size = 0
   while start < a.size {
