@@ -1,7 +1,7 @@
 # Notes
 
 ## Open questions
-None.
+- Is it all right that a small contradiction sometimes waits for a large solution (rule 6)? It happens only if an earlier equation is a combination of those before it, and holds. The contradiction then has to be shown to be the first (rule 9), which is done by solving the earlier equations. That costs what one ordinary right side does. Showing that its weights are on the right equations can take up to one more solution for each of them.
 
 ## Rules that must always hold
 1. A solution that I'm given satisfies every one of my equations exactly, and its denominator is positive.

@@ -1,5 +1,5 @@
 # lifting
-Solves square systems of integer linear equations exactly. You get the solution as fractions over a common denominator, or else a vector which shows that the matrix is singular. The numbers may be of any size, and 500 equations take well under a second.
+Solves systems of integer linear equations exactly. For a square system, you get the solution as fractions over a common denominator, or else a vector which shows that the matrix is singular. For a system of any shape, you can get every solution, or else a contradiction. The numbers may be of any size, and 500 equations take well under a second.
 
 ## Using it
 Add the package to a Stet project with `stet add PATH/TO/THIS/FOLDER exact/lifting`. That proves its guards on your machine, which takes about half a minute.
@@ -31,6 +31,41 @@ An answer's numbers are `big.Integer`s, and `numerator.divide_to_float(denominat
 
 demo/main.stet measures a floating-point solver against the exact answer. Build it with `stet build demo/main.stet -o tmp/demo`, and run `tmp/demo`.
 
+### Systems of any shape
+`solve_all(rows, unknowns, rights)` takes the rows, the number of unknowns and a list of right sides. Any of those counts may be zero. `solve_all_big` does the same for `big.Integer`s.
+
+```stet
+import exact/lifting
+
+fn main() {
+  // x + 2y and 2x + 4y are to be 1 and 2, and then 1 and 3.
+  found = lifting.solve_all([[1, 2], [2, 4]], 2, [[1, 2], [1, 3]])
+  Console.print("rank {found.rank}, pivots {found.pivots}, null vectors {found.null_vectors}")
+  for outcome in found.outcomes {
+    match outcome {
+      :solution(solution) => Console.print("{solution.numerators} / {solution.denominator}")
+      :contradiction(weights) => Console.print("no solution: weight the equations by {weights}")
+    }
+  }
+}
+```
+That prints:
+```text
+rank 1, pivots [0], null vectors [[-2, 1]]
+[1, 0] / 1
+no solution: weight the equations by [-2, 1]
+```
+
+| Part | What it means |
+|-|-|
+| `pivots`, `rank` | The unknowns whose columns aren't rational combinations of earlier columns, in rising order from 0, and how many they are. The other unknowns are free. |
+| `null_vectors` | One for each free unknown, in rising order. The matrix sends it to zero. It's positive at its own free unknown and zero at the other free ones, and its entries have no common factor. |
+| `outcomes` | One of the next two for each right side, in order. It never depends on the other right sides. |
+| `:solution(solution)` | The solution whose free unknowns are all zero, in lowest terms over its own positive denominator. Every other solution is this plus a combination of the null vectors. |
+| `:contradiction(weights)` | A weight for each equation. The weighted left sides add up to zero, and the weighted right entries don't. The last weight that isn't zero is positive, and shows the first equation that can't hold together with those before it. An earlier equation's weight is zero if its left side is a rational combination of those before it. The weights have no common factor. |
+
+These rules leave one possible answer. For an inverse, give the identity's columns as the right sides. The calls fail with a `SizeError` if a right side doesn't have an entry for each equation, or a row one for each unknown. It names the first wrong right side, or else the first wrong row, as in `right side 1 has size 1, and should have 2`.
+
 ## How it works
 It uses Dixon's method. The parts are in src/:
 1. **factors** inverts the matrix once, modulo a prime p of 24 bits. With a prime that small, floats multiply digits exactly.
@@ -40,6 +75,13 @@ It uses Dixon's method. The parts are in src/:
 
 If the matrix is singular modulo p, a vector that it sends to zero is lifted in the same way. If that can't be done, the prime was unlucky, and the search starts again with the next one down. If every prime is unlucky, **elimination** solves the system slowly. **small** does the first two steps in single vectors, for up to eight equations with short entries, and **short** checks its answers.
 
+For a system of any shape, **general** goes through these steps, and starts again with the next prime if an exact check fails:
+1. **profile** eliminates modulo p. That proposes the pivots' rows and columns, and the first equation at which each right side fails.
+2. **basis** inverts the square in which those rows and columns cross, once, and **independence** multiplies the inverse back into it. Each right side and each free column is lifted from that inverse, and checked against all of the equations.
+3. **contradictions** does the same with the transposed matrix, whose null vectors are the weights. It then shows that no earlier equation fails, and that no row has a weight which shouldn't.
+
+**rules** says what a right answer is, in the terms of **linear**.
+
 ## What's proved
 These hold for every call of `solve` and `solve_big`:
 - A solution that's returned satisfies every equation exactly, and has a positive denominator.
@@ -47,20 +89,27 @@ These hold for every call of `solve` and `solve_big`:
 - A call fails exactly when the system isn't square.
 - Every loop ends, and no index, conversion, sum or contract in the package can fail.
 
-The first two hold because every answer is checked exactly before it's returned, and that check is proved. The code that finds an answer isn't proved to find a right one. The proofs assume the claims of Stet's `big` and std, and say nothing about time or memory.
+These hold for every call of `solve_all` and `solve_all_big`:
+- Every null vector, solution and contradiction that's returned is exactly true of your equations.
+- Nothing is missing. The pivots and the rank are the true ones, every solution is the one given plus a combination of the null vectors, and a right side that gets a contradiction has no solution.
+- There's a null vector for each free unknown, in order, and the vectors and weights are positive and zero where the table says. The equations before the one that a contradiction shows have no contradiction among them.
+- A call fails exactly when a size is wrong, and names the first wrong right side or row, with both sizes.
+- Every loop ends, and no index, conversion, sum or contract can fail.
+
+What's proved of an answer holds because it's checked exactly on every call before it's returned, and those checks are proved to be enough. The code that finds an answer isn't proved to find a right one. The proofs assume the claims of Stet's `big` and std, and say nothing about time or memory.
 
 ### Checked on every call, but not proved
-**A solution is the only one.** That's so if the matrix has an inverse modulo the prime.
+**A solution from `solve` or `solve_big` is the only one.** That's so if the matrix has an inverse modulo the prime.
 - For up to eight short equations, the inverse is multiplied back into the matrix.
 - Otherwise the inverse has to solve a second right side, made from a fixed seed, and that's checked against your matrix. A singular matrix can reach at most one right side in 8 million. So if a bug missed one, the call would almost surely panic.
 - The plain elimination that's used if every prime is unlucky has no such check, and is only tested.
 
 ### Only tested
-- **Every square system gets an answer,** even when primes are unlucky. Short of running out of memory, a call could only end without one at six `panic`s, which each take a bug to reach: the inverse is wrong (two places), no guess was right, elimination was wrong (two places), or a bound is beyond any matrix in memory.
-- **Answers are in lowest terms.**
-- **A small answer takes few digits,** whether it's whole, a fraction or a singular matrix's vector. Up to eight short equations only stop early for a whole one, since all their digits take microseconds.
+- **Every well-shaped system gets an answer,** even when primes are unlucky. Short of running out of memory, `solve` or `solve_big` could only end without one at six `panic`s, which each take a bug to reach: the inverse is wrong (two places), no guess was right, elimination was wrong (two places), or a bound is beyond any matrix in memory. `solve_all` and `solve_all_big` add eight more of that kind, for a profile, an inverse or a residue that isn't what it has to be.
+- **Answers are in lowest terms,** so null vectors and weights have no common factor. The claims fix all the rest of `solve_all`'s answer, so that's also all that's only tested of its being the same on any primes or cores, and with any other right sides.
+- **A small answer takes few digits,** whether it's whole, a fraction or a singular matrix's vector. Up to eight short equations only stop early for a whole one, since all their digits take microseconds. Small null vectors and contradictions come early too. But if an equation before a contradiction is a combination of earlier ones, showing that the contradiction is the first takes further solutions, which may be large.
 
-The tests compare answers with Cramer's rule, plain elimination and known answers, and include matrices that were made to be unlucky. They lower the size at which a denominator is found jointly, so that those answers are compared too. Two scripts check answers and their lowest terms by plain arithmetic, in optimized builds. test/generated.sh solves systems of 13 shapes and up to 230 equations, and test/full_size.sh solves fixed ones of up to 530, with and without AVX-512. A third, test/user.sh, adds the package to a project of its own, and releases the example above and a program that relies on the claims.
+The tests compare answers with Cramer's rule, plain elimination and known answers, and include matrices that were made to be unlucky. They lower the size at which a denominator is found jointly, so that those answers are compared too. `solve_all` is compared with a plain model of its rules, also with unlucky primes and with no prime left. Three scripts check answers and their lowest terms by plain arithmetic, in optimized builds. test/generated.sh solves systems of 13 shapes and up to 230 equations, and test/full_size.sh solves fixed ones of up to 530, with and without AVX-512. test/shapes.sh solves systems of up to 5,000 equations whose pivots and contradictions were planted. A fourth, test/user.sh, adds the package to a project of its own, and releases the examples above and a program that relies on the claims.
 
 ## Speed
 These are for random dense systems, on four cores of a Xeon with AVX-512. One core takes two to four times as long, and without AVX-512 it takes about twice as long. To repeat them, run `stet build bench/main.stet -o tmp/bench`, and then `tmp/bench 500`.
@@ -75,5 +124,20 @@ These are for random dense systems, on four cores of a Xeon with AVX-512. One co
 Eight equations with 10-bit entries take 4 to 6 µs. bench/batch.stet is a mixed batch of the kind that a tester of numerical solvers would give. It takes 1.2 s and peaks at 69 MB, most of which is its own Hilbert matrix. About a sixth of that time goes on the checks.
 
 The time grows with the cube of the number of equations, and for very long entries on either side, with the square of their length. Two equations with entries of 100,000 bits take 0.7 s. With 100 short equations, one right entry of a million bits takes 2 s, and a whole right side of them takes 22 s.
+
+These times are for `solve_all` with random 10-bit entries, on an AMD EPYC with AVX-512 that's about twice as fast as that Xeon. To repeat them, run `stet build bench/shapes.stet -o tmp/shapes_bench`, and then `tmp/shapes_bench`.
+
+| System | Four cores | One core | Separate `solve` calls, on four cores and on one |
+|-|-:|-:|-:|
+| 500 equations in 520 unknowns | 65 ms | 0.23 s | |
+| 5,000 in 100, consistent | 6 ms | 10 ms | |
+| 5,000 in 100, with a contradiction | 7 ms | 12 ms | |
+| 300 by 300, with rank 150 | 22 ms | 81 ms | |
+| The inverse of 200 by 200 | 55 ms | 0.21 s | 0.17 s, 0.24 s |
+| 8 by 8, with 1,000 right sides | 0.9 ms | 2.8 ms | 2.3 ms, 2.3 ms |
+| 500 by 500, with one right side | 12 ms | 29 ms | 5.5 ms, 12 ms |
+| The same, with a small answer | 7 ms | 18 ms | 0.8 ms, 1.7 ms |
+
+Finding and confirming the rank is paid for once in each call, so `solve` is faster for one square system. Each null vector costs about as much as a right side: 2,000 equations in 2,100 unknowns take 21 s.
 
 Nothing limits the size of a system, so limit one that comes from outside. The primes are tried in a fixed order, so someone could build a matrix for which many are unlucky, and each of those costs another attempt. One equation whose entry is the product of the first 64,000 takes 100 s.
