@@ -106,7 +106,7 @@ What's proved of an answer holds because it's checked exactly on every call befo
 
 ### Only tested
 - **Every well-shaped system gets an answer,** even when primes are unlucky. Short of running out of memory, `solve` or `solve_big` could only end without one at six `panic`s, which each take a bug to reach: the inverse is wrong (two places), no guess was right, elimination was wrong (two places), or a bound is beyond any matrix in memory. `solve_all` and `solve_all_big` add eight more of that kind, for a profile, an inverse or a residue that isn't what it has to be.
-- **Answers are in lowest terms,** so null vectors and weights have no common factor. The claims fix all the rest of `solve_all`'s answer, so that's also all that's only tested of its being the same on any primes or cores, and with any other right sides.
+- **Answers are in lowest terms,** so null vectors and weights have no common factor. The claims above leave only such a factor open. So it's also only tested that `solve_all` gives the very same numbers whatever the primes, the cores or the other right sides.
 - **A small answer takes few digits,** whether it's whole, a fraction or a singular matrix's vector. Up to eight short equations only stop early for a whole one, since all their digits take microseconds. Small null vectors and contradictions come early too. But if an equation before a contradiction is a combination of earlier ones, showing that the contradiction is the first takes further solutions, which may be large.
 
 The tests compare answers with Cramer's rule, plain elimination and known answers, and include matrices that were made to be unlucky. They lower the size at which a denominator is found jointly, so that those answers are compared too. `solve_all` is compared with a plain model of its rules, also with unlucky primes and with no prime left. Three scripts check answers and their lowest terms by plain arithmetic, in optimized builds. test/generated.sh solves systems of 13 shapes and up to 230 equations, and test/full_size.sh solves fixed ones of up to 530, with and without AVX-512. test/shapes.sh solves systems of up to 5,000 equations whose pivots and contradictions were planted. A fourth, test/user.sh, adds the package to a project of its own, and releases the examples above and a program that relies on the claims.
