@@ -1,7 +1,7 @@
 # Notes
 
 ## Open questions
-- Is it all right that a small contradiction sometimes waits for a large solution (rule 6)? It happens only if an earlier equation is a combination of those before it, and holds. The contradiction then has to be shown to be the first (rule 9), which is done by solving the earlier equations. That costs what one ordinary right side does. Showing that its weights are on the right equations can take up to one more solution for each of them.
+- Is it all right that a singular matrix is still called singular when the guess satisfies every equation? The ticket says to give such a guess back, but `:unique` would then call it the only solution, against rule 3. So the answer is `solve`'s, and it takes as long, since the guess doesn't help to find the vector.
 
 ## Rules that must always hold
 1. A solution that I'm given satisfies every one of my equations exactly, and its denominator is positive.
@@ -17,7 +17,13 @@ These are for `solve_all` and `solve_all_big`, which take a system of any shape:
 8. Nothing is missing: the rank is the true one, and every solution of my system is the one given plus a combination of the null vectors.
 9. Every well-shaped system gets the one answer that README.md describes, however large its numbers. An unlucky prime only costs me time, and a right side's result never depends on the others.
 
+These are for `solve_with_guess` and `solve_big_with_guess`, which keep rules 1 to 6 too:
+
+10. A wrong guess never changes my answer, however close it is. It only costs me time.
+11. A right guess spares me the wait for its digits.
+
 ## Other rules
+- A guess that satisfies every equation is right even if it has a common factor or a negative denominator. It comes back as the same fractions, in the form that rules 1 and 5 ask for.
 - For `solve` and `solve_big`, a system with no equations has one solution, with no numerators and a denominator of 1.
 - The same system always gets the same answer, on any number of cores. Nothing is random.
 - If a matrix sends several independent vectors to zero, `solve` and `solve_big` show just one. Which one, and its sign, aren't promised.
