@@ -70,7 +70,7 @@ fn attempt(prime: Prime?, matrix: Matrix, unknowns: Size, rights: Matrix) -> Sol
   null_vectors = basis.null_vectors(profile.columns.others)
   contradictions = Contradictions(basis, profile.conflicts, prime)
   outcomes = all_found(parallel.filled_by(rights.size(), k => {
-    find_outcome(contradictions, rights.row(k), profile.conflicts[k])
+    find_outcome(contradictions, rights, profile.conflicts, k)
   }))
 
   pivots = profile.columns.pivots
@@ -79,15 +79,23 @@ fn attempt(prime: Prime?, matrix: Matrix, unknowns: Size, rights: Matrix) -> Sol
   found
 }
 
-// Returns none if the prime is unlucky.
-fn find_outcome(contradictions: Contradictions, right: [Integer], conflict: Size?) -> Outcome? {
+// Returns the outcome for right side `k`, or none if the prime is unlucky. If the caller's parallel
+// closure did the indexing, `stet add` would warn users of unproved guards there.
+fn find_outcome(
+  contradictions: Contradictions,
+  rights: Matrix,
+  conflicts: [Size?],
+  k: Int,
+) -> Outcome? {
   spec basis = contradictions.basis
-  proved require right.size == basis.rows.size
+  proved require rights.has_width(basis.rows.size), conflicts.size == rights.size()
+  proved require 0 <= k < rights.size()
   claim if result is some(outcome) {
-    is_checked(outcome, basis.matrix.values(), basis.columns, values(right))
+    is_checked(outcome, basis.matrix.values(), basis.columns, rights.values()[k])
   }
 
-  match conflict {
+  right = rights.row(k)
+  match conflicts[k] {
     some(equation) => Outcome.contradiction(try contradictions.of(right, equation))
     none => Outcome.solution(try contradictions.basis.solve(right, right.size))
   }

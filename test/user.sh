@@ -7,7 +7,8 @@ project=$(mktemp -d)
 trap 'rm -rf "$project"' EXIT
 cd "$project"
 stet new . tool empty
-stet add "$package" exact/lifting
+added=$(stet add "$package" exact/lifting 2>&1) || { echo "$added"; exit 1; }
+if echo "$added" | grep "unproved guard"; then exit 1; fi
 
 release_example() {
   awk -v wanted="$1" '/^```$/ && count == wanted { exit } count == wanted; /^```stet$/ { count++ }' \
