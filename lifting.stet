@@ -16,6 +16,7 @@ import big { Integer }
 import ./src/candidate
 import ./src/general
 import ./src/matrix { Matrix, large_terms, word_terms }
+import ./src/offered
 import ./src/rules { all_values, is_complete, is_standard, is_true }
 import ./src/search
 import ./src/small
@@ -26,8 +27,9 @@ import ./src/small
 //   has either no solutions or infinitely many. The vector's entries have no common factor.
 pub type Answer = search.Answer
 
-// Unknown `i` is `numerators[i] / denominator`. The denominator is positive, and is the smallest
-// that suits all of the unknowns.
+// Unknown `i` is `numerators[i] / denominator`. In an answer, the denominator is positive, and is
+// the smallest that suits all of the unknowns. A guess may have any numbers, and is written as
+// `Solution { numerators, denominator }`.
 pub type Solution = candidate.Solution
 
 // The system isn't square. Rows are counted from 0.
@@ -87,6 +89,25 @@ pub fn solve_big(rows: [List<Integer>], right: [Integer]) -> Answer fails ShapeE
 
   check_square(rows, right.size)
   search.find_answer(Matrix.large(rows), right)
+}
+
+// Gives the same answer as `solve`, but sooner if the guess satisfies every equation exactly. Such
+// a guess comes back in lowest terms, unless the matrix is singular. Any other only costs time,
+// even if it has the wrong size or a denominator of zero.
+pub fn solve_with_guess(rows: [List<Int>], right: [Int], guess: Solution) -> Answer
+    fails ShapeError {
+  check_square(rows, right.size)
+
+  // A few short equations are solved in less time than a guess would take to check.
+  if small.solve(rows, right) is some(solution) { return :unique(solution) }
+  offered.find_answer(Matrix.words(rows), right.map(entry => Integer.from_int(entry)), guess)
+}
+
+// The same as `solve_with_guess`, for numbers of any size.
+pub fn solve_big_with_guess(rows: [List<Integer>], right: [Integer], guess: Solution) -> Answer
+    fails ShapeError {
+  check_square(rows, right.size)
+  offered.find_answer(Matrix.large(rows), right, guess)
 }
 
 fn check_square<T>(rows: [List<T>], right_size: Size) fails ShapeError {

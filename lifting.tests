@@ -152,6 +152,114 @@ test "a singular matrix is never missed, even if the system has an easy solution
   expect model.is_null_vector(enlarged(rows), vector)
 }
 
+fn fractions(numerators: [Int], denominator: Int) -> Solution {
+  Solution { numerators: integers(numerators), denominator: Integer.from_int(denominator) }
+}
+
+// Makes both calls that take a guess, which have to agree.
+fn offer(rows: [List<Int>], right: [Int], guess: Solution) -> Answer {
+  answer = solve_with_guess(rows, right, guess)
+  expect solve_big_with_guess(enlarged(rows), integers(right), guess) == answer
+  answer
+}
+
+test "a right guess comes back, in lowest terms over a positive denominator" {
+  factor = each(1, -1, 7, -12)
+  guess = fractions([5 * factor, -3 * factor], 7 * factor)
+  expect offer([[2, 1], [1, -3]], [1, 2], guess) == unique([5, -3], 7)
+  expect offer([[2, 1], [1, -3]], [0, 0], fractions([0, 0], factor)) == unique([0, 0], 1)
+
+  // The numerators' sum shares a factor with the denominator, and they don't.
+  halves = fractions([factor, factor], 2 * factor)
+  expect offer([[2, 0], [0, 2]], [1, 1], halves) == unique([1, 1], 2)
+}
+
+test "a wrong guess changes nothing, even if it's close or ill-formed" {
+  guess = each(
+    fractions([5, -2], 7),
+    fractions([1, -1], 1),
+    fractions([714_286, -428_571], 1_000_000),
+    fractions([5], 7),
+    fractions([5, -3, 0], 7),
+    fractions([5, -3], 0),
+    fractions([0, 0], 0),
+    fractions([5, -3], -7),
+  )
+  expect offer([[2, 1], [1, -3]], [1, 2], guess) == unique([5, -3], 7)
+}
+
+test "a guess that's only right modulo a word or the prime is wrong" {
+  p = 16_769_023
+  expect offer([[1 << 32]], [0], fractions([1 << 32], 1)) == unique([0], 1)
+  expect offer([[1]], [1], fractions([1 + p * p], 1)) == unique([1], 1)
+}
+
+test "a right guess comes back though the first prime is unlucky" {
+  p = 16_769_023
+  expect offer([[1, 1], [1, 1 + p]], [0, 1], fractions([-1, 1], p)) == unique([-1, 1], p)
+}
+
+test "a guess may be longer than a word" {
+  (zero, one) = (Integer.from_int(0), Integer.from_int(1))
+  long = one.shl(100)
+  solution = Solution { numerators: [one, long], denominator: long }
+  guess = each(solution, fractions([0, 1], 1))
+  expect solve_big_with_guess([[long, one], [zero, one]], integers([2, 1]), guess)
+    == :unique(solution)
+}
+
+test "no equations have one solution, whatever the guess" {
+  guess = each(fractions([], 1), fractions([4], 1), fractions([], -5), fractions([], 0))
+  expect offer([], [], guess) == unique([], 1)
+}
+
+test "a system that isn't square is refused, whatever the guess" {
+  rows: List<List<Int>> = [[1, 2], [3]]
+  guess = each(fractions([1, 0], 1), fractions([], 0))
+  expect solve_with_guess(rows, [1, 3], guess) fails :row_size(1, 2, 1)
+  expect solve_big_with_guess(enlarged(rows), integers([1, 3]), guess) fails :row_size(1, 2, 1)
+  expect solve_with_guess([[1, 2]], [1], guess) fails :row_size(0, 1, 2)
+  expect solve_big_with_guess(enlarged(rows), integers([1]), guess) fails :right_size(2, 1)
+}
+
+test "a singular matrix is shown up, though the guess satisfies every equation" {
+  expect offer([[1, 2], [2, 4]], [3, 6], fractions([1, 1], 1)) == :singular(integers([-2, 1]))
+  expect offer([[0]], [0], fractions([0], 1)) == :singular(integers([1]))
+}
+
+type Twist = plain | dependent_row | dependent_column | unlucky_prime
+
+test "no guess changes an answer" (twist: Twist, size: LongSize, bits: u8, seed: Int) {
+  set_time_limit(120s)
+  var rng = random.new(seed), rows = random_rows(edit rng, size, 1 << (bits % 24))
+  (a, b) = (rng.between(1, size - 1), rng.below(size))
+  match twist {
+    :plain => {}
+    :dependent_row => rows[a] = rows[0]
+    :dependent_column => {
+      for edit row in rows { row[a] = -row[0] }
+    }
+    :unlucky_prime => rows[a] = rows[a].map(entry => entry * 16_769_023)
+  }
+
+  // The system is made to have this solution, whether or not it has others.
+  (numerators, denominator) = (random_numbers(edit rng, size, 30), rng.between(1, 30))
+  right = rows.map(row => List.filled_by(size, j => row[j] * numerators[j]).sum())
+  rows = rows.map(row => row.map(entry => entry * denominator))
+  expected = solve(rows, right)
+
+  factor = random_integer(edit rng, bits)
+  var guess = Solution {
+    numerators: numerators.map(n => factor.mul_int(n)),
+    denominator: factor.mul_int(denominator),
+  }
+
+  expect offer(rows, right, guess) == expected
+
+  guess.numerators[b] = guess.numerators[b].add(Integer.from_int(1).shl(rng.below(300)))
+  expect offer(rows, right, guess) == expected
+}
+
 fn solved(numerators: [Int], denominator: Int) -> Outcome {
   :solution(Solution {
     numerators: integers(numerators),

@@ -218,6 +218,20 @@ test "a small answer takes few digits, however large it might have been" {
   expect attempt(rows, right, largest_prime) is (some(:singular(_)), 1)
 }
 
+// This is all that a caller's right guess waits for.
+test "a right side of zeros takes one step" {
+  var rng = random.new(1)
+  rows = random_rows(edit rng, 30, 1 << 60)
+  zeros = integers(List.filled(30, 0))
+  expected = Answer.unique(Solution { numerators: zeros, denominator: Integer.from_int(1) })
+  expect attempt(rows, zeros, largest_prime) == (expected, 1)
+
+  large = enlarged(rows)
+  var expansion = Expansion.new(:large(large), zeros, largest_prime)
+  expect lift_to_answer(edit expansion, :large(large), zeros) == expected
+  expect expansion.count == 7
+}
+
 // Returns a system with long entries, whose answer is `numerators` over `denominator`.
 fn system_with_answer(
   edit rng: random.Rng,
