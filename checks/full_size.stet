@@ -58,6 +58,30 @@ fn dense_systems(limit: Int) {
   )
 }
 
+fn guessed_system() {
+  var rng = random.new(1)
+  limit = 1 << 61
+  var rows = List.filled_by(1000, _ => List.filled_by(1000, _ => rng.between(-limit, limit)))
+  var right = List.filled_by(1000, _ => rng.between(-limit, limit))
+  answer = lifting.solve(rows, right)
+  :unique(solution) = answer else fail Wrong { what: "a system of 1,000 equations" }
+  verify(
+    lifting.solve_with_guess(rows, right, solution) == answer,
+    "a right guess at 1,000 unknowns",
+  )
+
+  var nearly = copy solution
+  nearly.numerators[999] = nearly.numerators[999].add_int(1)
+  verify(lifting.solve_with_guess(rows, right, nearly) == answer, "the same guess, off by one")
+
+  (rows[999], right[999]) = (rows[0], right[0])
+  verify(
+    lifting.solve_with_guess(rows, right, solution) is :singular(vector)
+      and lifting.solve(rows, right) == :singular(vector),
+    "the right guess, with an equation repeated",
+  )
+}
+
 fn binomial(n: Int, k: Int) -> Integer {
   var product = Integer.from_int(1)
   for i in 1..=k {
@@ -143,6 +167,7 @@ fn huge_entries() {
 fn main() {
   dense_systems(1000)
   dense_systems(1 << 61)
+  guessed_system()
   hilbert_system(150)
   unlucky_system()
   long_entries()

@@ -1,8 +1,9 @@
 // Solves generated systems of many shapes, up to the sizes at which the denominator is found
-// jointly. Each answer is checked by plain arithmetic, and has to be in lowest terms.
+// jointly. Each answer is checked by plain arithmetic, and has to be in lowest terms. Neither a
+// right guess nor a wrong one may change it.
 // test/generated.sh builds and runs this. Its arguments are the first seed and how many to try.
 import big { Integer, Nat }
-import lifting { Answer }
+import lifting { Answer, Solution }
 import random
 
 // The last three are singular.
@@ -96,6 +97,40 @@ fn System.solve(self) -> Answer {
   lifting.solve(rows, right) catch _ { lifting.solve_big(@rows, @right) }
 }
 
+fn System.solve_with_guess(self, guess: Solution) -> Answer {
+  rows = @rows.map(row => row.filter_map(entry => entry.to_int()))
+  right = @right.filter_map(entry => entry.to_int())
+  lifting.solve_with_guess(rows, right, guess) catch _ {
+    lifting.solve_big_with_guess(@rows, @right, guess)
+  }
+}
+
+// Offers a solution that isn't in lowest terms, and then the same with one slip.
+fn System.keeps_answer(self, answer: Answer, edit rng: random.Rng) -> Bool {
+  solution = match answer {
+    :unique(found) => found
+
+    // This is right if the right side is one of the columns.
+    :singular(_) => {
+      column = Int(@right != @rows.map(row => row[0]))
+      numerators = List.filled_by(@right.size, j => Integer.from_int(Int(j == column)))
+      Solution { numerators, denominator: Integer.from_int(1) }
+    }
+  }
+
+  factor = random_integer(edit rng, rng.between(0, 100))
+  var guess = Solution {
+    numerators: solution.numerators.map(n => n.mul(factor)),
+    denominator: solution.denominator.mul(factor),
+  }
+
+  if @solve_with_guess(guess) != answer { return false }
+
+  edit slipped = guess.numerators[rng.below(@right.size)]
+  slipped = slipped.add_int(1)
+  @solve_with_guess(guess) == answer
+}
+
 fn have_no_common_factor(numbers: [Integer]) -> Bool {
   var common = Nat.zero()
   for n in numbers { common = common.gcd(n.magnitude) }
@@ -133,6 +168,10 @@ fn try_seed(seed: Int) {
   answer = system.solve()
   if not system.has_answer(answer) or (shape.is_singular() and answer is :unique(_)) {
     fail Wrong { what: "seed {seed}: {size} equations of {bits} bits, {shape.name}" }
+  }
+
+  if not system.keeps_answer(answer, edit rng) {
+    fail Wrong { what: "seed {seed}: a guess changed the answer" }
   }
 }
 
