@@ -16,7 +16,7 @@ import big { Integer }
 import ./src/candidate
 import ./src/general
 import ./src/matrix { Matrix, large_terms, word_terms }
-import ./src/offered
+import ./src/offered { are_equal }
 import ./src/rules { all_values, is_complete, is_standard, is_true }
 import ./src/search
 import ./src/small
@@ -96,18 +96,64 @@ pub fn solve_big(rows: [List<Integer>], right: [Integer]) -> Answer fails ShapeE
 // even if it has the wrong size or a denominator of zero.
 pub fn solve_with_guess(rows: [List<Int>], right: [Int], guess: Solution) -> Answer
     fails ShapeError {
-  check_square(rows, right.size)
+  spec is_right = guess.numerators.size == rows.size
+    and guess.denominator.value() != 0
+    and right.size == rows.size
+    and every i, row in rows {
+      word_terms(row, guess.numerators, row.size) == guess.denominator.value() * right[i]
+    }
 
-  // A few short equations are solved in less time than a guess would take to check.
-  if small.solve(rows, right) is some(solution) { return :unique(solution) }
-  offered.find_answer(Matrix.words(rows), right.map(entry => Integer.from_int(entry)), guess)
+  claim succeeds == (right.size == rows.size and every row in rows { row.size == rows.size })
+  claim if succeeds and not is_right { result == solve(rows, right) }
+  claim if succeeds and is_right and result is :unique(solution) { are_equal(solution, guess) }
+  claim if succeeds and result is :unique(solution) {
+    solution.denominator.value() > 0 and every i, row in rows {
+      solution.numerators.size == row.size
+        and word_terms(row, solution.numerators, row.size)
+          == solution.denominator.value() * right[i]
+    }
+  }
+
+  claim if succeeds and result is :singular(vector) {
+    (any entry in vector { entry.value() != 0 }) and every row in rows {
+      vector.size == row.size and word_terms(row, vector, row.size) == 0
+    }
+  }
+
+  check_square(rows, right.size)
+  offered.accept(guess, Matrix.words(rows), right.map(entry => Integer.from_int(entry)))
+    else solve(rows, right)
 }
 
 // The same as `solve_with_guess`, for numbers of any size.
 pub fn solve_big_with_guess(rows: [List<Integer>], right: [Integer], guess: Solution) -> Answer
     fails ShapeError {
+  spec is_right = guess.numerators.size == rows.size
+    and guess.denominator.value() != 0
+    and right.size == rows.size
+    and every i, row in rows {
+      large_terms(row, guess.numerators, row.size) == guess.denominator.value() * right[i].value()
+    }
+
+  claim succeeds == (right.size == rows.size and every row in rows { row.size == rows.size })
+  claim if succeeds and not is_right { result == solve_big(rows, right) }
+  claim if succeeds and is_right and result is :unique(solution) { are_equal(solution, guess) }
+  claim if succeeds and result is :unique(solution) {
+    solution.denominator.value() > 0 and every i, row in rows {
+      solution.numerators.size == row.size
+        and large_terms(row, solution.numerators, row.size)
+          == solution.denominator.value() * right[i].value()
+    }
+  }
+
+  claim if succeeds and result is :singular(vector) {
+    (any entry in vector { entry.value() != 0 }) and every row in rows {
+      vector.size == row.size and large_terms(row, vector, row.size) == 0
+    }
+  }
+
   check_square(rows, right.size)
-  offered.find_answer(Matrix.large(rows), right, guess)
+  offered.accept(guess, Matrix.large(rows), right) else solve_big(rows, right)
 }
 
 fn check_square<T>(rows: [List<T>], right_size: Size) fails ShapeError {
