@@ -17,7 +17,6 @@ proof fn factor_cancels(
   claim is_right(reduced, matrix, right) and are_equal(reduced, guess)
 
   sends_by_dots(matrix, guess.numerators, guess.denominator.value(), right)
-  sends_by_dots(matrix, reduced.numerators, reduced.denominator.value(), right)
   prove every i, row in matrix.values() {
     linear.dot(row, values(reduced.numerators), row.size)
       == reduced.denominator.value() * right[i].value()
