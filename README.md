@@ -2,7 +2,7 @@
 Solves systems of integer linear equations exactly. For a square system, you get the solution as fractions over a common denominator, or else a vector which shows that the matrix is singular. For a system of any shape, you can get every solution, or else a contradiction. The numbers may be of any size, and 500 equations take well under a second.
 
 ## Using it
-Add the package to a Stet project with `stet add PATH/TO/THIS/FOLDER exact/lifting`. That proves its guards on your machine, which takes about half a minute.
+Add the package to a Stet project with `stet add PATH/TO/THIS/FOLDER exact/lifting`. That proves its guards on your machine, which takes about half a minute. It reports 15 calls of `panic`, which each take a bug to reach (see "Only tested").
 
 ```stet
 import exact/lifting
@@ -66,6 +66,31 @@ no solution: weight the equations by [-2, 1]
 
 These rules leave one possible answer. For an inverse, give the identity's columns as the right sides. The calls fail with a `SizeError` if a right side doesn't have an entry for each equation, or a row one for each unknown. It names the first wrong right side, or else the first wrong row, as in `right side 1 has size 1, and should have 2`.
 
+### Offering a guess
+If you may have a square system's solution already, call `solve_with_guess(rows, right, guess)`, or `solve_big_with_guess` for `big.Integer`s. In both, the guess is a `Solution`: one from an earlier answer, or one that you write out.
+
+```stet
+import big { Integer }
+import exact/lifting { Solution }
+
+fn main() {
+  guess = Solution {
+    numerators: [Integer.from_int(5), Integer.from_int(-3)],
+    denominator: Integer.from_int(7),
+  }
+  match lifting.solve_with_guess([[2, 1], [1, -3]], [1, 2], guess) {
+    :unique(solution) => Console.print("{solution.numerators} / {solution.denominator}")
+    :singular(vector) => Console.print("no unique solution: the matrix sends {vector} to zero")
+  }
+}
+```
+That prints `[5, -3] / 7`. You always get the answer or the failure that `solve` or `solve_big` would give, and the guess only changes how long it takes.
+- A guess that satisfies every equation exactly comes back without its digits being worked out. It's put in lowest terms over a positive denominator, so `[-10, 6] / -14` gives `[5, -3] / 7` too.
+- **A singular matrix is still called singular,** even if the guess satisfies every equation, since the guess isn't then the only solution. The guess saves no time there.
+- Any other guess is ignored, including one with the wrong number of numerators or a denominator of zero.
+
+To read a long saved number, give `Integer.parse_decimal(text, max_digits)` a limit, since its own is 5,000 digits.
+
 ## How it works
 It uses Dixon's method. The parts are in src/:
 1. **factors** inverts the matrix once, modulo a prime p of 24 bits. With a prime that small, floats multiply digits exactly.
@@ -74,6 +99,8 @@ It uses Dixon's method. The parts are in src/:
 4. **search** gives each guess to **exact**, which multiplies it back into your equations. For a large system, **layered** does that in 16-bit lanes, on digits from **layers** that **errors** adds up. The first three steps use floats, which the prover can't follow, so the check has arithmetic of its own, all in integers.
 
 If the matrix is singular modulo p, a vector that it sends to zero is lifted in the same way. If that can't be done, the prime was unlucky, and the search starts again with the next one down. If every prime is unlucky, **elimination** solves the system slowly. **small** does the first two steps in single vectors, for up to eight equations with short entries, and **short** checks its answers.
+
+**offered** gives your own guess to **exact**. If it's right, the matrix is solved for a right side of zeros, which takes one step and shows whether it's singular.
 
 For a system of any shape, **general** goes through these steps, and starts again with the next prime if an exact check fails:
 1. **profile** eliminates modulo p. That proposes the pivots' rows and columns, and the first equation at which each right side fails.
@@ -88,6 +115,10 @@ These hold for every call of `solve` and `solve_big`:
 - A matrix is called singular only with a vector that isn't zero, and that it sends to zero.
 - A call fails exactly when the system isn't square.
 - Every loop ends, and no index, conversion, sum or contract in the package can fail.
+
+Those all hold for `solve_with_guess` and `solve_big_with_guess` too, and so do these:
+- With a wrong guess, the answer is exactly that of `solve` or `solve_big`.
+- With a right guess, a solution that's returned has the same fractions as the guess. The search is given a right side of zeros, and never yours.
 
 These hold for every call of `solve_all` and `solve_all_big`:
 - Every null vector, solution and contradiction that's returned is exactly true of your equations.
@@ -104,12 +135,15 @@ What's proved of an answer holds because it's checked exactly on every call befo
 - Otherwise the inverse has to solve a second right side, made from a fixed seed, and that's checked against your matrix. A singular matrix can reach at most one right side in 8 million. So if a bug missed one, the call would almost surely panic.
 - The plain elimination that's used if every prime is unlucky has no such check, and is only tested.
 
+A right guess is only returned once the matrix has been through the same search, with the second right side however few the equations are.
+
 ### Only tested
-- **Every well-shaped system gets an answer,** even when primes are unlucky. Short of running out of memory, `solve` or `solve_big` could only end without one at six `panic`s, which each take a bug to reach: the inverse is wrong (two places), no guess was right, elimination was wrong (two places), or a bound is beyond any matrix in memory. `solve_all` and `solve_all_big` add eight more of that kind, for a profile, an inverse or a residue that isn't what it has to be.
+- **Every well-shaped system gets an answer,** even when primes are unlucky. Short of running out of memory, `solve` or `solve_big` could only end without one at six `panic`s, which each take a bug to reach: the inverse is wrong (two places), no guess was right, elimination was wrong (two places), or a bound is beyond any matrix in memory. `solve_all` and `solve_all_big` add eight more of that kind, for a profile, an inverse or a residue that isn't what it has to be. A guess adds one, for a common factor that leaves a remainder.
 - **Answers are in lowest terms,** so null vectors and weights have no common factor. The claims above leave only such a factor open. So it's also only tested that `solve_all` gives the very same numbers whatever the primes, the cores or the other right sides.
 - **A small answer takes few digits,** whether it's whole, a fraction or a singular matrix's vector. Up to eight short equations only stop early for a whole one, since all their digits take microseconds. Small null vectors and contradictions come early too. But if an equation before a contradiction is a combination of earlier ones, showing that the contradiction is the first takes further solutions, which may be large.
+- **A right guess gets the very same numbers as no guess, and sooner.** That it comes back in lowest terms is only tested. So is it that a singular matrix gets the same vector, and that a right side of zeros takes one step.
 
-The tests compare answers with Cramer's rule, plain elimination and known answers, and include matrices that were made to be unlucky. They lower the size at which a denominator is found jointly, so that those answers are compared too. `solve_all` is compared with a plain model of its rules, also with unlucky primes and with no prime left. Three scripts check answers and their lowest terms by plain arithmetic, in optimized builds. test/generated.sh solves systems of 13 shapes and up to 230 equations, and test/full_size.sh solves fixed ones of up to 530, with and without AVX-512. test/shapes.sh solves systems of up to 5,000 equations whose pivots and contradictions were planted. A fourth, test/user.sh, adds the package to a project of its own, and releases the examples above and a program that relies on the claims.
+The tests compare answers with Cramer's rule, plain elimination and known answers, and include matrices that were made to be unlucky. They lower the size at which a denominator is found jointly, so that those answers are compared too. `solve_all` is compared with a plain model of its rules, also with unlucky primes and with no prime left. Three scripts check answers and their lowest terms by plain arithmetic, in optimized builds. test/generated.sh solves systems of 13 shapes and up to 230 equations, and test/full_size.sh solves fixed ones of up to 1,000, with and without AVX-512. Both also offer right and wrong guesses. test/shapes.sh solves systems of up to 5,000 equations whose pivots and contradictions were planted. A fourth, test/user.sh, adds the package to a project of its own, sees that no unproved guard is reported, and releases a program that relies on the claims. slow/readme.sh, which is run by hand, releases the examples above and checks what they print.
 
 ## Speed
 These are for random dense systems, on four cores of a Xeon with AVX-512. One core takes two to four times as long, and without AVX-512 it takes about twice as long. To repeat them, run `stet build bench/main.stet -o tmp/bench`, and then `tmp/bench 500`.
@@ -139,5 +173,17 @@ These times are for `solve_all` with random 10-bit entries, on an AMD EPYC with 
 | The same, with a small answer | 7 ms | 18 ms | 0.8 ms, 1.7 ms |
 
 Finding and confirming the rank is paid for once in each call, so `solve` is faster for one square system. Each null vector costs about as much as a right side: 2,000 equations in 2,100 unknowns take 21 s.
+
+These times are for a guess at 1,000 equations with random 62-bit entries, on that EPYC. To repeat them, run `stet build bench/guess.stet -o tmp/guess_bench`, and then `tmp/guess_bench`.
+
+| Guess | Four cores | One core |
+|-|-:|-:|
+| None, by `solve` | 235 ms | 0.97 s |
+| Right | 50 ms | 0.19 s |
+| Right, with a common factor of -6 | 54 ms | 0.20 s |
+| Wrong by one in a numerator | 285 ms | 1.13 s |
+| Right, with a common factor that makes it twice as long | 430 ms | 0.93 s |
+
+Most of a guess's cost is the exact check, which grows with the guess's length. So a guess doesn't pay if it's far longer than the answer, if the answer is small, or for up to eight short equations.
 
 Nothing limits the size of a system, so limit one that comes from outside. The primes are tried in a fixed order, so someone could build a matrix for which many are unlucky, and each of those costs another attempt. One equation whose entry is the product of the first 64,000 takes 100 s.

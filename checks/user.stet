@@ -4,7 +4,7 @@ must terminate
 must only panic explicitly
 
 import big { Integer }
-import lifting { Answer, Outcome }
+import lifting { Answer, Outcome, Solution }
 
 spec fn is_well_formed(answer: Answer) -> Bool {
   match answer {
@@ -23,6 +23,18 @@ fn by_big_integers(entry: Int, right: Int) -> Answer {
   claim succeeds and is_well_formed(result)
 
   lifting.solve_big([[Integer.from_int(entry)]], [Integer.from_int(right)])
+}
+
+fn guessed_by_words(entry: Int, right: Int, guess: Solution) -> Answer {
+  claim succeeds and is_well_formed(result)
+
+  lifting.solve_with_guess([[entry]], [right], guess)
+}
+
+fn guessed_by_big_integers(entry: Int, right: Int, guess: Solution) -> Answer {
+  claim succeeds and is_well_formed(result)
+
+  lifting.solve_big_with_guess([[Integer.from_int(entry)]], [Integer.from_int(right)], guess)
 }
 
 fn describe(answer: Answer) -> Text {
@@ -61,6 +73,9 @@ fn describe_outcome(outcome: Outcome) -> Text {
 
 fn main() {
   Console.print("{describe(by_words(6, 4))}, {describe(by_big_integers(0, 4))}")
+  guess = Solution { numerators: [Integer.from_int(4)], denominator: Integer.from_int(6) }
+  (unique, singular) = (guessed_by_words(6, 4, guess), guessed_by_big_integers(0, 0, guess))
+  Console.print("{describe(unique)}, {describe(singular)}")
   for outcome in all_by_words(6, 4) + all_by_big_integers(0, 4) {
     Console.print(describe_outcome(outcome))
   }
