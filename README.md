@@ -118,7 +118,7 @@ These hold for every call of `solve` and `solve_big`:
 
 Those all hold for `solve_with_guess` and `solve_big_with_guess` too, and so do these:
 - With a wrong guess, the answer is exactly that of `solve` or `solve_big`.
-- With a right guess, a solution that's returned has the same fractions as the guess. The search is given a right side of zeros, and never yours.
+- With a right guess, a solution that's returned has the same fractions as the guess. The call doesn't fall back on `solve` or `solve_big`, and accepting the guess only solves for a right side of zeros.
 
 These hold for every call of `solve_all` and `solve_all_big`:
 - Every null vector, solution and contradiction that's returned is exactly true of your equations.

@@ -105,6 +105,7 @@ pub fn solve_with_guess(rows: [List<Int>], right: [Int], guess: Solution) -> Ans
 
   claim succeeds == (right.size == rows.size and every row in rows { row.size == rows.size })
   claim if succeeds and not is_right { result == solve(rows, right) }
+  claim if is_right { solve never called }
   claim if succeeds and is_right and result is :unique(solution) { are_equal(solution, guess) }
   claim if succeeds and result is :unique(solution) {
     solution.denominator.value() > 0 and every i, row in rows {
@@ -137,6 +138,7 @@ pub fn solve_big_with_guess(rows: [List<Integer>], right: [Integer], guess: Solu
 
   claim succeeds == (right.size == rows.size and every row in rows { row.size == rows.size })
   claim if succeeds and not is_right { result == solve_big(rows, right) }
+  claim if is_right { solve_big never called }
   claim if succeeds and is_right and result is :unique(solution) { are_equal(solution, guess) }
   claim if succeeds and result is :unique(solution) {
     solution.denominator.value() > 0 and every i, row in rows {
