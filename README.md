@@ -111,37 +111,37 @@ For a system of any shape, **general** goes through these steps, and starts agai
 
 ## What's proved
 These hold for every call of `solve` and `solve_big`:
-- A solution that's returned satisfies every equation exactly, and has a positive denominator.
+- A solution that's returned satisfies every equation exactly, and has a positive denominator. That it's the only solution isn't proved (see below).
 - A matrix is called singular only with a vector that isn't zero, and that it sends to zero.
-- A call fails exactly when the system isn't square.
-- Every loop ends, and no index, conversion, sum or contract in the package can fail.
+- You get a `ShapeError` exactly when the system isn't square.
 
 Those all hold for `solve_with_guess` and `solve_big_with_guess` too, and so do these:
 - With a wrong guess, the answer is exactly that of `solve` or `solve_big`.
-- With a right guess, a solution that's returned has the same fractions as the guess. The call doesn't fall back on `solve` or `solve_big`, and accepting the guess only solves for a right side of zeros.
+- With a right guess, a solution that's returned has the same fractions as the guess. The call doesn't fall back on `solve` or `solve_big`.
 
 These hold for every call of `solve_all` and `solve_all_big`:
 - Every null vector, solution and contradiction that's returned is exactly true of your equations.
 - Nothing is missing. The pivots and the rank are the true ones, every solution is the one given plus a combination of the null vectors, and a right side that gets a contradiction has no solution.
 - There's a null vector for each free unknown, in order, and the vectors and weights are positive and zero where the table says. The equations before the one that a contradiction shows have no contradiction among them.
-- A call fails exactly when a size is wrong, and names the first wrong right side or row, with both sizes.
-- Every loop ends, and no index, conversion, sum or contract can fail.
+- You get a `SizeError` exactly when a size is wrong. It names the first wrong right side or row, with both sizes.
 
-What's proved of an answer holds because it's checked exactly on every call before it's returned, and those checks are proved to be enough. The code that finds an answer isn't proved to find a right one. The proofs assume the claims of Stet's `big` and std, and say nothing about time or memory.
+In all six calls, every loop ends, and no index, conversion, sum or contract in the package can fail.
+
+Every answer is checked exactly before it's returned, and it's those checks that are proved. The code that finds an answer isn't proved to find a right one, so a bug there could end a call in a panic. The proofs assume the claims of Stet's `big` and std, and say nothing about time or memory.
 
 ### Checked on every call, but not proved
-**A solution from `solve` or `solve_big` is the only one.** That's so if the matrix has an inverse modulo the prime.
-- For up to eight short equations, the inverse is multiplied back into the matrix.
-- Otherwise the inverse has to solve a second right side, made from a fixed seed, and that's checked against your matrix. A singular matrix can reach at most one right side in 8 million. So if a bug missed one, the call would almost surely panic.
+**A `:unique` solution is the only one,** with or without a guess. That's so if the matrix has an inverse modulo the prime.
+- For up to eight short equations, `solve` multiplies the inverse back into the matrix.
+- Otherwise the inverse has to solve a second right side, made from a fixed seed, and that's checked against your matrix. A singular matrix can reach at most one right side in 8 million. So if a bug hid that a matrix is singular, the call would almost surely panic.
 - The plain elimination that's used if every prime is unlucky has no such check, and is only tested.
 
-A right guess is only returned once the matrix has been through the same search, with the second right side however few the equations are.
+If you need it proved, call `solve_all` or `solve_all_big`. Their solution is the only one if they give no null vectors.
 
 ### Only tested
-- **Every well-shaped system gets an answer,** even when primes are unlucky. Short of running out of memory, `solve` or `solve_big` could only end without one at six `panic`s, which each take a bug to reach: the inverse is wrong (two places), no guess was right, elimination was wrong (two places), or a bound is beyond any matrix in memory. `solve_all` and `solve_all_big` add eight more of that kind, for a profile, an inverse or a residue that isn't what it has to be. A guess adds one, for a common factor that leaves a remainder.
-- **Answers are in lowest terms,** so null vectors and weights have no common factor. The claims above leave only such a factor open. So it's also only tested that `solve_all` gives the very same numbers whatever the primes, the cores or the other right sides.
+- **Every well-shaped system gets an answer,** even when primes are unlucky. Short of running out of memory, a call could only end without one at one of the package's 15 `panic`s. Each takes a bug to reach, such as a wrong inverse.
+- **Answers are in lowest terms,** so null vectors and weights have no common factor. For `solve_all`, such a factor is all that the proofs leave open. So it's also only tested that it gives the very same numbers whatever the primes, the cores or the other right sides.
 - **A small answer takes few digits,** whether it's whole, a fraction or a singular matrix's vector. Up to eight short equations only stop early for a whole one, since all their digits take microseconds. Small null vectors and contradictions come early too. But if an equation before a contradiction is a combination of earlier ones, showing that the contradiction is the first takes further solutions, which may be large.
-- **A right guess gets the very same numbers as no guess, and sooner.** That it comes back in lowest terms is only tested. So is it that a singular matrix gets the same vector, and that a right side of zeros takes one step.
+- **A right guess gets the very same numbers as no guess, and sooner.** That includes coming back in lowest terms, and getting the same vector if the matrix is singular.
 
 The tests compare answers with Cramer's rule, plain elimination and known answers, and include matrices that were made to be unlucky. They lower the size at which a denominator is found jointly, so that those answers are compared too. `solve_all` is compared with a plain model of its rules, also with unlucky primes and with no prime left. Three scripts check answers and their lowest terms by plain arithmetic, in optimized builds. test/generated.sh solves systems of 13 shapes and up to 230 equations, and test/full_size.sh solves fixed ones of up to 1,000, with and without AVX-512. Both also offer right and wrong guesses. test/shapes.sh solves systems of up to 5,000 equations whose pivots and contradictions were planted. A fourth, test/user.sh, adds the package to a project of its own, sees that no unproved guard is reported, and releases a program that relies on the claims. slow/readme.sh, which is run by hand, releases the examples above and checks what they print.
 
