@@ -1,8 +1,5 @@
 # Notes
 
-## Open questions
-- Is it all right that a singular matrix is still called singular when the guess satisfies every equation? The ticket says to give such a guess back, but `:unique` would then call it the only solution, against rule 3. So the answer is `solve`'s, and it takes as long, since the guess doesn't help to find the vector.
-
 ## Rules that must always hold
 1. A solution that I'm given satisfies every one of my equations exactly, and its denominator is positive.
 2. If I'm told that my matrix is singular, I get a vector that isn't zero and that the matrix sends to zero.
@@ -20,7 +17,7 @@ These are for `solve_all` and `solve_all_big`, which take a system of any shape:
 These are for `solve_with_guess` and `solve_big_with_guess`, which keep rules 1 to 6 too:
 
 10. A wrong guess never changes my answer, however close it is. It only costs me time.
-11. A right guess spares me the wait for its digits.
+11. A right guess spares me the wait for its digits, unless the matrix is singular or the guess is far longer than the answer.
 
 ## Other rules
 - A guess that satisfies every equation is right even if it has a common factor or a negative denominator. It comes back as the same fractions, in the form that rules 1 and 5 ask for.

@@ -224,6 +224,7 @@ test "a system that isn't square is refused, whatever the guess" {
 
 test "a singular matrix is shown up, though the guess satisfies every equation" {
   expect offer([[1, 2], [2, 4]], [3, 6], fractions([1, 1], 1)) == :singular(integers([-2, 1]))
+  expect offer([[1, 2], [2, 4]], [1, 2], fractions([1, 0], 1)) == :singular(integers([-2, 1]))
   expect offer([[0]], [0], fractions([0], 1)) == :singular(integers([1]))
 }
 
