@@ -143,7 +143,7 @@ If you need it proved, call `solve_all` or `solve_all_big`. Their solution is th
 - **A small answer takes few digits,** whether it's whole, a fraction or a singular matrix's vector. Up to eight short equations only stop early for a whole one, since all their digits take microseconds. Small null vectors and contradictions come early too. But if an equation before a contradiction is a combination of earlier ones, showing that the contradiction is the first takes further solutions, which may be large.
 - **A right guess gets the very same numbers as no guess, and sooner.** That includes coming back in lowest terms, and getting the same vector if the matrix is singular.
 
-The tests compare answers with Cramer's rule, plain elimination and known answers, and include matrices that were made to be unlucky. They lower the size at which a denominator is found jointly, so that those answers are compared too. `solve_all` is compared with a plain model of its rules, also with unlucky primes and with no prime left. Three scripts check answers and their lowest terms by plain arithmetic, in optimized builds. test/generated.sh solves systems of 13 shapes and up to 230 equations, and test/full_size.sh solves fixed ones of up to 1,000, with and without AVX-512. Both also offer right and wrong guesses. test/shapes.sh solves systems of up to 5,000 equations whose pivots and contradictions were planted. A fourth, test/user.sh, adds the package to a project of its own, sees that no unproved guard is reported, and releases a program that relies on the claims. slow/readme.sh, which is run by hand, releases the examples above and checks what they print.
+The tests compare answers with Cramer's rule, plain elimination and known answers, and include matrices that were made to be unlucky. They lower the size at which a denominator is found jointly, so that those answers are compared too. `solve_all` is compared with a plain model of its rules, also with unlucky primes and with no prime left. Three scripts check answers and their lowest terms by plain arithmetic, in optimized builds. test/generated.sh solves systems of 13 shapes and up to 230 equations, and test/full_size.sh solves fixed ones of up to 1,000, with and without AVX-512. Both also offer right and wrong guesses. test/shapes.sh solves systems of up to 5,000 equations whose pivots and contradictions were planted. A fourth, test/user.sh, adds the package to a project of its own, sees that no unproved guard is reported, and releases a program that relies on the claims. test/readme.sh runs the examples above, and checks that they print what's shown. slow/readme.sh, which is run by hand, releases them too.
 
 ## Speed
 These are for random dense systems, on four cores of a Xeon with AVX-512. One core takes two to four times as long, and without AVX-512 it takes about twice as long. To repeat them, run `stet build bench/main.stet -o tmp/bench`, and then `tmp/bench 500`.
