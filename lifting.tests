@@ -304,6 +304,30 @@ test "a tall system shows the first equation that fails, for each right side" {
     == solutions([0, 1], [], outcomes)
 }
 
+test "an equation that's listed again gets no weight, unless it's the first to fail" {
+  rows = List<List<Int>>.filled(3, [2, 1]) + List.filled(3, [1, -3]) + [[1, 1]]
+  rights: List<List<Int>> = [[1, 1, 1, 2, 2, 2, 1], [1, 1, 1, 2, 2, 3, 1], [3, 3, 3, -2, -2, -2, 2]]
+  outcomes = [
+    contradiction([-4, 0, 0, 1, 0, 0, 7]),
+    contradiction([0, 0, 0, -1, 0, 1, 0]),
+    solved([1, 1], 1),
+  ]
+  expect solve_both(rows, 2, rights) == solutions([0, 1], [], outcomes)
+}
+
+test "multiples and sums of earlier equations get no weight" {
+  rows: List<List<Int>> = [[2, 1], [4, 2], [-2, -1], [1, -3], [3, -2], [1, 1]]
+  expect solve_both(rows, 2, [[1, 2, -1, 2, 3, 1]])
+    == solutions([0, 1], [], [contradiction([-4, 0, 0, 1, 0, 7])])
+}
+
+test "an equation that's only a repeat modulo the first prime gets its weight" {
+  p = 16_769_023
+  rows = List<List<Int>>.filled(3, [1, 1]) + [[1, 1 + p], [1, 2], [0, 1]]
+  expect solve_both(rows, 2, [List.filled(6, 1)])
+    == solutions([0, 1], [], [contradiction([1, 0, 0, -1, 0, p])])
+}
+
 test "a wide system has a null vector for each free unknown" {
   null_vectors: List<List<Int>> = [[1, 0, 0, 0, 0], [0, -2, 1, 0, 0], [0, -5, 0, 4, 2]]
   expect solve_both([[0, 2, 4, 1, 3], [0, 4, 8, 5, 0]], 5, [[1, 1]])
