@@ -42,11 +42,11 @@ pub type Basis {
   pub readonly columns: read Split,
 
   // The pivots' columns, and then just the pivots' rows of those.
-  tall: Grid,
+  pub readonly tall: Grid,
   square: Grid,
 
   // Without this, each solution takes a plain elimination.
-  inverse: Direct?,
+  pub readonly inverse: Direct?,
 }
   claim @matrix.size() == @rows.size and @matrix.has_width(@columns.size)
   claim are_independent(@matrix.values(), @columns.size, @columns.pivots)
@@ -65,6 +65,11 @@ pub spec fn is_dependence(rows: [List<Int>], columns: Split, free: Int, vector: 
     and vector[free] > 0
     and is_zero_from(vector, free + 1)
     and every j, entry in vector { j == free or entry == 0 or columns.pivots.has(j) }
+}
+
+// Whether this row is a combination of the rows before it.
+pub spec fn Basis.is_redundant(self, i: Int) -> Bool {
+  linear.depends(linear.transposed(@matrix.values(), @columns.size), @rows.size, i)
 }
 
 // The rows and columns have to come from the matrix's profile modulo this prime, or from its true

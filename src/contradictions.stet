@@ -7,6 +7,7 @@ import ./exact
 import ./linear { Vector, values }
 import ./matrix { Matrix, sends_by_dots, values_have_width }
 import ./prime { Prime }
+import ./repeats
 import ./rules
 import ./split { Split }
 
@@ -71,7 +72,7 @@ fn confirm_pivots(basis: Basis, by_rows: Basis, doubtful: [Size]) fails Unlucky 
 
   // Either way takes one solution for each row in its list, so this takes the shorter list.
   last = doubtful.max() else return
-  passed = basis.rows.others.filter(i => i < last)
+  passed = repeats.unexplained(basis, basis.rows.others.filter(i => i < last))
   if passed.size > doubtful.size {
     if not are_set_apart(basis, doubtful) { fail Unlucky {} }
   } else {

@@ -165,7 +165,7 @@ pub fn Matrix.residues(self, prime: Prime) -> List<List<Residue>> {
   parallel.filled_by(@size(), i => @row_residues(i, prime))
 }
 
-fn Matrix.row_residues(self, i: Size, prime: Prime) -> List<Residue> {
+pub fn Matrix.row_residues(self, i: Size, prime: Prime) -> List<Residue> {
   require i < @size()
   claim result.size == @values()[i].size
   claim every j, entry in @values()[i] { (entry - result[j]) % prime.value == 0 }

@@ -55,19 +55,26 @@ fn is_odd_prime(n: Size) -> Bool {
 
 // Returns the digit whose product with this one is 1, modulo the prime, or 0 for 0.
 pub inline fn Prime.reciprocal(self, digit: F64) -> F64 {
+  (numerator, denominator) = @fraction(digit, 1.0)
+  @radix.reduce(numerator * denominator)
+}
+
+// Returns a numerator that's within the limit and a small denominator, whose quotient is this digit
+// modulo the prime. Either may be negative.
+pub inline fn Prime.fraction(self, digit: F64, limit: F64) -> (F64, F64) {
   // This is Euclid's algorithm. Each remainder is its cofactor times the digit, modulo the prime.
   var earlier = @radix.base, later = digit, earlier_cofactor = 0.0, later_cofactor = 1.0
 
   // A remainder is at most half of the one before, and a digit has fewer bits than this.
   for _ in 0..24 {
-    if later.abs() <= 1.0 { break }
+    if later.abs() <= limit { break }
     factor = -(earlier / later).round_half_even()
     (earlier, later) = (later, factor.mul_add(later, earlier))
     (earlier_cofactor, later_cofactor) =
       (later_cofactor, factor.mul_add(later_cofactor, earlier_cofactor))
   }
 
-  @radix.reduce(later * later_cofactor)
+  (later, later_cofactor)
 }
 
 // Returns how many rows to give a thread at once, if each takes this many products. Less work than

@@ -1,0 +1,127 @@
+// Spots the rows that repeat an earlier row, or are a small combination of a few, without lifting.
+// The weights are proposed modulo the prime, and then checked exactly.
+import big { Integer }
+import parallel
+import ./basis { Basis }
+import ./block { width, zero_row }
+import ./factors { Factors }
+import ./matrix { Matrix }
+import ./prime { Prime }
+import ./radix { whole_digit }
+
+// A combination of more rows than this is checked faster after lifting.
+const most_terms = 32
+
+// A digit stands for at most one fraction whose two parts are within this.
+const weight_limit = 2047.0
+
+data Term { row: Size, weight: i32 }
+
+// Returns the rows that it can't show to be combinations of the rows before them.
+pub fn unexplained(basis: Basis, rows: [Size]) -> List<Size> {
+  proved require every i in rows { i < basis.rows.size }
+  claim every i in result { rows.has(i) }
+  claim every i in rows { result.has(i) or basis.is_redundant(i) }
+
+  inverse = basis.inverse else return copy rows
+  bands = parallel.filled_by(rows.size.ceil_div(width), band => {
+    not_made_of_pivots(basis, inverse.factors, rows.chunk_up_to(band, width))
+  })
+
+  not_repeated(basis, inverse.factors.prime, bands.join([]))
+}
+
+// Returns the rows that don't turn out to be small combinations of a few pivots' rows.
+fn not_made_of_pivots(basis: Basis, factors: Factors, rows: [Size]) -> List<Size> {
+  var vectors = List.filled(factors.rank.round_up(width), zero_row), rest = List<Size>()
+  for lane, i in rows {
+    for j, digit in row_digits(basis, i, factors.prime) { vectors[j][lane] = F32(digit) }
+  }
+
+  factors.multiply_rows(edit vectors)
+  for lane, i in rows {
+    var terms = List<Term>()
+    for k, source in factors.order {
+      if vectors[k][lane] == 0.0 { continue }
+      terms.push(Term {
+        row: basis.rows.pivots[source],
+        weight: whole_digit(F64(vectors[k][lane])),
+      })
+
+      if terms.size > most_terms { break }
+    }
+
+    if not is_made_of(basis, i, terms, factors.prime) { rest.push(i) }
+  }
+
+  rest
+}
+
+// Returns the rows that aren't repeats or small multiples of an earlier one of them. That keeps a
+// row whose weights are long from being lifted each time that it's listed.
+fn not_repeated(basis: Basis, prime: Prime, rows: [Size]) -> List<Size> {
+  directions =
+    parallel.filled_by(rows.size, k => direction(row_digits(basis, rows[k], prime), prime))
+  var firsts = Map<List<i32>, (Size, F64)>(), listings = Map<Term, Size>()
+  proposals = List.filled_by(rows.size, k => {
+    (lead, digits) = directions[k]
+    (first, reciprocal) = firsts.get_or_insert_by(digits, () => (rows[k], prime.reciprocal(lead)))
+    multiple = Term { row: first, weight: whole_digit(prime.radix.reduce(lead * reciprocal)) }
+    listed = listings.get_or_insert(multiple, rows[k])
+    (rows[k], if listed < rows[k] { Term { row: listed, weight: 1 } } else { multiple })
+  })
+
+  parallel
+    .filter(proposals, ((i, term)) => not is_made_of(basis, i, [term], prime))
+    .map(left => left.0)
+}
+
+// Returns the first digit that isn't zero, and all the digits divided by it.
+fn direction(digits: [F64], prime: Prime) -> (F64, List<i32>) {
+  lead = digits.first_where(digit => digit != 0.0) else 0.0
+  reciprocal = prime.reciprocal(lead)
+  (lead, digits.map(digit => whole_digit(prime.radix.reduce(digit * reciprocal))))
+}
+
+// Returns a row's entries in the pivots' columns, modulo the prime.
+fn row_digits(basis: Basis, i: Size, prime: Prime) -> List<F64> {
+  basis.tall.matrix().row_residues(i, prime).map(residue => prime.radix.reduce(F64(residue)))
+}
+
+// Returns true if row `i` is made of earlier rows, by small fractions that have these digits.
+fn is_made_of(basis: Basis, i: Size, digits: [Term], prime: Prime) -> Bool {
+  if digits.size > most_terms or digits.any(term => term.row >= i) { return false }
+
+  var scale = 1.0
+  for term in digits {
+    scale *= prime.fraction(prime.radix.reduce(scale * F64(term.weight)), weight_limit).1.abs()
+    if scale > weight_limit { return false }
+  }
+
+  var terms = digits.map(term => {
+    Term { row: term.row, weight: whole_digit(prime.radix.reduce(scale * F64(term.weight))) }
+  })
+
+  terms.push(Term { row: i, weight: whole_digit(-scale) })
+  for j in 0..basis.columns.size {
+    if not cancel_at(basis.matrix, terms, j) { return false }
+  }
+
+  true
+}
+
+// Returns true if the weighted rows add up to exactly zero in one column.
+fn cancel_at(matrix: Matrix, terms: [Term], j: Size) -> Bool {
+  match matrix {
+    :words(rows) => {
+      var sum: i128 = 0
+      for term in terms { sum += i128(rows[term.row][j]) * term.weight }
+      sum == 0
+    }
+    :large(rows) => {
+      var sum = Integer.from_int(0)
+      for term in terms { sum = sum.add(rows[term.row][j].mul_int(term.weight)) }
+      sum.is_zero()
+    }
+  }
+}
