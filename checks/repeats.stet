@@ -93,7 +93,7 @@ fn padded(
 }
 
 fn check_drawn(edit rng: random.Rng, call: Call, kind: Kind, position: Position) {
-  size = rng.between(180, 220)
+  size = rng.between(280, 320)
   equations =
     random_rows(edit rng, size + 1, size + 1, if kind is :long_multiple { 33 } else { 52 })
   (all, places) = padded(edit rng, kind, position, equations)
@@ -107,8 +107,9 @@ fn check_drawn(edit rng: random.Rng, call: Call, kind: Kind, position: Position)
     fail Wrong { what: "{title}: the weights changed" }
   }
 
-  // A large solution for each equation would take about a hundred times as long.
-  compare(title, found, alone, 20.0)
+  // A large solution for each equation would take over 200 times as long. Two kinds take a short
+  // one.
+  compare(title, found, alone, if kind is :long_multiple | :all_terms { 60.0 } else { 12.0 })
 }
 
 // One equation is a combination only by long weights, which takes one large solution to show.

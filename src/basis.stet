@@ -2,14 +2,15 @@
 // inverted once, and each solution is then checked against the other equations.
 import big { Integer }
 import parallel
+import ./bounds { Bounds }
 import ./candidate { Solution }
 import ./direct { Direct }
 import ./exact
 import ./independence
 import ./linear { are_columns, are_independent, is_only_at, is_zero_from, solves, values }
 import ./matrix { Grid, Matrix, sends_by_dots, values_have_width }
-import ./prime { Prime }
-import ./search
+import ./prime { Prime, largest_prime }
+import ./search { Effort }
 import ./small
 import ./split { Split }
 
@@ -18,8 +19,11 @@ const zero = Integer.from_int(0)
 // The profile wasn't the true one, so the search has to start again with another prime.
 pub data Unlucky {}
 
+// A solution takes more than the effort that was allowed for it.
+pub data Unfinished {}
+
 // Returns the parts of an answer, unless one of them is missing.
-pub fn all_found<T: Owned>(take parts: List<T?>) -> List<T> fails Unlucky {
+fn all_found<T: Owned>(take parts: List<T?>) -> List<T> fails Unlucky {
   claim if succeeds {
     result.size == (old parts).size
       and every k, part in old parts { part is some(found) and identical(result[k], found) }
@@ -34,6 +38,14 @@ pub fn all_found<T: Owned>(take parts: List<T?>) -> List<T> fails Unlucky {
   }
 
   all
+}
+
+// Finds `count` parts of an answer with full effort, on all cores.
+pub inline fn find_all<T: Owned>(count: Size, find: pure fn(Size) -> T? fails Unfinished) -> List<T>
+    fails Unlucky {
+  all_found(parallel.filled_by(count, k => find(k) catch Unfinished(_) {
+    panic("it had no limit")
+  }))
 }
 
 pub type Basis {
@@ -132,11 +144,18 @@ pub fn unit_vector(size: Size, at: Size) -> List<Integer> {
   List.filled_by(size, i => Integer.from_int(Int(i == at)))
 }
 
+// Returns about how many direct steps take as long as the largest solution for short right entries.
+pub fn Basis.large_cost(self) -> Size {
+  bounds = Bounds(@square.matrix(), List.filled(@rows.pivots.size, zero))
+  candidate.digits_enough(bounds, largest_prime) / 4
+}
+
 // Returns the solution of the pivots' equations whose free unknowns are zero, if it satisfies the
 // first `count` equations of the system.
-pub fn Basis.solve(self, right: [Integer], count: Size) -> Solution? {
+pub fn Basis.solve(self, right: [Integer], count: Size, effort: Effort = :full) -> Solution?
+    fails Unfinished {
   proved require count <= right.size, right.size == @rows.size
-  claim if result is some(found) {
+  claim if succeeds and result is some(found) {
     solves(
       @matrix.values(),
       @columns.size,
@@ -148,7 +167,7 @@ pub fn Basis.solve(self, right: [Integer], count: Size) -> Solution? {
   }
 
   picked = @rows.pivots.map(i => right[i])
-  Solution { numerators, denominator } = @solve_square(picked)
+  Solution { numerators, denominator } = @solve_square(picked, effort)
   is_met = @rows.others.is_empty()
     or exact.check(@tall.matrix().first_rows(count), numerators, denominator, right[..count])
   if not is_met { return none }
@@ -190,10 +209,15 @@ fn spread(take numbers: List<Integer>, columns: Split) -> List<Integer> {
   all
 }
 
-fn Basis.solve_square(self, right: [Integer]) -> Solution {
+fn Basis.solve_square(self, right: [Integer], effort: Effort) -> Solution fails Unfinished {
   proved require right.size == @rows.pivots.size
-  claim result.denominator.value() > 0 and result.numerators.size == right.size
-  claim @square.matrix().sends(result.numerators, result.denominator.value(), right)
+  claim if succeeds {
+    result.denominator.value() > 0 and result.numerators.size == right.size
+  }
+
+  claim if succeeds {
+    @square.matrix().sends(result.numerators, result.denominator.value(), right)
+  }
 
   if right.is_empty() {
     return Solution { numerators: [], denominator: Integer.from_int(1) }
@@ -205,24 +229,26 @@ fn Basis.solve_square(self, right: [Integer]) -> Solution {
   }
 
   answer = match @inverse {
-    some(inverse) => search.solve_with(inverse, @square.matrix(), right)
-    none => some(search.eliminate(@square.matrix(), right))
+    some(inverse) => search.solve_with(inverse, @square.matrix(), right, effort)
+      else fail Unfinished {}
+    none => search.eliminate(@square.matrix(), right)
   }
 
-  some(:unique(solution)) = answer else panic("the pivots' square has an inverse")
+  :unique(solution) = answer else panic("the pivots' square has an inverse")
   solution
 }
 
 // Returns the null vector that's positive at this free unknown, and zero at the other free ones and
 // after it. If there's none, the column isn't a combination of earlier ones: the prime was unlucky.
-pub fn Basis.null_vector(self, free: Size) -> List<Integer>? {
+pub fn Basis.null_vector(self, free: Size, effort: Effort = :full) -> List<Integer>?
+    fails Unfinished {
   proved require @columns.others.has(free)
-  claim if result is some(vector) {
+  claim if succeeds and result is some(vector) {
     is_dependence(@matrix.values(), @columns, free, values(vector))
   }
 
   right = @matrix.column(free).map(entry => entry.neg())
-  Solution { numerators, denominator } = try @solve(right, right.size)
+  Solution { numerators, denominator } = try @solve(right, right.size, effort)
   if numerators[free..].any(entry => not entry.is_zero()) { return none }
 
   spec before = values(numerators)
@@ -244,5 +270,5 @@ pub fn Basis.null_vectors(self, free: [Size]) -> List<List<Integer>> fails Unluc
     }
   }
 
-  all_found(parallel.filled_by(free.size, k => @null_vector(free[k])))
+  find_all(free.size, k => @null_vector(free[k]))
 }

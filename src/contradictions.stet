@@ -1,15 +1,13 @@
 // Finds the weights that show that an equation can't hold together with those before it. They're a
 // null vector of the transposed matrix, so right sides that fail at one equation share them.
 import big { Integer }
-import parallel
-import ./basis { Basis, Unlucky, is_dependence, unit_vector }
+import ./basis { Basis, Unfinished, Unlucky, is_dependence }
 import ./exact
 import ./linear { Vector, values }
 import ./matrix { Matrix, sends_by_dots, values_have_width }
 import ./prime { Prime }
-import ./repeats
+import ./row_pivots { flipped, stands_alone }
 import ./rules
-import ./split { Split }
 
 part proofs/contradictions
 
@@ -47,7 +45,7 @@ pub fn Contradictions.new(basis: Basis, conflicts: [Size?], prime: Prime?) -> Co
   first = basis.rows.others[0]
   doubtful =
     basis.rows.pivots.filter(i => i > first and weights.any(vector => not vector[i].is_zero()))
-  confirm_pivots(basis, by_rows, doubtful)
+  row_pivots.confirm(basis, by_rows, doubtful)
   prove every i in 0..first { basis.rows.pivots.has(i) }
   prove every i in 0..first { stands_alone(basis, i) } by {
     linear.pivot_stands_alone(flipped(basis), basis.rows.size, basis.rows.pivots, i)
@@ -62,60 +60,13 @@ pub fn Contradictions.new(basis: Basis, conflicts: [Size?], prime: Prime?) -> Co
   Contradictions { basis, equations, weights }
 }
 
-// Shows that none of these pivots' rows is a combination of the rows before it. The pivots' rows
-// are independent, but an unlucky prime may have passed over a row that should have had a pivot.
-fn confirm_pivots(basis: Basis, by_rows: Basis, doubtful: [Size]) fails Unlucky {
-  proved require is_flipped(by_rows, basis), every i in doubtful { basis.rows.pivots.has(i) }
-  claim if succeeds {
-    every i in doubtful { stands_alone(basis, i) }
-  }
-
-  // Either way takes one solution for each row in its list, so this takes the shorter list.
-  last = doubtful.max() else return
-  passed = repeats.unexplained(basis, basis.rows.others.filter(i => i < last))
-  if passed.size > doubtful.size {
-    if not are_set_apart(basis, doubtful) { fail Unlucky {} }
-  } else {
-    weights = by_rows.null_vectors(passed)
-    prove every pivot in doubtful { stands_alone(basis, pivot) } by {
-      passed_rows_depend(flipped(basis), basis.rows, passed, weights, pivot)
-    }
-  }
-}
-
-fn are_set_apart(basis: Basis, rows: [Size]) -> Bool {
-  proved require every i in rows { i < basis.rows.size }
-  claim if result {
-    every i in rows { stands_alone(basis, i) }
-  }
-
-  not parallel.filled_by(rows.size, k => is_set_apart(basis, rows[k])).has(false)
-}
-
-// Returns true if it finds a vector that the earlier rows send to zero, and this one doesn't.
-fn is_set_apart(basis: Basis, i: Size) -> Bool {
-  proved require i < basis.rows.size
-  claim if result { stands_alone(basis, i) }
-
-  unit = unit_vector(basis.rows.size, i)
-  found = basis.solve(unit, i + 1) else return false
-  proof linear.row_stands_alone(
-    basis.matrix.values(),
-    basis.columns.size,
-    values(found.numerators),
-    found.denominator.value(),
-    values(unit),
-    i,
-  )
-  true
-}
-
 // Returns the weights for a right side, if this really is the first equation at which it fails.
-pub fn Contradictions.of(self, right: [Integer], equation: Size) -> List<Integer>? {
+pub fn Contradictions.of(self, right: [Integer], equation: Size) -> List<Integer>?
+    fails Unfinished {
   spec rows = @basis.matrix.values()
   spec width = @basis.columns.size
   proved require right.size == @basis.rows.size
-  claim if result is some(given) {
+  claim if succeeds and result is some(given) {
     rules.is_contradiction(rows, width, values(right), values(given))
       and equation < rows.size
       and rules.blames(rows, width, values(right), values(given), equation)

@@ -32,7 +32,7 @@ test "a contradiction has the model's weights" (
 
 test "a pivot's row is only given a weight if no row that was passed over could stand in for it" {
   // With one such row, that row is looked at. With more, the pivot's row is.
-  count = each(1, 2)
+  count = each(1, 2, 40)
   right = List.filled(count, 0) + [0, 1]
   expect attempt(List.filled(count, [0]) + [[1], [1]], 1, right)
     == integers(List.filled(count, 0) + [-1, 1])

@@ -16,7 +16,7 @@ import ./radix { Radix, products_per_carry, whole_digit }
 type StoredRun = [F32; 8]
 
 pub type Direct {
-  pub readonly factors: Factors,
+  pub readonly factors: Frozen<Factors>,
   pub readonly lengths: Lengths,
 
   // For each equation, the right side minus the left, divided by p once for each place so far.
@@ -25,7 +25,7 @@ pub type Direct {
 
   // The lowest digits of a matrix of big integers. A run of places is lifted from these alone, and
   // only then are the whole entries read.
-  runs: List<List<StoredRun>>,
+  runs: Frozen<List<List<StoredRun>>>,
 }
   claim @errors.size == @factors.order.size
   claim every row in @runs { row.size == @errors.size }
@@ -77,10 +77,10 @@ pub fn Direct.new(matrix: Matrix, right: [Integer], prime: Prime) -> Direct {
     matrix.column(factors.rank).map(entry => entry.neg())
   }
 
-  Direct { factors, lengths, errors, reducer, runs }
+  Direct { factors: Frozen.of(factors), lengths, errors, reducer, runs: Frozen.of(runs) }
 }
 
-// Returns a copy that solves for another right side, with no need to invert the matrix again.
+// Returns one that solves for another right side, and shares this one's inverse.
 pub fn Direct.with_right(self, take right: List<Integer>) -> Direct {
   proved require right.size == @errors.size
   claim every matrix: Matrix {

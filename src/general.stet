@@ -1,8 +1,7 @@
 // Solves a system of any shape, for any number of right sides. A profile modulo a prime says where
 // the pivots and the contradictions are, and each part of the answer then confirms some of that.
 import big { Integer }
-import parallel
-import ./basis { Basis, Unlucky, all_found, is_dependence }
+import ./basis { Basis, Unlucky, Unfinished, find_all, is_dependence }
 import ./candidate { Solution }
 import ./contradictions { Contradictions }
 import ./elimination
@@ -69,9 +68,8 @@ fn attempt(prime: Prime?, matrix: Matrix, unknowns: Size, rights: Matrix) -> Sol
   basis = Basis(matrix, profile.rows, profile.columns, prime)
   null_vectors = basis.null_vectors(profile.columns.others)
   contradictions = Contradictions(basis, profile.conflicts, prime)
-  outcomes = all_found(parallel.filled_by(rights.size(), k => {
-    find_outcome(contradictions, rights, profile.conflicts, k)
-  }))
+  outcomes =
+    find_all(rights.size(), k => find_outcome(contradictions, rights, profile.conflicts, k))
 
   pivots = profile.columns.pivots
   found = Solutions { rank: pivots.size, pivots, null_vectors, outcomes }
@@ -86,11 +84,11 @@ fn find_outcome(
   rights: Matrix,
   conflicts: [Size?],
   k: Int,
-) -> Outcome? {
+) -> Outcome? fails Unfinished {
   spec basis = contradictions.basis
   proved require rights.has_width(basis.rows.size), conflicts.size == rights.size()
   proved require 0 <= k < rights.size()
-  claim if result is some(outcome) {
+  claim if succeeds and result is some(outcome) {
     is_checked(outcome, basis.matrix.values(), basis.columns, rights.values()[k])
   }
 

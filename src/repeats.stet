@@ -15,20 +15,42 @@ const most_terms = 32
 // A digit stands for at most one fraction whose two parts are within this.
 const weight_limit = 2047.0
 
+const batch_size = 32 * width
+
 data Term { row: Size, weight: i32 }
 
-// Returns the rows that it can't show to be combinations of the rows before them.
-pub fn unexplained(basis: Basis, rows: [Size]) -> List<Size> {
+// The rows so far that aren't small combinations of pivots' rows, as they are modulo the prime.
+data Seen {
+  // For each direction, its first row and the reciprocal of that row's leading digit.
+  firsts: Map<List<i32>, (Size, F64)> = Map(),
+
+  // For each multiple of such a row, the row that first listed it.
+  listings: Map<Term, Size> = Map(),
+}
+
+// Returns the rows that it can't show to be combinations of the rows before them. It stops looking
+// once there are more than `most` of those.
+pub fn unexplained(basis: Basis, rows: [Size], most: Int) -> List<Size> {
   proved require every i in rows { i < basis.rows.size }
   claim every i in result { rows.has(i) }
   claim every i in rows { result.has(i) or basis.is_redundant(i) }
 
   inverse = basis.inverse else return copy rows
-  bands = parallel.filled_by(rows.size.ceil_div(width), band => {
-    not_made_of_pivots(basis, inverse.factors, rows.chunk_up_to(band, width))
-  })
+  var seen = Seen {}, rest = List<Size>()
+  for batch in rows.chunks(batch_size) {
+    if rest.size > most {
+      rest.extend(batch)
+      continue
+    }
 
-  not_repeated(basis, inverse.factors.prime, bands.join([]))
+    bands = parallel.filled_by(batch.size.ceil_div(width), band => {
+      not_made_of_pivots(basis, inverse.factors, batch.chunk_up_to(band, width))
+    })
+
+    rest += not_repeated(basis, inverse.factors.prime, bands.join([]), edit seen)
+  }
+
+  rest
 }
 
 // Returns the rows that don't turn out to be small combinations of a few pivots' rows.
@@ -57,17 +79,17 @@ fn not_made_of_pivots(basis: Basis, factors: Factors, rows: [Size]) -> List<Size
   rest
 }
 
-// Returns the rows that aren't repeats or small multiples of an earlier one of them. That keeps a
+// Returns the rows that aren't repeats or small multiples of one that was seen before. That keeps a
 // row whose weights are long from being lifted each time that it's listed.
-fn not_repeated(basis: Basis, prime: Prime, rows: [Size]) -> List<Size> {
+fn not_repeated(basis: Basis, prime: Prime, rows: [Size], edit seen: Seen) -> List<Size> {
   directions =
     parallel.filled_by(rows.size, k => direction(row_digits(basis, rows[k], prime), prime))
-  var firsts = Map<List<i32>, (Size, F64)>(), listings = Map<Term, Size>()
   proposals = List.filled_by(rows.size, k => {
     (lead, digits) = directions[k]
-    (first, reciprocal) = firsts.get_or_insert_by(digits, () => (rows[k], prime.reciprocal(lead)))
+    (first, reciprocal) =
+      seen.firsts.get_or_insert_by(digits, () => (rows[k], prime.reciprocal(lead)))
     multiple = Term { row: first, weight: whole_digit(prime.radix.reduce(lead * reciprocal)) }
-    listed = listings.get_or_insert(multiple, rows[k])
+    listed = seen.listings.get_or_insert(multiple, rows[k])
     (rows[k], if listed < rows[k] { Term { row: listed, weight: 1 } } else { multiple })
   })
 

@@ -9,7 +9,11 @@ fn left_over(rows: [List<Int>], unknowns: Size) -> List<Size> {
   large = enlarged(rows)
   matrix = each(Matrix.words(rows), Matrix.large(large))
   profile = Profile(matrix, unknowns, :words([]), largest_prime)
-  unexplained(Basis(matrix, profile.rows, profile.columns, largest_prime), profile.rows.others)
+  unexplained(
+    Basis(matrix, profile.rows, profile.columns, largest_prime),
+    profile.rows.others,
+    rows.size,
+  )
 }
 
 test "zeros, repeats, multiples, fractions and sums are explained" {

@@ -12,6 +12,13 @@ import ./prime { Prime, largest_prime }
 // A system's only solution, or else a vector that isn't zero and that its matrix sends to zero.
 pub type Answer = unique(Solution) | singular(List<Integer>)
 
+// How far a search goes.
+pub type Effort =
+  | full
+
+  // It takes only direct steps, and gives up once it has this many digits.
+  | direct(Size)
+
 // Whether the answer is true of the system. It doesn't say that a solution is the only one.
 pub spec fn holds(answer: Answer, matrix: Matrix, right: [Integer]) -> Bool {
   match answer {
@@ -44,13 +51,19 @@ fn search_from(first: Prime, matrix: Matrix, right: [Integer]) -> Answer {
   }
 }
 
-// Solves a square system whose matrix has been inverted already, modulo some prime.
-pub fn solve_with(inverse: Direct, matrix: Matrix, right: [Integer]) -> Answer? {
+// Solves a square system whose matrix has been inverted already, modulo some prime. Returns none if
+// that takes more effort.
+pub fn solve_with(
+  inverse: Direct,
+  matrix: Matrix,
+  right: [Integer],
+  effort: Effort = :full,
+) -> Answer? {
   proved require inverse.suits(matrix), matrix.size() == right.size
   claim if result is some(answer) { holds(answer, matrix, right) }
 
   var expansion = Expansion.starting_at(inverse.with_right(right))
-  lift_to_answer(edit expansion, matrix, right)
+  lift_to_answer(edit expansion, matrix, right, effort: effort)
 }
 
 // The last resort, which needs no prime.
@@ -71,12 +84,13 @@ pub fn eliminate(matrix: Matrix, right: [Integer]) -> Answer {
   confirm(answer, matrix, right) else panic("elimination is exact")
 }
 
-// Returns none if the expansion's prime turns out to be unlucky.
+// Returns none if the expansion's prime turns out to be unlucky, or the effort isn't enough.
 fn lift_to_answer(
   edit expansion: Expansion,
   matrix: Matrix,
   right: [Integer],
   joint_from: JointFrom = JointFrom {},
+  effort: Effort = :full,
 ) -> Answer? {
   proved require expansion.suits(matrix), matrix.size() == right.size
   claim if result is some(answer) { holds(answer, matrix, right) }
@@ -86,7 +100,11 @@ fn lift_to_answer(
 
   bounds = Bounds(matrix, expansion.right)
   enough = candidate.digits_enough(bounds, expansion.prime)
-  fold_at = expansion.fold_at(bounds, enough)
+  direct_count = match effort {
+    :full => expansion.fold_at(bounds, enough)
+    :direct(most) => most
+  }
+
   var jointly = candidate.digits_jointly(bounds, expansion.rank, expansion.prime, joint_from)
   loop {
     decreases enough - expansion.count
@@ -112,10 +130,13 @@ fn lift_to_answer(
     }
 
     var next = min(next_guess_at(expansion.count, enough), jointly else enough)
-    if expansion.count < fold_at {
-      next = min(next, fold_at)
+    if expansion.count < direct_count {
+      next = min(next, direct_count)
     } else {
-      expansion.fold(matrix, enough)
+      match effort {
+        :full => expansion.fold(matrix, enough)
+        :direct(_) => return none
+      }
     }
 
     if not expansion.lift(matrix, next) { return none }

@@ -109,6 +109,18 @@ test "one inverse serves any number of right sides" (size: LongSize, bits: u8, s
   }
 }
 
+test "a limit on the digits gives the same answer or none" (size: LongSize, most: u8, seed: Int) {
+  var rng = random.new(seed)
+  rows = random_rows(edit rng, size, 1 << 30)
+  right = integers(random_numbers(edit rng, size, 1000))
+  (answer, count) = attempt(rows, right, largest_prime)
+
+  var expansion = Expansion.new(:words(rows), right, largest_prime)
+  found = lift_to_answer(edit expansion, :words(rows), right, effort: :direct(most))
+  expect expansion.count <= max(most, 1)
+  expect found == answer or (found is none and most < count)
+}
+
 // Tries the largest prime, with a joint guess however few the unknowns are.
 fn attempt_jointly(rows: [List<Int>], right: [Integer]) -> (Answer?, Size) {
   var expansion = Expansion.new(:words(rows), right, largest_prime)

@@ -1,21 +1,5 @@
-// Why a contradiction that passes its checks is the first, and weights only the rows that it may.
+// Why a contradiction that passes its checks is the first.
 part of contradictions
-
-// The transposed matrix, whose null vectors are weights that cancel the left sides.
-spec fn flipped(basis: Basis) -> [List<Int>] {
-  linear.transposed(basis.matrix.values(), basis.columns.size)
-}
-
-// Whether this row is no combination of the rows before it.
-spec fn stands_alone(basis: Basis, i: Int) -> Bool {
-  opaque
-  not linear.depends(flipped(basis), basis.rows.size, i)
-}
-
-// Whether `by_rows` is the basis of the transposed matrix.
-spec fn is_flipped(by_rows: Basis, basis: Basis) -> Bool {
-  by_rows.matrix.values() == flipped(basis) and identical(by_rows.columns, basis.rows)
-}
 
 // Equations that have a solution have no contradiction.
 proof fn solution_shows_agreement(
@@ -52,25 +36,4 @@ proof fn independent_rows_agree(
     right.size == rows.size
   require every i in 0..count { pivots.has(i) }
   claim rules.agree_before(rows, width, right, count)
-}
-
-// A pivot's row stands alone if each row that was passed over before it is made of earlier ones.
-proof fn passed_rows_depend(
-  columns: [List<Int>],
-  rows: Split,
-  passed: [Int],
-  weights: [List<Integer>],
-  pivot: Int,
-) {
-  require linear.are_independent(columns, rows.size, rows.pivots), rows.pivots.has(pivot)
-  require weights.size == passed.size,
-    every k, i in passed { is_dependence(columns, rows, i, values(weights[k])) }
-  require every i in rows.others { i > pivot or passed.has(i) }
-  claim not linear.depends(columns, rows.size, pivot)
-
-  prove every k, i in passed { linear.depends(columns, rows.size, i) } by {
-    linear.depends_by(columns, rows.size, i, Vector { entries: values(weights[k]) })
-  }
-
-  linear.pivot_stands_alone(columns, rows.size, rows.pivots, pivot)
 }
