@@ -1,4 +1,4 @@
-// Spots the rows that repeat an earlier row, or are a small combination of a few, without lifting.
+// Spots the rows that repeat earlier rows, or are a small combination of them, without lifting.
 // The weights are proposed modulo the prime, and then checked exactly.
 import big { Integer }
 import parallel
@@ -8,9 +8,10 @@ import ./factors { Factors }
 import ./matrix { Matrix }
 import ./prime { Prime }
 import ./radix { whole_digit }
+import ./total { Total }
 
-// A combination of more rows than this is checked faster after lifting.
-const most_terms = 32
+// A sum of this many words, each times its weight, fits in an i128.
+const most_terms = 1 << 32
 
 // A digit stands for at most one fraction whose two parts are within this.
 const weight_limit = 2047.0
@@ -53,7 +54,7 @@ pub fn unexplained(basis: Basis, rows: [Size], most: Int) -> List<Size> {
   rest
 }
 
-// Returns the rows that don't turn out to be small combinations of a few pivots' rows.
+// Returns the rows that don't turn out to be small combinations of the pivots' rows.
 fn not_made_of_pivots(basis: Basis, factors: Factors, rows: [Size]) -> List<Size> {
   var vectors = List.filled(factors.rank.round_up(width), zero_row), rest = List<Size>()
   for lane, i in rows {
@@ -69,8 +70,6 @@ fn not_made_of_pivots(basis: Basis, factors: Factors, rows: [Size]) -> List<Size
         row: basis.rows.pivots[source],
         weight: whole_digit(F64(vectors[k][lane])),
       })
-
-      if terms.size > most_terms { break }
     }
 
     if not is_made_of(basis, i, terms, factors.prime) { rest.push(i) }
@@ -112,7 +111,7 @@ fn row_digits(basis: Basis, i: Size, prime: Prime) -> List<F64> {
 
 // Returns true if row `i` is made of earlier rows, by small fractions that have these digits.
 fn is_made_of(basis: Basis, i: Size, digits: [Term], prime: Prime) -> Bool {
-  if digits.size > most_terms or digits.any(term => term.row >= i) { return false }
+  if digits.size >= most_terms or digits.any(term => term.row >= i) { return false }
 
   var scale = 1.0
   for term in digits {
@@ -125,25 +124,31 @@ fn is_made_of(basis: Basis, i: Size, digits: [Term], prime: Prime) -> Bool {
   })
 
   terms.push(Term { row: i, weight: whole_digit(-scale) })
-  for j in 0..basis.columns.size {
-    if not cancel_at(basis.matrix, terms, j) { return false }
+  match basis.matrix {
+    :words(rows) => words_cancel(rows, terms, basis.columns.size)
+    :large(rows) => large_cancel(rows, terms, basis.columns.size)
   }
-
-  true
 }
 
-// Returns true if the weighted rows add up to exactly zero in one column.
-fn cancel_at(matrix: Matrix, terms: [Term], j: Size) -> Bool {
-  match matrix {
-    :words(rows) => {
-      var sum: i128 = 0
-      for term in terms { sum += i128(rows[term.row][j]) * term.weight }
-      sum == 0
-    }
-    :large(rows) => {
-      var sum = Integer.from_int(0)
-      for term in terms { sum = sum.add(rows[term.row][j].mul_int(term.weight)) }
-      sum.is_zero()
+// Returns true if the weighted rows add up to exactly zero.
+fn words_cancel(rows: [List<Int>], terms: [Term], size: Size) -> Bool {
+  var sums = List.filled(size, i128(0))
+  for term in terms {
+    for j, entry in rows[term.row] { sums[j] += i128(entry) * term.weight }
+  }
+
+  sums.all(sum => sum == 0)
+}
+
+// The same for big integers. A total has no sign, so the terms of each sign are added up apart.
+fn large_cancel(rows: [List<Integer>], terms: [Term], size: Size) -> Bool {
+  var sums = List.filled(size, (Total.zero(), Total.zero()))
+  for term in terms {
+    for j, entry in rows[term.row] {
+      edit total = if (term.weight < 0) == entry.negative { sums[j].0 } else { sums[j].1 }
+      total.add(u64(Int(term.weight).abs()), entry.magnitude)
     }
   }
+
+  sums.all(((positive, negative)) => positive.to_nat() == negative.to_nat())
 }

@@ -32,6 +32,17 @@ test "rows are explained among more pivots than a band has" (seed: Int) {
   expect left_over(rows, 75) == []
 }
 
+test "a sum of all the rows is explained, unless any one entry is off by the prime" (seed: Int) {
+  var rng = random.new(seed), rows = List.filled_by(40, _ => random_numbers(edit rng, 45, 1 << 45))
+  weights = random_numbers(edit rng, 40, 2000)
+  sum = List.filled_by(45, j => List.filled_by(40, i => weights[i] * rows[i][j]).sum())
+  rows.push(sum)
+  expect left_over(rows, 45) == []
+
+  rows[40][rng.below(45)] += largest_prime.value
+  expect left_over(rows, 45) == [40]
+}
+
 test "a row whose weights are long is left over just once" {
   (long, far) = (1 << 30, 1 << 60)
   expect left_over([[1, 0], [0, 1], [long, 1], [long, 1], [-3 * long, -3]], 2) == [2]
