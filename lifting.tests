@@ -344,6 +344,17 @@ test "the first prime's bad luck changes no answer" {
   expect solve_both([[1], [1]], 1, [[0, p]]) == solutions([0], [], [contradiction([-1, 1])])
 }
 
+test "each column of a beam's inverse comes over its own denominator" {
+  rows: List<List<Int>> = [[6, -4, 1, 0], [-4, 6, -4, 1], [1, -4, 6, -4], [0, 1, -4, 6]]
+  identity = List.filled_by(4, i => List.filled_by(4, j => Int(i == j)))
+  expect solve_both(rows, 4, identity).outcomes == [
+    solved([10, 12, 9, 4], 21),
+    solved([20, 38, 32, 15], 35),
+    solved([15, 32, 38, 20], 35),
+    solved([4, 9, 12, 10], 21),
+  ]
+}
+
 test "there may be no equations, no unknowns or no right sides" {
   expect solve_both([], 2, [[]]) == solutions([], [[1, 0], [0, 1]], [solved([0, 0], 1)])
   expect solve_both([[], []], 0, [[0, 0], [0, -5]])
