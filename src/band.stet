@@ -15,10 +15,13 @@ pub type Band {
   // For each plane of R, the entries in each pair of columns.
   pub readonly planes: List<List<Pairs>>,
 
-  // The error, in base 2^15 but with places that may be far larger. It's the sum of two numbers,
-  // and the second is times p.
-  error: List<[WideRow; 2]> = [],
+  // For each digit of C, the rows that a right side is multiplied by.
+  inverses: List<Inverse> = [],
 }
+
+// A band's error, in base 2^15 but with places that may be far larger. It's the sum of two numbers,
+// and the second is times p.
+pub type Leftover = List<[WideRow; 2]>
 
 // Whether each plane has this many pairs of columns.
 spec fn Band.has_pairs(self, pairs: Int) -> Bool {
@@ -27,7 +30,10 @@ spec fn Band.has_pairs(self, pairs: Int) -> Bool {
 
 // Whether the band is ready to lift this many unknowns.
 pub spec fn Band.suits(self, unknowns: Int) -> Bool {
-  @has_pairs((unknowns + group - 1) / group * (group / 2)) and @error.size > @planes.size
+  pairs = (unknowns + group - 1) / group * (group / 2)
+  @has_pairs(pairs)
+    and @inverses.size <= 2
+    and every inverse in @inverses { inverse[0].size == pairs and inverse[1].size == pairs }
 }
 
 // The band's rows of one digit of C, as their low and high halves in each pair of columns.
@@ -42,18 +48,11 @@ spec fn can_multiply(inverse: Inverse, columns: Columns) -> Bool {
 // One place in base 2^15 of a group of columns.
 type GroupPlace = [WideRow; group]
 
-// Works out a band's rows of R, and of C times the right side. That's Dixon's method too, for rows
+// Works out a band's rows of R and of C. That's Dixon's method too, for rows
 // of the inverse: R starts as I, and each round takes off a digit of C times A, and divides by p.
-pub fn Band.new(
-  first_row: Size,
-  groups: [Columns],
-  right: Columns,
-  factors: Factors,
-  rounds: Size,
-) -> Band {
+pub fn Band.new(first_row: Size, groups: [Columns], factors: Factors, rounds: Size) -> Band {
   require rounds <= 2, groups.size == factors.rank.ceil_div(group)
-  proved require has_rows(right, factors.rank),
-    every columns in groups { has_rows(columns, factors.rank) }
+  proved require every columns in groups { has_rows(columns, factors.rank) }
   claim result.suits(factors.rank)
 
   var vectors = List.filled(factors.rank.round_up(width), zero_row)
@@ -65,13 +64,11 @@ pub fn Band.new(
 
   radix = factors.prime.radix
   var sums = List<GroupPlace>()
-  spec pairs = pair_count(factors.rank)
   for round in 0..rounds {
-    invariant band.planes.size > 0 and band.has_pairs(pairs)
+    invariant band.planes.size > 0 and band.suits(factors.rank) and band.inverses.size == round
 
     factors.multiply_rows(edit vectors)
     inverse = in_halves(vectors[..factors.rank.round_up(group)])
-    band.add_right(inverse, right, round)
     for g, columns in groups {
       band.load(g, edit sums, columns.size + 1)
       add_product(edit sums, inverse, columns, -1.0)
@@ -82,13 +79,14 @@ pub fn Band.new(
 
       band.store(g, sums)
     }
+
+    band.inverses.push(inverse)
   }
 
   while band.planes.last() is some(top) and top.all(vector => vector == [0; width]) {
     band.planes.pop()
   }
 
-  band.error.grow_to(band.planes.size + 1, [zeros; 2])
   band
 }
 
@@ -113,15 +111,19 @@ simd fn in_halves(vectors: [Row]) -> Inverse {
   inverse
 }
 
-// Adds a digit of C times the right side to the error.
-fn Band.add_right(edit self, inverse: Inverse, right: Columns, digit: Size) {
-  require digit < 2
-  proved require can_multiply(inverse, right)
+// Returns the first error, which is C times the right side.
+pub fn Band.first_error(self, right: Columns, unknowns: Size) -> Leftover {
+  proved require @suits(unknowns), has_rows(right, unknowns)
+  claim result.size > @planes.size
 
-  var places = List.filled(right.size + 1, [zeros; group])
-  add_product(edit places, inverse, right, 1.0)
-  @error.grow_to(places.size, [zeros; 2])
-  for at, place in places { @error[at][digit] = place[0] }
+  var error = List.filled(max(right.size, @planes.size) + 1, [zeros; 2])
+  for digit, inverse in @inverses {
+    var places = List.filled(right.size + 1, [zeros; group])
+    add_product(edit places, inverse, right, 1.0)
+    for at, place in places { error[at][digit] = place[0] }
+  }
+
+  error
 }
 
 // Adds `sign` times a digit of C times a group of columns to `sums`.
@@ -244,7 +246,8 @@ simd fn Band.store(edit self, g: Size, sums: [GroupPlace]) {
 // halves of every unknown's digits, and the band's new ones are written to `next` in the same way.
 // They also go in the band's tiles, from `place` on.
 pub simd fn Band.step(
-  edit self,
+  self,
+  edit error: Leftover,
   weights: [Weights],
   edit next: [Weights],
   edit tiles: [List<Place>],
@@ -252,33 +255,31 @@ pub simd fn Band.step(
   radix: Radix,
 ) {
   require next.size == 4 or next.size == 8
-  proved require @can_step(weights, next.size / 4),
+  proved require @can_step(error, weights, next.size / 4),
     every tile in tiles { place + next.size / 4 <= tile.size }
-  claim every unknowns: Size {
-    if (old self).suits(unknowns) { @suits(unknowns) }
-  }
-
+  claim error.size > @planes.size
   claim every t, tile in tiles { tile.size == (old tiles)[t].size }
 
   if next.size == 4 {
-    @take_digits<2>(weights, edit next, edit tiles, place, radix)
+    @take_digits<2>(edit error, weights, edit next, edit tiles, place, radix)
   } else {
-    @take_digits<4>(weights, edit next, edit tiles, place, radix)
+    @take_digits<4>(edit error, weights, edit next, edit tiles, place, radix)
   }
 
-  if @error.size > @planes.size + 1 and is_zero(@error[@error.size - 1][0]) { @error.pop() }
+  if error.size > @planes.size + 1 and is_zero(error[error.size - 1][0]) { error.pop() }
 }
 
 // Whether there are weights for all of the band's columns, with this many digits of each unknown.
-pub spec fn Band.can_step(self, weights: [Weights], stride: Int) -> Bool {
-  @error.size > @planes.size and every plane in @planes {
+pub spec fn Band.can_step(self, error: Leftover, weights: [Weights], stride: Int) -> Bool {
+  error.size > @planes.size and every plane in @planes {
     plane.size % 4 == 0 and plane.size * stride <= 4 * weights.size
   }
 }
 
 // There are `count` halves of each unknown, which is two for each digit.
 inline fn Band.take_digits<count>(
-  edit self,
+  self,
+  edit error: Leftover,
   weights: [Weights],
   edit next: [Weights],
   edit tiles: [List<Place>],
@@ -286,22 +287,22 @@ inline fn Band.take_digits<count>(
   radix: Radix,
 ) {
   require next.size == 2 * count
-  proved require @can_step(weights, count / 2),
+  proved require @can_step(error, weights, count / 2),
     every tile in tiles { place + count / 2 <= tile.size }
-  claim @error.size == old @error.size and identical(@planes, old @planes)
+  claim error.size == old error.size
   claim every t, tile in tiles { tile.size == (old tiles)[t].size }
 
   for at, plane in @planes {
     sums = products<count>(plane, weights[..plane.size / (group / count)])
     for d in 0..count / 2 {
-      add_sums(edit @error[at][d], edit @error[at + 1][d], sums[2 * d], sums[2 * d + 1], 1.0)
+      add_sums(edit error[at][d], edit error[at + 1][d], sums[2 * d], sums[2 * d + 1], 1.0)
     }
   }
 
   // The error's second part joins the first, once that's been divided by p.
   var digits = [[0.0; width]; 2]
-  for at in reverse 0..@error.size {
-    edit parts = @error[at]
+  for at in reverse 0..error.size {
+    edit parts = error[at]
     var total = copy parts[0]
     divide_place(edit total, edit digits[0], radix)
     if count == 4 {

@@ -6,7 +6,7 @@ import big { Integer }
 import ./bounds { Bounds, digits_for }
 import ./candidate { Digits }
 import ./direct { Direct }
-import ./folded { Folded }
+import ./folded { Fold, Folded, best_stride }
 import ./matrix { Matrix }
 import ./prime { Prime }
 import ./radix { lanes }
@@ -33,7 +33,7 @@ pub type Expansion {
   claim @tiles.size == @rank.ceil_div(lanes) and every tile in @tiles { tile.size == @count }
   claim match @stage {
     :direct(stage) => stage.factors.rank == @rank
-    :folded(stage) => stage.unknowns == @rank
+    :folded(stage) => stage.fold.unknowns == @rank
   }
 
 // Whether this could be the matrix that's being lifted from.
@@ -107,10 +107,8 @@ pub fn Expansion.fold(edit self, matrix: Matrix, enough: Size) {
   claim @suits(matrix) and @count == old @count
 
   :direct(stage) = @stage else return
-
-  // Two digits in each step take longer to prepare for, so that needs many steps to pay.
-  stride = if enough >= 2 * @rank { 2 } else { 1 }
-  @stage = :folded(Folded(matrix, stage.errors, stage.factors, stride))
+  fold = Fold(matrix, stage.factors, best_stride(@rank, enough))
+  @stage = :folded(Folded(Frozen.of(fold), stage.errors))
 }
 
 // Lifts until there are at least `count` digits, or they're exact. Returns false if the prime turns

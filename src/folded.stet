@@ -6,7 +6,7 @@
 // next error is (error - y) / P + Ry.
 import big { Integer }
 import parallel
-import ./band { Band }
+import ./band { Band, Leftover }
 import ./block { width }
 import ./factors { Factors }
 import ./matrix { Matrix }
@@ -20,40 +20,61 @@ const shared_size = 2500
 // P is p to this power.
 pub type Stride = Int where 1 <= it <= 2
 
-pub type Folded {
+// R and C for the pivots' equations. They take a while to work out, but serve any right side.
+pub type Fold {
+  // The matrix's rows, starting with the pivots'.
+  pub readonly order: List<Size>,
   pub readonly unknowns: Size,
   radix: Radix,
   stride: Stride,
   bands: List<Band>,
+}
+  claim @unknowns <= @order.size and every row in @order { row < @order.size }
+  claim @bands.size == @unknowns.ceil_div(width) and every band in @bands { band.suits(@unknowns) }
+
+pub fn Fold.new(matrix: Matrix, factors: Factors, stride: Stride) -> Fold {
+  proved require matrix.is_square(), matrix.size() == factors.order.size
+  claim result.unknowns == factors.rank and result.order.size == matrix.size()
+
+  groups = cut_matrix(matrix, factors.order[..factors.rank])
+  bands =
+    parallel.filled_by(factors.rank.ceil_div(width), b => Band(b * width, groups, factors, stride))
+  Fold { order: factors.order, unknowns: factors.rank, radix: factors.prime.radix, stride, bands }
+}
+
+// Two digits in each step take longer to prepare for, so that needs many steps to pay.
+pub fn best_stride(unknowns: Size, digits: Size) -> Stride {
+  if digits >= 2 * unknowns { 2 } else { 1 }
+}
+
+// One right side that's being lifted from a fold.
+pub type Folded {
+  pub readonly fold: Frozen<Fold>,
+  errors: List<Leftover>,
 
   // The halves of the last step's digits, which haven't been counted in the errors yet.
   weights: List<Weights>,
 }
-  claim @bands.size == @unknowns.ceil_div(width)
-    and @weights.size == @bands.size * rows_per_band(@stride)
-  claim every band in @bands { band.suits(@unknowns) }
+  claim @errors.size == @fold.bands.size
+    and @weights.size == @errors.size * rows_per_band(@fold.stride)
+  claim every b, band in @fold.bands { @errors[b].size > band.planes.size }
 
 // Starts to solve the pivots' equations, with `right` as the right side.
-pub fn Folded.new(matrix: Matrix, right: [Integer], factors: Factors, stride: Stride) -> Folded {
-  proved require matrix.is_square(), matrix.size() == right.size, factors.order.size == right.size
-  claim result.unknowns == factors.rank
+pub fn Folded.new(take fold: Frozen<Fold>, right: [Integer]) -> Folded {
+  proved require fold.order.size == right.size
+  claim result.fold.unknowns == fold.unknowns
 
-  rows = factors.order[..factors.rank]
-  groups = cut_matrix(matrix, rows)
-  right_column = cut_column(right, rows)
-
-  bands = parallel.filled_by(
-    rows.size.ceil_div(width),
-    b => Band(b * width, groups, right_column, factors, stride),
-  )
-  weights = List.filled(bands.size * rows_per_band(stride), [Pair(0); group])
-  Folded { unknowns: rows.size, radix: factors.prime.radix, stride, bands, weights }
+  column = cut_column(right, fold.order[..fold.unknowns])
+  errors =
+    parallel.filled_by(fold.bands.size, b => fold.bands[b].first_error(column, fold.unknowns))
+  weights = List.filled(errors.size * rows_per_band(fold.stride), [Pair(0); group])
+  Folded { fold, errors, weights }
 }
 
 // Returns how many rows of weights hold the halves of a band's digits.
 fn rows_per_band(stride: Stride) -> Size { width * stride / group }
 
-fn Folded.is_worth_sharing(self) -> Bool {
+fn Fold.is_worth_sharing(self) -> Bool {
   var vectors = 0
   for band in @bands {
     for plane in band.planes {
@@ -68,25 +89,24 @@ fn Folded.is_worth_sharing(self) -> Bool {
 // Adds places to each tile of unknowns, until there are `count` or one more. Returns how many.
 pub fn Folded.lift(edit self, edit tiles: [List<Place>], start: Size, count: Size) -> Size {
   require start <= count < 1 << 56
-  proved require tiles.size == @unknowns.ceil_div(lanes)
+  proved require tiles.size == @fold.unknowns.ceil_div(lanes)
   proved require every tile in tiles { tile.size == start }
-  claim @unknowns == old @unknowns and every tile in tiles { tile.size == result }
+  claim identical(@fold, old @fold) and every tile in tiles { tile.size == result }
   claim count <= result <= count + 1
 
-  end = start + (count - start).round_up(@stride)
-  is_shared = @is_worth_sharing()
+  end = start + (count - start).round_up(@fold.stride)
+  is_shared = @fold.is_worth_sharing()
   grow(edit tiles, end, is_shared)
 
   var next = copy @weights, place = start
   while place < end {
     invariant next.size == @weights.size
-      and @unknowns == old @unknowns
-      and @stride == old @stride
-      and (@stride == 1 or (end - place) % 2 == 0)
+      and identical(@fold, old @fold)
+      and (@fold.stride == 1 or (end - place) % 2 == 0)
 
     @step(edit next, edit tiles, place, is_shared)
     swap(edit @weights, edit next)
-    place += @stride
+    place += @fold.stride
   }
 
   end
@@ -116,19 +136,20 @@ fn Folded.step(
   place: Size,
   is_shared: Bool,
 ) {
-  proved require next.size == @weights.size, tiles.size == @unknowns.ceil_div(lanes)
-  proved require every tile in tiles { place + @stride <= tile.size }
-  claim @unknowns == old @unknowns and @stride == old @stride and @weights.size == old @weights.size
+  proved require next.size == @weights.size, tiles.size == @fold.unknowns.ceil_div(lanes)
+  proved require every tile in tiles { place + @fold.stride <= tile.size }
+  claim identical(@fold, old @fold) and @weights.size == old @weights.size
   claim every t, tile in tiles { tile.size == (old tiles)[t].size }
 
-  edit bands = @bands[..]
-  (weights, radix, rows) = (@weights[..], @radix, rows_per_band(@stride))
-  spec unknowns = @unknowns
+  edit errors = @errors[..]
+  (bands, weights) = (@fold.bands[..], @weights[..])
+  (radix, rows) = (@fold.radix, rows_per_band(@fold.stride))
   if is_shared {
     parallel.each_index(bands.size, b => {
-      invariant every band in bands { band.suits(unknowns) }
+      invariant every k, band in bands { errors[k].size > band.planes.size }
 
       bands[b].step(
+        edit errors[b],
         weights,
         edit next.chunk(b, rows),
         edit tiles.chunk_up_to(b, width / lanes),
@@ -138,9 +159,10 @@ fn Folded.step(
     })
   } else {
     for b in 0..bands.size {
-      invariant every band in bands { band.suits(unknowns) }
+      invariant every k, band in bands { errors[k].size > band.planes.size }
 
       bands[b].step(
+        edit errors[b],
         weights,
         edit next.chunk(b, rows),
         edit tiles.chunk_up_to(b, width / lanes),

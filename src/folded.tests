@@ -18,7 +18,7 @@ fn factored(rows: [List<Integer>], prime: Prime) -> Factors {
   Factors(strips, rows.size, prime)
 }
 
-// Lifts in two goes, and checks that the digits satisfy the pivots' equations.
+// Lifts this right side and then another from one fold.
 fn expect_lifts(
   rows: [List<Integer>],
   right: [Integer],
@@ -26,19 +26,30 @@ fn expect_lifts(
   stride: Stride,
   count: Size,
 ) {
-  factors = factored(rows, base.prime())
-  var folded = Folded(:large(rows), right, factors, stride)
-  var tiles = List.filled(factors.rank.ceil_div(lanes), List<Place>())
-  end = folded.lift(edit tiles, folded.lift(edit tiles, 0, 3), count)
-  expect end == count.round_up(stride)
+  fold = Frozen.of(Fold(:large(rows), factored(rows, base.prime()), stride))
+  for side in [copy right, rows[0]] { expect_digits(rows, side, base, fold, count) }
+}
 
-  var unknowns = List.filled_by(factors.rank, j => {
+// Lifts in two goes, and checks that the digits satisfy the pivots' equations.
+fn expect_digits(
+  rows: [List<Integer>],
+  right: [Integer],
+  base: TestPrime,
+  fold: Frozen<Fold>,
+  count: Size,
+) {
+  var folded = Folded(fold, right)
+  var tiles = List.filled(fold.unknowns.ceil_div(lanes), List<Place>())
+  end = folded.lift(edit tiles, folded.lift(edit tiles, 0, 3), count)
+  expect end == count.round_up(fold.stride)
+
+  var unknowns = List.filled_by(fold.unknowns, j => {
     value_of(tiles[j / lanes].map(place => F64(place[j % lanes])), base.value)
   })
 
   unknowns.grow_to(rows.size, Integer.from_int(0))
   left = model.times(rows, unknowns)
-  for i in factors.order[..factors.rank] {
+  for i in fold.order[..fold.unknowns] {
     expect digits_of(left[i].sub(right[i]), base.value).first_items(end).all(digit => digit == 0.0)
   }
 }
@@ -80,7 +91,7 @@ test "only the columns before a dependent one are lifted" {
 test "the identity needs no planes" {
   rows = enlarged([[1, 0], [0, 1]])
   right = [Integer.from_int(7).pow(100), Integer.from_int(-1)]
-  folded = Folded(:large(rows), right, factored(rows, TestPrime.largest.prime()), 2)
-  expect folded.bands[0].planes.is_empty()
+  fold = Fold(:large(rows), factored(rows, TestPrime.largest.prime()), 2)
+  expect fold.bands[0].planes.is_empty()
   expect_lifts(rows, right, :largest, 2, 20)
 }
