@@ -1,11 +1,11 @@
 // Solves a system of any shape by the square in which its pivots' rows and columns cross. That's
 // inverted once, and each solution is then checked against the other equations.
 import big { Integer }
-import parallel
 import ./bounds { Bounds }
 import ./candidate { Solution }
 import ./direct { Direct }
 import ./exact
+import ./folded { Fold, best_stride }
 import ./independence
 import ./linear { are_columns, are_independent, is_only_at, is_zero_from, solves, values }
 import ./matrix { Grid, Matrix, sends_by_dots, values_have_width }
@@ -16,11 +16,17 @@ import ./split { Split }
 
 const zero = Integer.from_int(0)
 
+// Sharing a fold pays once the folds that it saves have this many equations between them.
+const shared_from = 256
+
+// About this many parts of an answer are tried first, to see whether they need a fold.
+const sample_size = 16
+
 // The profile wasn't the true one, so the search has to start again with another prime.
 pub data Unlucky {}
 
-// A solution takes more than the effort that was allowed for it.
-pub data Unfinished {}
+// A solution takes more than the effort that was allowed for it. It needs at most `enough` digits.
+pub data Unfinished { enough: Size }
 
 // Returns the parts of an answer, unless one of them is missing.
 fn all_found<T: Owned>(take parts: List<T?>) -> List<T> fails Unlucky {
@@ -38,14 +44,6 @@ fn all_found<T: Owned>(take parts: List<T?>) -> List<T> fails Unlucky {
   }
 
   all
-}
-
-// Finds `count` parts of an answer with full effort, on all cores.
-pub inline fn find_all<T: Owned>(count: Size, find: pure fn(Size) -> T? fails Unfinished) -> List<T>
-    fails Unlucky {
-  all_found(parallel.filled_by(count, k => find(k) catch Unfinished(_) {
-    panic("it had no limit")
-  }))
 }
 
 pub type Basis {
@@ -145,9 +143,52 @@ pub fn unit_vector(size: Size, at: Size) -> List<Integer> {
 }
 
 // Returns about how many direct steps take as long as the largest solution for short right entries.
-pub fn Basis.large_cost(self) -> Size {
-  bounds = Bounds(@square.matrix(), List.filled(@rows.pivots.size, zero))
-  candidate.digits_enough(bounds, largest_prime) / 4
+pub fn Basis.large_cost(self) -> Size { @digits_enough(List.filled(@rows.pivots.size, zero)) / 4 }
+
+fn Basis.digits_enough(self, right: [Integer]) -> Size {
+  proved require right.size == @rows.pivots.size
+
+  candidate.digits_enough(Bounds(@square.matrix(), right), largest_prime)
+}
+
+// Finds `count` parts of an answer, on all cores. A fold takes as long as very many short
+// solutions, so the parts share one, and it's only made once some part has given up without it.
+pub inline fn Basis.find_all<T: Owned>(
+  self,
+  count: Size,
+  find: pure fn(Size, Effort) -> T? fails Unfinished,
+) -> List<T> fails Unlucky {
+  is_shared = (count - 1).saturating_mul(@rows.pivots.size) >= shared_from
+  effort: Effort = if is_shared { :thrifty } else { :full }
+  var parts = List<T?>.filled_by(count, _ => none)
+  {
+    if count >= 2 * sample_size { find_missing(edit parts, count / sample_size, effort, find) }
+    find_missing(edit parts, 1, effort, find)
+  } catch Unfinished(part) {
+    find_missing(edit parts, 1, @sharing(part.enough), find) catch Unfinished(_) {
+      panic("it had no limit")
+    }
+  }
+
+  all_found(parts)
+}
+
+// Finds the missing parts whose positions are multiples of `spacing`.
+inline fn find_missing<T: Owned>(
+  edit parts: [T?],
+  spacing: Size,
+  effort: Effort,
+  find: pure fn(Size, Effort) -> T? fails Unfinished,
+) fails Unlucky | Unfinished {
+  parts.parallel_each((k, edit part) => {
+    if part is none and k % spacing == 0 { part = find(k, effort) else fail Unlucky {} }
+  })
+}
+
+fn Basis.sharing(self, enough: Size) -> Effort {
+  inverse = @inverse else return :full
+  stride = best_stride(@rows.pivots.size, enough)
+  :sharing(Frozen.of(Fold(@square.matrix(), inverse.factors, stride)))
 }
 
 // Returns the solution of the pivots' equations whose free unknowns are zero, if it satisfies the
@@ -230,7 +271,7 @@ fn Basis.solve_square(self, right: [Integer], effort: Effort) -> Solution fails 
 
   answer = match @inverse {
     some(inverse) => search.solve_with(inverse, @square.matrix(), right, effort)
-      else fail Unfinished {}
+      else fail Unfinished { enough: @digits_enough(right) }
     none => search.eliminate(@square.matrix(), right)
   }
 
@@ -270,5 +311,5 @@ pub fn Basis.null_vectors(self, free: [Size]) -> List<List<Integer>> fails Unluc
     }
   }
 
-  find_all(free.size, k => @null_vector(free[k]))
+  @find_all(free.size, (k, effort) => @null_vector(free[k], effort))
 }

@@ -8,6 +8,7 @@ import ./matrix { Matrix, sends_by_dots, values_have_width }
 import ./prime { Prime }
 import ./row_pivots { flipped, stands_alone }
 import ./rules
+import ./search { Effort }
 
 part proofs/contradictions
 
@@ -61,8 +62,12 @@ pub fn Contradictions.new(basis: Basis, conflicts: [Size?], prime: Prime?) -> Co
 }
 
 // Returns the weights for a right side, if this really is the first equation at which it fails.
-pub fn Contradictions.of(self, right: [Integer], equation: Size) -> List<Integer>?
-    fails Unfinished {
+pub fn Contradictions.of(
+  self,
+  right: [Integer],
+  equation: Size,
+  effort: Effort = :full,
+) -> List<Integer>? fails Unfinished {
   spec rows = @basis.matrix.values()
   spec width = @basis.columns.size
   proved require right.size == @basis.rows.size
@@ -82,7 +87,7 @@ pub fn Contradictions.of(self, right: [Integer], equation: Size) -> List<Integer
   if equation == @basis.rows.others[0] {
     proof independent_rows_agree(rows, width, values(right), @basis.rows.pivots, equation)
   } else {
-    found = try @basis.solve(right, equation)
+    found = try @basis.solve(right, equation, effort)
     proof values_have_width(@basis.matrix, width)
     proof solution_shows_agreement(
       rows,

@@ -107,8 +107,18 @@ pub fn Expansion.fold(edit self, matrix: Matrix, enough: Size) {
   claim @suits(matrix) and @count == old @count
 
   :direct(stage) = @stage else return
-  fold = Fold(matrix, stage.factors, best_stride(@rank, enough))
-  @stage = :folded(Folded(Frozen.of(fold), stage.errors))
+  @use_fold(Frozen.of(Fold(matrix, stage.factors, best_stride(@rank, enough))))
+}
+
+// The same, with a fold that was made from the same factors.
+pub fn Expansion.use_fold(edit self, take fold: Frozen<Fold>) {
+  claim @count == old @count and every matrix: Matrix {
+    if (old self).suits(matrix) { @suits(matrix) }
+  }
+
+  :direct(stage) = @stage else return
+  if fold.unknowns != @rank or fold.order != @order { panic("the fold is another matrix's") }
+  @stage = :folded(Folded(fold, stage.errors))
 }
 
 // Lifts until there are at least `count` digits, or they're exact. Returns false if the prime turns

@@ -1,7 +1,7 @@
 // Solves a system of any shape, for any number of right sides. A profile modulo a prime says where
 // the pivots and the contradictions are, and each part of the answer then confirms some of that.
 import big { Integer }
-import ./basis { Basis, Unlucky, Unfinished, find_all, is_dependence }
+import ./basis { Basis, Unfinished, Unlucky, is_dependence }
 import ./candidate { Solution }
 import ./contradictions { Contradictions }
 import ./elimination
@@ -10,6 +10,7 @@ import ./matrix { Matrix, values_have_width }
 import ./prime { Prime, largest_prime }
 import ./profile { Profile }
 import ./rules
+import ./search { Effort }
 import ./split { Split }
 
 part proofs/general
@@ -68,8 +69,10 @@ fn attempt(prime: Prime?, matrix: Matrix, unknowns: Size, rights: Matrix) -> Sol
   basis = Basis(matrix, profile.rows, profile.columns, prime)
   null_vectors = basis.null_vectors(profile.columns.others)
   contradictions = Contradictions(basis, profile.conflicts, prime)
-  outcomes =
-    find_all(rights.size(), k => find_outcome(contradictions, rights, profile.conflicts, k))
+  outcomes = basis.find_all(
+    rights.size(),
+    (k, effort) => find_outcome(contradictions, rights, profile.conflicts, k, effort),
+  )
 
   pivots = profile.columns.pivots
   found = Solutions { rank: pivots.size, pivots, null_vectors, outcomes }
@@ -84,6 +87,7 @@ fn find_outcome(
   rights: Matrix,
   conflicts: [Size?],
   k: Int,
+  effort: Effort,
 ) -> Outcome? fails Unfinished {
   spec basis = contradictions.basis
   proved require rights.has_width(basis.rows.size), conflicts.size == rights.size()
@@ -94,7 +98,7 @@ fn find_outcome(
 
   right = rights.row(k)
   match conflicts[k] {
-    some(equation) => Outcome.contradiction(try contradictions.of(right, equation))
-    none => Outcome.solution(try contradictions.basis.solve(right, right.size))
+    some(equation) => Outcome.contradiction(try contradictions.of(right, equation, effort))
+    none => Outcome.solution(try contradictions.basis.solve(right, right.size, effort))
   }
 }

@@ -1,6 +1,6 @@
 import random
 import ./model
-import ./samples { TestPrime, enlarged, integers, random_integer, random_system }
+import ./samples { TestPrime, enlarged, integers, random_integer, random_rows, random_system }
 
 type TestSize = Size where it <= 6
 
@@ -101,6 +101,33 @@ test "every tiny system of 0, 1 and the prime gets the model's answer" {
     expect find_solutions(:words(rows), unknowns, :words(rights))
       == modeled(enlarged(rows), unknowns, enlarged(rights))
   }
+}
+
+// With these many equations and right sides, a fold may be shared or not, and a sample may miss the
+// parts that need it.
+type SharedSize = Size where 9 <= it <= 20
+type SharedCount = Size where 10 <= it <= 60
+
+test "a right side's outcome is the same among many, whichever of them need a fold" (
+  size: SharedSize,
+  count: SharedCount,
+  is_unlucky: Bool,
+  seed: Int,
+) {
+  set_time_limit(120s)
+  var rng = random.new(seed), rows = random_rows(edit rng, size, 1000)
+  rows.extend([rows[0], rows[1]])
+  chance = each(0.05, 0.9)
+  var rights = List.filled_by(count, k => {
+    var right = rows.map(row => row[k % size])
+    if rng.chance(chance) { right[2] = rng.between(0, 1 << 60) }
+    right[size + 1] += Int(rng.chance(0.2))
+    right
+  })
+
+  if is_unlucky { rights[rng.below(count)][size] += largest_prime.value }
+  expect find_solutions(:words(rows), size, :words(rights)).outcomes
+    == rights.flat_map(right => find_solutions(:words(rows), size, :words([right])).outcomes)
 }
 
 // A large answer would have millions of bits here, and would take far longer than a test may.

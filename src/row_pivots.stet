@@ -6,7 +6,7 @@
 // either's may be thousands of times as long as the other's. So both are tried on a few digits
 // first.
 import parallel
-import ./basis { Basis, Unfinished, Unlucky, find_all, is_dependence, unit_vector }
+import ./basis { Basis, Unfinished, Unlucky, is_dependence, unit_vector }
 import ./linear { Vector, values }
 import ./repeats
 import ./search { Effort }
@@ -82,16 +82,14 @@ pub fn confirm(basis: Basis, by_rows: Basis, doubtful: [Size]) fails Unlucky {
       passed.rows = left_open(passed.rows, i => by_rows.null_vector(i, :direct(limit)) is not none)
     } else {
       limit = pivots.limits.pop() else {
-        _ = find_all(pivots.rows.size, k => if is_set_apart(basis, pivots.rows[k], :full) {
-          true
-        } else {
-          none
-        })
-
+        _ = basis.find_all(
+          pivots.rows.size,
+          (k, effort) => set_apart(basis, pivots.rows[k], effort),
+        )
         return
       }
 
-      pivots.rows = left_open(pivots.rows, i => is_set_apart(basis, i, :direct(limit)))
+      pivots.rows = left_open(pivots.rows, i => set_apart(basis, i, :direct(limit)) is not none)
     }
   }
 }
@@ -118,13 +116,13 @@ inline fn left_open(
   open
 }
 
-// Returns true if it finds a vector that the earlier rows send to zero, and this one doesn't.
-fn is_set_apart(basis: Basis, i: Size, effort: Effort) -> Bool fails Unfinished {
+// Returns the row if it finds a vector that the earlier rows send to zero, and this one doesn't.
+fn set_apart(basis: Basis, i: Size, effort: Effort) -> Size? fails Unfinished {
   proved require i < basis.rows.size
-  claim if succeeds and result { stands_alone(basis, i) }
+  claim if succeeds and result is not none { stands_alone(basis, i) }
 
   unit = unit_vector(basis.rows.size, i)
-  found = basis.solve(unit, i + 1, effort) else return false
+  found = try basis.solve(unit, i + 1, effort)
   proof linear.row_stands_alone(
     basis.matrix.values(),
     basis.columns.size,
@@ -133,5 +131,5 @@ fn is_set_apart(basis: Basis, i: Size, effort: Effort) -> Bool fails Unfinished 
     values(unit),
     i,
   )
-  true
+  i
 }

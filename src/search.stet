@@ -6,6 +6,7 @@ import ./direct { Direct }
 import ./elimination
 import ./exact
 import ./expansion { Expansion }
+import ./folded { Fold }
 import ./matrix { Matrix }
 import ./prime { Prime, largest_prime }
 
@@ -15,6 +16,12 @@ pub type Answer = unique(Solution) | singular(List<Integer>)
 // How far a search goes.
 pub type Effort =
   | full
+
+  // It goes all the way too, but has no need to make a fold.
+  | sharing(Frozen<Fold>)
+
+  // It gives up sooner than make a fold that would take longer than all its steps so far.
+  | thrifty
 
   // It takes only direct steps, and gives up once it has this many digits.
   | direct(Size)
@@ -101,7 +108,7 @@ fn lift_to_answer(
   bounds = Bounds(matrix, expansion.right)
   enough = candidate.digits_enough(bounds, expansion.prime)
   direct_count = match effort {
-    :full => expansion.fold_at(bounds, enough)
+    :full | :sharing(_) | :thrifty => expansion.fold_at(bounds, enough)
     :direct(most) => most
   }
 
@@ -135,7 +142,9 @@ fn lift_to_answer(
     } else {
       match effort {
         :full => expansion.fold(matrix, enough)
-        :direct(_) => return none
+        :sharing(fold) => expansion.use_fold(fold)
+        :thrifty if expansion.count >= expansion.rank => expansion.fold(matrix, enough)
+        :thrifty | :direct(_) => return none
       }
     }
 

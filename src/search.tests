@@ -103,9 +103,12 @@ test "one inverse serves any number of right sides" (size: LongSize, bits: u8, s
   matrix = each(Matrix.words(rows), Matrix.large(large))
   inverse = Direct(matrix, integers(List.filled(size, 0)), largest_prime)
   if inverse.factors.rank < size { return }
+  fold = Frozen.of(Fold(matrix, inverse.factors, rng.between(1, 2)))
   for right_bits in [300, 0, 10] {
     right = List.filled_by(size, _ => random_integer(edit rng, right_bits))
-    expect solve_with(inverse, matrix, right) == find_answer(matrix, right)
+    expected = find_answer(matrix, right)
+    expect solve_with(inverse, matrix, right) == expected
+    expect solve_with(inverse, matrix, right, :sharing(fold)) == expected
   }
 }
 
@@ -119,6 +122,16 @@ test "a limit on the digits gives the same answer or none" (size: LongSize, most
   found = lift_to_answer(edit expansion, :words(rows), right, effort: :direct(most))
   expect expansion.count <= max(most, 1)
   expect found == answer or (found is none and most < count)
+}
+
+test "a thrifty search only folds after more steps than that would cost" {
+  var rng = random.new(1)
+  rows = random_rows(edit rng, 30, 1000)
+  inverse = Direct(:words(rows), integers(rows[0]), largest_prime)
+  expect solve_with(inverse, :words(rows), integers(rows[0]), :thrifty) is none
+
+  right = each(integers(rows.map(row => row[0])), rows.map(_ => random_integer(edit rng, 5000)))
+  expect solve_with(inverse, :words(rows), right, :thrifty) == find_answer(:words(rows), right)
 }
 
 // Tries the largest prime, with a joint guess however few the unknowns are.
