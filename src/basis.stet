@@ -16,8 +16,8 @@ import ./split { Split }
 
 const zero = Integer.from_int(0)
 
-// Sharing a fold pays once the folds that it saves have this many equations between them.
-const shared_from = 256
+// Sharing a fold pays once the folds that it saves have this many entries between them.
+const shared_from = 1 << 16
 
 // About this many parts of an answer are tried first, to see whether they need a fold.
 const sample_size = 16
@@ -158,7 +158,8 @@ pub inline fn Basis.find_all<T: Owned>(
   count: Size,
   find: pure fn(Size, Effort) -> T? fails Unfinished,
 ) -> List<T> fails Unlucky {
-  is_shared = (count - 1).saturating_mul(@rows.pivots.size) >= shared_from
+  rank = @rows.pivots.size
+  is_shared = (count - 1).saturating_mul(rank).saturating_mul(rank) >= shared_from
   effort: Effort = if is_shared { :thrifty } else { :full }
   var parts = List<T?>.filled_by(count, _ => none)
   {

@@ -16,7 +16,8 @@ const most_terms = 1 << 32
 // A digit stands for at most one fraction whose two parts are within this.
 const weight_limit = 2047.0
 
-const batch_size = 32 * width
+// How many rows are looked at between one chance to stop and the next.
+const batch_size = 4 * width
 
 data Term { row: Size, weight: i32 }
 

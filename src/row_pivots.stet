@@ -41,11 +41,10 @@ data Way {
   limits: List<Size>,
 }
 
-// `large` is the cost of a large solution, in direct steps. A try that misses wastes little of
-// that.
+// `large` is the cost of a large solution, in direct steps. A try has to cost well under that.
 fn Way.new(take rows: List<Size>, large: Size) -> Way {
   var limits = List<Size>(), limit = first_limit
-  while limit <= first_limit + large / 16 {
+  while limit <= min(first_limit + large / 16, large / 2) {
     limits.push(limit)
     limit *= 4
   }
