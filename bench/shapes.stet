@@ -1,5 +1,5 @@
 // Times `solve_all` on systems of several shapes, and compares many right sides with separate
-// calls.
+// calls. It ends with repeated equations and short inverses, which take a minute or two.
 import lifting { Solutions }
 import random
 
@@ -46,6 +46,56 @@ fn compare(title: Str, rows: [List<Int>], rights: [List<Int>]) {
   })
 }
 
+// Each system has a random equation too many, and only that one's right entry isn't zero.
+fn time_repeats(edit rng: random.Rng, size: Size) {
+  rows = random_rows(edit rng, size, size, 1 << 61)
+  twice = rows.flat_map(row => List.filled(2, row))
+  var sums = List<List<Int>>()
+  for i, row in rows {
+    sums.extend([row, row.map(entry => 2 * entry)])
+    if i > 0 {
+      sums.push(List.filled_by(size, j => row[j] + rows[i - 1][j]))
+    }
+  }
+
+  last = random_rows(edit rng, 1, size, 1 << 61)
+  for (title, listed) in [
+    ("each once", rows),
+    ("each twice", twice),
+    ("the first a third time", [rows[0]] + twice),
+    ("each three times", rows.flat_map(row => List.filled(3, row))),
+    ("doubles and sums", sums),
+    ("each 30 times", rows.flat_map(row => List.filled(30, row))),
+  ] {
+    time_all("{size} equations, {title}", listed + last, [List.filled(listed.size, 0) + [1]])
+  }
+}
+
+fn diagonal(size: Size, entry: Int) -> List<List<Int>> {
+  List.filled_by(size, i => List.filled_by(size, j => entry * Int(i == j)))
+}
+
+fn time_inverses(edit rng: random.Rng) {
+  for block in [2, 4, 8, 16, 32, 64] {
+    rows = List.filled_by(1000, i => {
+      List.filled_by(1000, j => Int(i / block == j / block) * rng.between(-511, 511))
+    })
+
+    time_all("1,000 by 1,000, blocks of {block}", rows, diagonal(1000, 1))
+  }
+
+  for size in [1000, 2000] {
+    beam =
+      List.filled_by(size, i => List.filled_by(size, j => [6, -4, 1].get((i - j).abs()) else 0))
+    time_all("a beam of {size}", beam, diagonal(size, 1))
+    time_all(
+      "  in whole numbers",
+      beam,
+      diagonal(size, (size + 1) * (size + 2).pow(2) * (size + 3) / 12),
+    )
+  }
+}
+
 fn main() {
   var rng = random.new(1)
   time_all("500 by 520", random_rows(edit rng, 500, 520), random_rows(edit rng, 1, 500))
@@ -71,10 +121,12 @@ fn main() {
   compare("500 by 500", square, random_rows(edit rng, 1, 500))
   compare("500 by 500, a small answer", square, [square.map(row => row.sum())])
 
-  identity = List.filled_by(200, i => List.filled_by(200, j => Int(i == j)))
-  compare("200 by 200, the inverse", random_rows(edit rng, 200, 200), identity)
+  compare("200 by 200, the inverse", random_rows(edit rng, 200, 200), diagonal(200, 1))
   for size in [2, 8, 30] {
     rights = random_rows(edit rng, 1000, size)
     compare("{size} by {size}, 1,000 right sides", random_rows(edit rng, size, size), rights)
   }
+
+  for size in [500, 1000] { time_repeats(edit rng, size) }
+  time_inverses(edit rng)
 }
