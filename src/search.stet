@@ -137,6 +137,13 @@ fn lift_to_answer(
     }
 
     var next = min(next_guess_at(expansion.count, enough), jointly else enough)
+
+    // With a shared fold, steps are most of the cost. So guesses come more often while they're
+    // cheap.
+    if effort is :sharing(_) and 2 * expansion.count <= expansion.rank {
+      next = min(next, expansion.count + max(expansion.count / 4, 8))
+    }
+
     if expansion.count < direct_count {
       next = min(next, direct_count)
     } else {

@@ -134,6 +134,27 @@ test "a thrifty search only folds after more steps than that would cost" {
   expect solve_with(inverse, :words(rows), right, :thrifty) == find_answer(:words(rows), right)
 }
 
+test "with a shared fold, a short fraction takes few more digits than it needs" {
+  var rng = random.new(1), rows = random_rows(edit rng, 100, 1 << 40)
+
+  // The first unknowns are ever higher powers of a fraction, and the others are zero.
+  length = each(3..18)
+  for i, edit row in rows {
+    if i < length {
+      row = List.filled_by(100, j => (Int(j == i) << 23) - Int(j + 1 == i))
+    } else {
+      row[..length].fill(0)
+    }
+  }
+
+  right = integers([1] + List.filled(99, 0))
+  inverse = Direct(:words(rows), right, largest_prime)
+  effort = Effort.sharing(Frozen.of(Fold(:words(rows), inverse.factors, 1)))
+  var expansion = Expansion.starting_at(inverse)
+  expect lift_to_answer(edit expansion, :words(rows), right, effort: effort) is some(:unique(_))
+  expect expansion.count <= 2 * length + 9
+}
+
 // Tries the largest prime, with a joint guess however few the unknowns are.
 fn attempt_jointly(rows: [List<Int>], right: [Integer]) -> (Answer?, Size) {
   var expansion = Expansion.new(:words(rows), right, largest_prime)
