@@ -67,7 +67,7 @@ fn time_repeats(edit rng: random.Rng, size: Size) {
     ("doubles and sums", sums),
     ("each 30 times", rows.flat_map(row => List.filled(30, row))),
   ] {
-    time_all("{size} equations, {title}", listed + last, [List.filled(listed.size, 0) + [1]])
+    time_all("{size} equations, {title}", listed + copy last, [List.filled(listed.size, 0) + [1]])
   }
 }
 

@@ -1,6 +1,7 @@
 // Solves a system of any shape by the square in which its pivots' rows and columns cross. That's
 // inverted once, and each solution is then checked against the other equations.
 import big { Integer }
+import parallel
 import ./bounds { Bounds }
 import ./candidate { Solution }
 import ./direct { Direct }
@@ -28,22 +29,45 @@ pub data Unlucky {}
 // A solution takes more than the effort that was allowed for it. It needs at most `enough` digits.
 pub data Unfinished { enough: Size }
 
+// How far the search for one part of an answer has got. It ends with none if the prime is unlucky.
+type Part<T: Owned> = untried | unfinished(Unfinished) | finished(T?)
+
 // Returns the parts of an answer, unless one of them is missing.
-fn all_found<T: Owned>(take parts: List<T?>) -> List<T> fails Unlucky {
+fn all_found<T: Owned>(take parts: List<Part<T>>) -> List<T> fails Unlucky {
   claim if succeeds {
-    result.size == (old parts).size
-      and every k, part in old parts { part is some(found) and identical(result[k], found) }
+    result.size == (old parts).size and every k, part in old parts {
+      part is :finished(some(found)) and identical(result[k], found)
+    }
   }
 
   var all = List<T>()
   for at, part in take parts {
-    invariant all.size == at
-      and every k in 0..at { (old parts)[k] is some(found) and identical(all[k], found) }
+    invariant all.size == at and every k in 0..at {
+      (old parts)[k] is :finished(some(found)) and identical(all[k], found)
+    }
 
-    all.push(part else fail Unlucky {})
+    :finished(outcome) = take part else panic("the last try has no limit")
+    all.push(outcome else fail Unlucky {})
   }
 
   all
+}
+
+// Tries the parts whose positions are multiples of `spacing`, unless they were finished earlier.
+inline fn try_parts<T: Owned + Copy>(
+  count: Size,
+  earlier: [Part<T>],
+  spacing: Size,
+  effort: Effort,
+  find: pure fn(Size, Effort) -> T? fails Unfinished,
+) -> List<Part<T>> {
+  require spacing > 0
+
+  parallel.filled_by(count, k => {
+    if earlier.get(k) is some(:finished(outcome)) { return Part<T>.finished(outcome) }
+    if k % spacing != 0 { return Part<T>.untried }
+    Part<T>.finished(find(k, effort) catch Unfinished(e) { return Part<T>.unfinished(e) })
+  })
 }
 
 pub type Basis {
@@ -65,7 +89,9 @@ pub type Basis {
     and @square.matrix().size() == @rows.pivots.size
     and @rows.pivots.size == @columns.pivots.size
   claim every k, i in @rows.pivots { @square.matrix().values()[k] == @tall.matrix().values()[i] }
-  claim if @inverse is some(direct) { direct.suits(@square.matrix()) }
+  claim if @inverse is some(direct) {
+    direct.suits(@square.matrix()) and direct.factors.rank == @rows.pivots.size
+  }
 
 // Whether the matrix sends the vector to zero, and it's made of the free column and earlier
 // pivots'.
@@ -79,6 +105,7 @@ pub spec fn is_dependence(rows: [List<Int>], columns: Split, free: Int, vector: 
 
 // Whether this row is a combination of the rows before it.
 pub spec fn Basis.is_redundant(self, i: Int) -> Bool {
+  opaque
   linear.depends(linear.transposed(@matrix.values(), @columns.size), @rows.size, i)
 }
 
@@ -110,7 +137,9 @@ pub fn Basis.new(matrix: Matrix, rows: Split, columns: Split, prime: Prime?) -> 
 fn invert(square: Matrix, prime: Prime?) -> Direct? {
   proved require square.is_square()
   claim linear.has_full_rank(square.values(), square.size())
-  claim if result is some(inverse) { inverse.suits(square) }
+  claim if result is some(inverse) {
+    inverse.suits(square) and inverse.factors.rank == square.size()
+  }
 
   size = square.size()
   if prime is some(modulus) {
@@ -153,37 +182,26 @@ fn Basis.digits_enough(self, right: [Integer]) -> Size {
 
 // Finds `count` parts of an answer, on all cores. A fold takes as long as very many short
 // solutions, so the parts share one, and it's only made once some part has given up without it.
-pub inline fn Basis.find_all<T: Owned>(
+pub inline fn Basis.find_all<T: Owned + Copy>(
   self,
   count: Size,
   find: pure fn(Size, Effort) -> T? fails Unfinished,
 ) -> List<T> fails Unlucky {
   rank = @rows.pivots.size
-  is_shared = (count - 1).saturating_mul(rank).saturating_mul(rank) >= shared_from
-  effort: Effort = if is_shared { :thrifty } else { :full }
-  var parts = List<T?>.filled_by(count, _ => none)
-  {
-    if count >= 2 * sample_size { find_missing(edit parts, count / sample_size, effort, find) }
-    find_missing(edit parts, 1, effort, find)
-  } catch Unfinished(part) {
-    find_missing(edit parts, 1, @sharing(part.enough), find) catch Unfinished(_) {
-      panic("it had no limit")
-    }
+  if (count - 1).saturating_mul(rank).saturating_mul(rank) < shared_from {
+    return all_found(try_parts(count, [], 1, :full, find))
+  }
+
+  var parts = try_parts(count, [], max(count / sample_size, 1), :thrifty, find)
+  if not parts.any(part => part is :unfinished(_)) {
+    parts = try_parts(count, parts, 1, :thrifty, find)
+  }
+
+  if parts.first_where(part => part is :unfinished(_)) is some(:unfinished(first)) {
+    parts = try_parts(count, parts, 1, @sharing(first.enough), find)
   }
 
   all_found(parts)
-}
-
-// Finds the missing parts whose positions are multiples of `spacing`.
-inline fn find_missing<T: Owned>(
-  edit parts: [T?],
-  spacing: Size,
-  effort: Effort,
-  find: pure fn(Size, Effort) -> T? fails Unfinished,
-) fails Unlucky | Unfinished {
-  parts.parallel_each((k, edit part) => {
-    if part is none and k % spacing == 0 { part = find(k, effort) else fail Unlucky {} }
-  })
 }
 
 fn Basis.sharing(self, enough: Size) -> Effort {

@@ -32,7 +32,7 @@ pub type Expansion {
   claim @right.size == @order.size
   claim @tiles.size == @rank.ceil_div(lanes) and every tile in @tiles { tile.size == @count }
   claim match @stage {
-    :direct(stage) => stage.factors.rank == @rank
+    :direct(stage) => stage.factors.rank == @rank and stage.factors.order.size == @order.size
     :folded(stage) => stage.fold.unknowns == @rank
   }
 

@@ -103,21 +103,12 @@ test "every tiny system of 0, 1 and the prime gets the model's answer" {
   }
 }
 
-// With these many equations and right sides, a fold may be shared or not, and a sample may miss the
-// parts that need it.
-type SharedSize = Size where 44 <= it <= 52
-type SharedCount = Size where 24 <= it <= 50
-
-test "a right side's outcome is the same among many, whichever of them need a fold" (
-  size: SharedSize,
-  count: SharedCount,
-  is_unlucky: Bool,
-  seed: Int,
-) {
-  set_time_limit(120s)
+// With these counts, a fold isn't shared, or is after trying every part, or after trying a sample.
+test "a right side's outcome is the same among many, whichever of them need a fold" {
+  (size, count, is_unlucky, seed) = (50, each(20, 30, 50), each(false, true), each(0..3))
   var rng = random.new(seed), rows = random_rows(edit rng, size, 1000)
   rows.extend([rows[0], rows[1]])
-  chance = if rng.chance(0.5) { 0.05 } else { 0.5 }
+  chance = each(0.0, 0.05, 0.5)
   var rights = List.filled_by(count, k => {
     var right = rows.map(row => row[k % size])
     if rng.chance(chance) { right[2] = rng.between(0, 1 << 60) }

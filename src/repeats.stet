@@ -5,10 +5,13 @@ import parallel
 import ./basis { Basis }
 import ./block { width, zero_row }
 import ./factors { Factors }
-import ./matrix { Matrix }
+import ./linear { Vector, column, dot, has_width }
+import ./matrix { Matrix, values_have_width }
 import ./prime { Prime }
 import ./radix { whole_digit }
 import ./total { Total }
+
+part proofs/repeats
 
 // A sum of this many words, each times its weight, fits in an i128.
 const most_terms = 1 << 32
@@ -38,64 +41,92 @@ pub fn unexplained(basis: Basis, rows: [Size], most: Int) -> List<Size> {
   claim every i in rows { result.has(i) or basis.is_redundant(i) }
 
   inverse = basis.inverse else return copy rows
-  var seen = Seen {}, rest = List<Size>()
-  for batch in rows.chunks(batch_size) {
-    if rest.size > most {
-      rest.extend(batch)
-      continue
-    }
+  var seen = Seen {}, verdicts = List<Bool>(), misses = 0
+  while verdicts.size < rows.size and misses <= most {
+    invariant misses <= verdicts.size and are_true(verdicts, basis, rows)
+    decreases rows.size - verdicts.size
 
-    bands = parallel.filled_by(batch.size.ceil_div(width), band => {
-      not_made_of_pivots(basis, inverse.factors, batch.chunk_up_to(band, width))
-    })
-
-    rest += not_repeated(basis, inverse.factors.prime, bands.join([]), edit seen)
+    batch = rows[verdicts.size..].first_items(batch_size)
+    var found = are_made_of_pivots(basis, inverse.factors, batch)
+    mark_repeats(basis, inverse.factors.prime, batch, edit found, edit seen)
+    misses += found.count(is_explained => not is_explained)
+    verdicts.append(found)
   }
 
-  rest
+  left_open(rows, verdicts)
 }
 
-// Returns the rows that don't turn out to be small combinations of the pivots' rows.
-fn not_made_of_pivots(basis: Basis, factors: Factors, rows: [Size]) -> List<Size> {
-  var vectors = List.filled(factors.rank.round_up(width), zero_row), rest = List<Size>()
+// Returns the rows whose verdict is false, and those that come after the last verdict.
+pub fn left_open(rows: [Size], verdicts: [Bool]) -> List<Size> {
+  claim every i in result { rows.has(i) }
+  claim every k, i in rows { result.has(i) or (k < verdicts.size and verdicts[k]) }
+
+  var open = List<Size>()
+  for k, i in rows {
+    if k >= verdicts.size or not verdicts[k] { open.push(i) }
+  }
+
+  open
+}
+
+// Returns which rows turn out to be small combinations of the pivots' rows.
+fn are_made_of_pivots(basis: Basis, factors: Factors, rows: [Size]) -> List<Bool> {
+  proved require factors.order.size == basis.rows.pivots.size, factors.rank == factors.order.size
+  proved require every i in rows { i < basis.rows.size }
+  claim result.size == rows.size and are_true(result, basis, rows)
+
+  bands = parallel.filled_by(
+    rows.size.ceil_div(width),
+    band => weights_of_pivots(basis, factors, rows.chunk_up_to(band, width)),
+  )
+  parallel.filled_by(
+    rows.size,
+    k => is_made_of(basis, rows[k], bands[k / width][k % width], factors.prime),
+  )
+}
+
+// Returns the pivots' weights in each of a band of rows, modulo the prime.
+fn weights_of_pivots(basis: Basis, factors: Factors, rows: [Size]) -> List<List<Term>> {
+  proved require factors.order.size == basis.rows.pivots.size, factors.rank == factors.order.size
+  proved require rows.size <= width, every i in rows { i < basis.rows.size }
+  claim result.size == rows.size
+
+  var vectors = List.filled(factors.rank.round_up(width), zero_row)
   for lane, i in rows {
     for j, digit in row_digits(basis, i, factors.prime) { vectors[j][lane] = F32(digit) }
   }
 
   factors.multiply_rows(edit vectors)
-  for lane, i in rows {
+  List.filled_by(rows.size, lane => {
     var terms = List<Term>()
     for k, source in factors.order {
-      if vectors[k][lane] == 0.0 { continue }
-      terms.push(Term {
-        row: basis.rows.pivots[source],
-        weight: whole_digit(F64(vectors[k][lane])),
-      })
+      weight = whole_digit(F64(vectors[k][lane]))
+      if weight != 0 { terms.push(Term { row: basis.rows.pivots[source], weight }) }
     }
 
-    if not is_made_of(basis, i, terms, factors.prime) { rest.push(i) }
-  }
-
-  rest
+    terms
+  })
 }
 
-// Returns the rows that aren't repeats or small multiples of one that was seen before. That keeps a
+// Also marks the rows that are repeats or small multiples of one that was seen before. That keeps a
 // row whose weights are long from being lifted each time that it's listed.
-fn not_repeated(basis: Basis, prime: Prime, rows: [Size], edit seen: Seen) -> List<Size> {
-  directions =
-    parallel.filled_by(rows.size, k => direction(row_digits(basis, rows[k], prime), prime))
-  proposals = List.filled_by(rows.size, k => {
-    (lead, digits) = directions[k]
-    (first, reciprocal) =
-      seen.firsts.get_or_insert_by(digits, () => (rows[k], prime.reciprocal(lead)))
-    multiple = Term { row: first, weight: whole_digit(prime.radix.reduce(lead * reciprocal)) }
-    listed = seen.listings.get_or_insert(multiple, rows[k])
-    (rows[k], if listed < rows[k] { Term { row: listed, weight: 1 } } else { multiple })
-  })
+fn mark_repeats(basis: Basis, prime: Prime, rows: [Size], edit verdicts: [Bool], edit seen: Seen) {
+  proved require verdicts.size == rows.size,
+    are_true(verdicts, basis, rows),
+    every i in rows { i < basis.rows.size }
+  claim are_true(verdicts, basis, rows)
 
-  parallel
-    .filter(proposals, ((i, term)) => not is_made_of(basis, i, [term], prime))
-    .map(left => left.0)
+  for k, i in rows {
+    invariant are_true(verdicts, basis, rows)
+
+    if verdicts[k] { continue }
+    (lead, digits) = direction(row_digits(basis, i, prime), prime)
+    (first, reciprocal) = seen.firsts.get_or_insert_by(digits, () => (i, prime.reciprocal(lead)))
+    multiple = Term { row: first, weight: whole_digit(prime.radix.reduce(lead * reciprocal)) }
+    listed = seen.listings.get_or_insert(multiple, i)
+    term = if listed < i { Term { row: listed, weight: 1 } } else { multiple }
+    verdicts[k] = is_made_of(basis, i, [term], prime)
+  }
 }
 
 // Returns the first digit that isn't zero, and all the digits divided by it.
@@ -107,11 +138,17 @@ fn direction(digits: [F64], prime: Prime) -> (F64, List<i32>) {
 
 // Returns a row's entries in the pivots' columns, modulo the prime.
 fn row_digits(basis: Basis, i: Size, prime: Prime) -> List<F64> {
+  proved require i < basis.rows.size
+  claim result.size == basis.rows.pivots.size
+
   basis.tall.matrix().row_residues(i, prime).map(residue => prime.radix.reduce(F64(residue)))
 }
 
 // Returns true if row `i` is made of earlier rows, by small fractions that have these digits.
 fn is_made_of(basis: Basis, i: Size, digits: [Term], prime: Prime) -> Bool {
+  proved require i < basis.rows.size
+  claim if result { basis.is_redundant(i) }
+
   if digits.size >= most_terms or digits.any(term => term.row >= i) { return false }
 
   var scale = 1.0
@@ -125,31 +162,78 @@ fn is_made_of(basis: Basis, i: Size, digits: [Term], prime: Prime) -> Bool {
   })
 
   terms.push(Term { row: i, weight: whole_digit(-scale) })
-  match basis.matrix {
-    :words(rows) => words_cancel(rows, terms, basis.columns.size)
-    :large(rows) => large_cancel(rows, terms, basis.columns.size)
+  if terms[digits.size].weight == 0 or not cancel(basis.matrix, terms, basis.columns.size) {
+    return false
   }
+
+  proof values_have_width(basis.matrix, basis.columns.size)
+  proof last_term_depends(basis.matrix.values(), basis.columns.size, terms, i)
+  true
 }
 
 // Returns true if the weighted rows add up to exactly zero.
-fn words_cancel(rows: [List<Int>], terms: [Term], size: Size) -> Bool {
-  var sums = List.filled(size, i128(0))
-  for term in terms {
-    for j, entry in rows[term.row] { sums[j] += i128(entry) * term.weight }
+fn cancel(matrix: Matrix, terms: [Term], size: Size) -> Bool {
+  proved require matrix.has_width(size),
+    terms.size <= most_terms,
+    every term in terms { term.row < matrix.size() }
+  claim if result {
+    every j in 0..size { sum_at(matrix.values(), terms, terms.size, j) == 0 }
   }
 
-  sums.all(sum => sum == 0)
-}
+  match matrix {
+    :words(rows) => {
+      var sums = List.filled(size, i128(0))
+      for at, term in terms {
+        invariant sums.size == size and every j, sum in sums {
+          sum == sum_at(matrix.values(), terms, at, j) and -at * (1 << 94) <= sum <= at * (1 << 94)
+        }
 
-// The same for big integers. A total has no sign, so the terms of each sign are added up apart.
-fn large_cancel(rows: [List<Integer>], terms: [Term], size: Size) -> Bool {
-  var sums = List.filled(size, (Total.zero(), Total.zero()))
-  for term in terms {
-    for j, entry in rows[term.row] {
-      edit total = if (term.weight < 0) == entry.negative { sums[j].0 } else { sums[j].1 }
-      total.add(u64(Int(term.weight).abs()), entry.magnitude)
+        add_words(edit sums, rows[term.row], term.weight)
+      }
+
+      sums.all(sum => sum == 0)
+    }
+    :large(rows) => {
+      var sums = List.filled(size, Sum {})
+      for at, term in terms {
+        invariant sums.size == size
+          and every j, sum in sums { sum.value() == sum_at(matrix.values(), terms, at, j) }
+
+        add_large(edit sums, rows[term.row], term.weight)
+      }
+
+      sums.all(sum => sum.positive.to_nat() == sum.negative.to_nat())
     }
   }
+}
 
-  sums.all(((positive, negative)) => positive.to_nat() == negative.to_nat())
+fn add_words(edit sums: [i128], row: [Int], weight: i32) {
+  require sums.size == row.size
+  proved require every sum in sums { -(1 << 126) <= sum <= 1 << 126 }
+  claim every j, sum in sums {
+    sum == (old sums)[j] + weight * row[j] and -(1 << 94) <= sum - (old sums)[j] <= 1 << 94
+  }
+
+  for j, edit sum in sums { sum += i128(row[j]) * weight }
+}
+
+// A total has no sign, so the terms of each sign are added up apart.
+data Sum { positive: Total = Total.zero(), negative: Total = Total.zero() }
+
+spec fn Sum.value(self) -> Int { @positive.value() - @negative.value() }
+
+fn add_large(edit sums: [Sum], row: [Integer], weight: i32) {
+  require sums.size == row.size
+  claim every j, sum in sums {
+    sum.value() == (old sums)[j].value() + weight * row[j].value()
+  }
+
+  for j, edit sum in sums { sum.add(row[j], weight) }
+}
+
+fn Sum.add(edit self, n: Integer, weight: i32) {
+  claim @value() == (old self).value() + weight * n.value()
+
+  edit total = if (weight < 0) == n.negative { @positive } else { @negative }
+  total.add(u64(Int(weight).abs()), n.magnitude)
 }

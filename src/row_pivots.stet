@@ -33,8 +33,20 @@ pub spec fn is_flipped(by_rows: Basis, basis: Basis) -> Bool {
   by_rows.matrix.values() == flipped(basis) and identical(by_rows.columns, basis.rows)
 }
 
+// What one of the two ways shows of each of its rows.
+type Goal = made_of_earlier | set_apart
+
+spec fn suits(basis: Basis, goal: Goal, i: Int) -> Bool {
+  0 <= i < basis.rows.size and (goal is :set_apart or basis.rows.others.has(i))
+}
+
+spec fn is_shown(basis: Basis, goal: Goal, i: Int) -> Bool {
+  if goal is :set_apart { stands_alone(basis, i) } else { basis.is_redundant(i) }
+}
+
 // What's left to do in one of the two ways.
 data Way {
+  goal: Goal,
   rows: List<Size>,
 
   // The digits that each remaining try allows, with the next one's last.
@@ -42,14 +54,16 @@ data Way {
 }
 
 // `large` is the cost of a large solution, in direct steps. A try has to cost well under that.
-fn Way.new(take rows: List<Size>, large: Size) -> Way {
+fn limits_for(large: Size) -> List<Size> {
   var limits = List<Size>(), limit = first_limit
   while limit <= min(first_limit + large / 16, large / 2) {
+    decreases large - limit
+
     limits.push(limit)
     limit *= 4
   }
 
-  Way { rows, limits: limits.reversed() }
+  limits.reversed()
 }
 
 // Returns the most that the next try could cost, or else solving for every row in full.
@@ -64,71 +78,125 @@ pub fn confirm(basis: Basis, by_rows: Basis, doubtful: [Size]) fails Unlucky {
 
   last = doubtful.max() else return
   large = max(basis.large_cost(), first_limit)
-  var pivots = Way(doubtful, large)
+  limits = limits_for(large)
 
   // With more rows than this, the first way would never be the cheaper.
   most = doubtful.size.saturating_mul(large / first_limit)
-  var passed = Way(repeats.unexplained(basis, basis.rows.others.filter(i => i < last), most), large)
-  loop {
-    decreases passed.limits.size + pivots.limits.size
+  unexplained = repeats.unexplained(basis, basis.rows.others.filter(i => i < last), most)
+  var passed = Way { goal: :made_of_earlier, rows: unexplained, limits }
+  var pivots = Way { goal: :set_apart, rows: doubtful, limits }
+  while not passed.rows.is_empty() {
+    invariant passed.goal is :made_of_earlier and pivots.goal is :set_apart
+    invariant every i in passed.rows { suits(basis, passed.goal, i) }
+    invariant every i in pivots.rows { suits(basis, pivots.goal, i) }
+    invariant every i in basis.rows.others {
+      i >= last or passed.rows.has(i) or basis.is_redundant(i)
+    }
+
+    invariant every i in doubtful { pivots.rows.has(i) or stands_alone(basis, i) }
+    decreases passed.limits.size + pivots.limits.size + min(passed.rows.size, 1)
 
     if passed.cost(large) <= pivots.cost(large) {
-      limit = passed.limits.pop() else {
-        _ = by_rows.null_vectors(passed.rows)
-        return
-      }
-
-      passed.rows = left_open(passed.rows, i => by_rows.null_vector(i, :direct(limit)) is not none)
+      passed.advance(basis, by_rows)
     } else {
-      limit = pivots.limits.pop() else {
-        _ = basis.find_all(
-          pivots.rows.size,
-          (k, effort) => set_apart(basis, pivots.rows[k], effort),
-        )
-        return
-      }
-
-      pivots.rows = left_open(pivots.rows, i => set_apart(basis, i, :direct(limit)) is not none)
-    }
-  }
-}
-
-// Returns the rows that aren't settled, including those that it didn't get to.
-inline fn left_open(
-  rows: [Size],
-  is_settled: pure fn(Size) -> Bool fails Unfinished,
-) -> List<Size> {
-  var open = List<Size>()
-  for batch in rows.chunks(2 * most_misses) {
-    if open.size >= most_misses {
-      open.extend(batch)
-      continue
-    }
-
-    verdicts =
-      parallel.filled_by(batch.size, k => is_settled(batch[k]) catch Unfinished(_) { false })
-    for k, i in batch {
-      if not verdicts[k] { open.push(i) }
+      pivots.advance(basis, by_rows)
+      if pivots.rows.is_empty() { return }
     }
   }
 
-  open
+  prove every i in doubtful { stands_alone(basis, i) } by { passed_rows_depend(basis, i) }
 }
 
-// Returns the row if it finds a vector that the earlier rows send to zero, and this one doesn't.
-fn set_apart(basis: Basis, i: Size, effort: Effort) -> Size? fails Unfinished {
-  proved require i < basis.rows.size
-  claim if succeeds and result is not none { stands_alone(basis, i) }
+// A pivot's row stands alone if each row that was passed over before it is made of earlier ones.
+proof fn passed_rows_depend(basis: Basis, pivot: Int) {
+  require linear.are_independent(flipped(basis), basis.rows.size, basis.rows.pivots)
+  require basis.rows.pivots.has(pivot),
+    every i in basis.rows.others { i >= pivot or basis.is_redundant(i) }
+  claim stands_alone(basis, pivot)
 
-  unit = unit_vector(basis.rows.size, i)
-  found = try basis.solve(unit, i + 1, effort)
-  proof linear.row_stands_alone(
-    basis.matrix.values(),
-    basis.columns.size,
-    values(found.numerators),
-    found.denominator.value(),
-    values(unit),
-    i,
-  )
+  linear.pivot_stands_alone(flipped(basis), basis.rows.size, basis.rows.pivots, pivot)
+}
+
+// Makes the next try, or solves for every row in full if there's none left.
+fn Way.advance(edit self, basis: Basis, by_rows: Basis) fails Unlucky {
+  proved require is_flipped(by_rows, basis), every i in @rows { suits(basis, @goal, i) }
+  claim @goal == old @goal and every i in @rows { (old @rows).has(i) }
+  claim every i in old @rows { @rows.has(i) or is_shown(basis, @goal, i) }
+  claim if succeeds {
+    @limits.size < old @limits.size or (@limits.is_empty() and @rows.is_empty())
+  }
+
+  if @limits.pop() is some(limit) {
+    @rows = repeats.left_open(@rows, try_rows(basis, by_rows, @goal, @rows, limit))
+  } else {
+    show_all(basis, by_rows, @goal, @rows)
+    @rows.clear()
+  }
+}
+
+fn show_all(basis: Basis, by_rows: Basis, goal: Goal, rows: [Size]) fails Unlucky {
+  proved require is_flipped(by_rows, basis), every i in rows { suits(basis, goal, i) }
+  claim if succeeds {
+    every i in rows { is_shown(basis, goal, i) }
+  }
+
+  solver = if goal is :set_apart { basis } else { by_rows }
+  shown = solver.find_all(rows.size, (k, effort) => show(basis, by_rows, goal, rows[k], effort))
+  prove every k, i in rows { shown[k] == i and is_shown(basis, goal, i) }
+}
+
+// Returns which of the first rows were shown within the limit, up to where too many weren't.
+fn try_rows(basis: Basis, by_rows: Basis, goal: Goal, rows: [Size], limit: Size) -> List<Bool> {
+  proved require is_flipped(by_rows, basis), every i in rows { suits(basis, goal, i) }
+  claim result.size <= rows.size
+    and every k, is_done in result { not is_done or is_shown(basis, goal, rows[k]) }
+
+  var verdicts = List<Bool>(), misses = 0
+  while verdicts.size < rows.size and misses < most_misses {
+    invariant verdicts.size <= rows.size
+      and every k, is_done in verdicts { not is_done or is_shown(basis, goal, rows[k]) }
+    decreases rows.size - verdicts.size
+
+    start = verdicts.size
+    batch = parallel.filled_by(min(2 * most_misses, rows.size - start), k => {
+      (show(basis, by_rows, goal, rows[start + k], :direct(limit)) catch Unfinished(_) { none })
+        is not none
+    })
+
+    misses += batch.count(is_done => not is_done)
+    verdicts.append(batch)
+  }
+
+  verdicts
+}
+
+// Returns the row once the goal is shown of it, or none if the prime is unlucky.
+fn show(basis: Basis, by_rows: Basis, goal: Goal, i: Size, effort: Effort) -> Size?
+    fails Unfinished {
+  proved require is_flipped(by_rows, basis), suits(basis, goal, i)
+  claim if succeeds and result is some(row) { row == i and is_shown(basis, goal, i) }
+
+  match goal {
+    :made_of_earlier => {
+      weights = try by_rows.null_vector(i, effort)
+      proof linear.depends_by(flipped(basis), basis.rows.size, i, Vector {
+        entries: values(weights),
+      })
+    }
+    :set_apart => {
+      // The earlier rows send this vector to zero, and this one doesn't.
+      unit = unit_vector(basis.rows.size, i)
+      found = try basis.solve(unit, i + 1, effort)
+      proof linear.row_stands_alone(
+        basis.matrix.values(),
+        basis.columns.size,
+        values(found.numerators),
+        found.denominator.value(),
+        values(unit),
+        i,
+      )
+    }
+  }
+
   i
 }
