@@ -19,6 +19,11 @@ These are for `solve_with_guess` and `solve_big_with_guess`, which keep rules 1 
 10. A wrong guess never changes my answer, however close it is. It only costs me time.
 11. A right guess spares me the wait for its digits, unless the matrix is singular or the guess is far longer than the answer.
 
+These are for `solve_all` and `solve_all_big` again. Their limits are the two cases in which README.md says that a contradiction still waits:
+
+12. However often I repeat my equations, I still get the first contradiction, and I don't wait as long as for a large solution per equation.
+13. If my answers are short, I don't wait as if they were long, whether they're whole or fractions, and however many right sides I give.
+
 ## Other rules
 - A guess that satisfies every equation is right even if it has a common factor or a negative denominator. It comes back as the same fractions, in the form that rules 1 and 5 ask for.
 - For `solve` and `solve_big`, a system with no equations has one solution, with no numerators and a denominator of 1.
