@@ -6,7 +6,7 @@ import ./basis { Basis }
 import ./block { width, zero_row }
 import ./factors { Factors }
 import ./linear { Vector, column, dot, has_width }
-import ./matrix { Matrix, values_have_width }
+import ./matrix { Matrix }
 import ./prime { Prime }
 import ./radix { whole_digit }
 import ./total { Total }
@@ -117,8 +117,6 @@ fn mark_repeats(basis: Basis, prime: Prime, rows: [Size], edit verdicts: [Bool],
   claim are_true(verdicts, basis, rows)
 
   for k, i in rows {
-    invariant are_true(verdicts, basis, rows)
-
     if verdicts[k] { continue }
     (lead, digits) = direction(row_digits(basis, i, prime), prime)
     (first, reciprocal) = seen.firsts.get_or_insert_by(digits, () => (i, prime.reciprocal(lead)))
@@ -166,7 +164,6 @@ fn is_made_of(basis: Basis, i: Size, digits: [Term], prime: Prime) -> Bool {
     return false
   }
 
-  proof values_have_width(basis.matrix, basis.columns.size)
   proof last_term_depends(basis.matrix.values(), basis.columns.size, terms, i)
   true
 }

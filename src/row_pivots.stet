@@ -86,9 +86,6 @@ pub fn confirm(basis: Basis, by_rows: Basis, doubtful: [Size]) fails Unlucky {
   var passed = Way { goal: :made_of_earlier, rows: unexplained, limits }
   var pivots = Way { goal: :set_apart, rows: doubtful, limits }
   while not passed.rows.is_empty() {
-    invariant passed.goal is :made_of_earlier and pivots.goal is :set_apart
-    invariant every i in passed.rows { suits(basis, passed.goal, i) }
-    invariant every i in pivots.rows { suits(basis, pivots.goal, i) }
     invariant every i in basis.rows.others {
       i >= last or passed.rows.has(i) or basis.is_redundant(i)
     }
@@ -153,8 +150,6 @@ fn try_rows(basis: Basis, by_rows: Basis, goal: Goal, rows: [Size], limit: Size)
 
   var verdicts = List<Bool>(), misses = 0
   while verdicts.size < rows.size and misses < most_misses {
-    invariant verdicts.size <= rows.size
-      and every k, is_done in verdicts { not is_done or is_shown(basis, goal, rows[k]) }
     decreases rows.size - verdicts.size
 
     start = verdicts.size

@@ -36,9 +36,7 @@ proof fn sum_is_dot(rows: [List<Int>], size: Int, terms: [Term], count: Int, j: 
   decreases count
 
   weights = all_weights(terms, count, rows.size)
-  if count == 0 {
-    linear.one_term(column(rows, j), weights, -1, rows.size)
-  } else {
+  if count > 0 {
     sum_is_dot(rows, size, terms, count - 1, j)
     (earlier, last) = (all_weights(terms, count - 1, rows.size), terms[count - 1])
     unit = linear.unit(rows.size, last.row)
