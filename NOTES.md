@@ -1,5 +1,8 @@
 # Notes
 
+## Open question
+- May each right side's small contradiction wait for a large solution of its own? The owner accepts that "a small contradiction waits for one large solution", and I took that to hold for each. So 200 such right sides wait for 200 solutions, which limits rule 13.
+
 ## Rules that must always hold
 1. A solution that I'm given satisfies every one of my equations exactly, and its denominator is positive.
 2. If I'm told that my matrix is singular, I get a vector that isn't zero and that the matrix sends to zero.

@@ -2,7 +2,7 @@
 Solves systems of integer linear equations exactly. For a square system, you get the solution as fractions over a common denominator, or else a vector which shows that the matrix is singular. For a system of any shape, you can get every solution, or else a contradiction. The numbers may be of any size, and 500 equations take well under a second.
 
 ## Using it
-Add the package to a Stet project with `stet add PATH/TO/THIS/FOLDER exact/lifting`. That proves its guards on your machine, which takes about half a minute. It reports 15 calls of `panic`, which each take a bug to reach (see "Only tested").
+Add the package to a Stet project with `stet add PATH/TO/THIS/FOLDER exact/lifting`. That proves its guards on your machine, which takes about a minute. It reports 17 calls of `panic`, which each take a bug to reach (see "Only tested").
 
 ```stet
 import exact/lifting
@@ -66,6 +66,10 @@ no solution: weight the equations by [-2, 1]
 
 These rules leave one possible answer. For an inverse, give the identity's columns as the right sides. The calls fail with a `SizeError` if a right side doesn't have an entry for each equation, or a row one for each unknown. It names the first wrong right side, or else the first wrong row, as in `right side 1 has size 1, and should have 2`.
 
+Short answers come early, whole or not, however many right sides you give. Equations that repeat earlier ones, or are small combinations of them, add little time wherever they stand. But if an equation before a contradiction is a combination of earlier ones, two cases still wait:
+- **A small contradiction can wait for one large solution,** which shows that the equations before it agree. That's one for each right side that gets such a contradiction.
+- **Any contradiction can wait if earlier equations are combinations only by long weights.** The weights that count are those of the independent equations before them. Each can take a solution as long as its weights, though listing it again takes no more. At worst that comes to about one large solution for each equation that the contradiction weights.
+
 ### Offering a guess
 If you may have a square system's solution already, call `solve_with_guess(rows, right, guess)`, or `solve_big_with_guess` for `big.Integer`s. In both, the guess is a `Solution`: one from an earlier answer, or one that you write out.
 
@@ -104,8 +108,8 @@ If the matrix is singular modulo p, a vector that it sends to zero is lifted in 
 
 For a system of any shape, **general** goes through these steps, and starts again with the next prime if an exact check fails:
 1. **profile** eliminates modulo p. That proposes the pivots' rows and columns, and the first equation at which each right side fails.
-2. **basis** inverts the square in which those rows and columns cross, once, and **independence** multiplies the inverse back into it. Each right side and each free column is lifted from that inverse, and checked against all of the equations.
-3. **contradictions** does the same with the transposed matrix, whose null vectors are the weights. It then shows that no earlier equation fails, and that no row has a weight which shouldn't.
+2. **basis** inverts the square in which those rows and columns cross, once, and **independence** multiplies the inverse back into it. Each right side and each free column is lifted from that inverse, and checked against all of the equations. If some need more than the first few digits, they share one fold.
+3. **contradictions** does the same with the transposed matrix, whose null vectors are the weights. It then shows that no earlier equation fails, and **row_pivots** shows that no row has a weight which shouldn't. For that, **repeats** spots repeated rows and small combinations without lifting, and checks them exactly.
 
 **rules** says what a right answer is, in the terms of **linear**.
 
@@ -138,12 +142,13 @@ Every answer is checked exactly before it's returned, and it's those checks that
 If you need it proved, call `solve_all` or `solve_all_big`. Their solution is the only one if they give no null vectors.
 
 ### Only tested
-- **Every well-shaped system gets an answer,** even when primes are unlucky. Short of running out of memory, a call could only end without one at one of the package's 15 `panic`s. Each takes a bug to reach, such as a wrong inverse.
+- **Every well-shaped system gets an answer,** even when primes are unlucky. Short of running out of memory, a call could only end without one at one of the package's 17 `panic`s. Each takes a bug to reach, such as a wrong inverse.
 - **Answers are in lowest terms,** so null vectors and weights have no common factor. For `solve_all`, such a factor is all that the proofs leave open. So it's also only tested that it gives the very same numbers whatever the primes, the cores or the other right sides.
-- **A small answer takes few digits,** whether it's whole, a fraction or a singular matrix's vector. Up to eight short equations only stop early for a whole one, since all their digits take microseconds. Small null vectors and contradictions come early too. But if an equation before a contradiction is a combination of earlier ones, showing that the contradiction is the first takes further solutions, which may be large.
+- **A small answer takes few digits,** whether it's whole, a fraction or a singular matrix's vector. Up to eight short equations only stop early for a whole one, since all their digits take microseconds. Small null vectors and contradictions come early too, but for the two cases under "Systems of any shape".
+- **Repeated equations add little time, and a slightly longer answer takes only slightly longer.** The largest step is where an answer first needs a fold, which can about double a call's time.
 - **A right guess gets the very same numbers as no guess, and sooner.** That includes coming back in lowest terms, and getting the same vector if the matrix is singular.
 
-The tests compare answers with Cramer's rule, plain elimination and known answers, and include matrices that were made to be unlucky. They lower the size at which a denominator is found jointly, so that those answers are compared too. `solve_all` is compared with a plain model of its rules, also with unlucky primes and with no prime left. Three scripts check answers and their lowest terms by plain arithmetic, in optimized builds. test/generated.sh solves systems of 13 shapes and up to 230 equations, and test/full_size.sh solves fixed ones of up to 1,000, with and without AVX-512. Both also offer right and wrong guesses. test/shapes.sh solves systems of up to 5,000 equations whose pivots and contradictions were planted. A fourth, test/user.sh, adds the package to a project of its own, sees that no unproved guard is reported, and releases a program that relies on the claims. test/readme.sh runs the examples above, and checks that they print what's shown. slow/readme.sh, which is run by hand, releases them too.
+The tests compare answers with Cramer's rule, plain elimination and known answers, and include matrices that were made to be unlucky. They lower the size at which a denominator is found jointly, so that those answers are compared too. `solve_all` is compared with a plain model of its rules, also with unlucky primes and with no prime left. Three scripts check answers and their lowest terms by plain arithmetic, in optimized builds. test/generated.sh solves systems of 13 shapes and up to 230 equations, and test/full_size.sh solves fixed ones of up to 1,000, with and without AVX-512. Both also offer right and wrong guesses. test/shapes.sh solves systems of up to 5,000 equations whose pivots and contradictions were planted. A fourth, test/user.sh, adds the package to a project of its own, sees that no unproved guard is reported, and releases a program that relies on the claims. test/repeats.sh and test/short_answers.sh compare the times of drawn systems, with and without added equations, and with ever longer fractions. test/readme.sh runs the examples above, and checks that they print what's shown. slow/readme.sh, which is run by hand, releases them too.
 
 ## Speed
 These are for random dense systems, on four cores of a Xeon with AVX-512. One core takes two to four times as long, and without AVX-512 it takes about twice as long. To repeat them, run `stet build bench/main.stet -o tmp/bench`, and then `tmp/bench 500`.
@@ -159,22 +164,44 @@ Eight equations with 10-bit entries take 4 to 6 µs. bench/batch.stet is a mixed
 
 The time grows with the cube of the number of equations, and for very long entries on either side, with the square of their length. Two equations with entries of 100,000 bits take 0.7 s. With 100 short equations, one right entry of a million bits takes 2 s, and a whole right side of them takes 22 s.
 
-These times are for `solve_all` with random 10-bit entries, on an AMD EPYC with AVX-512 that's about twice as fast as that Xeon. To repeat them, run `stet build bench/shapes.stet -o tmp/shapes_bench`, and then `tmp/shapes_bench`.
+These times are for `solve_all` with random 10-bit entries, on a newer Xeon that's nearly twice as fast. To repeat them, run `stet build bench/shapes.stet -o tmp/shapes_bench`, and then `tmp/shapes_bench`.
 
 | System | Four cores | One core | Separate `solve` calls, on four cores and on one |
 |-|-:|-:|-:|
-| 500 equations in 520 unknowns | 65 ms | 0.23 s | |
-| 5,000 in 100, consistent | 6 ms | 10 ms | |
-| 5,000 in 100, with a contradiction | 7 ms | 12 ms | |
-| 300 by 300, with rank 150 | 22 ms | 81 ms | |
-| The inverse of 200 by 200 | 55 ms | 0.21 s | 0.17 s, 0.24 s |
-| 8 by 8, with 1,000 right sides | 0.9 ms | 2.8 ms | 2.3 ms, 2.3 ms |
-| 500 by 500, with one right side | 12 ms | 29 ms | 5.5 ms, 12 ms |
-| The same, with a small answer | 7 ms | 18 ms | 0.8 ms, 1.7 ms |
+| 500 equations in 520 unknowns | 77 ms | 0.22 s | |
+| 5,000 in 100, consistent | 7 ms | 13 ms | |
+| 5,000 in 100, with a contradiction | 9 ms | 16 ms | |
+| 300 by 300, with rank 150 | 22 ms | 67 ms | |
+| The inverse of 200 by 200 | 47 ms | 0.18 s | 0.20 s, 0.29 s |
+| 8 by 8, with 1,000 right sides | 1.0 ms | 2.6 ms | 2.2 ms, 2.2 ms |
+| 500 by 500, with one right side | 17 ms | 41 ms | 6.5 ms, 14 ms |
+| The same, with a small answer | 11 ms | 28 ms | 1.0 ms, 2.3 ms |
 
-Finding and confirming the rank is paid for once in each call, so `solve` is faster for one square system. Each null vector costs about as much as a right side: 2,000 equations in 2,100 unknowns take 21 s.
+Finding and confirming the rank is paid for once in each call, so `solve` is faster for one square system. Each null vector costs about as much as a right side: 2,000 equations in 2,100 unknowns take 28 s.
 
-These times are for a guess at 1,000 equations with random 62-bit entries, on that EPYC. To repeat them, run `stet build bench/guess.stet -o tmp/guess_bench`, and then `tmp/guess_bench`.
+The same program gives the next two tables, on four cores of that newer Xeon. It's a shared machine, where times vary by half or more from run to run. The first has random 62-bit equations in as many unknowns, and then one more equation that contradicts them.
+
+| How the equations are listed | 500 | 1,000 |
+|-|-:|-:|
+| Once each | 0.11 s | 0.75 s |
+| Twice each | 0.12 s | 0.75 s |
+| Twice each, and the first a third time | 0.11 s | 0.74 s |
+| Three times each | 0.13 s | 0.75 s |
+| Each with its double, and its sum with the one before | 0.14 s | 0.74 s |
+| 30 times each | 0.37 s | 2.6 s |
+
+| The inverse of | Time | Scaled to whole numbers |
+|-|-:|-:|
+| A beam's matrix (1, -4, 6, -4, 1), 1,000 by 1,000 | 1.7 s | 1.3 s |
+| The same, 2,000 by 2,000 | 17 s | 8 s |
+| 1,000 by 1,000, with 10-bit blocks of 2 on the diagonal | 1.5 s | |
+| Blocks of 4 | 1.9 s | |
+| Blocks of 8 | 1.7 s | |
+| Blocks of 16 | 2.0 s | |
+| Blocks of 32 | 2.2 s | |
+| Blocks of 64 | 2.8 s | |
+
+These times are for a guess at 1,000 equations with random 62-bit entries, on an AMD EPYC with AVX-512 that's about twice as fast as the first Xeon. To repeat them, run `stet build bench/guess.stet -o tmp/guess_bench`, and then `tmp/guess_bench`.
 
 | Guess | Four cores | One core |
 |-|-:|-:|

@@ -1,5 +1,5 @@
 // Times `solve_all` on systems of several shapes, and compares many right sides with separate
-// calls. It ends with repeated equations and short inverses, which take a minute or two.
+// calls. It ends with repeated equations and short inverses, which take a few minutes.
 import lifting { Solutions }
 import random
 
