@@ -53,16 +53,16 @@ fn all_found<T: Owned>(take parts: List<Part<T>>) -> List<T> fails Unlucky {
   all
 }
 
+type Spacing = Size where it > 0
+
 // Tries the parts whose positions are multiples of `spacing`, unless they were finished earlier.
 inline fn try_parts<T: Owned + Copy>(
   count: Size,
   earlier: [Part<T>],
-  spacing: Size,
+  spacing: Spacing,
   effort: Effort,
-  find: pure fn(Size, Effort) -> T? fails Unfinished,
+  find: pure fn(Int, Effort) -> T? fails Unfinished,
 ) -> List<Part<T>> {
-  require spacing > 0
-
   parallel.filled_by(count, k => {
     if earlier.get(k) is some(:finished(outcome)) { return Part<T>.finished(outcome) }
     if k % spacing != 0 { return Part<T>.untried }
@@ -185,7 +185,7 @@ fn Basis.digits_enough(self, right: [Integer]) -> Size {
 pub inline fn Basis.find_all<T: Owned + Copy>(
   self,
   count: Size,
-  find: pure fn(Size, Effort) -> T? fails Unfinished,
+  find: pure fn(Int, Effort) -> T? fails Unfinished,
 ) -> List<T> fails Unlucky {
   rank = @rows.pivots.size
   if (count - 1).saturating_mul(rank).saturating_mul(rank) < shared_from {

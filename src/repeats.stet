@@ -42,11 +42,11 @@ pub fn unexplained(basis: Basis, rows: [Size], most: Int) -> List<Size> {
 
   inverse = basis.inverse else return copy rows
   var seen = Seen {}, verdicts = List<Bool>(), misses = 0
-  while verdicts.size < rows.size and misses <= most {
-    invariant misses <= verdicts.size and are_true(verdicts, basis, rows)
-    decreases rows.size - verdicts.size
+  for start in 0..rows.size by batch_size {
+    invariant misses <= start and verdicts.size == start and are_true(verdicts, basis, rows)
 
-    batch = rows[verdicts.size..].first_items(batch_size)
+    if misses > most { break }
+    batch = rows[start..].first_items(batch_size)
     var found = are_made_of_pivots(basis, inverse.factors, batch)
     mark_repeats(basis, inverse.factors.prime, batch, edit found, edit seen)
     misses += found.count(is_explained => not is_explained)
