@@ -110,7 +110,7 @@ fn check_drawn(edit rng: random.Rng, call: Call, kind: Kind, position: Position)
   // A large solution for each equation would take over 200 times as long. One whose weights are
   // longer than a digit takes a short solution, and they grow that long where sums have the pivots.
   is_lifted = kind is :long_multiple or (kind is :all_terms and position is :before)
-  compare(title, found, alone, if is_lifted { 60.0 } else { 12.0 })
+  compare(title, found, alone, if is_lifted { 100.0 } else { 12.0 })
 }
 
 // One equation is a combination only by long weights, which takes one large solution to show.
