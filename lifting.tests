@@ -9,8 +9,12 @@ type TestSize = Size where it <= 5
 // Sizes up to this have three strips.
 type LongSize = Size where 2 <= it <= 70
 
+fn fractions(numerators: [Int], denominator: Int) -> Solution {
+  Solution { numerators: integers(numerators), denominator: Integer.from_int(denominator) }
+}
+
 fn unique(numerators: [Int], denominator: Int) -> Answer {
-  :unique(Solution { numerators: integers(numerators), denominator: Integer.from_int(denominator) })
+  :unique(fractions(numerators, denominator))
 }
 
 fn expect_as_model(answer: Answer, rows: [List<Integer>], right: [Integer]) {
@@ -152,10 +156,6 @@ test "a singular matrix is never missed, even if the system has an easy solution
   expect model.is_null_vector(enlarged(rows), vector)
 }
 
-fn fractions(numerators: [Int], denominator: Int) -> Solution {
-  Solution { numerators: integers(numerators), denominator: Integer.from_int(denominator) }
-}
-
 // Makes both calls that take a guess, which have to agree.
 fn offer(rows: [List<Int>], right: [Int], guess: Solution) -> Answer {
   answer = solve_with_guess(rows, right, guess)
@@ -262,10 +262,7 @@ test "no guess changes an answer" (twist: Twist, size: LongSize, bits: u8, seed:
 }
 
 fn solved(numerators: [Int], denominator: Int) -> Outcome {
-  :solution(Solution {
-    numerators: integers(numerators),
-    denominator: Integer.from_int(denominator),
-  })
+  :solution(fractions(numerators, denominator))
 }
 
 fn contradiction(weights: [Int]) -> Outcome { :contradiction(integers(weights)) }
@@ -355,6 +352,58 @@ test "each column of a beam's inverse comes over its own denominator" {
   ]
 }
 
+test "right sides may fail at a row of zeros, or at the same equation as each other" {
+  rights: List<List<Int>> = [[5, 1, 1], [0, 1, 1], [0, 3, 1], [0, 1, 1]]
+  outcomes = [
+    contradiction([1, 0, 0]),
+    contradiction([0, -1, 3]),
+    solved([1, 0], 1),
+    contradiction([0, -1, 3]),
+  ]
+  expect solve_both([[0, 0], [3, 6], [1, 2]], 2, rights) == solutions([0], [[-2, 1]], outcomes)
+}
+
+test "a null vector and a denominator may be longer than a word" {
+  (zero, long) = (Integer.from_int(0), Integer.from_int(1).shl(100))
+  rows = [[long] + integers([3, 0]), [long.shl(1)] + integers([6, 0])]
+  solution = Solution { numerators: integers([1, 0, 0]), denominator: long }
+  expect solve_all_big(rows, 3, enlarged([[1, 2], [1, 3]])) == Solutions {
+    rank: 1,
+    pivots: [0],
+    null_vectors: [[Integer.from_int(-3), long, zero], integers([0, 0, 1])],
+    outcomes: [:solution(solution), contradiction([-2, 1])],
+  }
+}
+
+test "the extreme words may have a solution that doesn't fit in a word" {
+  rows: List<List<Int>> = [[-1, Int.min_value()], [1, Int.max_value()], [0, 1]]
+  one = Integer.from_int(1)
+  solution = Solution { numerators: [one.shl(63), one.neg()], denominator: one }
+  expect solve_both(rows, 2, [[0, 1, -1], [0, 0, 1]])
+    == solutions([0, 1], [], [:solution(solution), contradiction([1, 1, 1])])
+}
+
+test "a fraction of an earlier equation gets no weight, whether or not it's small enough to spot" {
+  k = each(2047, 2048)
+  expect solve_both([[k, 0], [1, 0], [1, 0], [0, 1], [1, 1]], 2, [[0, 0, 0, 0, 1]])
+    == solutions([0, 1], [], [contradiction([-1, 0, 0, -k, k])])
+}
+
+test "an equation that's only a repeat modulo the first two primes gets its weight" {
+  m = 16_769_023 * 16_769_017
+  expect solve_both([[1, 1], [1, 1], [1, 1 + m], [0, 1], [0, 1]], 2, [[1, 1, 1, 0, 1]])
+    == solutions([0, 1], [], [contradiction([1, 0, -1, 0, m])])
+}
+
+test "a solution for any right side may be offered as a guess" {
+  rows: List<List<Int>> = [[2, 1, 0], [1, 3, 1], [0, 1, 4]]
+  outcomes = solve_both(rows, 3, [[1, 0, 0], [0, 1, 0]]).outcomes
+  expect outcomes == [solved([11, -4, 1], 18), solved([-2, 4, -1], 9)]
+
+  :solution(guess) = outcomes[each(0, 1)] else panic("both are solutions")
+  expect offer(rows, [1, 0, 0], guess) == unique([11, -4, 1], 18)
+}
+
 test "there may be no equations, no unknowns or no right sides" {
   expect solve_both([], 2, [[]]) == solutions([], [[1, 0], [0, 1]], [solved([0, 0], 1)])
   expect solve_both([[], []], 0, [[0, 0], [0, -5]])
@@ -370,6 +419,15 @@ test "the first wrong right side is named, or else the first wrong row" {
   expect solve_all_big(enlarged(rows), 3, []) fails :row_size(0, 2, 3)
   expect "{SizeError.right_size(1, 3, 2)}" == "right side 1 has size 3, and should have 2"
   expect "{SizeError.row_size(1, 3, 2)}" == "row 1 has size 3, and should have 2"
+}
+
+test "sizes are checked even with no equations or no unknowns" {
+  expect solve_all([], 2, [[], [1]]) fails :right_size(1, 1, 0)
+  expect solve_all_big([], 2, enlarged([[], [1]])) fails :right_size(1, 1, 0)
+  expect solve_all([[1]], 0, []) fails :row_size(0, 1, 0)
+  expect solve_all_big(enlarged([[1]]), 0, []) fails :row_size(0, 1, 0)
+  expect "{SizeError.right_size(1, 1, 0)}" == "right side 1 has size 1, and should have 0"
+  expect "{SizeError.row_size(0, 1, 0)}" == "row 0 has size 1, and should have 0"
 }
 
 test "a ring of 500 resistors carries a current only if it leaves again" {
