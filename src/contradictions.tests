@@ -31,7 +31,19 @@ test "a contradiction has the model's weights" (
 }
 
 test "a pivot's row is only given a weight if no row that was passed over could stand in for it" {
-  // With one such row, that row is looked at. With more, the pivot's row is.
+  // These are no small multiples of the first row or of each other, so they aren't spotted as
+  // repeats. With one such row, that row is looked at. With more, the pivot's row is.
+  count = each(1, 2, 40)
+  passed: List<List<Int>> = List.filled_by(count, k => [(1 << 40) + k, 0])
+  var rows = [[1, 0]] + passed + [[0, 1], [0, 1]]
+  zeros = List.filled(count + 1, 0)
+  expect attempt(rows, 2, zeros + [0, 1]) == integers(zeros + [-1, 1])
+
+  rows[count][1] = largest_prime.value
+  expect attempt(rows, 2, zeros + [0, 1]) fails Unlucky {}
+}
+
+test "rows of zeros may come before a contradiction, but not ones that only look like zeros" {
   count = each(1, 2, 40)
   right = List.filled(count, 0) + [0, 1]
   expect attempt(List.filled(count, [0]) + [[1], [1]], 1, right)
