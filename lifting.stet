@@ -217,7 +217,7 @@ pub fn solve_all(rows: [List<Int>], unknowns: Size, rights: [List<Int>]) -> Solu
   general.find_solutions(Matrix.words(rows), unknowns, Matrix.words(rights))
 }
 
-// The same as `solve_all`, for numbers of any size. If they all fit in an Int, that's faster.
+// The same as `solve_all`, for numbers of any size. If all fit in an Int, `solve_all` is faster.
 pub fn solve_all_big(rows: [List<Integer>], unknowns: Size, rights: [List<Integer>]) -> Solutions
     fails SizeError {
   claim succeeds

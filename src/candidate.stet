@@ -6,7 +6,7 @@ import ./fraction
 import ./joint
 import ./long
 import ./prime { Prime }
-import ./radix { Lanes, Radix, lanes }
+import ./radix { Radix, lanes }
 import ./tile { Converter, Factor, Place, add_product, widened }
 
 // Fractions over a common denominator. Unknown `i` is `numerators[i] / denominator`.

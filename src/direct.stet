@@ -5,7 +5,7 @@ import big { Integer }
 import parallel
 import random
 import ./block { width, zero_row }
-import ./factors { Factors, Strip, have_rows }
+import ./factors { Factors, Strip }
 import ./lengths { Lengths }
 import ./limbs { Multiplier, Reducer, Run, are_within, longest, prefetch, run_size }
 import ./matrix { Matrix }

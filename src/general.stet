@@ -6,7 +6,7 @@ import ./candidate { Solution }
 import ./contradictions { Contradictions }
 import ./elimination
 import ./linear { Fractions, values }
-import ./matrix { Matrix, values_have_width }
+import ./matrix { Matrix }
 import ./prime { Prime, largest_prime }
 import ./profile { Profile }
 import ./rules

@@ -1,7 +1,7 @@
 import random
 import ./model
 import ./prime { largest_prime }
-import ./samples { TestPrime, enlarged, integers, random_numbers, random_system }
+import ./samples { TestPrime, enlarged, random_numbers }
 
 type TestSize = Size where it <= 7
 

@@ -6,7 +6,7 @@
 // either's may be thousands of times as long as the other's. So both are tried on a few digits
 // first.
 import parallel
-import ./basis { Basis, Unfinished, Unlucky, is_dependence, unit_vector }
+import ./basis { Basis, Unfinished, Unlucky, unit_vector }
 import ./linear { Vector, values }
 import ./repeats
 import ./search { Effort }
