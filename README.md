@@ -100,7 +100,7 @@ It uses Dixon's method. The parts are in src/:
 1. **factors** inverts the matrix once, modulo a prime p of 24 bits. With a prime that small, floats multiply digits exactly.
 2. **expansion** solves for the leftover error again and again, which gives more base-p digits of every unknown each time. The first digits come straight from the caller's matrix (**direct**). If more are needed, the inverse is multiplied into the matrix (**folded**), so that a step takes one product, in 16-bit lanes and on all cores.
 3. **candidate** looks for fractions that have those digits, each time that their number has doubled. So a small answer is found early. **fraction** finds the denominator from one unknown. For a large system, **joint** finds it from two, which takes a quarter fewer digits.
-4. **search** gives each guess to **exact**, which multiplies it back into your equations. For a large system, **layered** does that in 16-bit lanes, on digits from **layers** that **errors** adds up. The first three steps use floats, which the prover can't follow, so the check has arithmetic of its own, all in integers.
+4. **search** gives each candidate to **exact**, which multiplies it back into your equations. For a large system, **layered** does that in 16-bit lanes, on digits from **layers** that **errors** adds up. The first three steps use floats, which the prover can't follow, so the check has arithmetic of its own, all in integers.
 
 If the matrix is singular modulo p, a vector that it sends to zero is lifted in the same way. If that can't be done, the prime was unlucky, and the search starts again with the next one down. If every prime is unlucky, **elimination** solves the system slowly. **small** does the first two steps in single vectors, for up to eight equations with short entries, and **short** checks its answers.
 

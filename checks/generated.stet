@@ -154,7 +154,7 @@ fn choose_size(edit rng: random.Rng, round: Int) -> (Size, Int) {
     1 => (rng.between(3, 40), rng.between(1, 600))
     2 => (rng.between(37, 130), rng.between(1, 130))
 
-    // These are large enough for a joint guess.
+    // These are large enough for a joint candidate.
     3 => (rng.between(185, 230), rng.between(46, 58))
     else => (rng.between(96, 112), rng.between(250, 290))
   }

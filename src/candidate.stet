@@ -1,4 +1,5 @@
-// Guesses the answer from the digits that have been lifted so far.
+// Reconstructs fractions from the digits that have been lifted so far. They're only a candidate for
+// the answer until they've passed the exact check.
 import big { Integer }
 import parallel
 import ./bounds { Bounds, DigitCount, digits_for }
@@ -12,7 +13,7 @@ import ./tile { Converter, Factor, Place, add_product, widened }
 // Fractions over a common denominator. Unknown `i` is `numerators[i] / denominator`.
 pub data Solution { numerators: List<Integer>, denominator: Integer }
 
-pub data Guess {
+pub data Candidate {
   // If this is right, it's in lowest terms.
   solution: Solution,
 
@@ -26,10 +27,10 @@ pub data Guess {
 pub data Digits { tiles: [List<Place>], unknowns: Size, count: Size, prime: Prime }
   where tiles.size == unknowns.ceil_div(lanes) and tiles.all(tile => tile.size == count)
 
-// The most digits that a guess's numerators and denominator may have.
+// The most digits that a candidate's numerators and denominator may have.
 data Limits { numerator: DigitCount, denominator: DigitCount }
 
-// Returns how many digits are sure to give a certain guess.
+// Returns how many digits are sure to give a certain candidate.
 pub fn digits_enough(bounds: Bounds, prime: Prime) -> Size {
   limits = largest(bounds, prime)
   max(limits.numerator + limits.denominator + 1, digits_certain(limits, bounds, prime))
@@ -42,17 +43,18 @@ fn largest(bounds: Bounds, prime: Prime) -> Limits {
   }
 }
 
-// Returns how many digits are more than an equation's error could be, for a guess within limits.
+// Returns how many digits are more than an equation's error could be, for a candidate within
+// limits.
 fn digits_certain(limits: Limits, bounds: Bounds, prime: Prime) -> Size {
   left = limits.numerator + digits_for(bounds.row_sum, prime)
   max(left, limits.denominator + digits_for(bounds.right, prime))
 }
 
-// A joint guess saves enough lifting to be worth its extra work once a system has this many
+// A joint candidate saves enough lifting to be worth its extra work once a system has this many
 // unknowns, and a step takes this many products. Tests lower them.
 pub data JointFrom { unknowns: Size = 96, products: Size = 100_000 }
 
-// Returns how many digits `guess_jointly` needs, or none if it isn't worth trying.
+// Returns how many digits `reconstruct_jointly` needs, or none if it isn't worth trying.
 pub fn digits_jointly(
   bounds: Bounds,
   unknowns: Size,
@@ -67,13 +69,13 @@ pub fn digits_jointly(
 }
 
 // Returns small fractions that have these digits, or none if there seem to be none.
-pub fn guess(digits: Digits, bounds: Bounds) -> Guess? {
+pub fn reconstruct(digits: Digits, bounds: Bounds) -> Candidate? {
   limits = try share_digits(digits.count - 1, largest(bounds, digits.prime))
   complete([1.0], digits, limits, bounds)
 }
 
 // The same, from fewer digits, but it may miss an answer.
-pub fn guess_jointly(digits: Digits, bounds: Bounds) -> Guess? {
+pub fn reconstruct_jointly(digits: Digits, bounds: Bounds) -> Candidate? {
   limits = largest(bounds, digits.prime)
   spent = limits.numerator + 2
   if digits.unknowns < 2 or limits.numerator < joint.window_size or digits.count < spent {
@@ -96,7 +98,12 @@ fn Digits.of(self, unknown: Size) -> List<F64> {
 }
 
 // Finds what's missing from a denominator, and then the numerators.
-fn complete(take denominator: List<F64>, digits: Digits, limits: Limits, bounds: Bounds) -> Guess? {
+fn complete(
+  take denominator: List<F64>,
+  digits: Digits,
+  limits: Limits,
+  bounds: Bounds,
+) -> Candidate? {
   require limits.numerator + 2 <= digits.count
 
   // Usually the first unknown gives nearly all of the common denominator.
@@ -109,7 +116,7 @@ fn complete(take denominator: List<F64>, digits: Digits, limits: Limits, bounds:
   }
 
   // Once the denominator is known, a numerator can be read from about half of the digits. If the
-  // guess is right, no unknown enlarges the denominator twice.
+  // candidate is right, no unknown enlarges the denominator twice.
   for _ in 0..=digits.unknowns {
     certain = digits_certain(
       Limits { ..limits, denominator: max(denominator.size, 1) },
@@ -124,7 +131,7 @@ fn complete(take denominator: List<F64>, digits: Digits, limits: Limits, bounds:
     }
 
     solution = Solution { numerators, denominator: converter.integer(denominator) }
-    return Guess { solution, is_certain: count >= certain }
+    return Candidate { solution, is_certain: count >= certain }
   }
 
   none

@@ -13,14 +13,14 @@ fn tiles_of(fractions: [(Integer, Integer)], prime: Prime, count: Size) -> List<
   tiles
 }
 
-fn guess_from(
+fn candidate_from(
   fractions: [(Integer, Integer)],
   prime: Prime,
   count: Size,
   bounds: Bounds,
-) -> Guess? {
+) -> Candidate? {
   tiles = tiles_of(fractions, prime, count)
-  guess(Digits { tiles, unknowns: fractions.size, count, prime }, bounds)
+  reconstruct(Digits { tiles, unknowns: fractions.size, count, prime }, bounds)
 }
 
 fn small(fractions: [(Int, Int)]) -> List<(Integer, Integer)> {
@@ -35,20 +35,25 @@ fn solution(numerators: [Int], denominator: Int) -> Solution {
 
 test "the common denominator grows as unknowns need it to" {
   fractions = small([(0, 1), (3, 1), (1, 2), (-4, 8), (2, -7), (5, 1), (3, 28)])
-  expect guess_from(fractions.repeat(3) + small([(1, 3)]), each(TestPrime.all).prime(), 60, roomy)
-    == Guess {
+  expect candidate_from(
+    fractions.repeat(3) + small([(1, 3)]),
+    each(TestPrime.all).prime(),
+    60,
+    roomy,
+  )
+    == Candidate {
       solution: solution([0, 252, 42, -42, -24, 420, 9].repeat(3) + [28], 84),
       is_certain: true,
     }
 }
 
-test "too few digits give no guess" {
+test "too few digits give no candidate" {
   fractions = small([(1, 1), (123_456_789_012, 987_654_321_013)])
   for count in 0..5 {
-    expect guess_from(fractions, largest_prime, count, roomy) is none
+    expect candidate_from(fractions, largest_prime, count, roomy) is none
   }
 
-  expect guess_from(fractions, largest_prime, 5, roomy)?.solution
+  expect candidate_from(fractions, largest_prime, 5, roomy)?.solution
     == solution([987_654_321_013, 123_456_789_012], 987_654_321_013)
 }
 
@@ -62,31 +67,31 @@ test "digits that one side of the fraction can't use go to the other" {
   }
 
   expect digits_enough(bounds, largest_prime) == 5
-  expect guess_from(small([(top, bottom)]), largest_prime, 5, roomy) is none
-  expect guess_from(small([(top, bottom)]), largest_prime, 5, bounds)
-    == Guess { solution: solution([top], bottom), is_certain: true }
+  expect candidate_from(small([(top, bottom)]), largest_prime, 5, roomy) is none
+  expect candidate_from(small([(top, bottom)]), largest_prime, 5, bounds)
+    == Candidate { solution: solution([top], bottom), is_certain: true }
 }
 
-test "a fraction that starts like a whole number never fools a certain guess" {
+test "a fraction that starts like a whole number never fools a certain candidate" {
   // 1 / (1 - p^9) is 1 + p^9 + p^18 + ...
   one = Integer.from_int(1)
   bottom = Integer.from_int(largest_prime.value).pow(9).sub(one)
   bounds = Bounds { numerator: 0.0, denominator: 216.0, row_sum: 216.0, right: 0.0 }
-  expect guess_from([(one.neg(), bottom)], largest_prime, 9, bounds)
-    == Guess { solution: solution([1], 1), is_certain: false }
-  expect guess_from(
+  expect candidate_from([(one.neg(), bottom)], largest_prime, 9, bounds)
+    == Candidate { solution: solution([1], 1), is_certain: false }
+  expect candidate_from(
     [(one.neg(), bottom)],
     largest_prime,
     digits_enough(bounds, largest_prime),
     bounds,
   )
-    == Guess {
+    == Candidate {
       solution: Solution { numerators: [one.neg()], denominator: bottom },
       is_certain: true,
     }
 }
 
-test "a joint guess takes fewer digits, and finds a factor that its two unknowns lack" {
+test "a joint candidate takes fewer digits, and finds a factor that its two unknowns lack" {
   bottom = Integer.from_int(7).pow(500)
   tops = [
     Integer.from_int(2).pow(1400).add_int(1),
@@ -101,8 +106,8 @@ test "a joint guess takes fewer digits, and finds a factor that its two unknowns
   tiles = tiles_of(fractions, largest_prime, count)
   digits = Digits { tiles, unknowns: 3, count, prime: largest_prime }
   numerators = [tops[0].mul_int(11), tops[1].mul_int(11), tops[2]]
-  expect guess(digits, bounds) is none
-  expect guess_jointly(digits, bounds) == Guess {
+  expect reconstruct(digits, bounds) is none
+  expect reconstruct_jointly(digits, bounds) == Candidate {
     solution: Solution { numerators, denominator: bottom.mul_int(11) },
     is_certain: true,
   }

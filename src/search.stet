@@ -1,4 +1,4 @@
-// Lifts digits until a guess is shown to be right, and changes the prime if it's unlucky.
+// Lifts digits until a candidate is shown to be right, and changes the prime if it's unlucky.
 import big { Integer }
 import ./bounds { Bounds }
 import ./candidate { JointFrom, Solution }
@@ -119,26 +119,28 @@ fn lift_to_answer(
     is_joint = jointly is some(count) and count <= expansion.count < enough
     if is_joint { jointly = none }
     digits = expansion.digits()
-    found = if is_joint {
-      candidate.guess_jointly(digits, bounds)
+    proposed = if is_joint {
+      candidate.reconstruct_jointly(digits, bounds)
     } else {
-      candidate.guess(digits, bounds)
+      candidate.reconstruct(digits, bounds)
     }
 
-    if found is some(guess) {
-      if settle(guess.solution, expansion, matrix, right) is some(answer) { return answer }
+    if proposed is some(found) {
+      if settle(found.solution, expansion, matrix, right) is some(answer) { return answer }
 
       // The pivots' equations have no other solution, so one of the others isn't their combination.
-      if guess.is_certain and expansion.is_singular() { return none }
+      if found.is_certain and expansion.is_singular() { return none }
     }
 
     if expansion.count >= enough {
-      panic("no guess was right, though there were digits enough for the largest possible answer")
+      panic(
+        "no candidate was right, though there were digits enough for the largest possible answer"
+      )
     }
 
-    var next = min(next_guess_at(expansion.count, enough), jointly else enough)
+    var next = min(next_candidate_at(expansion.count, enough), jointly else enough)
 
-    // With a shared fold, steps are most of the cost. So guesses come more often while they're
+    // With a shared fold, steps are most of the cost. So candidates come more often while they're
     // cheap.
     if effort is :sharing(_) and 2 * expansion.count <= expansion.rank {
       next = min(next, expansion.count + max(expansion.count / 4, 8))
@@ -176,20 +178,20 @@ fn null_vector(take solution: Solution, size: Size) -> List<Integer> {
   vector
 }
 
-// Returns the answer that a guess at an expansion's unknowns stands for, if it's right.
-fn settle(take guess: Solution, expansion: Expansion, matrix: Matrix, right: [Integer]) -> Answer? {
+// Returns the answer that a candidate for an expansion's unknowns stands for, if it's right.
+fn settle(take found: Solution, expansion: Expansion, matrix: Matrix, right: [Integer]) -> Answer? {
   claim if result is some(answer) { holds(answer, matrix, right) }
 
   if expansion.is_singular() {
-    confirm(:singular(null_vector(guess, right.size)), matrix, right)
+    confirm(:singular(null_vector(found, right.size)), matrix, right)
   } else {
-    confirm(:unique(guess), matrix, right)
+    confirm(:unique(found), matrix, right)
   }
 }
 
-// Returns how many digits to have for the next guess. The count about doubles each time, and ends
-// at `enough`, so all the early guesses together cost less than the last.
-fn next_guess_at(count: Size, enough: Size) -> Size {
+// Returns how many digits to have for the next candidate. The count about doubles each time, and
+// ends at `enough`, so all the early candidates together cost less than the last.
+fn next_candidate_at(count: Size, enough: Size) -> Size {
   require count < enough
   claim result > count
 

@@ -155,7 +155,7 @@ test "with a shared fold, a short fraction takes few more digits than it needs" 
   expect expansion.count <= 2 * length + 9
 }
 
-// Tries the largest prime, with a joint guess however few the unknowns are.
+// Tries the largest prime, with a joint candidate however few the unknowns are.
 fn attempt_jointly(rows: [List<Int>], right: [Integer]) -> (Answer?, Size) {
   var expansion = Expansion.new(:words(rows), right, largest_prime)
   always = JointFrom { unknowns: 2, products: 0 }
@@ -166,8 +166,8 @@ fn attempt_jointly(rows: [List<Int>], right: [Integer]) -> (Answer?, Size) {
 // With entries of 55 bits, these have a denominator that's long enough to be found jointly.
 type JointSize = Size where 22 <= it <= 30
 
-// The joint guess takes its denominator from the first two unknowns, so these are what could make
-// that too small, too large or not found at all.
+// The joint candidate takes its denominator from the first two unknowns, so these are what could
+// make that too small, too large or not found at all.
 type Twist = plain | common_factor | own_block | equal_unknowns | zero_unknown | dependent_row
 
 fn twisted_system(edit rng: random.Rng, twist: Twist, size: Size) -> (List<List<Int>>, List<Int>) {
@@ -193,7 +193,7 @@ fn twisted_system(edit rng: random.Rng, twist: Twist, size: Size) -> (List<List<
   (rows, right)
 }
 
-test "a joint guess gives the same answer as plain elimination, in lowest terms" (
+test "a joint candidate gives the same answer as plain elimination, in lowest terms" (
   twist: Twist,
   size: JointSize,
   seed: Int,
@@ -205,7 +205,7 @@ test "a joint guess gives the same answer as plain elimination, in lowest terms"
   (answer, count) = attempt_jointly(rows, integers(right))
   expect answer == expected
 
-  // Only a joint guess could have found it from fewer digits.
+  // Only a joint candidate could have found it from fewer digits.
   if twist is :plain or twist is :dependent_row {
     expect count < attempt(rows, integers(right), largest_prime).1
   }
@@ -305,12 +305,13 @@ test "a small fraction takes digits in proportion to its own length" (
   answer = lift_to_answer(edit expansion, :large(rows), right)
   expect answer == Answer.unique(Solution { numerators, denominator })
 
-  // The next guess comes within twice the digits that it needs, and they're lifted seven at a time.
+  // The next candidate comes within twice the digits that it needs, and they're lifted seven at a
+  // time.
   needed = 2 * (Int(bits) + 2).ceil_div(23) + 1
   expect expansion.count <= 2 * needed + 7
 }
 
-test "a small fraction takes few digits in a system of words, with or without a joint guess" {
+test "a small fraction takes few digits in a system of words, with or without a joint candidate" {
   var rng = random.new(1)
   size = each(30, 200)
   plain = random_rows(edit rng, size, 1 << 50)
@@ -335,7 +336,7 @@ test "a large answer takes no more digits than its bound calls for" {
   expect attempt(rows, right, largest_prime) is (some(:unique(_)), 152..=158)
 }
 
-test "a wrong guess isn't returned, and the search goes on" {
+test "a wrong candidate isn't returned, and the search goes on" {
   // At first, the second unknown has the same digits as 0 does.
   p = largest_prime.value
   rows: List<List<Int>> = [[1, 0], [0, Int.max_value()]]
@@ -344,7 +345,7 @@ test "a wrong guess isn't returned, and the search goes on" {
   expect model.cramer(enlarged(rows), right) == (found.numerators, found.denominator)
 }
 
-test "a guess that's all zeros is no evidence" {
+test "a candidate that's all zeros is no evidence" {
   rows: List<List<Int>> = [[0]]
   zeros = Solution { numerators: integers([0]), denominator: Integer.from_int(0) }
   expect confirm(

@@ -31,13 +31,13 @@ pub fn solve(rows: [List<Int>], right: [Int]) -> Solution? {
     }
   }
 
-  guess = try lift(rows, right)
-  if guess.denominator.sign() <= 0 { return none }
+  found = try lift(rows, right)
+  if found.denominator.sign() <= 0 { return none }
   for i, row in rows {
-    if not short.check(row, guess.numerators, guess.denominator, right[i]) { return none }
+    if not short.check(row, found.numerators, found.denominator, right[i]) { return none }
   }
 
-  guess
+  found
 }
 
 // Returns what should be the solution.
@@ -78,7 +78,7 @@ simd fn lift(rows: [List<Int>], right: [Int]) -> Solution? {
 
   digits = Digits { tiles, unknowns: size, count: tiles[0].size, prime: largest_prime }
   if is_exact { return candidate.whole_numbers(digits) }
-  candidate.guess(digits, bounds)?.solution
+  candidate.reconstruct(digits, bounds)?.solution
 }
 
 // Returns Hadamard's bounds, or none if some entry is too long.
