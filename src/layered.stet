@@ -2,7 +2,7 @@
 // and multiplies those, in bands of 32 equations on all cores.
 import big { Integer }
 import parallel
-import ./errors { Errors, group, lanes }
+import ./residuals { Residuals, group, band_size }
 import ./layers { Layer, count, cut_large, cut_words, value, zero_layer }
 import ./matrix { Matrix, large_terms, word_terms }
 
@@ -31,13 +31,13 @@ pub fn check(matrix: Matrix, vector: [Integer], scale: Integer, right: [Integer]
   }
 
   verdicts = parallel.filled_by(
-    right.size.ceil_div(lanes),
-    band => check_band(matrix, band * lanes, unknowns, right),
+    right.size.ceil_div(band_size),
+    band => check_band(matrix, band * band_size, unknowns, right),
   )
   if verdicts.has(none) { return none }
 
   prove every i in 0..right.size {
-    if verdicts[i / lanes] == true { is_met(matrix, i, vector, scale.value(), right) }
+    if verdicts[i / band_size] == true { is_met(matrix, i, vector, scale.value(), right) }
   }
 
   proof all_met(matrix, vector, scale.value(), right)
@@ -70,23 +70,24 @@ fn check_band(matrix: Matrix, first: Int, unknowns: Unknowns, right: [Integer]) 
   require 0 <= first <= right.size
   proved require matrix.size() == right.size
   claim if result is some(is_right) {
-    is_right == every i in first..first + lanes { is_met(matrix, i, vector, scale.value(), right) }
+    is_right
+      == every i in first..first + band_size { is_met(matrix, i, vector, scale.value(), right) }
   }
 
-  var band = Errors()
+  var band = Residuals()
   for run, cut in unknowns.runs {
-    invariant every r in 0..lanes {
+    invariant every r in 0..band_size {
       band.value(r) == terms(matrix, first + r, vector, run * count)
     }
 
     start = run * count
-    pairs = List.filled_by(lanes, p => cut_pair(matrix, first, start + 2 * p))
+    pairs = List.filled_by(band_size, p => cut_pair(matrix, first, start + 2 * p))
     if not band.add(pairs, cut) { return none }
-    prove every r in 0..lanes {
-      errors.terms(pairs, cut, r, lanes)
+    prove every r in 0..band_size {
+      residuals.terms(pairs, cut, r, band_size)
         == terms(matrix, first + r, vector, start + count) - terms(matrix, first + r, vector, start)
     } by {
-      run_terms(matrix, first, vector, start, pairs, cut, r, lanes)
+      run_terms(matrix, first, vector, start, pairs, cut, r, band_size)
     }
   }
 
@@ -98,12 +99,12 @@ fn check_band(matrix: Matrix, first: Int, unknowns: Unknowns, right: [Integer]) 
   })
 
   pairs = [cut_large(column)]
-  prove every r in 0..lanes {
-    errors.terms(pairs, unknowns.last, r, 1) == -scale.value() * number_at(right, first + r)
+  prove every r in 0..band_size {
+    residuals.terms(pairs, unknowns.last, r, 1) == -scale.value() * number_at(right, first + r)
   }
 
   if not band.add(pairs, unknowns.last) { return none }
-  prove every i in first..first + lanes {
+  prove every i in first..first + band_size {
     is_met(matrix, i, vector, scale.value(), right) == (band.value(i - first) == 0)
   }
 
@@ -119,7 +120,7 @@ fn cut_pair(matrix: Matrix, first: Int, column: Int) -> List<Layer> {
   match matrix {
     :words(rows) => {
       var words = [0; count]
-      for r in 0..lanes {
+      for r in 0..band_size {
         invariant every k in 0..count {
           words[k] == if k < 2 * r { entry(matrix, first + k / 2, column + k % 2) } else { 0 }
         }

@@ -28,7 +28,7 @@ spec fn is_run(cut: [Layer], vector: [Integer], start: Int) -> Bool {
 }
 
 spec fn is_pair(cut: [Layer], matrix: Matrix, first: Int, column: Int) -> Bool {
-  every r in 0..lanes {
+  every r in 0..band_size {
     value(cut, 2 * r) == entry(matrix, first + r, column)
       and value(cut, 2 * r + 1) == entry(matrix, first + r, column + 1)
   }
@@ -45,11 +45,11 @@ proof fn run_terms(
   end: Int,
 ) {
   require start >= 0,
-    0 <= r < lanes,
-    0 <= end <= pairs.size <= lanes,
+    0 <= r < band_size,
+    0 <= end <= pairs.size <= band_size,
     is_run(unknowns, vector, start)
   require every p, pair in pairs { is_pair(pair, matrix, first, start + 2 * p) }
-  claim errors.terms(pairs, unknowns, r, end)
+  claim residuals.terms(pairs, unknowns, r, end)
     == terms(matrix, first + r, vector, start + 2 * end) - terms(matrix, first + r, vector, start)
 
   if end > 0 {
@@ -81,7 +81,9 @@ proof fn all_met(matrix: Matrix, vector: [Integer], scale: Int, right: [Integer]
 
   require matrix.size() == right.size, matrix.has_width(vector.size)
 
-  claim every i in right.size..right.size + lanes { is_met(matrix, i, vector, scale, right) } by {
+  claim every i in right.size..right.size + band_size {
+    is_met(matrix, i, vector, scale, right)
+  } by {
     padding_is_zero(matrix, i, vector, end)
   }
 

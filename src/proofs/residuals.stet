@@ -1,9 +1,9 @@
 // Why the products of digits add up to the products of the numbers.
-part of errors
+part of residuals
 
 spec fn are_within(places: [Place], limit: Int) -> Bool {
   every place in places {
-    every r in 0..lanes { -limit <= place[r] <= limit }
+    every r in 0..band_size { -limit <= place[r] <= limit }
   }
 }
 
@@ -11,7 +11,7 @@ spec fn are_within(places: [Place], limit: Int) -> Bool {
 spec fn value_from(places: [Place], start: Int, r: Int) -> Int {
   decreases places.size - start
 
-  if not (0 <= start < places.size and 0 <= r < lanes) { return 0 }
+  if not (0 <= start < places.size and 0 <= r < band_size) { return 0 }
   places[start][r] + 8192 * value_from(places, start + 1, r)
 }
 
@@ -94,7 +94,7 @@ proof fn all_digits(pairs: [List<Layer>], depth: Int, unknowns: [Layer], r: Int,
 
 // Places of zeros at the top change nothing.
 proof fn padded(short: [Place], long: [Place], start: Int, r: Int) {
-  require start >= 0, 0 <= r < lanes, short.size <= long.size
+  require start >= 0, 0 <= r < band_size, short.size <= long.size
   require every at in 0..long.size {
     long[at][r] == if at < short.size { short[at][r] } else { 0 }
   }
@@ -122,7 +122,7 @@ proof fn group_added(
 ) {
   spec first = place + at
 
-  require place >= 0, at >= 0, start >= 0, 0 <= r < lanes
+  require place >= 0, at >= 0, start >= 0, 0 <= r < band_size
   require before.size == after.size, first + group <= after.size
   require every t in 0..after.size {
     after[t][r]
