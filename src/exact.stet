@@ -5,7 +5,7 @@ import parallel
 import ./layered
 import ./lengths { Lengths }
 import ./matrix { Matrix, large_terms, word_terms }
-import ./total { Total }
+import ./total { SignedTotal }
 
 // With fewer unknowns than this, most of the layered check's lanes would be padding.
 const layered_size = 20
@@ -40,16 +40,14 @@ fn word_product(row: [Int], vector: [Integer]) -> Integer {
   require row.size == vector.size
   claim result.value() == word_terms(row, vector, row.size)
 
-  var positive = Total.zero(), negative = Total.zero()
+  var total = SignedTotal.zero()
   for j, entry in row {
-    // A total has no sign, so the terms of each sign are added up apart.
-    invariant positive.value() - negative.value() == word_terms(row, vector, j)
+    invariant total.value() == word_terms(row, vector, j)
 
-    edit total = if (entry < 0) == vector[j].negative { positive } else { negative }
-    total.add(u64(i128(entry).abs()), vector[j].magnitude)
+    total.add(entry, vector[j])
   }
 
-  positive.to_nat().to_integer().sub(negative.to_nat().to_integer())
+  total.to_integer()
 }
 
 fn large_product(row: [Integer], vector: [Integer]) -> Integer {

@@ -9,7 +9,7 @@ import ./linear { Vector, column, dot, has_width }
 import ./matrix { Matrix }
 import ./prime { Prime }
 import ./radix { whole_digit }
-import ./total { Total }
+import ./total { SignedTotal }
 
 part proofs/repeats
 
@@ -191,7 +191,7 @@ fn cancel(matrix: Matrix, terms: [Term], size: Size) -> Bool {
       sums.all(sum => sum == 0)
     }
     :large(rows) => {
-      var sums = List.filled(size, Sum {})
+      var sums = List.filled(size, SignedTotal.zero())
       for at, term in terms {
         invariant sums.size == size
           and every j, sum in sums { sum.value() == sum_at(matrix.values(), terms, at, j) }
@@ -199,7 +199,7 @@ fn cancel(matrix: Matrix, terms: [Term], size: Size) -> Bool {
         add_large(edit sums, rows[term.row], term.weight)
       }
 
-      sums.all(sum => sum.positive.to_nat() == sum.negative.to_nat())
+      sums.all(sum => sum.is_zero())
     }
   }
 }
@@ -214,23 +214,11 @@ fn add_words(edit sums: [i128], row: [Int], weight: i32) {
   for j, edit sum in sums { sum += i128(row[j]) * weight }
 }
 
-// A total has no sign, so the terms of each sign are added up apart.
-data Sum { positive: Total = Total.zero(), negative: Total = Total.zero() }
-
-spec fn Sum.value(self) -> Int { @positive.value() - @negative.value() }
-
-fn add_large(edit sums: [Sum], row: [Integer], weight: i32) {
+fn add_large(edit sums: [SignedTotal], row: [Integer], weight: i32) {
   require sums.size == row.size
   claim every j, sum in sums {
     sum.value() == (old sums)[j].value() + weight * row[j].value()
   }
 
-  for j, edit sum in sums { sum.add(row[j], weight) }
-}
-
-fn Sum.add(edit self, n: Integer, weight: i32) {
-  claim @value() == (old self).value() + weight * n.value()
-
-  edit total = if (weight < 0) == n.negative { @positive } else { @negative }
-  total.add(u64(Int(weight).abs()), n.magnitude)
+  for j, edit sum in sums { sum.add(weight, row[j]) }
 }

@@ -1,5 +1,5 @@
 // A sum of big numbers times words, kept in place, so that adding a term allocates nothing.
-import big { Nat, limbs_value, place_value }
+import big { Integer, Nat, limbs_value, place_value }
 
 // The limbs are digits in base 2^64, with the lowest first. The highest may be zero.
 pub type Total { limbs: List<u64> }
@@ -31,6 +31,37 @@ pub fn Total.add(edit self, factor: u64, n: Nat) {
 
   carry = add_product(edit @limbs, factor, n.limbs)
   add_carry(edit @limbs, n.limbs.size, carry)
+}
+
+// A sum whose terms may have either sign. Those of each sign are added up apart.
+pub type SignedTotal { positive: Total, negative: Total }
+
+pub spec fn SignedTotal.value(self) -> Int { @positive.value() - @negative.value() }
+
+pub fn SignedTotal.zero() -> SignedTotal {
+  claim result.value() == 0
+
+  SignedTotal { positive: Total.zero(), negative: Total.zero() }
+}
+
+pub fn SignedTotal.is_zero(self) -> Bool {
+  claim result == (@value() == 0)
+
+  @positive.to_nat() == @negative.to_nat()
+}
+
+pub fn SignedTotal.to_integer(self) -> Integer {
+  claim result.value() == @value()
+
+  @positive.to_nat().to_integer().sub(@negative.to_nat().to_integer())
+}
+
+// Adds `factor` times `n`.
+pub fn SignedTotal.add(edit self, factor: Int, n: Integer) {
+  claim @value() == (old self).value() + factor * n.value()
+
+  edit total = if (factor < 0) == n.negative { @positive } else { @negative }
+  total.add(u64(i128(factor).abs()), n.magnitude)
 }
 
 // Adds `factor` times `limbs` to as many limbs of `sum`, and returns the carry out of those.

@@ -13,3 +13,15 @@ test "a carry runs past the end of a short term, and of the total" {
   total.add(1, Nat.from_u64(1))
   expect total.to_nat() == Nat.from_u64(1).shl(256)
 }
+
+test "a signed total agrees with big arithmetic, and cancels" (terms: List<(Int, Integer)>) {
+  var total = SignedTotal.zero(), expected = Integer.from_int(0)
+  for (factor, n) in terms {
+    total.add(factor, n)
+    expected = expected.add(n.mul_int(factor))
+    expect total.to_integer() == expected and total.is_zero() == expected.is_zero()
+  }
+
+  total.add(-1, expected)
+  expect total.is_zero()
+}
