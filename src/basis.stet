@@ -103,10 +103,15 @@ pub spec fn is_dependence(rows: [List<Int>], columns: Split, free: Int, vector: 
     and every j, entry in vector { j == free or entry == 0 or columns.pivots.has(j) }
 }
 
+// The transposed matrix, whose null vectors are weights that cancel the left sides.
+pub spec fn Basis.flipped(self) -> [List<Int>] {
+  linear.transposed(@matrix.values(), @columns.size)
+}
+
 // Whether this row is a combination of the rows before it.
 pub spec fn Basis.is_redundant(self, i: Int) -> Bool {
   opaque
-  linear.depends(linear.transposed(@matrix.values(), @columns.size), @rows.size, i)
+  linear.depends(@flipped(), @rows.size, i)
 }
 
 // The rows and columns have to come from the matrix's profile modulo this prime, or from its true

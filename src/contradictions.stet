@@ -6,7 +6,7 @@ import ./exact
 import ./linear { Vector, values }
 import ./matrix { Matrix, sends_by_dots, values_have_width }
 import ./prime { Prime }
-import ./row_pivots { flipped, stands_alone }
+import ./row_pivots
 import ./rules
 import ./search { Effort }
 
@@ -23,12 +23,12 @@ pub type Contradictions {
 }
   claim @weights.size == @equations.size and every k, equation in @equations {
     @basis.rows.others.has(equation)
-      and is_dependence(flipped(@basis), @basis.rows, equation, values(@weights[k]))
-      and every i in 0..equation { @weights[k][i].value() == 0 or stands_alone(@basis, i) }
+      and is_dependence(@basis.flipped(), @basis.rows, equation, values(@weights[k]))
+      and every i in 0..equation { @weights[k][i].value() == 0 or not @basis.is_redundant(i) }
   }
 
   claim @equations.is_empty()
-    or linear.are_independent(flipped(@basis), @basis.rows.size, @basis.rows.pivots)
+    or linear.are_independent(@basis.flipped(), @basis.rows.size, @basis.rows.pivots)
 
 // `conflicts` has the equation at which each right side fails, if it does.
 pub fn Contradictions.new(basis: Basis, conflicts: [Size?], prime: Prime?) -> Contradictions
@@ -48,8 +48,8 @@ pub fn Contradictions.new(basis: Basis, conflicts: [Size?], prime: Prime?) -> Co
     basis.rows.pivots.filter(i => i > first and weights.any(vector => not vector[i].is_zero()))
   row_pivots.confirm(basis, by_rows, doubtful)
   prove every i in 0..first { basis.rows.pivots.has(i) }
-  prove every i in 0..first { stands_alone(basis, i) } by {
-    linear.pivot_stands_alone(flipped(basis), basis.rows.size, basis.rows.pivots, i)
+  prove every i in 0..first { not basis.is_redundant(i) } by {
+    linear.pivot_stands_alone(basis.flipped(), basis.rows.size, basis.rows.pivots, i)
   }
 
   prove every k, equation in equations {

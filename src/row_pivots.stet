@@ -17,20 +17,9 @@ const first_limit = 7
 // A try ends once this many rows have needed more.
 const most_misses = 8
 
-// The transposed matrix, whose null vectors are weights that cancel the left sides.
-pub spec fn flipped(basis: Basis) -> [List<Int>] {
-  linear.transposed(basis.matrix.values(), basis.columns.size)
-}
-
-// Whether this row is no combination of the rows before it.
-pub spec fn stands_alone(basis: Basis, i: Int) -> Bool {
-  opaque
-  not linear.depends(flipped(basis), basis.rows.size, i)
-}
-
 // Whether `by_rows` is the basis of the transposed matrix.
 pub spec fn is_flipped(by_rows: Basis, basis: Basis) -> Bool {
-  by_rows.matrix.values() == flipped(basis) and identical(by_rows.columns, basis.rows)
+  by_rows.matrix.values() == basis.flipped() and identical(by_rows.columns, basis.rows)
 }
 
 // What one of the two ways shows of each of its rows.
@@ -41,7 +30,7 @@ spec fn suits(basis: Basis, goal: Goal, i: Int) -> Bool {
 }
 
 spec fn is_shown(basis: Basis, goal: Goal, i: Int) -> Bool {
-  if goal is :set_apart { stands_alone(basis, i) } else { basis.is_redundant(i) }
+  if goal is :set_apart { not basis.is_redundant(i) } else { basis.is_redundant(i) }
 }
 
 // What's left to do in one of the two ways.
@@ -73,7 +62,7 @@ fn Way.cost(self, large: Size) -> Int { @rows.size.saturating_mul(@limits.last()
 pub fn confirm(basis: Basis, by_rows: Basis, doubtful: [Size]) fails Unlucky {
   proved require is_flipped(by_rows, basis), every i in doubtful { basis.rows.pivots.has(i) }
   claim if succeeds {
-    every i in doubtful { stands_alone(basis, i) }
+    every i in doubtful { not basis.is_redundant(i) }
   }
 
   last = doubtful.max() else return
@@ -90,7 +79,7 @@ pub fn confirm(basis: Basis, by_rows: Basis, doubtful: [Size]) fails Unlucky {
       i >= last or passed.rows.has(i) or basis.is_redundant(i)
     }
 
-    invariant every i in doubtful { pivots.rows.has(i) or stands_alone(basis, i) }
+    invariant every i in doubtful { pivots.rows.has(i) or not basis.is_redundant(i) }
     decreases passed.limits.size + pivots.limits.size + min(passed.rows.size, 1)
 
     if passed.cost(large) <= pivots.cost(large) {
@@ -101,17 +90,17 @@ pub fn confirm(basis: Basis, by_rows: Basis, doubtful: [Size]) fails Unlucky {
     }
   }
 
-  prove every i in doubtful { stands_alone(basis, i) } by { passed_rows_depend(basis, i) }
+  prove every i in doubtful { not basis.is_redundant(i) } by { passed_rows_depend(basis, i) }
 }
 
 // A pivot's row stands alone if each row that was passed over before it is made of earlier ones.
 proof fn passed_rows_depend(basis: Basis, pivot: Int) {
-  require linear.are_independent(flipped(basis), basis.rows.size, basis.rows.pivots)
+  require linear.are_independent(basis.flipped(), basis.rows.size, basis.rows.pivots)
   require basis.rows.pivots.has(pivot),
     every i in basis.rows.others { i >= pivot or basis.is_redundant(i) }
-  claim stands_alone(basis, pivot)
+  claim not basis.is_redundant(pivot)
 
-  linear.pivot_stands_alone(flipped(basis), basis.rows.size, basis.rows.pivots, pivot)
+  linear.pivot_stands_alone(basis.flipped(), basis.rows.size, basis.rows.pivots, pivot)
 }
 
 // Makes the next try, or solves for every row in full if there's none left.
@@ -174,7 +163,7 @@ fn show(basis: Basis, by_rows: Basis, goal: Goal, i: Size, effort: Effort) -> Si
   match goal {
     :made_of_earlier => {
       weights = try by_rows.null_vector(i, effort)
-      proof linear.depends_by(flipped(basis), basis.rows.size, i, Vector {
+      proof linear.depends_by(basis.flipped(), basis.rows.size, i, Vector {
         entries: values(weights),
       })
     }
