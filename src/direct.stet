@@ -7,10 +7,11 @@ import random
 import ./block { width, zero_row }
 import ./factors { Factors, Strip }
 import ./lengths { Lengths }
-import ./limbs { Multiplier, Reducer, Run, are_within, longest, prefetch, run_size }
+import ./limbs { Reducer, Run, are_within, longest, prefetch, run_size }
 import ./matrix { Matrix }
 import ./prime { Prime, rows_per_task }
-import ./radix { Radix, products_per_carry, whole_digit }
+import ./radix { Radix, products_per_carry }
+import ./subtraction { subtract_place, subtract_run }
 
 // An entry's lowest digits, as they're stored.
 type StoredRun = [F32; 8]
@@ -104,18 +105,9 @@ fn solves_any_right_side(factors: Factors, matrix: Matrix) -> Bool {
   place = factors.solve(right.map(entry => F64(entry)))
 
   var errors = right.map(entry => Integer.from_int(entry))
-  divisor = Integer.from_int(prime.value)
   match matrix {
-    :words(rows) => {
-      digits = place.map(digit => whole_digit(digit))
-      subtract(edit errors, divisor, rows.size, i => word_product(rows[i], digits))
-    }
-    :large(rows) => {
-      var places: List<List<F64>> = [place]
-      places.grow_to(run_size, List.filled(rows.size, 0.0))
-      multiplier = Multiplier(places, prime)
-      subtract(edit errors, divisor, 32 * rows.size, i => multiplier.times(rows[i]))
-    }
+    :words(rows) => subtract_place(edit errors, rows, place, prime)
+    :large(rows) => subtract_run(edit errors, rows, [place], prime)
   }
 }
 
@@ -172,7 +164,6 @@ pub fn Direct.lift(edit self, matrix: Matrix) -> List<List<F64>>? {
   }
 
   prime = @factors.prime
-  rank = @factors.rank
 
   // An error may be longer than the entries, and may grow by a limb.
   limbs = longest(@errors)
@@ -181,16 +172,12 @@ pub fn Direct.lift(edit self, matrix: Matrix) -> List<List<F64>>? {
   match matrix {
     :words(rows) => {
       place = @factors.solve(errors.map(digits => digits[0]))
-      digits = place.map(digit => whole_digit(digit))
-      divisor = Integer.from_int(prime.value)
-      is_met = subtract(edit @errors, divisor, rank, i => word_product(rows[i][..rank], digits))
+      is_met = subtract_place(edit @errors, rows, place, prime)
       if is_met { [place] } else { none }
     }
     :large(rows) => {
       places = @lift_run(errors)
-      multiplier = Multiplier(places, prime)
-      divisor = Integer.from_int(prime.value).pow(run_size)
-      is_met = subtract(edit @errors, divisor, 32 * rank, i => multiplier.times(rows[i][..rank]))
+      is_met = subtract_run(edit @errors, rows, places, prime)
       if is_met { places } else { none }
     }
   }
@@ -203,61 +190,6 @@ simd fn lowest_digits(numbers: [Integer], reducer: Reducer) -> List<Run> {
   var runs = List.filled(numbers.size, [0.0; 8])
   for i, n in numbers { runs[i] = reducer.digits(n) }
   runs
-}
-
-// Takes each row's product off its error, and divides that. Returns false if there's a remainder.
-inline fn subtract(
-  edit errors: [Integer],
-  divisor: Integer,
-  work: Size,
-  product: pure fn(Size) -> Integer,
-) -> Bool {
-  errors.parallel_chunks(rows_per_task(work + 500), (first, edit chunk) => {
-    for i, edit error in chunk { error = divided(error.sub(product(first + i)), divisor) }
-  }) catch Unmet(_) {
-    return false
-  }
-
-  true
-}
-
-data Unmet {}
-
-// Fails unless `n` is the divisor times a whole number.
-fn divided(n: Integer, divisor: Integer) -> Integer {
-  if n.div_rem_truncated(divisor) is some(division) and division.remainder.is_zero() {
-    return division.quotient
-  }
-
-  fail Unmet {}
-}
-
-simd fn word_product(row: [Int], digits: [i32]) -> Integer {
-  require row.size == digits.size
-
-  // A sum of this many products of 55 bits can't wrap. `+%` keeps guards out of the vector code.
-  var total: i128 = 0, at: Size = 0
-  while at + 8 <= row.size {
-    var low = [0; 8], high = [0; 8], low_sum = 0, high_sum = 0
-    end = min(at + 256, row.size)
-    while at + 8 <= end {
-      for k in 0..8 {
-        low[k] = low[k] +% (row[at + k] & 0xffff_ffff) * digits[at + k]
-      }
-
-      for k in 0..8 { high[k] = high[k] +% (row[at + k] >> 32) * digits[at + k] }
-      at += 8
-    }
-
-    for k in 0..8 {
-      (low_sum, high_sum) = (low_sum +% low[k], high_sum +% high[k])
-    }
-
-    total = total +% (i128(high_sum) * (1 << 32) + low_sum)
-  }
-
-  for j in at..row.size { total = total +% i128(row[j]) * digits[j] }
-  Integer.from_i128(total)
 }
 
 // Lifts a run of places, from the lowest digits of the errors and of the matrix.

@@ -110,13 +110,15 @@ const offset = 1 << 23
 // How many entries' products with digits can be added up in 64 bits.
 const entries_per_carry = 256
 
-// `places` has a balanced digit of every unknown for each place.
+// `places` has a balanced digit of every unknown for each place. The rest of the run is zeros.
 pub fn Multiplier.new(places: [List<F64>], prime: Prime) -> Multiplier {
-  require places.size == run_size
+  require 0 < places.size <= run_size
   proved require every place in places { place.size == places[0].size }
   claim result.size() == places[0].size
 
-  var weights = List.filled(places[0].size, [[u64(1); 8]; 2])
+  var zeros = [u64(offset); 8]
+  zeros[run_size] = 1
+  var weights = List.filled(places[0].size, [zeros; 2])
   for k, place in places {
     for j, digit in place {
       weights[j][0][k] = u64.wrap(offset + Int(whole_digit(digit)))
