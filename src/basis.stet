@@ -4,10 +4,10 @@ import big { Integer }
 import parallel
 import ./bounds { Bounds }
 import ./candidate { Solution }
-import ./direct { Direct }
 import ./exact
 import ./folded { Fold, best_stride }
 import ./independence
+import ./inverse { Inverse }
 import ./linear { are_columns, are_independent, is_only_at, is_zero_from, solves, values }
 import ./matrix { Grid, Matrix, sends_by_dots, values_have_width }
 import ./prime { Prime, largest_prime }
@@ -80,7 +80,7 @@ pub type Basis {
   square: Grid,
 
   // Without this, each solution takes a plain elimination.
-  pub readonly inverse: Direct?,
+  pub readonly inverse: Frozen<Inverse>?,
 }
   claim @matrix.size() == @rows.size and @matrix.has_width(@columns.size)
   claim are_independent(@matrix.values(), @columns.size, @columns.pivots)
@@ -89,8 +89,8 @@ pub type Basis {
     and @square.matrix().size() == @rows.pivots.size
     and @rows.pivots.size == @columns.pivots.size
   claim every k, i in @rows.pivots { @square.matrix().values()[k] == @tall.matrix().values()[i] }
-  claim if @inverse is some(direct) {
-    direct.suits(@square.matrix()) and direct.factors.rank == @rows.pivots.size
+  claim if @inverse is some(inverse) {
+    inverse.suits(@square.matrix()) and inverse.factors.rank == @rows.pivots.size
   }
 
 // Whether the matrix sends the vector to zero, and it's made of the free column and earlier
@@ -139,7 +139,7 @@ pub fn Basis.new(matrix: Matrix, rows: Split, columns: Split, prime: Prime?) -> 
 }
 
 // Shows that the square's columns are independent, and returns its inverse if there's a prime.
-fn invert(square: Matrix, prime: Prime?) -> Direct? {
+fn invert(square: Matrix, prime: Prime?) -> Frozen<Inverse>? {
   proved require square.is_square()
   claim linear.has_full_rank(square.values(), square.size())
   claim if result is some(inverse) {
@@ -148,9 +148,9 @@ fn invert(square: Matrix, prime: Prime?) -> Direct? {
 
   size = square.size()
   if prime is some(modulus) {
-    inverse = Direct(square, List.filled(size, zero), modulus)
+    inverse = Inverse(square, modulus)
     if not independence.check(square, inverse.factors) { panic("the inverse is wrong") }
-    return inverse
+    return Frozen.of(inverse)
   }
 
   // These solutions are the rows of the exact inverse.

@@ -7,6 +7,7 @@ import ./bounds { Bounds, digits_for }
 import ./candidate { Digits }
 import ./direct { Direct }
 import ./folded { Fold, Folded, best_stride }
+import ./inverse { Inverse }
 import ./matrix { Matrix }
 import ./prime { Prime }
 import ./radix { lanes }
@@ -32,7 +33,7 @@ pub type Expansion {
   claim @right.size == @order.size
   claim @tiles.size == @rank.ceil_div(lanes) and every tile in @tiles { tile.size == @count }
   claim match @stage {
-    :direct(stage) => stage.factors.rank == @rank and stage.factors.order.size == @order.size
+    :direct(stage) => stage.inverse.factors.rank == @rank and stage.inverse.size() == @order.size
     :folded(stage) => stage.fold.unknowns == @rank
   }
 
@@ -40,7 +41,7 @@ pub type Expansion {
 pub spec fn Expansion.suits(self, matrix: Matrix) -> Bool {
   matrix.size() == @order.size
     and matrix.is_square()
-    and if @stage is :direct(stage) { stage.suits(matrix) }
+    and if @stage is :direct(stage) { stage.inverse.suits(matrix) }
 }
 
 type Stage = direct(Direct) | folded(Folded)
@@ -50,21 +51,31 @@ pub fn Expansion.new(matrix: Matrix, right: [Integer], prime: Prime) -> Expansio
   proved require matrix.size() == right.size, matrix.is_square()
   claim result.suits(matrix)
 
-  Expansion.starting_at(Direct(matrix, right, prime))
-}
-
-// The same, for a matrix that's been inverted already.
-pub fn Expansion.starting_at(take start: Direct) -> Expansion {
-  claim every matrix: Matrix {
-    if start.suits(matrix) { result.suits(matrix) }
+  inverse = Frozen.of(Inverse(matrix, prime))
+  rank = inverse.factors.rank
+  target = if rank == right.size {
+    copy right
+  } else {
+    matrix.column(rank).map(entry => entry.neg())
   }
 
+  Expansion.from_inverse(inverse, target)
+}
+
+// Starts an expansion from a matrix that's been inverted already.
+pub fn Expansion.from_inverse(inverse: Frozen<Inverse>, take right: List<Integer>) -> Expansion {
+  proved require right.size == inverse.size()
+  claim every matrix: Matrix {
+    if inverse.suits(matrix) { result.suits(matrix) }
+  }
+
+  start = Direct(inverse, right)
   Expansion {
-    prime: start.factors.prime,
-    rank: start.factors.rank,
-    order: start.factors.order,
-    right: start.errors,
-    tiles: List.filled(start.factors.rank.ceil_div(lanes), List<Place>()),
+    prime: inverse.factors.prime,
+    rank: inverse.factors.rank,
+    order: inverse.factors.order,
+    right,
+    tiles: List.filled(inverse.factors.rank.ceil_div(lanes), List<Place>()),
     stage: :direct(start),
   }
 }
@@ -97,8 +108,8 @@ pub fn Expansion.fold_at(self, bounds: Bounds, enough: Size) -> Size {
 
   // It also makes every entry as long as the longest, and fills a band with equations. Either is a
   // loss if most of that would be padding.
-  is_narrow = @rank < lanes and stage.lengths.longest > @rank
-  if is_nearly_done or stage.lengths.are_uneven() or is_narrow { enough } else { start }
+  is_narrow = @rank < lanes and stage.inverse.lengths.longest > @rank
+  if is_nearly_done or stage.inverse.lengths.are_uneven() or is_narrow { enough } else { start }
 }
 
 // Changes to folded steps, if that hasn't been done yet.
@@ -107,7 +118,7 @@ pub fn Expansion.fold(edit self, matrix: Matrix, enough: Size) {
   claim @suits(matrix) and @count == old @count
 
   :direct(stage) = @stage else return
-  @use_fold(Frozen.of(Fold(matrix, stage.factors, best_stride(@rank, enough))))
+  @use_fold(Frozen.of(Fold(matrix, stage.inverse.factors, best_stride(@rank, enough))))
 }
 
 // The same, with a fold that was made from the same factors.

@@ -131,5 +131,5 @@ test "the errors that are folded are short, however long the right side is" (
 
   // A folded step goes through each error, so one should be no longer than a row of the matrix.
   :direct(stage) = expansion.stage else panic("it hasn't been folded yet")
-  expect limbs.longest(stage.errors) <= size * stage.lengths.longest + 4
+  expect limbs.longest(stage.errors) <= size * stage.inverse.lengths.longest + 4
 }

@@ -1,7 +1,7 @@
 import random
-import ./direct { Direct }
+import ./inverse { Inverse }
 import ./prime { largest_prime }
-import ./samples { TestPrime, enlarged, integers, random_rows }
+import ./samples { TestPrime, enlarged, random_rows }
 
 // The sizes cover one, two and three bands.
 type TestSize = Size where 2 <= it <= 70
@@ -18,7 +18,7 @@ test "an inverse passes for its own square, and not for a singular one that's ne
   for edit row in rows { row[0] *= row[1] % 2 }
   var nearly = copy rows
   nearly[size - 1][rng.below(size)] += 1
-  factors = Direct(:words(nearly), integers(List.filled(size, 0)), base.prime()).factors
+  factors = Inverse(:words(nearly), base.prime()).factors
 
   (large, nearly_large) = (enlarged(rows), enlarged(nearly))
   expect check(each(Matrix.words(nearly), Matrix.large(nearly_large)), factors)

@@ -2,11 +2,11 @@
 import big { Integer }
 import ./bounds { Bounds }
 import ./candidate { JointFrom, Solution }
-import ./direct { Direct }
 import ./elimination
 import ./exact
 import ./expansion { Expansion }
 import ./folded { Fold }
+import ./inverse { Inverse }
 import ./matrix { Matrix }
 import ./prime { Prime, largest_prime }
 
@@ -61,7 +61,7 @@ fn search_from(first: Prime, matrix: Matrix, right: [Integer]) -> Answer {
 // Solves a square system whose matrix has been inverted already, modulo some prime. Returns none if
 // that takes more effort.
 pub fn solve_with(
-  inverse: Direct,
+  inverse: Frozen<Inverse>,
   matrix: Matrix,
   right: [Integer],
   effort: Effort = :full,
@@ -69,7 +69,7 @@ pub fn solve_with(
   proved require inverse.suits(matrix), matrix.size() == right.size
   claim if result is some(answer) { holds(answer, matrix, right) }
 
-  var expansion = Expansion.starting_at(inverse.with_right(right))
+  var expansion = Expansion.from_inverse(inverse, right)
   lift_to_answer(edit expansion, matrix, right, effort: effort)
 }
 

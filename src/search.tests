@@ -101,7 +101,7 @@ test "one inverse serves any number of right sides" (size: LongSize, bits: u8, s
   rows = random_rows(edit rng, size, 1000 << (bits % 50))
   large = enlarged(rows)
   matrix = each(Matrix.words(rows), Matrix.large(large))
-  inverse = Direct(matrix, integers(List.filled(size, 0)), largest_prime)
+  inverse = Frozen.of(Inverse(matrix, largest_prime))
   if inverse.factors.rank < size { return }
   fold = Frozen.of(Fold(matrix, inverse.factors, rng.between(1, 2)))
   for right_bits in [300, 0, 10] {
@@ -127,7 +127,7 @@ test "a limit on the digits gives the same answer or none" (size: LongSize, most
 test "a thrifty search only folds after more steps than that would cost" {
   var rng = random.new(1)
   rows = random_rows(edit rng, 30, 1000)
-  inverse = Direct(:words(rows), integers(rows[0]), largest_prime)
+  inverse = Frozen.of(Inverse(:words(rows), largest_prime))
   expect solve_with(inverse, :words(rows), integers(rows[0]), :thrifty) is none
 
   right = each(integers(rows.map(row => row[0])), rows.map(_ => random_integer(edit rng, 5000)))
@@ -148,9 +148,9 @@ test "with a shared fold, a short fraction takes few more digits than it needs" 
   }
 
   right = integers([1] + List.filled(99, 0))
-  inverse = Direct(:words(rows), right, largest_prime)
+  inverse = Frozen.of(Inverse(:words(rows), largest_prime))
   effort = Effort.sharing(Frozen.of(Fold(:words(rows), inverse.factors, 1)))
-  var expansion = Expansion.starting_at(inverse)
+  var expansion = Expansion.from_inverse(inverse, right)
   expect lift_to_answer(edit expansion, :words(rows), right, effort: effort) is some(:unique(_))
   expect expansion.count <= 2 * length + 9
 }

@@ -1,5 +1,5 @@
 import ./prime { largest_prime }
-import ./samples { enlarged, integers, random_rows }
+import ./samples { enlarged, random_rows }
 
 // The sizes cover one and two strips.
 type TestSize = Size where 2 <= it <= 40
@@ -11,7 +11,7 @@ test "factors that miss a singular matrix's rank are found out" (size: TestSize,
   // The factors are right for a matrix that differs in just one entry.
   var nearly = copy rows
   nearly[size - 1][rng.below(size)] += 1
-  factors = Direct(:words(nearly), integers(List.filled(size, 0)), largest_prime).factors
+  factors = Inverse(:words(nearly), largest_prime).factors
   if factors.rank < size { return }
 
   (large, nearly_large) = (enlarged(rows), enlarged(nearly))
