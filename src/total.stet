@@ -47,7 +47,7 @@ pub fn SignedTotal.zero() -> SignedTotal {
 pub fn SignedTotal.is_zero(self) -> Bool {
   claim result == (@value() == 0)
 
-  @positive.to_nat() == @negative.to_nat()
+  @positive.to_nat().compare(@negative.to_nat()) == 0
 }
 
 pub fn SignedTotal.to_integer(self) -> Integer {
