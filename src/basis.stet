@@ -10,8 +10,8 @@ import ./independence
 import ./inverse { Inverse }
 import ./linear { are_columns, are_independent, is_only_at, is_zero_from, solves, values }
 import ./matrix { Grid, Matrix, sends_by_dots, values_have_width }
-import ./prime { Prime, largest_prime }
-import ./search { Effort }
+import ./prime { Prime, Unlucky, largest_prime }
+import ./search { Effort, Unfinished }
 import ./small
 import ./split { Split }
 
@@ -23,31 +23,23 @@ const shared_from = 1 << 16
 // About this many parts of an answer are tried first, to see whether they need a fold.
 const sample_size = 16
 
-// The profile wasn't the true one, so the search has to start again with another prime.
-pub data Unlucky {}
+// How far the search for one part of an answer has got.
+type Part<T: Owned> = untried | unfinished(Unfinished) | unlucky | found(T)
 
-// A solution takes more than the effort that was allowed for it. It needs at most `enough` digits.
-pub data Unfinished { enough: Size }
-
-// How far the search for one part of an answer has got. It ends with none if the prime is unlucky.
-type Part<T: Owned> = untried | unfinished(Unfinished) | finished(T?)
-
-// Returns the parts of an answer, unless one of them is missing.
 fn all_found<T: Owned>(take parts: List<Part<T>>) -> List<T> fails Unlucky {
   claim if succeeds {
-    result.size == (old parts).size and every k, part in old parts {
-      part is :finished(some(found)) and identical(result[k], found)
-    }
+    result.size == (old parts).size
+      and every k, part in old parts { part is :found(found) and identical(result[k], found) }
   }
 
   var all = List<T>()
   for at, part in take parts {
-    invariant all.size == at and every k in 0..at {
-      (old parts)[k] is :finished(some(found)) and identical(all[k], found)
-    }
+    invariant all.size == at
+      and every k in 0..at { (old parts)[k] is :found(found) and identical(all[k], found) }
 
-    :finished(outcome) = take part else panic("the last try has no limit")
-    all.push(outcome else fail Unlucky {})
+    if part is :unlucky { fail Unlucky {} }
+    :found(found) = take part else panic("the last try has no limit")
+    all.push(found)
   }
 
   all
@@ -55,18 +47,23 @@ fn all_found<T: Owned>(take parts: List<Part<T>>) -> List<T> fails Unlucky {
 
 type Spacing = Size where it > 0
 
-// Tries the parts whose positions are multiples of `spacing`, unless they were finished earlier.
+// Tries the parts whose positions are multiples of `spacing`, unless they were found earlier.
 inline fn try_parts<T: Owned + Copy>(
   count: Size,
   earlier: [Part<T>],
   spacing: Spacing,
   effort: Effort,
-  find: pure fn(Int, Effort) -> T? fails Unfinished,
+  find: pure fn(Int, Effort) -> T fails Unlucky | Unfinished,
 ) -> List<Part<T>> {
   parallel.filled_by(count, k => {
-    if earlier.get(k) is some(:finished(outcome)) { return Part<T>.finished(outcome) }
+    if earlier.get(k) is some(:found(found)) { return Part<T>.found(found) }
     if k % spacing != 0 { return Part<T>.untried }
-    Part<T>.finished(find(k, effort) catch Unfinished(e) { return Part<T>.unfinished(e) })
+    Part<T>.found(find(k, effort)) catch e {
+      match e {
+        Unfinished(needed) => Part<T>.unfinished(needed)
+        Unlucky(_) => Part<T>.unlucky
+      }
+    }
   })
 }
 
@@ -177,12 +174,9 @@ pub fn unit_vector(size: Size, at: Size) -> List<Integer> {
 }
 
 // Returns about how many direct steps take as long as the largest solution for short right entries.
-pub fn Basis.large_cost(self) -> Size { @digits_enough(List.filled(@rows.pivots.size, zero)) / 4 }
-
-fn Basis.digits_enough(self, right: [Integer]) -> Size {
-  proved require right.size == @rows.pivots.size
-
-  candidate.digits_enough(Bounds(@square.matrix(), right), largest_prime)
+pub fn Basis.large_cost(self) -> Size {
+  bounds = Bounds(@square.matrix(), List.filled(@rows.pivots.size, zero))
+  candidate.digits_enough(bounds, largest_prime) / 4
 }
 
 // Finds `count` parts of an answer, on all cores. A fold takes as long as very many short
@@ -190,7 +184,7 @@ fn Basis.digits_enough(self, right: [Integer]) -> Size {
 pub inline fn Basis.find_all<T: Owned + Copy>(
   self,
   count: Size,
-  find: pure fn(Int, Effort) -> T? fails Unfinished,
+  find: pure fn(Int, Effort) -> T fails Unlucky | Unfinished,
 ) -> List<T> fails Unlucky {
   rank = @rows.pivots.size
   if (count - 1).saturating_mul(rank).saturating_mul(rank) < shared_from {
@@ -215,27 +209,27 @@ fn Basis.sharing(self, enough: Size) -> Effort {
   :sharing(Frozen.of(Fold(@square.matrix(), inverse.factors, stride)))
 }
 
-// Returns the solution of the pivots' equations whose free unknowns are zero, if it satisfies the
-// first `count` equations of the system.
-pub fn Basis.solve(self, right: [Integer], count: Size, effort: Effort = :full) -> Solution?
-    fails Unfinished {
+// Returns the solution of the pivots' equations whose free unknowns are zero. By the profile, it
+// should satisfy the first `count` equations of the system, so the prime is unlucky if it doesn't.
+pub fn Basis.solve(self, right: [Integer], count: Size, effort: Effort = :full) -> Solution
+    fails Unlucky | Unfinished {
   proved require count <= right.size, right.size == @rows.size
-  claim if succeeds and result is some(found) {
+  claim if succeeds {
     solves(
       @matrix.values(),
       @columns.size,
-      values(found.numerators),
-      found.denominator.value(),
+      values(result.numerators),
+      result.denominator.value(),
       values(right),
       count,
-    ) and is_only_at(values(found.numerators), @columns.pivots)
+    ) and is_only_at(values(result.numerators), @columns.pivots)
   }
 
   picked = @rows.pivots.map(i => right[i])
   Solution { numerators, denominator } = @solve_square(picked, effort)
   is_met = @rows.others.is_empty()
     or exact.check(@tall.matrix().first_rows(count), numerators, denominator, right[..count])
-  if not is_met { return none }
+  if not is_met { fail Unlucky {} }
 
   spec short = values(numerators)
   proof sends_by_dots(@square.matrix(), numerators, denominator.value(), picked)
@@ -294,8 +288,9 @@ fn Basis.solve_square(self, right: [Integer], effort: Effort) -> Solution fails 
   }
 
   answer = match @inverse {
-    some(inverse) => search.solve_with(inverse, @square.matrix(), right, effort)
-      else fail Unfinished { enough: @digits_enough(right) }
+    some(inverse) => search.solve_with(inverse, @square.matrix(), right, effort) catch Unlucky(_) {
+      panic("an inverse meets every equation")
+    }
     none => search.eliminate(@square.matrix(), right)
   }
 
@@ -305,16 +300,16 @@ fn Basis.solve_square(self, right: [Integer], effort: Effort) -> Solution fails 
 
 // Returns the null vector that's positive at this free unknown, and zero at the other free ones and
 // after it. If there's none, the column isn't a combination of earlier ones: the prime was unlucky.
-pub fn Basis.null_vector(self, free: Size, effort: Effort = :full) -> List<Integer>?
-    fails Unfinished {
+pub fn Basis.null_vector(self, free: Size, effort: Effort = :full) -> List<Integer>
+    fails Unlucky | Unfinished {
   proved require @columns.others.has(free)
-  claim if succeeds and result is some(vector) {
-    is_dependence(@matrix.values(), @columns, free, values(vector))
+  claim if succeeds {
+    is_dependence(@matrix.values(), @columns, free, values(result))
   }
 
   right = @matrix.column(free).map(entry => entry.neg())
-  Solution { numerators, denominator } = try @solve(right, right.size, effort)
-  if numerators[free..].any(entry => not entry.is_zero()) { return none }
+  Solution { numerators, denominator } = @solve(right, right.size, effort)
+  if numerators[free..].any(entry => not entry.is_zero()) { fail Unlucky {} }
 
   spec before = values(numerators)
   var vector = numerators

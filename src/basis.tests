@@ -21,17 +21,17 @@ test "a basis gives a null vector for each free unknown, and a solution if there
   basis = Basis(matrix, profile.rows, profile.columns, each(some(largest_prime), none))
 
   for free in profile.columns.others {
-    vector = basis.null_vector(free) else panic("the prime is lucky")
+    vector = basis.null_vector(free)
     expect model.times(rows, vector).all(n => n.is_zero())
     expect profile.columns.others.all(j => vector[j].sign() == Int(j == free))
   }
 
   for right in enlarged(system.rights) {
     count = model.first_conflict(rows, right) else height
-    found = basis.solve(right, count) else panic("those equations have a solution")
+    found = basis.solve(right, count)
     expect model.times(rows[..count], found.numerators)
       == right[..count].map(entry => entry.mul(found.denominator))
-    expect count == height or basis.solve(right, count + 1) is none
+    if count < height { expect basis.solve(right, count + 1) fails Unlucky {} }
   }
 }
 
@@ -41,5 +41,6 @@ test "a column that only looks like a combination of earlier ones has no null ve
   (rows, free) = each<(List<List<Int>>, Size)>(([[p, 1]], 0), ([[1, 1], [1, 1 + p]], 1))
   profile = Profile(:words(rows), 2, :words([]), largest_prime)
   expect profile.columns.others == [free]
-  expect Basis(:words(rows), profile.rows, profile.columns, largest_prime).null_vector(free) is none
+  basis = Basis(:words(rows), profile.rows, profile.columns, largest_prime)
+  expect basis.null_vector(free) fails Unlucky {}
 }

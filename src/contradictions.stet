@@ -1,14 +1,14 @@
 // Finds the weights that show that an equation can't hold together with those before it. They're a
 // null vector of the transposed matrix, so right sides that fail at one equation share them.
 import big { Integer }
-import ./basis { Basis, Unfinished, Unlucky, is_dependence }
+import ./basis { Basis, is_dependence }
 import ./exact
 import ./linear { Vector, values }
 import ./matrix { Matrix, sends_by_dots, values_have_width }
-import ./prime { Prime }
+import ./prime { Prime, Unlucky }
 import ./row_pivots
 import ./rules
-import ./search { Effort }
+import ./search { Effort, Unfinished }
 
 part proofs/contradictions
 
@@ -61,33 +61,34 @@ pub fn Contradictions.new(basis: Basis, conflicts: [Size?], prime: Prime?) -> Co
   Contradictions { basis, equations, weights }
 }
 
-// Returns the weights for a right side, if this really is the first equation at which it fails.
+// Returns the weights for a right side. The prime is unlucky unless this really is the first
+// equation at which that side fails.
 pub fn Contradictions.of(
   self,
   right: [Integer],
   equation: Size,
   effort: Effort = :full,
-) -> List<Integer>? fails Unfinished {
+) -> List<Integer> fails Unlucky | Unfinished {
   spec rows = @basis.matrix.values()
   spec width = @basis.columns.size
   proved require right.size == @basis.rows.size
-  claim if succeeds and result is some(given) {
-    rules.is_contradiction(rows, width, values(right), values(given))
+  claim if succeeds {
+    rules.is_contradiction(rows, width, values(right), values(result))
       and equation < rows.size
-      and rules.blames(rows, width, values(right), values(given), equation)
+      and rules.blames(rows, width, values(right), values(result), equation)
   }
 
   at = @equations.find(equation) else panic("an equation that fails has no pivot")
   weights = @weights[at]
   as_row: List<List<Integer>> = [right]
-  if exact.check(:large(as_row), weights, zero, [zero]) { return none }
+  if exact.check(:large(as_row), weights, zero, [zero]) { fail Unlucky {} }
   proof sends_by_dots(Matrix.large(as_row), weights, 0, [zero])
 
   // If the earlier equations all have pivots, they're sure to have a solution.
   if equation == @basis.rows.others[0] {
     proof independent_rows_agree(rows, width, values(right), @basis.rows.pivots, equation)
   } else {
-    found = try @basis.solve(right, equation, effort)
+    found = @basis.solve(right, equation, effort)
     proof values_have_width(@basis.matrix, width)
     proof solution_shows_agreement(
       rows,

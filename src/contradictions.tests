@@ -12,7 +12,6 @@ fn attempt(rows: [List<Int>], unknowns: Size, right: [Int]) -> List<Integer> {
   basis = Basis(:words(rows), profile.rows, profile.columns, largest_prime)
   equation = profile.conflicts[0] else panic("it has no solution")
   Contradictions(basis, profile.conflicts, largest_prime).of(integers(right), equation)
-    else fail Unlucky {}
 }
 
 test "a contradiction has the model's weights" (

@@ -5,7 +5,7 @@ import big { Integer }
 import ./inverse { Inverse, StoredRun }
 import ./limbs { Reducer, Run, are_within, longest, run_size }
 import ./matrix { Matrix }
-import ./prime { rows_per_task }
+import ./prime { Unlucky, rows_per_task }
 import ./radix { Radix, products_per_carry }
 import ./subtraction { subtract_place, subtract_run }
 
@@ -26,15 +26,14 @@ pub fn Direct.new(take inverse: Frozen<Inverse>, right: [Integer]) -> Direct {
   Direct { inverse, errors: right, reducer: inverse.reducer }
 }
 
-// Returns one or more new places, each with a digit of every unknown. Returns none if some equation
-// can't be met there. That shows that the prime was unlucky: it made an equation look like a
-// combination of the others, which it isn't.
-pub fn Direct.lift(edit self, matrix: Matrix) -> List<List<F64>>? {
+// Returns one or more new places, each with a digit of every unknown. Fails if some equation can't
+// be met there, since the prime has then made it look like a combination of the others.
+pub fn Direct.lift(edit self, matrix: Matrix) -> List<List<F64>> fails Unlucky {
   proved require @inverse.suits(matrix)
   claim identical(@inverse, old @inverse)
-  claim if result is some(places) { 0 < places.size <= run_size }
-  claim if result is some(places) {
-    every place in places { place.size == @inverse.factors.rank }
+  claim if succeeds { 0 < result.size <= run_size }
+  claim if succeeds {
+    every place in result { place.size == @inverse.factors.rank }
   }
 
   prime = @inverse.factors.prime
@@ -46,13 +45,13 @@ pub fn Direct.lift(edit self, matrix: Matrix) -> List<List<F64>>? {
   match matrix {
     :words(rows) => {
       place = @inverse.factors.solve(errors.map(digits => digits[0]))
-      is_met = subtract_place(edit @errors, rows, place, prime)
-      if is_met { [place] } else { none }
+      if not subtract_place(edit @errors, rows, place, prime) { fail Unlucky {} }
+      [place]
     }
     :large(rows) => {
       places = @lift_run(errors)
-      is_met = subtract_run(edit @errors, rows, places, prime)
-      if is_met { places } else { none }
+      if not subtract_run(edit @errors, rows, places, prime) { fail Unlucky {} }
+      places
     }
   }
 }

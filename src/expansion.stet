@@ -9,7 +9,7 @@ import ./direct { Direct }
 import ./folded { Fold, Folded, best_stride }
 import ./inverse { Inverse }
 import ./matrix { Matrix }
-import ./prime { Prime }
+import ./prime { Prime, Unlucky }
 import ./radix { lanes }
 import ./tile { Place }
 
@@ -132,13 +132,13 @@ pub fn Expansion.use_fold(edit self, take fold: Frozen<Fold>) {
   @stage = :folded(Folded(fold, stage.errors))
 }
 
-// Lifts until there are at least `count` digits, or they're exact. Returns false if the prime turns
-// out to be unlucky, and the expansion is then of no more use.
-pub fn Expansion.lift(edit self, matrix: Matrix, count: Size) -> Bool {
+// Lifts until there are at least `count` digits, or they're exact. After a failure, the expansion
+// is of no more use.
+pub fn Expansion.lift(edit self, matrix: Matrix, count: Size) fails Unlucky {
   require count <= 1 << 55
   proved require @suits(matrix)
   claim @suits(matrix)
-  claim if result and old @count < count { @count > old @count }
+  claim if succeeds and old @count < count { @count > old @count }
 
   while @count < count {
     invariant @count >= old @count and @suits(matrix)
@@ -147,7 +147,7 @@ pub fn Expansion.lift(edit self, matrix: Matrix, count: Size) -> Bool {
     match edit @stage {
       :folded(stage) => @count = stage.lift(edit @tiles, @count, count)
       :direct(stage) => {
-        places = stage.lift(matrix) else return false
+        places = stage.lift(matrix)
         for i, place in places {
           // Every tile gets each place.
           invariant every tile in @tiles { tile.size == @count + i }
@@ -161,8 +161,6 @@ pub fn Expansion.lift(edit self, matrix: Matrix, count: Size) -> Bool {
 
     if @is_exact() { break }
   }
-
-  true
 }
 
 fn push_place(edit tiles: [List<Place>], digits: [F64]) {

@@ -14,7 +14,7 @@ test "the digits of 1/2 are all the lowest there is, and those of an integer end
   p = largest_prime.value
   rows: List<List<Int>> = [[2, 0], [0, -1]]
   var expansion = Expansion.new(:words(rows), integers([1, p + 2]), largest_prime)
-  expect expansion.lift(:words(rows), 4)
+  expansion.lift(:words(rows), 4)
 
   expect not expansion.is_singular() and not expansion.is_exact()
   expect expansion.digits_of(0) == List.filled(4, F64(-p / 2))
@@ -24,7 +24,8 @@ test "the digits of 1/2 are all the lowest there is, and those of an integer end
 test "lifting stops when no error is left" {
   rows: List<List<Int>> = [[2, 1], [0, -1]]
   var expansion = Expansion.new(:words(rows), integers([0, 1 << 40]), largest_prime)
-  expect expansion.lift(:words(rows), 10) and expansion.is_exact() and expansion.count == 2
+  expansion.lift(:words(rows), 10)
+  expect expansion.is_exact() and expansion.count == 2
 }
 
 test "an unlucky prime is found out at the first place where it matters" {
@@ -32,19 +33,21 @@ test "an unlucky prime is found out at the first place where it matters" {
   rows: List<List<Int>> = [[1, 2], [3, 6 + largest_prime.value.pow(2)]]
   var expansion = Expansion.new(:words(rows), integers([1, 1]), largest_prime)
   expect expansion.is_singular()
-  expect List.filled_by(3, i => expansion.lift(:words(rows), i + 1)) == [true, true, false]
+  for count in 1..=2 { expansion.lift(:words(rows), count) }
+  expect expansion.lift(:words(rows), 3) fails Unlucky {}
 }
 
 // Lifts some digits directly and the rest folded, and checks them against the pivots' equations.
 fn expect_lifts(matrix: Matrix, right: [Integer], prime: Prime, direct_count: Size) {
   var expansion = Expansion.new(matrix, right, prime)
-  if not expansion.lift(matrix, direct_count) {
+  expansion.lift(matrix, direct_count) catch Unlucky(_) {
     expect expansion.is_singular()
     return
   }
 
   expansion.fold(matrix, each(0, 100))
-  expect expansion.lift(matrix, 25) and expansion.count >= 25
+  expansion.lift(matrix, 25)
+  expect expansion.count >= 25
 
   unknowns = List.filled_by(expansion.rank, j => value_of(expansion.digits_of(j), prime.value))
   for i in expansion.order[..expansion.rank] {
@@ -72,6 +75,11 @@ test "k digits satisfy the equations modulo p^k" (
   )
 }
 
+fn Expansion.can_lift(edit self, matrix: Matrix, count: Size) -> Bool {
+  @lift(matrix, count) catch Unlucky(_) { return false }
+  true
+}
+
 test "words and big integers give the same digits" (base: TestPrime, others: [Int; 3]) {
   rows: List<List<Int>> = [
     [each(1, Int.min_value(), Int.max_value()), others[0]],
@@ -80,7 +88,7 @@ test "words and big integers give the same digits" (base: TestPrime, others: [In
   large = enlarged(rows)
   var by_words = Expansion.new(:words(rows), integers([1, -2]), base.prime())
   var by_large = Expansion.new(:large(large), integers([1, -2]), base.prime())
-  expect by_words.lift(:words(rows), 7) == by_large.lift(:large(large), 7)
+  expect by_words.can_lift(:words(rows), 7) == by_large.can_lift(:large(large), 7)
   for j in 0..by_words.rank {
     expect by_large.count == 0 or by_large.digits_of(j).starts_with(by_words.digits_of(j))
   }
@@ -127,7 +135,7 @@ test "the errors that are folded are short, however long the right side is" (
   bounds = Bounds(:large(rows), expansion.right)
   enough = candidate.digits_enough(bounds, largest_prime)
   fold_at = expansion.fold_at(bounds, enough)
-  if fold_at == enough or not expansion.lift(:large(rows), fold_at) { return }
+  if fold_at == enough or not expansion.can_lift(:large(rows), fold_at) { return }
 
   // A folded step goes through each error, so one should be no longer than a row of the matrix.
   :direct(stage) = expansion.stage else panic("it hasn't been folded yet")

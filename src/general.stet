@@ -1,16 +1,16 @@
 // Solves a system of any shape, for any number of right sides. A profile modulo a prime says where
 // the pivots and the contradictions are, and each part of the answer then confirms some of that.
 import big { Integer }
-import ./basis { Basis, Unfinished, Unlucky, is_dependence }
+import ./basis { Basis, is_dependence }
 import ./candidate { Solution }
 import ./contradictions { Contradictions }
 import ./elimination
 import ./linear { Fractions, values }
 import ./matrix { Matrix }
-import ./prime { Prime, largest_prime }
+import ./prime { Prime, Unlucky, largest_prime }
 import ./profile { Profile }
 import ./rules
-import ./search { Effort }
+import ./search { Effort, Unfinished }
 import ./split { Split }
 
 part proofs/general
@@ -80,25 +80,25 @@ fn attempt(prime: Prime?, matrix: Matrix, unknowns: Size, rights: Matrix) -> Sol
   found
 }
 
-// Returns the outcome for right side `k`, or none if the prime is unlucky. If the caller's parallel
-// closure did the indexing, `stet add` would warn users of unproved guards there.
+// Returns the outcome for right side `k`. If the caller's parallel closure did the indexing,
+// `stet add` would warn users of unproved guards there.
 fn find_outcome(
   contradictions: Contradictions,
   rights: Matrix,
   conflicts: [Size?],
   k: Int,
   effort: Effort,
-) -> Outcome? fails Unfinished {
+) -> Outcome fails Unlucky | Unfinished {
   spec basis = contradictions.basis
   proved require rights.has_width(basis.rows.size), conflicts.size == rights.size()
   proved require 0 <= k < rights.size()
-  claim if succeeds and result is some(outcome) {
-    is_checked(outcome, basis.matrix.values(), basis.columns, rights.values()[k])
+  claim if succeeds {
+    is_checked(result, basis.matrix.values(), basis.columns, rights.values()[k])
   }
 
   right = rights.row(k)
   match conflicts[k] {
-    some(equation) => Outcome.contradiction(try contradictions.of(right, equation, effort))
-    none => Outcome.solution(try contradictions.basis.solve(right, right.size, effort))
+    some(equation) => Outcome.contradiction(contradictions.of(right, equation, effort))
+    none => Outcome.solution(contradictions.basis.solve(right, right.size, effort))
   }
 }

@@ -15,6 +15,9 @@ pub type Prime {
   pub readonly radix: Radix,
 }
 
+// The prime made a number look like zero that isn't, so the search has to start again with another.
+pub data Unlucky {}
+
 // Every search starts here, since a larger prime gives more of the answer with each digit.
 pub const largest_prime = prime_below(prime_limit) else panic("there are odd primes")
 

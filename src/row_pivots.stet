@@ -6,10 +6,11 @@
 // either's may be thousands of times as long as the other's. So both are tried on a few digits
 // first.
 import parallel
-import ./basis { Basis, Unfinished, Unlucky, unit_vector }
+import ./basis { Basis, unit_vector }
 import ./linear { Vector, values }
+import ./prime { Unlucky }
 import ./repeats
-import ./search { Effort }
+import ./search { Effort, Unfinished }
 
 // The digits that the first try allows for each row. Each further try allows four times as many.
 const first_limit = 7
@@ -127,8 +128,7 @@ fn show_all(basis: Basis, by_rows: Basis, goal: Goal, rows: [Size]) fails Unluck
   }
 
   solver = if goal is :set_apart { basis } else { by_rows }
-  shown = solver.find_all(rows.size, (k, effort) => show(basis, by_rows, goal, rows[k], effort))
-  prove every k, i in rows { shown[k] == i and is_shown(basis, goal, i) }
+  _ = solver.find_all(rows.size, (k, effort) => show(basis, by_rows, goal, rows[k], effort))
 }
 
 // Returns which of the first rows were shown within the limit, up to where too many weren't.
@@ -143,8 +143,9 @@ fn try_rows(basis: Basis, by_rows: Basis, goal: Goal, rows: [Size], limit: Size)
 
     start = verdicts.size
     batch = parallel.filled_by(min(2 * most_misses, rows.size - start), k => {
-      (show(basis, by_rows, goal, rows[start + k], :direct(limit)) catch Unfinished(_) { none })
-        is not none
+      // Even bad luck is only a miss here, since the other way may do without this row.
+      show(basis, by_rows, goal, rows[start + k], :direct(limit)) catch _ { return false }
+      true
     })
 
     misses += batch.count(is_done => not is_done)
@@ -154,15 +155,15 @@ fn try_rows(basis: Basis, by_rows: Basis, goal: Goal, rows: [Size], limit: Size)
   verdicts
 }
 
-// Returns the row once the goal is shown of it, or none if the prime is unlucky.
-fn show(basis: Basis, by_rows: Basis, goal: Goal, i: Size, effort: Effort) -> Size?
-    fails Unfinished {
+// Shows that the goal is true of row `i`.
+fn show(basis: Basis, by_rows: Basis, goal: Goal, i: Size, effort: Effort)
+    fails Unlucky | Unfinished {
   proved require is_flipped(by_rows, basis), suits(basis, goal, i)
-  claim if succeeds and result is some(row) { row == i and is_shown(basis, goal, i) }
+  claim if succeeds { is_shown(basis, goal, i) }
 
   match goal {
     :made_of_earlier => {
-      weights = try by_rows.null_vector(i, effort)
+      weights = by_rows.null_vector(i, effort)
       proof linear.depends_by(basis.flipped(), basis.rows.size, i, Vector {
         entries: values(weights),
       })
@@ -170,7 +171,7 @@ fn show(basis: Basis, by_rows: Basis, goal: Goal, i: Size, effort: Effort) -> Si
     :set_apart => {
       // The earlier rows send this vector to zero, and this one doesn't.
       unit = unit_vector(basis.rows.size, i)
-      found = try basis.solve(unit, i + 1, effort)
+      found = basis.solve(unit, i + 1, effort)
       proof linear.row_stands_alone(
         basis.matrix.values(),
         basis.columns.size,
@@ -181,6 +182,4 @@ fn show(basis: Basis, by_rows: Basis, goal: Goal, i: Size, effort: Effort) -> Si
       )
     }
   }
-
-  i
 }

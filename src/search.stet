@@ -8,7 +8,7 @@ import ./expansion { Expansion }
 import ./folded { Fold }
 import ./inverse { Inverse }
 import ./matrix { Matrix }
-import ./prime { Prime, largest_prime }
+import ./prime { Prime, Unlucky, largest_prime }
 
 // A system's only solution, or else a vector that isn't zero and that its matrix sends to zero.
 pub type Answer = unique(Solution) | singular(List<Integer>)
@@ -25,6 +25,9 @@ pub type Effort =
 
   // It takes only direct steps, and gives up once it has this many digits.
   | direct(Size)
+
+// An answer takes more than the effort that was allowed for it. It needs at most `enough` digits.
+pub data Unfinished { enough: Size }
 
 // Whether the answer is true of the system. It doesn't say that a solution is the only one.
 pub spec fn holds(answer: Answer, matrix: Matrix, right: [Integer]) -> Bool {
@@ -53,21 +56,25 @@ fn search_from(first: Prime, matrix: Matrix, right: [Integer]) -> Answer {
     decreases prime.value
 
     var expansion = Expansion.new(matrix, right, prime)
-    if lift_to_answer(edit expansion, matrix, right) is some(answer) { return answer }
-    prime = prime.previous() else return eliminate(matrix, right)
+    return lift_to_answer(edit expansion, matrix, right) catch e {
+      if e is Unfinished(_) { panic("a full effort has no limit") }
+      prime = prime.previous() else break
+      continue
+    }
   }
+
+  eliminate(matrix, right)
 }
 
-// Solves a square system whose matrix has been inverted already, modulo some prime. Returns none if
-// that takes more effort.
+// Solves a square system whose matrix has been inverted already, modulo some prime.
 pub fn solve_with(
   inverse: Frozen<Inverse>,
   matrix: Matrix,
   right: [Integer],
   effort: Effort = :full,
-) -> Answer? {
+) -> Answer fails Unlucky | Unfinished {
   proved require inverse.suits(matrix), matrix.size() == right.size
-  claim if result is some(answer) { holds(answer, matrix, right) }
+  claim if succeeds { holds(result, matrix, right) }
 
   var expansion = Expansion.from_inverse(inverse, right)
   lift_to_answer(edit expansion, matrix, right, effort: effort)
@@ -91,18 +98,17 @@ pub fn eliminate(matrix: Matrix, right: [Integer]) -> Answer {
   confirm(answer, matrix, right) else panic("elimination is exact")
 }
 
-// Returns none if the expansion's prime turns out to be unlucky, or the effort isn't enough.
 fn lift_to_answer(
   edit expansion: Expansion,
   matrix: Matrix,
   right: [Integer],
   joint_from: JointFrom = JointFrom {},
   effort: Effort = :full,
-) -> Answer? {
+) -> Answer fails Unlucky | Unfinished {
   proved require expansion.suits(matrix), matrix.size() == right.size
-  claim if result is some(answer) { holds(answer, matrix, right) }
+  claim if succeeds { holds(result, matrix, right) }
 
-  if not expansion.lift(matrix, 1) { return none }
+  expansion.lift(matrix, 1)
   if whole_answer(expansion, matrix, right) is some(answer) { return answer }
 
   bounds = Bounds(matrix, expansion.right)
@@ -129,7 +135,7 @@ fn lift_to_answer(
       if settle(found.solution, expansion, matrix, right) is some(answer) { return answer }
 
       // The pivots' equations have no other solution, so one of the others isn't their combination.
-      if found.is_certain and expansion.is_singular() { return none }
+      if found.is_certain and expansion.is_singular() { fail Unlucky {} }
     }
 
     if expansion.count >= enough {
@@ -153,11 +159,11 @@ fn lift_to_answer(
         :full => expansion.fold(matrix, enough)
         :sharing(fold) => expansion.use_fold(fold)
         :thrifty if expansion.count >= expansion.rank => expansion.fold(matrix, enough)
-        :thrifty | :direct(_) => return none
+        :thrifty | :direct(_) => fail Unfinished { enough }
       }
     }
 
-    if not expansion.lift(matrix, next) { return none }
+    expansion.lift(matrix, next)
     if whole_answer(expansion, matrix, right) is some(answer) { return answer }
   }
 }

@@ -9,7 +9,7 @@ import ./samples {
 type TestSize = Size where it <= 5
 
 // Tries one prime, and returns the answer and how many digits it took.
-fn attempt(rows: [List<Int>], right: [Integer], prime: Prime) -> (Answer?, Size) {
+fn attempt(rows: [List<Int>], right: [Integer], prime: Prime) -> (Answer, Size) {
   var expansion = Expansion.new(:words(rows), right, prime)
   answer = lift_to_answer(edit expansion, :words(rows), right)
   (answer, expansion.count)
@@ -30,11 +30,14 @@ test "any prime gives the right answer, or else divides the determinant" (
   large = enlarged(rows)
   right = integers(random_numbers(edit rng, size, 1000))
 
-  match attempt(rows, right, base.prime()).0 {
-    some(:unique(found)) =>
-      expect model.cramer(large, right) == (found.numerators, found.denominator)
-    some(:singular(vector)) => expect model.is_null_vector(large, vector)
-    none => expect (digits_of(model.determinant(large), base.value).first() else 0.0) == 0.0
+  (answer, _) = attempt(rows, right, base.prime()) catch Unlucky(_) {
+    expect (digits_of(model.determinant(large), base.value).first() else 0.0) == 0.0
+    return
+  }
+
+  match answer {
+    :unique(found) => expect model.cramer(large, right) == (found.numerators, found.denominator)
+    :singular(vector) => expect model.is_null_vector(large, vector)
   }
 }
 
@@ -112,23 +115,35 @@ test "one inverse serves any number of right sides" (size: LongSize, bits: u8, s
   }
 }
 
-test "a limit on the digits gives the same answer or none" (size: LongSize, most: u8, seed: Int) {
+test "a limit on the digits gives the same answer, or leaves it unfinished" (
+  size: LongSize,
+  most: u8,
+  seed: Int,
+) {
   var rng = random.new(seed)
   rows = random_rows(edit rng, size, 1 << 30)
   right = integers(random_numbers(edit rng, size, 1000))
   (answer, count) = attempt(rows, right, largest_prime)
 
   var expansion = Expansion.new(:words(rows), right, largest_prime)
-  found = lift_to_answer(edit expansion, :words(rows), right, effort: :direct(most))
-  expect expansion.count <= max(most, 1)
-  expect found == answer or (found is none and most < count)
+  found = lift_to_answer(
+    edit expansion,
+    :words(rows),
+    right,
+    effort: :direct(most),
+  ) catch Unfinished(_) {
+    expect most < count and expansion.count <= max(most, 1)
+    return
+  }
+
+  expect found == answer and expansion.count <= max(most, 1)
 }
 
 test "a thrifty search only folds after more steps than that would cost" {
   var rng = random.new(1)
   rows = random_rows(edit rng, 30, 1000)
   inverse = Frozen.of(Inverse(:words(rows), largest_prime))
-  expect solve_with(inverse, :words(rows), integers(rows[0]), :thrifty) is none
+  expect solve_with(inverse, :words(rows), integers(rows[0]), :thrifty) fails Unfinished { .. }
 
   right = each(integers(rows.map(row => row[0])), rows.map(_ => random_integer(edit rng, 5000)))
   expect solve_with(inverse, :words(rows), right, :thrifty) == find_answer(:words(rows), right)
@@ -151,12 +166,12 @@ test "with a shared fold, a short fraction takes few more digits than it needs" 
   inverse = Frozen.of(Inverse(:words(rows), largest_prime))
   effort = Effort.sharing(Frozen.of(Fold(:words(rows), inverse.factors, 1)))
   var expansion = Expansion.from_inverse(inverse, right)
-  expect lift_to_answer(edit expansion, :words(rows), right, effort: effort) is some(:unique(_))
+  expect lift_to_answer(edit expansion, :words(rows), right, effort: effort) is :unique(_)
   expect expansion.count <= 2 * length + 9
 }
 
 // Tries the largest prime, with a joint candidate however few the unknowns are.
-fn attempt_jointly(rows: [List<Int>], right: [Integer]) -> (Answer?, Size) {
+fn attempt_jointly(rows: [List<Int>], right: [Integer]) -> (Answer, Size) {
   var expansion = Expansion.new(:words(rows), right, largest_prime)
   always = JointFrom { unknowns: 2, products: 0 }
   answer = lift_to_answer(edit expansion, :words(rows), right, always)
@@ -216,7 +231,9 @@ test "unlucky primes are passed over" {
   third = second.previous() else panic("there are more primes")
   rows: List<List<Int>> = [[largest_prime.value * second.value, 0], [1, third.value]]
   right = integers([1, 1])
-  for prime in [largest_prime, second, third] { expect attempt(rows, right, prime).0 is none }
+  for prime in [largest_prime, second, third] {
+    expect attempt(rows, right, prime) fails Unlucky {}
+  }
 
   :unique(found) = find_answer(:words(rows), right) else panic("it isn't singular")
   expect model.cramer(enlarged(rows), right) == (found.numerators, found.denominator)
@@ -239,7 +256,9 @@ test "a prime that only shows as unlucky after folding is passed over" {
   p = largest_prime.value
   rows = List.filled_by(12, i => List.filled_by(12, j => Int(j == i) * p - Int(j == i - 1)))
   right = integers(List.filled(12, 1))
-  expect attempt(rows, right, largest_prime) is (none, 12..=30)
+  var expansion = Expansion.new(:words(rows), right, largest_prime)
+  expect lift_to_answer(edit expansion, :words(rows), right) fails Unlucky {}
+  expect expansion.count is 12..=30
   expect find_answer(:words(rows), right) == eliminate(:words(rows), right)
 }
 
@@ -248,7 +267,7 @@ test "a prime that hides part of a singular matrix's rank is passed over too" {
   rows: List<List<Int>> = [[p, 1, 0], [0, p, 1], [p, 1 + p, 1]]
   diagonal: List<List<Int>> = [[p, 0, 0], [0, 1, 0], [0, 0, 0]]
   right = integers([1, 2, 3])
-  expect attempt(diagonal, right, largest_prime).0 is none
+  expect attempt(diagonal, right, largest_prime) fails Unlucky {}
   expect find_answer(:words(diagonal), right) == :singular(integers([0, 0, 1]))
   expect find_answer(:words(rows), right) == :singular(integers([1, -p, p * p]))
 }
@@ -261,7 +280,7 @@ test "a small answer takes few digits, however large it might have been" {
   expect attempt(rows, right, largest_prime) == (Answer.unique(solution), 1)
 
   for edit row in rows { row[29] = row[0] }
-  expect attempt(rows, right, largest_prime) is (some(:singular(_)), 1)
+  expect attempt(rows, right, largest_prime) is (:singular(_), 1)
 }
 
 // This is all that a caller's right guess waits for.
@@ -324,7 +343,7 @@ test "a small fraction takes few digits in a system of words, with or without a 
 
   // The last column is 3/7 of the first.
   for i, edit row in rows { row[size - 1] = 3 * plain[i][0] }
-  expect attempt(rows, right, largest_prime) is (some(:singular(_)), 0..=5)
+  expect attempt(rows, right, largest_prime) is (:singular(_), 0..=5)
 }
 
 test "a large answer takes no more digits than its bound calls for" {
@@ -333,7 +352,7 @@ test "a large answer takes no more digits than its bound calls for" {
   right = integers(random_numbers(edit rng, 30, 1000))
 
   // Each row is about 2^61.7 long, and so the numerators and the denominator take 1,850 bits.
-  expect attempt(rows, right, largest_prime) is (some(:unique(_)), 152..=158)
+  expect attempt(rows, right, largest_prime) is (:unique(_), 152..=158)
 }
 
 test "a wrong candidate isn't returned, and the search goes on" {
@@ -341,7 +360,7 @@ test "a wrong candidate isn't returned, and the search goes on" {
   p = largest_prime.value
   rows: List<List<Int>> = [[1, 0], [0, Int.max_value()]]
   right = [Integer.from_int(1), Integer.from_int(p).pow(8)]
-  some(:unique(found)) = attempt(rows, right, largest_prime).0 else panic("it isn't singular")
+  :unique(found) = attempt(rows, right, largest_prime).0 else panic("it isn't singular")
   expect model.cramer(enlarged(rows), right) == (found.numerators, found.denominator)
 }
 
