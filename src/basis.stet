@@ -10,8 +10,9 @@ import ./independence
 import ./inverse { Inverse }
 import ./linear { are_columns, are_independent, is_only_at, is_zero_from, solves, values }
 import ./matrix { Grid, Matrix, sends_by_dots, values_have_width }
+import ./plan { Effort, Unfinished }
 import ./prime { Prime, Unlucky, largest_prime }
-import ./search { Effort, Unfinished }
+import ./search
 import ./small
 import ./split { Split }
 

@@ -5,10 +5,10 @@ import ./basis { Basis, is_dependence }
 import ./exact
 import ./linear { Vector, values }
 import ./matrix { Matrix, sends_by_dots, values_have_width }
+import ./plan { Effort, Unfinished }
 import ./prime { Prime, Unlucky }
 import ./row_pivots
 import ./rules
-import ./search { Effort, Unfinished }
 
 part proofs/contradictions
 

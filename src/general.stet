@@ -7,10 +7,10 @@ import ./contradictions { Contradictions }
 import ./elimination
 import ./linear { Fractions, values }
 import ./matrix { Matrix }
+import ./plan { Effort, Unfinished }
 import ./prime { Prime, Unlucky, largest_prime }
 import ./profile { Profile }
 import ./rules
-import ./search { Effort, Unfinished }
 import ./split { Split }
 
 part proofs/general

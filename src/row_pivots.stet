@@ -8,9 +8,9 @@
 import parallel
 import ./basis { Basis, unit_vector }
 import ./linear { Vector, values }
+import ./plan { Effort, Unfinished }
 import ./prime { Unlucky }
 import ./repeats
-import ./search { Effort, Unfinished }
 
 // The digits that the first try allows for each row. Each further try allows four times as many.
 const first_limit = 7

@@ -1,33 +1,17 @@
 // Lifts digits until a candidate is shown to be right, and changes the prime if it's unlucky.
 import big { Integer }
 import ./bounds { Bounds }
-import ./candidate { JointFrom, Solution }
+import ./candidate { Candidate, JointFrom, Solution }
 import ./elimination
 import ./exact
 import ./expansion { Expansion }
-import ./folded { Fold }
 import ./inverse { Inverse }
 import ./matrix { Matrix }
+import ./plan { Effort, Plan, Unfinished }
 import ./prime { Prime, Unlucky, largest_prime }
 
 // A system's only solution, or else a vector that isn't zero and that its matrix sends to zero.
 pub type Answer = unique(Solution) | singular(List<Integer>)
-
-// How far a search goes.
-pub type Effort =
-  | full
-
-  // It goes all the way too, but has no need to make a fold.
-  | sharing(Frozen<Fold>)
-
-  // It gives up sooner than make a fold that would take longer than all its steps so far.
-  | thrifty
-
-  // It takes only direct steps, and gives up once it has this many digits.
-  | direct(Size)
-
-// An answer takes more than the effort that was allowed for it. It needs at most `enough` digits.
-pub data Unfinished { enough: Size }
 
 // Whether the answer is true of the system. It doesn't say that a solution is the only one.
 pub spec fn holds(answer: Answer, matrix: Matrix, right: [Integer]) -> Bool {
@@ -98,6 +82,7 @@ pub fn eliminate(matrix: Matrix, right: [Integer]) -> Answer {
   confirm(answer, matrix, right) else panic("elimination is exact")
 }
 
+// Lifts ever more digits, until they or a candidate that has them pass the exact check.
 fn lift_to_answer(
   edit expansion: Expansion,
   matrix: Matrix,
@@ -111,61 +96,36 @@ fn lift_to_answer(
   expansion.lift(matrix, 1)
   if whole_answer(expansion, matrix, right) is some(answer) { return answer }
 
-  bounds = Bounds(matrix, expansion.right)
-  enough = candidate.digits_enough(bounds, expansion.prime)
-  direct_count = match effort {
-    :full | :sharing(_) | :thrifty => expansion.fold_at(bounds, enough)
-    :direct(most) => most
-  }
-
-  var jointly = candidate.digits_jointly(bounds, expansion.rank, expansion.prime, joint_from)
+  var plan = Plan(effort, expansion, Bounds(matrix, expansion.right), joint_from)
   loop {
-    decreases enough - expansion.count
+    decreases plan.enough - expansion.count
 
-    is_joint = jointly is some(count) and count <= expansion.count < enough
-    if is_joint { jointly = none }
-    digits = expansion.digits()
-    proposed = if is_joint {
-      candidate.reconstruct_jointly(digits, bounds)
-    } else {
-      candidate.reconstruct(digits, bounds)
+    found = plan.next_candidate(expansion.digits())
+    if candidate_answer(found, expansion, matrix, right) is some(answer) { return answer }
+    if expansion.count >= plan.enough {
+      panic("no candidate was right, though there were digits enough for any answer")
     }
 
-    if proposed is some(found) {
-      if settle(found.solution, expansion, matrix, right) is some(answer) { return answer }
-
-      // The pivots' equations have no other solution, so one of the others isn't their combination.
-      if found.is_certain and expansion.is_singular() { fail Unlucky {} }
-    }
-
-    if expansion.count >= enough {
-      panic(
-        "no candidate was right, though there were digits enough for the largest possible answer"
-      )
-    }
-
-    var next = min(next_candidate_at(expansion.count, enough), jointly else enough)
-
-    // With a shared fold, steps are most of the cost. So candidates come more often while they're
-    // cheap.
-    if effort is :sharing(_) and 2 * expansion.count <= expansion.rank {
-      next = min(next, expansion.count + max(expansion.count / 4, 8))
-    }
-
-    if expansion.count < direct_count {
-      next = min(next, direct_count)
-    } else {
-      match effort {
-        :full => expansion.fold(matrix, enough)
-        :sharing(fold) => expansion.use_fold(fold)
-        :thrifty if expansion.count >= expansion.rank => expansion.fold(matrix, enough)
-        :thrifty | :direct(_) => fail Unfinished { enough }
-      }
-    }
-
-    expansion.lift(matrix, next)
+    plan.lift_further(edit expansion, matrix)
     if whole_answer(expansion, matrix, right) is some(answer) { return answer }
   }
+}
+
+// Returns the answer that a candidate stands for, if there's one and it's right.
+fn candidate_answer(
+  take found: Candidate?,
+  expansion: Expansion,
+  matrix: Matrix,
+  right: [Integer],
+) -> Answer? fails Unlucky {
+  claim if succeeds and result is some(answer) { holds(answer, matrix, right) }
+
+  Candidate { solution, is_certain } = try found
+  answer = settle(solution, expansion, matrix, right)
+
+  // The pivots' equations have no other solution, so one of the others isn't their combination.
+  if answer is none and is_certain and expansion.is_singular() { fail Unlucky {} }
+  answer
 }
 
 // Returns the digits so far as the answer, if they leave no error at all.
@@ -193,17 +153,6 @@ fn settle(take found: Solution, expansion: Expansion, matrix: Matrix, right: [In
   } else {
     confirm(:unique(found), matrix, right)
   }
-}
-
-// Returns how many digits to have for the next candidate. The count about doubles each time, and
-// ends at `enough`, so all the early candidates together cost less than the last.
-fn next_candidate_at(count: Size, enough: Size) -> Size {
-  require count < enough
-  claim result > count
-
-  var next = enough
-  while next / 2 > max(count, 2) { next /= 2 }
-  next
 }
 
 // Returns the answer if it passes the exact check. Every answer of the search leaves through here.

@@ -1,4 +1,5 @@
 import random
+import ./folded { Fold }
 import ./model
 import ./prime { Prime }
 import ./samples {
