@@ -1,7 +1,6 @@
 // Solves a system of any shape by the square in which its pivots' rows and columns cross. That's
 // inverted once, and each solution is then checked against the other equations.
 import big { Integer }
-import parallel
 import ./bounds { Bounds }
 import ./candidate { Solution }
 import ./exact
@@ -17,56 +16,6 @@ import ./small
 import ./split { Split }
 
 const zero = Integer.from_int(0)
-
-// Sharing a fold pays once the folds that it saves have this many entries between them.
-const shared_from = 1 << 16
-
-// About this many parts of an answer are tried first, to see whether they need a fold.
-const sample_size = 16
-
-// How far the search for one part of an answer has got.
-type Part<T: Owned> = untried | unfinished(Unfinished) | unlucky | found(T)
-
-fn all_found<T: Owned>(take parts: List<Part<T>>) -> List<T> fails Unlucky {
-  claim if succeeds {
-    result.size == (old parts).size
-      and every k, part in old parts { part is :found(found) and identical(result[k], found) }
-  }
-
-  var all = List<T>()
-  for at, part in take parts {
-    invariant all.size == at
-      and every k in 0..at { (old parts)[k] is :found(found) and identical(all[k], found) }
-
-    if part is :unlucky { fail Unlucky {} }
-    :found(found) = take part else panic("the last try has no limit")
-    all.push(found)
-  }
-
-  all
-}
-
-type Spacing = Size where it > 0
-
-// Tries the parts whose positions are multiples of `spacing`, unless they were found earlier.
-inline fn try_parts<T: Owned + Copy>(
-  count: Size,
-  earlier: [Part<T>],
-  spacing: Spacing,
-  effort: Effort,
-  find: pure fn(Int, Effort) -> T fails Unlucky | Unfinished,
-) -> List<Part<T>> {
-  parallel.filled_by(count, k => {
-    if earlier.get(k) is some(:found(found)) { return Part<T>.found(found) }
-    if k % spacing != 0 { return Part<T>.untried }
-    Part<T>.found(find(k, effort)) catch e {
-      match e {
-        Unfinished(needed) => Part<T>.unfinished(needed)
-        Unlucky(_) => Part<T>.unlucky
-      }
-    }
-  })
-}
 
 pub type Basis {
   pub readonly matrix: Matrix,
@@ -180,34 +129,10 @@ pub fn Basis.large_cost(self) -> Size {
   candidate.digits_enough(bounds, largest_prime) / 4
 }
 
-// Finds `count` parts of an answer, on all cores. A fold takes as long as very many short
-// solutions, so the parts share one, and it's only made once some part has given up without it.
-pub inline fn Basis.find_all<T: Owned + Copy>(
-  self,
-  count: Size,
-  find: pure fn(Int, Effort) -> T fails Unlucky | Unfinished,
-) -> List<T> fails Unlucky {
-  rank = @rows.pivots.size
-  if (count - 1).saturating_mul(rank).saturating_mul(rank) < shared_from {
-    return all_found(try_parts(count, [], 1, :full, find))
-  }
-
-  var parts = try_parts(count, [], max(count / sample_size, 1), :thrifty, find)
-  if not parts.any(part => part is :unfinished(_)) {
-    parts = try_parts(count, parts, 1, :thrifty, find)
-  }
-
-  if parts.first_where(part => part is :unfinished(_)) is some(:unfinished(first)) {
-    parts = try_parts(count, parts, 1, @sharing(first.enough), find)
-  }
-
-  all_found(parts)
-}
-
-fn Basis.sharing(self, enough: Size) -> Effort {
-  inverse = @inverse else return :full
-  stride = best_stride(@rows.pivots.size, enough)
-  :sharing(Frozen.of(Fold(@square.matrix(), inverse.factors, stride)))
+// Returns a fold for solutions of up to this many digits, or none if there's no inverse to fold.
+pub fn Basis.fold(self, digits: Size) -> Frozen<Fold>? {
+  inverse = try @inverse
+  Frozen.of(Fold(@square.matrix(), inverse.factors, best_stride(@rows.pivots.size, digits)))
 }
 
 // Returns the solution of the pivots' equations whose free unknowns are zero. By the profile, it
@@ -320,16 +245,4 @@ pub fn Basis.null_vector(self, free: Size, effort: Effort = :full) -> List<Integ
   }
 
   vector
-}
-
-// The same for several free unknowns, on all cores.
-pub fn Basis.null_vectors(self, free: [Size]) -> List<List<Integer>> fails Unlucky {
-  proved require every j in free { @columns.others.has(j) }
-  claim if succeeds {
-    result.size == free.size and every k, j in free {
-      is_dependence(@matrix.values(), @columns, j, values(result[k]))
-    }
-  }
-
-  @find_all(free.size, (k, effort) => @null_vector(free[k], effort))
 }

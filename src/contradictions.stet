@@ -9,6 +9,7 @@ import ./plan { Effort, Unfinished }
 import ./prime { Prime, Unlucky }
 import ./row_pivots
 import ./rules
+import ./scheduler
 
 part proofs/contradictions
 
@@ -40,7 +41,7 @@ pub fn Contradictions.new(basis: Basis, conflicts: [Size?], prime: Prime?) -> Co
 
   transposed = basis.matrix.transposed(basis.columns.size)
   by_rows = Basis(transposed.matrix(), basis.columns, basis.rows, prime)
-  weights = by_rows.null_vectors(equations)
+  weights = scheduler.null_vectors(by_rows, equations)
 
   // A pivot's row is beyond doubt if no row before it was passed over.
   first = basis.rows.others[0]

@@ -11,6 +11,7 @@ import ./plan { Effort, Unfinished }
 import ./prime { Prime, Unlucky, largest_prime }
 import ./profile { Profile }
 import ./rules
+import ./scheduler
 import ./split { Split }
 
 part proofs/general
@@ -67,9 +68,10 @@ fn attempt(prime: Prime?, matrix: Matrix, unknowns: Size, rights: Matrix) -> Sol
   }
 
   basis = Basis(matrix, profile.rows, profile.columns, prime)
-  null_vectors = basis.null_vectors(profile.columns.others)
+  null_vectors = scheduler.null_vectors(basis, profile.columns.others)
   contradictions = Contradictions(basis, profile.conflicts, prime)
-  outcomes = basis.find_all(
+  outcomes = scheduler.find_all(
+    basis,
     rights.size(),
     (k, effort) => find_outcome(contradictions, rights, profile.conflicts, k, effort),
   )

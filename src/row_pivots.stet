@@ -11,6 +11,7 @@ import ./linear { Vector, values }
 import ./plan { Effort, Unfinished }
 import ./prime { Unlucky }
 import ./repeats
+import ./scheduler
 
 // The digits that the first try allows for each row. Each further try allows four times as many.
 const first_limit = 7
@@ -128,7 +129,11 @@ fn show_all(basis: Basis, by_rows: Basis, goal: Goal, rows: [Size]) fails Unluck
   }
 
   solver = if goal is :set_apart { basis } else { by_rows }
-  _ = solver.find_all(rows.size, (k, effort) => show(basis, by_rows, goal, rows[k], effort))
+  _ = scheduler.find_all(
+    solver,
+    rows.size,
+    (k, effort) => show(basis, by_rows, goal, rows[k], effort),
+  )
 }
 
 // Returns which of the first rows were shown within the limit, up to where too many weren't.
