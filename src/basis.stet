@@ -17,6 +17,10 @@ import ./split { Split }
 
 const zero = Integer.from_int(0)
 
+// A large solution is folded, which makes it about this many times as fast as a direct step for
+// each digit. Dense systems of words measure 2 to 6. It only affects which work is tried first.
+const fold_speedup = 4
+
 pub type Basis {
   pub readonly matrix: Matrix,
   pub readonly rows: read Split,
@@ -126,7 +130,7 @@ pub fn unit_vector(size: Size, at: Size) -> List<Integer> {
 // Returns about how many direct steps take as long as the largest solution for short right entries.
 pub fn Basis.large_cost(self) -> Size {
   bounds = Bounds(@square.matrix(), List.filled(@rows.pivots.size, zero))
-  candidate.digits_enough(bounds, largest_prime) / 4
+  candidate.digits_enough(bounds, largest_prime) / fold_speedup
 }
 
 // Returns a fold for solutions of up to this many digits, or none if there's no inverse to fold.
