@@ -1,7 +1,8 @@
 import random
 import ./src/model
-import ./src/samples {
-  enlarged, hadamard_rows, integers, random_integer, random_numbers, random_rows,
+import ./src/samples { hadamard_rows }
+import ./support/inputs {
+  enlarged, integers, random_integer, random_integers, random_numbers, random_square,
 }
 
 type TestSize = Size where it <= 5
@@ -85,7 +86,7 @@ test "big integers of mixed sizes agree with Cramer's rule" (
     size,
     _ => List.filled_by(size, _ => random_integer(edit rng, rng.between(0, bits))),
   )
-  right = List.filled_by(size, _ => random_integer(edit rng, 4 * Int(right_bits)))
+  right = random_integers(edit rng, size, 4 * Int(right_bits))
   expect_as_model(solve_big(rows, right), rows, right)
 }
 
@@ -105,7 +106,7 @@ test "a matrix of any lower rank is singular" (
 ) {
   var rng = random.new(seed)
   size = rank + missing + 1
-  thin = List.filled_by(size, _ => List.filled_by(rank, _ => random_integer(edit rng, bits)))
+  thin = List.filled_by(size, _ => random_integers(edit rng, rank, bits))
   rows = List.filled_by(size, _ => model.times(thin, integers(random_numbers(edit rng, rank, 3))))
 
   // This system has solutions, so it would be easy to take one of them for the only one.
@@ -116,7 +117,7 @@ test "a matrix of any lower rank is singular" (
 
 test "a dense system of 40 equations is solved in lowest terms" {
   var rng = random.new(3)
-  rows = random_rows(edit rng, 40, each(1, 1000, 1 << 61))
+  rows = random_square(edit rng, 40, each(1, 1000, 1 << 61))
   right = integers(random_numbers(edit rng, 40, 1000))
 
   :unique(found) = solve_big(enlarged(rows), right) else panic("it isn't singular")
@@ -141,7 +142,7 @@ test "a singular matrix is never missed, even if the system has an easy solution
   bits: u8,
   seed: Int,
 ) {
-  var rng = random.new(seed), rows = random_rows(edit rng, size, 1 << (bits % 60))
+  var rng = random.new(seed), rows = random_square(edit rng, size, 1 << (bits % 60))
   var order = List.filled_by(size, i => i)
   rng.shuffle(edit order)
   (a, b, c) = (order[0], order[1], order[size - 1])
@@ -232,7 +233,7 @@ type Twist = plain | dependent_row | dependent_column | unlucky_prime
 
 test "no guess changes an answer" (twist: Twist, size: LongSize, bits: u8, seed: Int) {
   set_time_limit(120s)
-  var rng = random.new(seed), rows = random_rows(edit rng, size, 1 << (bits % 24))
+  var rng = random.new(seed), rows = random_square(edit rng, size, 1 << (bits % 24))
   (a, b) = (rng.between(1, size - 1), rng.below(size))
   match twist {
     :plain => {}
@@ -451,7 +452,7 @@ test "a square system gets the same solution from either kind of call" (
   seed: Int,
 ) {
   var rng = random.new(seed)
-  rows = random_rows(edit rng, size, 1 << (bits % 60))
+  rows = random_square(edit rng, size, 1 << (bits % 60))
   right = random_numbers(edit rng, size, 1000)
   found = solve_all(rows, size, [right])
   match solve(rows, right) {

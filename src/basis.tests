@@ -2,7 +2,8 @@ import random
 import ./model
 import ./prime { largest_prime }
 import ./profile { Profile }
-import ./samples { enlarged, random_system }
+import ./samples { random_system }
+import ../support/inputs { enlarged }
 
 // Sizes up to this are on both sides of what's solved in single vectors.
 type TestSize = Size where it <= 12

@@ -1,6 +1,7 @@
 import random
 import ./model
-import ./samples { enlarged, hadamard_rows, integers, random_integer }
+import ./samples { hadamard_rows }
+import ../support/inputs { enlarged, integers, random_integers }
 
 type TestSize = Size where it <= 4
 
@@ -28,8 +29,8 @@ fn is_within(n: Integer, bits: F64) -> Bool { F64(n.magnitude.bit_length() - 1) 
 
 test "a system is within its bounds" (size: TestSize, bits: u8, right_bits: u8, seed: Int) {
   var rng = random.new(seed)
-  rows = List.filled_by(size, _ => List.filled_by(size, _ => random_integer(edit rng, bits)))
-  right = List.filled_by(size, _ => random_integer(edit rng, right_bits))
+  rows = List.filled_by(size, _ => random_integers(edit rng, size, bits))
+  right = random_integers(edit rng, size, right_bits)
   bounds = Bounds(:large(rows), right)
 
   sums = model.times(rows.map(row => row.map(n => n.abs())), integers(List.filled(size, 1)))

@@ -1,5 +1,6 @@
 import ./prime { largest_prime }
-import ./samples { TestPrime, expand, integers }
+import ./samples { TestPrime, expand }
+import ../support/inputs { integers }
 
 // Returns this many digits of the fractions, which are given as (numerator, denominator).
 fn tiles_of(fractions: [(Integer, Integer)], prime: Prime, count: Size) -> List<List<Place>> {

@@ -2,7 +2,8 @@ import random
 import ./model
 import ./prime { largest_prime }
 import ./profile { Profile }
-import ./samples { enlarged, integers, random_system }
+import ./samples { random_system }
+import ../support/inputs { enlarged, integers }
 
 type TestSize = Size where it <= 9
 

@@ -1,12 +1,13 @@
 import random
 import ./model
-import ./samples { enlarged, integers, random_numbers, random_rows, random_system }
+import ./samples { random_system }
+import ../support/inputs { enlarged, integers, random_numbers, random_square }
 
 type TestSize = Size where it <= 5
 
 test "elimination agrees with Cramer's rule" (size: TestSize, seed: Int) {
   var rng = random.new(seed)
-  rows = random_rows(edit rng, size, each(1, 1000))
+  rows = random_square(edit rng, size, each(1, 1000))
   right = integers(random_numbers(edit rng, size, 1000))
 
   var weights = first_dependence(:words(rows), right)

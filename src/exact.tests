@@ -1,6 +1,6 @@
 import random
 import ./model
-import ./samples { enlarged, integers, random_integer }
+import ../support/inputs { enlarged, integers, random_integer, random_integers }
 
 // Checks a vector against both forms of one matrix, which have to agree.
 fn passes(rows: [List<Int>], vector: [Int], scale: Int, right: [Int]) -> Bool {
@@ -53,7 +53,7 @@ test "the layered check passes a true product, and no slip in one equation" (
   words = large.map(row => row.map(_ => Int.wrap(rng.next()) >> (bits % 64)))
   matrix = each(Matrix.large(large), Matrix.words(words))
   scale = random_integer(edit rng, 70).mul_int(2).add_int(1)
-  unknowns = List.filled_by(width, _ => random_integer(edit rng, vector_bits))
+  unknowns = random_integers(edit rng, width, vector_bits)
   vector = unknowns.map(unknown => unknown.mul(scale))
   var right = model.times(List.filled_by(height, i => matrix.row(i)), unknowns)
   expect layered.check(matrix, vector, scale, right) == true

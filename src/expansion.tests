@@ -2,7 +2,8 @@ import random
 import ./limbs
 import ./model
 import ./prime { largest_prime }
-import ./samples { TestPrime, digits_of, enlarged, integers, random_integer, value_of }
+import ./samples { TestPrime, digits_of, value_of }
+import ../support/inputs { enlarged, integers, random_integer, random_integers }
 
 type TestSize = Size where it <= 6
 
@@ -64,9 +65,9 @@ test "k digits satisfy the equations modulo p^k" (
   seed: Int,
 ) {
   var rng = random.new(seed)
-  large = List.filled_by(size, _ => List.filled_by(size, _ => random_integer(edit rng, bits)))
+  large = List.filled_by(size, _ => random_integers(edit rng, size, bits))
   words = large.map(row => row.map(_ => Int.wrap(rng.next()) >> (bits % 64)))
-  right = List.filled_by(size, _ => random_integer(edit rng, 2 * Int(bits)))
+  right = random_integers(edit rng, size, 2 * Int(bits))
   expect_lifts(
     each(Matrix.large(large), Matrix.words(words)),
     right,
@@ -125,7 +126,7 @@ test "the errors that are folded are short, however long the right side is" (
   seed: Int,
 ) {
   var rng = random.new(seed)
-  rows = List.filled_by(size, _ => List.filled_by(size, _ => random_integer(edit rng, bits)))
+  rows = List.filled_by(size, _ => random_integers(edit rng, size, bits))
   right = List.filled_by(
     size,
     i => random_integer(edit rng, if is_all_long or i == 0 { 64 * Int(right_limbs) } else { 10 }),

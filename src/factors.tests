@@ -1,5 +1,6 @@
 import random
-import ./samples { TestPrime, random_numbers, random_rows }
+import ./samples { TestPrime }
+import ../support/inputs { random_numbers, random_square }
 
 // The sizes cover one, two and three strips.
 type TestSize = Size where it <= 70
@@ -66,7 +67,7 @@ test "a small system, whose first pivot isn't on the diagonal" {
 
 test "a random matrix is inverted" (base: TestPrime, size: TestSize, seed: Int) {
   var rng = random.new(seed)
-  expect_inverts(random_rows(edit rng, size, base.value / 2), base.prime(), edit rng)
+  expect_inverts(random_square(edit rng, size, base.value / 2), base.prime(), edit rng)
 }
 
 test "a sparse matrix is inverted, with pivots from far below" (size: TestSize, seed: Int) {
@@ -77,7 +78,7 @@ test "a sparse matrix is inverted, with pivots from far below" (size: TestSize, 
 }
 
 test "repeated rows and columns are found in any strip" (seed: Int, places: [TestSize; 4]) {
-  var rng = random.new(seed), rows = random_rows(edit rng, 72, 1 << 22)
+  var rng = random.new(seed), rows = random_square(edit rng, 72, 1 << 22)
   rows[places[0] + 1] = rows[places[0]]
   rows[places[1]].fill(0)
   for edit row in rows { row[places[2]] = row[places[3]] }
@@ -85,7 +86,7 @@ test "repeated rows and columns are found in any strip" (seed: Int, places: [Tes
 }
 
 test "a dependent column is found at each edge of a strip" {
-  var rng = random.new(1), rows = random_rows(edit rng, 64, 1 << 22)
+  var rng = random.new(1), rows = random_square(edit rng, 64, 1 << 22)
   column = each(0, 1, 31, 32, 33, 63)
   for edit row in rows { row[column] = Int(column > 0) * row[0] }
   expect factored(rows, TestPrime.largest.prime()).rank == column

@@ -2,7 +2,8 @@ import random
 import ./block { zero_row }
 import ./model
 import ./prime { Prime }
-import ./samples { TestPrime, digits_of, enlarged, integers, random_integer, random_rows, value_of }
+import ./samples { TestPrime, digits_of, value_of }
+import ../support/inputs { enlarged, integers, random_integer, random_square }
 
 type TestSize = Size where 1 <= it <= 6
 
@@ -73,7 +74,7 @@ test "k digits satisfy the equations modulo p^k" (
 test "sizes at the edges of a group, a band and a strip are lifted" {
   var rng = random.new(1)
   size = each(8, 9, 16, 17, 33, 70)
-  var rows = enlarged(random_rows(edit rng, size, 1 << 20))
+  var rows = enlarged(random_square(edit rng, size, 1 << 20))
 
   // Only this column needs the higher planes.
   for edit row in rows { row[size - 1] = random_integer(edit rng, 70) }
@@ -81,7 +82,7 @@ test "sizes at the edges of a group, a band and a strip are lifted" {
 }
 
 test "only the columns before a dependent one are lifted" {
-  var rng = random.new(2), rows = random_rows(edit rng, 40, 1000)
+  var rng = random.new(2), rows = random_square(edit rng, 40, 1000)
   column = each(1, 16, 21, 32, 39)
   for edit row in rows { row[column] = row[0] }
   rows[0] = rows[1]

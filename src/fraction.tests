@@ -1,6 +1,7 @@
 import big { Integer }
 import random
-import ./samples { TestPrime, digits_of, expand, random_integer, value_of }
+import ./samples { TestPrime, digits_of, expand, value_of }
+import ../support/inputs { random_integer }
 
 type TestSize = Size where 1 <= it <= 12
 

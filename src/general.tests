@@ -1,6 +1,7 @@
 import random
 import ./model
-import ./samples { TestPrime, enlarged, integers, random_integer, random_rows, random_system }
+import ./samples { TestPrime, random_system }
+import ../support/inputs { enlarged, integers, random_integer, random_integers, random_square }
 
 type TestSize = Size where it <= 6
 
@@ -106,7 +107,7 @@ test "every tiny system of 0, 1 and the prime gets the model's answer" {
 // With these counts, a fold isn't shared, or is after trying every part, or after trying a sample.
 test "a right side's outcome is the same among many, whichever of them need a fold" {
   (size, count, is_unlucky, seed) = (50, each(20, 30, 50), each(false, true), each(0..3))
-  var rng = random.new(seed), rows = random_rows(edit rng, size, 1000)
+  var rng = random.new(seed), rows = random_square(edit rng, size, 1000)
   rows.extend([rows[0], rows[1]])
   chance = each(0.0, 0.05, 0.5)
   var rights = List.filled_by(count, k => {
@@ -124,7 +125,7 @@ test "a right side's outcome is the same among many, whichever of them need a fo
 // A large answer would have millions of bits here, and would take far longer than a test may.
 test "a small null vector, solution and contradiction come early, however large they might have been" {
   var rng = random.new(1)
-  var rows = List.filled_by(40, _ => List.filled_by(40, _ => random_integer(edit rng, 40_000)))
+  var rows = List.filled_by(40, _ => random_integers(edit rng, 40, 40_000))
   for edit row in rows { row.push(row[3].sub(row[5])) }
   rows.push(rows[7])
   rights = [rows.map(row => row[2]), List.filled_by(41, i => Integer.from_int(i))]

@@ -1,7 +1,8 @@
 import random
 import ./inverse { Inverse }
 import ./prime { largest_prime }
-import ./samples { TestPrime, enlarged, random_rows }
+import ./samples { TestPrime }
+import ../support/inputs { enlarged, random_square }
 
 // The sizes cover one, two and three bands.
 type TestSize = Size where 2 <= it <= 70
@@ -11,7 +12,7 @@ test "an inverse passes for its own square, and not for a singular one that's ne
   size: TestSize,
   seed: Int,
 ) {
-  var rng = random.new(seed), rows = random_rows(edit rng, size, 1 << 40)
+  var rng = random.new(seed), rows = random_square(edit rng, size, 1 << 40)
   rows[size - 1] = rows[rng.below(size - 1)]
 
   // The zeros make some pivots come from lower rows.

@@ -1,11 +1,11 @@
 import ./prime { largest_prime }
-import ./samples { enlarged, random_rows }
+import ../support/inputs { enlarged, random_square }
 
 // The sizes cover one and two strips.
 type TestSize = Size where 2 <= it <= 40
 
 test "factors that miss a singular matrix's rank are found out" (size: TestSize, seed: Int) {
-  var rng = random.new(seed), rows = random_rows(edit rng, size, 1 << 40)
+  var rng = random.new(seed), rows = random_square(edit rng, size, 1 << 40)
   rows[size - 1] = rows[rng.below(size - 1)]
 
   // The factors are right for a matrix that differs in just one entry.

@@ -1,6 +1,7 @@
 import big { Integer }
 import random
-import ./samples { TestPrime, expand, random_integer, value_of }
+import ./samples { TestPrime, expand, value_of }
+import ../support/inputs { random_integer }
 
 type TestSize = Size where window_size <= it <= 150
 

@@ -1,5 +1,6 @@
 import random
-import ./samples { random_integer, value_of }
+import ./samples { value_of }
+import ../support/inputs { random_integer }
 
 fn lane_value(layers: [Layer], k: Size) -> Integer {
   value_of(layers.map(layer => F64(layer[k])), 1 << digit_bits)

@@ -1,6 +1,7 @@
 import random
 import ./model
-import ./samples { TestPrime, digits_of, random_digits, random_integer, value_of }
+import ./samples { TestPrime, digits_of, random_digits, value_of }
+import ../support/inputs { random_integer }
 
 fn all_ones(limbs: Size) -> Integer { Integer.from_int(1).shl(64 * limbs).sub_int(1) }
 

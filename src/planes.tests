@@ -1,6 +1,7 @@
 import random
 import ./radix { whole }
-import ./samples { TestPrime, enlarged, random_integer }
+import ./samples { TestPrime }
+import ../support/inputs { enlarged, random_integer }
 
 type TestSize = Size where it <= 18
 

@@ -1,7 +1,8 @@
 import random
 import ./model
 import ./prime { largest_prime }
-import ./samples { TestPrime, enlarged, random_numbers }
+import ./samples { TestPrime }
+import ../support/inputs { enlarged, random_rows }
 
 type TestSize = Size where it <= 7
 
@@ -13,8 +14,8 @@ test "a profile is the true one, if every minor is less than the prime" (
 ) {
   // By Hadamard's inequality, these minors are at most 7^3.5.
   var rng = random.new(seed)
-  rows = List.filled_by(height, _ => random_numbers(edit rng, unknowns, 1))
-  rights = List.filled_by(3, _ => random_numbers(edit rng, height, 1))
+  rows = random_rows(edit rng, height, unknowns, 1)
+  rights = random_rows(edit rng, 3, height, 1)
   (large, large_rights) = (enlarged(rows), enlarged(rights))
 
   matrix = each(Matrix.words(rows), Matrix.large(large))

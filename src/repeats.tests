@@ -2,7 +2,8 @@ import random
 import ./model
 import ./prime { largest_prime }
 import ./profile { Profile }
-import ./samples { enlarged, random_numbers, random_system }
+import ./samples { random_system }
+import ../support/inputs { enlarged, random_numbers, random_rows }
 
 // Tries the rows that have no pivot modulo the largest prime, in both forms of the matrix.
 fn left_over(rows: [List<Int>], unknowns: Size) -> List<Size> {
@@ -23,7 +24,7 @@ test "zeros, repeats, multiples, fractions and sums are explained" {
 }
 
 test "rows are explained among more pivots than a band has" (seed: Int) {
-  var rng = random.new(seed), rows = List.filled_by(70, _ => random_numbers(edit rng, 75, 1 << 50))
+  var rng = random.new(seed), rows = random_rows(edit rng, 70, 75, 1 << 50)
   for i in reverse 1..70 {
     (other, weight) = (rng.below(i), rng.between(-2000, 2000))
     rows.insert(i + 1, List.filled_by(75, j => rows[i][j] + weight * rows[other][j]))
@@ -33,7 +34,7 @@ test "rows are explained among more pivots than a band has" (seed: Int) {
 }
 
 test "a sum of all the rows is explained, unless any one entry is off by the prime" (seed: Int) {
-  var rng = random.new(seed), rows = List.filled_by(40, _ => random_numbers(edit rng, 45, 1 << 45))
+  var rng = random.new(seed), rows = random_rows(edit rng, 40, 45, 1 << 45)
   weights = random_numbers(edit rng, 40, 2000)
   sum = List.filled_by(45, j => List.filled_by(40, i => weights[i] * rows[i][j]).sum())
   rows.push(sum)

@@ -2,8 +2,8 @@ import random
 import ./model
 import ./prime { largest_prime }
 import ./profile { Profile }
-import ./samples { enlarged, random_numbers }
 import ./matrix
+import ../support/inputs { enlarged, random_numbers }
 
 // Confirms every pivot's row of the profile modulo the largest prime, and returns those.
 fn confirmed(rows: [List<Int>], unknowns: Size) -> List<Size> {

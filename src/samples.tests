@@ -1,11 +1,8 @@
-// Numbers and matrices that several modules' tests share.
-import big { Integer, Nat }
+// Primes, digits and special systems that several modules' tests share.
+import big { Integer }
 import random
 import ./prime { Prime }
-
-pub fn integers(numbers: [Int]) -> List<Integer> { numbers.map(n => Integer.from_int(n)) }
-
-pub fn enlarged(rows: [List<Int>]) -> List<List<Integer>> { rows.map(row => integers(row)) }
+import ../support/inputs { random_numbers, random_rows, random_square }
 
 // The largest prime is the one that's nearly always used.
 pub table TestPrime | value: Int {
@@ -16,18 +13,9 @@ pub table TestPrime | value: Int {
 
 pub fn TestPrime.prime(self) -> Prime { Prime(@value) }
 
-// Returns numbers from -limit to limit.
-pub fn random_numbers(edit rng: random.Rng, count: Size, limit: Int) -> List<Int> {
-  List.filled_by(count, _ => rng.between(-limit, limit))
-}
-
-pub fn random_rows(edit rng: random.Rng, size: Size, limit: Int) -> List<List<Int>> {
-  List.filled_by(size, _ => random_numbers(edit rng, size, limit))
-}
-
 // Returns a matrix that looks small modulo the prime, so that the prime is often unlucky for it.
 pub fn unlucky_rows(edit rng: random.Rng, size: Size, prime: Int) -> List<List<Int>> {
-  random_rows(edit rng, size, 1)
+  random_square(edit rng, size, 1)
     .map(row => row.map(n => { n + rng.between(-1, 1) * prime.pow(rng.between(1, 2)) }))
 }
 
@@ -37,7 +25,7 @@ pub data System { rows: List<List<Int>>, unknowns: Size, rights: List<List<Int>>
 // Returns a system in which any row or column may be a combination of earlier ones. One right side
 // has a solution, the next differs from it in one equation, and the last is random.
 pub fn random_system(edit rng: random.Rng, height: Size, unknowns: Size, limit: Int) -> System {
-  var rows = List.filled_by(height, _ => random_numbers(edit rng, unknowns, limit))
+  var rows = random_rows(edit rng, height, unknowns, limit)
   (column_chance, row_chance) = (F64(rng.below(3)) / 4.0, F64(rng.below(3)) / 4.0)
   for j in 0..unknowns {
     if not rng.chance(column_chance) { continue }
@@ -60,12 +48,6 @@ pub fn random_system(edit rng: random.Rng, height: Size, unknowns: Size, limit: 
 
 fn dot(weights: [Int], entries: [Int]) -> Int {
   List.filled_by(weights.size, k => weights[k] * entries[k]).sum()
-}
-
-// Returns a number of either sign, with at most this many bits.
-pub fn random_integer(edit rng: random.Rng, bits: Size) -> Integer {
-  magnitude = Nat.from_bytes(rng.bytes(bits.ceil_div(8))).low_bits(bits)
-  Integer.from_sign_and_magnitude(rng.chance(0.5), magnitude)
 }
 
 // Returns a matrix of 1 and -1 whose rows are at right angles, if its size is a power of two.

@@ -2,9 +2,9 @@ import random
 import ./folded { Fold }
 import ./model
 import ./prime { Prime }
-import ./samples {
-  TestPrime, digits_of, enlarged, integers, random_integer, random_numbers, random_rows,
-  unlucky_rows,
+import ./samples { TestPrime, digits_of, unlucky_rows }
+import ../support/inputs {
+  enlarged, integers, random_integer, random_integers, random_numbers, random_square,
 }
 
 type TestSize = Size where it <= 5
@@ -25,7 +25,7 @@ test "any prime gives the right answer, or else divides the determinant" (
   rows = if each(true, false) {
     unlucky_rows(edit rng, size, base.value)
   } else {
-    random_rows(edit rng, size, each(1, 4, 1000))
+    random_square(edit rng, size, each(1, 4, 1000))
   }
 
   large = enlarged(rows)
@@ -53,7 +53,7 @@ fn shaped_system(
   size: Size,
   limit: Int,
 ) -> (List<List<Int>>, List<Int>) {
-  var rows = random_rows(edit rng, size, limit), right = random_numbers(edit rng, size, limit)
+  var rows = random_square(edit rng, size, limit), right = random_numbers(edit rng, size, limit)
   (a, b, c) = (rng.below(size), rng.below(size), rng.below(size))
   match shape {
     :dense => {}
@@ -102,14 +102,14 @@ test "a long right side gives the same answer as plain elimination" (
 
 test "one inverse serves any number of right sides" (size: LongSize, bits: u8, seed: Int) {
   var rng = random.new(seed)
-  rows = random_rows(edit rng, size, 1000 << (bits % 50))
+  rows = random_square(edit rng, size, 1000 << (bits % 50))
   large = enlarged(rows)
   matrix = each(Matrix.words(rows), Matrix.large(large))
   inverse = Frozen.of(Inverse(matrix, largest_prime))
   if inverse.factors.rank < size { return }
   fold = Frozen.of(Fold(matrix, inverse.factors, rng.between(1, 2)))
   for right_bits in [300, 0, 10] {
-    right = List.filled_by(size, _ => random_integer(edit rng, right_bits))
+    right = random_integers(edit rng, size, right_bits)
     expected = find_answer(matrix, right)
     expect solve_with(inverse, matrix, right) == expected
     expect solve_with(inverse, matrix, right, :sharing(fold)) == expected
@@ -122,7 +122,7 @@ test "a limit on the digits gives the same answer, or leaves it unfinished" (
   seed: Int,
 ) {
   var rng = random.new(seed)
-  rows = random_rows(edit rng, size, 1 << 30)
+  rows = random_square(edit rng, size, 1 << 30)
   right = integers(random_numbers(edit rng, size, 1000))
   (answer, count) = attempt(rows, right, largest_prime)
 
@@ -142,7 +142,7 @@ test "a limit on the digits gives the same answer, or leaves it unfinished" (
 
 test "a thrifty search only folds after more steps than that would cost" {
   var rng = random.new(1)
-  rows = random_rows(edit rng, 30, 1000)
+  rows = random_square(edit rng, 30, 1000)
   inverse = Frozen.of(Inverse(:words(rows), largest_prime))
   expect solve_with(inverse, :words(rows), integers(rows[0]), :thrifty) fails Unfinished { .. }
 
@@ -151,7 +151,7 @@ test "a thrifty search only folds after more steps than that would cost" {
 }
 
 test "with a shared fold, a short fraction takes few more digits than it needs" {
-  var rng = random.new(1), rows = random_rows(edit rng, 100, 1 << 40)
+  var rng = random.new(1), rows = random_square(edit rng, 100, 1 << 40)
 
   // The first unknowns are ever higher powers of a fraction, and the others are zero.
   length = each(3..18)
@@ -187,7 +187,7 @@ type JointSize = Size where 22 <= it <= 30
 type Twist = plain | common_factor | own_block | equal_unknowns | zero_unknown | dependent_row
 
 fn twisted_system(edit rng: random.Rng, twist: Twist, size: Size) -> (List<List<Int>>, List<Int>) {
-  var rows = random_rows(edit rng, size, 1 << 55), right = random_numbers(edit rng, size, 1 << 55)
+  var rows = random_square(edit rng, size, 1 << 55), right = random_numbers(edit rng, size, 1 << 55)
   match twist {
     :plain => {}
     :common_factor => {
@@ -274,7 +274,7 @@ test "a prime that hides part of a singular matrix's rank is passed over too" {
 }
 
 test "a small answer takes few digits, however large it might have been" {
-  var rng = random.new(1), rows = random_rows(edit rng, 30, 1 << 60)
+  var rng = random.new(1), rows = random_square(edit rng, 30, 1 << 60)
   unknowns = integers(random_numbers(edit rng, 30, 1000))
   right = model.times(enlarged(rows), unknowns)
   solution = Solution { numerators: unknowns, denominator: Integer.from_int(1) }
@@ -287,7 +287,7 @@ test "a small answer takes few digits, however large it might have been" {
 // This is all that a caller's right guess waits for.
 test "a right side of zeros takes one step" {
   var rng = random.new(1)
-  rows = random_rows(edit rng, 30, 1 << 60)
+  rows = random_square(edit rng, 30, 1 << 60)
   zeros = integers(List.filled(30, 0))
   expected = Answer.unique(Solution { numerators: zeros, denominator: Integer.from_int(1) })
   expect attempt(rows, zeros, largest_prime) == (expected, 1)
@@ -304,7 +304,7 @@ fn system_with_answer(
   numerators: [Integer],
   denominator: Integer,
 ) -> (List<List<Integer>>, List<Integer>) {
-  rows = enlarged(random_rows(edit rng, numerators.size, 1 << 60))
+  rows = enlarged(random_square(edit rng, numerators.size, 1 << 60))
   (rows.map(row => row.map(entry => entry.mul(denominator))), model.times(rows, numerators))
 }
 
@@ -318,7 +318,7 @@ test "a small fraction takes digits in proportion to its own length" (
 ) {
   var rng = random.new(seed)
   denominator = random_integer(edit rng, bits).abs().add_int(2)
-  numerators = [Integer.from_int(1)] + List.filled_by(size - 1, _ => random_integer(edit rng, bits))
+  numerators = [Integer.from_int(1)] + random_integers(edit rng, size - 1, bits)
   (rows, right) = system_with_answer(edit rng, numerators, denominator)
 
   var expansion = Expansion.new(:large(rows), right, largest_prime)
@@ -334,7 +334,7 @@ test "a small fraction takes digits in proportion to its own length" (
 test "a small fraction takes few digits in a system of words, with or without a joint candidate" {
   var rng = random.new(1)
   size = each(30, 200)
-  plain = random_rows(edit rng, size, 1 << 50)
+  plain = random_square(edit rng, size, 1 << 50)
   numerators = [1] + random_numbers(edit rng, size - 1, 9)
   right = model.times(enlarged(plain), integers(numerators))
   var rows = plain.map(row => row.map(entry => 7 * entry))
@@ -349,7 +349,7 @@ test "a small fraction takes few digits in a system of words, with or without a 
 
 test "a large answer takes no more digits than its bound calls for" {
   var rng = random.new(2)
-  rows = random_rows(edit rng, 30, 1 << 60)
+  rows = random_square(edit rng, 30, 1 << 60)
   right = integers(random_numbers(edit rng, 30, 1000))
 
   // Each row is about 2^61.7 long, and so the numerators and the denominator take 1,850 bits.

@@ -1,6 +1,6 @@
 import random
 import ./model
-import ./samples { integers, random_integer }
+import ../support/inputs { integers, random_integer }
 
 test "a true equation passes, and one that's off in any limb doesn't" (
   entries: [i32; 8],

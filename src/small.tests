@@ -1,6 +1,7 @@
 import random
 import ./model
-import ./samples { digits_of, enlarged, hadamard_rows, integers, random_numbers, random_rows }
+import ./samples { digits_of, hadamard_rows }
+import ../support/inputs { enlarged, integers, random_numbers, random_square }
 
 type TestSize = Size where 1 <= it <= max_size
 
@@ -12,7 +13,7 @@ fn expect_as_model(rows: [List<Int>], right: [Int]) {
 test "a few short equations agree with Cramer's rule" (size: TestSize, seed: Int) {
   var rng = random.new(seed)
   limit = each(1, 512, entry_limit - 1)
-  rows = random_rows(edit rng, size, limit)
+  rows = random_square(edit rng, size, limit)
   if (digits_of(model.determinant(enlarged(rows)), largest_prime.value).first() else 0.0) == 0.0 {
     expect solve(rows, List.filled(size, 1)) is none
   } else {
