@@ -4,38 +4,22 @@
 import big { Integer, Nat }
 import lifting { Solution }
 import random
+import ./plain { is_null_vector, is_solution }
+import ./wrong { Wrong }
+import ../support/inputs { enlarged, integers }
 
 // This is more than any run of products that's added up before a carry, and isn't a multiple of the
 // vector width.
 const size = 530
-
-data Wrong { what: Text }
 
 fn verify(is_right: Bool, what: Str) {
   if not is_right { fail Wrong { what } }
   Console.print("ok: {what}")
 }
 
-fn integers(numbers: [Int]) -> List<Integer> { numbers.map(n => Integer.from_int(n)) }
-
-fn times(rows: [List<Int>], vector: [Integer]) -> List<Integer> {
-  rows.map(row => {
-    var sum = Integer.from_int(0)
-    for j, entry in row { sum = sum.add(vector[j].mul_int(entry)) }
-    sum
-  })
-}
-
-fn have_no_common_factor(numbers: [Integer]) -> Bool {
-  var common = Nat.zero()
-  for n in numbers { common = common.gcd(n.magnitude) }
-  common == Nat.from_u64(1)
-}
-
 fn solves(rows: [List<Int>], right: [Int]) -> Bool {
   lifting.solve(rows, right) is :unique(found)
-    and times(rows, found.numerators) == right.map(n => found.denominator.mul_int(n))
-    and have_no_common_factor(found.numerators + [found.denominator])
+    and is_solution(enlarged(rows), integers(right), found)
 }
 
 fn dense_systems(limit: Int) {
@@ -51,9 +35,7 @@ fn dense_systems(limit: Int) {
 
   rows[100] = List.filled_by(size, j => rows[7][j] - rows[size - 1][j])
   verify(
-    lifting.solve(rows, right) is :singular(vector)
-      and times(rows, vector).all(n => n.is_zero())
-      and have_no_common_factor(vector),
+    lifting.solve(rows, right) is :singular(vector) and is_null_vector(enlarged(rows), vector),
     "the same system, with a row that depends on two others",
   )
 }
@@ -144,14 +126,7 @@ fn long_entries() {
 }
 
 fn solves_big(rows: [List<Integer>], right: [Integer]) -> Bool {
-  :unique(found) = lifting.solve_big(rows, right) else return false
-  for i, row in rows {
-    var error = right[i].mul(found.denominator)
-    for j, entry in row { error = error.sub(entry.mul(found.numerators[j])) }
-    if not error.is_zero() { return false }
-  }
-
-  have_no_common_factor(found.numerators + [found.denominator])
+  lifting.solve_big(rows, right) is :unique(found) and is_solution(rows, right, found)
 }
 
 fn huge_entries() {

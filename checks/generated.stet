@@ -5,6 +5,8 @@
 import big { Integer, Nat }
 import lifting { Answer, Solution }
 import random
+import ./plain { is_null_vector, is_solution, times }
+import ./wrong { Wrong }
 
 // The last three are singular.
 type Shape =
@@ -24,8 +26,6 @@ type Shape =
 
 data System { rows: List<List<Integer>>, right: List<Integer> }
 
-data Wrong { what: Text }
-
 const zero = Integer.from_int(0)
 
 // Returns a number that isn't zero, with about this many bits.
@@ -36,14 +36,6 @@ fn random_integer(edit rng: random.Rng, bits: Int) -> Integer {
 
 fn random_integers(edit rng: random.Rng, count: Size, bits: Int) -> List<Integer> {
   List.filled_by(count, _ => random_integer(edit rng, bits))
-}
-
-fn times(rows: [List<Integer>], vector: [Integer]) -> List<Integer> {
-  rows.map(row => {
-    var sum = copy zero
-    for j, entry in row { sum = sum.add(entry.mul(vector[j])) }
-    sum
-  })
 }
 
 fn Shape.system(self, edit rng: random.Rng, size: Size, bits: Int) -> System {
@@ -131,19 +123,10 @@ fn System.keeps_answer(self, answer: Answer, edit rng: random.Rng) -> Bool {
   @solve_with_guess(guess) == answer
 }
 
-fn have_no_common_factor(numbers: [Integer]) -> Bool {
-  var common = Nat.zero()
-  for n in numbers { common = common.gcd(n.magnitude) }
-  common == Nat.from_u64(1)
-}
-
 fn System.has_answer(self, answer: Answer) -> Bool {
   match answer {
-    :unique(found) => found.denominator.sign() > 0
-      and times(@rows, found.numerators) == @right.map(entry => entry.mul(found.denominator))
-      and have_no_common_factor([found.denominator] + found.numerators)
-    :singular(vector) =>
-      times(@rows, vector).all(n => n.is_zero()) and have_no_common_factor(vector)
+    :unique(found) => is_solution(@rows, @right, found)
+    :singular(vector) => is_null_vector(@rows, vector)
   }
 }
 

@@ -2,7 +2,8 @@
 // for it. test/repeats.sh builds and runs this.
 import big { Integer }
 import random
-import ./timing { Call, Rows, Timed, Wrong, compare, random_rows, timed }
+import ./timing { Call, Rows, Timed, compare, random_rows, timed }
+import ./wrong { Wrong }
 
 // Each equation has its right entry last.
 fn solve(call: Call, equations: Rows) -> Timed {

@@ -4,6 +4,8 @@
 import big { Integer, Nat }
 import lifting { Solutions }
 import random
+import ./plain { dot, is_null_vector, is_solution }
+import ./wrong { Wrong }
 
 type Rows = List<List<Integer>>
 
@@ -18,20 +20,9 @@ data System {
   conflicts: List<Size?>,
 }
 
-data Wrong { what: Text }
-
 const zero = Integer.from_int(0)
 
 fn positions(count: Size) -> List<Size> { List.filled_by(count, at => at) }
-
-fn dot(a: [Integer], b: [Integer]) -> Integer {
-  var sum = copy zero
-  for j, entry in a {
-    if not b[j].is_zero() { sum = sum.add(entry.mul(b[j])) }
-  }
-
-  sum
-}
 
 // Returns vectors of `rank` entries, and the positions of those that aren't combinations of earlier
 // ones. Those come first, unless they're scattered.
@@ -116,19 +107,12 @@ fn System.solve(self) -> Solutions {
   }
 }
 
-fn have_no_common_factor(numbers: [Integer]) -> Bool {
-  var common = Nat.zero()
-  for n in numbers { common = common.gcd(n.magnitude) }
-  common == Nat.from_u64(1)
-}
-
 // Whether the rows send the vector to zero, and it's made of position `own` and the pivots before.
 fn is_dependence(rows: Rows, vector: [Integer], own: Size, pivots: [Size]) -> Bool {
   vector[own].sign() > 0
     and positions(vector.size)
       .all(j => j == own or vector[j].is_zero() or (j < own and pivots.has(j)))
-    and rows.all(row => row.size == vector.size and dot(row, vector).is_zero())
-    and have_no_common_factor(vector)
+    and is_null_vector(rows, vector)
 }
 
 fn System.has_answer(self, found: Solutions) -> Bool {
@@ -141,11 +125,8 @@ fn System.has_answer(self, found: Solutions) -> Bool {
 
   columns = List.filled_by(@unknowns, j => @rows.map(row => row[j]))
   positions(@rights.size).all(k => match found.outcomes[k] {
-    :solution(solution) => solution.denominator.sign() > 0
-      and free.all(j => solution.numerators[j].is_zero())
-      and @rows.map(row => dot(row, solution.numerators))
-        == @rights[k].map(entry => entry.mul(solution.denominator))
-      and have_no_common_factor([solution.denominator] + solution.numerators)
+    :solution(solution) =>
+      is_solution(@rows, @rights[k], solution) and free.all(j => solution.numerators[j].is_zero())
     :contradiction(weights) => @conflicts[k] is some(equation)
       and is_dependence(columns, weights, equation, @pivot_rows)
       and not dot(@rights[k], weights).is_zero()

@@ -3,7 +3,8 @@
 import big { Integer }
 import lifting { Solution }
 import random
-import ./timing { Call, Rows, Timed, Wrong, compare, random_rows, timed }
+import ./timing { Call, Rows, Timed, compare, random_rows, timed }
+import ./wrong { Wrong }
 
 fn diagonal(count: Size, entry: Int) -> Rows {
   List.filled_by(count, i => List.filled_by(count, j => entry * Int(i == j)))

@@ -4,14 +4,13 @@ import big { Integer }
 import lifting { Solutions }
 import random
 import unix { Process }
+import ./wrong { Wrong }
 
 pub type Rows = List<List<Int>>
 
 pub type Call = words | big
 
 pub data Timed { found: Solutions, seconds: F64 }
-
-pub data Wrong { what: Text }
 
 pub fn random_rows(edit rng: random.Rng, height: Size, width: Size, bits: Int) -> Rows {
   limit = (1 << (bits - 1)) - 1

@@ -1,0 +1,2 @@
+// The failure that ends a check.
+pub data Wrong { what: Text }
