@@ -2,7 +2,7 @@ import random
 import ./src/model
 import ./src/samples { hadamard_rows }
 import ./support/inputs {
-  enlarged, integers, random_integer, random_integers, random_numbers, random_square,
+  enlarged, integers, random_integer, random_integers, random_numbers, random_square, weighted_sum,
 }
 
 type TestSize = Size where it <= 5
@@ -246,7 +246,7 @@ test "no guess changes an answer" (twist: Twist, size: LongSize, bits: u8, seed:
 
   // The system is made to have this solution, whether or not it has others.
   (numerators, denominator) = (random_numbers(edit rng, size, 30), rng.between(1, 30))
-  right = rows.map(row => List.filled_by(size, j => row[j] * numerators[j]).sum())
+  right = rows.map(row => weighted_sum(numerators, row))
   rows = rows.map(row => row.map(entry => entry * denominator))
   expected = solve(rows, right)
 

@@ -1,12 +1,12 @@
 // Solves systems of real size in the built code, where threads and vector instructions take part.
 // Each answer is compared with one that's known, or is checked by plain arithmetic.
 // test/full_size.sh builds and runs this.
-import big { Integer, Nat }
+import big { Integer }
 import lifting { Solution }
 import random
 import ./plain { is_null_vector, is_solution }
 import ./wrong { Wrong }
-import ../support/inputs { enlarged, integers }
+import ../support/inputs { enlarged, integers, random_integers, random_numbers, random_square }
 
 // This is more than any run of products that's added up before a carry, and isn't a multiple of the
 // vector width.
@@ -24,8 +24,8 @@ fn solves(rows: [List<Int>], right: [Int]) -> Bool {
 
 fn dense_systems(limit: Int) {
   var rng = random.new(limit)
-  var rows = List.filled_by(size, _ => List.filled_by(size, _ => rng.between(-limit, limit)))
-  var right = List.filled_by(size, _ => rng.between(-limit, limit))
+  var rows = random_square(edit rng, size, limit)
+  var right = random_numbers(edit rng, size, limit)
   verify(solves(rows, right), "a dense system with entries up to {limit}")
 
   // The first two unknowns are equal, so their denominator can't be found jointly.
@@ -43,8 +43,8 @@ fn dense_systems(limit: Int) {
 fn guessed_system() {
   var rng = random.new(1)
   limit = 1 << 61
-  var rows = List.filled_by(1000, _ => List.filled_by(1000, _ => rng.between(-limit, limit)))
-  var right = List.filled_by(1000, _ => rng.between(-limit, limit))
+  var rows = random_square(edit rng, 1000, limit)
+  var right = random_numbers(edit rng, 1000, limit)
   answer = lifting.solve(rows, right)
   :unique(solution) = answer else fail Wrong { what: "a system of 1,000 equations" }
   verify(
@@ -114,10 +114,7 @@ fn unlucky_system() {
 // These have enough equations for the denominator to be found jointly.
 fn long_entries() {
   var rng = random.new(1)
-  var rows = List.filled_by(111, _ => List.filled_by(110, _ => {
-    Integer.from_sign_and_magnitude(rng.chance(0.5), Nat.from_bytes(rng.bytes(32)))
-  }))
-
+  var rows = List.filled_by(111, _ => random_integers(edit rng, 110, 256))
   right = rows.pop() else panic("there's one more row")
   verify(solves_big(rows, right), "a dense system with 256-bit entries")
 

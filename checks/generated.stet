@@ -2,11 +2,12 @@
 // jointly. Each answer is checked by plain arithmetic, and has to be in lowest terms. Neither a
 // right guess nor a wrong one may change it.
 // test/generated.sh builds and runs this. Its arguments are the first seed and how many to try.
-import big { Integer, Nat }
+import big { Integer }
 import lifting { Answer, Solution }
 import random
 import ./plain { is_null_vector, is_solution, times }
 import ./wrong { Wrong }
+import ../support/inputs { random_integer, random_integers, words }
 
 // The last three are singular.
 type Shape =
@@ -28,19 +29,9 @@ data System { rows: List<List<Integer>>, right: List<Integer> }
 
 const zero = Integer.from_int(0)
 
-// Returns a number that isn't zero, with about this many bits.
-fn random_integer(edit rng: random.Rng, bits: Int) -> Integer {
-  magnitude = Nat.from_bytes(rng.bytes(bits.ceil_div(8))).low_bits(bits).add(Nat.from_u64(1))
-  Integer.from_sign_and_magnitude(rng.chance(0.5), magnitude)
-}
-
-fn random_integers(edit rng: random.Rng, count: Size, bits: Int) -> List<Integer> {
-  List.filled_by(count, _ => random_integer(edit rng, bits))
-}
-
 fn Shape.system(self, edit rng: random.Rng, size: Size, bits: Int) -> System {
-  var rows = List.filled_by(size, _ => random_integers(edit rng, size, bits))
-  var right = random_integers(edit rng, size, bits)
+  var rows = List.filled_by(size, _ => random_integers(edit rng, size, bits, least: 1))
+  var right = random_integers(edit rng, size, bits, least: 1)
   (a, b, c) = (rng.between(2, size - 1), rng.below(2), rng.below(2))
   match self {
     :dense => {}
@@ -53,11 +44,11 @@ fn Shape.system(self, edit rng: random.Rng, size: Size, bits: Int) -> System {
       rows[a] = List.filled_by(size, j => Integer.from_int(Int(j == 0) - Int(j == 1)))
       right[a] = zero
     }
-    :uneven_entries => rows[a][b] = random_integer(edit rng, rng.between(1, 2000))
-    :long_right_side => right = random_integers(edit rng, size, rng.between(1, 2000))
+    :uneven_entries => rows[a][b] = random_integer(edit rng, rng.between(1, 2000), least: 1)
+    :long_right_side => right = random_integers(edit rng, size, rng.between(1, 2000), least: 1)
     :small_fraction => {
-      right = times(rows, random_integers(edit rng, size, rng.between(1, 200)))
-      denominator = random_integer(edit rng, rng.between(1, 8))
+      right = times(rows, random_integers(edit rng, size, rng.between(1, 200), least: 1))
+      denominator = random_integer(edit rng, rng.between(1, 8), least: 1)
       rows = rows.map(row => row.map(entry => entry.mul(denominator)))
     }
     :dependent_row => rows[a] = List.filled_by(size, j => rows[b][j].add(rows[c][j]))
@@ -84,14 +75,14 @@ fn clear_where(edit rows: [List<Integer>], is_cleared: fn(Int, Int) -> Bool) {
 
 // Calls `solve` if the numbers fit it, and otherwise `solve_big`.
 fn System.solve(self) -> Answer {
-  rows = @rows.map(row => row.filter_map(entry => entry.to_int()))
-  right = @right.filter_map(entry => entry.to_int())
+  rows = @rows.map(row => words(row))
+  right = words(@right)
   lifting.solve(rows, right) catch _ { lifting.solve_big(@rows, @right) }
 }
 
 fn System.solve_with_guess(self, guess: Solution) -> Answer {
-  rows = @rows.map(row => row.filter_map(entry => entry.to_int()))
-  right = @right.filter_map(entry => entry.to_int())
+  rows = @rows.map(row => words(row))
+  right = words(@right)
   lifting.solve_with_guess(rows, right, guess) catch _ {
     lifting.solve_big_with_guess(@rows, @right, guess)
   }
@@ -110,7 +101,7 @@ fn System.keeps_answer(self, answer: Answer, edit rng: random.Rng) -> Bool {
     }
   }
 
-  factor = random_integer(edit rng, rng.between(0, 100))
+  factor = random_integer(edit rng, rng.between(0, 100), least: 1)
   var guess = Solution {
     numerators: solution.numerators.map(n => n.mul(factor)),
     denominator: solution.denominator.mul(factor),

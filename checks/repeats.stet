@@ -2,8 +2,9 @@
 // for it. test/repeats.sh builds and runs this.
 import big { Integer }
 import random
-import ./timing { Call, Rows, Timed, compare, random_rows, timed }
+import ./timing { Call, Timed, compare, timed }
 import ./wrong { Wrong }
+import ../support/inputs { Rows, limit_for, random_rows }
 
 // Each equation has its right entry last.
 fn solve(call: Call, equations: Rows) -> Timed {
@@ -29,7 +30,7 @@ fn listed(equations: Rows, times: Size) -> Rows {
 
 fn check_neighbors() {
   var rng = random.new(1)
-  equations = random_rows(edit rng, 501, 501, 62)
+  equations = random_rows(edit rng, 501, 501, limit_for(62))
   (alone, twice) = (solve(:words, equations), solve(:words, listed(equations, 2)))
 
   thrice = solve(:words, listed(equations, 3))
@@ -95,8 +96,8 @@ fn padded(
 
 fn check_drawn(edit rng: random.Rng, call: Call, kind: Kind, position: Position) {
   size = rng.between(280, 320)
-  equations =
-    random_rows(edit rng, size + 1, size + 1, if kind is :long_multiple { 33 } else { 52 })
+  limit = limit_for(if kind is :long_multiple { 33 } else { 52 })
+  equations = random_rows(edit rng, size + 1, size + 1, limit)
   (all, places) = padded(edit rng, kind, position, equations)
   (alone, found) = (solve(call, equations), solve(call, all))
 
@@ -117,7 +118,7 @@ fn check_drawn(edit rng: random.Rng, call: Call, kind: Kind, position: Position)
 // One equation is a combination only by long weights, which takes one large solution to show.
 // Listing it or its multiples again shouldn't take more.
 fn check_long_weights(edit rng: random.Rng, call: Call, kind: Kind) {
-  var equations = random_rows(edit rng, 202, 201, 52)
+  var equations = random_rows(edit rng, 202, 201, limit_for(52))
   for edit equation in equations[..101] { equation[100..].fill(0) }
   again = List.filled_by(300, _ => combination(edit rng, kind, equations, 100))
   found = solve(call, equations[..101] + again + equations[101..])

@@ -1,18 +1,19 @@
 // Solves large systems of any shape whose pivots and contradictions were planted, and checks every
 // rule for the answer by plain arithmetic. test/shapes.sh builds and runs this. Its arguments are
 // the first seed and how many to try, after the sizes that README.md gives times for.
-import big { Integer, Nat }
+import big { Integer }
 import lifting { Solutions }
 import random
 import ./plain { dot, is_null_vector, is_solution }
 import ./wrong { Wrong }
+import ../support/inputs { integers, random_numbers, weighted_sum, words }
 
-type Rows = List<List<Integer>>
+type BigRows = List<List<Integer>>
 
 data System {
-  rows: Rows,
+  rows: BigRows,
   unknowns: Size,
-  rights: Rows,
+  rights: BigRows,
   pivot_rows: List<Size>,
   pivot_columns: List<Size>,
 
@@ -39,7 +40,7 @@ fn planted(
     earlier = pivots.filter(pivot => pivot < at)
     var vector = List.filled(rank, 0)
     if pivots.has(at) or earlier.size == rank {
-      vector = List.filled_by(rank, _ => rng.between(-1 << 12, 1 << 12))
+      vector = random_numbers(edit rng, rank, 1 << 12)
     } else {
       for pivot in earlier {
         weight = rng.between(-2, 2)
@@ -51,10 +52,6 @@ fn planted(
   }
 
   (vectors, pivots)
-}
-
-fn product(left: [Int], right: [Int]) -> Integer {
-  Integer.from_int(List.filled_by(left.size, k => left[k] * right[k]).sum())
 }
 
 fn System.new(
@@ -69,8 +66,8 @@ fn System.new(
   others = positions(height).filter(i => not pivot_rows.has(i))
   conflicts: List<Size?> = [none, others.first(), rng.choice(others), others.last()]
   rights = conflicts.map(conflict => {
-    column = List.filled_by(rank, _ => rng.between(-500, 500))
-    var right = lefts.map(left => product(left, column))
+    column = random_numbers(edit rng, rank, 500)
+    var right = integers(lefts.map(left => weighted_sum(left, column)))
     if conflict is some(first) {
       for i in first..height {
         right[i] = right[i].add_int(if i == first { 1 } else { rng.below(9) })
@@ -80,7 +77,7 @@ fn System.new(
     right
   })
 
-  rows = lefts.map(left => columns.map(column => product(left, column)))
+  rows = lefts.map(left => integers(columns.map(column => weighted_sum(left, column))))
   System { rows, unknowns, rights, pivot_rows, pivot_columns, conflicts }
 }
 
@@ -100,15 +97,15 @@ fn System.scale(edit self, edit rng: random.Rng, factor: Integer, chance: F64) {
 
 // Calls `solve_all` if the numbers fit it, and otherwise `solve_all_big`.
 fn System.solve(self) -> Solutions {
-  rows = @rows.map(row => row.filter_map(entry => entry.to_int()))
-  rights = @rights.map(right => right.filter_map(entry => entry.to_int()))
+  rows = @rows.map(row => words(row))
+  rights = @rights.map(right => words(right))
   lifting.solve_all(rows, @unknowns, rights) catch _ {
     lifting.solve_all_big(@rows, @unknowns, @rights)
   }
 }
 
 // Whether the rows send the vector to zero, and it's made of position `own` and the pivots before.
-fn is_dependence(rows: Rows, vector: [Integer], own: Size, pivots: [Size]) -> Bool {
+fn is_dependence(rows: BigRows, vector: [Integer], own: Size, pivots: [Size]) -> Bool {
   vector[own].sign() > 0
     and positions(vector.size)
       .all(j => j == own or vector[j].is_zero() or (j < own and pivots.has(j)))

@@ -3,15 +3,12 @@
 import big { Integer }
 import lifting { Solution }
 import random
-import ./timing { Call, Rows, Timed, compare, random_rows, timed }
+import ./timing { Call, Timed, compare, timed }
 import ./wrong { Wrong }
-
-fn diagonal(count: Size, entry: Int) -> Rows {
-  List.filled_by(count, i => List.filled_by(count, j => entry * Int(i == j)))
-}
+import ../support/inputs { Rows, beam, diagonal, limit_for, random_rows }
 
 fn check_beam() {
-  rows = List.filled_by(1000, i => List.filled_by(1000, j => [6, -4, 1].get((i - j).abs()) else 0))
+  rows = beam(1000)
   inverse = timed(:words, rows, diagonal(1000, 1))
   first = Solution {
     numerators: List.filled_by(1000, i => Integer.from_int((i + 1) * (1000 - i) * (1001 - i) / 2)),
@@ -34,7 +31,7 @@ fn transposed(rows: Rows) -> Rows { List.filled_by(rows[0].size, j => rows.map(r
 // `dense` are then combinations of the product's, by fractions of about 10 bits for each of a
 // block's rows.
 fn times_blocks(edit rng: random.Rng, dense: Rows, block: Size) -> Rows {
-  columns = random_rows(edit rng, size, block, 10)
+  columns = random_rows(edit rng, size, block, limit_for(10))
   dense.map(row => List.filled_by(size, j => {
     List.filled_by(block, k => row[j - j % block + k] * columns[j][k]).sum()
   }))
@@ -52,7 +49,7 @@ fn solve(call: Call, role: Role, rows: Rows, rights: Rows) -> Timed {
 // Makes the fractions up to half as long again, from 20 bits to 320, and compares each time with
 // the one before.
 fn check_drawn(edit rng: random.Rng, call: Call, role: Role, count: Size) {
-  dense = random_rows(edit rng, size, size, rng.between(2, 48))
+  dense = random_rows(edit rng, size, size, limit_for(rng.between(2, 48)))
   rights = copy transposed(dense)[..count]
   var shorter = solve(call, role, times_blocks(edit rng, dense, 2), rights)
   for block in [3, 4, 6, 8, 12, 16, 24, 32] {

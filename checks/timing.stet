@@ -1,21 +1,13 @@
 // Times `solve_all` for the checks that compare one system's wait with another's. Those run on one
 // core and count its own time, so that other programs on the machine matter little.
-import big { Integer }
 import lifting { Solutions }
-import random
 import unix { Process }
 import ./wrong { Wrong }
-
-pub type Rows = List<List<Int>>
+import ../support/inputs { Rows, enlarged }
 
 pub type Call = words | big
 
 pub data Timed { found: Solutions, seconds: F64 }
-
-pub fn random_rows(edit rng: random.Rng, height: Size, width: Size, bits: Int) -> Rows {
-  limit = (1 << (bits - 1)) - 1
-  List.filled_by(height, _ => List.filled_by(width, _ => rng.between(-limit, limit)))
-}
 
 pub fn timed(call: Call, rows: Rows, rights: Rows) -> Timed {
   match call {
@@ -25,10 +17,6 @@ pub fn timed(call: Call, rows: Rows, rights: Rows) -> Timed {
       time(() => lifting.solve_all_big(big_rows, rows[0].size, big_rights))
     }
   }
-}
-
-fn enlarged(rows: Rows) -> List<List<Integer>> {
-  rows.map(row => row.map(entry => Integer.from_int(entry)))
 }
 
 // Takes the better of two runs, unless one is long enough to be steady.

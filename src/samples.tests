@@ -2,7 +2,7 @@
 import big { Integer }
 import random
 import ./prime { Prime }
-import ../support/inputs { random_numbers, random_rows, random_square }
+import ../support/inputs { random_numbers, random_rows, random_square, weighted_sum }
 
 // The largest prime is the one that's nearly always used.
 pub table TestPrime | value: Int {
@@ -30,24 +30,20 @@ pub fn random_system(edit rng: random.Rng, height: Size, unknowns: Size, limit: 
   for j in 0..unknowns {
     if not rng.chance(column_chance) { continue }
     weights = random_numbers(edit rng, min(j, 3), 2)
-    for edit row in rows { row[j] = dot(weights, row) }
+    for edit row in rows { row[j] = weighted_sum(weights, row) }
   }
 
   for i in 0..height {
     if not rng.chance(row_chance) { continue }
     weights = random_numbers(edit rng, min(i, 3), 2)
-    rows[i] = List.filled_by(unknowns, j => dot(weights, rows.map(row => row[j])))
+    rows[i] = List.filled_by(unknowns, j => weighted_sum(weights, rows.map(row => row[j])))
   }
 
   solution = random_numbers(edit rng, unknowns, 3)
-  met = rows.map(row => dot(solution, row))
+  met = rows.map(row => weighted_sum(solution, row))
   slip = rng.below(max(height, 1))
   nearly = List.filled_by(height, i => met[i] + Int(i == slip))
   System { rows, unknowns, rights: [met, nearly, random_numbers(edit rng, height, limit)] }
-}
-
-fn dot(weights: [Int], entries: [Int]) -> Int {
-  List.filled_by(weights.size, k => weights[k] * entries[k]).sum()
 }
 
 // Returns a matrix of 1 and -1 whose rows are at right angles, if its size is a power of two.
