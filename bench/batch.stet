@@ -4,6 +4,8 @@
 import big { Integer, Nat }
 import lifting { Answer }
 import random
+import ./timing { print_time }
+import ../support/inputs { random_integers, random_words, words }
 
 type System = words(List<List<Int>>, List<Int>) | large(List<List<Integer>>, List<Integer>)
 
@@ -25,8 +27,8 @@ fn Kind.system(self, edit rng: random.Rng) -> System {
     :half_word => dense(edit rng, @size, 32)
     :word => dense(edit rng, @size, 64)
     :wide => :large(
-      List.filled_by(@size, _ => random_integers(edit rng, @size, 256)),
-      random_integers(edit rng, @size, 256),
+      List.filled_by(@size, _ => random_integers(edit rng, @size, 255)),
+      random_integers(edit rng, @size, 255),
     )
     :small_answer => with_small_answer(edit rng, @size)
     :singular => with_dependent_row(edit rng, @size)
@@ -34,37 +36,26 @@ fn Kind.system(self, edit rng: random.Rng) -> System {
   }
 }
 
-fn random_numbers(edit rng: random.Rng, count: Size, bits: Int) -> List<Int> {
-  List.filled_by(count, _ => Int.wrap(rng.next()) >> (64 - bits))
-}
-
-fn random_rows(edit rng: random.Rng, size: Size, bits: Int) -> List<List<Int>> {
-  List.filled_by(size, _ => random_numbers(edit rng, size, bits))
-}
-
-fn random_integers(edit rng: random.Rng, count: Size, bits: Size) -> List<Integer> {
-  List.filled_by(count, _ => {
-    magnitude = Nat.from_bytes(rng.bytes(bits / 8)).low_bits(bits - 1)
-    Integer.from_sign_and_magnitude(rng.chance(0.5), magnitude)
-  })
-}
-
 fn dense(edit rng: random.Rng, size: Size, bits: Int) -> System {
-  :words(random_rows(edit rng, size, bits), random_numbers(edit rng, size, bits))
+  :words(
+    List.filled_by(size, _ => random_words(edit rng, size, bits)),
+    random_words(edit rng, size, bits),
+  )
 }
 
 fn with_small_answer(edit rng: random.Rng, size: Size) -> System {
-  rows = random_rows(edit rng, size, 10)
-  unknowns = random_numbers(edit rng, size, 8)
+  rows = List.filled_by(size, _ => random_words(edit rng, size, 10))
+  unknowns = random_words(edit rng, size, 8)
   right = rows.map(row => List.filled_by(size, j => row[j] * unknowns[j]).sum())
   :words(rows, right)
 }
 
 fn with_dependent_row(edit rng: random.Rng, size: Size) -> System {
-  var rows = random_rows(edit rng, size, 10), order = List.filled_by(size, i => i)
+  var rows = List.filled_by(size, _ => random_words(edit rng, size, 10))
+  var order = List.filled_by(size, i => i)
   rng.shuffle(edit order)
   rows[order[0]] = List.filled_by(size, j => rows[order[1]][j] + rows[order[2]][j])
-  :words(rows, random_numbers(edit rng, size, 10))
+  :words(rows, random_words(edit rng, size, 10))
 }
 
 // Each equation is multiplied by the least common multiple of its denominators.
@@ -114,8 +105,6 @@ fn mix_answer(edit digest: u64, answer: Answer) {
   }
 }
 
-fn millis(time: Duration) -> Text { (time.float_seconds() * 1000.0).to_fixed(1).pad_start(9) }
-
 // Prints and returns how long the systems of one kind took.
 fn Kind.time(self) -> Duration {
   var rng = random.new(Int(self)), time = 0s, digest: u64 = 0
@@ -127,8 +116,7 @@ fn Kind.time(self) -> Duration {
     mix_answer(edit digest, answer)
   }
 
-  heading = "{@count} of {@size}: {@title}"
-  Console.print("{heading.pad_end(44)}{millis(time)} ms   {digest.hex(16)}")
+  print_time("{@count} of {@size}: {@title}", time, digest.hex(16))
   time
 }
 
@@ -139,5 +127,5 @@ fn main() {
     if kind.title.contains(wanted) { total += kind.time() }
   }
 
-  Console.print("{"all".pad_end(44)}{millis(total)} ms")
+  print_time("all", total)
 }

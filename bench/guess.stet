@@ -1,18 +1,12 @@
 // Times a random dense system with no guess, and with right and wrong ones. The arguments are the
 // number of equations and the bits in an entry, which are 1,000 and 62 by default.
-import big { Integer, Nat }
+import big { Integer }
 import lifting { Answer, Solution }
 import random
+import ./timing { print_best }
+import ../support/inputs { random_integers, words }
 
 data Changed { title: Text }
-
-// Returns numbers that fit in this many bits, counting the sign.
-fn random_integers(edit rng: random.Rng, count: Size, bits: Size) -> List<Integer> {
-  List.filled_by(count, _ => {
-    magnitude = Nat.from_bytes(rng.bytes(bits.ceil_div(8))).low_bits(bits - 1)
-    Integer.from_sign_and_magnitude(rng.chance(0.5), magnitude)
-  })
-}
 
 fn scaled(solution: Solution, factor: Integer) -> Solution {
   Solution {
@@ -36,17 +30,15 @@ fn time_guesses(solve: fn(read Solution?) -> Answer fails lifting.ShapeError) {
   ]
 
   for (title, guess) in guesses {
-    var times = List<Duration>()
-    for _ in 0..7 {
-      start = Clock.monotonic()
-      answer = solve(guess)
-      times.push(Clock.monotonic() - start)
-      if answer != expected { fail Changed { title } }
-    }
-
-    best = times.min() else panic("there are seven")
-    millis = (best.float_seconds() * 1000.0).to_fixed(3)
-    Console.print("{title.pad_end(28)}{millis.pad_start(11)} ms")
+    print_best(
+      title,
+      7,
+      () => solve(guess),
+      answer => {
+        if answer != expected { fail Changed { title } }
+        "the same answer"
+      },
+    )
   }
 }
 
@@ -60,17 +52,18 @@ fn main() -> u8 {
     }
   }
 
+  // One of the bits is the sign.
   var rng = random.new(1)
-  rows = List.filled_by(size, _ => random_integers(edit rng, size, bits))
-  right = random_integers(edit rng, size, bits)
+  rows = List.filled_by(size, _ => random_integers(edit rng, size, bits - 1))
+  right = random_integers(edit rng, size, bits - 1)
   if bits > 64 {
     time_guesses(offer => match offer {
       some(guess) => lifting.solve_big_with_guess(rows, right, guess)
       none => lifting.solve_big(rows, right)
     })
   } else {
-    word_rows = rows.map(row => row.filter_map(entry => entry.to_int()))
-    word_right = right.filter_map(entry => entry.to_int())
+    word_rows = rows.map(row => words(row))
+    word_right = words(right)
     time_guesses(offer => match offer {
       some(guess) => lifting.solve_with_guess(word_rows, word_right, guess)
       none => lifting.solve(word_rows, word_right)

@@ -1,21 +1,10 @@
 // Times several kinds of system. The argument is the number of equations, which is 500 by default.
-import big { Integer, Nat }
 import lifting { Answer }
 import random
+import ./timing { print_best }
+import ../support/inputs { random_integers, random_words }
 
-fn random_numbers(edit rng: random.Rng, count: Size, bits: Int) -> List<Int> {
-  List.filled_by(count, _ => rng.between(-(1 << (bits - 1)), (1 << (bits - 1)) - 1))
-}
-
-fn random_rows(edit rng: random.Rng, size: Size, bits: Int) -> List<List<Int>> {
-  List.filled_by(size, _ => random_numbers(edit rng, size, bits))
-}
-
-fn random_integers(edit rng: random.Rng, count: Size, bytes: Size) -> List<Integer> {
-  List.filled_by(count, _ => {
-    Integer.from_sign_and_magnitude(rng.chance(0.5), Nat.from_bytes(rng.bytes(bytes)))
-  })
-}
+const runs = 3
 
 fn describe(answer: Answer) -> Text {
   match answer {
@@ -24,39 +13,24 @@ fn describe(answer: Answer) -> Text {
   }
 }
 
-// Prints the best of three runs.
-fn time<E>(title: Str, solve: fn() -> Answer fails E) fails E {
-  var times = List<Duration>(), outcome = ""
-  for _ in 0..3 {
-    start = Clock.monotonic()
-    answer = solve()
-    times.push(Clock.monotonic() - start)
-    outcome = describe(answer)
-  }
-
-  best = times.min() else panic("there are three")
-  millis = (best.float_seconds() * 1000.0).to_fixed(1)
-  Console.print("{title.pad_end(28)}{millis.pad_start(9)} ms   {outcome}")
-}
-
 fn time_all(size: Size) {
   var rng = random.new(1)
-  right = random_numbers(edit rng, size, 10)
+  right = random_words(edit rng, size, 10)
   for bits in [10, 32, 62] {
-    dense = random_rows(edit rng, size, bits)
-    time("{bits}-bit entries", () => lifting.solve(dense, right))
+    dense = List.filled_by(size, _ => random_words(edit rng, size, bits))
+    print_best("{bits}-bit entries", runs, () => lifting.solve(dense, right), describe)
   }
 
-  var rows = random_rows(edit rng, size, 10)
+  var rows = List.filled_by(size, _ => random_words(edit rng, size, 10))
   sums = rows.map(row => row.sum())
-  time("10-bit, a small answer", () => lifting.solve(rows, sums))
+  print_best("10-bit, a small answer", runs, () => lifting.solve(rows, sums), describe)
 
   rows[size - 1] = rows[0]
-  time("10-bit, a repeated row", () => lifting.solve(rows, right))
+  print_best("10-bit, a repeated row", runs, () => lifting.solve(rows, right), describe)
 
-  large = List.filled_by(size, _ => random_integers(edit rng, size, 16))
-  large_right = random_integers(edit rng, size, 16)
-  time("128-bit entries", () => lifting.solve_big(large, large_right))
+  large = List.filled_by(size, _ => random_integers(edit rng, size, 128))
+  large_right = random_integers(edit rng, size, 128)
+  print_best("128-bit entries", runs, () => lifting.solve_big(large, large_right), describe)
 }
 
 fn main() -> u8 {

@@ -2,18 +2,16 @@
 // calls. It ends with repeated equations and short inverses, which take a few minutes.
 import lifting { Solutions }
 import random
+import ./timing { print_best }
+import ../support/inputs { beam, diagonal, limit_for, random_rows, weighted_sum }
 
-fn random_rows(
-  edit rng: random.Rng,
-  height: Size,
-  width: Size,
-  limit: Int = 511,
-) -> List<List<Int>> {
-  List.filled_by(height, _ => List.filled_by(width, _ => rng.between(-limit, limit)))
-}
+const runs = 3
+
+// Most entries have 10 bits.
+const limit = limit_for(10)
 
 fn times(rows: [List<Int>], vector: [Int]) -> List<Int> {
-  rows.map(row => List.filled_by(row.size, j => row[j] * vector[j]).sum())
+  rows.map(row => weighted_sum(row, vector))
 }
 
 fn describe(found: Solutions) -> Text {
@@ -21,29 +19,20 @@ fn describe(found: Solutions) -> Text {
   "rank {found.rank}, {solved} of {found.outcomes.size} solved"
 }
 
-// Prints the best of three runs.
-fn time<E>(title: Str, solve: fn() -> Text fails E) fails E {
-  var best = Duration.from_seconds(1 << 30), outcome = ""
-  for _ in 0..3 {
-    start = Clock.monotonic()
-    outcome = solve()
-    best = min(best, Clock.monotonic() - start)
-  }
-
-  millis = (best.float_seconds() * 1000.0).to_fixed(1)
-  Console.print("{title.pad_end(44)}{millis.pad_start(9)} ms   {outcome}")
-}
-
 fn time_all(title: Str, rows: [List<Int>], rights: [List<Int>]) {
-  time(title, () => describe(lifting.solve_all(rows, rows[0].size, rights)))
+  print_best(title, runs, () => lifting.solve_all(rows, rows[0].size, rights), describe)
 }
 
 fn compare(title: Str, rows: [List<Int>], rights: [List<Int>]) {
   time_all(title, rows, rights)
-  time("  as separate calls", () => {
-    answers = rights.map(right => lifting.solve(rows, right))
-    "{answers.count(answer => answer is :unique(_))} of {answers.size} solved"
-  })
+  print_best(
+    "  as separate calls",
+    runs,
+    () => rights.map(right => lifting.solve(rows, right)),
+    answers => {
+      "{answers.count(answer => answer is :unique(_))} of {answers.size} solved"
+    },
+  )
 }
 
 // Each system has a random equation too many, and only that one's right entry isn't zero.
@@ -71,26 +60,21 @@ fn time_repeats(edit rng: random.Rng, size: Size) {
   }
 }
 
-fn diagonal(size: Size, entry: Int) -> List<List<Int>> {
-  List.filled_by(size, i => List.filled_by(size, j => entry * Int(i == j)))
-}
-
 fn time_inverses(edit rng: random.Rng) {
   for block in [2, 4, 8, 16, 32, 64] {
     rows = List.filled_by(1000, i => {
-      List.filled_by(1000, j => Int(i / block == j / block) * rng.between(-511, 511))
+      List.filled_by(1000, j => Int(i / block == j / block) * rng.between(-limit, limit))
     })
 
     time_all("1,000 by 1,000, blocks of {block}", rows, diagonal(1000, 1))
   }
 
   for size in [1000, 2000] {
-    beam =
-      List.filled_by(size, i => List.filled_by(size, j => [6, -4, 1].get((i - j).abs()) else 0))
-    time_all("a beam of {size}", beam, diagonal(size, 1))
+    rows = beam(size)
+    time_all("a beam of {size}", rows, diagonal(size, 1))
     time_all(
       "  in whole numbers",
-      beam,
+      rows,
       diagonal(size, (size + 1) * (size + 2).pow(2) * (size + 3) / 12),
     )
   }
@@ -98,17 +82,21 @@ fn time_inverses(edit rng: random.Rng) {
 
 fn main() {
   var rng = random.new(1)
-  time_all("500 by 520", random_rows(edit rng, 500, 520), random_rows(edit rng, 1, 500))
+  time_all(
+    "500 by 520",
+    random_rows(edit rng, 500, 520, limit),
+    random_rows(edit rng, 1, 500, limit),
+  )
 
-  var tall = random_rows(edit rng, 5000, 100)
-  var right = times(tall, random_rows(edit rng, 1, 100)[0])
+  var tall = random_rows(edit rng, 5000, 100, limit)
+  var right = times(tall, random_rows(edit rng, 1, 100, limit)[0])
   time_all("5,000 by 100, consistent", tall, [right])
-  time_all("5,000 by 100, a random right side", tall, random_rows(edit rng, 1, 5000))
+  time_all("5,000 by 100, a random right side", tall, random_rows(edit rng, 1, 5000, limit))
   right[4999] += 1
   time_all("5,000 by 100, only the last equation fails", tall, [right])
 
   for edit row in tall[..4998] { row[99] = 0 }
-  right = times(tall, random_rows(edit rng, 1, 100)[0])
+  right = times(tall, random_rows(edit rng, 1, 100, limit)[0])
   right[4999] += 1
   time_all("  and only the last two have one unknown", tall, [right])
 
@@ -117,14 +105,14 @@ fn main() {
   low_rank = left.map(row => times(other, row))
   time_all("300 by 300, rank 150", low_rank, [low_rank[0], times(low_rank, low_rank[0])])
 
-  square = random_rows(edit rng, 500, 500)
-  compare("500 by 500", square, random_rows(edit rng, 1, 500))
+  square = random_rows(edit rng, 500, 500, limit)
+  compare("500 by 500", square, random_rows(edit rng, 1, 500, limit))
   compare("500 by 500, a small answer", square, [square.map(row => row.sum())])
 
-  compare("200 by 200, the inverse", random_rows(edit rng, 200, 200), diagonal(200, 1))
+  compare("200 by 200, the inverse", random_rows(edit rng, 200, 200, limit), diagonal(200, 1))
   for size in [2, 8, 30] {
-    rights = random_rows(edit rng, 1000, size)
-    compare("{size} by {size}, 1,000 right sides", random_rows(edit rng, size, size), rights)
+    rights = random_rows(edit rng, 1000, size, limit)
+    compare("{size} by {size}, 1,000 right sides", random_rows(edit rng, size, size, limit), rights)
   }
 
   for size in [500, 1000] { time_repeats(edit rng, size) }

@@ -41,6 +41,11 @@ pub fn random_square(edit rng: random.Rng, size: Size, limit: Int) -> Rows {
   random_rows(edit rng, size, size, limit)
 }
 
+// Returns any numbers that fit in this many bits, counting the sign. No limit could cover all Ints.
+pub fn random_words(edit rng: random.Rng, count: Size, bits: Size) -> List<Int> {
+  List.filled_by(count, _ => Int.wrap(rng.next()) >> (64 - bits))
+}
+
 // Returns a number of either sign, whose magnitude is `least` plus a number of up to this many
 // bits.
 pub fn random_integer(edit rng: random.Rng, bits: Size, least: u64 = 0) -> Integer {
