@@ -3,25 +3,17 @@
 # takes over a minute with a cold cache. Run it from the package's folder.
 set -e
 package=$PWD
-project=$(mktemp -d)
-trap 'rm -rf "$project"' EXIT
-cd "$project"
-stet new . tool empty
+work=$(mktemp -d)
+trap 'rm -rf "$work"' EXIT
+sh support/readme_examples.sh "$work/examples"
+
+stet new "$work/project" tool empty
+cd "$work/project"
 stet add "$package" exact/lifting
 
-release_example() {
-  awk -v wanted="$1" '/^```$/ && count == wanted { exit } count == wanted; /^```stet$/ { count++ }' \
-    "$package/README.md" > src/main.stet
+for example in "$work"/examples/*.stet; do
+  cp "$example" src/main.stet
   stet release
-}
-
-release_example 1
-test "$(out/main)" = "[5, -3] / 7"
-
-release_example 2
-test "$(out/main)" = "rank 1, pivots [0], null vectors [[-2, 1]]
-[1, 0] / 1
-no solution: weight the equations by [-2, 1]"
-
-release_example 3
-test "$(out/main)" = "[5, -3] / 7"
+  out/main > "$work/printed"
+  diff "${example%.stet}.txt" "$work/printed"
+done
