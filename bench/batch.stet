@@ -5,7 +5,7 @@ import big { Integer, Nat }
 import lifting { Answer }
 import random
 import ./timing { print_time }
-import ../support/inputs { random_integers, random_words, words }
+import ../support/inputs { random_integers, random_words }
 
 type System = words(List<List<Int>>, List<Int>) | large(List<List<Integer>>, List<Integer>)
 
