@@ -57,7 +57,7 @@ pub fn SignedTotal.to_integer(self) -> Integer {
 }
 
 // Adds `factor` times `n`.
-pub fn SignedTotal.add(edit self, factor: Int, n: Integer) {
+pub inline fn SignedTotal.add(edit self, factor: Int, n: Integer) {
   claim @value() == (old self).value() + factor * n.value()
 
   edit total = if (factor < 0) == n.negative { @positive } else { @negative }
