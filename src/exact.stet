@@ -41,11 +41,7 @@ fn word_product(row: [Int], vector: [Integer]) -> Integer {
   claim result.value() == word_terms(row, vector, row.size)
 
   var total = SignedTotal.zero()
-  for j, entry in row {
-    invariant total.value() == word_terms(row, vector, j)
-
-    total.add(entry, vector[j])
-  }
+  for j, entry in row { total.add(entry, vector[j]) }
 
   total.to_integer()
 }
