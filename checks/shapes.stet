@@ -21,8 +21,6 @@ data System {
   conflicts: List<Size?>,
 }
 
-const zero = Integer.from_int(0)
-
 fn positions(count: Size) -> List<Size> { List.filled_by(count, at => at) }
 
 // Returns vectors of `rank` entries, and the positions of those that aren't combinations of earlier
